@@ -1,0 +1,1 @@
+// Reading views of a moderated comment tree.
