@@ -1,0 +1,65 @@
+// Fills a page with the best comments that fit. The result is as if every hidden comment were
+// offered in order of rank, but a subtree is only opened when its best comment's turn comes, and
+// is passed over whole once it can't fit.
+
+import ./page { Page }
+import ./ranking { Rank, Ranking, Reply }
+import ./tree { Node, Tree }
+
+// Something that's still to be tried: one comment, or a reply's subtree and its later siblings.
+type Lead = comment(Rank) | replies(Reply)
+
+fn Lead.rank(self) -> Rank {
+  match self {
+    :comment(rank) => rank
+    :replies(first) => first.best
+  }
+}
+
+fn is_better(a: Lead, b: Lead) -> Bool { a.rank() < b.rank() }
+
+pub fn fill(edit page: Page, tree: Tree, ranking: Ranking) {
+  var leads = Heap<Lead>()
+  if first_hidden_reply(page, ranking, page.top) is some(first) {
+    leads.push(:replies(first), is_better)
+  }
+
+  while leads.pop(is_better) is some(lead) {
+    match lead {
+      :comment(rank) => _ = page.offer(tree, rank.node)
+      :replies(reply) => follow(edit leads, reply, page, tree, ranking)
+    }
+  }
+
+  if page.is_empty() { advance_through_placeholders(edit page, tree, ranking) }
+}
+
+// Splits a lead into the reply itself, the replies to it, and its later siblings.
+fn follow(edit leads: Heap<Lead>, reply: Reply, page: Page, tree: Tree, ranking: Ranking) {
+  if not page.may_fit_replies(tree, reply.parent) { return }
+
+  if ranking.next_reply(reply, node => not page.shown.has(node)) is some(sibling) {
+    leads.push(:replies(sibling), is_better)
+  }
+
+  if not page.fits(tree, reply.node) { return }
+
+  if tree.is_readable(reply.node) { leads.push(:comment(ranking.rank(reply.node)), is_better) }
+  if tree.readable_below(reply.node) > 0
+      and first_hidden_reply(page, ranking, reply.node) is some(first) {
+    leads.push(:replies(first), is_better)
+  }
+}
+
+// When every hidden comment is under more placeholders than fit, an empty page would leave the
+// reader stuck. So this goes as far toward the best of them as it can.
+fn advance_through_placeholders(edit page: Page, tree: Tree, ranking: Ranking) {
+  var at: Node = page.top
+  while first_hidden_reply(page, ranking, at) is some(reply) and page.offer(tree, reply.node) {
+    at = reply.node
+  }
+}
+
+fn first_hidden_reply(page: Page, ranking: Ranking, parent: Node) -> Reply? {
+  ranking.first_reply(parent, node => not page.shown.has(node))
+}
