@@ -1,0 +1,73 @@
+// Turns a filled page into the rows that a reader sees.
+
+import ./page { Page }
+import ./tree { CommentId, Node, Tree }
+
+// Names one marker, which the reader can expand once.
+pub type MarkerId = Int
+
+pub data Marker {
+  id: MarkerId,
+  // How many readable comments were behind it when it was issued, at any depth. It's never 0.
+  hidden: Int,
+}
+
+// A placeholder stands for a removed comment, whose text and author mustn't be shown.
+pub type Content = comment(CommentId) | placeholder(CommentId) | marker(Marker)
+
+pub data Row {
+  // How far to indent it. Top-level comments are at 0, and a marker is level with what it hides.
+  depth: Int,
+  content: Content,
+}
+
+// The line that a slot's own row is on, and the line of its marker if it has one.
+type Lines { own: Int, marker: Int }
+
+// Returns the rows in reading order: each node, then its replies as they were taken, then its
+// marker. The slot at position n has the marker `first_marker + n`.
+pub fn rows(page: Page, tree: Tree, first_marker: MarkerId) -> List<Row> {
+  lines = assign_lines(page, tree)
+  var numbered = List<(Int, Row)>()
+  for at in 0..page.slots.size {
+    node = page.slots.key_at(at)
+    if node != page.top { numbered.push((lines[at].own, row_of(tree, node))) }
+
+    hidden = page.slots.value_at(at).hidden
+    if hidden > 0 {
+      marker = Marker { id: first_marker + at, hidden }
+      numbered.push((lines[at].marker, Row { depth: tree.level(node), content: :marker(marker) }))
+    }
+  }
+
+  numbered.sort_by_int(((line, _)) => line)
+  numbered.map(((_, row)) => row)
+}
+
+fn row_of(tree: Tree, node: Node) -> Row {
+  id = tree.id(node)
+  content: Content = if tree.is_readable(node) { :comment(id) } else { :placeholder(id) }
+  Row { depth: tree.level(node) - 1, content }
+}
+
+// Returns the lines of each slot. The top counts as line 0.
+fn assign_lines(page: Page, tree: Tree) -> List<Lines> {
+  // The lines that each slot takes with all that's under it. Replies come after their parents.
+  var heights = page.slots.map((_, slot) => 1 + Int(slot.hidden > 0))
+  for at in reverse 1..heights.size { heights[parent_slot(page, tree, at)] += heights[at] }
+
+  // Each reply takes the line that its parent's marker had, and pushes that marker down.
+  var lines: List<Lines> = [Lines { own: 0, marker: 1 }]
+  for at in 1..heights.size {
+    parent = parent_slot(page, tree, at)
+    own = lines[parent].marker
+    lines[parent].marker += heights[at]
+    lines.push(Lines { own, marker: own + 1 })
+  }
+
+  lines
+}
+
+fn parent_slot(page: Page, tree: Tree, at: Int) -> Int {
+  page.slots.position(tree.parent(page.slots.key_at(at))) else panic("a page is connected")
+}
