@@ -1,1 +1,80 @@
-// Reading views of a moderated comment tree.
+// Reading views of a moderated comment tree. A server reports what happens to a story's comments,
+// and asks for pages of them to show to its readers.
+
+import ./core/layout { MarkerId, Row }
+import ./core/page { Budget }
+import ./core/ranking { Ranking }
+import ./core/tree { CommentId, Node, Tree, root }
+import ./core/view { View }
+
+// The server's own number for a reader, or for a session or a tab. Each has one view of a story.
+pub type ReaderId = Int
+
+// Why a call was refused. It has then changed nothing.
+pub type Problem =
+  | duplicate_comment
+  | unknown_parent
+  | unknown_comment
+  // The marker was already expanded, or isn't from this reader's current view.
+  | stale_marker
+  | budget_too_small
+
+// One story's comments, and its readers' views of them.
+pub type Story { tree: Tree, ranking: Ranking, views: Map<ReaderId, View>, next_marker: MarkerId }
+
+// Markers are numbered upward from `first_marker`. If that's random, a marker that a browser kept
+// from before a restart won't be taken for a new one.
+export fn Story.new(first_marker: Size) -> Story {
+  Story { tree: Tree.new(), ranking: Ranking.new(), views: Map(), next_marker: first_marker }
+}
+
+// Adds a comment with a score of 0. A top-level comment has no parent.
+export fn Story.add(edit self, id: CommentId, parent: CommentId?) fails Problem {
+  if @tree.find(id) is not none { fail :duplicate_comment }
+  parent_node: Node = match parent {
+    some(parent_id) => @tree.find(parent_id) else fail :unknown_parent
+    none => root
+  }
+
+  node = @tree.add(id, parent_node)
+  @ranking.add(@tree, node)
+}
+
+// Sets a comment's score. A higher one is better.
+export fn Story.set_score(edit self, id: CommentId, score: Int) fails Problem {
+  node = @tree.find(id) else fail :unknown_comment
+  @ranking.set_score(@tree, node, score)
+}
+
+// Makes a comment an editors' pick, which outranks any score, or takes that back.
+export fn Story.set_pick(edit self, id: CommentId, is_pick: Bool) fails Problem {
+  node = @tree.find(id) else fail :unknown_comment
+  @ranking.set_pick(@tree, node, is_pick)
+}
+
+// Removes a comment for good. Its replies stay readable, under a placeholder.
+export fn Story.remove(edit self, id: CommentId) fails Problem {
+  node = @tree.find(id) else fail :unknown_comment
+  @tree.remove(node)
+  @ranking.update(@tree, node)
+}
+
+// Returns the story's first page, and starts a new view in place of any that the reader had.
+export fn Story.open(edit self, reader: ReaderId, budget: Budget) -> List<Row> fails Problem {
+  if not budget.is_usable() { fail :budget_too_small }
+
+  var view = View.new()
+  rows = view.show_replies(@tree, @ranking, root, budget, edit @next_marker)
+  @views[reader] = view
+  rows
+}
+
+// Returns the rows that go in place of a marker, and uses that marker up.
+export fn Story.expand(edit self, reader: ReaderId, marker: MarkerId, budget: Budget) -> List<Row>
+    fails Problem {
+  if not budget.is_usable() { fail :budget_too_small }
+
+  edit view = @views.get(reader) else fail :stale_marker
+  top = view.take_marker(marker) else fail :stale_marker
+  view.show_replies(@tree, @ranking, top, budget, edit @next_marker)
+}

@@ -1,0 +1,116 @@
+import ./core/samples { outline }
+
+const ann = 1
+const bo = 2
+const small = Budget { rows: 3, branch_rows: 3 }
+const large = Budget { rows: 100, branch_rows: 100 }
+
+// Each comment is its id, its parent and its score.
+fn story_of(comments: [(CommentId, CommentId?, Int)]) -> Story {
+  var story = Story.new(0)
+  for (id, parent, score) in comments {
+    story.add(id, parent)
+    story.set_score(id, score)
+  }
+
+  story
+}
+
+fn five_comments() -> Story {
+  story_of([(1, none, 50), (2, none, 40), (3, none, 30), (4, none, 20), (5, none, 10)])
+}
+
+fn last_marker(rows: [Row]) -> MarkerId {
+  :marker(marker) = rows[rows.size - 1].content else panic("the page doesn't end with a marker")
+  marker.id
+}
+
+test "a story with nothing to read has no rows" {
+  var story = story_of([])
+  expect story.open(ann, small) == []
+
+  story.add(1, none)
+  story.remove(1)
+  expect story.open(ann, small) == []
+}
+
+test "a pick is shown first, under its ancestors" {
+  var story = story_of([(1, none, 50), (2, none, 0), (3, 2, -5), (4, 2, 1)])
+  story.set_pick(3, true)
+  expect outline(story.open(ann, large)) == "2 >3 >4 1"
+}
+
+test "votes between pages neither repeat a comment nor skip one" {
+  var story = five_comments()
+  first = story.open(ann, small)
+  expect outline(first) == "1 2 +3"
+
+  story.set_score(1, 0)
+  story.set_score(5, 99)
+  expect outline(story.expand(ann, last_marker(first), small)) == "5 3 4"
+}
+
+test "an expansion follows the removals and replies since its marker was issued" {
+  var story = five_comments()
+  first = story.open(ann, small)
+  story.remove(3)
+  story.remove(4)
+  story.add(6, 4)
+  story.add(7, 1)
+  expect outline(story.expand(ann, last_marker(first), large)) == "5 (4) >6"
+}
+
+test "a marker whose comments were all removed expands to nothing" {
+  var story = five_comments()
+  first = story.open(ann, small)
+  for id in 3..=5 { story.remove(id) }
+  expect story.expand(ann, last_marker(first), small) == []
+}
+
+test "a marker works once, for its own reader, until they open the story again" {
+  var story = five_comments()
+  anns = last_marker(story.open(ann, small))
+  expect story.expand(bo, anns, small) fails :stale_marker
+
+  bos = last_marker(story.open(bo, small))
+  expect story.expand(bo, anns, small) fails :stale_marker
+  expect outline(story.expand(ann, anns, small)) == "3 4 5"
+  expect story.expand(ann, anns, small) fails :stale_marker
+
+  expect outline(story.open(bo, small)) == "1 2 +3"
+  expect story.expand(bo, bos, small) fails :stale_marker
+}
+
+test "a budget that's too small is refused, and costs the reader nothing" {
+  var story = five_comments()
+  marker = last_marker(story.open(ann, small))
+  budget = each(Budget { rows: 2, branch_rows: 9 }, Budget { rows: 9, branch_rows: 1 })
+  expect story.open(ann, budget) fails :budget_too_small
+  expect story.expand(ann, marker, budget) fails :budget_too_small
+  expect outline(story.expand(ann, marker, small)) == "3 4 5"
+}
+
+test "the largest budget shows everything" {
+  var story = five_comments()
+  budget = Budget { rows: Int.max_value(), branch_rows: Int.max_value() }
+  expect outline(story.open(ann, budget)) == "1 2 3 4 5"
+}
+
+test "reports that make no sense are refused" {
+  var story = story_of([(1, none, 0)])
+  expect story.add(1, none) fails :duplicate_comment
+  expect story.add(2, 2) fails :unknown_parent
+  expect story.set_score(2, 1) fails :unknown_comment
+  expect story.set_pick(2, true) fails :unknown_comment
+  expect story.remove(2) fails :unknown_comment
+  expect outline(story.open(ann, large)) == "1"
+}
+
+test "no later report brings a removed comment back" {
+  var story = story_of([(1, none, 0), (2, none, 0)])
+  story.remove(1)
+  story.set_score(1, 99)
+  story.set_pick(1, true)
+  expect story.add(1, none) fails :duplicate_comment
+  expect outline(story.open(ann, large)) == "2"
+}
