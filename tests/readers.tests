@@ -1,0 +1,142 @@
+// Several readers page through a story while it changes. Each page is compared with the model's,
+// and each reader's whole screen is checked for what must never happen.
+
+import random
+import /comment_tree { Story }
+import /core/layout { Row }
+import /core/page { Budget }
+import ./model { Comment, Line }
+
+// A reader's screen is their first page, with each expansion put in place of its marker.
+type World { story: Story, comments: List<Comment>, screens: List<List<Row>> }
+
+fn World.new() -> World {
+  World { story: Story.new(0), comments: [], screens: [[], [], []] }
+}
+
+fn World.add(edit self, parent: Int?) {
+  @story.add(@comments.size, parent)
+  @comments.push(Comment { parent })
+}
+
+fn World.vote(edit self, id: Int, edit rng: random.Rng) {
+  @comments[id].score = rng.below(7) - 3  // With so few scores, ties are common.
+  @story.set_score(id, @comments[id].score)
+}
+
+fn World.change_at_random(edit self, edit rng: random.Rng) {
+  if @comments.is_empty() { return @add(none) }
+
+  id = rng.below(@comments.size)
+  match rng.below(12) {
+    0..=1 => @add(none)
+    2..=3 => @add(id)
+    4..=5 => @add(@comments.size - 1)  // This makes long chains.
+    6..=8 => @vote(id, edit rng)
+    9 => {
+      @comments[id].is_pick = not @comments[id].is_pick
+      @story.set_pick(id, @comments[id].is_pick)
+    }
+    else => {
+      @comments[id].is_removed = true
+      @story.remove(id)
+    }
+  }
+}
+
+fn World.open(edit self, reader: Int, budget: Budget) {
+  rows = @story.open(reader, budget)
+  expected = model.page(@comments, [], none, budget.rows, budget.branch_rows)
+  expect lines_of(rows, 0) == expected
+  @screens[reader] = rows
+  @check_screen(reader)
+}
+
+// Expands one of the reader's markers, and returns false if they have none.
+fn World.expand(edit self, reader: Int, budget: Budget, edit rng: random.Rng) -> Bool {
+  screen = @screens[reader]
+  places = List.filled_by(screen.size, at => at).filter(at => screen[at].content is :marker(_))
+  at = rng.choice(places) else return false
+  :marker(marker) = screen[at].content else panic("it was chosen as a marker")
+
+  rows = @story.expand(reader, marker.id, budget)
+  expected = model.page(@comments, ids(screen), above(screen, at), budget.rows, budget.branch_rows)
+  expect lines_of(screen[..at] + rows, at) == expected
+  @screens[reader] = screen[..at] + rows + screen[at + 1..]
+  @check_screen(reader)
+  true
+}
+
+// Nothing is there twice, and everything is indented under the comment that it answers.
+fn World.check_screen(self, reader: Int) {
+  screen = @screens[reader]
+  expect Set.of(ids(screen)).size == ids(screen).size
+  for at, row in screen {
+    if id_of(row) is some(id) { expect above(screen, at) == @comments[id].parent }
+  }
+}
+
+fn id_of(row: Row) -> Int? {
+  match row.content {
+    :comment(id) | :placeholder(id) => id
+    :marker(_) => none
+  }
+}
+
+fn ids(rows: [Row]) -> List<Int> { rows.filter_map(id_of) }
+
+// Returns the comment that a row is indented under.
+fn above(rows: [Row], at: Int) -> Int? {
+  id_of(try rows[..at].last_where(row => row.depth < rows[at].depth))
+}
+
+// Returns the rows from `start` on, in the model's terms.
+fn lines_of(rows: [Row], start: Int) -> List<Line> {
+  List.filled_by(rows.size - start, n => Line {
+    depth: rows[start + n].depth,
+    item: match rows[start + n].content {
+      :comment(id) => :comment(id)
+      :placeholder(id) => :placeholder(id)
+      :marker(marker) => :marker(above(rows, start + n), marker.hidden)
+    },
+  })
+}
+
+fn any_budget(edit rng: random.Rng) -> Budget {
+  Budget { rows: 3 + rng.below(10), branch_rows: 2 + rng.below(7) }
+}
+
+test "every page is the model's, while comments, votes and removals arrive" (seed: u32) {
+  set_time_limit(120s)
+  var rng = random.new(seed), world = World.new()
+  for _ in 0..rng.below(50) { world.change_at_random(edit rng) }
+
+  for _ in 0..15 {
+    for _ in 0..rng.below(4) { world.change_at_random(edit rng) }
+
+    reader = rng.below(world.screens.size)
+    budget = any_budget(edit rng)
+    if rng.below(8) == 0 or not world.expand(reader, budget, edit rng) {
+      world.open(reader, budget)
+    }
+  }
+}
+
+test "a reader who keeps expanding reaches every readable comment" (seed: u32) {
+  set_time_limit(120s)
+  var rng = random.new(seed), world = World.new()
+  for _ in 0..rng.below(60) { world.change_at_random(edit rng) }
+
+  budget = any_budget(edit rng)
+  world.open(0, budget)
+  var expansions = 0
+  while world.expand(0, budget, edit rng) {
+    expansions += 1
+    expect expansions <= world.comments.size
+    world.vote(rng.below(world.comments.size), edit rng)
+  }
+
+  for id, comment in world.comments {
+    expect world.screens[0].any(row => row.content == :comment(id)) == not comment.is_removed
+  }
+}
