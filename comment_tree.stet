@@ -1,6 +1,7 @@
 // Reading views of a moderated comment tree. A server reports what happens to a story's comments,
 // and asks for pages of them to show to its readers.
 
+import sorted
 import ./core/layout { MarkerId, Row }
 import ./core/page { Budget }
 import ./core/ranking { Ranking }
@@ -78,3 +79,18 @@ export fn Story.expand(edit self, reader: ReaderId, marker: MarkerId, budget: Bu
   top = view.take_marker(marker) else fail :stale_marker
   view.show_replies(@tree, @ranking, top, budget, edit @next_marker)
 }
+
+// Drops a reader's view, if they have one. Its markers become stale.
+export fn Story.forget(edit self, reader: ReaderId) { _ = @views.swap_remove(reader) }
+
+// Drops all but the `keep` views that were most recently opened or expanded. Readers leave without
+// saying so, and this is how a server bounds the memory that they take.
+export fn Story.trim_views(edit self, keep: Size) {
+  if @views.size <= keep { return }
+
+  var times = @views.map((_, view) => view.last_used)
+  sorted.select_nth(edit times, keep, (a, b) => a > b)
+  @views.retain((_, view) => view.last_used > times[keep])
+}
+
+export fn Story.view_count(self) -> Int { @views.size }

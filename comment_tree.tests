@@ -114,3 +114,33 @@ test "no later report brings a removed comment back" {
   expect story.add(1, none) fails :duplicate_comment
   expect outline(story.open(ann, large)) == "2"
 }
+
+test "a forgotten reader's markers are stale, and the others' still work" {
+  var story = five_comments()
+  anns = last_marker(story.open(ann, small))
+  bos = last_marker(story.open(bo, small))
+  story.forget(ann)
+  story.forget(ann)
+
+  expect story.view_count() == 1
+  expect story.expand(ann, anns, small) fails :stale_marker
+  expect outline(story.expand(bo, bos, small)) == "3 4 5"
+}
+
+test "trimming keeps the views that were used last" {
+  var story = story_of(List.filled_by(9, id => (id, none, 0)))
+  var markers = List<MarkerId>()
+  for reader in 0..4 { markers.push(last_marker(story.open(reader, small))) }
+  markers[0] = last_marker(story.expand(0, markers[0], small))
+
+  keep = each(0..=5)
+  story.trim_views(keep)
+  expect story.view_count() == min(keep, 4)
+  for place, reader in [0, 3, 2, 1] {
+    if place < keep {
+      expect story.expand(reader, markers[reader], small).size == 3
+    } else {
+      expect story.expand(reader, markers[reader], small) fails :stale_marker
+    }
+  }
+}

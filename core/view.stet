@@ -12,9 +12,12 @@ pub type View {
   // The node that each marker is under. A marker stands for that node's replies that aren't shown,
   // whatever those are by the time it's expanded, so votes can't make it skip or repeat one.
   pub readonly markers: Map<MarkerId, Node>,
+  // The story's next marker id when this view last got a page. Every page uses up at least one, so
+  // this is higher for a view that was used more recently.
+  pub readonly last_used: Int,
 }
 
-pub fn View.new() -> View { View { shown: Set.of([root]), markers: Map() } }
+pub fn View.new() -> View { View { shown: Set.of([root]), markers: Map(), last_used: 0 } }
 
 // Uses a marker up, and returns the node that it was under.
 pub fn View.take_marker(edit self, marker: MarkerId) -> Node? { @markers.swap_remove(marker) }
@@ -36,6 +39,7 @@ pub fn View.show_replies(
     if page.slots.value_at(at).hidden > 0 { @markers[next_marker + at] = page.slots.key_at(at) }
   }
 
+  @last_used = next_marker
   next_marker += page.slots.size
   @shown = page.into_shown()
   rows
