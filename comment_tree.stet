@@ -19,6 +19,7 @@ pub type Problem =
   // The marker was already expanded, or isn't from this reader's current view.
   | stale_marker
   | budget_too_small
+  | negative_count
 
 // One story's comments, and its readers' views of them.
 pub type Story { tree: Tree, ranking: Ranking, views: Map<ReaderId, View>, next_marker: MarkerId }
@@ -85,7 +86,9 @@ export fn Story.forget(edit self, reader: ReaderId) { _ = @views.swap_remove(rea
 
 // Drops all but the `keep` views that were most recently opened or expanded. Readers leave without
 // saying so, and this is how a server bounds the memory that they take.
-export fn Story.trim_views(edit self, keep: Size) {
+export fn Story.trim_views(edit self, keep: Int) fails Problem {
+  // A ranged type would stop the call instead, and the host would lose the story.
+  if keep < 0 { fail :negative_count }
   if @views.size <= keep { return }
 
   var times = @views.map((_, view) => view.last_used)

@@ -144,3 +144,11 @@ test "trimming keeps the views that were used last" {
     }
   }
 }
+
+test "trimming takes any count but a negative one" {
+  var story = five_comments()
+  _ = story.open(ann, small)
+  expect story.trim_views(-1) fails :negative_count
+  story.trim_views(Int.max_value())
+  expect story.view_count() == 1
+}
