@@ -1,0 +1,3 @@
+module commenttree
+
+go 1.24

@@ -1,0 +1,235 @@
+// Package commenttree picks the best part of a story's comments to fit a page, and lets each reader
+// expand it while votes keep changing. The server keeps the text and the accounts.
+package commenttree
+
+/*
+#cgo LDFLAGS: ${SRCDIR}/lib/libcomment_tree.a
+#include <stdlib.h>
+#include "lib/comment_tree.h"
+
+// The library keeps pointers to its heap, so this has to be in C's memory.
+typedef struct {
+  comment_tree_Heap heap;
+  comment_tree_Story story;
+} handle;
+*/
+import "C"
+
+import (
+	_ "embed"
+	"errors"
+	"fmt"
+	"math/rand/v2"
+	"runtime"
+	"sync"
+	"unsafe"
+)
+
+// Go's cache doesn't look at an archive in LDFLAGS, so this makes it notice a new build.
+//
+//go:embed lib/libcomment_tree.a
+var _ string
+
+// A call that's refused with one of these has changed nothing.
+var (
+	ErrDuplicateComment = errors.New("commenttree: the comment was already reported")
+	ErrUnknownParent    = errors.New("commenttree: the parent hasn't been reported")
+	ErrUnknownComment   = errors.New("commenttree: the comment hasn't been reported")
+	ErrStaleMarker      = errors.New("commenttree: the marker was used, or isn't in the reader's view")
+	ErrBudgetTooSmall   = errors.New("commenttree: a budget needs 3 rows, and 2 for a branch")
+	ErrNegativeCount    = errors.New("commenttree: the count is negative")
+	ErrClosed           = errors.New("commenttree: the story is closed")
+)
+
+// ErrLost means that a call ran out of memory or met a bug, and that the story's memory was freed.
+// Every later call gives it too, so close the story and report its comments to a new one.
+var ErrLost = errors.New("commenttree: the story was lost")
+
+var problems = map[C.comment_tree_Problem]error{
+	C.comment_tree_Problem_duplicate_comment: ErrDuplicateComment,
+	C.comment_tree_Problem_unknown_parent:    ErrUnknownParent,
+	C.comment_tree_Problem_unknown_comment:   ErrUnknownComment,
+	C.comment_tree_Problem_stale_marker:      ErrStaleMarker,
+	C.comment_tree_Problem_budget_too_small:  ErrBudgetTooSmall,
+	C.comment_tree_Problem_negative_count:    ErrNegativeCount,
+}
+
+type status = C.comment_tree_TryStatus
+
+// Story holds one story's comments, and its readers' views of them. Any number of goroutines may
+// use it, and their calls take turns. Its memory is outside Go's heap, so Close it when it's done.
+type Story struct {
+	mutex  sync.Mutex
+	handle *C.handle // nil once it's closed
+	lost   error
+}
+
+// New returns a story with no comments.
+func New() (*Story, error) {
+	s := &Story{handle: (*C.handle)(C.calloc(1, C.sizeof_handle))}
+	if s.handle == nil {
+		return nil, fmt.Errorf("%w: out of memory", ErrLost)
+	}
+
+	// A marker from before a restart then won't match a new one, and JavaScript can hold the ids.
+	firstMarker := C.int64_t(rand.Int64N(1 << 52))
+	err := s.call(func(h *C.handle) status {
+		return C.comment_tree_try_Story_new(&h.heap, firstMarker, &h.story)
+	})
+	if err != nil {
+		s.Close()
+		return nil, err
+	}
+	return s, nil
+}
+
+// Close frees the story. Closing it again does nothing.
+func (s *Story) Close() {
+	s.mutex.Lock()
+	defer s.mutex.Unlock()
+	if s.handle != nil {
+		C.comment_tree_free_heap(&s.handle.heap) // The heap holds all that the story owns.
+		C.free(unsafe.Pointer(s.handle))
+		s.handle = nil
+	}
+}
+
+// Post adds a top-level comment, with a score of 0.
+func (s *Story) Post(id CommentID) error {
+	return s.add(id, C.comment_tree_IntOrNone{})
+}
+
+// Reply adds a reply, with a score of 0. Its parent has to be reported first.
+func (s *Story) Reply(id, parent CommentID) error {
+	return s.add(id, C.comment_tree_IntOrNone{is_some: true, value: C.int64_t(parent)})
+}
+
+func (s *Story) add(id CommentID, parent C.comment_tree_IntOrNone) error {
+	return s.change(func(h *C.handle, out *C.comment_tree_NothingOrProblem) status {
+		return C.comment_tree_try_Story_add(&h.heap, &h.story, C.int64_t(id), parent, out)
+	})
+}
+
+// SetScore sets a comment's score. A higher one is better.
+func (s *Story) SetScore(id CommentID, score int64) error {
+	return s.change(func(h *C.handle, out *C.comment_tree_NothingOrProblem) status {
+		return C.comment_tree_try_Story_set_score(&h.heap, &h.story, C.int64_t(id), C.int64_t(score), out)
+	})
+}
+
+// SetPick makes a comment an editors' pick, which outranks any score, or takes that back.
+func (s *Story) SetPick(id CommentID, isPick bool) error {
+	return s.change(func(h *C.handle, out *C.comment_tree_NothingOrProblem) status {
+		return C.comment_tree_try_Story_set_pick(&h.heap, &h.story, C.int64_t(id), C.bool(isPick), out)
+	})
+}
+
+// Remove removes a comment for good. Its replies stay readable, under a placeholder.
+func (s *Story) Remove(id CommentID) error {
+	return s.change(func(h *C.handle, out *C.comment_tree_NothingOrProblem) status {
+		return C.comment_tree_try_Story_remove(&h.heap, &h.story, C.int64_t(id), out)
+	})
+}
+
+// Open returns the story's first page, and starts a new view in place of any that the reader had.
+func (s *Story) Open(reader ReaderID, budget Budget) ([]Row, error) {
+	return s.page(func(h *C.handle, out *C.comment_tree_RowListOrProblem) status {
+		return C.comment_tree_try_Story_open(&h.heap, &h.story, C.int64_t(reader), budget.toC(), out)
+	})
+}
+
+// Expand returns the rows that go in place of a marker, and uses that marker up. After
+// ErrStaleMarker, Open gives the reader a view that works.
+func (s *Story) Expand(reader ReaderID, marker MarkerID, budget Budget) ([]Row, error) {
+	return s.page(func(h *C.handle, out *C.comment_tree_RowListOrProblem) status {
+		return C.comment_tree_try_Story_expand(
+			&h.heap, &h.story, C.int64_t(reader), C.int64_t(marker), budget.toC(), out)
+	})
+}
+
+// Forget drops a reader's view, if they have one. Its markers become stale.
+func (s *Story) Forget(reader ReaderID) error {
+	return s.call(func(h *C.handle) status {
+		return C.comment_tree_try_Story_forget(&h.heap, &h.story, C.int64_t(reader))
+	})
+}
+
+// TrimViews drops all but the keep views that were most recently opened or expanded. Call it now
+// and then, since a view is otherwise kept for as long as the story is.
+func (s *Story) TrimViews(keep int) error {
+	return s.change(func(h *C.handle, out *C.comment_tree_NothingOrProblem) status {
+		return C.comment_tree_try_Story_trim_views(&h.heap, &h.story, C.int64_t(keep), out)
+	})
+}
+
+// ViewCount returns how many readers have a view.
+func (s *Story) ViewCount() (int, error) {
+	var count C.int64_t
+	err := s.call(func(h *C.handle) status {
+		return C.comment_tree_try_Story_view_count(&h.heap, &h.story, &count)
+	})
+	return int(count), err
+}
+
+// change makes a call that returns nothing, but may be refused.
+func (s *Story) change(f func(*C.handle, *C.comment_tree_NothingOrProblem) status) error {
+	var out C.comment_tree_NothingOrProblem
+	if err := s.call(func(h *C.handle) status { return f(h, &out) }); err != nil {
+		return err
+	}
+	if out.kind != C.comment_tree_NothingOrProblem_ok {
+		return refusal(unsafe.Pointer(&out.anon0))
+	}
+	return nil
+}
+
+// page makes a call that returns rows. They're in the story's heap, so they're copied and freed
+// before another call can have it.
+func (s *Story) page(f func(*C.handle, *C.comment_tree_RowListOrProblem) status) ([]Row, error) {
+	var out C.comment_tree_RowListOrProblem
+	var rows []Row
+	err := s.call(func(h *C.handle) status {
+		ended := f(h, &out)
+		if ended != C.comment_tree_RETURNED || out.kind != C.comment_tree_RowListOrProblem_ok {
+			return ended
+		}
+		list := (*C.comment_tree_RowList)(unsafe.Pointer(&out.anon0))
+		rows = copyRows(list)
+		return C.comment_tree_try_drop_RowList(&h.heap, list)
+	})
+	if err != nil {
+		return nil, err
+	}
+	if out.kind != C.comment_tree_RowListOrProblem_ok {
+		return nil, refusal(unsafe.Pointer(&out.anon0))
+	}
+	return rows, nil
+}
+
+func refusal(problem unsafe.Pointer) error {
+	err, found := problems[*(*C.comment_tree_Problem)(problem)]
+	if !found {
+		panic("commenttree: unknown problem")
+	}
+	return err
+}
+
+// call runs f with the story to itself.
+func (s *Story) call(f func(*C.handle) status) error {
+	s.mutex.Lock()
+	defer s.mutex.Unlock()
+	if s.handle == nil {
+		return ErrClosed
+	}
+	if s.lost != nil {
+		return s.lost
+	}
+
+	// Why a call stopped belongs to the thread, so stay on one.
+	runtime.LockOSThread()
+	defer runtime.UnlockOSThread()
+	if f(s.handle) != C.comment_tree_RETURNED {
+		s.lost = fmt.Errorf("%w: %s", ErrLost, C.GoString(C.comment_tree_stopped()))
+	}
+	return s.lost
+}

@@ -1,0 +1,120 @@
+package commenttree
+
+import (
+	"errors"
+	"math"
+	"slices"
+	"testing"
+)
+
+var small = Budget{Rows: 3, BranchRows: 3}
+
+func check(t testing.TB, errs ...error) {
+	t.Helper()
+	if err := errors.Join(errs...); err != nil {
+		t.Fatal(err)
+	}
+}
+
+func newStory(t testing.TB) *Story {
+	s, err := New()
+	check(t, err)
+	t.Cleanup(s.Close)
+	return s
+}
+
+func TestEachKindOfRow(t *testing.T) {
+	s := newStory(t)
+	check(t, s.Post(0), s.Reply(math.MinInt64, 0), s.Post(2), s.Post(3), s.Reply(4, 3))
+	check(t, s.Remove(0), s.SetPick(math.MinInt64, true), s.SetScore(3, math.MaxInt64))
+
+	rows, err := s.Open(7, small)
+	check(t, err)
+	marker := rows[2].Marker
+	want := []Row{
+		{Kind: Placeholder, ID: 0},
+		{Kind: Comment, Depth: 1, ID: math.MinInt64},
+		{Kind: Marker, Marker: marker, Hidden: 3},
+	}
+	if !slices.Equal(rows, want) {
+		t.Fatalf("opened %+v", rows)
+	}
+
+	rows, err = s.Expand(7, marker, Budget{Rows: math.MaxInt, BranchRows: math.MaxInt})
+	check(t, err)
+	want = []Row{{Kind: Comment, ID: 3}, {Kind: Comment, Depth: 1, ID: 4}, {Kind: Comment, ID: 2}}
+	if !slices.Equal(rows, want) {
+		t.Fatalf("expanded %+v", rows)
+	}
+}
+
+func TestRefusalsLeaveTheStoryUsable(t *testing.T) {
+	s := newStory(t)
+	check(t, s.Post(1))
+	_, stale := s.Expand(7, 0, small)
+	_, tooSmall := s.Open(7, Budget{})
+	for i, c := range []struct{ got, want error }{
+		{s.Post(1), ErrDuplicateComment},
+		{s.Reply(2, 9), ErrUnknownParent},
+		{s.SetScore(9, 1), ErrUnknownComment},
+		{s.SetPick(9, true), ErrUnknownComment},
+		{s.Remove(9), ErrUnknownComment},
+		{s.TrimViews(-1), ErrNegativeCount},
+		{stale, ErrStaleMarker},
+		{tooSmall, ErrBudgetTooSmall},
+		{s.Reply(2, 1), nil},
+	} {
+		if c.got != c.want {
+			t.Errorf("case %d: got %v, want %v", i, c.got, c.want)
+		}
+	}
+}
+
+func TestViewsAreForgotten(t *testing.T) {
+	s := newStory(t)
+	for reader := range ReaderID(5) {
+		if rows, err := s.Open(reader, small); err != nil || len(rows) != 0 {
+			t.Fatal(rows, err)
+		}
+	}
+	check(t, s.TrimViews(3), s.Forget(4), s.Forget(0))
+	if count, err := s.ViewCount(); count != 2 {
+		t.Fatal(count, err)
+	}
+}
+
+func TestAMarkerFromBeforeARestartIsStale(t *testing.T) {
+	start := func() (*Story, MarkerID) {
+		s := newStory(t)
+		check(t, s.Post(1), s.Post(2), s.Post(3), s.Post(4))
+		rows, err := s.Open(7, small)
+		check(t, err)
+		return s, rows[2].Marker
+	}
+	_, marker := start()
+	restarted, _ := start()
+	if _, err := restarted.Expand(7, marker, small); err != ErrStaleMarker {
+		t.Fatal(err)
+	}
+}
+
+func TestRunningOutOfMemoryLosesOnlyThatStory(t *testing.T) {
+	s, other := newStory(t), newStory(t)
+	s.handle.heap.limit = 1 << 20
+	var err error
+	for id := CommentID(0); err == nil && id < 1<<20; id++ {
+		err = s.Post(id)
+	}
+	if _, later := s.Open(7, small); !errors.Is(err, ErrLost) || later != err {
+		t.Fatal(err, later)
+	}
+	check(t, other.Post(1))
+}
+
+func TestAClosedStoryRefusesCalls(t *testing.T) {
+	s := newStory(t)
+	s.Close()
+	if err := s.Post(1); err != ErrClosed {
+		t.Fatal(err)
+	}
+}
