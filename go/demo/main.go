@@ -1,0 +1,106 @@
+// Command demo plays the newspaper's server. It keeps the text, reports what happens to the library,
+// and prints what one reader sees as they expand markers while the votes change.
+package main
+
+import (
+	"fmt"
+	"io"
+	"log"
+	"os"
+	"slices"
+	"strings"
+
+	"commenttree"
+)
+
+type comment struct {
+	parent commenttree.CommentID // 0 for a top-level comment
+	score  int64
+	text   string
+}
+
+// A comment's id is its position here.
+var comments = []comment{
+	1:  {0, 90, "Ann: The new bridge is ten years overdue."},
+	2:  {1, 70, "Bo: And twice its budget."},
+	3:  {2, 65, "Ann: Because people like you kept suing."},
+	4:  {3, 60, "Bo: Somebody had to."},
+	5:  {4, 55, "Ann: Nobody had to."},
+	6:  {5, 50, "Bo: Did too."},
+	7:  {0, 2, "Cy: Only an idiot would drive over it."},
+	8:  {7, 8, "Di: I inspected it. Here is what the load tests mean."},
+	9:  {8, 4, "Ed: Thank you, that's clearer than the article."},
+	10: {0, 30, "Flo: Will the number 12 bus use it?"},
+	11: {10, 12, "Gus: From March."},
+	12: {0, 5, "Hal: I'll miss the ferry."},
+	13: {0, 3, "Ivy: CHEAP WATCHES"},
+	14: {0, 1, "Jo: It has no cycle lane."},
+	15: {0, 0, "Kit: Lovely photograph."},
+}
+
+const reader = 42
+
+var budget = commenttree.Budget{Rows: 10, BranchRows: 4}
+
+func main() { run(os.Stdout) }
+
+func run(out io.Writer) {
+	story, err := commenttree.New()
+	must(err)
+	defer story.Close()
+
+	for id := commenttree.CommentID(1); int(id) < len(comments); id++ {
+		if parent := comments[id].parent; parent == 0 {
+			must(story.Post(id))
+		} else {
+			must(story.Reply(id, parent))
+		}
+		must(story.SetScore(id, comments[id].score))
+	}
+	must(story.Remove(7))
+	must(story.SetPick(8, true))
+
+	screen, err := story.Open(reader, budget)
+	must(err)
+	show(out, "The first page, with an editors' pick and one long argument:", screen)
+
+	must(story.SetScore(14, 500))
+	must(story.SetScore(1, -20))
+	must(story.Remove(13))
+	screen = expand(story, screen, len(screen)-1)
+	show(out, "Jo is voted up, Ann down and spam removed. The reader expands the last marker:", screen)
+
+	screen = expand(story, screen, slices.IndexFunc(screen, isMarker))
+	show(out, "The reader expands the argument:", screen)
+}
+
+func isMarker(row commenttree.Row) bool { return row.Kind == commenttree.Marker }
+
+// expand puts the rows that are behind a marker in its place, as a browser would.
+func expand(story *commenttree.Story, screen []commenttree.Row, at int) []commenttree.Row {
+	rows, err := story.Expand(reader, screen[at].Marker, budget)
+	must(err)
+	return slices.Replace(screen, at, at+1, rows...)
+}
+
+func show(out io.Writer, title string, rows []commenttree.Row) {
+	fmt.Fprintln(out, title)
+	for _, row := range rows {
+		indent := strings.Repeat("  ", row.Depth+1)
+		switch row.Kind {
+		case commenttree.Comment:
+			fmt.Fprintf(out, "%s%s\n", indent, comments[row.ID].text)
+		case commenttree.Placeholder:
+			fmt.Fprintf(out, "%s[removed]\n", indent)
+		case commenttree.Marker:
+			fmt.Fprintf(out, "%s[%d more]\n", indent, row.Hidden)
+		}
+	}
+	fmt.Fprintln(out)
+}
+
+func must(err error) {
+	if err != nil {
+		log.Fatal(err)
+	}
+}

@@ -1,0 +1,49 @@
+package main
+
+import "os"
+
+func Example() {
+	run(os.Stdout)
+	// Output:
+	// The first page, with an editors' pick and one long argument:
+	//   [removed]
+	//     Di: I inspected it. Here is what the load tests mean.
+	//       Ed: Thank you, that's clearer than the article.
+	//   Ann: The new bridge is ten years overdue.
+	//     Bo: And twice its budget.
+	//       Ann: Because people like you kept suing.
+	//         [3 more]
+	//   Flo: Will the number 12 bus use it?
+	//     Gus: From March.
+	//   [4 more]
+	//
+	// Jo is voted up, Ann down and spam removed. The reader expands the last marker:
+	//   [removed]
+	//     Di: I inspected it. Here is what the load tests mean.
+	//       Ed: Thank you, that's clearer than the article.
+	//   Ann: The new bridge is ten years overdue.
+	//     Bo: And twice its budget.
+	//       Ann: Because people like you kept suing.
+	//         [3 more]
+	//   Flo: Will the number 12 bus use it?
+	//     Gus: From March.
+	//   Jo: It has no cycle lane.
+	//   Hal: I'll miss the ferry.
+	//   Kit: Lovely photograph.
+	//
+	// The reader expands the argument:
+	//   [removed]
+	//     Di: I inspected it. Here is what the load tests mean.
+	//       Ed: Thank you, that's clearer than the article.
+	//   Ann: The new bridge is ten years overdue.
+	//     Bo: And twice its budget.
+	//       Ann: Because people like you kept suing.
+	//         Bo: Somebody had to.
+	//           Ann: Nobody had to.
+	//             Bo: Did too.
+	//   Flo: Will the number 12 bus use it?
+	//     Gus: From March.
+	//   Jo: It has no cycle lane.
+	//   Hal: I'll miss the ferry.
+	//   Kit: Lovely photograph.
+}
