@@ -1,6 +1,8 @@
 // The shape of a story's comments: who replies to whom, what's removed, and how much is left to
 // read under each one.
 
+part proofs/tree
+
 // The server's own number for a comment.
 pub type CommentId = Int
 
@@ -11,14 +13,39 @@ pub type Node = Size
 // readable.
 pub const root = 0
 
-// Each list has an item for every node.
 pub type Tree {
   nodes: Map<CommentId, Node>,
   ids: List<CommentId>,
-  parents: List<Node>,
+  pub readonly parents: List<Node>,
   levels: List<Size>,
-  readable: List<Bool>,
+  pub readonly readable: List<Bool>,
   counts: List<Int>,  // The readable comments in each node's subtree, with itself.
+}
+  claim @parents.size > 0 and @ids.size == @parents.size and @levels.size == @parents.size
+  claim @readable.size == @parents.size and @counts.size == @parents.size
+  claim not @readable[root] and @levels[root] == 0
+  claim every node in 1..@parents.size { @parents[node] < node }
+  claim every node in 1..@parents.size { @levels[node] == @levels[@parents[node]] + 1 }
+  // Ids and nodes match one to one.
+  claim every id, node in @nodes { root < node < @ids.size and @ids[node] == id }
+  claim every node in 1..@ids.size { @nodes.get(@ids[node]) == node }
+  // The counts are exact.
+  claim every node, count in @counts { count == count_within(@parents, @readable, node) }
+
+// Whether `node` is `top`, or a reply to it at any depth.
+pub spec fn is_within(parents: [Node], node: Int, top: Int) -> Bool {
+  decreases node
+  claim if result { top <= node }
+
+  node == top
+    or (root < node < parents.size
+      and parents[node] < node
+      and is_within(parents, parents[node], top))
+}
+
+pub spec fn count_within(parents: [Node], readable: [Bool], top: Int) -> Int {
+  range_list(0, readable.size)
+    .count(node => readable.get(node) == true and is_within(parents, node, top))
 }
 
 pub fn Tree.new() -> Tree {
@@ -45,6 +72,7 @@ pub fn Tree.readable_below(self, node: Node) -> Int { @counts[node] - Int(@reada
 pub fn Tree.add(edit self, id: CommentId, parent: Node) -> Node {
   require parent < @parents.size and not @nodes.has(id)
 
+  proof counts_after_adding(@parents, @readable, parent)
   node = @parents.size
   @nodes[id] = node
   @ids.push(id)
@@ -59,14 +87,31 @@ pub fn Tree.add(edit self, id: CommentId, parent: Node) -> Node {
 // The node stays, to hold the place of its replies.
 pub fn Tree.remove(edit self, node: Node) {
   if not @readable[node] { return }
+  proof counts_after_removing(@parents, @readable, node)
   @readable[node] = false
   add_to_counts(edit @counts, @parents, node, -1)
 }
 
 // Changes the count of `node` and of each of its ancestors.
 fn add_to_counts(edit counts: [Int], parents: [Node], node: Node, change: Int) {
+  proved require counts.size == parents.size and node < parents.size
+  proved require every reply in 1..parents.size { parents[reply] < reply }
+  claim every top in 0..counts.size {
+    counts[top] == (old counts)[top] + if is_within(parents, node, top) { change } else { 0 }
+  }
+
   var at = node
   while at != root {
+    invariant at < parents.size
+    invariant every top in 0..at + 1 {
+      counts[top] == (old counts)[top]
+        and is_within(parents, node, top) == is_within(parents, at, top)
+    }
+
+    invariant every top in at + 1..counts.size {
+      counts[top] == (old counts)[top] + if is_within(parents, node, top) { change } else { 0 }
+    }
+
     counts[at] += change
     at = parents[at]
   }
