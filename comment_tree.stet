@@ -23,6 +23,8 @@ pub type Problem =
 
 // One story's comments, and its readers' views of them.
 pub type Story { tree: Tree, ranking: Ranking, views: Map<ReaderId, View>, next_marker: MarkerId }
+  // No reader has a reply without its ancestors.
+  claim every _, view in @views { view.is_sound(@tree) }
 
 // Markers are numbered upward from `first_marker`. If that's random, a marker that a browser kept
 // from before a restart won't be taken for a new one.

@@ -1,7 +1,9 @@
 // A page that's being filled. It takes any comment that fits, along with its ancestors, and keeps
 // count of the rows and of what's still hidden. Which comments to offer it is up to the search.
 
-import ./tree { Node, Tree, root }
+part proofs/page
+
+import ./tree { Node, Tree, count_within, is_within, root }
 
 // How many rows a page may have. Comments, placeholders and markers take one each.
 pub data Budget {
@@ -23,27 +25,97 @@ pub data Slot {
 
 // The tree has to be the same one, unchanged, in every call.
 pub type Page {
-  budget: Budget,
+  pub readonly budget: Budget,
   // The node whose replies the page is for. It has a slot, but no row of its own.
   pub readonly top: Node,
   // The nodes on the page, in the order they were taken. So a parent comes before its replies.
   pub readonly slots: Map<Node, Slot>,
   // The nodes that the reader has, from this page and the earlier ones, and the root.
   pub readonly shown: Set<Node>,
-  rows: Int,
+  pub readonly shown_earlier: ProofOnly<Set<Node>>,
+  pub readonly rows: Int,
   branch_rows: List<Int>,
+}
+
+// Whether everything that's shown has its ancestors shown too.
+pub spec fn is_connected(parents: [Node], shown: Set<Node>) -> Bool {
+  shown.has(root) and every node in shown {
+    node < parents.size and (node == root or shown.has(parents[node]))
+  }
+}
+
+// The reply to `top` that `node` is, or is under. It's none if `node` isn't below `top`.
+pub spec fn reply_toward(parents: [Node], node: Int, top: Int) -> Node? {
+  decreases node
+
+  if not (root < node < parents.size and parents[node] < node) { return none }
+  if parents[node] == top { node } else { reply_toward(parents, parents[node], top) }
+}
+
+// What a marker under `top` stands for: the replies to `top` that aren't shown, and all below them.
+// This counts the readable ones, one by one.
+pub spec fn count_behind(tree: Tree, shown: [Node], top: Int) -> Int {
+  range_list(0, tree.readable.size).count(node => is_behind(tree, shown, node, top))
+}
+
+pub spec fn is_behind(tree: Tree, shown: [Node], node: Int, top: Int) -> Bool {
+  tree.readable.get(node) == true
+    and reply_toward(tree.parents, node, top) is some(reply)
+    and not shown.has(reply)
+}
+
+// What holds of a page whichever nodes it's offered, and in any order.
+pub spec fn Page.is_sound(self, tree: Tree) -> Bool {
+  is_connected(tree.parents, @shown)
+    and @slots.has(@top)
+    and @shown_earlier.has(@top)
+    and (every node: Node {
+      @shown.has(node) == (@shown_earlier.has(node) or @slots.has(node))
+    })
+    and (every node, _ in @slots {
+      node == @top
+        or (node != root and not @shown_earlier.has(node) and tree.readable_within(node) > 0)
+    })
+    and (every node, slot in @slots { slot.hidden == count_behind(tree, @shown.keys(), node) })
+    and @rows == @slots.size - 1 + @slots.values().count(slot => slot.hidden > 0)
+}
+
+// Whether this is a sound page that began as `start` did.
+pub spec fn Page.follows(self, start: Page, tree: Tree) -> Bool {
+  @is_sound(tree)
+    and @top == start.top
+    and @budget == start.budget
+    and identical(@shown_earlier, start.shown_earlier)
 }
 
 // Starts a page of the replies to `top`, for a reader who already has the nodes in `shown`.
 pub fn Page.new(tree: Tree, take shown: Set<Node>, top: Node, budget: Budget) -> Page {
+  proved require is_connected(tree.parents, shown) and shown.has(top)
+  claim result.is_sound(tree) and result.rows <= 1
+  claim result.top == top and result.budget == budget and identical(result.shown_earlier, shown)
+
+  proof all_behind(tree, [], top)
   var hidden = tree.readable_below(top)
-  for node in shown {
+  for at in 0..shown.size {
+    invariant hidden == count_behind(tree, shown.keys()[..at], top)
+
+    node = shown.key_at(at)
+    proof behind_after_showing(tree, shown.keys()[..at], node, top)
+    prove shown.keys()[..at + 1] == shown.keys()[..at] + [node]
     if node != root and tree.parent(node) == top { hidden -= tree.readable_within(node) }
   }
 
   var slots = Map<Node, Slot>()
   slots[top] = Slot { hidden, branch: 0 }
-  Page { budget, top, slots, shown, rows: Int(hidden > 0), branch_rows: [] }
+  Page {
+    budget,
+    top,
+    slots,
+    shown_earlier: proof_only(shown),
+    shown,
+    rows: Int(hidden > 0),
+    branch_rows: [],
+  }
 }
 
 pub fn Page.is_empty(self) -> Bool { @slots.size == 1 }
@@ -52,24 +124,50 @@ pub fn Page.into_shown(take self) -> Set<Node> { @shown }
 
 // Puts `node` on the page with its ancestors, if they all fit. Returns whether it's there now.
 pub fn Page.offer(edit self, tree: Tree, node: Node) -> Bool {
+  proved require @is_sound(tree) and @rows <= @budget.rows
+  claim @follows(old self, tree) and @rows <= @budget.rows
+
   if not @fits(tree, node) { return false }
 
   var path = List<Node>(), at = node
   while not @shown.has(at) {
+    invariant @is_path(tree, path, node, at)
+    invariant @anchor(tree, at) == @anchor(tree, node)
+    invariant tree.readable_within(at) > 0
+
+    proof within_parent(tree, at)
     path.push(at)
     at = tree.parent(at)
   }
 
-  for step in reverse path { @place(tree, step) }
+  for left, step in reverse path {
+    invariant @follows(old self, tree)
+    invariant every i in 0..left { not @shown.has(path[i]) }
+    invariant left < path.size or identical(self, old self)
+    invariant if path.get(left) is some(last) {
+      @slots.get(last)?.hidden == tree.readable_below(last)
+        and @rows == old @rows + (old self).rows_to_show(tree, last, 0)
+    }
+
+    proof within_parent(tree, step)
+    @place(tree, step)
+  }
+
   true
 }
 
 // Returns whether `offer` would take `node`. Taking a node never frees a row, so one that doesn't
 // fit now never will, and nor will its replies.
-pub fn Page.fits(self, tree: Tree, node: Node) -> Bool { @spare_rows(tree, node) is not none }
+pub fn Page.fits(self, tree: Tree, node: Node) -> Bool {
+  proved require @shown.has(root)
+
+  @spare_rows(tree, node) is not none
+}
 
 // Returns false if no more replies to `node` can fit, which saves trying each of them.
 pub fn Page.may_fit_replies(self, tree: Tree, node: Node) -> Bool {
+  proved require @shown.has(root)
+
   spare = @spare_rows(tree, node) else return false
 
   // A last reply can take the row of its marker.
@@ -79,11 +177,25 @@ pub fn Page.may_fit_replies(self, tree: Tree, node: Node) -> Bool {
 // Returns how many more rows could go under `node` once it's on the page. That's none if it doesn't
 // fit, if it has nothing to read, or if it belongs to another of the reader's pages or markers.
 fn Page.spare_rows(self, tree: Tree, node: Node) -> Int? {
+  proved require @shown.has(root)
+  claim if result is not none {
+    node < tree.parents.size
+      and tree.readable_within(node) > 0
+      and @slots.has(@anchor(tree, node))
+      and @rows + @rows_to_show(tree, node, 0) <= @budget.rows
+  }
+
   if tree.readable_within(node) == 0 { return none }
 
   // Each missing node takes a row, and another if anything is left behind its marker.
   var at = node, added = 0, revealed = 0
   while not @shown.has(at) {
+    invariant at < tree.parents.size and tree.readable_within(at) > 0
+    invariant added >= 0 and (added > 0) == (revealed > 0)
+    invariant @anchor(tree, at) == @anchor(tree, node)
+    invariant added + @rows_to_show(tree, at, revealed) == @rows_to_show(tree, node, 0)
+
+    proof within_parent(tree, at)
     added += 1 + Int(tree.readable_below(at) > revealed)
     revealed = tree.readable_within(at)
     at = tree.parent(at)
@@ -98,6 +210,29 @@ fn Page.spare_rows(self, tree: Tree, node: Node) -> Int? {
 
 // Moves `node` out from behind the marker of its parent, which is on the page.
 fn Page.place(edit self, tree: Tree, node: Node) {
+  proved require @is_sound(tree) and node < tree.parents.size and not @shown.has(node)
+  proved require @slots.has(tree.parent(node)) and tree.readable_within(node) > 0
+  claim @follows(old self, tree)
+  claim every other: Node {
+    @shown.has(other) == ((old @shown).has(other) or other == node)
+  }
+
+  claim @slots.has(node) and @slots[node].hidden == tree.readable_below(node)
+  claim @rows
+    == old @rows
+      + 1
+      + Int(tree.readable_below(node) > 0)
+      - Int((old @slots)[tree.parent(node)].hidden == tree.readable_within(node))
+
+  proof all_behind(tree, @shown.keys() + [node], node)
+  prove every top in 0..tree.parents.size {
+    count_behind(tree, @shown.keys() + [node], top)
+      == count_behind(tree, @shown.keys(), top)
+        - if tree.parent(node) == top { tree.readable_within(node) } else { 0 }
+  } by {
+    behind_after_showing(tree, @shown.keys(), node, top)
+  }
+
   parent = tree.parent(node)
   @slots[parent].hidden -= tree.readable_within(node)
   freed = Int(@slots[parent].hidden == 0)
@@ -111,4 +246,5 @@ fn Page.place(edit self, tree: Tree, node: Node) {
 
   @slots[node] = Slot { hidden, branch }
   @shown.add(node)
+  prove @shown.keys() == (old @shown).keys() + [node]
 }

@@ -19,12 +19,17 @@ fn Lead.rank(self) -> Rank {
 fn is_better(a: Lead, b: Lead) -> Bool { a.rank() < b.rank() }
 
 pub fn fill(edit page: Page, tree: Tree, ranking: Ranking) {
+  proved require page.is_sound(tree) and page.rows <= page.budget.rows
+  claim page.follows(old page, tree) and page.rows <= page.budget.rows
+
   var leads = Heap<Lead>()
   if first_hidden_reply(page, ranking, page.top) is some(first) {
     leads.push(:replies(first), is_better)
   }
 
   while leads.pop(is_better) is some(lead) {
+    invariant page.follows(old page, tree) and page.rows <= page.budget.rows
+
     match lead {
       :comment(rank) => _ = page.offer(tree, rank.node)
       :replies(reply) => follow(edit leads, reply, page, tree, ranking)
@@ -36,6 +41,8 @@ pub fn fill(edit page: Page, tree: Tree, ranking: Ranking) {
 
 // Splits a lead into the reply itself, the replies to it, and its later siblings.
 fn follow(edit leads: Heap<Lead>, reply: Reply, page: Page, tree: Tree, ranking: Ranking) {
+  proved require page.is_sound(tree)
+
   if not page.may_fit_replies(tree, reply.parent) { return }
 
   if ranking.next_reply(reply, node => not page.shown.has(node)) is some(sibling) {
@@ -54,8 +61,13 @@ fn follow(edit leads: Heap<Lead>, reply: Reply, page: Page, tree: Tree, ranking:
 // When every hidden comment is under more placeholders than fit, an empty page would leave the
 // reader stuck. So this goes as far toward the best of them as it can.
 fn advance_through_placeholders(edit page: Page, tree: Tree, ranking: Ranking) {
+  proved require page.is_sound(tree) and page.rows <= page.budget.rows
+  claim page.follows(old page, tree) and page.rows <= page.budget.rows
+
   var at: Node = page.top
   while first_hidden_reply(page, ranking, at) is some(reply) and page.offer(tree, reply.node) {
+    invariant page.follows(old page, tree) and page.rows <= page.budget.rows
+
     at = reply.node
   }
 }

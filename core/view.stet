@@ -1,7 +1,7 @@
 // What one reader has been shown of a story, and the markers that they can still expand.
 
 import ./layout { MarkerId, Row }
-import ./page { Budget, Page }
+import ./page { Budget, Page, is_connected }
 import ./ranking { Ranking }
 import ./search
 import ./tree { Node, Tree, root }
@@ -15,6 +15,11 @@ pub type View {
   // The story's next marker id when this view last got a page. Every page uses up at least one, so
   // this is higher for a view that was used more recently.
   pub readonly last_used: Int,
+}
+
+// Whether every node that's shown has its ancestors shown, and every marker is under a shown node.
+pub spec fn View.is_sound(self, tree: Tree) -> Bool {
+  is_connected(tree.parents, @shown) and every _, node in @markers { @shown.has(node) }
 }
 
 pub fn View.new() -> View { View { shown: Set.of([root]), markers: Map(), last_used: 0 } }
@@ -31,11 +36,16 @@ pub fn View.show_replies(
   budget: Budget,
   edit next_marker: MarkerId,
 ) -> List<Row> {
+  proved require @is_sound(tree) and @shown.has(top) and budget.is_usable()
+  claim @is_sound(tree)
+
   var page = Page.new(tree, replace(edit @shown, Set()), top, budget)
   search.fill(edit page, tree, ranking)
   rows = layout.rows(page, tree, next_marker)
 
   for at in 0..page.slots.size {
+    invariant every _, node in @markers { page.shown.has(node) }
+
     if page.slots.value_at(at).hidden > 0 { @markers[next_marker + at] = page.slots.key_at(at) }
   }
 

@@ -1,0 +1,132 @@
+part of page
+
+// The nearest of `node` and its ancestors that's shown.
+spec fn Page.anchor(self, tree: Tree, node: Int) -> Node {
+  decreases node
+
+  if not (root < node < tree.parents.size) { return root }
+  if @shown.has(node) { node } else { @anchor(tree, tree.parents[node]) }
+}
+
+// The rows that `node` and its ancestors would add, if `revealed` comments below it were out from
+// behind its marker.
+spec fn Page.rows_to_show(self, tree: Tree, node: Int, revealed: Int) -> Int {
+  decreases node
+
+  if not (root <= node < tree.parents.size) { return 0 }
+  if node == root or @shown.has(node) {
+    return -Int(revealed > 0 and @slots.get(node)?.hidden == revealed)
+  }
+
+  1
+    + Int(tree.readable_below(node) > revealed)
+    + @rows_to_show(tree, tree.parents[node], tree.readable_within(node))
+}
+
+// Whether `path` leads up from `start` to just below `end`, through hidden nodes that have
+// something to read.
+spec fn Page.is_path(self, tree: Tree, path: [Node], start: Node, end: Node) -> Bool {
+  end < tree.parents.size and (path.first() else end) == start and every i, step in path {
+    root < step < tree.parents.size
+      and not @shown.has(step)
+      and tree.readable_within(step) > 0
+      and tree.parents[step] == (path.get(i + 1) else end)
+      and end < step
+      and every j in 0..i { step < path[j] }
+  }
+}
+
+// A node is below `top` just when some reply leads toward it.
+proof fn toward_is_below(tree: Tree, node: Int, top: Int) {
+  decreases node
+  claim (reply_toward(tree.parents, node, top) is not none)
+    == (node != top and is_within(tree.parents, node, top))
+  claim if reply_toward(tree.parents, node, top) is some(reply) {
+    root < reply < tree.parents.size and tree.parents[reply] == top
+  }
+
+  if root < node < tree.parents.size { toward_is_below(tree, tree.parents[node], top) }
+}
+
+// A reply leads toward the nodes in its subtree, and no others.
+proof fn toward_is_within(tree: Tree, node: Int, reply: Node) {
+  require root < reply < tree.parents.size
+  decreases node
+  claim (reply_toward(tree.parents, node, tree.parents[reply]) == reply)
+    == is_within(tree.parents, node, reply)
+
+  if root < node < tree.parents.size { toward_is_within(tree, tree.parents[node], reply) }
+}
+
+proof fn count_of_parts(
+  nodes: [Int],
+  whole: fn(Int) -> Bool,
+  one: fn(Int) -> Bool,
+  other: fn(Int) -> Bool,
+) {
+  require every node in nodes { Int(whole(node)) == Int(one(node)) + Int(other(node)) }
+  claim nodes.count(whole) == nodes.count(one) + nodes.count(other)
+}
+
+// While none of a node's replies is shown, its marker stands for all that's below it.
+proof fn all_behind(tree: Tree, shown: [Node], top: Node) {
+  require top < tree.parents.size
+  require every node in shown { node == root or tree.parents.get(node) != top }
+  claim count_behind(tree, shown, top) == tree.readable_below(top)
+
+  prove every node in 0..tree.parents.size {
+    is_behind(tree, shown, node, top)
+      == (tree.readable[node] and node != top and is_within(tree.parents, node, top))
+  } by {
+    toward_is_below(tree, node, top)
+  }
+
+  count_differs_at(
+    range_list(0, tree.readable.size),
+    top,
+    node => is_behind(tree, shown, node, top),
+    node => tree.readable.get(node) == true and is_within(tree.parents, node, top),
+  )
+}
+
+// Showing a node takes its subtree from behind its parent's marker, and changes no other.
+proof fn behind_after_showing(tree: Tree, shown: [Node], reply: Node, top: Int) {
+  require reply < tree.parents.size and not shown.has(reply)
+  claim count_behind(tree, shown + [reply], top)
+    == count_behind(tree, shown, top)
+      - if reply != root and tree.parents[reply] == top { tree.readable_within(reply) } else { 0 }
+
+  if reply != root and tree.parents[reply] == top {
+    prove every node in 0..tree.parents.size {
+      (reply_toward(tree.parents, node, top) == reply) == is_within(tree.parents, node, reply)
+    } by {
+      toward_is_within(tree, node, reply)
+    }
+
+    count_of_parts(
+      range_list(0, tree.readable.size),
+      node => is_behind(tree, shown, node, top),
+      node => is_behind(tree, shown + [reply], node, top),
+      node => tree.readable.get(node) == true and is_within(tree.parents, node, reply),
+    )
+  } else {
+    prove every node in 0..tree.parents.size { reply_toward(tree.parents, node, top) != reply } by {
+      toward_is_below(tree, node, top)
+    }
+
+    count_same(
+      range_list(0, tree.readable.size),
+      node => is_behind(tree, shown, node, top),
+      node => is_behind(tree, shown + [reply], node, top),
+    )
+  }
+}
+
+// What's readable in a subtree is also readable below its parent.
+proof fn within_parent(tree: Tree, node: Node) {
+  require root < node < tree.parents.size
+  claim 0 <= tree.readable_within(node) <= tree.readable_below(tree.parents[node])
+
+  all_behind(tree, [], tree.parents[node])
+  behind_after_showing(tree, [], node, tree.parents[node])
+}
