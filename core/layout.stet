@@ -1,7 +1,7 @@
 // Turns a filled page into the rows that a reader sees.
 
 import ./page { Page }
-import ./tree { CommentId, Node, Tree }
+import ./tree { CommentId, Node, Tree, count_within }
 
 // Names one marker, which the reader can expand once.
 pub type MarkerId = Int
@@ -21,15 +21,69 @@ pub data Row {
   content: Content,
 }
 
+// Whether this is the row of comment `id`, or its placeholder.
+pub spec fn Row.is_for(self, id: CommentId) -> Bool {
+  @content == :comment(id) or @content == :placeholder(id)
+}
+
+// Whether a row that's for a comment shows it if it's readable, and otherwise only holds the place
+// of readable replies.
+pub spec fn Row.respects_removals(self, tree: Tree) -> Bool {
+  match @content {
+    :comment(id) => tree.find(id) is some(node) and tree.readable[node]
+    :placeholder(id) => tree.find(id) is some(node)
+      and not tree.readable[node]
+      and count_within(tree.parents, tree.readable, node) > 0
+    :marker(_) => true
+  }
+}
+
+// Whether a row that's a marker has the id and the count of one of the page's slots.
+pub spec fn Row.matches_slot(self, page: Page, first_marker: MarkerId) -> Bool {
+  :marker(marker) = @content else return true
+  at = marker.id - first_marker
+  0 <= at < page.slots.size
+    and marker.hidden == page.slots.value_at(at).hidden
+    and marker.hidden > 0
+}
+
 // The line that a slot's own row is on, and the line of its marker if it has one.
 type Lines { own: Int, marker: Int }
 
 // Returns the rows in reading order: each node, then its replies as they were taken, then its
 // marker. The slot at position n has the marker `first_marker + n`.
 pub fn rows(page: Page, tree: Tree, first_marker: MarkerId) -> List<Row> {
+  proved require page.is_sound(tree)
+  claim result.size == page.rows
+  claim every row in result {
+    row.respects_removals(tree) and row.matches_slot(page, first_marker)
+  }
+
+  claim every id: CommentId {
+    result.count(row => row.is_for(id))
+      == Int(tree.find(id) is some(node) and node != page.top and page.slots.has(node))
+  }
+
   lines = assign_lines(page, tree)
   var numbered = List<(Int, Row)>()
   for at in 0..page.slots.size {
+    invariant numbered.size
+      == at
+        - Int(page.slots.position(page.top) is some(top) and top < at)
+        + page.slots.values()[..at].count(slot => slot.hidden > 0)
+    invariant every (_, row) in numbered {
+      row.respects_removals(tree) and row.matches_slot(page, first_marker)
+    }
+
+    invariant every id: CommentId {
+      numbered.count(((_, row)) => row.is_for(id)) == Int(
+        tree.find(id) is some(node)
+          and node != page.top
+          and page.slots.position(node) is some(place)
+          and place < at
+      )
+    }
+
     node = page.slots.key_at(at)
     if node != page.top { numbered.push((lines[at].own, row_of(tree, node))) }
 
