@@ -25,6 +25,32 @@ pub type Problem =
 pub type Story { tree: Tree, ranking: Ranking, views: Map<ReaderId, View>, next_marker: MarkerId }
   // No reader has a reply without its ancestors.
   claim every _, view in @views { view.is_sound(@tree) }
+  // A comment keeps its node and its parent, and a removal is final.
+  claim every method {
+    every id: CommentId {
+      if (old @tree).find(id) is some(node) {
+        @tree.find(id) == node
+          and @tree.parents[node] == (old @tree).parents[node]
+          and ((old @tree).readable[node] or not @tree.readable[node])
+      }
+    }
+  }
+
+// Whether `rows` keeps the rules, as a page for a reader who had the nodes in `earlier`.
+spec fn Story.is_good_page(self, rows: [Row], reader: ReaderId, earlier: Set<Node>) -> Bool {
+  @views.get(reader) is some(view)
+    and view.gained_just(rows, earlier, @tree)
+    and every row in rows {
+      row.respects_removals(@tree) and view.backs_marker(row, @tree)
+    }
+}
+
+// Whether the comments and every other reader's view are as they were in `before`.
+spec fn Story.changed_only(self, reader: ReaderId, before: Story) -> Bool {
+  identical(@tree, before.tree) and every other: ReaderId {
+    other == reader or identical(@views.get(other), before.views.get(other))
+  }
+}
 
 // Markers are numbered upward from `first_marker`. If that's random, a marker that a browser kept
 // from before a restart won't be taken for a new one.
@@ -34,6 +60,18 @@ export fn Story.new(first_marker: Size) -> Story {
 
 // Adds a comment with a score of 0. A top-level comment has no parent.
 export fn Story.add(edit self, id: CommentId, parent: CommentId?) fails Problem {
+  claim fails
+    == ((old @tree).find(id) is not none
+      or (parent is some(known) and (old @tree).find(known) is none))
+  claim if fails { identical(self, old self) }
+  claim if succeeds {
+    @tree.find(id) is some(added)
+      and @tree.readable == old @tree.readable + [true]
+      and @tree.parents[added] == if parent is some(known) { @tree.find(known) } else { root }
+  }
+
+  claim identical(@views, old @views)
+
   if @tree.find(id) is not none { fail :duplicate_comment }
   parent_node: Node = match parent {
     some(parent_id) => @tree.find(parent_id) else fail :unknown_parent
@@ -46,18 +84,34 @@ export fn Story.add(edit self, id: CommentId, parent: CommentId?) fails Problem 
 
 // Sets a comment's score. A higher one is better.
 export fn Story.set_score(edit self, id: CommentId, score: Int) fails Problem {
+  claim fails == (@tree.find(id) is none)
+  claim if fails { identical(self, old self) }
+  claim identical(@tree, old @tree) and identical(@views, old @views)
+
   node = @tree.find(id) else fail :unknown_comment
   @ranking.set_score(@tree, node, score)
 }
 
 // Makes a comment an editors' pick, which outranks any score, or takes that back.
 export fn Story.set_pick(edit self, id: CommentId, is_pick: Bool) fails Problem {
+  claim fails == (@tree.find(id) is none)
+  claim if fails { identical(self, old self) }
+  claim identical(@tree, old @tree) and identical(@views, old @views)
+
   node = @tree.find(id) else fail :unknown_comment
   @ranking.set_pick(@tree, node, is_pick)
 }
 
 // Removes a comment for good. Its replies stay readable, under a placeholder.
 export fn Story.remove(edit self, id: CommentId) fails Problem {
+  claim fails == (@tree.find(id) is none)
+  claim if fails { identical(self, old self) }
+  claim if @tree.find(id) is some(removed) {
+    @tree.readable == (old @tree.readable).with_item_at(removed, false)
+  }
+
+  claim identical(@views, old @views)
+
   node = @tree.find(id) else fail :unknown_comment
   @tree.remove(node)
   @ranking.update(@tree, node)
@@ -65,6 +119,14 @@ export fn Story.remove(edit self, id: CommentId) fails Problem {
 
 // Returns the story's first page, and starts a new view in place of any that the reader had.
 export fn Story.open(edit self, reader: ReaderId, budget: Budget) -> List<Row> fails Problem {
+  claim fails == (budget.rows < 3 or budget.branch_rows < 2)
+  claim if fails { identical(self, old self) }
+  claim if succeeds {
+    @is_good_page(result, reader, Set.of([root])) and result.size <= budget.rows
+  }
+
+  claim @changed_only(reader, old self)
+
   if not budget.is_usable() { fail :budget_too_small }
 
   var view = View.new()
@@ -76,6 +138,16 @@ export fn Story.open(edit self, reader: ReaderId, budget: Budget) -> List<Row> f
 // Returns the rows that go in place of a marker, and uses that marker up.
 export fn Story.expand(edit self, reader: ReaderId, marker: MarkerId, budget: Budget) -> List<Row>
     fails Problem {
+  spec is_live = (old @views).get(reader) is some(before) and before.markers.has(marker)
+
+  claim fails == (budget.rows < 3 or budget.branch_rows < 2 or not is_live)
+  claim if fails { identical(self, old self) }
+  claim if succeeds {
+    @is_good_page(result, reader, (old @views)[reader].shown) and result.size <= budget.rows
+  }
+
+  claim @changed_only(reader, old self)
+
   if not budget.is_usable() { fail :budget_too_small }
 
   edit view = @views.get(reader) else fail :stale_marker
@@ -84,11 +156,19 @@ export fn Story.expand(edit self, reader: ReaderId, marker: MarkerId, budget: Bu
 }
 
 // Drops a reader's view, if they have one. Its markers become stale.
-export fn Story.forget(edit self, reader: ReaderId) { _ = @views.swap_remove(reader) }
+export fn Story.forget(edit self, reader: ReaderId) {
+  claim not @views.has(reader) and @changed_only(reader, old self)
+
+  _ = @views.swap_remove(reader)
+}
 
 // Drops all but the `keep` views that were most recently opened or expanded. Readers leave without
 // saying so, and this is how a server bounds the memory that they take.
 export fn Story.trim_views(edit self, keep: Int) fails Problem {
+  // A view is dropped whole, or kept as it was.
+  claim every reader, view in @views { identical((old @views).get(reader), some(view)) }
+  claim identical(@tree, old @tree)
+
   // A ranged type would stop the call instead, and the host would lose the story.
   if keep < 0 { fail :negative_count }
   if @views.size <= keep { return }

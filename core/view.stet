@@ -1,10 +1,10 @@
 // What one reader has been shown of a story, and the markers that they can still expand.
 
 import ./layout { MarkerId, Row }
-import ./page { Budget, Page, is_connected }
+import ./page { Budget, Page, count_behind, is_connected }
 import ./ranking { Ranking }
 import ./search
-import ./tree { Node, Tree, root }
+import ./tree { CommentId, Node, Tree, root }
 
 pub type View {
   // The nodes that were sent as comments or as placeholders, and the root.
@@ -20,6 +20,24 @@ pub type View {
 // Whether every node that's shown has its ancestors shown, and every marker is under a shown node.
 pub spec fn View.is_sound(self, tree: Tree) -> Bool {
   is_connected(tree.parents, @shown) and every _, node in @markers { @shown.has(node) }
+}
+
+// Whether this view has all of `earlier`, and `rows` has one row for each comment that it has
+// gained since, and no row for any other.
+pub spec fn View.gained_just(self, rows: [Row], earlier: Set<Node>, tree: Tree) -> Bool {
+  (every node in earlier { @shown.has(node) }) and every id: CommentId {
+    rows.count(row => row.is_for(id))
+      == Int(tree.find(id) is some(node) and @shown.has(node) and not earlier.has(node))
+  }
+}
+
+// Whether a row that's a marker can be expanded in this view, and has the exact number of readable
+// comments that are behind it.
+pub spec fn View.backs_marker(self, row: Row, tree: Tree) -> Bool {
+  :marker(marker) = row.content else return true
+  @markers.get(marker.id) is some(top)
+    and marker.hidden == count_behind(tree, @shown.keys(), top)
+    and marker.hidden > 0
 }
 
 pub fn View.new() -> View { View { shown: Set.of([root]), markers: Map(), last_used: 0 } }
@@ -38,6 +56,9 @@ pub fn View.show_replies(
 ) -> List<Row> {
   proved require @is_sound(tree) and @shown.has(top) and budget.is_usable()
   claim @is_sound(tree)
+  claim @gained_just(result, old @shown, tree)
+  claim every row in result { row.respects_removals(tree) and @backs_marker(row, tree) }
+  claim result.size <= budget.rows
 
   var page = Page.new(tree, replace(edit @shown, Set()), top, budget)
   search.fill(edit page, tree, ranking)
@@ -45,6 +66,10 @@ pub fn View.show_replies(
 
   for at in 0..page.slots.size {
     invariant every _, node in @markers { page.shown.has(node) }
+    invariant every done in 0..at {
+      page.slots.value_at(done).hidden <= 0
+        or @markers.get(next_marker + done) == page.slots.key_at(done)
+    }
 
     if page.slots.value_at(at).hidden > 0 { @markers[next_marker + at] = page.slots.key_at(at) }
   }
