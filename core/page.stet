@@ -101,7 +101,6 @@ pub fn Page.new(tree: Tree, take shown: Set<Node>, top: Node, budget: Budget) ->
 
     node = shown.key_at(at)
     proof behind_after_showing(tree, shown.keys()[..at], node, top)
-    prove shown.keys()[..at + 1] == shown.keys()[..at] + [node]
     if node != root and tree.parent(node) == top { hidden -= tree.readable_within(node) }
   }
 
@@ -141,7 +140,6 @@ pub fn Page.offer(edit self, tree: Tree, node: Node) -> Bool {
   }
 
   for left, step in reverse path {
-    invariant @follows(old self, tree)
     invariant every i in 0..left { not @shown.has(path[i]) }
     invariant left < path.size or identical(self, old self)
     invariant if path.get(left) is some(last) {

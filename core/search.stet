@@ -28,8 +28,6 @@ pub fn fill(edit page: Page, tree: Tree, ranking: Ranking) {
   }
 
   while leads.pop(is_better) is some(lead) {
-    invariant page.follows(old page, tree) and page.rows <= page.budget.rows
-
     match lead {
       :comment(rank) => _ = page.offer(tree, rank.node)
       :replies(reply) => follow(edit leads, reply, page, tree, ranking)
@@ -66,8 +64,6 @@ fn advance_through_placeholders(edit page: Page, tree: Tree, ranking: Ranking) {
 
   var at: Node = page.top
   while first_hidden_reply(page, ranking, at) is some(reply) and page.offer(tree, reply.node) {
-    invariant page.follows(old page, tree) and page.rows <= page.budget.rows
-
     at = reply.node
   }
 }

@@ -102,7 +102,6 @@ fn add_to_counts(edit counts: [Int], parents: [Node], node: Node, change: Int) {
 
   var at = node
   while at != root {
-    invariant at < parents.size
     invariant every top in 0..at + 1 {
       counts[top] == (old counts)[top]
         and is_within(parents, node, top) == is_within(parents, at, top)

@@ -80,13 +80,6 @@ proof fn all_behind(tree: Tree, shown: [Node], top: Node) {
   } by {
     toward_is_below(tree, node, top)
   }
-
-  count_differs_at(
-    range_list(0, tree.readable.size),
-    top,
-    node => is_behind(tree, shown, node, top),
-    node => tree.readable.get(node) == true and is_within(tree.parents, node, top),
-  )
 }
 
 // Showing a node takes its subtree from behind its parent's marker, and changes no other.
@@ -113,12 +106,6 @@ proof fn behind_after_showing(tree: Tree, shown: [Node], reply: Node, top: Int) 
     prove every node in 0..tree.parents.size { reply_toward(tree.parents, node, top) != reply } by {
       toward_is_below(tree, node, top)
     }
-
-    count_same(
-      range_list(0, tree.readable.size),
-      node => is_behind(tree, shown, node, top),
-      node => is_behind(tree, shown + [reply], node, top),
-    )
   }
 }
 

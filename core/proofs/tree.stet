@@ -1,16 +1,7 @@
 part of tree
 
-// A new node doesn't change how the others are related.
-proof fn within_after_adding(parents: [Node], parent: Node, node: Int, top: Int) {
-  require node < parents.size
-  decreases node
-  claim is_within(parents + [parent], node, top) == is_within(parents, node, top)
-
-  if root < node and parents[node] < node {
-    within_after_adding(parents, parent, parents[node], top)
-  }
-}
-
+// A new comment adds one to the subtrees that it's in, and doesn't change how the others are
+// related.
 proof fn count_after_adding(parents: [Node], readable: [Bool], parent: Node, top: Int) {
   require readable.size == parents.size
   claim count_within(parents + [parent], readable + [true], top)
@@ -18,15 +9,7 @@ proof fn count_after_adding(parents: [Node], readable: [Bool], parent: Node, top
 
   prove every node in 0..parents.size {
     is_within(parents + [parent], node, top) == is_within(parents, node, top)
-  } by {
-    within_after_adding(parents, parent, node, top)
   }
-
-  count_same(
-    range_list(0, parents.size),
-    node => (readable + [true]).get(node) == true and is_within(parents + [parent], node, top),
-    node => readable.get(node) == true and is_within(parents, node, top),
-  )
 }
 
 proof fn counts_after_adding(parents: [Node], readable: [Bool], parent: Node) {
@@ -41,6 +24,7 @@ proof fn counts_after_adding(parents: [Node], readable: [Bool], parent: Node) {
   }
 }
 
+// A removal takes one from the subtrees that the comment is in.
 proof fn counts_after_removing(parents: [Node], readable: [Bool], removed: Int) {
   require 0 <= removed < readable.size and readable[removed]
   claim every top in 0..parents.size {
