@@ -1,7 +1,8 @@
 // A slow, plain version of the rules in NOTES.md. It calls nothing of the library's, and keeps no
 // counts or indexes: it tries each comment in turn, and draws the whole page to see if it fits.
 
-// A comment's id is its position in the list of them.
+// The model knows a comment by its position in the order of reports, and never sees the server's
+// id.
 pub data Comment { parent: Int?, score: Int = 0, is_pick: Bool = false, is_removed: Bool = false }
 
 // A marker has the id of the comment that it's under, and a count.

@@ -5,47 +5,59 @@ import random
 import /comment_tree { Story }
 import /core/layout { Row }
 import /core/page { Budget }
+import /core/tree { CommentId }
 import ./model { Comment, Line }
 
-// A reader's screen is their first page, with each expansion put in place of its marker.
-type World { story: Story, comments: List<Comment>, screens: List<List<Row>> }
-
-fn World.new() -> World {
-  World { story: Story.new(0), comments: [], screens: [[], [], []] }
+type World {
+  story: Story,
+  comments: List<Comment>,
+  // What the story calls each comment. These are in no order, so an id says nothing about age.
+  story_ids: List<CommentId>,
+  // A reader's screen is their first page, with each expansion put in place of its marker. Its rows
+  // have the model's ids.
+  screens: List<List<Row>>,
 }
 
-fn World.add(edit self, parent: Int?) {
-  @story.add(@comments.size, parent)
+fn World.new() -> World {
+  World { story: Story.new(0), comments: [], story_ids: [], screens: [[], [], []] }
+}
+
+fn World.add(edit self, parent: Int?, edit rng: random.Rng) {
+  var story_id = any_id(edit rng)
+  while @story_ids.has(story_id) { story_id = any_id(edit rng) }
+
+  @story.add(story_id, parent.map(id => @story_ids[id]))
+  @story_ids.push(story_id)
   @comments.push(Comment { parent })
 }
 
 fn World.vote(edit self, id: Int, edit rng: random.Rng) {
   @comments[id].score = rng.below(7) - 3  // With so few scores, ties are common.
-  @story.set_score(id, @comments[id].score)
+  @story.set_score(@story_ids[id], @comments[id].score)
 }
 
 fn World.change_at_random(edit self, edit rng: random.Rng) {
-  if @comments.is_empty() { return @add(none) }
+  if @comments.is_empty() { return @add(none, edit rng) }
 
   id = rng.below(@comments.size)
   match rng.below(12) {
-    0..=1 => @add(none)
-    2..=3 => @add(id)
-    4..=5 => @add(@comments.size - 1)  // This makes long chains.
+    0..=1 => @add(none, edit rng)
+    2..=3 => @add(id, edit rng)
+    4..=5 => @add(@comments.size - 1, edit rng)  // This makes long chains.
     6..=8 => @vote(id, edit rng)
     9 => {
       @comments[id].is_pick = not @comments[id].is_pick
-      @story.set_pick(id, @comments[id].is_pick)
+      @story.set_pick(@story_ids[id], @comments[id].is_pick)
     }
     else => {
       @comments[id].is_removed = true
-      @story.remove(id)
+      @story.remove(@story_ids[id])
     }
   }
 }
 
 fn World.open(edit self, reader: Int, budget: Budget) {
-  rows = @story.open(reader, budget)
+  rows = @with_model_ids(@story.open(reader, budget))
   expected = model.page(@comments, [], none, budget.rows, budget.branch_rows)
   expect lines_of(rows, 0) == expected
   @screens[reader] = rows
@@ -59,7 +71,7 @@ fn World.expand(edit self, reader: Int, budget: Budget, edit rng: random.Rng) ->
   at = rng.choice(places) else return false
   :marker(marker) = screen[at].content else panic("it was chosen as a marker")
 
-  rows = @story.expand(reader, marker.id, budget)
+  rows = @with_model_ids(@story.expand(reader, marker.id, budget))
   expected = model.page(@comments, ids(screen), above(screen, at), budget.rows, budget.branch_rows)
   expect lines_of(screen[..at] + rows, at) == expected
   @screens[reader] = screen[..at] + rows + screen[at + 1..]
@@ -74,6 +86,21 @@ fn World.check_screen(self, reader: Int) {
   for at, row in screen {
     if id_of(row) is some(id) { expect above(screen, at) == @comments[id].parent }
   }
+}
+
+fn World.with_model_ids(self, rows: [Row]) -> List<Row> {
+  rows.map(row => Row {
+    depth: row.depth,
+    content: match row.content {
+      :comment(id) => :comment(@model_id(id))
+      :placeholder(id) => :placeholder(@model_id(id))
+      :marker(marker) => :marker(marker)
+    },
+  })
+}
+
+fn World.model_id(self, story_id: CommentId) -> Int {
+  @story_ids.find(story_id) else panic("a page has a comment that was never reported")
 }
 
 fn id_of(row: Row) -> Int? {
@@ -100,6 +127,14 @@ fn lines_of(rows: [Row], start: Int) -> List<Line> {
       :marker(marker) => :marker(above(rows, start + n), marker.hidden)
     },
   })
+}
+
+fn any_id(edit rng: random.Rng) -> CommentId {
+  match rng.below(20) {
+    0 => Int.min_value()
+    1 => Int.max_value()
+    else => rng.below(400) - 100
+  }
 }
 
 fn any_budget(edit rng: random.Rng) -> Budget {
