@@ -3,7 +3,7 @@
 
 import random
 import /comment_tree { Story }
-import /core/layout { Row }
+import /core/layout { MarkerId, Row }
 import /core/page { Budget }
 import /core/tree { CommentId }
 import ./model { Comment, Line }
@@ -16,10 +16,21 @@ type World {
   // A reader's screen is their first page, with each expansion put in place of its marker. Its rows
   // have the model's ids.
   screens: List<List<Row>>,
+  // The readers who have a view, ending with the one who got a page last.
+  recent: List<Int>,
+  // Every marker that any reader was ever given.
+  issued: Set<MarkerId>,
 }
 
 fn World.new() -> World {
-  World { story: Story.new(0), comments: [], story_ids: [], screens: [[], [], []] }
+  World {
+    story: Story.new(0),
+    comments: [],
+    story_ids: [],
+    screens: [[], [], []],
+    recent: [],
+    issued: Set(),
+  }
 }
 
 fn World.add(edit self, parent: Int?, edit rng: random.Rng) {
@@ -61,6 +72,7 @@ fn World.open(edit self, reader: Int, budget: Budget) {
   expected = model.page(@comments, [], none, budget.rows, budget.branch_rows)
   expect lines_of(rows, 0) == expected
   @screens[reader] = rows
+  @note_page(reader, rows)
   @check_screen(reader)
 }
 
@@ -75,8 +87,46 @@ fn World.expand(edit self, reader: Int, budget: Budget, edit rng: random.Rng) ->
   expected = model.page(@comments, ids(screen), above(screen, at), budget.rows, budget.branch_rows)
   expect lines_of(screen[..at] + rows, at) == expected
   @screens[reader] = screen[..at] + rows + screen[at + 1..]
+  @note_page(reader, rows)
   @check_screen(reader)
   true
+}
+
+fn World.note_page(edit self, reader: Int, rows: [Row]) {
+  @recent = @recent.filter(other => other != reader) + [reader]
+  for marker in marker_ids(rows) {
+    expect not @issued.has(marker)
+    @issued.add(marker)
+  }
+}
+
+fn World.forget(edit self, reader: Int) {
+  @story.forget(reader)
+  @keep_views(@recent.filter(other => other != reader))
+}
+
+fn World.trim_views(edit self, keep: Int) {
+  @story.trim_views(keep)
+  @keep_views(@recent.last_items(keep))
+}
+
+fn World.keep_views(edit self, take readers: List<Int>) {
+  for reader in 0..@screens.size {
+    if not readers.has(reader) { @screens[reader] = [] }
+  }
+
+  @recent = readers
+}
+
+// Sends every number that isn't a marker on the reader's screen. So it tries those that they've
+// used, those of their earlier views and of other readers, and those that were never issued.
+fn World.send_stale_markers(edit self, reader: Int, budget: Budget) {
+  live = marker_ids(@screens[reader])
+  for marker in -1..(@issued.keys().max() else 0) + 20 {
+    if not live.has(marker) {
+      expect @story.expand(reader, marker, budget) fails :stale_marker
+    }
+  }
 }
 
 // Nothing is there twice, and everything is indented under the comment that it answers.
@@ -111,6 +161,10 @@ fn id_of(row: Row) -> Int? {
 }
 
 fn ids(rows: [Row]) -> List<Int> { rows.filter_map(id_of) }
+
+fn marker_ids(rows: [Row]) -> List<MarkerId> {
+  rows.filter_map(row => if row.content is :marker(marker) { some(marker.id) } else { none })
+}
 
 // Returns the comment that a row is indented under.
 fn above(rows: [Row], at: Int) -> Int? {
@@ -154,6 +208,30 @@ test "every page is the model's, while comments, votes and removals arrive" (see
     if rng.below(8) == 0 or not world.expand(reader, budget, edit rng) {
       world.open(reader, budget)
     }
+  }
+}
+
+test "just the markers on a reader's screen work, while views are forgotten and trimmed" (
+  seed: u32,
+) {
+  set_time_limit(120s)
+  var rng = random.new(seed), world = World.new()
+  for _ in 0..rng.below(50) { world.change_at_random(edit rng) }
+
+  for _ in 0..25 {
+    world.change_at_random(edit rng)
+
+    reader = rng.below(world.screens.size)
+    budget = any_budget(edit rng)
+    match rng.below(10) {
+      0 => world.forget(reader)
+      1..=2 => world.trim_views(rng.below(4))
+      3 => world.open(reader, budget)
+      else => if not world.expand(reader, budget, edit rng) { world.open(reader, budget) }
+    }
+
+    expect world.story.view_count() == world.recent.size
+    for sender in 0..world.screens.size { world.send_stale_markers(sender, budget) }
   }
 }
 
