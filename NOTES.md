@@ -11,7 +11,7 @@
 2. A removed comment is never sent to me, except as a placeholder that has something readable under it.
 3. Expanding never gives me a comment that my view already has, however the votes have moved.
 4. A marker tells me exactly how many readable comments were behind it when I got it.
-5. If I keep expanding, I reach every readable comment.
+5. If I keep expanding, I reach every comment that was there when I opened the story, unless it's removed first. I reach a later comment too if it lands behind a marker that I haven't expanded yet: that of the nearest ancestor that I have, or the top-level one if I have none. Any other later comment is out of reach until I open the story again.
 6. A page never has more rows than its budget, and no branch has more than its limit.
 7. A comment is left out only if it doesn't fit beside the better ones.
 

@@ -40,6 +40,11 @@ test "a pick is shown first, under its ancestors" {
   expect outline(story.open(ann, large)) == "2 >3 >4 1"
 }
 
+test "a tie goes to the comment that was reported first, whatever its id" {
+  var story = story_of([(5, none, 1), (9, none, 1), (-2, none, 1)])
+  expect outline(story.open(ann, large)) == "5 9 -2"
+}
+
 test "votes between pages neither repeat a comment nor skip one" {
   var story = five_comments()
   first = story.open(ann, small)
@@ -58,6 +63,16 @@ test "an expansion follows the removals and replies since its marker was issued"
   story.add(6, 4)
   story.add(7, 1)
   expect outline(story.expand(ann, last_marker(first), large)) == "5 (4) >6"
+}
+
+test "a later reply to a shown comment that has no marker waits for the story to be opened again" {
+  var story = five_comments()
+  first = story.open(ann, small)
+  expect outline(first) == "1 2 +3"
+
+  story.add(6, 1)
+  expect outline(story.expand(ann, last_marker(first), large)) == "3 4 5"
+  expect outline(story.open(ann, large)) == "1 >6 2 3 4 5"
 }
 
 test "a marker whose comments were all removed expands to nothing" {

@@ -138,6 +138,13 @@ fn World.check_screen(self, reader: Int) {
   }
 }
 
+// Whether the reader's screen has a marker under the nearest ancestor of `id` that it shows.
+fn World.has_marker_for(self, reader: Int, id: Int) -> Bool {
+  screen = @screens[reader]
+  nearest = model.path_to(@comments, id).filter(step => ids(screen).has(step)).last()
+  lines_of(screen, 0).any(line => line.item is :marker(top, _) and top == nearest)
+}
+
 fn World.with_model_ids(self, rows: [Row]) -> List<Row> {
   rows.map(row => Row {
     depth: row.depth,
@@ -235,7 +242,7 @@ test "just the markers on a reader's screen work, while views are forgotten and 
   }
 }
 
-test "a reader who keeps expanding reaches every readable comment" (seed: u32) {
+test "a reader who keeps expanding reaches every readable comment, while votes arrive" (seed: u32) {
   set_time_limit(120s)
   var rng = random.new(seed), world = World.new()
   for _ in 0..rng.below(60) { world.change_at_random(edit rng) }
@@ -251,5 +258,39 @@ test "a reader who keeps expanding reaches every readable comment" (seed: u32) {
 
   for id, comment in world.comments {
     expect world.screens[0].any(row => row.content == :comment(id)) == not comment.is_removed
+  }
+}
+
+test "a reader reaches what was there at the start, and what lands behind a marker later" (
+  seed: u32,
+) {
+  set_time_limit(120s)
+  var rng = random.new(seed), world = World.new()
+  for _ in 0..rng.below(60) { world.change_at_random(edit rng) }
+
+  world.open(0, any_budget(edit rng))
+  var in_reach = List.filled(world.comments.size, true), expansions = 0
+  loop {
+    // The reports stop at last, or the reader might never catch up.
+    if expansions < 15 {
+      for _ in 0..rng.below(5) { world.change_at_random(edit rng) }
+    }
+
+    for id in in_reach.size..world.comments.size { in_reach.push(world.has_marker_for(0, id)) }
+
+    if not world.expand(0, any_budget(edit rng), edit rng) { break }
+    expansions += 1
+
+    // One that shows nothing uses up the last marker of a comment, or of the story.
+    expect expansions <= 2 * world.comments.size + 1
+  }
+
+  screen = world.screens[0]
+  for id, comment in world.comments {
+    if not in_reach[id] {
+      expect not ids(screen).has(id)
+    } else if not comment.is_removed {
+      expect screen.any(row => row.content == :comment(id))
+    }
   }
 }
