@@ -38,25 +38,35 @@ func pairs(id int, _ *rand.Rand) (int, int64) {
 	return id - 1, 0
 }
 
+func report(s *Story, id, parent int) error {
+	if parent < 0 {
+		return s.Post(CommentID(id))
+	}
+	return s.Reply(CommentID(id), CommentID(parent))
+}
+
 func build(t testing.TB, size int, next shape) (s *Story, parents []int) {
 	s = newStory(t)
 	rng := rand.New(rand.NewPCG(1, 2))
 	for id := range size {
 		parent, score := next(id, rng)
 		parents = append(parents, parent)
-		if parent < 0 {
-			check(t, s.Post(CommentID(id)))
-		} else {
-			check(t, s.Reply(CommentID(id), CommentID(parent)))
-		}
+		check(t, report(s, id, parent))
 		check(t, s.SetScore(CommentID(id), score))
 	}
 	return s, parents
 }
 
+// A countRule says whether a marker may lead to that many comments, given what it said.
+type countRule func(said, found int) bool
+
+func exactly(said, found int) bool { return found == said }
+func noMore(said, found int) bool  { return found <= said } // while comments are removed
+func noFewer(said, found int) bool { return found >= said } // while comments are added
+
 // readAll expands every marker, and returns the kind of row that each comment came in. It fails the
 // test if a page is too long, or a comment comes twice or before its parent. Any goroutine may call it.
-func readAll(t *testing.T, s *Story, parents []int, reader ReaderID, budget Budget, exact bool) []Kind {
+func readAll(t *testing.T, s *Story, parents []int, reader ReaderID, budget Budget, allows countRule) []Kind {
 	seen := make([]Kind, len(parents))
 
 	// Returns the number of readable comments in the rows and behind their markers.
@@ -68,7 +78,7 @@ func readAll(t *testing.T, s *Story, parents []int, reader ReaderID, budget Budg
 		for _, row := range rows {
 			if row.Kind == Marker {
 				found := read(s.Expand(reader, row.Marker, budget))
-				if found > row.Hidden || exact && found != row.Hidden {
+				if !allows(row.Hidden, found) {
 					t.Errorf("a marker said %d, and led to %d", row.Hidden, found)
 				}
 				total += found
@@ -102,7 +112,7 @@ func TestLargeStoriesAreReadInFull(t *testing.T) {
 		t.Run(name, func(t *testing.T) {
 			s, parents := build(t, c.size, c.shape)
 			for _, budget := range c.budgets {
-				for id, kind := range readAll(t, s, parents, 1, budget, true) {
+				for id, kind := range readAll(t, s, parents, 1, budget, exactly) {
 					if kind != Comment {
 						t.Fatalf("comment %d was never shown", id)
 					}
@@ -134,7 +144,7 @@ func TestManyReadersWhileVotesAndRemovalsArrive(t *testing.T) {
 	}
 	for reader := range ReaderID(8) {
 		readers.Go(func() {
-			for id, kind := range readAll(t, s, parents, reader, Budget{12, 4}, false) {
+			for id, kind := range readAll(t, s, parents, reader, Budget{12, 4}, noMore) {
 				if kind != Comment && !mayBeRemoved(id) {
 					t.Errorf("reader %d never got comment %d", reader, id)
 				}

@@ -1,0 +1,239 @@
+package commenttree
+
+import (
+	"math/rand/v2"
+	"slices"
+	"sync"
+	"sync/atomic"
+	"testing"
+)
+
+var shortPage = Budget{Rows: 12, BranchRows: 4}
+
+// samePage ignores the markers' ids, which differ from one view to the next.
+func samePage(a, b []Row) bool {
+	return slices.EqualFunc(a, b, func(x, y Row) bool {
+		x.Marker = y.Marker
+		return x == y
+	})
+}
+
+func markersOf(rows []Row) (markers []MarkerID) {
+	for _, row := range rows {
+		if row.Kind == Marker {
+			markers = append(markers, row.Marker)
+		}
+	}
+	return markers
+}
+
+func isMissing(kind Kind) bool { return kind != Comment }
+
+// readUntilDropped expands markers in the order they came, until there are none or one is stale.
+// It fails the test if a view is only partly dropped. Any goroutine may call it.
+func readUntilDropped(t *testing.T, s *Story, reader ReaderID) (pages [][]Row, dropped bool) {
+	var markers []MarkerID
+	rows, err := s.Open(reader, shortPage)
+	for err == nil {
+		pages = append(pages, rows)
+		markers = append(markers, markersOf(rows)...)
+		if len(markers) == 0 {
+			return pages, false
+		}
+		rows, err = s.Expand(reader, markers[0], shortPage)
+		markers = markers[1:]
+	}
+	if err != ErrStaleMarker {
+		t.Error(err)
+	}
+	for _, marker := range markers {
+		if _, err := s.Expand(reader, marker, shortPage); err != ErrStaleMarker {
+			t.Errorf("a marker of a dropped view gave %v", err)
+		}
+	}
+	return pages, true
+}
+
+func TestManyReadersWhileCommentsArrive(t *testing.T) {
+	const early, total = 500, 4000
+	s, parents := build(t, early, newsroom)
+	rng := rand.New(rand.NewPCG(3, 4))
+	for id := early; id < total; id++ {
+		parent, _ := newsroom(id, rng)
+		parents = append(parents, parent)
+	}
+
+	var readers, reading, writers sync.WaitGroup
+	var done atomic.Bool
+	for reader := range ReaderID(6) {
+		reading.Add(1)
+		readers.Go(func() {
+			reading.Done()
+			for !done.Load() {
+				seen := readAll(t, s, parents, reader, shortPage, noFewer)
+				if id := slices.IndexFunc(seen[:early], isMissing); id >= 0 {
+					t.Errorf("reader %d never got comment %d", reader, id)
+				}
+			}
+		})
+	}
+	reading.Wait()
+
+	// Each writer reports every comment, as happens when a report is retried.
+	var accepted [total]atomic.Int32
+	for range 3 {
+		writers.Go(func() {
+			for id := early; id < total; id++ {
+				if err := report(s, id, parents[id]); err == nil {
+					accepted[id].Add(1)
+				} else if err != ErrDuplicateComment {
+					t.Error(err)
+				}
+			}
+		})
+	}
+	writers.Wait()
+	done.Store(true)
+	readers.Wait()
+
+	for id := early; id < total; id++ {
+		if times := accepted[id].Load(); times != 1 {
+			t.Errorf("comment %d was accepted %d times", id, times)
+		}
+	}
+	if id := slices.IndexFunc(readAll(t, s, parents, 0, fullPage, exactly), isMissing); id >= 0 {
+		t.Errorf("comment %d was lost", id)
+	}
+}
+
+func TestTrimmingSparesThoseWhoAreReading(t *testing.T) {
+	const active, idle = 6, 300
+	s, parents := build(t, 500, newsroom)
+	for reader := range ReaderID(idle) {
+		_, err := s.Open(active+reader, shortPage)
+		check(t, err)
+	}
+
+	var callers sync.WaitGroup
+	for reader := range ReaderID(active) {
+		callers.Go(func() {
+			if slices.ContainsFunc(readAll(t, s, parents, reader, shortPage, exactly), isMissing) {
+				t.Errorf("reader %d missed a comment", reader)
+			}
+		})
+		callers.Go(func() {
+			for keep := idle; keep >= active; keep-- {
+				if err := s.TrimViews(keep); err != nil {
+					t.Error(err)
+				}
+			}
+		})
+	}
+	callers.Wait()
+
+	check(t, s.TrimViews(active)) // A reader may have started after the last trim.
+	for reader := range ReaderID(active) {
+		if count, err := s.ViewCount(); count != active-int(reader) {
+			t.Fatal(count, err)
+		}
+		check(t, s.Forget(reader))
+	}
+}
+
+func TestAViewThatIsDroppedMidReadGoesStaleWhole(t *testing.T) {
+	const readerCount = 6
+	s, _ := build(t, 500, newsroom)
+	want, _ := readUntilDropped(t, s, 0)
+
+	var readers, droppers sync.WaitGroup
+	var done atomic.Bool
+	for _, drop := range []func() error{
+		func() error { return s.TrimViews(rand.IntN(readerCount)) },
+		func() error { return s.Forget(rand.N(ReaderID(readerCount))) },
+	} {
+		droppers.Go(func() {
+			for !done.Load() {
+				if err := drop(); err != nil {
+					t.Error(err)
+					return
+				}
+			}
+		})
+	}
+	for reader := range ReaderID(readerCount) {
+		readers.Go(func() {
+			drops := 0
+			for visit := 0; visit < 2000 && drops < 10; visit++ {
+				pages, dropped := readUntilDropped(t, s, reader)
+				expected := want
+				if dropped {
+					drops++
+					expected = want[:min(len(pages), len(want))]
+				}
+				if !slices.EqualFunc(pages, expected, samePage) {
+					t.Errorf("reader %d got other pages than they would have alone", reader)
+				}
+			}
+			if drops == 0 {
+				t.Errorf("reader %d was never dropped", reader)
+			}
+		})
+	}
+	readers.Wait()
+	done.Store(true)
+	droppers.Wait()
+}
+
+func TestClosingWhileOthersCall(t *testing.T) {
+	for range 20 {
+		s, _ := build(t, 200, flat)
+		want, _ := readUntilDropped(t, s, 0)
+		last := want[len(want)-1][0].ID // Reports about this one don't change the first two pages.
+
+		visit := func(reader ReaderID) error {
+			first, err := s.Open(reader, shortPage)
+			if err != nil {
+				return err
+			}
+			second, err := s.Expand(reader, first[len(first)-1].Marker, shortPage)
+			if !samePage(first, want[0]) || err == nil && !samePage(second, want[1]) {
+				t.Errorf("reader %d got %+v, and then %+v", reader, first, second)
+			}
+			return err
+		}
+
+		var callers, calling sync.WaitGroup
+		var closed atomic.Bool
+		for i, call := range []func() error{
+			func() error { return visit(1) },
+			func() error { return visit(2) },
+			func() error { return visit(3) },
+			func() error { return s.SetScore(last, -1) },
+			func() error { return s.SetPick(last, false) },
+			func() error { return s.Forget(0) },
+			func() error { return s.TrimViews(3) },
+			func() error { _, err := s.ViewCount(); return err },
+		} {
+			calling.Add(1)
+			callers.Go(func() {
+				err := call()
+				calling.Done()
+				for wasClosed := false; err == nil && !wasClosed; {
+					wasClosed = closed.Load()
+					err = call()
+				}
+				if err != ErrClosed {
+					t.Errorf("caller %d ended with %v", i, err)
+				}
+			})
+		}
+		calling.Wait()
+		for range 3 {
+			callers.Go(func() {
+				s.Close()
+				closed.Store(true)
+			})
+		}
+		callers.Wait()
+	}
+}
