@@ -25,6 +25,12 @@ pub type Problem =
 pub type Story { tree: Tree, ranking: Ranking, views: Map<ReaderId, View>, next_marker: MarkerId }
   // No reader has a reply without its ancestors.
   claim every _, view in @views { view.is_sound(@tree) }
+  // The ranking has just the replies with something to read, each placed by its best comment.
+  claim @ranking.matches(@tree)
+  // Only reports change a score or a pick.
+  claim every method except [add, set_score, set_pick] {
+    @ranking.scores() == (old @ranking).scores() and @ranking.picks() == (old @ranking).picks()
+  }
   // A comment keeps its node and its parent, and a removal is final.
   claim every method {
     every id: CommentId {
@@ -68,6 +74,8 @@ export fn Story.add(edit self, id: CommentId, parent: CommentId?) fails Problem 
     @tree.find(id) is some(added)
       and @tree.readable == old @tree.readable + [true]
       and @tree.parents[added] == if parent is some(known) { @tree.find(known) } else { root }
+      and @ranking.scores() == (old @ranking).scores() + [0]
+      and @ranking.picks() == (old @ranking).picks() + [false]
   }
 
   claim identical(@views, old @views)
@@ -84,8 +92,15 @@ export fn Story.add(edit self, id: CommentId, parent: CommentId?) fails Problem 
 
 // Sets a comment's score. A higher one is better.
 export fn Story.set_score(edit self, id: CommentId, score: Int) fails Problem {
+  // A vote can't lose the story. The exception is the check that the index has under 2^48 entries.
+  claim never panics except [sorted.SortedMap.count_one_more]
   claim fails == (@tree.find(id) is none)
   claim if fails { identical(self, old self) }
+  claim if @tree.find(id) is some(scored) {
+    @ranking.scores() == (old @ranking).scores().with_item_at(scored, score)
+  }
+
+  claim @ranking.picks() == (old @ranking).picks()
   claim identical(@tree, old @tree) and identical(@views, old @views)
 
   node = @tree.find(id) else fail :unknown_comment
@@ -94,8 +109,14 @@ export fn Story.set_score(edit self, id: CommentId, score: Int) fails Problem {
 
 // Makes a comment an editors' pick, which outranks any score, or takes that back.
 export fn Story.set_pick(edit self, id: CommentId, is_pick: Bool) fails Problem {
+  claim never panics except [sorted.SortedMap.count_one_more]
   claim fails == (@tree.find(id) is none)
   claim if fails { identical(self, old self) }
+  claim if @tree.find(id) is some(picked) {
+    @ranking.picks() == (old @ranking).picks().with_item_at(picked, is_pick)
+  }
+
+  claim @ranking.scores() == (old @ranking).scores()
   claim identical(@tree, old @tree) and identical(@views, old @views)
 
   node = @tree.find(id) else fail :unknown_comment

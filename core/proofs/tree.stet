@@ -40,3 +40,64 @@ proof fn counts_after_removing(parents: [Node], readable: [Bool], removed: Int) 
     )
   }
 }
+
+// What's in a reply's subtree is in its parent's.
+pub proof fn Tree.is_within_parent(self, node: Int, reply: Int) {
+  require root < reply < @parents.size and is_within(@parents, node, reply)
+  decreases node
+  claim is_within(@parents, node, @parents[reply])
+
+  if node != reply { @is_within_parent(@parents[node], reply) }
+}
+
+// What's below a node is in the subtree of one of its replies.
+proof fn Tree.is_within_a_reply(self, node: Int, top: Int) {
+  require node != top and is_within(@parents, node, top)
+  decreases node
+  claim any reply in 1..@parents.size {
+    @parents[reply] == top and is_within(@parents, node, reply)
+  }
+
+  if @parents[node] != top {
+    @is_within_a_reply(@parents[node], top)
+  } else {
+    prove is_within(@parents, node, node)
+  }
+}
+
+// A readable comment counts toward each subtree that it's in.
+pub proof fn Tree.is_counted(self, node: Int, top: Node) {
+  require @readable.get(node) == true and is_within(@parents, node, top)
+  claim @readable_within(top) > 0
+
+  prove range_list(0, @readable.size)[node] == node
+}
+
+// There's something to read below a node just when there is in the subtree of one of its replies.
+pub proof fn Tree.readable_in_a_reply(self, top: Node) {
+  require top < @parents.size
+  claim (@readable_below(top) != 0)
+    == any reply in 1..@parents.size { @parents[reply] == top and @readable_within(reply) > 0 }
+
+  spec nodes = range_list(0, @parents.size)
+  prove @readable_below(top) == nodes.count(
+    node => @readable.get(node) == true and node != top and is_within(@parents, node, top)
+  )
+  prove every node in 0..@parents.size {
+    if @readable[node] and node != top and is_within(@parents, node, top) {
+      any reply in 1..@parents.size { @parents[reply] == top and @readable_within(reply) > 0 }
+    }
+  } by {
+    @is_within_a_reply(node, top)
+  }
+
+  prove every reply in 1..@parents.size {
+    if @parents[reply] == top and @readable_within(reply) > 0 { @readable_below(top) > 0 }
+  } by {
+    prove every node in 0..@parents.size {
+      if is_within(@parents, node, reply) { node != top and is_within(@parents, node, top) }
+    } by {
+      @is_within_parent(node, reply)
+    }
+  }
+}
