@@ -25,6 +25,9 @@ pub type Problem =
 pub type Story { tree: Tree, ranking: Ranking, views: Map<ReaderId, View>, next_marker: MarkerId }
   // No reader has a reply without its ancestors.
   claim every _, view in @views { view.is_sound(@tree) }
+  // No marker's number is ever used again, so one that's stale stays stale.
+  claim every _, view in @views { view.has_markers_below(@next_marker) }
+  claim every method { @next_marker >= old @next_marker }
   // The ranking has just the replies with something to read, each placed by its best comment.
   claim @ranking.matches(@tree)
   // Only reports change a score or a pick.
@@ -146,6 +149,12 @@ export fn Story.open(edit self, reader: ReaderId, budget: Budget) -> List<Row> f
     @is_good_page(result, reader, Set.of([root])) and result.size <= budget.rows
   }
 
+  // The markers that work are just those on the page.
+  claim if succeeds {
+    @views[reader].sent_new_markers(result, old @next_marker)
+      and every id, _ in @views[reader].markers { id >= old @next_marker }
+  }
+
   claim @changed_only(reader, old self)
 
   if not budget.is_usable() { fail :budget_too_small }
@@ -165,6 +174,18 @@ export fn Story.expand(edit self, reader: ReaderId, marker: MarkerId, budget: Bu
   claim if fails { identical(self, old self) }
   claim if succeeds {
     @is_good_page(result, reader, (old @views)[reader].shown) and result.size <= budget.rows
+  }
+
+  // This marker is used up, the reader's others stay where they are, and the new ones are just
+  // those on the page.
+  claim if succeeds {
+    @views[reader].sent_new_markers(result, old @next_marker)
+      and not @views[reader].markers.has(marker)
+      and every other: MarkerId {
+        if other != marker and other < old @next_marker {
+          @views[reader].markers.get(other) == (old @views)[reader].markers.get(other)
+        }
+      }
   }
 
   claim @changed_only(reader, old self)

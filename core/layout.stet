@@ -26,6 +26,10 @@ pub spec fn Row.is_for(self, id: CommentId) -> Bool {
   @content == :comment(id) or @content == :placeholder(id)
 }
 
+pub spec fn Row.is_marker(self, id: MarkerId) -> Bool {
+  @content is :marker(marker) and marker.id == id
+}
+
 // Whether a row that's for a comment shows it if it's readable, and otherwise only holds the place
 // of readable replies.
 pub spec fn Row.respects_removals(self, tree: Tree) -> Bool {
@@ -64,6 +68,10 @@ pub fn rows(page: Page, tree: Tree, first_marker: MarkerId) -> List<Row> {
       == Int(tree.find(id) is some(node) and node != page.top and page.slots.has(node))
   }
 
+  claim every id: MarkerId {
+    result.count(row => row.is_marker(id)) == Int(page.has_marker_at(id - first_marker))
+  }
+
   lines = assign_lines(page, tree)
   var numbered = List<(Int, Row)>()
   for at in 0..page.slots.size {
@@ -82,6 +90,11 @@ pub fn rows(page: Page, tree: Tree, first_marker: MarkerId) -> List<Row> {
           and page.slots.position(node) is some(place)
           and place < at
       )
+    }
+
+    invariant every id: MarkerId {
+      numbered.count(((_, row)) => row.is_marker(id))
+        == Int(page.has_marker_at(id - first_marker) and id - first_marker < at)
     }
 
     node = page.slots.key_at(at)

@@ -80,6 +80,11 @@ pub spec fn Page.is_sound(self, tree: Tree) -> Bool {
     and @rows == @slots.size - 1 + @slots.values().count(slot => slot.hidden > 0)
 }
 
+// Whether there's a slot at this position, and it has a marker.
+pub spec fn Page.has_marker_at(self, at: Int) -> Bool {
+  0 <= at < @slots.size and @slots.value_at(at).hidden > 0
+}
+
 // Whether this is a sound page that began as `start` did.
 pub spec fn Page.follows(self, start: Page, tree: Tree) -> Bool {
   @is_sound(tree)

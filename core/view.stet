@@ -17,9 +17,16 @@ pub type View {
   pub readonly last_used: Int,
 }
 
-// Whether every node that's shown has its ancestors shown, and every marker is under a shown node.
+// Whether every node that's shown has its ancestors shown, and every marker is under a shown node
+// of its own.
 pub spec fn View.is_sound(self, tree: Tree) -> Bool {
-  is_connected(tree.parents, @shown) and every _, node in @markers { @shown.has(node) }
+  is_connected(tree.parents, @shown) and every id, node in @markers {
+    @shown.has(node) and every other, other_node in @markers { other == id or other_node != node }
+  }
+}
+
+pub spec fn View.has_markers_below(self, limit: MarkerId) -> Bool {
+  every id, _ in @markers { id < limit }
 }
 
 // Whether this view has all of `earlier`, and `rows` has one row for each comment that it has
@@ -28,6 +35,14 @@ pub spec fn View.gained_just(self, rows: [Row], earlier: Set<Node>, tree: Tree) 
   (every node in earlier { @shown.has(node) }) and every id: CommentId {
     rows.count(row => row.is_for(id))
       == Int(tree.find(id) is some(node) and @shown.has(node) and not earlier.has(node))
+  }
+}
+
+// Whether `rows` has one row for each of this view's markers from `first_new` up, and no row for
+// any other.
+pub spec fn View.sent_new_markers(self, rows: [Row], first_new: MarkerId) -> Bool {
+  every id: MarkerId {
+    rows.count(row => row.is_marker(id)) == Int(id >= first_new and @markers.has(id))
   }
 }
 
@@ -55,7 +70,13 @@ pub fn View.show_replies(
   edit next_marker: MarkerId,
 ) -> List<Row> {
   proved require @is_sound(tree) and @shown.has(top) and budget.is_usable()
-  claim @is_sound(tree)
+  proved require @has_markers_below(next_marker) and every _, node in @markers { node != top }
+  claim @is_sound(tree) and @has_markers_below(next_marker) and next_marker > old next_marker
+  claim @sent_new_markers(result, old next_marker)
+  claim every id: MarkerId {
+    id >= old next_marker or @markers.get(id) == (old @markers).get(id)
+  }
+
   claim @gained_just(result, old @shown, tree)
   claim every row in result { row.respects_removals(tree) and @backs_marker(row, tree) }
   claim result.size <= budget.rows
@@ -65,10 +86,13 @@ pub fn View.show_replies(
   rows = layout.rows(page, tree, next_marker)
 
   for at in 0..page.slots.size {
-    invariant every _, node in @markers { page.shown.has(node) }
-    invariant every done in 0..at {
-      page.slots.value_at(done).hidden <= 0
-        or @markers.get(next_marker + done) == page.slots.key_at(done)
+    invariant every id: MarkerId {
+      @markers.get(id)
+        == if page.has_marker_at(id - next_marker) and id - next_marker < at {
+          some(page.slots.key_at(id - next_marker))
+        } else {
+          (old @markers).get(id)
+        }
     }
 
     if page.slots.value_at(at).hidden > 0 { @markers[next_marker + at] = page.slots.key_at(at) }
