@@ -3,7 +3,7 @@
 
 import sorted
 import ./core/layout { MarkerId, Row }
-import ./core/page { Budget }
+import ./core/page { Budget, all_under_root, is_in_hidden_reply }
 import ./core/ranking { Ranking }
 import ./core/tree { CommentId, Node, Tree, root }
 import ./core/view { View }
@@ -49,6 +49,7 @@ pub type Story { tree: Tree, ranking: Ranking, views: Map<ReaderId, View>, next_
 spec fn Story.is_good_page(self, rows: [Row], reader: ReaderId, earlier: Set<Node>) -> Bool {
   @views.get(reader) is some(view)
     and view.gained_just(rows, earlier, @tree)
+    and view.hides_once(@tree)
     and every row in rows {
       row.respects_removals(@tree) and view.backs_marker(row, @tree)
     }
@@ -149,6 +150,14 @@ export fn Story.open(edit self, reader: ReaderId, budget: Budget) -> List<Row> f
     @is_good_page(result, reader, Set.of([root])) and result.size <= budget.rows
   }
 
+  // Every readable comment is on the page, or behind one of its markers.
+  claim if succeeds {
+    every node: Node {
+      @views[reader].was_offered(node, Set.of([root]), old @next_marker, @tree)
+        == (@tree.readable.get(node) == true)
+    }
+  }
+
   // The markers that work are just those on the page.
   claim if succeeds {
     @views[reader].sent_new_markers(result, old @next_marker)
@@ -160,6 +169,13 @@ export fn Story.open(edit self, reader: ReaderId, budget: Budget) -> List<Row> f
   if not budget.is_usable() { fail :budget_too_small }
 
   var view = View.new()
+  prove view.shown.keys() == [root]
+  prove every node: Node {
+    is_in_hidden_reply(@tree, view.shown.keys(), node, root) == (root < node < @tree.parents.size)
+  } by {
+    all_under_root(@tree, node)
+  }
+
   rows = view.show_replies(@tree, @ranking, root, budget, edit @next_marker)
   @views[reader] = view
   rows
@@ -168,12 +184,29 @@ export fn Story.open(edit self, reader: ReaderId, budget: Budget) -> List<Row> f
 // Returns the rows that go in place of a marker, and uses that marker up.
 export fn Story.expand(edit self, reader: ReaderId, marker: MarkerId, budget: Budget) -> List<Row>
     fails Problem {
-  spec is_live = (old @views).get(reader) is some(before) and before.markers.has(marker)
+  spec before = (old @views)[reader]
+  spec is_live = (old @views).has(reader) and before.markers.has(marker)
 
   claim fails == (budget.rows < 3 or budget.branch_rows < 2 or not is_live)
   claim if fails { identical(self, old self) }
   claim if succeeds {
-    @is_good_page(result, reader, (old @views)[reader].shown) and result.size <= budget.rows
+    @is_good_page(result, reader, before.shown) and result.size <= budget.rows
+  }
+
+  // The readable comments that are on the page or behind its markers are just those that were
+  // behind this marker. Its placeholders come from there too.
+  claim if succeeds {
+    every node: Node {
+      @views[reader].was_offered(node, before.shown, old @next_marker, @tree)
+        == before.hides(marker, node, @tree)
+    }
+  }
+
+  claim if succeeds {
+    every node in @views[reader].shown {
+      before.shown.has(node)
+        or is_in_hidden_reply(@tree, before.shown.keys(), node, before.markers[marker])
+    }
   }
 
   // This marker is used up, the reader's others stay where they are, and the new ones are just
@@ -183,7 +216,9 @@ export fn Story.expand(edit self, reader: ReaderId, marker: MarkerId, budget: Bu
       and not @views[reader].markers.has(marker)
       and every other: MarkerId {
         if other != marker and other < old @next_marker {
-          @views[reader].markers.get(other) == (old @views)[reader].markers.get(other)
+          @views[reader].markers.get(other) == before.markers.get(other) and every node: Node {
+            @views[reader].hides(other, node, @tree) == before.hides(other, node, @tree)
+          }
         }
       }
   }

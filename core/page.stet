@@ -59,15 +59,22 @@ pub spec fn count_behind(tree: Tree, shown: [Node], top: Int) -> Int {
 }
 
 pub spec fn is_behind(tree: Tree, shown: [Node], node: Int, top: Int) -> Bool {
-  tree.readable.get(node) == true
-    and reply_toward(tree.parents, node, top) is some(reply)
-    and not shown.has(reply)
+  tree.readable.get(node) == true and is_in_hidden_reply(tree, shown, node, top)
+}
+
+pub spec fn is_in_hidden_reply(tree: Tree, shown: [Node], node: Int, top: Int) -> Bool {
+  reply_toward(tree.parents, node, top) is some(reply) and not shown.has(reply)
 }
 
 // What holds of a page whichever nodes it's offered, and in any order.
 pub spec fn Page.is_sound(self, tree: Tree) -> Bool {
   is_connected(tree.parents, @shown)
-    and @slots.has(@top)
+    and @slots.position(@top) == 0
+    and (every at in 1..@slots.size {
+      tree.parents.get(@slots.key_at(at)) is some(parent)
+        and @slots.position(parent) is some(before)
+        and before < at
+    })
     and @shown_earlier.has(@top)
     and (every node: Node {
       @shown.has(node) == (@shown_earlier.has(node) or @slots.has(node))
@@ -83,6 +90,15 @@ pub spec fn Page.is_sound(self, tree: Tree) -> Bool {
 // Whether there's a slot at this position, and it has a marker.
 pub spec fn Page.has_marker_at(self, at: Int) -> Bool {
   0 <= at < @slots.size and @slots.value_at(at).hidden > 0
+}
+
+// Whether the entries of `markers` from `first` up are just this page's, numbered by position.
+pub spec fn Page.has_markers(self, markers: Map<Int, Node>, first: Int) -> Bool {
+  Int.min_value() <= first and first + @slots.size <= Int.max_value() and every id: Int {
+    id < first
+      or markers.get(id)
+        == if @has_marker_at(id - first) { some(@slots.key_at(id - first)) } else { none }
+  }
 }
 
 // Whether this is a sound page that began as `start` did.

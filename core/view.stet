@@ -1,7 +1,11 @@
 // What one reader has been shown of a story, and the markers that they can still expand.
 
+part proofs/view
+
 import ./layout { MarkerId, Row }
-import ./page { Budget, Page, count_behind, is_connected }
+import ./page {
+  Budget, Page, count_behind, is_behind, is_connected, is_in_hidden_reply, nearest_shown,
+}
 import ./ranking { Ranking }
 import ./search
 import ./tree { CommentId, Node, Tree, root }
@@ -55,6 +59,36 @@ pub spec fn View.backs_marker(self, row: Row, tree: Tree) -> Bool {
     and marker.hidden > 0
 }
 
+// Whether `node` is a readable comment that's behind one of this view's markers.
+pub spec fn View.hides(self, marker: MarkerId, node: Node, tree: Tree) -> Bool {
+  @markers.get(marker) is some(top) and is_behind(tree, @shown.keys(), node, top)
+}
+
+// Whether nothing that's behind a marker is also shown, or also behind another.
+pub spec fn View.hides_once(self, tree: Tree) -> Bool {
+  every node: Node {
+    every id, _ in @markers {
+      if @hides(id, node, tree) {
+        not @shown.has(node)
+          and every other, _ in @markers { other == id or not @hides(other, node, tree) }
+      }
+    }
+  }
+}
+
+// Whether `node` is a readable comment that's shown and isn't in `earlier`, or that's behind one of
+// the markers from `first_new` up.
+pub spec fn View.was_offered(
+  self,
+  node: Node,
+  earlier: Set<Node>,
+  first_new: MarkerId,
+  tree: Tree,
+) -> Bool {
+  (tree.readable.get(node) == true and @shown.has(node) and not earlier.has(node))
+    or any id, _ in @markers { id >= first_new and @hides(id, node, tree) }
+}
+
 pub fn View.new() -> View { View { shown: Set.of([root]), markers: Map(), last_used: 0 } }
 
 // Uses a marker up, and returns the node that it was under.
@@ -80,6 +114,19 @@ pub fn View.show_replies(
   claim @gained_just(result, old @shown, tree)
   claim every row in result { row.respects_removals(tree) and @backs_marker(row, tree) }
   claim result.size <= budget.rows
+  claim @hides_once(tree)
+  claim every node in @shown {
+    (old @shown).has(node) or is_in_hidden_reply(tree, (old @shown).keys(), node, top)
+  }
+
+  claim every node: Node {
+    @was_offered(node, old @shown, old next_marker, tree)
+      == is_behind(tree, (old @shown).keys(), node, top)
+  }
+
+  claim every id, _ in old @markers {
+    every node: Node { @hides(id, node, tree) == (old self).hides(id, node, tree) }
+  }
 
   var page = Page.new(tree, replace(edit @shown, Set()), top, budget)
   search.fill(edit page, tree, ranking)
@@ -100,6 +147,11 @@ pub fn View.show_replies(
 
   @last_used = next_marker
   next_marker += page.slots.size
+  spec filled = page
   @shown = page.into_shown()
+  proof @markers_are_apart(tree)
+  proof page_is_from_its_top(filled, tree)
+  proof @page_is_offered(filled, old next_marker, tree)
+  proof other_markers_are_kept(filled, tree)
   rows
 }

@@ -1,12 +1,14 @@
 part of page
 
 // The nearest of `node` and its ancestors that's shown.
-spec fn Page.anchor(self, tree: Tree, node: Int) -> Node {
+pub spec fn nearest_shown(tree: Tree, shown: Set<Node>, node: Int) -> Node {
   decreases node
 
   if not (root < node < tree.parents.size) { return root }
-  if @shown.has(node) { node } else { @anchor(tree, tree.parents[node]) }
+  if shown.has(node) { node } else { nearest_shown(tree, shown, tree.parents[node]) }
 }
+
+spec fn Page.anchor(self, tree: Tree, node: Int) -> Node { nearest_shown(tree, @shown, node) }
 
 // The rows that `node` and its ancestors would add, if `revealed` comments below it were out from
 // behind its marker.
@@ -116,4 +118,12 @@ proof fn within_parent(tree: Tree, node: Node) {
 
   all_behind(tree, [], tree.parents[node])
   behind_after_showing(tree, [], node, tree.parents[node])
+}
+
+// Until a reader has something, every comment is in a hidden reply to the root.
+pub proof fn all_under_root(tree: Tree, node: Node) {
+  decreases node
+  claim is_in_hidden_reply(tree, [root], node, root) == (root < node < tree.parents.size)
+
+  if root < node < tree.parents.size { all_under_root(tree, tree.parents[node]) }
 }

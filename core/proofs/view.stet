@@ -1,0 +1,98 @@
+part of view
+
+// A hidden node belongs to the marker of its nearest shown ancestor.
+proof fn hidden_under_nearest(tree: Tree, shown: Set<Node>, node: Node, top: Node) {
+  require is_connected(tree.parents, shown) and shown.has(top)
+  decreases node
+  claim is_in_hidden_reply(tree, shown.keys(), node, top)
+    == (node < tree.parents.size
+      and not shown.has(node)
+      and nearest_shown(tree, shown, node) == top)
+
+  if root < node < tree.parents.size { hidden_under_nearest(tree, shown, tree.parents[node], top) }
+}
+
+// A page only changes a node's nearest shown ancestor if that was the page's top.
+proof fn nearest_after_page(page: Page, tree: Tree, node: Node) {
+  require page.is_sound(tree)
+    and is_connected(tree.parents, page.shown_earlier)
+    and node < tree.parents.size
+  decreases node
+
+  spec before = nearest_shown(tree, page.shown_earlier, node)
+  spec after = nearest_shown(tree, page.shown, node)
+  claim page.slots.has(after) == (before == page.top)
+  claim before == page.top or after == before
+
+  if node != root { nearest_after_page(page, tree, tree.parents[node]) }
+}
+
+proof fn View.markers_are_apart(self, tree: Tree) {
+  require @is_sound(tree)
+  claim @hides_once(tree)
+
+  prove every node: Node {
+    every id, top in @markers {
+      if @hides(id, node, tree) {
+        not @shown.has(node) and nearest_shown(tree, @shown, node) == top
+      }
+    }
+  } by {
+    hidden_under_nearest(tree, @shown, node, top)
+  }
+}
+
+proof fn page_is_from_its_top(page: Page, tree: Tree) {
+  require page.is_sound(tree) and is_connected(tree.parents, page.shown_earlier)
+  claim every node in page.shown {
+    page.shown_earlier.has(node)
+      or is_in_hidden_reply(tree, page.shown_earlier.keys(), node, page.top)
+  } by {
+    nearest_after_page(page, tree, node)
+    hidden_under_nearest(tree, page.shown_earlier, node, page.top)
+  }
+}
+
+proof fn other_markers_are_kept(page: Page, tree: Tree) {
+  require page.is_sound(tree) and is_connected(tree.parents, page.shown_earlier)
+  claim every top in page.shown_earlier {
+    every node: Node {
+      top == page.top
+        or is_behind(tree, page.shown.keys(), node, top)
+          == is_behind(tree, page.shown_earlier.keys(), node, top)
+    }
+  } by {
+    if node < tree.parents.size { nearest_after_page(page, tree, node) }
+    hidden_under_nearest(tree, page.shown_earlier, node, top)
+    hidden_under_nearest(tree, page.shown, node, top)
+  }
+}
+
+// Once a view has a page's nodes and markers, it was offered just what was behind the page's top.
+proof fn View.page_is_offered(self, page: Page, first_new: MarkerId, tree: Tree) {
+  require page.is_sound(tree) and is_connected(tree.parents, page.shown_earlier)
+  require identical(@shown, page.shown) and page.has_markers(@markers, first_new)
+  claim every node: Node {
+    @was_offered(node, page.shown_earlier, first_new, tree)
+      == is_behind(tree, page.shown_earlier.keys(), node, page.top)
+  } by {
+    if tree.readable.get(node) == true {
+      spec nearest = nearest_shown(tree, page.shown, node)
+      nearest_after_page(page, tree, node)
+      hidden_under_nearest(tree, page.shown_earlier, node, page.top)
+      prove every top, _ in page.slots {
+        is_behind(tree, page.shown.keys(), node, top)
+          == (not page.shown.has(node) and top == nearest)
+      } by {
+        hidden_under_nearest(tree, page.shown, node, top)
+      }
+
+      if not page.shown.has(node) and page.slots.position(nearest) is some(at) {
+        prove range_list(0, tree.readable.size)[node] == node
+        prove count_behind(tree, page.shown.keys(), nearest) > 0
+        prove page.has_marker_at(at)
+        prove @hides(first_new + at, node, tree)
+      }
+    }
+  }
+}
