@@ -3,7 +3,7 @@
 
 import sorted
 import ./core/layout { MarkerId, Row }
-import ./core/page { Budget, all_under_root, is_in_hidden_reply }
+import ./core/page { Budget, all_under_root, is_in_hidden_reply, toward_after_adding }
 import ./core/ranking { Ranking }
 import ./core/tree { CommentId, Node, Tree, root }
 import ./core/view { View }
@@ -28,6 +28,19 @@ pub type Story { tree: Tree, ranking: Ranking, views: Map<ReaderId, View>, next_
   // No marker's number is ever used again, so one that's stale stays stale.
   claim every _, view in @views { view.has_markers_below(@next_marker) }
   claim every method { @next_marker >= old @next_marker }
+  // A comment that a reader has, or has behind a marker, stays in their reach until it's removed or
+  // their view is dropped.
+  claim every method {
+    every reader, view in @views {
+      every node: Node {
+        if (old @views).get(reader) is some(before)
+            and before.has_in_reach(node, old @tree)
+            and @tree.readable.get(node) == true {
+          view.has_in_reach(node, @tree)
+        }
+      }
+    }
+  }
   // The ranking has just the replies with something to read, each placed by its best comment.
   claim @ranking.matches(@tree)
   // Only reports change a score or a pick.
@@ -50,6 +63,7 @@ spec fn Story.is_good_page(self, rows: [Row], reader: ReaderId, earlier: Set<Nod
   @views.get(reader) is some(view)
     and view.gained_just(rows, earlier, @tree)
     and view.hides_once(@tree)
+    and (rows.is_empty() or rows.any(row => row.content is not :marker(_)))
     and every row in rows {
       row.respects_removals(@tree) and view.backs_marker(row, @tree)
     }
@@ -91,6 +105,7 @@ export fn Story.add(edit self, id: CommentId, parent: CommentId?) fails Problem 
   }
 
   node = @tree.add(id, parent_node)
+  proof toward_after_adding((old @tree).parents, parent_node)
   @ranking.add(@tree, node)
 }
 

@@ -59,6 +59,7 @@ type Lines { own: Int, marker: Int }
 pub fn rows(page: Page, tree: Tree, first_marker: MarkerId) -> List<Row> {
   proved require page.is_sound(tree)
   claim result.size == page.rows
+  claim result.count(row => row.content is not :marker(_)) == page.slots.size - 1
   claim every row in result {
     row.respects_removals(tree) and row.matches_slot(page, first_marker)
   }
@@ -79,6 +80,7 @@ pub fn rows(page: Page, tree: Tree, first_marker: MarkerId) -> List<Row> {
       == at
         - Int(page.slots.position(page.top) is some(top) and top < at)
         + page.slots.values()[..at].count(slot => slot.hidden > 0)
+    invariant numbered.count(((_, row)) => row.content is not :marker(_)) == max(at - 1, 0)
     invariant every (_, row) in numbered {
       row.respects_removals(tree) and row.matches_slot(page, first_marker)
     }

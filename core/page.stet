@@ -101,6 +101,17 @@ pub spec fn Page.has_markers(self, markers: Map<Int, Node>, first: Int) -> Bool 
   }
 }
 
+// Whether `node` is a hidden reply to the top of a page that has only a marker. That always fits.
+pub spec fn Page.has_room_for_first(self, tree: Tree, node: Node) -> Bool {
+  @budget.is_usable()
+    and @rows <= 1
+    and @slots.has(@top)
+    and @shown.has(@top)
+    and not @shown.has(node)
+    and tree.parents.get(node) == @top
+    and tree.readable_within(node) > 0
+}
+
 // Whether this is a sound page that began as `start` did.
 pub spec fn Page.follows(self, start: Page, tree: Tree) -> Bool {
   @is_sound(tree)
@@ -146,6 +157,8 @@ pub fn Page.into_shown(take self) -> Set<Node> { @shown }
 pub fn Page.offer(edit self, tree: Tree, node: Node) -> Bool {
   proved require @is_sound(tree) and @rows <= @budget.rows
   claim @follows(old self, tree) and @rows <= @budget.rows
+  claim @slots.size >= old @slots.size
+  claim if (old self).has_room_for_first(tree, node) { not @is_empty() }
 
   if not @fits(tree, node) { return false }
 
@@ -162,6 +175,7 @@ pub fn Page.offer(edit self, tree: Tree, node: Node) -> Bool {
 
   for left, step in reverse path {
     invariant every i in 0..left { not @shown.has(path[i]) }
+    invariant @slots.size == old @slots.size + path.size - left
     invariant left < path.size or identical(self, old self)
     invariant if path.get(left) is some(last) {
       @slots.get(last)?.hidden == tree.readable_below(last)
@@ -204,6 +218,8 @@ fn Page.spare_rows(self, tree: Tree, node: Node) -> Int? {
       and @rows + @rows_to_show(tree, node, 0) <= @budget.rows
   }
 
+  claim if @has_room_for_first(tree, node) { result is not none }
+
   if tree.readable_within(node) == 0 { return none }
 
   // Each missing node takes a row, and another if anything is left behind its marker.
@@ -213,6 +229,9 @@ fn Page.spare_rows(self, tree: Tree, node: Node) -> Int? {
     invariant added >= 0 and (added > 0) == (revealed > 0)
     invariant @anchor(tree, at) == @anchor(tree, node)
     invariant added + @rows_to_show(tree, at, revealed) == @rows_to_show(tree, node, 0)
+    invariant if @has_room_for_first(tree, node) {
+      (at == node and added == 0) or (at == @top and added <= 2)
+    }
 
     proof within_parent(tree, at)
     added += 1 + Int(tree.readable_below(at) > revealed)
@@ -231,7 +250,7 @@ fn Page.spare_rows(self, tree: Tree, node: Node) -> Int? {
 fn Page.place(edit self, tree: Tree, node: Node) {
   proved require @is_sound(tree) and node < tree.parents.size and not @shown.has(node)
   proved require @slots.has(tree.parent(node)) and tree.readable_within(node) > 0
-  claim @follows(old self, tree)
+  claim @follows(old self, tree) and @slots.size == old @slots.size + 1
   claim every other: Node {
     @shown.has(other) == ((old @shown).has(other) or other == node)
   }

@@ -35,6 +35,8 @@ pub spec fn Ranking.scores(self) -> [Int] { @ranks.map(rank => -1 - rank.flipped
 
 pub spec fn Ranking.picks(self) -> [Bool] { @ranks.map(rank => not rank.is_ordinary) }
 
+pub spec fn Ranking.has(self, reply: Reply) -> Bool { @replies.has(reply) }
+
 // Whether this is the ranking of `tree`, with every reply in its right place.
 pub spec fn Ranking.matches(self, tree: Tree) -> Bool { @matches_except(tree, root) }
 
@@ -131,6 +133,16 @@ fn Ranking.best_within(self, tree: Tree, node: Node) -> Rank? {
 
 // Returns the best of the replies to `parent` that are wanted, and have anything readable in them.
 pub fn Ranking.first_reply(self, parent: Node, is_wanted: fn(Node) -> Bool) -> Reply? {
+  claim if result is some(found) {
+    @has(found) and found.parent == parent and is_wanted(found.node)
+  }
+
+  claim every other: Reply {
+    if @has(other) and other.parent == parent and other.node != root and is_wanted(other.node) {
+      result is some(found) and found <= other
+    }
+  }
+
   @next_reply(Reply { parent, best: ahead_of_all, node: root }, is_wanted)
 }
 

@@ -2,7 +2,7 @@
 // offered in order of rank, but a subtree is only opened when its best comment's turn comes, and
 // is passed over whole once it can't fit.
 
-import ./page { Page }
+import ./page { Page, has_hidden_reply }
 import ./ranking { Rank, Ranking, Reply }
 import ./tree { Node, Tree }
 
@@ -20,7 +20,9 @@ fn is_better(a: Lead, b: Lead) -> Bool { a.rank() < b.rank() }
 
 pub fn fill(edit page: Page, tree: Tree, ranking: Ranking) {
   proved require page.is_sound(tree) and page.rows <= page.budget.rows
+  proved require ranking.matches(tree) and page.budget.is_usable()
   claim page.follows(old page, tree) and page.rows <= page.budget.rows
+  claim if page.is_empty() { not page.has_marker_at(0) }
 
   var leads = Heap<Lead>()
   if first_hidden_reply(page, ranking, page.top) is some(first) {
@@ -60,10 +62,16 @@ fn follow(edit leads: Heap<Lead>, reply: Reply, page: Page, tree: Tree, ranking:
 // reader stuck. So this goes as far toward the best of them as it can.
 fn advance_through_placeholders(edit page: Page, tree: Tree, ranking: Ranking) {
   proved require page.is_sound(tree) and page.rows <= page.budget.rows
+  proved require ranking.matches(tree) and page.budget.is_usable()
   claim page.follows(old page, tree) and page.rows <= page.budget.rows
+  claim if page.is_empty() { not page.has_marker_at(0) }
 
+  proof has_hidden_reply(tree, page.shown, page.top)
+  proof ranking.has_readable_replies(tree)
   var at: Node = page.top
   while first_hidden_reply(page, ranking, at) is some(reply) and page.offer(tree, reply.node) {
+    invariant if page.is_empty() { at == page.top and identical(page, old page) }
+
     at = reply.node
   }
 }

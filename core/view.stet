@@ -64,6 +64,10 @@ pub spec fn View.hides(self, marker: MarkerId, node: Node, tree: Tree) -> Bool {
   @markers.get(marker) is some(top) and is_behind(tree, @shown.keys(), node, top)
 }
 
+pub spec fn View.has_in_reach(self, node: Node, tree: Tree) -> Bool {
+  @shown.has(node) or any id, _ in @markers { @hides(id, node, tree) }
+}
+
 // Whether nothing that's behind a marker is also shown, or also behind another.
 pub spec fn View.hides_once(self, tree: Tree) -> Bool {
   every node: Node {
@@ -103,7 +107,10 @@ pub fn View.show_replies(
   budget: Budget,
   edit next_marker: MarkerId,
 ) -> List<Row> {
-  proved require @is_sound(tree) and @shown.has(top) and budget.is_usable()
+  proved require @is_sound(tree)
+    and @shown.has(top)
+    and budget.is_usable()
+    and ranking.matches(tree)
   proved require @has_markers_below(next_marker) and every _, node in @markers { node != top }
   claim @is_sound(tree) and @has_markers_below(next_marker) and next_marker > old next_marker
   claim @sent_new_markers(result, old next_marker)
@@ -114,6 +121,7 @@ pub fn View.show_replies(
   claim @gained_just(result, old @shown, tree)
   claim every row in result { row.respects_removals(tree) and @backs_marker(row, tree) }
   claim result.size <= budget.rows
+  claim result.is_empty() or result.any(row => row.content is not :marker(_))
   claim @hides_once(tree)
   claim every node in @shown {
     (old @shown).has(node) or is_in_hidden_reply(tree, (old @shown).keys(), node, top)

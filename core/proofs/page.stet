@@ -127,3 +127,30 @@ pub proof fn all_under_root(tree: Tree, node: Node) {
 
   if root < node < tree.parents.size { all_under_root(tree, tree.parents[node]) }
 }
+
+// A marker that counts something has a hidden reply with something to read.
+pub proof fn has_hidden_reply(tree: Tree, shown: Set<Node>, top: Node) {
+  claim if count_behind(tree, shown.keys(), top) > 0 {
+    any reply in 1..tree.parents.size {
+      tree.parents[reply] == top and not shown.has(reply) and tree.readable_within(reply) > 0
+    }
+  }
+
+  if range_list(0, tree.readable.size).first_where(node => is_behind(tree, shown.keys(), node, top))
+        is some(node)
+      and reply_toward(tree.parents, node, top) is some(reply) {
+    toward_is_below(tree, node, top)
+    toward_is_within(tree, node, reply)
+    tree.is_counted(node, reply)
+  }
+}
+
+// A new comment doesn't move any other.
+pub proof fn toward_after_adding(parents: [Node], parent: Node) {
+  require parents.size < Size.max_items()
+  claim every top: Node {
+    every node in 0..parents.size {
+      reply_toward(parents + [parent], node, top) == reply_toward(parents, node, top)
+    }
+  }
+}

@@ -73,3 +73,23 @@ proof fn replies_are_ranked(tree: Tree, ranks: [Rank], best: [Rank?], parent: No
 
   tree.readable_in_a_reply(parent)
 }
+
+// The index has just the replies that have something to read, so none can be stranded.
+pub proof fn Ranking.has_readable_replies(self, tree: Tree) {
+  require @matches(tree)
+  claim every reply: Reply {
+    if @has(reply) {
+      root < reply.node < tree.parents.size
+        and tree.parents[reply.node] == reply.parent
+        and tree.readable_within(reply.node) > 0
+    }
+  }
+
+  claim every node in 1..tree.parents.size {
+    if tree.readable_within(node) > 0 {
+      @best[node] is some(best) and @has(Reply { parent: tree.parents[node], best, node })
+    }
+  }
+
+  replies_are_ranked(tree, @ranks, @best, root)
+}
