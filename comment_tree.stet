@@ -2,7 +2,7 @@
 // and asks for pages of them to show to its readers.
 
 import sorted
-import ./core/layout { MarkerId, Row }
+import ./core/layout { MarkerId, Row, is_outline }
 import ./core/page { Budget, all_under_root, is_in_hidden_reply, toward_after_adding }
 import ./core/ranking { Ranking }
 import ./core/tree { CommentId, Node, Tree, root }
@@ -58,10 +58,18 @@ pub type Story { tree: Tree, ranking: Ranking, views: Map<ReaderId, View>, next_
     }
   }
 
-// Whether `rows` keeps the rules, as a page for a reader who had the nodes in `earlier`.
-spec fn Story.is_good_page(self, rows: [Row], reader: ReaderId, earlier: Set<Node>) -> Bool {
+// Whether `rows` keeps the rules, as a page of the replies to `top` for a reader who had the nodes
+// in `earlier`.
+spec fn Story.is_good_page(
+  self,
+  rows: [Row],
+  top: Node,
+  reader: ReaderId,
+  earlier: Set<Node>,
+) -> Bool {
   @views.get(reader) is some(view)
     and view.gained_just(rows, earlier, @tree)
+    and is_outline(rows, top, view.markers, @tree)
     and view.hides_once(@tree)
     and (rows.is_empty() or rows.any(row => row.content is not :marker(_)))
     and every row in rows {
@@ -162,7 +170,7 @@ export fn Story.open(edit self, reader: ReaderId, budget: Budget) -> List<Row> f
   claim fails == (budget.rows < 3 or budget.branch_rows < 2)
   claim if fails { identical(self, old self) }
   claim if succeeds {
-    @is_good_page(result, reader, Set.of([root])) and result.size <= budget.rows
+    @is_good_page(result, root, reader, Set.of([root])) and result.size <= budget.rows
   }
 
   // Every readable comment is on the page, or behind one of its markers.
@@ -205,7 +213,8 @@ export fn Story.expand(edit self, reader: ReaderId, marker: MarkerId, budget: Bu
   claim fails == (budget.rows < 3 or budget.branch_rows < 2 or not is_live)
   claim if fails { identical(self, old self) }
   claim if succeeds {
-    @is_good_page(result, reader, before.shown) and result.size <= budget.rows
+    @is_good_page(result, before.markers[marker], reader, before.shown)
+      and result.size <= budget.rows
   }
 
   // The readable comments that are on the page or behind its markers are just those that were

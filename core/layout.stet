@@ -1,5 +1,7 @@
 // Turns a filled page into the rows that a reader sees.
 
+part proofs/layout
+
 import ./page { Page }
 import ./tree { CommentId, Node, Tree, count_within }
 
@@ -51,6 +53,54 @@ pub spec fn Row.matches_slot(self, page: Page, first_marker: MarkerId) -> Bool {
     and marker.hidden > 0
 }
 
+// The node of a comment or a placeholder. A marker has none.
+pub spec fn Row.node(self, tree: Tree) -> Node? {
+  match @content {
+    :comment(id) | :placeholder(id) => tree.find(id)
+    :marker(_) => none
+  }
+}
+
+// The node that a row's comment answers, or whose hidden replies its marker counts.
+pub spec fn Row.parent(self, markers: Map<MarkerId, Node>, tree: Tree) -> Node? {
+  match @content {
+    :comment(id) | :placeholder(id) => tree.parents.get(try tree.find(id))
+    :marker(marker) => markers.get(marker.id)
+  }
+}
+
+// Whether someone who sees only the order and the depths of a page of the replies to `top` would
+// take each row to be under its real parent.
+pub spec fn is_outline(rows: [Row], top: Node, markers: Map<MarkerId, Node>, tree: Tree) -> Bool {
+  every at in 0..rows.size { is_in_place(rows, at, top, markers, tree) }
+}
+
+spec fn is_in_place(
+  rows: [Row],
+  at: Int,
+  top: Node,
+  markers: Map<MarkerId, Node>,
+  tree: Tree,
+) -> Bool {
+  row = rows.get(at) else return false
+  parent = row.parent(markers, tree) else return false
+  outermost = tree.levels.get(top) else return false
+  tree.levels.get(parent) == row.depth
+    and row.depth >= outermost
+    and (parent == top or is_indented_under(rows, at, parent, tree))
+    // A marker comes after the replies that are shown, and has nothing under it.
+    and if row.content is :marker(_) and at + 1 < rows.size { rows[at + 1].depth < row.depth }
+}
+
+// Whether the row of `parent` comes before row `at`, with no row between them that's less deep than
+// row `at`.
+spec fn is_indented_under(rows: [Row], at: Int, parent: Node, tree: Tree) -> Bool {
+  at < rows.size and any above in 0..at {
+    rows[above].node(tree) == parent
+      and every between in above + 1..at { rows[between].depth >= rows[at].depth }
+  }
+}
+
 // The line that a slot's own row is on, and the line of its marker if it has one.
 type Lines { own: Int, marker: Int }
 
@@ -71,6 +121,10 @@ pub fn rows(page: Page, tree: Tree, first_marker: MarkerId) -> List<Row> {
 
   claim every id: MarkerId {
     result.count(row => row.is_marker(id)) == Int(page.has_marker_at(id - first_marker))
+  }
+
+  claim every markers: Map<MarkerId, Node> {
+    if page.has_markers(markers, first_marker) { is_outline(result, page.top, markers, tree) }
   }
 
   lines = assign_lines(page, tree)
@@ -99,6 +153,19 @@ pub fn rows(page: Page, tree: Tree, first_marker: MarkerId) -> List<Row> {
         == Int(page.has_marker_at(id - first_marker) and id - first_marker < at)
     }
 
+    invariant every (line, row) in numbered {
+      row.is_on_line(line, lines, page, tree, first_marker)
+        and row.slot(page, tree, first_marker) < at
+    }
+
+    invariant every done in 1..at {
+      any (_, row) in numbered { row.node(tree) == page.slots.key_at(done) }
+    }
+
+    invariant every j in 0..numbered.size {
+      every i in 0..j { numbered[i].1.content != numbered[j].1.content }
+    }
+
     node = page.slots.key_at(at)
     if node != page.top { numbered.push((lines[at].own, row_of(tree, node))) }
 
@@ -110,6 +177,7 @@ pub fn rows(page: Page, tree: Tree, first_marker: MarkerId) -> List<Row> {
   }
 
   numbered.sort_by_int(((line, _)) => line)
+  proof sorted_lines_are_an_outline(numbered, lines, page, tree, first_marker)
   numbered.map(((_, row)) => row)
 }
 
@@ -121,22 +189,114 @@ fn row_of(tree: Tree, node: Node) -> Row {
 
 // Returns the lines of each slot. The top counts as line 0.
 fn assign_lines(page: Page, tree: Tree) -> List<Lines> {
-  // The lines that each slot takes with all that's under it. Replies come after their parents.
-  var heights = page.slots.map((_, slot) => 1 + Int(slot.hidden > 0))
-  for at in reverse 1..heights.size { heights[parent_slot(page, tree, at)] += heights[at] }
+  proved require page.is_sound(tree)
+  claim are_nested(result, page, tree)
+
+  parents = parent_slots(page, tree)
+  heights = slot_heights(page, parents)
+  prove heights.size > 0
 
   // Each reply takes the line that its parent's marker had, and pushes that marker down.
   var lines: List<Lines> = [Lines { own: 0, marker: 1 }]
   for at in 1..heights.size {
-    parent = parent_slot(page, tree, at)
+    invariant lines.size == at and lines[0].own == 0
+    invariant every slot in at..heights.size {
+      heights[slot]
+        == 1 + Int(page.has_marker_at(slot)) + replies_height(parents, heights, slot, at)
+    }
+
+    invariant every slot, line in lines {
+      line.own < line.marker
+        and line.marker + replies_height(parents, heights, slot, at) + Int(page.has_marker_at(slot))
+          == line.own + heights[slot]
+    }
+
+    invariant every slot in 1..at {
+      lines[slot].own > 0
+        and lines[parents[slot]].own < lines[slot].own
+        and lines[slot].own + heights[slot] <= lines[parents[slot]].marker
+    }
+
+    invariant every later in 0..at {
+      every slot in 0..later {
+        lines[slot].own + heights[slot] <= lines[later].own
+          or lines[later].own + heights[later] <= lines[slot].own
+          or (lines[slot].own < lines[later].own
+            and lines[later].own + heights[later] <= lines[slot].marker
+            and slot_level(page, tree, slot) < slot_level(page, tree, later))
+      }
+    }
+
+    parent = parents[at]
     own = lines[parent].marker
+    prove 0 <= parent < at and heights[at] > 0
+    prove every slot in 0..at + 1 {
+      replies_height(parents, heights, slot, at)
+        == replies_height(parents, heights, slot, at + 1)
+          + if slot == parent { heights[at] } else { 0 }
+    }
+
+    prove replies_height(parents, heights, parent, at) >= heights[at]
+    prove own + replies_height(parents, heights, parent, at) + Int(page.has_marker_at(parent))
+      == lines[parent].own + heights[parent]
+    prove own + heights[at] + Int(page.has_marker_at(parent)) <= lines[parent].own + heights[parent]
     lines[parent].marker += heights[at]
     lines.push(Lines { own, marker: own + 1 })
   }
 
+  prove lines.size == page.slots.size
+  prove every slot, line in lines {
+    line.marker + Int(page.has_marker_at(slot)) == line.own + heights[slot]
+  }
+
+  prove every at in 1..lines.size { is_inside(lines, page, at, slot_parent(page, tree, at)) }
   lines
 }
 
-fn parent_slot(page: Page, tree: Tree, at: Int) -> Int {
-  page.slots.position(tree.parent(page.slots.key_at(at))) else panic("a page is connected")
+// Returns how many lines each slot takes with all that's under it. Replies come after their
+// parents.
+fn slot_heights(page: Page, parents: [Int]) -> List<Int> {
+  proved require parents.size == page.slots.size
+  proved require every at in 1..parents.size { 0 <= parents[at] < at }
+  claim result.size == parents.size
+  claim every slot, height in result {
+    height == 1 + Int(page.has_marker_at(slot)) + replies_height(parents, result, slot, 1)
+  }
+
+  var heights = page.slots.map((_, slot) => 1 + Int(slot.hidden > 0))
+  for at in reverse 1..heights.size {
+    invariant heights.size == parents.size
+    invariant every slot, height in heights {
+      height == 1 + Int(page.has_marker_at(slot)) + replies_height(parents, heights, slot, at)
+    }
+
+    invariant every height in heights { height > 0 }
+
+    proof earlier_height_is_ignored(
+      parents,
+      heights,
+      parents[at],
+      heights[parents[at]] + heights[at],
+      at,
+    )
+    heights[parents[at]] += heights[at]
+  }
+
+  heights
+}
+
+// Returns the position of each slot's parent. The top is given its own.
+fn parent_slots(page: Page, tree: Tree) -> List<Int> {
+  proved require page.is_sound(tree)
+  claim result.size == page.slots.size
+  claim every at in 1..result.size {
+    0 <= result[at] < at
+      and result[at] == slot_parent(page, tree, at)
+      and slot_level(page, tree, at) == slot_level(page, tree, result[at]) + 1
+  }
+
+  page.slots.map((node, _) => {
+    if node == page.top { return 0 }
+    page.slots.position(tree.parent(node)) else panic("a page is connected")
+  })
 }

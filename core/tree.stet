@@ -17,7 +17,7 @@ pub type Tree {
   nodes: Map<CommentId, Node>,
   ids: List<CommentId>,
   pub readonly parents: List<Node>,
-  levels: List<Size>,
+  pub readonly levels: List<Size>,
   pub readonly readable: List<Bool>,
   counts: List<Int>,  // The readable comments in each node's subtree, with itself.
 }

@@ -2,7 +2,7 @@
 
 part proofs/view
 
-import ./layout { MarkerId, Row }
+import ./layout { MarkerId, Row, is_outline }
 import ./page {
   Budget, Page, count_behind, is_behind, is_connected, is_in_hidden_reply, nearest_shown,
 }
@@ -122,6 +122,7 @@ pub fn View.show_replies(
   claim every row in result { row.respects_removals(tree) and @backs_marker(row, tree) }
   claim result.size <= budget.rows
   claim result.is_empty() or result.any(row => row.content is not :marker(_))
+  claim is_outline(result, top, @markers, tree)
   claim @hides_once(tree)
   claim every node in @shown {
     (old @shown).has(node) or is_in_hidden_reply(tree, (old @shown).keys(), node, top)
