@@ -66,10 +66,12 @@ spec fn Story.is_good_page(
   top: Node,
   reader: ReaderId,
   earlier: Set<Node>,
+  budget: Budget,
 ) -> Bool {
   @views.get(reader) is some(view)
     and view.gained_just(rows, earlier, @tree)
     and is_outline(rows, top, view.markers, @tree)
+    and view.keeps_budget(rows, top, budget, @tree)
     and view.hides_once(@tree)
     and (rows.is_empty() or rows.any(row => row.content is not :marker(_)))
     and every row in rows {
@@ -169,9 +171,7 @@ export fn Story.remove(edit self, id: CommentId) fails Problem {
 export fn Story.open(edit self, reader: ReaderId, budget: Budget) -> List<Row> fails Problem {
   claim fails == (budget.rows < 3 or budget.branch_rows < 2)
   claim if fails { identical(self, old self) }
-  claim if succeeds {
-    @is_good_page(result, root, reader, Set.of([root])) and result.size <= budget.rows
-  }
+  claim if succeeds { @is_good_page(result, root, reader, Set.of([root]), budget) }
 
   // Every readable comment is on the page, or behind one of its markers.
   claim if succeeds {
@@ -213,8 +213,7 @@ export fn Story.expand(edit self, reader: ReaderId, marker: MarkerId, budget: Bu
   claim fails == (budget.rows < 3 or budget.branch_rows < 2 or not is_live)
   claim if fails { identical(self, old self) }
   claim if succeeds {
-    @is_good_page(result, before.markers[marker], reader, before.shown)
-      and result.size <= budget.rows
+    @is_good_page(result, before.markers[marker], reader, before.shown, budget)
   }
 
   // The readable comments that are on the page or behind its markers are just those that were

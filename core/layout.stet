@@ -2,7 +2,7 @@
 
 part proofs/layout
 
-import ./page { Page }
+import ./page { Page, reply_toward, rows_in_branch }
 import ./tree { CommentId, Node, Tree, count_within }
 
 // Names one marker, which the reader can expand once.
@@ -69,6 +69,11 @@ pub spec fn Row.parent(self, markers: Map<MarkerId, Node>, tree: Tree) -> Node? 
   }
 }
 
+// The reply to `top` whose branch a row is in. The marker under `top` itself is in none.
+pub spec fn Row.branch(self, top: Node, markers: Map<MarkerId, Node>, tree: Tree) -> Node? {
+  reply_toward(tree.parents, try (@node(tree) else @parent(markers, tree)), top)
+}
+
 // Whether someone who sees only the order and the depths of a page of the replies to `top` would
 // take each row to be under its real parent.
 pub spec fn is_outline(rows: [Row], top: Node, markers: Map<MarkerId, Node>, tree: Tree) -> Bool {
@@ -127,6 +132,15 @@ pub fn rows(page: Page, tree: Tree, first_marker: MarkerId) -> List<Row> {
     if page.has_markers(markers, first_marker) { is_outline(result, page.top, markers, tree) }
   }
 
+  claim every markers: Map<MarkerId, Node> {
+    every head: Node {
+      if page.has_markers(markers, first_marker) {
+        result.count(row => row.branch(page.top, markers, tree) == head)
+          == rows_in_branch(tree, page.slots.entry_list(), page.top, head)
+      }
+    }
+  }
+
   lines = assign_lines(page, tree)
   var numbered = List<(Int, Row)>()
   for at in 0..page.slots.size {
@@ -166,7 +180,26 @@ pub fn rows(page: Page, tree: Tree, first_marker: MarkerId) -> List<Row> {
       every i in 0..j { numbered[i].1.content != numbered[j].1.content }
     }
 
+    invariant every markers: Map<MarkerId, Node> {
+      every head: Node {
+        if page.has_markers(markers, first_marker) {
+          numbered.count(((_, row)) => row.branch(page.top, markers, tree) == head)
+            == rows_in_branch(tree, page.slots.entry_list()[..at], page.top, head)
+        }
+      }
+    }
+
     node = page.slots.key_at(at)
+    prove every head: Node {
+      rows_in_branch(tree, page.slots.entry_list()[..at + 1], page.top, head)
+        == rows_in_branch(tree, page.slots.entry_list()[..at], page.top, head)
+          + if reply_toward(tree.parents, node, page.top) == head {
+            1 + Int(page.has_marker_at(at))
+          } else {
+            0
+          }
+    }
+
     if node != page.top { numbered.push((lines[at].own, row_of(tree, node))) }
 
     hidden = page.slots.value_at(at).hidden

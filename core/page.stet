@@ -47,6 +47,7 @@ pub spec fn is_connected(parents: [Node], shown: Set<Node>) -> Bool {
 // The reply to `top` that `node` is, or is under. It's none if `node` isn't below `top`.
 pub spec fn reply_toward(parents: [Node], node: Int, top: Int) -> Node? {
   decreases node
+  claim if result is not none { top < node }
 
   if not (root < node < parents.size and parents[node] < node) { return none }
   if parents[node] == top { node } else { reply_toward(parents, parents[node], top) }
@@ -85,6 +86,25 @@ pub spec fn Page.is_sound(self, tree: Tree) -> Bool {
     })
     and (every node, slot in @slots { slot.hidden == count_behind(tree, @shown.keys(), node) })
     and @rows == @slots.size - 1 + @slots.values().count(slot => slot.hidden > 0)
+    and @counts_branches(tree)
+}
+
+pub spec fn Page.is_within_budget(self) -> Bool {
+  @rows <= @budget.rows and every rows in @branch_rows { rows <= @budget.branch_rows }
+}
+
+// The rows that `head`, which is a reply to `top`, takes with all that's under it in `slots`.
+pub spec fn rows_in_branch(
+  tree: Tree,
+  slots: [MapEntry<Node, Slot>],
+  top: Node,
+  head: Node,
+) -> Int {
+  slots.sum(entry => if reply_toward(tree.parents, entry.key, top) == head {
+    1 + Int(entry.value.hidden > 0)
+  } else {
+    0
+  })
 }
 
 // Whether there's a slot at this position, and it has a marker.
@@ -124,6 +144,7 @@ pub spec fn Page.follows(self, start: Page, tree: Tree) -> Bool {
 pub fn Page.new(tree: Tree, take shown: Set<Node>, top: Node, budget: Budget) -> Page {
   proved require is_connected(tree.parents, shown) and shown.has(top)
   claim result.is_sound(tree) and result.rows <= 1
+  claim if budget.is_usable() { result.is_within_budget() }
   claim result.top == top and result.budget == budget and identical(result.shown_earlier, shown)
 
   proof all_behind(tree, [], top)
@@ -155,8 +176,8 @@ pub fn Page.into_shown(take self) -> Set<Node> { @shown }
 
 // Puts `node` on the page with its ancestors, if they all fit. Returns whether it's there now.
 pub fn Page.offer(edit self, tree: Tree, node: Node) -> Bool {
-  proved require @is_sound(tree) and @rows <= @budget.rows
-  claim @follows(old self, tree) and @rows <= @budget.rows
+  proved require @is_sound(tree) and @is_within_budget()
+  claim @follows(old self, tree) and @is_within_budget()
   claim @slots.size >= old @slots.size
   claim if (old self).has_room_for_first(tree, node) { not @is_empty() }
 
@@ -180,6 +201,14 @@ pub fn Page.offer(edit self, tree: Tree, node: Node) -> Bool {
     invariant if path.get(left) is some(last) {
       @slots.get(last)?.hidden == tree.readable_below(last)
         and @rows == old @rows + (old self).rows_to_show(tree, last, 0)
+    }
+
+    invariant if path.get(left) is some(last) and @slots.get(last) is some(slot) {
+      slot.branch < @branch_rows.size
+        and @branch_rows[slot.branch] == (old self).branch_rows_with(tree, last, 0)
+        and every branch, rows in @branch_rows {
+          branch == slot.branch or rows <= @budget.branch_rows
+        }
     }
 
     proof within_parent(tree, step)
@@ -216,6 +245,7 @@ fn Page.spare_rows(self, tree: Tree, node: Node) -> Int? {
       and tree.readable_within(node) > 0
       and @slots.has(@anchor(tree, node))
       and @rows + @rows_to_show(tree, node, 0) <= @budget.rows
+      and @branch_rows_with(tree, node, 0) <= @budget.branch_rows
   }
 
   claim if @has_room_for_first(tree, node) { result is not none }
@@ -229,6 +259,7 @@ fn Page.spare_rows(self, tree: Tree, node: Node) -> Int? {
     invariant added >= 0 and (added > 0) == (revealed > 0)
     invariant @anchor(tree, at) == @anchor(tree, node)
     invariant added + @rows_to_show(tree, at, revealed) == @rows_to_show(tree, node, 0)
+    invariant added + @branch_rows_with(tree, at, revealed) == @branch_rows_with(tree, node, 0)
     invariant if @has_room_for_first(tree, node) {
       (at == node and added == 0) or (at == @top and added <= 2)
     }
@@ -262,6 +293,16 @@ fn Page.place(edit self, tree: Tree, node: Node) {
       + Int(tree.readable_below(node) > 0)
       - Int((old @slots)[tree.parent(node)].hidden == tree.readable_within(node))
 
+  claim tree.parent(node) == @top or @slots[node].branch == (old @slots)[tree.parent(node)].branch
+  claim @slots[node].branch < @branch_rows.size
+  claim every branch, rows in @branch_rows {
+    if branch == @slots[node].branch {
+      rows == (old self).branch_rows_with(tree, node, 0)
+    } else {
+      (old @branch_rows).get(branch) == rows
+    }
+  }
+
   proof all_behind(tree, @shown.keys() + [node], node)
   prove every top in 0..tree.parents.size {
     count_behind(tree, @shown.keys() + [node], top)
@@ -272,6 +313,11 @@ fn Page.place(edit self, tree: Tree, node: Node) {
   }
 
   parent = tree.parent(node)
+  prove @slots[parent].hidden >= tree.readable_within(node)
+  prove @branch_rows_with(tree, node, 0)
+    == 1
+      + Int(tree.readable_below(node) > 0)
+      + @branch_rows_with(tree, parent, tree.readable_within(node))
   @slots[parent].hidden -= tree.readable_within(node)
   freed = Int(@slots[parent].hidden == 0)
 
@@ -285,4 +331,6 @@ fn Page.place(edit self, tree: Tree, node: Node) {
   @slots[node] = Slot { hidden, branch }
   @shown.add(node)
   prove @shown.keys() == (old @shown).keys() + [node]
+  prove @rows == @slots.size - 1 + @slots.values().count(slot => slot.hidden > 0)
+  proof @branches_after_placing(old self, tree, node)
 }

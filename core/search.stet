@@ -19,9 +19,9 @@ fn Lead.rank(self) -> Rank {
 fn is_better(a: Lead, b: Lead) -> Bool { a.rank() < b.rank() }
 
 pub fn fill(edit page: Page, tree: Tree, ranking: Ranking) {
-  proved require page.is_sound(tree) and page.rows <= page.budget.rows
+  proved require page.is_sound(tree) and page.is_within_budget()
   proved require ranking.matches(tree) and page.budget.is_usable()
-  claim page.follows(old page, tree) and page.rows <= page.budget.rows
+  claim page.follows(old page, tree) and page.is_within_budget()
   claim if page.is_empty() { not page.has_marker_at(0) }
 
   var leads = Heap<Lead>()
@@ -61,9 +61,9 @@ fn follow(edit leads: Heap<Lead>, reply: Reply, page: Page, tree: Tree, ranking:
 // When every hidden comment is under more placeholders than fit, an empty page would leave the
 // reader stuck. So this goes as far toward the best of them as it can.
 fn advance_through_placeholders(edit page: Page, tree: Tree, ranking: Ranking) {
-  proved require page.is_sound(tree) and page.rows <= page.budget.rows
+  proved require page.is_sound(tree) and page.is_within_budget()
   proved require ranking.matches(tree) and page.budget.is_usable()
-  claim page.follows(old page, tree) and page.rows <= page.budget.rows
+  claim page.follows(old page, tree) and page.is_within_budget()
   claim if page.is_empty() { not page.has_marker_at(0) }
 
   proof has_hidden_reply(tree, page.shown, page.top)

@@ -59,6 +59,13 @@ pub spec fn View.backs_marker(self, row: Row, tree: Tree) -> Bool {
     and marker.hidden > 0
 }
 
+// Whether a page of the replies to `top` keeps to both of a budget's limits.
+pub spec fn View.keeps_budget(self, rows: [Row], top: Node, budget: Budget, tree: Tree) -> Bool {
+  rows.size <= budget.rows and every head: Node {
+    rows.count(row => row.branch(top, @markers, tree) == head) <= budget.branch_rows
+  }
+}
+
 // Whether `node` is a readable comment that's behind one of this view's markers.
 pub spec fn View.hides(self, marker: MarkerId, node: Node, tree: Tree) -> Bool {
   @markers.get(marker) is some(top) and is_behind(tree, @shown.keys(), node, top)
@@ -120,7 +127,7 @@ pub fn View.show_replies(
 
   claim @gained_just(result, old @shown, tree)
   claim every row in result { row.respects_removals(tree) and @backs_marker(row, tree) }
-  claim result.size <= budget.rows
+  claim @keeps_budget(result, top, budget, tree)
   claim result.is_empty() or result.any(row => row.content is not :marker(_))
   claim is_outline(result, top, @markers, tree)
   claim @hides_once(tree)
@@ -139,6 +146,7 @@ pub fn View.show_replies(
 
   var page = Page.new(tree, replace(edit @shown, Set()), top, budget)
   search.fill(edit page, tree, ranking)
+  proof page.branches_fit(tree)
   rows = layout.rows(page, tree, next_marker)
 
   for at in 0..page.slots.size {

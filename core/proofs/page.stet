@@ -25,6 +25,103 @@ spec fn Page.rows_to_show(self, tree: Tree, node: Int, revealed: Int) -> Int {
     + @rows_to_show(tree, tree.parents[node], tree.readable_within(node))
 }
 
+// The rows that the branch of `node` would then have in all.
+spec fn Page.branch_rows_with(self, tree: Tree, node: Int, revealed: Int) -> Int {
+  decreases node
+
+  if not (root <= node < tree.parents.size) { return 0 }
+  if node == root or @shown.has(node) {
+    slot = @slots.get(node) else return 0
+    if node == @top { return 0 }
+    return (@branch_rows.get(slot.branch) else 0) - Int(revealed > 0 and slot.hidden == revealed)
+  }
+
+  1
+    + Int(tree.readable_below(node) > revealed)
+    + @branch_rows_with(tree, tree.parents[node], tree.readable_within(node))
+}
+
+// Whether each branch of the tree that's on the page has a number of its own, and an exact count.
+spec fn Page.counts_branches(self, tree: Tree) -> Bool {
+  opaque
+  every node, slot in @slots {
+    node == @top
+      or (reply_toward(tree.parents, node, @top) is some(head)
+        and @slots.has(head)
+        and slot.branch < @branch_rows.size
+        and @branch_rows[slot.branch] == rows_in_branch(tree, @slots.entry_list(), @top, head)
+        and every other, other_slot in @slots {
+          other == @top
+            or (other_slot.branch == slot.branch)
+              == (reply_toward(tree.parents, other, @top) == head)
+        })
+  }
+}
+
+// Placing a node adds to the rows of its own branch, and of no other.
+proof fn Page.branches_after_placing(self, before: Page, tree: Tree, node: Node) {
+  require before.counts_branches(tree) and before.slots.has(@top) and before.top == @top
+  require root < node < tree.parents.size and not before.slots.has(node) and @slots.has(node)
+  require before.slots.has(tree.parents[node]) and @slots.has(tree.parents[node])
+
+  spec parent = tree.parents[node]
+  spec at = before.slots.position(parent) else 0
+  spec branch = @slots[node].branch
+  spec added = 1 + Int(@slots[node].hidden > 0)
+  spec freed = Int(before.slots[parent].hidden > 0) - Int(@slots[parent].hidden > 0)
+
+  require @slots.entry_list()
+    == before.slots.entry_list().with_item_at(at, MapEntry { key: parent, value: @slots[parent] })
+      + [MapEntry { key: node, value: @slots[node] }]
+  require @slots[parent].branch == before.slots[parent].branch
+  require if parent == @top {
+    branch == before.branch_rows.size and @branch_rows == before.branch_rows + [added]
+  } else {
+    branch == @slots[parent].branch
+      and branch < before.branch_rows.size
+      and @branch_rows
+        == before.branch_rows.with_item_at(branch, before.branch_rows[branch] + added - freed)
+  }
+
+  claim @counts_branches(tree)
+
+  toward_is_below(tree, @top, @top)
+  prove reply_toward(tree.parents, node, @top)
+    == if parent == @top { some(node) } else { reply_toward(tree.parents, parent, @top) }
+  prove every head: Node {
+    rows_in_branch(tree, @slots.entry_list(), @top, head)
+      == rows_in_branch(tree, before.slots.entry_list(), @top, head)
+        + if reply_toward(tree.parents, node, @top) != head {
+          0
+        } else if parent == @top {
+          added
+        } else {
+          added - freed
+        }
+  }
+
+  prove every entry in before.slots.entry_list() {
+    reply_toward(tree.parents, entry.key, @top) != node
+  }
+
+  prove rows_in_branch(tree, before.slots.entry_list(), @top, node) == 0
+  prove every other, slot in @slots {
+    other == node or before.slots.get(other)?.branch == slot.branch
+  }
+
+  prove every other, _ in before.slots { @slots.has(other) }
+}
+
+pub proof fn Page.branches_fit(self, tree: Tree) {
+  require @counts_branches(tree) and @is_within_budget() and @budget.is_usable()
+  claim every head: Node {
+    rows_in_branch(tree, @slots.entry_list(), @top, head) <= @budget.branch_rows
+  } by {
+    toward_is_below(tree, @top, @top)
+    cases every entry in @slots.entry_list() { reply_toward(tree.parents, entry.key, @top) != head }
+  }
+}
+
 // Whether `path` leads up from `start` to just below `end`, through hidden nodes that have
 // something to read.
 spec fn Page.is_path(self, tree: Tree, path: [Node], start: Node, end: Node) -> Bool {
