@@ -27,7 +27,14 @@ pub type Story { tree: Tree, ranking: Ranking, views: Map<ReaderId, View>, next_
   claim every _, view in @views { view.is_sound(@tree) }
   // No marker's number is ever used again, so one that's stale stays stale.
   claim every _, view in @views { view.has_markers_below(@next_marker) }
-  claim every method { @next_marker >= old @next_marker }
+  claim every method {
+    @next_marker >= old @next_marker and every reader, view in @views {
+      every id, node in view.markers {
+        id >= old @next_marker
+          or ((old @views).get(reader) is some(before) and before.markers.get(id) == node)
+      }
+    }
+  }
   // A comment that a reader has, or has behind a marker, stays in their reach until it's removed or
   // their view is dropped.
   claim every method {
@@ -43,7 +50,7 @@ pub type Story { tree: Tree, ranking: Ranking, views: Map<ReaderId, View>, next_
   }
   // The ranking has just the replies with something to read, each placed by its best comment.
   claim @ranking.matches(@tree)
-  // Only reports change a score or a pick.
+  // No other call changes a score or a pick.
   claim every method except [add, set_score, set_pick] {
     @ranking.scores() == (old @ranking).scores() and @ranking.picks() == (old @ranking).picks()
   }
@@ -73,6 +80,7 @@ spec fn Story.is_good_page(
     and is_outline(rows, top, view.markers, @tree)
     and view.keeps_budget(rows, top, budget, @tree)
     and view.hides_once(@tree)
+    // A page makes progress, since it's never just a marker.
     and (rows.is_empty() or rows.any(row => row.content is not :marker(_)))
     and every row in rows {
       row.respects_removals(@tree) and view.backs_marker(row, @tree)
@@ -154,6 +162,7 @@ export fn Story.set_pick(edit self, id: CommentId, is_pick: Bool) fails Problem 
 
 // Removes a comment for good. Its replies stay readable, under a placeholder.
 export fn Story.remove(edit self, id: CommentId) fails Problem {
+  claim never panics except [sorted.SortedMap.count_one_more]
   claim fails == (@tree.find(id) is none)
   claim if fails { identical(self, old self) }
   claim if @tree.find(id) is some(removed) {
@@ -265,6 +274,9 @@ export fn Story.forget(edit self, reader: ReaderId) {
 // Drops all but the `keep` views that were most recently opened or expanded. Readers leave without
 // saying so, and this is how a server bounds the memory that they take.
 export fn Story.trim_views(edit self, keep: Int) fails Problem {
+  claim fails == (keep < 0)
+  claim if fails or old @views.size <= keep { identical(self, old self) }
+
   // A view is dropped whole, or kept as it was.
   claim every reader, view in @views { identical((old @views).get(reader), some(view)) }
   claim identical(@tree, old @tree)

@@ -321,6 +321,7 @@ fn slot_heights(page: Page, parents: [Int]) -> List<Int> {
 // Returns the position of each slot's parent. The top is given its own.
 fn parent_slots(page: Page, tree: Tree) -> List<Int> {
   proved require page.is_sound(tree)
+  claim never panics
   claim result.size == page.slots.size
   claim every at in 1..result.size {
     0 <= result[at] < at

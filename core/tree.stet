@@ -86,6 +86,9 @@ pub fn Tree.add(edit self, id: CommentId, parent: Node) -> Node {
 
 // The node stays, to hold the place of its replies.
 pub fn Tree.remove(edit self, node: Node) {
+  proved require node < @parents.size
+  claim never panics
+
   if not @readable[node] { return }
   proof counts_after_removing(@parents, @readable, node)
   @readable[node] = false
@@ -96,6 +99,8 @@ pub fn Tree.remove(edit self, node: Node) {
 fn add_to_counts(edit counts: [Int], parents: [Node], node: Node, change: Int) {
   proved require counts.size == parents.size and node < parents.size
   proved require every reply in 1..parents.size { parents[reply] < reply }
+  proved require -1 <= change <= 1 and every count in counts { 0 <= count <= counts.size }
+  claim never panics
   claim every top in 0..counts.size {
     counts[top] == (old counts)[top] + if is_within(parents, node, top) { change } else { 0 }
   }
