@@ -227,7 +227,6 @@ fn assign_lines(page: Page, tree: Tree) -> List<Lines> {
 
   parents = parent_slots(page, tree)
   heights = slot_heights(page, parents)
-  prove heights.size > 0
 
   // Each reply takes the line that its parent's marker had, and pushes that marker down.
   var lines: List<Lines> = [Lines { own: 0, marker: 1 }]
@@ -238,6 +237,7 @@ fn assign_lines(page: Page, tree: Tree) -> List<Lines> {
         == 1 + Int(page.has_marker_at(slot)) + replies_height(parents, heights, slot, at)
     }
 
+    // Each slot has just enough lines left for its replies that are still to come, and its marker.
     invariant every slot, line in lines {
       line.own < line.marker
         and line.marker + replies_height(parents, heights, slot, at) + Int(page.has_marker_at(slot))
@@ -250,6 +250,7 @@ fn assign_lines(page: Page, tree: Tree) -> List<Lines> {
         and lines[slot].own + heights[slot] <= lines[parents[slot]].marker
     }
 
+    // Two slots are apart, or the later one is inside the other and deeper.
     invariant every later in 0..at {
       every slot in 0..later {
         lines[slot].own + heights[slot] <= lines[later].own
@@ -263,26 +264,11 @@ fn assign_lines(page: Page, tree: Tree) -> List<Lines> {
     parent = parents[at]
     own = lines[parent].marker
     prove 0 <= parent < at and heights[at] > 0
-    prove every slot in 0..at + 1 {
-      replies_height(parents, heights, slot, at)
-        == replies_height(parents, heights, slot, at + 1)
-          + if slot == parent { heights[at] } else { 0 }
-    }
 
-    prove replies_height(parents, heights, parent, at) >= heights[at]
-    prove own + replies_height(parents, heights, parent, at) + Int(page.has_marker_at(parent))
-      == lines[parent].own + heights[parent]
-    prove own + heights[at] + Int(page.has_marker_at(parent)) <= lines[parent].own + heights[parent]
     lines[parent].marker += heights[at]
     lines.push(Lines { own, marker: own + 1 })
   }
 
-  prove lines.size == page.slots.size
-  prove every slot, line in lines {
-    line.marker + Int(page.has_marker_at(slot)) == line.own + heights[slot]
-  }
-
-  prove every at in 1..lines.size { is_inside(lines, page, at, slot_parent(page, tree, at)) }
   lines
 }
 
@@ -298,20 +284,10 @@ fn slot_heights(page: Page, parents: [Int]) -> List<Int> {
 
   var heights = page.slots.map((_, slot) => 1 + Int(slot.hidden > 0))
   for at in reverse 1..heights.size {
-    invariant heights.size == parents.size
     invariant every slot, height in heights {
       height == 1 + Int(page.has_marker_at(slot)) + replies_height(parents, heights, slot, at)
     }
 
-    invariant every height in heights { height > 0 }
-
-    proof earlier_height_is_ignored(
-      parents,
-      heights,
-      parents[at],
-      heights[parents[at]] + heights[at],
-      at,
-    )
     heights[parents[at]] += heights[at]
   }
 

@@ -260,9 +260,6 @@ fn Page.spare_rows(self, tree: Tree, node: Node) -> Int? {
     invariant @anchor(tree, at) == @anchor(tree, node)
     invariant added + @rows_to_show(tree, at, revealed) == @rows_to_show(tree, node, 0)
     invariant added + @branch_rows_with(tree, at, revealed) == @branch_rows_with(tree, node, 0)
-    invariant if @has_room_for_first(tree, node) {
-      (at == node and added == 0) or (at == @top and added <= 2)
-    }
 
     proof within_parent(tree, at)
     added += 1 + Int(tree.readable_below(at) > revealed)

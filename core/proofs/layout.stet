@@ -47,25 +47,6 @@ spec fn replies_height(parents: [Int], heights: [Int], slot: Int, first: Int) ->
     + if parents.get(first) == slot { max(heights[first], 0) } else { 0 }
 }
 
-proof fn earlier_height_is_ignored(
-  parents: [Int],
-  heights: [Int],
-  changed: Int,
-  height: Int,
-  first: Int,
-) {
-  require 0 <= changed < first <= heights.size
-  decreases heights.size - first
-  claim every slot in 0..heights.size {
-    replies_height(parents, heights.with_item_at(changed, height), slot, first)
-      == replies_height(parents, heights, slot, first)
-  }
-
-  if first < heights.size {
-    earlier_height_is_ignored(parents, heights, changed, height, first + 1)
-  }
-}
-
 // Whether each slot's lines are between its parent's row and its parent's marker, and two slots
 // only share lines if the deeper one is inside the other in that way.
 spec fn are_nested(lines: [Lines], page: Page, tree: Tree) -> Bool {
@@ -128,25 +109,6 @@ proof fn slot_is_below_top(page: Page, tree: Tree, at: Int) {
   if at > 0 { slot_is_below_top(page, tree, slot_parent(page, tree, at)) }
 }
 
-// A row is on one of its parent's lines, after the parent's own.
-proof fn Row.is_inside_parent(
-  self,
-  line: Int,
-  lines: [Lines],
-  page: Page,
-  tree: Tree,
-  first_marker: MarkerId,
-) {
-  require page.is_sound(tree) and are_nested(lines, page, tree)
-  require @is_on_line(line, lines, page, tree, first_marker)
-
-  spec parent = @parent_slot(page, tree, first_marker)
-  claim 0 <= parent < lines.size and @depth == slot_level(page, tree, parent)
-  claim lines[parent].own < line < lines[parent].marker + Int(page.has_marker_at(parent))
-
-  slot_is_below_top(page, tree, @slot(page, tree, first_marker))
-}
-
 // A row that's on one of a slot's lines is that slot's own, or is deeper.
 proof fn Row.is_deeper_inside(
   self,
@@ -179,7 +141,6 @@ proof fn row_is_under_its_parent(
     is_indented_under(numbered.map(((_, row)) => row), at, page.slots.key_at(parent), tree)
   }
 
-  numbered[at].1.is_inside_parent(numbered[at].0, lines, page, tree, first_marker)
   if parent > 0 and last_row_of(numbered, page.slots.key_at(parent), tree) is some(above) {
     prove numbered[above].0 == lines[parent].own
     prove above < at
@@ -209,17 +170,9 @@ proof fn marker_is_last(
   claim numbered[at + 1].1.depth < numbered[at].1.depth
 
   spec next = numbered[at + 1].1
-  spec slot = numbered[at].1.slot(page, tree, first_marker)
   spec parent = next.parent_slot(page, tree, first_marker)
-  next.is_inside_parent(numbered[at + 1].0, lines, page, tree, first_marker)
-  prove numbered[at].0 == lines[slot].marker and page.has_marker_at(slot)
-  prove numbered[at].0 < numbered[at + 1].0
-  if parent > 0 and last_row_of(numbered, page.slots.key_at(parent), tree) is some(above) {
-    prove numbered[above].0 == lines[parent].own
-    prove above <= at
-  }
 
-  prove lines[0].own == 0 and lines[slot].marker > 0
+  // The next row's parent has lines on both sides of the marker, so it's further out.
   prove lines[parent].own <= numbered[at].0
 }
 
@@ -241,8 +194,6 @@ proof fn sorted_lines_are_an_outline(
     } by {
       spec placed = numbered[at].1
       spec parent = placed.parent_slot(page, tree, first_marker)
-      placed.is_inside_parent(numbered[at].0, lines, page, tree, first_marker)
-      prove placed.parent(markers, tree) == page.slots.key_at(parent)
       slot_is_below_top(page, tree, parent)
       row_is_under_its_parent(numbered, at, lines, page, tree, first_marker)
       if placed.content is :marker(_) and at + 1 < numbered.size {

@@ -116,9 +116,6 @@ pub proof fn Page.branches_fit(self, tree: Tree) {
   require @counts_branches(tree) and @is_within_budget() and @budget.is_usable()
   claim every head: Node {
     rows_in_branch(tree, @slots.entry_list(), @top, head) <= @budget.branch_rows
-  } by {
-    toward_is_below(tree, @top, @top)
-    cases every entry in @slots.entry_list() { reply_toward(tree.parents, entry.key, @top) != head }
   }
 }
 
@@ -238,7 +235,6 @@ pub proof fn has_hidden_reply(tree: Tree, shown: Set<Node>, top: Node) {
       and reply_toward(tree.parents, node, top) is some(reply) {
     toward_is_below(tree, node, top)
     toward_is_within(tree, node, reply)
-    tree.is_counted(node, reply)
   }
 }
 

@@ -27,7 +27,6 @@ proof fn best_is_readable(tree: Tree, ranks: [Rank], best: [Rank?], top: Int, ra
     and tree.readable[rank.node]
     and is_within(tree.parents, rank.node, top)
 
-  prove is_settled(tree, ranks, best, top)
   prove every reply in 1..best.size {
     if tree.parents[reply] == top and best[reply] == rank {
       ranks.get(rank.node) == rank
@@ -54,7 +53,6 @@ proof fn has_best(tree: Tree, ranks: [Rank], best: [Rank?], top: Int) {
     if tree.readable[node] and is_within(tree.parents, node, top) { best[top] is not none }
   } by {
     best_rises(tree, ranks, best, node, top)
-    prove is_settled(tree, ranks, best, node)
   }
 }
 

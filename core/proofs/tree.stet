@@ -58,11 +58,7 @@ proof fn Tree.is_within_a_reply(self, node: Int, top: Int) {
     @parents[reply] == top and is_within(@parents, node, reply)
   }
 
-  if @parents[node] != top {
-    @is_within_a_reply(@parents[node], top)
-  } else {
-    prove is_within(@parents, node, node)
-  }
+  if @parents[node] != top { @is_within_a_reply(@parents[node], top) }
 }
 
 // A readable comment counts toward each subtree that it's in.

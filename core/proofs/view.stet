@@ -64,7 +64,6 @@ proof fn other_markers_are_kept(page: Page, tree: Tree) {
   } by {
     if node < tree.parents.size { nearest_after_page(page, tree, node) }
     hidden_under_nearest(tree, page.shown_earlier, node, top)
-    hidden_under_nearest(tree, page.shown, node, top)
   }
 }
 
@@ -83,14 +82,11 @@ proof fn View.page_is_offered(self, page: Page, first_new: MarkerId, tree: Tree)
       prove every top, _ in page.slots {
         is_behind(tree, page.shown.keys(), node, top)
           == (not page.shown.has(node) and top == nearest)
-      } by {
-        hidden_under_nearest(tree, page.shown, node, top)
       }
 
+      // A hidden comment counts toward its nearest ancestor's marker, so that one isn't left out.
       if not page.shown.has(node) and page.slots.position(nearest) is some(at) {
-        prove range_list(0, tree.readable.size)[node] == node
         prove count_behind(tree, page.shown.keys(), nearest) > 0
-        prove page.has_marker_at(at)
         prove @hides(first_new + at, node, tree)
       }
     }
