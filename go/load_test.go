@@ -8,7 +8,10 @@ import (
 	"testing"
 )
 
-var fullPage = Budget{Rows: 100, BranchRows: 15}
+var (
+	fullPage   = Budget{Rows: 100, BranchRows: 15}
+	everything = Budget{Rows: math.MaxInt, BranchRows: math.MaxInt}
+)
 
 // A shape gives each comment's parent, or -1 for none, and its score. Ids count up from 0.
 type shape func(id int, rng *rand.Rand) (parent int, score int64)
@@ -99,7 +102,6 @@ func readAll(t *testing.T, s *Story, parents []int, reader ReaderID, budget Budg
 }
 
 func TestLargeStoriesAreReadInFull(t *testing.T) {
-	everything := Budget{Rows: math.MaxInt, BranchRows: math.MaxInt}
 	for name, c := range map[string]struct {
 		size    int
 		shape   shape
