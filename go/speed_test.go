@@ -3,6 +3,7 @@ package commenttree
 import (
 	"math"
 	"math/rand/v2"
+	"slices"
 	"testing"
 	"time"
 )
@@ -32,5 +33,42 @@ func TestALongArgumentWhoseLastReplyIsBestOpensQuickly(t *testing.T) {
 	check(t, s.SetScore(deepStorySize-1, 1))
 	if took, limit := timeToOpen(t, s, everything), timeLimit(t); took > limit {
 		t.Errorf("it took %v, and the limit is %v", took, limit)
+	}
+}
+
+// deepArguments draws a shape with a few arguments that go on for the whole story, with more or fewer
+// asides. A few comments have a score, either anywhere or only near the end.
+func deepArguments(rng *rand.Rand) shape {
+	latest := slices.Repeat([]int{-1}, 1+rng.IntN(3))
+	asidesInTen := rng.IntN(6)
+	firstScored := rng.IntN(2) * deepStorySize * 9 / 10
+	return func(id int, rng *rand.Rand) (parent int, score int64) {
+		argument := rng.IntN(len(latest))
+		parent = latest[argument]
+		if rng.IntN(10) >= asidesInTen {
+			latest[argument] = id
+		}
+		if id >= firstScored && rng.IntN(100) == 0 {
+			score = rng.Int64N(1000)
+		}
+		return parent, score
+	}
+}
+
+func TestDeepStoriesOpenAboutAsQuicklyAsShallowOnes(t *testing.T) {
+	for seed := range uint64(8) {
+		rng := rand.New(rand.NewPCG(seed, 5))
+		s, _ := build(t, deepStorySize, deepArguments(rng))
+		for range rng.IntN(3) * 500 {
+			check(t, s.Remove(CommentID(rng.IntN(deepStorySize))))
+		}
+
+		limit := timeLimit(t)
+		rows := 3 + rng.IntN(deepStorySize)
+		for _, budget := range []Budget{everything, {rows, math.MaxInt}, {math.MaxInt, rows}} {
+			if took := timeToOpen(t, s, budget); took > limit {
+				t.Errorf("seed %d with %+v took %v, and the limit is %v", seed, budget, took, limit)
+			}
+		}
 	}
 }
