@@ -226,19 +226,20 @@ pub fn Page.fits(self, tree: Tree, node: Node) -> Bool {
   @spare_rows(tree, node) is not none
 }
 
-// Returns false if no more replies to `node` can fit, which saves trying each of them.
-pub fn Page.may_fit_replies(self, tree: Tree, node: Node) -> Bool {
-  proved require @shown.has(root)
+// Counts the readable comments that are behind the marker of `node`, or would be if it were taken.
+pub fn Page.hidden_under(self, tree: Tree, node: Node) -> Int {
+  @slots.get(node)?.hidden else tree.readable_below(node)
+}
 
-  spare = @spare_rows(tree, node) else return false
-
-  // A last reply can take the row of its marker.
-  spare > 0 or (@slots.get(node)?.hidden else tree.readable_below(node)) == 1
+// Returns the rows that a hidden node adds once its parent is on the page.
+pub fn Page.rows_added_by(self, tree: Tree, node: Node) -> Int {
+  is_last = @hidden_under(tree, tree.parent(node)) == tree.readable_within(node)
+  1 + Int(tree.readable_below(node) > 0) - Int(is_last)
 }
 
 // Returns how many more rows could go under `node` once it's on the page. That's none if it doesn't
 // fit, if it has nothing to read, or if it belongs to another of the reader's pages or markers.
-fn Page.spare_rows(self, tree: Tree, node: Node) -> Int? {
+pub fn Page.spare_rows(self, tree: Tree, node: Node) -> Int? {
   proved require @shown.has(root)
   claim if result is not none {
     node < tree.parents.size
@@ -260,6 +261,9 @@ fn Page.spare_rows(self, tree: Tree, node: Node) -> Int? {
     invariant @anchor(tree, at) == @anchor(tree, node)
     invariant added + @rows_to_show(tree, at, revealed) == @rows_to_show(tree, node, 0)
     invariant added + @branch_rows_with(tree, at, revealed) == @branch_rows_with(tree, node, 0)
+
+    // However long the path is, there's no need to count past the end of the page.
+    if added > @budget.rows - @rows { return none }
 
     proof within_parent(tree, at)
     added += 1 + Int(tree.readable_below(at) > revealed)

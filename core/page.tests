@@ -25,7 +25,8 @@ test "a last reply takes the row of its marker, even on a full page" {
   tree = tree_of([root, root, root, 1])
   var page = first_page(tree, 3, 2)
   expect page.offer(tree, 1) and page.rows == 3
-  expect not page.may_fit_replies(tree, root) and page.may_fit_replies(tree, 1)
+  expect page.spare_rows(tree, root) == 0 and page.spare_rows(tree, 1) == 0
+  expect page.rows_added_by(tree, 2) == 1 and page.rows_added_by(tree, 4) == 0
   expect page.offer(tree, 4) and page.rows == 3
 }
 
@@ -33,7 +34,7 @@ test "a full branch leaves room for the others" {
   tree = tree_of([root, root, 1, 1, 1])
   var page = first_page(tree, 10, 3)
   expect page.offer(tree, 3)
-  expect not page.offer(tree, 4) and not page.may_fit_replies(tree, 1)
+  expect not page.offer(tree, 4) and page.spare_rows(tree, 1) == 0
   expect page.offer(tree, 2)
 }
 

@@ -39,22 +39,30 @@ pub fn fill(edit page: Page, tree: Tree, ranking: Ranking) {
   if page.is_empty() { advance_through_placeholders(edit page, tree, ranking) }
 }
 
-// Splits a lead into the reply itself, the replies to it, and its later siblings.
-fn follow(edit leads: Heap<Lead>, reply: Reply, page: Page, tree: Tree, ranking: Ranking) {
+// Goes down from `first` toward its best comment for as long as that fits, and leaves a lead for
+// all that it passes. It keeps count of the spare rows, since asking the page at each level would
+// take time in the square of the depth.
+fn follow(edit leads: Heap<Lead>, first: Reply, page: Page, tree: Tree, ranking: Ranking) {
   proved require page.is_sound(tree)
 
-  if not page.may_fit_replies(tree, reply.parent) { return }
+  var reply = first
+  var spare = page.spare_rows(tree, first.parent) else return
 
-  if ranking.next_reply(reply, node => not page.shown.has(node)) is some(sibling) {
-    leads.push(:replies(sibling), is_better)
-  }
+  // A last reply can take the row of its marker. Any other needs a spare one.
+  while spare > 0 or page.hidden_under(tree, reply.parent) == 1 {
+    if ranking.next_reply(reply, node => not page.shown.has(node)) is some(sibling) {
+      leads.push(:replies(sibling), is_better)
+    }
 
-  if not page.fits(tree, reply.node) { return }
+    spare -= page.rows_added_by(tree, reply.node)
+    if spare < 0 { return }
 
-  if tree.is_readable(reply.node) { leads.push(:comment(ranking.rank(reply.node)), is_better) }
-  if tree.readable_below(reply.node) > 0
-      and first_hidden_reply(page, ranking, reply.node) is some(first) {
-    leads.push(:replies(first), is_better)
+    if tree.is_readable(reply.node) { leads.push(:comment(ranking.rank(reply.node)), is_better) }
+    if tree.readable_below(reply.node) == 0 { return }
+
+    reply = first_hidden_reply(page, ranking, reply.node)
+      else panic("a readable comment is ranked under its parent")
+    if reply.best != first.best { return leads.push(:replies(reply), is_better) }
   }
 }
 

@@ -14,6 +14,7 @@ spec fn Page.anchor(self, tree: Tree, node: Int) -> Node { nearest_shown(tree, @
 // behind its marker.
 spec fn Page.rows_to_show(self, tree: Tree, node: Int, revealed: Int) -> Int {
   decreases node
+  claim result >= -1
 
   if not (root <= node < tree.parents.size) { return 0 }
   if node == root or @shown.has(node) {
