@@ -6,7 +6,7 @@ import ./core/layout { MarkerId, Row, is_outline }
 import ./core/page { Budget, all_under_root, is_in_hidden_reply, toward_after_adding }
 import ./core/ranking { Ranking }
 import ./core/tree { CommentId, Node, Tree, root }
-import ./core/view { View }
+import ./core/view { View, later_views_are_counted }
 
 // The server's own number for a reader, or for a session or a tab. Each has one view of a story.
 pub type ReaderId = Int
@@ -34,6 +34,11 @@ pub type Story { tree: Tree, ranking: Ranking, views: Map<ReaderId, View>, next_
           or ((old @views).get(reader) is some(before) and before.markers.get(id) == node)
       }
     }
+  }
+  // No two views were used at the same time, so there's no tie for `trim_views` to break.
+  claim every reader, view in @views {
+    view.last_used < @next_marker
+      and every other, theirs in @views { other == reader or theirs.last_used != view.last_used }
   }
   // A comment that a reader has, or has behind a marker, stays in their reach until it's removed or
   // their view is dropped.
@@ -92,6 +97,12 @@ spec fn Story.changed_only(self, reader: ReaderId, before: Story) -> Bool {
   identical(@tree, before.tree) and every other: ReaderId {
     other == reader or identical(@views.get(other), before.views.get(other))
   }
+}
+
+// Whether this reader's view would be the last to be trimmed.
+spec fn Story.is_most_recent(self, reader: ReaderId) -> Bool {
+  @views.get(reader) is some(latest)
+    and every other, view in @views { other == reader or view.last_used < latest.last_used }
 }
 
 // Markers are numbered upward from `first_marker`. If that's random, a marker that a browser kept
@@ -196,6 +207,7 @@ export fn Story.open(edit self, reader: ReaderId, budget: Budget) -> List<Row> f
       and every id, _ in @views[reader].markers { id >= old @next_marker }
   }
 
+  claim if succeeds { @is_most_recent(reader) }
   claim @changed_only(reader, old self)
 
   if not budget.is_usable() { fail :budget_too_small }
@@ -255,6 +267,7 @@ export fn Story.expand(edit self, reader: ReaderId, marker: MarkerId, budget: Bu
       }
   }
 
+  claim if succeeds { @is_most_recent(reader) }
   claim @changed_only(reader, old self)
 
   if not budget.is_usable() { fail :budget_too_small }
@@ -281,13 +294,23 @@ export fn Story.trim_views(edit self, keep: Int) fails Problem {
   claim every reader, view in @views { identical((old @views).get(reader), some(view)) }
   claim identical(@tree, old @tree)
 
+  // No more are dropped than was asked, and none that was used later than one that's kept.
+  claim if succeeds { @views.size == min(keep, old @views.size) }
+  claim every reader, view in old @views {
+    @views.has(reader) or every _, other in @views { view.last_used < other.last_used }
+  }
+
   // A ranged type would stop the call instead, and the host would lose the story.
   if keep < 0 { fail :negative_count }
   if @views.size <= keep { return }
 
-  var times = @views.map((_, view) => view.last_used)
-  sorted.select_nth(edit times, keep, (a, b) => a > b)
-  @views.retain((_, view) => view.last_used > times[keep])
+  times = @views.map((_, view) => view.last_used).sorted()
+  latest_dropped = times[times.size - keep - 1]
+  proof later_views_are_counted(@views, times, keep)
+  spec kept = @views.entry_list().filter(entry => entry.value.last_used > latest_dropped)
+  prove kept.size == keep
+  @views.retain((_, view) => view.last_used > latest_dropped)
+  prove identical(@views.entry_list(), kept)
 }
 
 export fn Story.view_count(self) -> Int { @views.size }

@@ -120,7 +120,7 @@ pub fn View.show_replies(
     and ranking.matches(tree)
   proved require @has_markers_below(next_marker) and every _, node in @markers { node != top }
   claim @is_sound(tree) and @has_markers_below(next_marker) and next_marker > old next_marker
-  claim @sent_new_markers(result, old next_marker)
+  claim @sent_new_markers(result, old next_marker) and @last_used == old next_marker
   claim every id: MarkerId {
     id >= old next_marker or @markers.get(id) == (old @markers).get(id)
   }
