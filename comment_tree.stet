@@ -108,14 +108,22 @@ spec fn Story.is_most_recent(self, reader: ReaderId) -> Bool {
 // Markers are numbered upward from `first_marker`. If that's random, a marker that a browser kept
 // from before a restart won't be taken for a new one.
 export fn Story.new(first_marker: Size) -> Story {
+  claim result.views.is_empty() and result.next_marker == first_marker
+  claim every id: CommentId { result.tree.find(id) is none }
+
   Story { tree: Tree.new(), ranking: Ranking.new(), views: Map(), next_marker: first_marker }
 }
 
 // Adds a comment with a score of 0. A top-level comment has no parent.
 export fn Story.add(edit self, id: CommentId, parent: CommentId?) fails Problem {
-  claim fails
-    == ((old @tree).find(id) is not none
-      or (parent is some(known) and (old @tree).find(known) is none))
+  claim if (old @tree).find(id) is not none {
+    fails :duplicate_comment
+  } else if parent is some(known) and (old @tree).find(known) is none {
+    fails :unknown_parent
+  } else {
+    succeeds
+  }
+
   claim if fails { identical(self, old self) }
   claim if succeeds {
     @tree.find(id) is some(added)
@@ -142,7 +150,7 @@ export fn Story.add(edit self, id: CommentId, parent: CommentId?) fails Problem 
 export fn Story.set_score(edit self, id: CommentId, score: Int) fails Problem {
   // A vote can't lose the story. The exception is the check that the index has under 2^48 entries.
   claim never panics except [sorted.SortedMap.count_one_more]
-  claim fails == (@tree.find(id) is none)
+  claim if @tree.find(id) is none { fails :unknown_comment } else { succeeds }
   claim if fails { identical(self, old self) }
   claim if @tree.find(id) is some(scored) {
     @ranking.scores() == (old @ranking).scores().with_item_at(scored, score)
@@ -158,7 +166,7 @@ export fn Story.set_score(edit self, id: CommentId, score: Int) fails Problem {
 // Makes a comment an editors' pick, which outranks any score, or takes that back.
 export fn Story.set_pick(edit self, id: CommentId, is_pick: Bool) fails Problem {
   claim never panics except [sorted.SortedMap.count_one_more]
-  claim fails == (@tree.find(id) is none)
+  claim if @tree.find(id) is none { fails :unknown_comment } else { succeeds }
   claim if fails { identical(self, old self) }
   claim if @tree.find(id) is some(picked) {
     @ranking.picks() == (old @ranking).picks().with_item_at(picked, is_pick)
@@ -174,7 +182,7 @@ export fn Story.set_pick(edit self, id: CommentId, is_pick: Bool) fails Problem 
 // Removes a comment for good. Its replies stay readable, under a placeholder.
 export fn Story.remove(edit self, id: CommentId) fails Problem {
   claim never panics except [sorted.SortedMap.count_one_more]
-  claim fails == (@tree.find(id) is none)
+  claim if @tree.find(id) is none { fails :unknown_comment } else { succeeds }
   claim if fails { identical(self, old self) }
   claim if @tree.find(id) is some(removed) {
     @tree.readable == (old @tree.readable).with_item_at(removed, false)
@@ -189,7 +197,7 @@ export fn Story.remove(edit self, id: CommentId) fails Problem {
 
 // Returns the story's first page, and starts a new view in place of any that the reader had.
 export fn Story.open(edit self, reader: ReaderId, budget: Budget) -> List<Row> fails Problem {
-  claim fails == (budget.rows < 3 or budget.branch_rows < 2)
+  claim if budget.rows < 3 or budget.branch_rows < 2 { fails :budget_too_small } else { succeeds }
   claim if fails { identical(self, old self) }
   claim if succeeds { @is_good_page(result, root, reader, Set.of([root]), budget) }
 
@@ -231,7 +239,14 @@ export fn Story.expand(edit self, reader: ReaderId, marker: MarkerId, budget: Bu
   spec before = (old @views)[reader]
   spec is_live = (old @views).has(reader) and before.markers.has(marker)
 
-  claim fails == (budget.rows < 3 or budget.branch_rows < 2 or not is_live)
+  claim if budget.rows < 3 or budget.branch_rows < 2 {
+    fails :budget_too_small
+  } else if not is_live {
+    fails :stale_marker
+  } else {
+    succeeds
+  }
+
   claim if fails { identical(self, old self) }
   claim if succeeds {
     @is_good_page(result, before.markers[marker], reader, before.shown, budget)
@@ -287,7 +302,7 @@ export fn Story.forget(edit self, reader: ReaderId) {
 // Drops all but the `keep` views that were most recently opened or expanded. Readers leave without
 // saying so, and this is how a server bounds the memory that they take.
 export fn Story.trim_views(edit self, keep: Int) fails Problem {
-  claim fails == (keep < 0)
+  claim if keep < 0 { fails :negative_count } else { succeeds }
   claim if fails or old @views.size <= keep { identical(self, old self) }
 
   // A view is dropped whole, or kept as it was.
