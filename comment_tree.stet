@@ -116,6 +116,8 @@ export fn Story.new(first_marker: Size) -> Story {
 
 // Adds a comment with a score of 0. A top-level comment has no parent.
 export fn Story.add(edit self, id: CommentId, parent: CommentId?) fails Problem {
+  claim never panics except [sorted.SortedMap.count_one_more]
+  claim terminates
   claim if (old @tree).find(id) is not none {
     fails :duplicate_comment
   } else if parent is some(known) and (old @tree).find(known) is none {
@@ -150,6 +152,7 @@ export fn Story.add(edit self, id: CommentId, parent: CommentId?) fails Problem 
 export fn Story.set_score(edit self, id: CommentId, score: Int) fails Problem {
   // A vote can't lose the story. The exception is the check that the index has under 2^48 entries.
   claim never panics except [sorted.SortedMap.count_one_more]
+  claim terminates
   claim if @tree.find(id) is none { fails :unknown_comment } else { succeeds }
   claim if fails { identical(self, old self) }
   claim if @tree.find(id) is some(scored) {
@@ -166,6 +169,7 @@ export fn Story.set_score(edit self, id: CommentId, score: Int) fails Problem {
 // Makes a comment an editors' pick, which outranks any score, or takes that back.
 export fn Story.set_pick(edit self, id: CommentId, is_pick: Bool) fails Problem {
   claim never panics except [sorted.SortedMap.count_one_more]
+  claim terminates
   claim if @tree.find(id) is none { fails :unknown_comment } else { succeeds }
   claim if fails { identical(self, old self) }
   claim if @tree.find(id) is some(picked) {
@@ -182,6 +186,7 @@ export fn Story.set_pick(edit self, id: CommentId, is_pick: Bool) fails Problem 
 // Removes a comment for good. Its replies stay readable, under a placeholder.
 export fn Story.remove(edit self, id: CommentId) fails Problem {
   claim never panics except [sorted.SortedMap.count_one_more]
+  claim terminates
   claim if @tree.find(id) is none { fails :unknown_comment } else { succeeds }
   claim if fails { identical(self, old self) }
   claim if @tree.find(id) is some(removed) {
@@ -294,6 +299,8 @@ export fn Story.expand(edit self, reader: ReaderId, marker: MarkerId, budget: Bu
 
 // Drops a reader's view, if they have one. Its markers become stale.
 export fn Story.forget(edit self, reader: ReaderId) {
+  claim never panics
+  claim terminates
   claim not @views.has(reader) and @changed_only(reader, old self)
 
   _ = @views.swap_remove(reader)
@@ -302,6 +309,8 @@ export fn Story.forget(edit self, reader: ReaderId) {
 // Drops all but the `keep` views that were most recently opened or expanded. Readers leave without
 // saying so, and this is how a server bounds the memory that they take.
 export fn Story.trim_views(edit self, keep: Int) fails Problem {
+  claim never panics
+  claim terminates
   claim if keep < 0 { fails :negative_count } else { succeeds }
   claim if fails or old @views.size <= keep { identical(self, old self) }
 

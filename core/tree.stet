@@ -26,6 +26,7 @@ pub type Tree {
   claim not @readable[root] and @levels[root] == 0
   claim every node in 1..@parents.size { @parents[node] < node }
   claim every node in 1..@parents.size { @levels[node] == @levels[@parents[node]] + 1 }
+  claim every node, level in @levels { level <= node }
   // Ids and nodes match one to one.
   claim every id, node in @nodes { root < node < @ids.size and @ids[node] == id }
   claim every node in 1..@ids.size { @nodes.get(@ids[node]) == node }
