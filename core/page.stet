@@ -132,6 +132,31 @@ pub spec fn Page.has_room_for_first(self, tree: Tree, node: Node) -> Bool {
     and tree.readable_within(node) > 0
 }
 
+// Whether `node` belongs on this page, and both limits would hold with it and its ancestors there.
+pub spec fn Page.has_room_for(self, tree: Tree, node: Int) -> Bool {
+  root <= node < tree.parents.size
+    and tree.readable_within(node) > 0
+    and @slots.has(@anchor(tree, node))
+    and @room_under(tree, node) >= 0
+}
+
+// The rows that would be left under `node` once it was on the page, by the tighter limit.
+pub spec fn Page.room_under(self, tree: Tree, node: Int) -> Int {
+  min(
+    @budget.rows - @rows - @rows_to_show(tree, node, 0),
+    @budget.branch_rows - @branch_rows_with(tree, node, 0),
+  )
+}
+
+// Whether every node would bring the page and its branch to at least as many rows as in `before`.
+pub spec fn Page.is_no_roomier_than(self, before: Page, tree: Tree) -> Bool {
+  every node: Node {
+    @rows + @rows_to_show(tree, node, 0) >= before.rows + before.rows_to_show(tree, node, 0)
+      and @branch_rows_with(tree, node, 0) >= before.branch_rows_with(tree, node, 0)
+      and @slots.has(@anchor(tree, node)) == before.slots.has(before.anchor(tree, node))
+  }
+}
+
 // Whether this is a sound page that began as `start` did.
 pub spec fn Page.follows(self, start: Page, tree: Tree) -> Bool {
   @is_sound(tree)
@@ -181,6 +206,18 @@ pub fn Page.offer(edit self, tree: Tree, node: Node) -> Bool {
   claim @slots.size >= old @slots.size
   claim if (old self).has_room_for_first(tree, node) { not @is_empty() }
 
+  // It takes `node` just if there's room, and then takes nothing else but its ancestors.
+  claim result == (old self).has_room_for(tree, node)
+  claim if result { @shown.has(node) } else { identical(self, old self) }
+  claim every other in old @shown { @shown.has(other) }
+  claim every other in @shown {
+    (old @shown).has(other) or is_within(tree.parents, node, other)
+  }
+
+  // The room that's left is just what was foreseen, and no other node has gained any.
+  claim @room_under(tree, node) == (old self).room_under(tree, node)
+  claim @is_no_roomier_than(old self, tree)
+
   if not @fits(tree, node) { return false }
 
   var path = List<Node>(), at = node
@@ -188,8 +225,11 @@ pub fn Page.offer(edit self, tree: Tree, node: Node) -> Bool {
     invariant @is_path(tree, path, node, at)
     invariant @anchor(tree, at) == @anchor(tree, node)
     invariant tree.readable_within(at) > 0
+    invariant is_within(tree.parents, node, at)
+    invariant every step in path { is_within(tree.parents, node, step) }
 
     proof within_parent(tree, at)
+    proof tree.is_within_parent(node, at)
     path.push(at)
     at = tree.parent(at)
   }
@@ -198,6 +238,12 @@ pub fn Page.offer(edit self, tree: Tree, node: Node) -> Bool {
     invariant every i in 0..left { not @shown.has(path[i]) }
     invariant @slots.size == old @slots.size + path.size - left
     invariant left < path.size or identical(self, old self)
+    invariant every other in old @shown { @shown.has(other) }
+    invariant every other in @shown {
+      (old @shown).has(other) or is_within(tree.parents, node, other)
+    }
+
+    invariant @is_no_roomier_than(old self, tree)
     invariant if path.get(left) is some(last) {
       @slots.get(last)?.hidden == tree.readable_below(last)
         and @rows == old @rows + (old self).rows_to_show(tree, last, 0)
@@ -241,14 +287,8 @@ pub fn Page.rows_added_by(self, tree: Tree, node: Node) -> Int {
 // fit, if it has nothing to read, or if it belongs to another of the reader's pages or markers.
 pub fn Page.spare_rows(self, tree: Tree, node: Node) -> Int? {
   proved require @shown.has(root)
-  claim if result is not none {
-    node < tree.parents.size
-      and tree.readable_within(node) > 0
-      and @slots.has(@anchor(tree, node))
-      and @rows + @rows_to_show(tree, node, 0) <= @budget.rows
-      and @branch_rows_with(tree, node, 0) <= @budget.branch_rows
-  }
-
+  claim (result is not none) == @has_room_for(tree, node)
+  claim if result is some(rows) { rows == @room_under(tree, node) }
   claim if @has_room_for_first(tree, node) { result is not none }
 
   if tree.readable_within(node) == 0 { return none }
@@ -304,6 +344,8 @@ fn Page.place(edit self, tree: Tree, node: Node) {
     }
   }
 
+  claim @is_no_roomier_than(old self, tree)
+
   proof all_behind(tree, @shown.keys() + [node], node)
   prove every top in 0..tree.parents.size {
     count_behind(tree, @shown.keys() + [node], top)
@@ -334,4 +376,5 @@ fn Page.place(edit self, tree: Tree, node: Node) {
   prove @shown.keys() == (old @shown).keys() + [node]
   prove @rows == @slots.size - 1 + @slots.values().count(slot => slot.hidden > 0)
   proof @branches_after_placing(old self, tree, node)
+  proof @room_after_placing(old self, tree, node)
 }

@@ -248,3 +248,100 @@ pub proof fn toward_after_adding(parents: [Node], parent: Node) {
     }
   }
 }
+
+// Whether this is `before` with `node` out from behind its parent's marker.
+spec fn Page.has_placed(self, before: Page, tree: Tree, node: Node) -> Bool {
+  parent = tree.parents.get(node) else return false
+  above = before.slots.get(parent) else return false
+  slot = @slots.get(node) else return false
+  added = 1 + Int(slot.hidden > 0)
+  freed = Int(above.hidden == tree.readable_within(node))
+  node != root
+    and @top == before.top
+    and node != @top
+    and before.shown.has(parent)
+    and not before.shown.has(node)
+    and tree.readable_within(node) > 0
+    and slot.hidden == tree.readable_below(node)
+    and @rows == before.rows + added - freed
+    and (every other: Node {
+      @shown.has(other) == (before.shown.has(other) or other == node)
+    })
+    and (every other: Node {
+      other == node or other == parent or @slots.get(other) == before.slots.get(other)
+    })
+    and @slots.get(parent) is some(now)
+    and now.hidden == above.hidden - tree.readable_within(node)
+    and now.branch == above.branch
+    and if parent == @top {
+      slot.branch == before.branch_rows.size and @branch_rows == before.branch_rows + [added]
+    } else {
+      slot.branch == above.branch
+        and slot.branch < before.branch_rows.size
+        and @branch_rows == before.branch_rows.with_item_at(
+          slot.branch,
+          before.branch_rows[slot.branch] + added - freed,
+        )
+    }
+}
+
+// Placing a node never makes room for another.
+proof fn Page.room_after_placing(self, before: Page, tree: Tree, node: Node) {
+  require @has_placed(before, tree, node)
+  claim @is_no_roomier_than(before, tree)
+
+  prove every other: Node {
+    @rows + @rows_to_show(tree, other, 0) >= before.rows + before.rows_to_show(tree, other, 0)
+      and @branch_rows_with(tree, other, 0) >= before.branch_rows_with(tree, other, 0)
+      and @slots.has(@anchor(tree, other)) == before.slots.has(before.anchor(tree, other))
+  } by {
+    @path_after_placing(before, tree, node, other, 0)
+  }
+}
+
+proof fn Page.path_after_placing(
+  self,
+  before: Page,
+  tree: Tree,
+  node: Node,
+  other: Node,
+  revealed: Int,
+) {
+  require @has_placed(before, tree, node) and revealed >= 0
+  require revealed == 0 or (other < tree.parents.size and revealed <= tree.readable_below(other))
+  decreases other
+  claim @rows + @rows_to_show(tree, other, revealed)
+    >= before.rows + before.rows_to_show(tree, other, revealed)
+  claim @branch_rows_with(tree, other, revealed) >= before.branch_rows_with(tree, other, revealed)
+  claim @slots.has(@anchor(tree, other)) == before.slots.has(before.anchor(tree, other))
+
+  if root < other < tree.parents.size {
+    within_parent(tree, other)
+    @path_after_placing(before, tree, node, tree.parents[other], tree.readable_within(other))
+  }
+}
+
+// A hidden reply has no more room than its parent, less the rows that it adds.
+pub proof fn Page.room_for_reply(self, tree: Tree, node: Node) {
+  require @is_sound(tree) and @has_room_for(tree, node) and not @shown.has(node)
+
+  spec parent = tree.parents[node]
+  claim @has_room_for(tree, parent)
+  claim @room_under(tree, node) <= @room_under(tree, parent) - @rows_added_by(tree, node)
+  claim @rows_added_by(tree, node) > 0 or @hidden_under(tree, parent) == 1
+
+  within_parent(tree, node)
+}
+
+// If there's room for a node, there's room for each of its hidden ancestors.
+pub proof fn Page.room_for_ancestor(self, tree: Tree, node: Node, ancestor: Node) {
+  require @is_sound(tree) and is_within(tree.parents, node, ancestor) and not @shown.has(ancestor)
+  decreases node
+  claim not @shown.has(node)
+  claim if @has_room_for(tree, node) { @has_room_for(tree, ancestor) }
+
+  if node != ancestor {
+    @room_for_ancestor(tree, tree.parents[node], ancestor)
+    if @has_room_for(tree, node) { @room_for_reply(tree, node) }
+  }
+}
