@@ -37,6 +37,13 @@ pub spec fn Ranking.picks(self) -> [Bool] { @ranks.map(rank => not rank.is_ordin
 
 pub spec fn Ranking.has(self, reply: Reply) -> Bool { @replies.has(reply) }
 
+// The place of `node` among its siblings. It has none if nothing in its subtree is readable.
+pub spec fn Ranking.place_of(self, tree: Tree, node: Node) -> Reply? {
+  Reply { parent: try tree.parents.get(node), best: try (try @best.get(node)), node }
+}
+
+pub spec fn Ranking.rank_of(self, node: Node) -> Rank { @ranks.get(node) else ahead_of_all }
+
 // Whether this is the ranking of `tree`, with every reply in its right place.
 pub spec fn Ranking.matches(self, tree: Tree) -> Bool { @matches_except(tree, root) }
 

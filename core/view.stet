@@ -4,7 +4,8 @@ part proofs/view
 
 import ./layout { MarkerId, Row, is_outline }
 import ./page {
-  Budget, Page, count_behind, is_behind, is_connected, is_in_hidden_reply, nearest_shown,
+  Budget, Page, count_behind, hidden_under_nearest, is_behind, is_connected, is_in_hidden_reply,
+  nearest_shown,
 }
 import ./ranking { Ranking }
 import ./search

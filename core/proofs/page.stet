@@ -134,7 +134,7 @@ spec fn Page.is_path(self, tree: Tree, path: [Node], start: Node, end: Node) -> 
 }
 
 // A node is below `top` just when some reply leads toward it.
-proof fn toward_is_below(tree: Tree, node: Int, top: Int) {
+pub proof fn toward_is_below(tree: Tree, node: Int, top: Int) {
   decreases node
   claim (reply_toward(tree.parents, node, top) is not none)
     == (node != top and is_within(tree.parents, node, top))
@@ -146,7 +146,7 @@ proof fn toward_is_below(tree: Tree, node: Int, top: Int) {
 }
 
 // A reply leads toward the nodes in its subtree, and no others.
-proof fn toward_is_within(tree: Tree, node: Int, reply: Node) {
+pub proof fn toward_is_within(tree: Tree, node: Int, reply: Node) {
   require root < reply < tree.parents.size
   decreases node
   claim (reply_toward(tree.parents, node, tree.parents[reply]) == reply)
@@ -344,4 +344,16 @@ pub proof fn Page.room_for_ancestor(self, tree: Tree, node: Node, ancestor: Node
     @room_for_ancestor(tree, tree.parents[node], ancestor)
     if @has_room_for(tree, node) { @room_for_reply(tree, node) }
   }
+}
+
+// A hidden node belongs to the marker of its nearest shown ancestor.
+pub proof fn hidden_under_nearest(tree: Tree, shown: Set<Node>, node: Node, top: Node) {
+  require is_connected(tree.parents, shown) and shown.has(top)
+  decreases node
+  claim is_in_hidden_reply(tree, shown.keys(), node, top)
+    == (node < tree.parents.size
+      and not shown.has(node)
+      and nearest_shown(tree, shown, node) == top)
+
+  if root < node < tree.parents.size { hidden_under_nearest(tree, shown, tree.parents[node], top) }
 }

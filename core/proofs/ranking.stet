@@ -91,3 +91,26 @@ pub proof fn Ranking.has_readable_replies(self, tree: Tree) {
 
   replies_are_ranked(tree, @ranks, @best, root)
 }
+
+// The index has just the places of the nodes that have something to read.
+pub proof fn Ranking.has_places(self, tree: Tree) {
+  require @matches(tree)
+  claim every reply: Reply {
+    @has(reply) == (reply.node != root and @place_of(tree, reply.node) == reply)
+  }
+
+  claim every node in 1..tree.parents.size {
+    (@place_of(tree, node) is not none) == (tree.readable_within(node) > 0)
+  }
+
+  @has_readable_replies(tree)
+}
+
+// No readable comment is better than the place of a subtree that it's in.
+pub proof fn Ranking.is_placed_by_best(self, tree: Tree, node: Node, top: Node) {
+  require @matches(tree) and top != root
+  require tree.readable.get(node) == true and is_within(tree.parents, node, top)
+  claim @place_of(tree, top) is some(place) and place.best <= @rank_of(node)
+
+  best_rises(tree, @ranks, @best, node, top)
+}

@@ -1,17 +1,5 @@
 part of view
 
-// A hidden node belongs to the marker of its nearest shown ancestor.
-proof fn hidden_under_nearest(tree: Tree, shown: Set<Node>, node: Node, top: Node) {
-  require is_connected(tree.parents, shown) and shown.has(top)
-  decreases node
-  claim is_in_hidden_reply(tree, shown.keys(), node, top)
-    == (node < tree.parents.size
-      and not shown.has(node)
-      and nearest_shown(tree, shown, node) == top)
-
-  if root < node < tree.parents.size { hidden_under_nearest(tree, shown, tree.parents[node], top) }
-}
-
 // A page only changes a node's nearest shown ancestor if that was the page's top.
 proof fn nearest_after_page(page: Page, tree: Tree, node: Node) {
   require page.is_sound(tree)
