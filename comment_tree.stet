@@ -202,6 +202,7 @@ export fn Story.remove(edit self, id: CommentId) fails Problem {
 
 // Returns the story's first page, and starts a new view in place of any that the reader had.
 export fn Story.open(edit self, reader: ReaderId, budget: Budget) -> List<Row> fails Problem {
+  claim terminates
   claim if budget.rows < 3 or budget.branch_rows < 2 { fails :budget_too_small } else { succeeds }
   claim if fails { identical(self, old self) }
   claim if succeeds { @is_good_page(result, root, reader, Set.of([root]), budget) }
@@ -244,6 +245,7 @@ export fn Story.expand(edit self, reader: ReaderId, marker: MarkerId, budget: Bu
   spec before = (old @views)[reader]
   spec is_live = (old @views).has(reader) and before.markers.has(marker)
 
+  claim terminates
   claim if budget.rows < 3 or budget.branch_rows < 2 {
     fails :budget_too_small
   } else if not is_live {

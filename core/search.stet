@@ -37,6 +37,7 @@ pub spec fn is_candidate(page: Page, tree: Tree, node: Node) -> Bool {
 pub fn fill(edit page: Page, tree: Tree, ranking: Ranking) {
   proved require page.is_sound(tree) and page.is_within_budget() and page.is_empty()
   proved require ranking.matches(tree) and page.budget.is_usable()
+  claim terminates
   claim page.follows(old page, tree) and page.is_within_budget()
   claim if page.is_empty() { not page.has_marker_at(0) }
 
@@ -48,11 +49,18 @@ pub fn fill(edit page: Page, tree: Tree, ranking: Ranking) {
   proof first_leads_to_all(first, page, tree, ranking)
   if first is some(reply) { add_lead(edit leads, :replies(reply)) }
 
+  spec var waiting = leads.items()
   while leads.pop(is_better) is some(lead) {
+    decreases (
+      count_unopened(leads.items(), tree.parents.size, page.shown_earlier, tree, ranking),
+      leads.size,
+    )
     invariant page.follows(old page, tree) and page.is_within_budget()
     invariant are_valid(leads.items(), page, tree, ranking) and is_heap(leads.items(), is_better)
     invariant lead_to_candidates(leads.items(), page, tree, ranking)
+    invariant waiting == leads.items()
 
+    prove has_one_more(waiting, leads.items(), lead)
     prove lead_to_candidates(leads.items() + [lead], page, tree, ranking)
     match lead {
       :comment(rank) => {
@@ -64,8 +72,20 @@ pub fn fill(edit page: Page, tree: Tree, ranking: Ranking) {
       :replies(reply) => {
         proof leads_to_itself(reply, page.shown_earlier, tree, ranking)
         follow(edit leads, reply, page, tree, ranking)
+        prove subtree_leads(leads.items(), reply.node, page.shown_earlier, tree, ranking)
+          < subtree_leads(waiting, reply.node, page.shown_earlier, tree, ranking)
       }
     }
+
+    proof fewer_are_unopened(
+      leads.items(),
+      waiting,
+      tree.parents.size,
+      page.shown_earlier,
+      tree,
+      ranking,
+    )
+    spec waiting = leads.items()
   }
 
   if page.is_empty() { advance_through_placeholders(edit page, tree, ranking) }
@@ -97,6 +117,7 @@ fn follow(edit leads: Heap<Lead>, first: Reply, page: Page, tree: Tree, ranking:
 
   // A last reply can take the row of its marker. Any other needs a spare one.
   while spare > 0 or page.hidden_under(tree, reply.parent) == 1 {
+    decreases tree.parents.size - reply.node
     invariant are_valid(leads.items(), page, tree, ranking) and is_heap(leads.items(), is_better)
     invariant is_split(leads.items(), reply, (old leads).items(), first, page, tree, ranking)
     invariant is_untried(reply, page, tree, ranking)
@@ -132,6 +153,7 @@ fn follow(edit leads: Heap<Lead>, first: Reply, page: Page, tree: Tree, ranking:
 fn advance_through_placeholders(edit page: Page, tree: Tree, ranking: Ranking) {
   proved require page.is_sound(tree) and page.is_within_budget()
   proved require ranking.matches(tree) and page.budget.is_usable()
+  claim terminates
   claim page.follows(old page, tree) and page.is_within_budget()
   claim if page.is_empty() { not page.has_marker_at(0) }
   claim page.is_no_roomier_than(old page, tree)
@@ -140,6 +162,7 @@ fn advance_through_placeholders(edit page: Page, tree: Tree, ranking: Ranking) {
   proof ranking.has_readable_replies(tree)
   var at: Node = page.top
   while first_hidden_reply(page, ranking, at) is some(reply) and page.offer(tree, reply.node) {
+    decreases tree.parents.size - at
     invariant if page.is_empty() { at == page.top and identical(page, old page) }
 
     at = reply.node

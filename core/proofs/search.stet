@@ -354,3 +354,48 @@ proof fn leads_after_offering(
     }
   }
 }
+
+// Counts the nodes before `end` that are in a subtree that's still to be opened.
+spec fn count_unopened(
+  leads: [Lead],
+  end: Node,
+  earlier: Set<Node>,
+  tree: Tree,
+  ranking: Ranking,
+) -> Int {
+  decreases end
+  claim result >= 0
+
+  if end == 0 { return 0 }
+  count_unopened(leads, end - 1, earlier, tree, ranking)
+    + subtree_leads(leads, end - 1, earlier, tree, ranking)
+}
+
+// Trying a lead closes nothing, so the count falls if it opens anything.
+proof fn fewer_are_unopened(
+  leads: [Lead],
+  before: [Lead],
+  end: Node,
+  earlier: Set<Node>,
+  tree: Tree,
+  ranking: Ranking,
+) {
+  require every node: Node {
+    subtree_leads(leads, node, earlier, tree, ranking)
+      <= subtree_leads(before, node, earlier, tree, ranking)
+  }
+
+  decreases end
+
+  spec fall = count_unopened(before, end, earlier, tree, ranking)
+    - count_unopened(leads, end, earlier, tree, ranking)
+  claim fall >= 0
+  claim fall > 0 or every node in 0..end {
+    subtree_leads(leads, node, earlier, tree, ranking)
+      == subtree_leads(before, node, earlier, tree, ranking)
+  }
+
+  if end > 0 {
+    fewer_are_unopened(leads, before, end - 1, earlier, tree, ranking)
+  }
+}
