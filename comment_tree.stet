@@ -6,7 +6,7 @@ import ./core/layout { MarkerId, Row, is_outline }
 import ./core/page { Budget, all_under_root, is_in_hidden_reply, toward_after_adding }
 import ./core/ranking { Ranking }
 import ./core/tree { CommentId, Node, Tree, root }
-import ./core/view { View, later_views_are_counted }
+import ./core/view { View, later_views_are_counted, out_of_markers }
 
 // The server's own number for a reader, or for a session or a tab. Each has one view of a story.
 pub type ReaderId = Int
@@ -202,6 +202,7 @@ export fn Story.remove(edit self, id: CommentId) fails Problem {
 
 // Returns the story's first page, and starts a new view in place of any that the reader had.
 export fn Story.open(edit self, reader: ReaderId, budget: Budget) -> List<Row> fails Problem {
+  claim never panics except [out_of_markers]
   claim terminates
   claim if budget.rows < 3 or budget.branch_rows < 2 { fails :budget_too_small } else { succeeds }
   claim if fails { identical(self, old self) }
@@ -245,6 +246,7 @@ export fn Story.expand(edit self, reader: ReaderId, marker: MarkerId, budget: Bu
   spec before = (old @views)[reader]
   spec is_live = (old @views).has(reader) and before.markers.has(marker)
 
+  claim never panics except [out_of_markers]
   claim terminates
   claim if budget.rows < 3 or budget.branch_rows < 2 {
     fails :budget_too_small

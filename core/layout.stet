@@ -112,7 +112,8 @@ type Lines { own: Int, marker: Int }
 // Returns the rows in reading order: each node, then its replies as they were taken, then its
 // marker. The slot at position n has the marker `first_marker + n`.
 pub fn rows(page: Page, tree: Tree, first_marker: MarkerId) -> List<Row> {
-  proved require page.is_sound(tree)
+  proved require page.is_sound(tree) and first_marker + page.slots.size <= Int.max_value()
+  claim never panics
   claim result.size == page.rows
   claim result.count(row => row.content is not :marker(_)) == page.slots.size - 1
   claim every row in result {
@@ -223,6 +224,7 @@ fn row_of(tree: Tree, node: Node) -> Row {
 // Returns the lines of each slot. The top counts as line 0.
 fn assign_lines(page: Page, tree: Tree) -> List<Lines> {
   proved require page.is_sound(tree)
+  claim never panics
   claim are_nested(result, page, tree)
 
   parents = parent_slots(page, tree)
@@ -275,15 +277,18 @@ fn assign_lines(page: Page, tree: Tree) -> List<Lines> {
 // Returns how many lines each slot takes with all that's under it. Replies come after their
 // parents.
 fn slot_heights(page: Page, parents: [Int]) -> List<Int> {
-  proved require parents.size == page.slots.size
+  proved require parents.size == page.slots.size and parents.size > 0
   proved require every at in 1..parents.size { 0 <= parents[at] < at }
-  claim result.size == parents.size
+  claim never panics
+  claim result.size == parents.size and every height in result { height <= 2 * parents.size }
   claim every slot, height in result {
     height == 1 + Int(page.has_marker_at(slot)) + replies_height(parents, result, slot, 1)
   }
 
   var heights = page.slots.map((_, slot) => 1 + Int(slot.hidden > 0))
   for at in reverse 1..heights.size {
+    invariant heights[..at].sum() <= 2 * heights.size
+    invariant every height in heights { 0 < height <= 2 * heights.size }
     invariant every slot, height in heights {
       height == 1 + Int(page.has_marker_at(slot)) + replies_height(parents, heights, slot, at)
     }

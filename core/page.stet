@@ -90,7 +90,9 @@ pub spec fn Page.is_sound(self, tree: Tree) -> Bool {
 }
 
 pub spec fn Page.is_within_budget(self) -> Bool {
-  @rows <= @budget.rows and every rows in @branch_rows { rows <= @budget.branch_rows }
+  @budget.is_usable()
+    and @rows <= @budget.rows
+    and every rows in @branch_rows { rows <= @budget.branch_rows }
 }
 
 // The rows that `head`, which is a reply to `top`, takes with all that's under it in `slots`.
@@ -100,6 +102,8 @@ pub spec fn rows_in_branch(
   top: Node,
   head: Node,
 ) -> Int {
+  claim 0 <= result <= 2 * slots.size
+
   slots.sum(entry => if reply_toward(tree.parents, entry.key, top) == head {
     1 + Int(entry.value.hidden > 0)
   } else {
@@ -168,6 +172,7 @@ pub spec fn Page.follows(self, start: Page, tree: Tree) -> Bool {
 // Starts a page of the replies to `top`, for a reader who already has the nodes in `shown`.
 pub fn Page.new(tree: Tree, take shown: Set<Node>, top: Node, budget: Budget) -> Page {
   proved require is_connected(tree.parents, shown) and shown.has(top)
+  claim never panics
   claim result.is_sound(tree) and result.rows <= 1
   claim if budget.is_usable() { result.is_within_budget() }
   claim result.top == top and result.budget == budget and identical(result.shown_earlier, shown)
@@ -201,7 +206,8 @@ pub fn Page.into_shown(take self) -> Set<Node> { @shown }
 
 // Puts `node` on the page with its ancestors, if they all fit. Returns whether it's there now.
 pub fn Page.offer(edit self, tree: Tree, node: Node) -> Bool {
-  proved require @is_sound(tree) and @is_within_budget()
+  proved require @is_sound(tree) and @is_within_budget() and node < tree.parents.size
+  claim never panics
   claim @follows(old self, tree) and @is_within_budget()
   claim @slots.size >= old @slots.size
   claim if (old self).has_room_for_first(tree, node) { not @is_empty() }
@@ -267,7 +273,7 @@ pub fn Page.offer(edit self, tree: Tree, node: Node) -> Bool {
 // Returns whether `offer` would take `node`. Taking a node never frees a row, so one that doesn't
 // fit now never will, and nor will its replies.
 pub fn Page.fits(self, tree: Tree, node: Node) -> Bool {
-  proved require @shown.has(root)
+  proved require @is_sound(tree) and @is_within_budget() and node < tree.parents.size
 
   @spare_rows(tree, node) is not none
 }
@@ -286,7 +292,8 @@ pub fn Page.rows_added_by(self, tree: Tree, node: Node) -> Int {
 // Returns how many more rows could go under `node` once it's on the page. That's none if it doesn't
 // fit, if it has nothing to read, or if it belongs to another of the reader's pages or markers.
 pub fn Page.spare_rows(self, tree: Tree, node: Node) -> Int? {
-  proved require @shown.has(root)
+  proved require @is_sound(tree) and @is_within_budget() and node < tree.parents.size
+  claim never panics
   claim (result is not none) == @has_room_for(tree, node)
   claim if result is some(rows) { rows == @room_under(tree, node) }
   claim if @has_room_for_first(tree, node) { result is not none }
@@ -297,6 +304,7 @@ pub fn Page.spare_rows(self, tree: Tree, node: Node) -> Int? {
   var at = node, added = 0, revealed = 0
   while not @shown.has(at) {
     invariant at < tree.parents.size and tree.readable_within(at) > 0
+    invariant added <= 2 * (node - at)
     invariant added >= 0 and (added > 0) == (revealed > 0)
     invariant @anchor(tree, at) == @anchor(tree, node)
     invariant added + @rows_to_show(tree, at, revealed) == @rows_to_show(tree, node, 0)
@@ -322,6 +330,7 @@ pub fn Page.spare_rows(self, tree: Tree, node: Node) -> Int? {
 fn Page.place(edit self, tree: Tree, node: Node) {
   proved require @is_sound(tree) and node < tree.parents.size and not @shown.has(node)
   proved require @slots.has(tree.parent(node)) and tree.readable_within(node) > 0
+  claim never panics
   claim @follows(old self, tree) and @slots.size == old @slots.size + 1
   claim every other: Node {
     @shown.has(other) == ((old @shown).has(other) or other == node)

@@ -36,7 +36,8 @@ pub spec fn is_candidate(page: Page, tree: Tree, node: Node) -> Bool {
 
 pub fn fill(edit page: Page, tree: Tree, ranking: Ranking) {
   proved require page.is_sound(tree) and page.is_within_budget() and page.is_empty()
-  proved require ranking.matches(tree) and page.budget.is_usable()
+  proved require ranking.matches(tree)
+  claim never panics
   claim terminates
   claim page.follows(old page, tree) and page.is_within_budget()
   claim if page.is_empty() { not page.has_marker_at(0) }
@@ -105,9 +106,10 @@ fn offer_in_turn(edit page: Page, tree: Tree, ranking: Ranking, node: Node) {
 // all that it passes. It keeps count of the spare rows, since asking the page at each level would
 // take time in the square of the depth.
 fn follow(edit leads: Heap<Lead>, first: Reply, page: Page, tree: Tree, ranking: Ranking) {
-  proved require page.is_sound(tree) and ranking.matches(tree)
+  proved require page.is_sound(tree) and page.is_within_budget() and ranking.matches(tree)
   proved require is_untried(first, page, tree, ranking)
   proved require are_valid(leads.items(), page, tree, ranking) and is_heap(leads.items(), is_better)
+  claim never panics
   claim are_valid(leads.items(), page, tree, ranking) and is_heap(leads.items(), is_better)
   claim is_split(leads.items(), none, (old leads).items(), first, page, tree, ranking)
 
@@ -137,6 +139,7 @@ fn follow(edit leads: Heap<Lead>, first: Reply, page: Page, tree: Tree, ranking:
     if tree.is_readable(reply.node) { add_lead(edit leads, :comment(ranking.rank(reply.node))) }
     if tree.readable_below(reply.node) == 0 { return }
 
+    proof tree.readable_in_a_reply(reply.node)
     reply = first_hidden_reply(page, ranking, reply.node)
       else panic("a readable comment is ranked under its parent")
     proof split_at_reply(reply, page, tree, ranking)
@@ -152,7 +155,8 @@ fn follow(edit leads: Heap<Lead>, first: Reply, page: Page, tree: Tree, ranking:
 // reader stuck. So this goes as far toward the best of them as it can.
 fn advance_through_placeholders(edit page: Page, tree: Tree, ranking: Ranking) {
   proved require page.is_sound(tree) and page.is_within_budget()
-  proved require ranking.matches(tree) and page.budget.is_usable()
+  proved require ranking.matches(tree)
+  claim never panics
   claim terminates
   claim page.follows(old page, tree) and page.is_within_budget()
   claim if page.is_empty() { not page.has_marker_at(0) }

@@ -148,6 +148,7 @@ pub fn View.show_replies(
   var page = Page.new(tree, replace(edit @shown, Set()), top, budget)
   search.fill(edit page, tree, ranking)
   proof page.branches_fit(tree)
+  unused_marker = next_marker.checked_add(page.slots.size) else out_of_markers()
   rows = layout.rows(page, tree, next_marker)
 
   for at in 0..page.slots.size {
@@ -164,7 +165,7 @@ pub fn View.show_replies(
   }
 
   @last_used = next_marker
-  next_marker += page.slots.size
+  next_marker = unused_marker
   spec filled = page
   @shown = page.into_shown()
   proof @markers_are_apart(tree)
@@ -173,3 +174,6 @@ pub fn View.show_replies(
   proof other_markers_are_kept(filled, tree)
   rows
 }
+
+// At a million pages a second, this is thousands of years away.
+pub fn out_of_markers() -> never { panic("the story has used every marker id") }
