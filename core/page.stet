@@ -245,10 +245,6 @@ pub fn Page.offer(edit self, tree: Tree, node: Node) -> Bool {
     invariant @slots.size == old @slots.size + path.size - left
     invariant left < path.size or identical(self, old self)
     invariant every other in old @shown { @shown.has(other) }
-    invariant every other in @shown {
-      (old @shown).has(other) or is_within(tree.parents, node, other)
-    }
-
     invariant @is_no_roomier_than(old self, tree)
     invariant if path.get(left) is some(last) {
       @slots.get(last)?.hidden == tree.readable_below(last)

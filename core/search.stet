@@ -99,6 +99,10 @@ fn offer_in_turn(edit page: Page, tree: Tree, ranking: Ranking, node: Node) {
     if is_candidate(page, tree, other) { ranking.rank_of(node) <= ranking.rank_of(other) }
   }
 
+  claim every other: Node {
+    if is_candidate(page, tree, other) { other != node and is_candidate(old page, tree, other) }
+  }
+
   _ = page.offer(tree, node)
 }
 

@@ -135,7 +135,6 @@ proof fn split_at_sibling(first: Reply, next: Reply?, page: Page, tree: Tree, ra
       == Int(is_within(tree.parents, node, first.node))
         + Int(next is some(found) and leads_to(found, node, page.shown_earlier, tree, ranking))
   } by {
-    ranking.has_places(tree)
     toward_is_below(tree, node, first.parent)
     toward_is_within(tree, node, first.node)
     if reply_toward(tree.parents, node, first.parent) is some(sibling) {
@@ -166,7 +165,6 @@ proof fn split_at_reply(first: Reply, page: Page, tree: Tree, ranking: Ranking) 
       not (is_below and tree.readable.get(node) == true)
     }
   } by {
-    ranking.has_places(tree)
     toward_is_below(tree, node, first.parent)
     if reply_toward(tree.parents, node, first.parent) is some(sibling)
         and tree.readable.get(node) == true {
@@ -206,13 +204,6 @@ proof fn leads_below(
   require is_within(tree.parents, node, above)
   claim if leads_to(first, above, earlier, tree, ranking) {
     leads_to(first, node, earlier, tree, ranking)
-  }
-
-  toward_is_below(tree, above, first.parent)
-  if reply_toward(tree.parents, above, first.parent) is some(sibling) {
-    toward_is_within(tree, above, sibling)
-    toward_is_within(tree, node, sibling)
-    tree.is_within_both(node, above, sibling)
   }
 }
 
@@ -307,6 +298,13 @@ proof fn best_lead_is_best_candidate(
   claim every node: Node {
     if is_candidate(page, tree, node) { rank <= ranking.rank_of(node) }
   } by {
+    // A candidate has a lead of one kind or the other, and neither comes before `rank`.
+    prove if is_candidate(page, tree, node) and node != rank.node {
+      comment_leads(others, node) + subtree_leads(others, node, page.shown_earlier, tree, ranking)
+        > 0
+    }
+
+    prove if comment_leads(others, node) > 0 { rank <= ranking.rank_of(node) }
     prove every lead in others {
       if lead is :replies(first) and leads_to(first, node, page.shown_earlier, tree, ranking) {
         rank <= ranking.rank_of(node)

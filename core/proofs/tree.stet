@@ -97,12 +97,3 @@ pub proof fn Tree.readable_in_a_reply(self, top: Node) {
     }
   }
 }
-
-// What's in a subtree is in any subtree that holds that one.
-pub proof fn Tree.is_within_both(self, node: Int, inner: Int, outer: Int) {
-  require is_within(@parents, node, inner) and is_within(@parents, inner, outer)
-  decreases node
-  claim is_within(@parents, node, outer)
-
-  if node != inner { @is_within_both(@parents[node], inner, outer) }
-}

@@ -92,10 +92,6 @@ pub proof fn later_views_are_counted(views: Map<Int, View>, times: [Int], later:
   spec cutoff = times[split - 1]
   claim views.entry_list().count(entry => entry.value.last_used > cutoff) == later
 
-  permutation_distinct(times, unsorted, time => time)
   prove every at, time in times { (time > cutoff) == (at >= split) }
-  count_join(times[..split], times[split..], time => time > cutoff)
   prove times.count(time => time > cutoff) == later
-  prove unsorted.count(time => time > cutoff) == later
-  prove unsorted == views.entry_list().map(entry => entry.value.last_used)
 }
