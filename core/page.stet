@@ -234,7 +234,6 @@ pub fn Page.offer(edit self, tree: Tree, node: Node) -> Bool {
     invariant is_within(tree.parents, node, at)
     invariant every step in path { is_within(tree.parents, node, step) }
 
-    proof within_parent(tree, at)
     proof tree.is_within_parent(node, at)
     path.push(at)
     at = tree.parent(at)

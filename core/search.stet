@@ -61,7 +61,9 @@ pub fn fill(edit page: Page, tree: Tree, ranking: Ranking) {
     invariant lead_to_candidates(leads.items(), page, tree, ranking)
     invariant waiting == leads.items()
 
+    // Popping reorders the heap, but that changes no count.
     prove has_one_more(waiting, leads.items(), lead)
+    prove has_one_more(leads.items() + [lead], leads.items(), lead)
     prove lead_to_candidates(leads.items() + [lead], page, tree, ranking)
     match lead {
       :comment(rank) => {
