@@ -75,6 +75,16 @@ test "a later reply to a shown comment that has no marker waits for the story to
   expect outline(story.open(ann, large)) == "1 >6 2 3 4 5"
 }
 
+test "a shown comment that's then removed isn't sent again, and its replies can be expanded" {
+  var story = story_of([(1, none, 9), (2, 1, 3), (3, 1, 2), (4, 1, 1)])
+  first = story.open(ann, small)
+  expect outline(first) == "1 >2 >+2"
+
+  story.remove(1)
+  expect outline(story.expand(ann, last_marker(first), small)) == ">3 >4"
+  expect outline(story.open(ann, small)) == "(1) >2 >+2"
+}
+
 test "a marker whose comments were all removed expands to nothing" {
   var story = five_comments()
   first = story.open(ann, small)

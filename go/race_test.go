@@ -184,6 +184,22 @@ func TestAViewThatIsDroppedMidReadGoesStaleWhole(t *testing.T) {
 	droppers.Wait()
 }
 
+func TestSeveralStoriesAtOnce(t *testing.T) {
+	var readers sync.WaitGroup
+	for story := range 8 {
+		s, parents := build(t, 1000+story, newsroom)
+		readers.Go(func() {
+			defer s.Close()
+			for range 5 {
+				if slices.ContainsFunc(readAll(t, s, parents, 1, shortPage, exactly), isMissing) {
+					t.Errorf("story %d lost a comment", story)
+				}
+			}
+		})
+	}
+	readers.Wait()
+}
+
 func TestClosingWhileOthersCall(t *testing.T) {
 	for range 20 {
 		s, _ := build(t, 200, flat)

@@ -111,6 +111,18 @@ func TestRunningOutOfMemoryLosesOnlyThatStory(t *testing.T) {
 	check(t, other.Post(1))
 }
 
+func TestRunningOutOfMemoryInAPageGivesNoRows(t *testing.T) {
+	s, _ := build(t, 20_000, flat)
+	first, err := s.Open(7, small)
+	check(t, err)
+
+	s.handle.heap.limit = s.handle.heap.size
+	rows, err := s.Expand(7, first[2].Marker, everything)
+	if later := s.Post(-1); rows != nil || !errors.Is(err, ErrLost) || later != err {
+		t.Fatal(len(rows), err, later)
+	}
+}
+
 func TestAClosedStoryRefusesCalls(t *testing.T) {
 	s := newStory(t)
 	s.Close()
