@@ -84,6 +84,7 @@ spec fn Story.is_good_page(
     and view.gained_just(rows, earlier, @tree)
     and is_outline(rows, top, view.markers, @tree)
     and view.keeps_budget(rows, top, budget, @tree)
+    and view.spends_budget(rows, top, earlier, budget, @tree)
     and view.hides_once(@tree)
     // A page makes progress, since it's never just a marker.
     and (rows.is_empty() or rows.any(row => row.content is not :marker(_)))

@@ -5,7 +5,7 @@ part proofs/view
 import ./layout { MarkerId, Row, is_outline }
 import ./page {
   Budget, Page, count_behind, hidden_under_nearest, is_behind, is_connected, is_in_hidden_reply,
-  nearest_shown,
+  nearest_shown, reply_toward,
 }
 import ./ranking { Ranking }
 import ./search
@@ -64,6 +64,27 @@ pub spec fn View.backs_marker(self, row: Row, tree: Tree) -> Bool {
 pub spec fn View.keeps_budget(self, rows: [Row], top: Node, budget: Budget, tree: Tree) -> Bool {
   rows.size <= budget.rows and every head: Node {
     rows.count(row => row.branch(top, @markers, tree) == head) <= budget.branch_rows
+  }
+}
+
+// Whether a readable reply to `top`, or to anything on its page, is only hidden if the page or that
+// branch has fewer than two rows left. Two are enough for the reply and a marker of its own.
+pub spec fn View.spends_budget(
+  self,
+  rows: [Row],
+  top: Node,
+  earlier: Set<Node>,
+  budget: Budget,
+  tree: Tree,
+) -> Bool {
+  every node, parent in tree.parents {
+    if tree.readable[node]
+        and not @shown.has(node)
+        and (parent == top or (@shown.has(parent) and not earlier.has(parent))) {
+      rows.size + 2 > budget.rows
+        or (reply_toward(tree.parents, parent, top) is some(head)
+          and rows.count(row => row.branch(top, @markers, tree) == head) + 2 > budget.branch_rows)
+    }
   }
 }
 
@@ -129,6 +150,7 @@ pub fn View.show_replies(
   claim @gained_just(result, old @shown, tree)
   claim every row in result { row.respects_removals(tree) and @backs_marker(row, tree) }
   claim @keeps_budget(result, top, budget, tree)
+  claim @spends_budget(result, top, old @shown, budget, tree)
   claim result.is_empty() or result.any(row => row.content is not :marker(_))
   claim is_outline(result, top, @markers, tree)
   claim @hides_once(tree)
@@ -148,6 +170,7 @@ pub fn View.show_replies(
   var page = Page.new(tree, replace(edit @shown, Set()), top, budget)
   search.fill(edit page, tree, ranking)
   proof page.branches_fit(tree)
+  proof page.two_rows_are_enough(tree)
   unused_marker = next_marker.checked_add(page.slots.size) else out_of_markers()
   rows = layout.rows(page, tree, next_marker)
 

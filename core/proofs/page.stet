@@ -357,3 +357,20 @@ pub proof fn hidden_under_nearest(tree: Tree, shown: Set<Node>, node: Node, top:
 
   if root < node < tree.parents.size { hidden_under_nearest(tree, shown, tree.parents[node], top) }
 }
+
+// A reply to a node on the page takes a row for itself, and at most one for a marker.
+pub proof fn Page.two_rows_are_enough(self, tree: Tree) {
+  require @is_sound(tree) and @budget.is_usable()
+  claim every node, parent in tree.parents {
+    if tree.readable[node]
+        and not @shown.has(node)
+        and @slots.has(parent)
+        and not @has_room_for(tree, node) {
+      @rows + 2 > @budget.rows
+        or (reply_toward(tree.parents, parent, @top) is some(head)
+          and rows_in_branch(tree, @slots.entry_list(), @top, head) + 2 > @budget.branch_rows)
+    }
+  } by {
+    tree.is_counted(node, node)
+  }
+}
