@@ -36,6 +36,17 @@ func TestALongArgumentWhoseLastReplyIsBestOpensQuickly(t *testing.T) {
 	}
 }
 
+// The search goes a page deep into both, and then has to give one up.
+func TestTwoArgumentsThatAreDeeperThanThePageOpenQuickly(t *testing.T) {
+	const last = 2*deepStorySize - 1
+	s, _ := build(t, last+1, func(id int, _ *rand.Rand) (int, int64) { return id - 2, int64(id % 2) })
+	check(t, s.SetScore(last-1, 2), s.SetScore(last, 2))
+	budget := Budget{Rows: deepStorySize - 1, BranchRows: math.MaxInt}
+	if took, limit := timeToOpen(t, s, budget), 2*timeLimit(t); took > limit {
+		t.Errorf("it took %v, and the limit is %v", took, limit)
+	}
+}
+
 // deepArguments draws a shape with a few arguments that go on for the whole story, with more or fewer
 // asides. A few comments have a score, either anywhere or only near the end.
 func deepArguments(rng *rand.Rand) shape {
