@@ -3,8 +3,11 @@
 ## Open questions about the spec
 - **Does "already shown to that reader" outlast a reload?** We say no. Opening the story again starts a new view, and the old view's markers are refused. Otherwise a comment that had slipped off the first page could never be read again.
 - **Do markers and placeholders use up the budget?** We say yes, since they take room on the page.
-- **What is "a single argument"?** We take it to be a *branch*: a top-level comment with everything under it, or in an expansion, a direct reply with everything under it. The server sets the most rows that one may take. The limit holds even if the page has rows to spare, and even for an editors' pick, so a pick that's very deep stays behind a marker.
+- **What is "a single argument"?** We take it to be a *branch*: a top-level comment with everything under it, or in an expansion, a direct reply with everything under it. The server sets the most rows that one may take. The limit holds even if the page has rows to spare, and even for an editors' pick, so a pick that's too deep stays behind a marker, and does nothing to move its branch up. With a limit of 15 rows, seven ancestors can be too many. The alternative is to let a pick exceed the limit.
 - **What is "the best portion"?** We take it to be the one that never leaves a comment out to make room for worse ones, and not the one with the highest total score.
+- **Should a reader be told that a comment they already have was removed?** We say no. So if they expand its marker, the replies go under a comment that their screen still shows in full, and a server that redraws old rows has to check its own removals. The alternative is for an expansion to list the rows that have become placeholders.
+- **Should a new reply reach a reader who has its parent, but no marker under it?** We say not until they open the story again. The alternative is a call that issues new markers for a view.
+- **Should a marker work again if its response was lost?** We say no, since that would repeat comments, so the reader has to open the story again. The alternative is to keep each view's last page, and send it again.
 
 ## Rules that must always hold
 1. I never see a reply without the comments that it answers.
