@@ -105,6 +105,10 @@ fn offer_in_turn(edit page: Page, tree: Tree, ranking: Ranking, node: Node) {
     if is_candidate(page, tree, other) { other != node and is_candidate(old page, tree, other) }
   }
 
+  claim every other in page.shown {
+    (old page).shown.has(other) or is_within(tree.parents, node, other)
+  }
+
   _ = page.offer(tree, node)
 }
 
