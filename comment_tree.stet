@@ -21,6 +21,15 @@ pub type Problem =
   | budget_too_small
   | negative_count
 
+// What a reader gets for a marker.
+pub data Expansion {
+  // These go in the marker's place.
+  rows: List<Row>,
+  // The comments anywhere in the view that were sent in full and have since been removed, in the
+  // order they were added. Each is listed once, and becomes a placeholder where it stands.
+  removed: List<CommentId>,
+}
+
 // One story's comments, and its readers' views of them.
 pub type Story { tree: Tree, ranking: Ranking, views: Map<ReaderId, View>, next_marker: MarkerId }
   // No reader has a reply without its ancestors.
@@ -241,8 +250,8 @@ export fn Story.open(edit self, reader: ReaderId, budget: Budget) -> List<Row> f
   rows
 }
 
-// Returns the rows that go in place of a marker, and uses that marker up.
-export fn Story.expand(edit self, reader: ReaderId, marker: MarkerId, budget: Budget) -> List<Row>
+// Uses a marker up, and returns its rows and the removals that the reader hasn't been told of.
+export fn Story.expand(edit self, reader: ReaderId, marker: MarkerId, budget: Budget) -> Expansion
     fails Problem {
   spec before = (old @views)[reader]
   spec is_live = (old @views).has(reader) and before.markers.has(marker)
@@ -259,7 +268,7 @@ export fn Story.expand(edit self, reader: ReaderId, marker: MarkerId, budget: Bu
 
   claim if fails { identical(self, old self) }
   claim if succeeds {
-    @is_good_page(result, before.markers[marker], reader, before.shown, budget)
+    @is_good_page(result.rows, before.markers[marker], reader, before.shown, budget)
   }
 
   // The readable comments that are on the page or behind its markers are just those that were
@@ -281,7 +290,7 @@ export fn Story.expand(edit self, reader: ReaderId, marker: MarkerId, budget: Bu
   // This marker is used up, the reader's others stay where they are, and the new ones are just
   // those on the page.
   claim if succeeds {
-    @views[reader].sent_new_markers(result, old @next_marker)
+    @views[reader].sent_new_markers(result.rows, old @next_marker)
       and not @views[reader].markers.has(marker)
       and every other: MarkerId {
         if other != marker and other < old @next_marker {
@@ -299,7 +308,9 @@ export fn Story.expand(edit self, reader: ReaderId, marker: MarkerId, budget: Bu
 
   edit view = @views.get(reader) else fail :stale_marker
   top = view.take_marker(marker) else fail :stale_marker
-  view.show_replies(@tree, @ranking, top, budget, edit @next_marker)
+  removed = view.take_removals(@tree)
+  rows = view.show_replies(@tree, @ranking, top, budget, edit @next_marker)
+  Expansion { rows, removed }
 }
 
 // Drops a reader's view, if they have one. Its markers become stale.

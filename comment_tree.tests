@@ -3,6 +3,7 @@ import ./core/samples { outline }
 const ann = 1
 const bo = 2
 const small = Budget { rows: 3, branch_rows: 3 }
+const smallest = Budget { rows: 3, branch_rows: 2 }
 const large = Budget { rows: 100, branch_rows: 100 }
 
 // Each comment is its id, its parent and its score.
@@ -19,6 +20,8 @@ fn story_of(comments: [(CommentId, CommentId?, Int)]) -> Story {
 fn five_comments() -> Story {
   story_of([(1, none, 50), (2, none, 40), (3, none, 30), (4, none, 20), (5, none, 10)])
 }
+
+fn top_level(ids: [CommentId]) -> Story { story_of(ids.map(id => (id, none, 0))) }
 
 fn last_marker(rows: [Row]) -> MarkerId {
   :marker(marker) = rows[rows.size - 1].content else panic("the page doesn't end with a marker")
@@ -52,7 +55,7 @@ test "votes between pages neither repeat a comment nor skip one" {
 
   story.set_score(1, 0)
   story.set_score(5, 99)
-  expect outline(story.expand(ann, last_marker(first), small)) == "5 3 4"
+  expect outline(story.expand(ann, last_marker(first), small).rows) == "5 3 4"
 }
 
 test "an expansion follows the removals and replies since its marker was issued" {
@@ -62,7 +65,7 @@ test "an expansion follows the removals and replies since its marker was issued"
   story.remove(4)
   story.add(6, 4)
   story.add(7, 1)
-  expect outline(story.expand(ann, last_marker(first), large)) == "5 (4) >6"
+  expect outline(story.expand(ann, last_marker(first), large).rows) == "5 (4) >6"
 }
 
 test "a later reply to a shown comment that has no marker waits for the story to be opened again" {
@@ -71,7 +74,7 @@ test "a later reply to a shown comment that has no marker waits for the story to
   expect outline(first) == "1 2 +3"
 
   story.add(6, 1)
-  expect outline(story.expand(ann, last_marker(first), large)) == "3 4 5"
+  expect outline(story.expand(ann, last_marker(first), large).rows) == "3 4 5"
   expect outline(story.open(ann, large)) == "1 >6 2 3 4 5"
 }
 
@@ -81,7 +84,7 @@ test "a shown comment that's then removed isn't sent again, and its replies can 
   expect outline(first) == "1 >2 >+2"
 
   story.remove(1)
-  expect outline(story.expand(ann, last_marker(first), small)) == ">3 >4"
+  expect outline(story.expand(ann, last_marker(first), small).rows) == ">3 >4"
   expect outline(story.open(ann, small)) == "(1) >2 >+2"
 }
 
@@ -89,7 +92,85 @@ test "a marker whose comments were all removed expands to nothing" {
   var story = five_comments()
   first = story.open(ann, small)
   for id in 3..=5 { story.remove(id) }
-  expect story.expand(ann, last_marker(first), small) == []
+  expect story.expand(ann, last_marker(first), small).rows == []
+}
+
+test "an expansion lists the removal of the comment that its rows go under" {
+  var story = story_of([(1, none, 0), (2, 1, 0), (3, 1, 0)])
+  first = story.open(ann, smallest)
+  expect outline(first) == "1 >+2"
+
+  story.remove(1)
+  second = story.expand(ann, last_marker(first), smallest)
+  expect outline(second.rows) == ">2 >3" and second.removed == [1]
+}
+
+test "each removal is listed once, in the order that the comments were reported" {
+  var story = top_level([70, 60, 50, 40, 30, 20, 10])
+  first = story.open(ann, smallest)
+  expect outline(first) == "70 60 +5"
+
+  for id in [60, 70, 60] { story.remove(id) }
+  second = story.expand(ann, last_marker(first), smallest)
+  expect outline(second.rows) == "50 40 +3" and second.removed == [70, 60]
+
+  for id in [70, 40] { story.remove(id) }
+  third = story.expand(ann, last_marker(second.rows), smallest)
+  expect outline(third.rows) == "30 20 10" and third.removed == [40]
+}
+
+test "a comment that was sent as a placeholder, or never sent, isn't listed" {
+  var story = story_of([(1, none, 0), (2, 1, 0), (3, none, 0), (4, none, 0)])
+  story.remove(1)
+  first = story.open(ann, smallest)
+  expect outline(first) == "(1) >2 +2"
+
+  for id in [1, 3] { story.remove(id) }
+  second = story.expand(ann, last_marker(first), smallest)
+  expect outline(second.rows) == "4" and second.removed == []
+}
+
+test "a removal outlasts refused expansions, and is listed even with no rows" {
+  var story = top_level([1, 2, 3, 4])
+  first = story.open(ann, smallest)
+  expect outline(first) == "1 2 +2"
+
+  for id in 2..=4 { story.remove(id) }
+  marker = last_marker(first)
+  expect story.expand(ann, marker, Budget { rows: 2, branch_rows: 2 }) fails :budget_too_small
+  expect story.expand(ann, marker + 99, smallest) fails :stale_marker
+  expect story.expand(ann, marker, smallest) == Expansion { rows: [], removed: [2] }
+}
+
+test "each reader is told separately, and a new view has nothing to tell" {
+  var story = top_level([1, 2, 3, 4, 5]), markers = Map<ReaderId, MarkerId>()
+  for reader in 7..=9 {
+    first = story.open(reader, smallest)
+    expect outline(first) == "1 2 +3"
+    markers[reader] = last_marker(first)
+  }
+
+  story.remove(1)
+  for reader in [7, 8] {
+    told = story.expand(reader, markers[reader], smallest)
+    expect outline(told.rows) == "3 4 5" and told.removed == [1]
+  }
+
+  reloaded = story.open(9, smallest)
+  expect outline(reloaded) == "2 3 +2"
+  second = story.expand(9, last_marker(reloaded), smallest)
+  expect outline(second.rows) == "4 5" and second.removed == []
+}
+
+test "the list of removals uses none of the budget, and isn't cut short" {
+  ids = List.filled_by(200, at => at + 1)
+  var story = top_level(ids)
+  first = story.open(ann, Budget { rows: 101, branch_rows: 2 })
+  expect outline(first) == ids[..100].map(id => "{id}").join(" ") + " +100"
+
+  for id in reverse ids[..100] { story.remove(id) }
+  second = story.expand(ann, last_marker(first), smallest)
+  expect outline(second.rows) == "101 102 +98" and second.removed == ids[..100]
 }
 
 test "a marker works once, for its own reader, until they open the story again" {
@@ -99,7 +180,7 @@ test "a marker works once, for its own reader, until they open the story again" 
 
   bos = last_marker(story.open(bo, small))
   expect story.expand(bo, anns, small) fails :stale_marker
-  expect outline(story.expand(ann, anns, small)) == "3 4 5"
+  expect outline(story.expand(ann, anns, small).rows) == "3 4 5"
   expect story.expand(ann, anns, small) fails :stale_marker
 
   expect outline(story.open(bo, small)) == "1 2 +3"
@@ -112,7 +193,7 @@ test "a budget that's too small is refused, and costs the reader nothing" {
   budget = each(Budget { rows: 2, branch_rows: 9 }, Budget { rows: 9, branch_rows: 1 })
   expect story.open(ann, budget) fails :budget_too_small
   expect story.expand(ann, marker, budget) fails :budget_too_small
-  expect outline(story.expand(ann, marker, small)) == "3 4 5"
+  expect outline(story.expand(ann, marker, small).rows) == "3 4 5"
 }
 
 test "the largest budget shows everything" {
@@ -149,21 +230,21 @@ test "a forgotten reader's markers are stale, and the others' still work" {
 
   expect story.view_count() == 1
   expect story.expand(ann, anns, small) fails :stale_marker
-  expect outline(story.expand(bo, bos, small)) == "3 4 5"
+  expect outline(story.expand(bo, bos, small).rows) == "3 4 5"
 }
 
 test "trimming keeps the views that were used last" {
   var story = story_of(List.filled_by(9, id => (id, none, 0)))
   var markers = List<MarkerId>()
   for reader in 0..4 { markers.push(last_marker(story.open(reader, small))) }
-  markers[0] = last_marker(story.expand(0, markers[0], small))
+  markers[0] = last_marker(story.expand(0, markers[0], small).rows)
 
   keep = each(0..=5)
   story.trim_views(keep)
   expect story.view_count() == min(keep, 4)
   for place, reader in [0, 3, 2, 1] {
     if place < keep {
-      expect story.expand(reader, markers[reader], small).size == 3
+      expect story.expand(reader, markers[reader], small).rows.size == 3
     } else {
       expect story.expand(reader, markers[reader], small) fails :stale_marker
     }

@@ -14,6 +14,8 @@ import ./tree { CommentId, Node, Tree, root }
 pub type View {
   // The nodes that were sent as comments or as placeholders, and the root.
   pub readonly shown: Set<Node>,
+  // The nodes that the reader knows were removed, from a placeholder's row or an expansion's list.
+  pub readonly placeholders: Set<Node>,
   // The node that each marker is under. A marker stands for that node's replies that aren't shown,
   // whatever those are by the time it's expanded, so votes can't make it skip or repeat one.
   pub readonly markers: Map<MarkerId, Node>,
@@ -122,10 +124,28 @@ pub spec fn View.was_offered(
     or any id, _ in @markers { id >= first_new and @hides(id, node, tree) }
 }
 
-pub fn View.new() -> View { View { shown: Set.of([root]), markers: Map(), last_used: 0 } }
+pub fn View.new() -> View {
+  View { shown: Set.of([root]), placeholders: Set(), markers: Map(), last_used: 0 }
+}
 
 // Uses a marker up, and returns the node that it was under.
 pub fn View.take_marker(edit self, marker: MarkerId) -> Node? { @markers.swap_remove(marker) }
+
+// Returns the removed comments that the reader still has in full, in the order they were added, and
+// remembers that the reader was told. It looks only at this view's nodes, so removals elsewhere
+// cost it nothing, and a removal needn't visit any view.
+pub fn View.take_removals(edit self, tree: Tree) -> List<CommentId> {
+  var removed = List<Node>()
+  for node in @shown {
+    if node != root and not tree.is_readable(node) and not @placeholders.has(node) {
+      removed.push(node)
+    }
+  }
+
+  @placeholders.extend(removed)
+  removed.sort()
+  removed.map(node => tree.id(node))
+}
 
 // Returns a page of the hidden replies to `top`, and remembers that the reader has it.
 pub fn View.show_replies(
@@ -184,7 +204,9 @@ pub fn View.show_replies(
         }
     }
 
-    if page.slots.value_at(at).hidden > 0 { @markers[next_marker + at] = page.slots.key_at(at) }
+    node = page.slots.key_at(at)
+    if page.slots.value_at(at).hidden > 0 { @markers[next_marker + at] = node }
+    if node != top and not tree.is_readable(node) { @placeholders.add(node) }
   }
 
   @last_used = next_marker

@@ -80,7 +80,8 @@ func readAll(t *testing.T, s *Story, parents []int, reader ReaderID, budget Budg
 		}
 		for _, row := range rows {
 			if row.Kind == Marker {
-				found := read(s.Expand(reader, row.Marker, budget))
+				more, _, err := s.Expand(reader, row.Marker, budget)
+				found := read(more, err)
 				if !allows(row.Hidden, found) {
 					t.Errorf("a marker said %d, and led to %d", row.Hidden, found)
 				}
@@ -167,7 +168,7 @@ func TestOnlyOneOfManyClicksOnAMarkerExpandsIt(t *testing.T) {
 	var expanded atomic.Int32
 	for range 16 {
 		clicks.Go(func() {
-			if _, err := s.Expand(1, rows[2].Marker, small); err == nil {
+			if _, _, err := s.Expand(1, rows[2].Marker, small); err == nil {
 				expanded.Add(1)
 			} else if err != ErrStaleMarker {
 				t.Error(err)
@@ -186,7 +187,7 @@ func TestPagesLeaveNoMemoryBehind(t *testing.T) {
 		for reader := range ReaderID(200) {
 			rows, err := s.Open(reader, fullPage)
 			check(t, err)
-			_, err = s.Expand(reader, rows[len(rows)-1].Marker, fullPage)
+			_, _, err = s.Expand(reader, rows[len(rows)-1].Marker, fullPage)
 			check(t, err)
 		}
 		check(t, s.TrimViews(0))

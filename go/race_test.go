@@ -40,14 +40,14 @@ func readUntilDropped(t *testing.T, s *Story, reader ReaderID) (pages [][]Row, d
 		if len(markers) == 0 {
 			return pages, false
 		}
-		rows, err = s.Expand(reader, markers[0], shortPage)
+		rows, _, err = s.Expand(reader, markers[0], shortPage)
 		markers = markers[1:]
 	}
 	if err != ErrStaleMarker {
 		t.Error(err)
 	}
 	for _, marker := range markers {
-		if _, err := s.Expand(reader, marker, shortPage); err != ErrStaleMarker {
+		if _, _, err := s.Expand(reader, marker, shortPage); err != ErrStaleMarker {
 			t.Errorf("a marker of a dropped view gave %v", err)
 		}
 	}
@@ -211,7 +211,7 @@ func TestClosingWhileOthersCall(t *testing.T) {
 			if err != nil {
 				return err
 			}
-			second, err := s.Expand(reader, first[len(first)-1].Marker, shortPage)
+			second, _, err := s.Expand(reader, first[len(first)-1].Marker, shortPage)
 			if !samePage(first, want[0]) || err == nil && !samePage(second, want[1]) {
 				t.Errorf("reader %d got %+v, and then %+v", reader, first, second)
 			}

@@ -62,6 +62,15 @@ func copyRows(list *C.comment_tree_RowList) []Row {
 	return rows
 }
 
+func copyRemoved(expansion *C.comment_tree_Expansion) []CommentID {
+	list := &expansion.removed
+	ids := make([]CommentID, list.size)
+	for i, id := range unsafe.Slice(list.data, list.size) {
+		ids[i] = CommentID(id)
+	}
+	return ids
+}
+
 func copyRow(row *C.comment_tree_Row) Row {
 	depth := int(row.depth)
 	value := unsafe.Pointer(&row.content.anon0) // cgo shows a union as bytes.

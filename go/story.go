@@ -133,18 +133,51 @@ func (s *Story) Remove(id CommentID) error {
 
 // Open returns the story's first page, and starts a new view in place of any that the reader had.
 func (s *Story) Open(reader ReaderID, budget Budget) ([]Row, error) {
-	return s.page(func(h *C.handle, out *C.comment_tree_RowListOrProblem) status {
-		return C.comment_tree_try_Story_open(&h.heap, &h.story, C.int64_t(reader), budget.toC(), out)
+	var out C.comment_tree_RowListOrProblem
+	var rows []Row
+	err := s.call(func(h *C.handle) status {
+		ended := C.comment_tree_try_Story_open(&h.heap, &h.story, C.int64_t(reader), budget.toC(), &out)
+		if ended != C.comment_tree_RETURNED || out.kind != C.comment_tree_RowListOrProblem_ok {
+			return ended
+		}
+		list := (*C.comment_tree_RowList)(unsafe.Pointer(&out.anon0))
+		rows = copyRows(list)
+		return C.comment_tree_try_drop_RowList(&h.heap, list)
 	})
+	if err != nil {
+		return nil, err
+	}
+	if out.kind != C.comment_tree_RowListOrProblem_ok {
+		return nil, refusal(unsafe.Pointer(&out.anon0))
+	}
+	return rows, nil
 }
 
 // Expand returns the rows that go in place of a marker, and uses that marker up. After
 // ErrStaleMarker, Open gives the reader a view that works.
-func (s *Story) Expand(reader ReaderID, marker MarkerID, budget Budget) ([]Row, error) {
-	return s.page(func(h *C.handle, out *C.comment_tree_RowListOrProblem) status {
-		return C.comment_tree_try_Story_expand(
-			&h.heap, &h.story, C.int64_t(reader), C.int64_t(marker), budget.toC(), out)
+//
+// It also returns the comments anywhere in the view that were sent in full and have since been
+// removed, in the order they were reported. Each is listed only once, so turn it into a placeholder
+// where it stands, even if there are no rows.
+func (s *Story) Expand(reader ReaderID, marker MarkerID, budget Budget) (rows []Row, removed []CommentID, err error) {
+	var out C.comment_tree_ExpansionOrProblem
+	err = s.call(func(h *C.handle) status {
+		ended := C.comment_tree_try_Story_expand(
+			&h.heap, &h.story, C.int64_t(reader), C.int64_t(marker), budget.toC(), &out)
+		if ended != C.comment_tree_RETURNED || out.kind != C.comment_tree_ExpansionOrProblem_ok {
+			return ended
+		}
+		expansion := (*C.comment_tree_Expansion)(unsafe.Pointer(&out.anon0))
+		rows, removed = copyRows(&expansion.rows), copyRemoved(expansion)
+		return C.comment_tree_try_drop_Expansion(&h.heap, expansion)
 	})
+	if err != nil {
+		return nil, nil, err
+	}
+	if out.kind != C.comment_tree_ExpansionOrProblem_ok {
+		return nil, nil, refusal(unsafe.Pointer(&out.anon0))
+	}
+	return rows, removed, nil
 }
 
 // Forget drops a reader's view, if they have one. Its markers become stale.
@@ -183,29 +216,6 @@ func (s *Story) change(f func(*C.handle, *C.comment_tree_NothingOrProblem) statu
 	return nil
 }
 
-// page makes a call that returns rows. They're in the story's heap, so they're copied and freed
-// before another call can have it.
-func (s *Story) page(f func(*C.handle, *C.comment_tree_RowListOrProblem) status) ([]Row, error) {
-	var out C.comment_tree_RowListOrProblem
-	var rows []Row
-	err := s.call(func(h *C.handle) status {
-		ended := f(h, &out)
-		if ended != C.comment_tree_RETURNED || out.kind != C.comment_tree_RowListOrProblem_ok {
-			return ended
-		}
-		list := (*C.comment_tree_RowList)(unsafe.Pointer(&out.anon0))
-		rows = copyRows(list)
-		return C.comment_tree_try_drop_RowList(&h.heap, list)
-	})
-	if err != nil {
-		return nil, err
-	}
-	if out.kind != C.comment_tree_RowListOrProblem_ok {
-		return nil, refusal(unsafe.Pointer(&out.anon0))
-	}
-	return rows, nil
-}
-
 func refusal(problem unsafe.Pointer) error {
 	err, found := problems[*(*C.comment_tree_Problem)(problem)]
 	if !found {
@@ -214,7 +224,8 @@ func refusal(problem unsafe.Pointer) error {
 	return err
 }
 
-// call runs f with the story to itself.
+// call runs f with the story to itself. A list that the library returns is in the story's heap, so
+// f has to copy and free it before another call can have that.
 func (s *Story) call(f func(*C.handle) status) error {
 	s.mutex.Lock()
 	defer s.mutex.Unlock()

@@ -40,18 +40,19 @@ func TestEachKindOfRow(t *testing.T) {
 		t.Fatalf("opened %+v", rows)
 	}
 
-	rows, err = s.Expand(7, marker, Budget{Rows: math.MaxInt, BranchRows: math.MaxInt})
+	check(t, s.Remove(math.MinInt64))
+	rows, removed, err := s.Expand(7, marker, Budget{Rows: math.MaxInt, BranchRows: math.MaxInt})
 	check(t, err)
 	want = []Row{{Kind: Comment, ID: 3}, {Kind: Comment, Depth: 1, ID: 4}, {Kind: Comment, ID: 2}}
-	if !slices.Equal(rows, want) {
-		t.Fatalf("expanded %+v", rows)
+	if !slices.Equal(rows, want) || !slices.Equal(removed, []CommentID{math.MinInt64}) {
+		t.Fatalf("expanded %+v, and listed %v", rows, removed)
 	}
 }
 
 func TestRefusalsLeaveTheStoryUsable(t *testing.T) {
 	s := newStory(t)
 	check(t, s.Post(1))
-	_, stale := s.Expand(7, 0, small)
+	_, _, stale := s.Expand(7, 0, small)
 	_, tooSmall := s.Open(7, Budget{})
 	for i, c := range []struct{ got, want error }{
 		{s.Post(1), ErrDuplicateComment},
@@ -93,7 +94,7 @@ func TestAMarkerFromBeforeARestartIsStale(t *testing.T) {
 	}
 	_, marker := start()
 	restarted, _ := start()
-	if _, err := restarted.Expand(7, marker, small); err != ErrStaleMarker {
+	if _, _, err := restarted.Expand(7, marker, small); err != ErrStaleMarker {
 		t.Fatal(err)
 	}
 }
@@ -115,11 +116,12 @@ func TestRunningOutOfMemoryInAPageGivesNoRows(t *testing.T) {
 	s, _ := build(t, 20_000, flat)
 	first, err := s.Open(7, small)
 	check(t, err)
+	check(t, s.Remove(first[0].ID))
 
 	s.handle.heap.limit = s.handle.heap.size
-	rows, err := s.Expand(7, first[2].Marker, everything)
-	if later := s.Post(-1); rows != nil || !errors.Is(err, ErrLost) || later != err {
-		t.Fatal(len(rows), err, later)
+	rows, removed, err := s.Expand(7, first[2].Marker, everything)
+	if later := s.Post(-1); rows != nil || removed != nil || !errors.Is(err, ErrLost) || later != err {
+		t.Fatal(len(rows), removed, err, later)
 	}
 }
 

@@ -83,7 +83,7 @@ fn World.expand(edit self, reader: Int, budget: Budget, edit rng: random.Rng) ->
   at = rng.choice(places) else return false
   :marker(marker) = screen[at].content else panic("it was chosen as a marker")
 
-  rows = @with_model_ids(@story.expand(reader, marker.id, budget))
+  rows = @with_model_ids(@story.expand(reader, marker.id, budget).rows)
   expected = model.page(@comments, ids(screen), above(screen, at), budget.rows, budget.branch_rows)
   expect lines_of(screen[..at] + rows, at) == expected
   @screens[reader] = screen[..at] + rows + screen[at + 1..]

@@ -78,7 +78,7 @@ func isMarker(row commenttree.Row) bool { return row.Kind == commenttree.Marker 
 
 // expand puts the rows that are behind a marker in its place, as a browser would.
 func expand(story *commenttree.Story, screen []commenttree.Row, at int) []commenttree.Row {
-	rows, err := story.Expand(reader, screen[at].Marker, budget)
+	rows, _, err := story.Expand(reader, screen[at].Marker, budget)
 	must(err)
 	return slices.Replace(screen, at, at+1, rows...)
 }
