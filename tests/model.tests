@@ -36,6 +36,11 @@ pub fn page(
   draw(comments, earlier, chosen, top)
 }
 
+// Returns what an expansion lists, for a reader whose screen has the comments in `in_full`.
+pub fn removals(comments: [Comment], in_full: [Int]) -> List<Int> {
+  List.filled_by(comments.size, id => id).filter(id => comments[id].is_removed and in_full.has(id))
+}
+
 // Returns a comment's ancestors from the top down, and then the comment.
 pub fn path_to(comments: [Comment], id: Int?) -> List<Int> {
   last = id else return []

@@ -13,8 +13,8 @@ type World {
   comments: List<Comment>,
   // What the story calls each comment. These are in no order, so an id says nothing about age.
   story_ids: List<CommentId>,
-  // A reader's screen is their first page, with each expansion put in place of its marker. Its rows
-  // have the model's ids.
+  // A reader's screen is their first page, with each expansion put in place of its marker, and a
+  // placeholder for each comment that one listed as removed. Its rows have the model's ids.
   screens: List<List<Row>>,
   // The readers who have a view, ending with the one who got a page last.
   recent: List<Int>,
@@ -47,6 +47,11 @@ fn World.vote(edit self, id: Int, edit rng: random.Rng) {
   @story.set_score(@story_ids[id], @comments[id].score)
 }
 
+fn World.remove(edit self, id: Int) {
+  @comments[id].is_removed = true
+  @story.remove(@story_ids[id])
+}
+
 fn World.change_at_random(edit self, edit rng: random.Rng) {
   if @comments.is_empty() { return @add(none, edit rng) }
 
@@ -60,10 +65,7 @@ fn World.change_at_random(edit self, edit rng: random.Rng) {
       @comments[id].is_pick = not @comments[id].is_pick
       @story.set_pick(@story_ids[id], @comments[id].is_pick)
     }
-    else => {
-      @comments[id].is_removed = true
-      @story.remove(@story_ids[id])
-    }
+    else => @remove(id)
   }
 }
 
@@ -83,13 +85,25 @@ fn World.expand(edit self, reader: Int, budget: Budget, edit rng: random.Rng) ->
   at = rng.choice(places) else return false
   :marker(marker) = screen[at].content else panic("it was chosen as a marker")
 
-  rows = @with_model_ids(@story.expand(reader, marker.id, budget).rows)
+  expansion = @story.expand(reader, marker.id, budget)
+  rows = @with_model_ids(expansion.rows)
   expected = model.page(@comments, ids(screen), above(screen, at), budget.rows, budget.branch_rows)
   expect lines_of(screen[..at] + rows, at) == expected
+  removed = expansion.removed.map(id => @model_id(id))
+  expect removed == model.removals(@comments, ids_in_full(screen))
+
   @screens[reader] = screen[..at] + rows + screen[at + 1..]
+  for id in removed { @apply_removal(reader, id) }
   @note_page(reader, rows)
   @check_screen(reader)
   true
+}
+
+fn World.apply_removal(edit self, reader: Int, id: Int) {
+  expect @comments[id].is_removed
+  at = @screens[reader].find_where(row => row.content == :comment(id))
+    else panic("a reader was told of a comment that they don't have in full")
+  @screens[reader][at].content = :placeholder(id)
 }
 
 fn World.note_page(edit self, reader: Int, rows: [Row]) {
@@ -129,10 +143,12 @@ fn World.send_stale_markers(edit self, reader: Int, budget: Budget) {
   }
 }
 
-// Nothing is there twice, and everything is indented under the comment that it answers.
+// Nothing is there twice, nothing that was removed is there in full, and everything is indented
+// under the comment that it answers.
 fn World.check_screen(self, reader: Int) {
   screen = @screens[reader]
   expect Set.of(ids(screen)).size == ids(screen).size
+  expect ids_in_full(screen).all(id => not @comments[id].is_removed)
   for at, row in screen {
     if id_of(row) is some(id) { expect above(screen, at) == @comments[id].parent }
   }
@@ -168,6 +184,8 @@ fn id_of(row: Row) -> Int? {
 }
 
 fn ids(rows: [Row]) -> List<Int> { rows.filter_map(id_of) }
+
+fn ids_in_full(rows: [Row]) -> List<Int> { ids(rows.filter(row => row.content is :comment(_))) }
 
 fn marker_ids(rows: [Row]) -> List<MarkerId> {
   rows.filter_map(row => if row.content is :marker(marker) { some(marker.id) } else { none })
@@ -215,6 +233,25 @@ test "every page is the model's, while comments, votes and removals arrive" (see
     if rng.below(8) == 0 or not world.expand(reader, budget, edit rng) {
       world.open(reader, budget)
     }
+  }
+}
+
+test "every list is the model's, while moderators remove what readers have" (seed: u32) {
+  set_time_limit(120s)
+  var rng = random.new(seed), world = World.new()
+  for _ in 0..rng.below(80) { world.change_at_random(edit rng) }
+
+  for _ in 0..15 {
+    world.change_at_random(edit rng)
+
+    reader = rng.below(world.screens.size)
+    for id in ids(world.screens[reader]) {
+      if rng.below(4) == 0 { world.remove(id) }
+    }
+
+    budget = any_budget(edit rng)
+    if rng.below(4) == 0 { world.send_stale_markers(reader, budget) }
+    if not world.expand(reader, budget, edit rng) { world.open(reader, budget) }
   }
 }
 
