@@ -60,6 +60,17 @@ func build(t testing.TB, size int, next shape) (s *Story, parents []int) {
 	return s, parents
 }
 
+// openMany opens a full page for that many readers. It returns the page, and each one's last marker.
+func openMany(t testing.TB, s *Story, readers int) (page []Row, markers []MarkerID) {
+	for reader := range ReaderID(readers) {
+		var err error
+		page, err = s.Open(reader, fullPage)
+		check(t, err)
+		markers = append(markers, page[len(page)-1].Marker)
+	}
+	return page, markers
+}
+
 // A countRule says whether a marker may lead to that many comments, given what it said.
 type countRule func(said, found int) bool
 
@@ -189,6 +200,26 @@ func TestPagesLeaveNoMemoryBehind(t *testing.T) {
 			check(t, err)
 			_, _, err = s.Expand(reader, rows[len(rows)-1].Marker, fullPage)
 			check(t, err)
+		}
+		check(t, s.TrimViews(0))
+		return uint64(s.handle.heap.size)
+	}
+	if first, second := visit(), visit(); second > first {
+		t.Fatalf("the heap grew from %d to %d bytes", first, second)
+	}
+}
+
+func TestListsOfRemovalsLeaveNoMemoryBehind(t *testing.T) {
+	s, _ := build(t, 1000, flat)
+	visit := func() uint64 {
+		first, markers := openMany(t, s, 2000)
+		for _, row := range first[:len(first)-1] {
+			check(t, s.Remove(row.ID))
+		}
+		for reader, marker := range markers {
+			if _, removed, err := s.Expand(ReaderID(reader), marker, fullPage); len(removed) != 99 {
+				t.Fatal(removed, err)
+			}
 		}
 		check(t, s.TrimViews(0))
 		return uint64(s.handle.heap.size)

@@ -106,6 +106,67 @@ func TestManyReadersWhileCommentsArrive(t *testing.T) {
 	}
 }
 
+// Each reader is also a moderator, so removals keep arriving for as long as anyone reads.
+func TestManyReadersAreToldOfEachOthersRemovals(t *testing.T) {
+	const size = 3000
+	s, _ := build(t, size, newsroom)
+	var begun, finished [size]atomic.Bool // A removal takes effect somewhere between the two.
+
+	var readers sync.WaitGroup
+	var listed atomic.Int32
+	for reader := range ReaderID(6) {
+		readers.Go(func() {
+			inFull := map[CommentID]bool{}
+			var markers []MarkerID
+			receive := func(rows []Row, err error) {
+				if err != nil {
+					t.Error(err)
+				}
+				markers = append(markers, markersOf(rows)...)
+				for _, row := range rows {
+					if row.Kind == Comment {
+						inFull[row.ID] = true
+					}
+				}
+			}
+
+			for receive(s.Open(reader, shortPage)); len(markers) > 0; markers = markers[1:] {
+				target := rand.N(CommentID(size))
+				begun[target].Store(true)
+				if err := s.Remove(target); err != nil {
+					t.Error(err)
+				}
+				finished[target].Store(true)
+
+				var due []CommentID
+				for id := range inFull {
+					if finished[id].Load() {
+						due = append(due, id)
+					}
+				}
+				rows, removed, err := s.Expand(reader, markers[0], shortPage)
+				for _, id := range removed {
+					if !inFull[id] || !begun[id].Load() {
+						t.Errorf("reader %d was wrongly told of comment %d", reader, id)
+					}
+					delete(inFull, id)
+					listed.Add(1)
+				}
+				for _, id := range due {
+					if inFull[id] {
+						t.Errorf("reader %d still has comment %d in full", reader, id)
+					}
+				}
+				receive(rows, err)
+			}
+		})
+	}
+	readers.Wait()
+	if listed.Load() == 0 {
+		t.Error("no reader was told of anything")
+	}
+}
+
 func TestTrimmingSparesThoseWhoAreReading(t *testing.T) {
 	const active, idle = 6, 300
 	s, parents := build(t, 500, newsroom)
