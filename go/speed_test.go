@@ -83,3 +83,57 @@ func TestDeepStoriesOpenAboutAsQuicklyAsShallowOnes(t *testing.T) {
 		}
 	}
 }
+
+// medianTime makes a call for each number from first to last. A busy machine delays only a few.
+func medianTime(t *testing.T, first, last int, call func(int) error) time.Duration {
+	var times []time.Duration
+	for n := first; n <= last; n++ {
+		start := time.Now()
+		err := call(n)
+		times = append(times, time.Since(start))
+		check(t, err)
+	}
+	slices.Sort(times)
+	return times[len(times)/2]
+}
+
+func TestManyReadersAndManyRemovalsDoNotSlowEachOther(t *testing.T) {
+	const size = 100_000
+
+	// Removes comment 1, which every reader has, and that many from the end, which none has.
+	measure := func(readers, elsewhere, hidden int) map[string]time.Duration {
+		s := newStory(t)
+		for id := range CommentID(size) {
+			check(t, s.Post(id+1))
+		}
+		_, markers := openMany(t, s, readers)
+
+		var want []Row
+		for id := CommentID(100); id <= 198; id++ {
+			want = append(want, Row{Kind: Comment, ID: id})
+		}
+		want = append(want, Row{Kind: Marker, Hidden: hidden})
+		expand := func(reader int) error {
+			rows, removed, err := s.Expand(ReaderID(reader), markers[reader], fullPage)
+			if !samePage(rows, want) || !slices.Equal(removed, []CommentID{1}) {
+				t.Fatalf("reader %d got %+v, %v and %v", reader, rows, removed, err)
+			}
+			return err
+		}
+		remove := func(id int) error { return s.Remove(CommentID(id)) }
+
+		times := map[string]time.Duration{}
+		check(t, remove(1))
+		times["removing what nobody has"] = medianTime(t, size-elsewhere+1, size, remove)
+		times["expanding"] = medianTime(t, 0, readers-1, expand)
+		times["removing what everyone has"] = medianTime(t, 2, 198, remove)
+		return times
+	}
+
+	quiet := measure(100, 100, 99_702)
+	for call, took := range measure(50_000, 20_000, 79_802) {
+		if limit := 10 * quiet[call]; took > limit {
+			t.Errorf("%s took %v, and the limit is %v", call, took, limit)
+		}
+	}
+}
