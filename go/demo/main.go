@@ -70,16 +70,24 @@ func run(out io.Writer) {
 	screen = expand(story, screen, len(screen)-1)
 	show(out, "Jo is voted up, Ann down and spam removed. The reader expands the last marker:", screen)
 
+	must(story.Remove(3))
+	must(story.Remove(15))
 	screen = expand(story, screen, slices.IndexFunc(screen, isMarker))
-	show(out, "The reader expands the argument:", screen)
+	show(out, "Two comments that the reader has are removed. They expand the argument:", screen)
 }
 
 func isMarker(row commenttree.Row) bool { return row.Kind == commenttree.Marker }
 
-// expand puts the rows that are behind a marker in its place, as a browser would.
+// expand puts the rows that are behind a marker in its place, and turns the comments that were
+// removed into placeholders, as a browser would.
 func expand(story *commenttree.Story, screen []commenttree.Row, at int) []commenttree.Row {
-	rows, _, err := story.Expand(reader, screen[at].Marker, budget)
+	rows, removed, err := story.Expand(reader, screen[at].Marker, budget)
 	must(err)
+	for i, row := range screen {
+		if row.Kind == commenttree.Comment && slices.Contains(removed, row.ID) {
+			screen[i].Kind = commenttree.Placeholder
+		}
+	}
 	return slices.Replace(screen, at, at+1, rows...)
 }
 

@@ -31,13 +31,13 @@ func Example() {
 	//   Hal: I'll miss the ferry.
 	//   Kit: Lovely photograph.
 	//
-	// The reader expands the argument:
+	// Two comments that the reader has are removed. They expand the argument:
 	//   [removed]
 	//     Di: I inspected it. Here is what the load tests mean.
 	//       Ed: Thank you, that's clearer than the article.
 	//   Ann: The new bridge is ten years overdue.
 	//     Bo: And twice its budget.
-	//       Ann: Because people like you kept suing.
+	//       [removed]
 	//         Bo: Somebody had to.
 	//           Ann: Nobody had to.
 	//             Bo: Did too.
@@ -45,5 +45,5 @@ func Example() {
 	//     Gus: From March.
 	//   Jo: It has no cycle lane.
 	//   Hal: I'll miss the ferry.
-	//   Kit: Lovely photograph.
+	//   [removed]
 }
