@@ -34,6 +34,8 @@ pub data Expansion {
 pub type Story { tree: Tree, ranking: Ranking, views: Map<ReaderId, View>, next_marker: MarkerId }
   // No reader has a reply without its ancestors.
   claim every _, view in @views { view.is_sound(@tree) }
+  // No reader has a placeholder for a comment that's still readable.
+  claim every _, view in @views { view.has_true_placeholders(@tree) }
   // No marker's number is ever used again, so one that's stale stays stale.
   claim every _, view in @views { view.has_markers_below(@next_marker) }
   claim every method {
@@ -100,6 +102,15 @@ spec fn Story.is_good_page(
     and every row in rows {
       row.respects_removals(@tree) and view.backs_marker(row, @tree)
     }
+}
+
+// Whether comment `id` is in full on the screen of a reader who has applied every list of removals.
+spec fn Story.shows_in_full(self, reader: ReaderId, id: CommentId) -> Bool {
+  @views.get(reader) is some(view) and @tree.find(id) is some(node) and view.has_in_full(node)
+}
+
+spec fn Story.is_removed(self, id: CommentId) -> Bool {
+  @tree.find(id) is some(node) and not @tree.readable[node]
 }
 
 // Whether the comments and every other reader's view are as they were in `before`.
@@ -226,6 +237,13 @@ export fn Story.open(edit self, reader: ReaderId, budget: Budget) -> List<Row> f
     }
   }
 
+  // The reader has just this page's comments in full, whatever their last view had.
+  claim if succeeds {
+    every id: CommentId {
+      @shows_in_full(reader, id) == result.any(row => row.content == :comment(id))
+    }
+  }
+
   // The markers that work are just those on the page.
   claim if succeeds {
     @views[reader].sent_new_markers(result, old @next_marker)
@@ -246,6 +264,7 @@ export fn Story.open(edit self, reader: ReaderId, budget: Budget) -> List<Row> f
   }
 
   rows = view.show_replies(@tree, @ranking, root, budget, edit @next_marker)
+  proof view.comments_are_readable_gains(rows, Set.of([root]), @tree)
   @views[reader] = view
   rows
 }
@@ -287,6 +306,27 @@ export fn Story.expand(edit self, reader: ReaderId, marker: MarkerId, budget: Bu
     }
   }
 
+  // The list has just the removed comments that the reader had in full, once each and in order.
+  claim if succeeds {
+    @tree.has_in_order(result.removed) and every id: CommentId {
+      result.removed.has(id) == ((old self).shows_in_full(reader, id) and @is_removed(id))
+    }
+  }
+
+  // What the reader has in full is what they were sent in full, less what they were told of.
+  claim if succeeds {
+    every id: CommentId {
+      @shows_in_full(reader, id)
+        == (result.rows.any(row => row.content == :comment(id))
+          or ((old self).shows_in_full(reader, id) and not result.removed.has(id)))
+    }
+  }
+
+  // No removed comment is left in full on their screen.
+  claim if succeeds {
+    every id: CommentId { not (@shows_in_full(reader, id) and @is_removed(id)) }
+  }
+
   // This marker is used up, the reader's others stay where they are, and the new ones are just
   // those on the page.
   claim if succeeds {
@@ -310,6 +350,7 @@ export fn Story.expand(edit self, reader: ReaderId, marker: MarkerId, budget: Bu
   top = view.take_marker(marker) else fail :stale_marker
   removed = view.take_removals(@tree)
   rows = view.show_replies(@tree, @ranking, top, budget, edit @next_marker)
+  proof view.comments_are_readable_gains(rows, before.shown, @tree)
   Expansion { rows, removed }
 }
 

@@ -49,6 +49,15 @@ pub spec fn count_within(parents: [Node], readable: [Bool], top: Int) -> Int {
     .count(node => readable.get(node) == true and is_within(parents, node, top))
 }
 
+// Whether each of these comments was added after those before it, so that none is there twice.
+pub spec fn Tree.has_in_order(self, ids: [CommentId]) -> Bool {
+  every j in 0..ids.size {
+    every i in 0..j {
+      @find(ids[i]) is some(earlier) and @find(ids[j]) is some(later) and earlier < later
+    }
+  }
+}
+
 pub fn Tree.new() -> Tree {
   Tree { nodes: Map(), ids: [0], parents: [root], levels: [0], readable: [false], counts: [0] }
 }

@@ -36,6 +36,16 @@ pub spec fn View.has_markers_below(self, limit: MarkerId) -> Bool {
   every id, _ in @markers { id < limit }
 }
 
+// Whether the reader was sent `node` as a comment, and hasn't been told that it was removed.
+pub spec fn View.has_in_full(self, node: Node) -> Bool {
+  node != root and @shown.has(node) and not @placeholders.has(node)
+}
+
+// Whether every placeholder stands for a comment that's shown, and that really was removed.
+pub spec fn View.has_true_placeholders(self, tree: Tree) -> Bool {
+  every node in @placeholders { @shown.has(node) and tree.readable.get(node) == false }
+}
+
 // Whether this view has all of `earlier`, and `rows` has one row for each comment that it has
 // gained since, and no row for any other.
 pub spec fn View.gained_just(self, rows: [Row], earlier: Set<Node>, tree: Tree) -> Bool {
@@ -135,8 +145,35 @@ pub fn View.take_marker(edit self, marker: MarkerId) -> Node? { @markers.swap_re
 // remembers that the reader was told. It looks only at this view's nodes, so removals elsewhere
 // cost it nothing, and a removal needn't visit any view.
 pub fn View.take_removals(edit self, tree: Tree) -> List<CommentId> {
+  proved require @is_sound(tree)
+  claim never panics
+  claim identical(self, View { ..old self, placeholders: @placeholders })
+  claim if (old self).has_true_placeholders(tree) { @has_true_placeholders(tree) }
+  claim every node: Node {
+    @placeholders.has(node)
+      == ((old @placeholders).has(node)
+        or ((old self).has_in_full(node) and not tree.readable[node]))
+  }
+
+  claim every id: CommentId {
+    result.has(id)
+      == (tree.find(id) is some(node) and (old self).has_in_full(node) and not tree.readable[node])
+  }
+
+  claim tree.has_in_order(result)
+
   var removed = List<Node>()
-  for node in @shown {
+  for at in 0..@shown.size {
+    invariant removed.all_distinct(node => node)
+    invariant every node: Node {
+      removed.has(node)
+        == (@shown.position(node) is some(place)
+          and place < at
+          and @has_in_full(node)
+          and not tree.readable[node])
+    }
+
+    node = @shown.key_at(at)
     if node != root and not tree.is_readable(node) and not @placeholders.has(node) {
       removed.push(node)
     }
@@ -144,6 +181,8 @@ pub fn View.take_removals(edit self, tree: Tree) -> List<CommentId> {
 
   @placeholders.extend(removed)
   removed.sort()
+  prove removed.all_distinct(node => node)
+  prove every node in removed { root < node < tree.parents.size }
   removed.map(node => tree.id(node))
 }
 
@@ -187,6 +226,13 @@ pub fn View.show_replies(
     every node: Node { @hides(id, node, tree) == (old self).hides(id, node, tree) }
   }
 
+  claim if (old self).has_true_placeholders(tree) { @has_true_placeholders(tree) }
+  claim every node: Node {
+    @placeholders.has(node)
+      == ((old @placeholders).has(node)
+        or (@shown.has(node) and not (old @shown).has(node) and not tree.readable[node]))
+  }
+
   var page = Page.new(tree, replace(edit @shown, Set()), top, budget)
   search.fill(edit page, tree, ranking)
   proof page.branches_fit(tree)
@@ -202,6 +248,14 @@ pub fn View.show_replies(
         } else {
           (old @markers).get(id)
         }
+    }
+
+    invariant every other: Node {
+      @placeholders.has(other)
+        == ((old @placeholders).has(other)
+          or (page.slots.position(other) is some(place)
+            and 0 < place < at
+            and not tree.readable[other]))
     }
 
     node = page.slots.key_at(at)

@@ -81,6 +81,20 @@ proof fn View.page_is_offered(self, page: Page, first_new: MarkerId, tree: Tree)
   }
 }
 
+// Of the nodes that a view gains, just the readable ones are sent in full.
+pub proof fn View.comments_are_readable_gains(self, rows: [Row], earlier: Set<Node>, tree: Tree) {
+  require @gained_just(rows, earlier, tree) and every row in rows { row.respects_removals(tree) }
+  claim every id: CommentId {
+    rows.any(row => row.content == :comment(id))
+      == (tree.find(id) is some(node)
+        and tree.readable[node]
+        and @shown.has(node)
+        and not earlier.has(node))
+  } by {
+    prove rows.any(row => row.is_for(id)) == (rows.count(row => row.is_for(id)) > 0)
+  }
+}
+
 // With no ties, a time's place in order says how many views were used after it.
 pub proof fn later_views_are_counted(views: Map<Int, View>, times: [Int], later: Int) {
   spec unsorted = views.map((_, view) => view.last_used)
