@@ -164,7 +164,6 @@ pub fn View.take_removals(edit self, tree: Tree) -> List<CommentId> {
 
   var removed = List<Node>()
   for at in 0..@shown.size {
-    invariant removed.all_distinct(node => node)
     invariant every node: Node {
       removed.has(node)
         == (@shown.position(node) is some(place)

@@ -90,8 +90,6 @@ pub proof fn View.comments_are_readable_gains(self, rows: [Row], earlier: Set<No
         and tree.readable[node]
         and @shown.has(node)
         and not earlier.has(node))
-  } by {
-    prove rows.any(row => row.is_for(id)) == (rows.count(row => row.is_for(id)) > 0)
   }
 }
 
