@@ -6,26 +6,29 @@ None.
 ## Rules that must always hold
 1. I never see a reply without the comments that it answers.
 2. A removed comment is never sent to me as a row, except as a placeholder that has something readable under it.
-3. Expanding never gives me a comment that my view already has, however the votes have moved.
+3. Expanding and revealing never give me a comment that my view already has, however I mix them and however the votes have moved.
 4. A marker tells me exactly how many readable comments were behind it when I got it.
-5. If I keep expanding, I reach every comment that was there when I opened the story, unless it's removed first. I reach a later comment too if it lands behind a marker that I haven't expanded yet: that of the nearest ancestor that I have, or the top-level one if I have none. Any other later comment is out of reach until I open the story again.
-6. A page never has more rows than its budget, and no branch has more than its limit.
-7. A comment is left out only if it doesn't fit beside the better ones.
-8. Once I've applied an expansion's list of removals, no comment that had been removed by then is still in full on my screen.
+5. If I keep expanding, I reach every comment that was there when I opened the story, unless it's removed first. I reach a later comment too if it lands behind a marker that I haven't expanded yet: that of the nearest ancestor that I have, or the top-level one if I have none. Any other later comment is out of reach until I open the story again, or a reveal puts rows there. A reveal takes nothing out of my reach.
+6. A page never has more rows than its budget, and no branch has more than its limit. The one exception is the branch of a *trail*, which is the comment that I'm going to and the ancestors of it that I lack. On that page, it may also have the rows that the trail alone takes there, with its markers.
+7. A comment is left out only if it doesn't fit beside the better ones. When I'm going to a comment, its trail counts as best, and then what's under it. A trail that's cut short has its page to itself.
+8. Once I've applied the list of removals from an expansion or a reveal, no comment that had been removed by then is still in full on my screen.
 9. I'm told of a removal only once in a view, and only for a comment that I was sent in full and that really was removed.
+10. Going to a readable comment puts it on my screen under all its ancestors, at once if its trail fits the page. Otherwise every call brings me at least one comment closer, however the votes move.
 
 ## Other rules
-- "Already shown" is per view. Opening the story again starts a new one, which may repeat comments and has no removals to tell, and the old view's markers are refused.
+- "Already shown" is per view. Opening the story again, or opening it at a comment, starts a new one, which may repeat comments and has no removals to tell, and the old view's markers are refused.
 - Markers and placeholders use the budget.
-- A single argument is a *branch*: a top-level comment with everything under it, or in an expansion, a direct reply with everything under it. Its limit holds even if the page has rows to spare, and even for an editors' pick, so a pick that's too deep stays behind a marker, and does nothing to move its branch up.
+- A single argument is a *branch*: a top-level comment with everything under it, or on a page that goes under a comment, a direct reply with everything under it. Its limit holds even if the page has rows to spare, and even for an editors' pick, so a pick that's too deep stays behind a marker, and does nothing to move its branch up.
 - "Best" is by rank, and not by total score: a comment is never left out to make room for worse ones.
-- Siblings are listed by the best comment that the page shows in each one's subtree. A marker comes after the replies that are shown.
+- Siblings are listed by the best comment that the page shows in each one's subtree, but a comment of the page's trail comes first. A marker comes after the replies that are shown.
 - A removal is final, and leaves the comment's replies readable. Removing it again, or scoring, picking or replying to it, is accepted, since those reports can cross with the removal.
 - An expansion uses the scores, removals and replies as they are now, so it can hold more or fewer comments than its marker said, or none.
-- With its rows, an expansion lists each comment anywhere in the view that was sent in full, has since been removed, and hasn't been listed yet. They're in the order in which the comments were first reported. Each becomes a placeholder where it stands, even if nothing readable is under it.
+- With its rows, an expansion or a reveal lists each comment anywhere in the view that was sent in full, has since been removed, and hasn't been listed yet. They're in the order in which the comments were first reported. Each becomes a placeholder where it stands, even if nothing readable is under it.
 - That list uses none of the budget, is never cut short, and comes even if there are no rows. Each reader is told separately.
 - A removal doesn't get slower because many readers have the comment, and nor does an expansion because of removals outside its view.
-- A new reply that lands behind no marker waits until the story is opened again.
-- A marker works once, even if its response was lost.
+- A new reply that lands behind no marker waits until the story is opened again, or a reveal puts rows under the nearest ancestor of it that the view has.
+- A marker works once, even if its response was lost. A reveal uses up the one that stands where its rows go.
+- A view has a comment once it's sent, even if that response was lost. Revealing it then gives no rows, but still counts as using the view.
+- A removed comment is refused as a target, even if it has readable replies or the view has it.
 - If so many placeholders lie above every hidden comment that none fits, the page has the placeholders that lead toward the best one, and a marker to go on from.
-- A call that's refused changes nothing. So a refused expansion lists no removals, and the next one that succeeds has them all.
+- A call that's refused changes nothing. So a refused expansion or reveal lists no removals, and the next one that succeeds has them all.
