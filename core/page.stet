@@ -34,6 +34,7 @@ pub type Page {
   pub readonly shown: Set<Node>,
   pub readonly shown_earlier: ProofOnly<Set<Node>>,
   pub readonly rows: Int,
+  // The rows that count toward each branch's limit, which are all but those of a trail.
   branch_rows: List<Int>,
 }
 
@@ -226,19 +227,7 @@ pub fn Page.offer(edit self, tree: Tree, node: Node) -> Bool {
 
   if not @fits(tree, node) { return false }
 
-  var path = List<Node>(), at = node
-  while not @shown.has(at) {
-    invariant @is_path(tree, path, node, at)
-    invariant @anchor(tree, at) == @anchor(tree, node)
-    invariant tree.readable_within(at) > 0
-    invariant is_within(tree.parents, node, at)
-    invariant every step in path { is_within(tree.parents, node, step) }
-
-    proof tree.is_within_parent(node, at)
-    path.push(at)
-    at = tree.parent(at)
-  }
-
+  path = @hidden_path(tree, node)
   for left, step in reverse path {
     invariant every i in 0..left { not @shown.has(path[i]) }
     invariant @slots.size == old @slots.size + path.size - left
@@ -263,6 +252,44 @@ pub fn Page.offer(edit self, tree: Tree, node: Node) -> Bool {
   }
 
   true
+}
+
+// Starts an empty page with the trail, which is `target` and its hidden ancestors, or with as much
+// of that as fits from the top down. Returns whether all of it did.
+pub fn Page.take_trail(edit self, tree: Tree, target: Node) -> Bool {
+  trail = @hidden_path(tree, target)
+  for step in reverse trail {
+    if @rows + @rows_added_by(tree, step) > @budget.rows { break }
+    @place(tree, step)
+  }
+
+  // The trail's branch still has its whole limit to spend.
+  @branch_rows = [0]
+  @shown.has(target)
+}
+
+// Returns those of `node` and its ancestors that aren't shown, from the bottom up.
+fn Page.hidden_path(self, tree: Tree, node: Node) -> List<Node> {
+  proved require is_connected(tree.parents, @shown) and node < tree.parents.size
+  proved require tree.readable_within(node) > 0
+  claim never panics
+  claim @is_path(tree, result, node, @anchor(tree, node)) and @shown.has(@anchor(tree, node))
+  claim every step in result { is_within(tree.parents, node, step) }
+
+  var path = List<Node>(), at = node
+  while not @shown.has(at) {
+    invariant @is_path(tree, path, node, at)
+    invariant @anchor(tree, at) == @anchor(tree, node)
+    invariant tree.readable_within(at) > 0
+    invariant is_within(tree.parents, node, at)
+    invariant every step in path { is_within(tree.parents, node, step) }
+
+    proof tree.is_within_parent(node, at)
+    path.push(at)
+    at = tree.parent(at)
+  }
+
+  path
 }
 
 // Returns whether `offer` would take `node`. Taking a node never frees a row, so one that doesn't

@@ -56,3 +56,24 @@ test "a later page takes only what's behind its own marker" {
   expect page.offer(tree, 6)
   expect page.into_shown() == Set.of([root, 1, 3, 4, 6])
 }
+
+test "a trail's branch may have its limit on top of the trail's own rows, and no other may" {
+  tree = tree_of([root, root, 1, 1, 1, 1, 1, 3, 2, 9])
+  var page = first_page(tree, 20, 2)
+  expect page.take_trail(tree, 8) and page.rows == 5
+  expect page.offer(tree, 4) and page.offer(tree, 5) and not page.offer(tree, 6)
+  expect not page.offer(tree, 9) and page.offer(tree, 2)
+}
+
+test "a trail stops before the first comment that doesn't fit with its marker" {
+  tree = tree_of([root, root, 1, 1, 3, 5])
+  var page = first_page(tree, 4, 2)
+  expect not page.take_trail(tree, 6)
+  expect page.hidden_counts() == [(root, 1), (1, 4)] and page.rows == 3
+}
+
+test "the end of a trail takes the row of its marker, even on a full page" {
+  tree = tree_of([root, 1, 2])
+  var page = first_page(tree, 3, 2)
+  expect page.take_trail(tree, 3) and page.rows == 3
+}
