@@ -45,10 +45,28 @@ pub fn fill(edit page: Page, tree: Tree, ranking: Ranking) {
   // No comment is left out that there's room for.
   claim every node: Node { not is_candidate(page, tree, node) }
 
+  offer_behind(edit page, tree, ranking, [page.top])
+  if page.is_empty() { advance_through_placeholders(edit page, tree, ranking) }
+}
+
+// Fills a page with the trail to `target`, then the best comments under it, and then the best of
+// the rest. A trail that's cut short has the page to itself.
+pub fn fill_toward(edit page: Page, tree: Tree, ranking: Ranking, target: Node) {
+  if not page.take_trail(tree, target) { return }
+
+  ancestors = page.slots.keys().filter(node => node != target)
+  offer_behind(edit page, tree, ranking, [target])
+  offer_behind(edit page, tree, ranking, ancestors)
+}
+
+// Offers the comments that are behind the markers of `parents`, from best to worst.
+fn offer_behind(edit page: Page, tree: Tree, ranking: Ranking, parents: [Node]) {
   var leads = Heap<Lead>()
-  first = first_hidden_reply(page, ranking, page.top)
-  proof first_leads_to_all(first, page, tree, ranking)
-  if first is some(reply) { add_lead(edit leads, :replies(reply)) }
+  for parent in parents {
+    first = first_hidden_reply(page, ranking, parent)
+    proof first_leads_to_all(first, page, tree, ranking)
+    if first is some(reply) { add_lead(edit leads, :replies(reply)) }
+  }
 
   spec var waiting = leads.items()
   while leads.pop(is_better) is some(lead) {
@@ -90,8 +108,6 @@ pub fn fill(edit page: Page, tree: Tree, ranking: Ranking) {
     )
     spec waiting = leads.items()
   }
-
-  if page.is_empty() { advance_through_placeholders(edit page, tree, ranking) }
 }
 
 // A comment is never offered while there's room for a better one.

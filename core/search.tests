@@ -3,7 +3,12 @@ import ./tree { root }
 
 // Node n + 1 is comments[n], which is its parent and its score, or none for a removed comment.
 // Returns the nodes of the first page, in the order they were taken.
-fn chosen(comments: [(Node, Int?)], rows: Int, branch_rows: Int) -> List<Node> {
+fn chosen(
+  comments: [(Node, Int?)],
+  rows: Int,
+  branch_rows: Int,
+  target: Node? = none,
+) -> List<Node> {
   var tree = Tree.new(), ranking = Ranking.new()
   for id, (parent, score) in comments {
     node = tree.add(id, parent)
@@ -13,7 +18,11 @@ fn chosen(comments: [(Node, Int?)], rows: Int, branch_rows: Int) -> List<Node> {
   }
 
   var page = Page.new(tree, Set.of([root]), root, Budget { rows, branch_rows })
-  fill(edit page, tree, ranking)
+  match target {
+    some(node) => fill_toward(edit page, tree, ranking, node)
+    none => fill(edit page, tree, ranking)
+  }
+
   copy page.slots.keys()[1..]
 }
 
@@ -40,4 +49,13 @@ test "a long run of placeholders is entered only when nothing else is left" {
   buried: List<(Node, Int?)> = [(root, none), (1, none), (2, none), (3, none), (4, 7)]
   expect chosen(buried, 3, 3) == [1, 2]
   expect chosen(buried + [(root, 0)], 3, 3) == [6]
+}
+
+test "a trail is taken first, then what's under its target, and then the rest by rank" {
+  comments: List<(Node, Int?)> = [(root, 80), (root, -1), (2, 90), (2, -2), (4, 1), (4, 2), (2, 70)]
+  expect chosen(comments, 20, 20, target: 4) == [2, 4, 6, 5, 3, 1, 7]
+}
+
+test "a trail that's cut short gets nothing else, even what would take no more rows" {
+  expect chosen([(root, 0), (1, 0), (2, 0), (root, 9)], 3, 2, target: 3) == [1]
 }
