@@ -20,6 +20,8 @@ pub type Problem =
   | stale_marker
   | budget_too_small
   | negative_count
+  // A reader can't be taken to a comment that was removed.
+  | removed_comment
 
 // What a reader gets for a marker.
 pub data Expansion {
@@ -28,6 +30,13 @@ pub data Expansion {
   // The comments anywhere in the view that were sent in full and have since been removed, in the
   // order they were added. Each is listed once, and becomes a placeholder where it stands.
   removed: List<CommentId>,
+}
+
+// What a reader gets for opening a story at a comment.
+pub data Opening {
+  rows: List<Row>,
+  // Whether the rows have that comment. If they don't, revealing it goes on from them.
+  is_reached: Bool,
 }
 
 // One story's comments, and its readers' views of them.
@@ -263,10 +272,29 @@ export fn Story.open(edit self, reader: ReaderId, budget: Budget) -> List<Row> f
     all_under_root(@tree, node)
   }
 
-  rows = view.show_replies(@tree, @ranking, root, budget, edit @next_marker)
+  rows = view.show_replies(@tree, @ranking, root, none, budget, edit @next_marker)
   proof view.comments_are_readable_gains(rows, Set.of([root]), @tree)
   @views[reader] = view
   rows
+}
+
+// Starts a new view as `open` does, with a first page that goes to `target` or as near as fits.
+export fn Story.open_at(edit self, reader: ReaderId, target: CommentId, budget: Budget) -> Opening
+    fails Problem {
+  if not budget.is_usable() { fail :budget_too_small }
+  node = @find_target(target)
+
+  var view = View.new()
+  rows = view.show_replies(@tree, @ranking, root, node, budget, edit @next_marker)
+  is_reached = view.shown.has(node)
+  @views[reader] = view
+  Opening { rows, is_reached }
+}
+
+fn Story.find_target(self, target: CommentId) -> Node fails Problem {
+  node = @tree.find(target) else fail :unknown_comment
+  if not @tree.is_readable(node) { fail :removed_comment }
+  node
 }
 
 // Uses a marker up, and returns its rows and the removals that the reader hasn't been told of.
@@ -349,7 +377,7 @@ export fn Story.expand(edit self, reader: ReaderId, marker: MarkerId, budget: Bu
   edit view = @views.get(reader) else fail :stale_marker
   top = view.take_marker(marker) else fail :stale_marker
   removed = view.take_removals(@tree)
-  rows = view.show_replies(@tree, @ranking, top, budget, edit @next_marker)
+  rows = view.show_replies(@tree, @ranking, top, none, budget, edit @next_marker)
   proof view.comments_are_readable_gains(rows, before.shown, @tree)
   Expansion { rows, removed }
 }

@@ -23,6 +23,24 @@ fn five_comments() -> Story {
 
 fn top_level(ids: [CommentId]) -> Story { story_of(ids.map(id => (id, none, 0))) }
 
+// 4, 5 and 6 reply to 3, and 7, 8 and 9 reply to 6. The editors picked 2.
+fn branching_story() -> Story {
+  var story = story_of([
+    (1, none, 50),
+    (2, none, 0),
+    (3, none, 0),
+    (4, 3, 20),
+    (5, 3, 0),
+    (6, 3, 0),
+    (7, 6, 0),
+    (8, 6, 0),
+    (9, 6, 5),
+    (10, none, 0),
+  ])
+  story.set_pick(2, true)
+  story
+}
+
 fn last_marker(rows: [Row]) -> MarkerId {
   :marker(marker) = rows[rows.size - 1].content else panic("the page doesn't end with a marker")
   marker.id
@@ -257,4 +275,34 @@ test "trimming takes any count but a negative one" {
   expect story.trim_views(-1) fails :negative_count
   story.trim_views(Int.max_value())
   expect story.view_count() == 1
+}
+
+test "opening at a comment takes its trail, then its replies, and then the best of the rest" {
+  (rows, branch_rows, page) = each(
+    (5, 4, "3 >6 >>+3 >+2 +3"),
+    (8, 4, "3 >6 >>9 >>7 >>8 >+2 2 +2"),
+    (20, 2, "3 >6 >>9 >>7 >>8 >+2 2 1 10"),
+    (20, 3, "3 >6 >>9 >>7 >>8 >4 >5 2 1 10"),
+    (Int.max_value(), Int.max_value(), "3 >6 >>9 >>7 >>8 >4 >5 2 1 10"),
+  )
+  var story = branching_story()
+  opening = story.open_at(ann, 6, Budget { rows, branch_rows })
+  expect outline(opening.rows) == page and opening.is_reached
+}
+
+test "opening at a comment whose trail doesn't fit gives just the start of that trail" {
+  var story = branching_story()
+  opening = story.open_at(ann, 6, Budget { rows: 4, branch_rows: 4 })
+  expect outline(opening.rows) == "3 >+6 +3" and not opening.is_reached
+}
+
+test "opening at a comment replaces the reader's view" {
+  var story = branching_story()
+  stale = last_marker(story.open(ann, smallest))
+  story.remove(1)
+
+  opening = story.open_at(ann, 10, smallest)
+  expect outline(opening.rows) == "10 2 +7"
+  expect story.expand(ann, stale, smallest) fails :stale_marker
+  expect story.expand(ann, last_marker(opening.rows), smallest).removed == []
 }

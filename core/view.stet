@@ -185,12 +185,14 @@ pub fn View.take_removals(edit self, tree: Tree) -> List<CommentId> {
   removed.map(node => tree.id(node))
 }
 
-// Returns a page of the hidden replies to `top`, and remembers that the reader has it.
+// Returns a page of the hidden replies to `top`, and remembers that the reader has it. A target has
+// to be a readable comment that's in one of those replies.
 pub fn View.show_replies(
   edit self,
   tree: Tree,
   ranking: Ranking,
   top: Node,
+  target: Node?,
   budget: Budget,
   edit next_marker: MarkerId,
 ) -> List<Row> {
@@ -233,7 +235,11 @@ pub fn View.show_replies(
   }
 
   var page = Page.new(tree, replace(edit @shown, Set()), top, budget)
-  search.fill(edit page, tree, ranking)
+  match target {
+    some(node) => search.fill_toward(edit page, tree, ranking, node)
+    none => search.fill(edit page, tree, ranking)
+  }
+
   proof page.branches_fit(tree)
   proof page.two_rows_are_enough(tree)
   unused_marker = next_marker.checked_add(page.slots.size) else out_of_markers()

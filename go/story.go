@@ -35,6 +35,7 @@ var (
 	ErrDuplicateComment = errors.New("commenttree: the comment was already reported")
 	ErrUnknownParent    = errors.New("commenttree: the parent hasn't been reported")
 	ErrUnknownComment   = errors.New("commenttree: the comment hasn't been reported")
+	ErrRemovedComment   = errors.New("commenttree: the comment was removed")
 	ErrStaleMarker      = errors.New("commenttree: the marker was used, or isn't in the reader's view")
 	ErrBudgetTooSmall   = errors.New("commenttree: a budget needs 3 rows, and 2 for a branch")
 	ErrNegativeCount    = errors.New("commenttree: the count is negative")
@@ -52,6 +53,7 @@ var problems = map[C.comment_tree_Problem]error{
 	C.comment_tree_Problem_stale_marker:      ErrStaleMarker,
 	C.comment_tree_Problem_budget_too_small:  ErrBudgetTooSmall,
 	C.comment_tree_Problem_negative_count:    ErrNegativeCount,
+	C.comment_tree_Problem_removed_comment:   ErrRemovedComment,
 }
 
 type status = C.comment_tree_TryStatus
@@ -151,6 +153,30 @@ func (s *Story) Open(reader ReaderID, budget Budget) ([]Row, error) {
 		return nil, refusal(unsafe.Pointer(&out.anon0))
 	}
 	return rows, nil
+}
+
+// OpenAt starts a new view as Open does, with a first page that has the target under its ancestors.
+// If those don't all fit, the target isn't reached, and Reveal goes on from the ones that do. After
+// ErrUnknownComment or ErrRemovedComment, the reader still has any view that they had.
+func (s *Story) OpenAt(reader ReaderID, target CommentID, budget Budget) (rows []Row, reached bool, err error) {
+	var out C.comment_tree_OpeningOrProblem
+	err = s.call(func(h *C.handle) status {
+		ended := C.comment_tree_try_Story_open_at(
+			&h.heap, &h.story, C.int64_t(reader), C.int64_t(target), budget.toC(), &out)
+		if ended != C.comment_tree_RETURNED || out.kind != C.comment_tree_OpeningOrProblem_ok {
+			return ended
+		}
+		opening := (*C.comment_tree_Opening)(unsafe.Pointer(&out.anon0))
+		rows, reached = copyRows(&opening.rows), bool(opening.is_reached)
+		return C.comment_tree_try_drop_Opening(&h.heap, opening)
+	})
+	if err != nil {
+		return nil, false, err
+	}
+	if out.kind != C.comment_tree_OpeningOrProblem_ok {
+		return nil, false, refusal(unsafe.Pointer(&out.anon0))
+	}
+	return rows, reached, nil
 }
 
 // Expand returns the rows that go in place of a marker, and uses that marker up. After

@@ -49,11 +49,28 @@ func TestEachKindOfRow(t *testing.T) {
 	}
 }
 
+func TestOpeningAtACommentSaysWhetherItWasReached(t *testing.T) {
+	s := newStory(t)
+	check(t, s.Post(1), s.Post(2), s.Reply(3, 2), s.Reply(4, 3))
+
+	rows, reached, err := s.OpenAt(7, 4, small)
+	want := []Row{{Kind: Comment, ID: 2}, {Kind: Marker, Depth: 1, Hidden: 2}, {Kind: Marker, Hidden: 1}}
+	if !samePage(rows, want) || reached {
+		t.Fatal(rows, reached, err)
+	}
+
+	want[2] = Row{Kind: Comment, ID: 1}
+	if rows, reached, err = s.OpenAt(7, 2, small); !samePage(rows, want) || !reached {
+		t.Fatal(rows, reached, err)
+	}
+}
+
 func TestRefusalsLeaveTheStoryUsable(t *testing.T) {
 	s := newStory(t)
-	check(t, s.Post(1))
+	check(t, s.Post(1), s.Post(3), s.Remove(3))
 	_, _, stale := s.Expand(7, 0, small)
 	_, tooSmall := s.Open(7, Budget{})
+	_, _, deadLink := s.OpenAt(7, 3, small)
 	for i, c := range []struct{ got, want error }{
 		{s.Post(1), ErrDuplicateComment},
 		{s.Reply(2, 9), ErrUnknownParent},
@@ -63,6 +80,7 @@ func TestRefusalsLeaveTheStoryUsable(t *testing.T) {
 		{s.TrimViews(-1), ErrNegativeCount},
 		{stale, ErrStaleMarker},
 		{tooSmall, ErrBudgetTooSmall},
+		{deadLink, ErrRemovedComment},
 		{s.Reply(2, 1), nil},
 	} {
 		if c.got != c.want {
