@@ -22,6 +22,8 @@ pub type Problem =
   | negative_count
   // A reader can't be taken to a comment that was removed.
   | removed_comment
+  // The reader hasn't opened the story, or their view was dropped.
+  | no_view
 
 // What a reader gets for a marker.
 pub data Expansion {
@@ -36,6 +38,20 @@ pub data Expansion {
 pub data Opening {
   rows: List<Row>,
   // Whether the rows have that comment. If they don't, revealing it goes on from them.
+  is_reached: Bool,
+}
+
+// What a reader gets for revealing a comment. If their view already had it, there are no rows, and
+// so no parent or marker.
+pub data Reveal {
+  // These go after all that the reader has under `parent`, or at the top level if that's none.
+  rows: List<Row>,
+  parent: CommentId?,
+  // The marker that stood there, which the rows replace.
+  used_marker: MarkerId?,
+  // The view's new removals, as an expansion lists them.
+  removed: List<CommentId>,
+  // Whether the view now has the comment. If it doesn't, revealing it again goes on from here.
   is_reached: Bool,
 }
 
@@ -291,12 +307,6 @@ export fn Story.open_at(edit self, reader: ReaderId, target: CommentId, budget: 
   Opening { rows, is_reached }
 }
 
-fn Story.find_target(self, target: CommentId) -> Node fails Problem {
-  node = @tree.find(target) else fail :unknown_comment
-  if not @tree.is_readable(node) { fail :removed_comment }
-  node
-}
-
 // Uses a marker up, and returns its rows and the removals that the reader hasn't been told of.
 export fn Story.expand(edit self, reader: ReaderId, marker: MarkerId, budget: Budget) -> Expansion
     fails Problem {
@@ -382,6 +392,33 @@ export fn Story.expand(edit self, reader: ReaderId, marker: MarkerId, budget: Bu
   Expansion { rows, removed }
 }
 
+// Adds a page to the reader's view that goes to `target`, or as near as fits. It's under the
+// nearest ancestor that they have, and uses up any marker there.
+export fn Story.reveal(edit self, reader: ReaderId, target: CommentId, budget: Budget) -> Reveal
+    fails Problem {
+  if not budget.is_usable() { fail :budget_too_small }
+  node = @find_target(target)
+
+  edit view = @views.get(reader) else fail :no_view
+  removed = view.take_removals(@tree)
+  if view.shown.has(node) {
+    view.mark_used(edit @next_marker)
+    return Reveal { rows: [], parent: none, used_marker: none, removed, is_reached: true }
+  }
+
+  top = view.nearest_to(@tree, node)
+  used_marker = view.take_marker_under(top)
+  rows = view.show_replies(@tree, @ranking, top, node, budget, edit @next_marker)
+  parent = if top == root { none } else { some(@tree.id(top)) }
+  Reveal { rows, parent, used_marker, removed, is_reached: view.shown.has(node) }
+}
+
+fn Story.find_target(self, target: CommentId) -> Node fails Problem {
+  node = @tree.find(target) else fail :unknown_comment
+  if not @tree.is_readable(node) { fail :removed_comment }
+  node
+}
+
 // Drops a reader's view, if they have one. Its markers become stale.
 export fn Story.forget(edit self, reader: ReaderId) {
   claim never panics
@@ -391,8 +428,8 @@ export fn Story.forget(edit self, reader: ReaderId) {
   _ = @views.swap_remove(reader)
 }
 
-// Drops all but the `keep` views that were most recently opened or expanded. Readers leave without
-// saying so, and this is how a server bounds the memory that they take.
+// Drops all but the `keep` views that were most recently used. Readers leave without saying so, and
+// this is how a server bounds the memory that they take.
 export fn Story.trim_views(edit self, keep: Int) fails Problem {
   claim never panics
   claim terminates

@@ -46,6 +46,10 @@ fn last_marker(rows: [Row]) -> MarkerId {
   marker.id
 }
 
+fn marker_at_depth(rows: [Row], depth: Int) -> MarkerId {
+  last_marker(rows.filter(row => row.depth == depth))
+}
+
 test "a story with nothing to read has no rows" {
   var story = story_of([])
   expect story.open(ann, small) == []
@@ -290,10 +294,15 @@ test "opening at a comment takes its trail, then its replies, and then the best 
   expect outline(opening.rows) == page and opening.is_reached
 }
 
-test "opening at a comment whose trail doesn't fit gives just the start of that trail" {
+test "opening at a comment whose trail doesn't fit gives just its start, and a reveal goes on" {
   var story = branching_story()
-  opening = story.open_at(ann, 6, Budget { rows: 4, branch_rows: 4 })
+  budget = Budget { rows: 4, branch_rows: 4 }
+  opening = story.open_at(ann, 6, budget)
   expect outline(opening.rows) == "3 >+6 +3" and not opening.is_reached
+
+  rest = story.reveal(ann, 6, budget)
+  expect outline(rest.rows) == ">6 >>9 >>+2 >+2" and rest.is_reached
+  expect rest.parent == 3 and rest.used_marker == marker_at_depth(opening.rows, 1)
 }
 
 test "opening at a comment replaces the reader's view" {
@@ -305,4 +314,98 @@ test "opening at a comment replaces the reader's view" {
   expect outline(opening.rows) == "10 2 +7"
   expect story.expand(ann, stale, smallest) fails :stale_marker
   expect story.expand(ann, last_marker(opening.rows), smallest).removed == []
+}
+
+test "a reveal uses up the marker where it goes, and leaves the others" {
+  var story = branching_story()
+  first = story.open(ann, smallest)
+  expect outline(first) == "2 1 +8"
+
+  story.remove(1)
+  second = story.reveal(ann, 8, Budget { rows: 6, branch_rows: 2 })
+  expect outline(second.rows) == "3 >6 >>8 >>+2 >+2 10" and second.is_reached
+  expect second.parent is none and second.used_marker == last_marker(first)
+  expect second.removed == [1]
+  expect story.expand(ann, last_marker(first), smallest) fails :stale_marker
+
+  third = story.reveal(ann, 5, smallest)
+  expect outline(third.rows) == ">5 >4" and third.is_reached and third.removed == []
+  expect third.parent == 3 and third.used_marker == marker_at_depth(second.rows, 1)
+
+  fourth = story.expand(ann, marker_at_depth(second.rows, 2), smallest)
+  expect outline(fourth.rows) == ">>9 >>7" and fourth.removed == []
+}
+
+test "a reveal needs no marker, and brings the other late replies there into reach" {
+  var story = story_of([(1, none, 0), (2, 1, 0)])
+  expect outline(story.open(ann, smallest)) == "1 >2"
+
+  for id in 3..=6 { story.add(id, 1) }
+  story.add(7, none)
+  reply = story.reveal(ann, 6, smallest)
+  expect outline(reply.rows) == ">6 >3 >+2" and reply.is_reached
+  expect reply.parent == 1 and reply.used_marker is none
+  expect outline(story.expand(ann, last_marker(reply.rows), smallest).rows) == ">4 >5"
+
+  post = story.reveal(ann, 7, smallest)
+  expect outline(post.rows) == "7" and post.is_reached
+  expect post.parent is none and post.used_marker is none
+}
+
+test "each reveal goes further down a long trail, and one that's not needed still lists removals" {
+  var story = top_level([1])
+  for id in 2..=7 { story.add(id, id - 1) }
+  story.add(8, none)
+  story.remove(2)
+  budget = Budget { rows: 4, branch_rows: 2 }
+
+  first = story.open_at(ann, 7, budget)
+  expect outline(first.rows) == "1 >(2) >>+5 +1" and not first.is_reached
+
+  second = story.reveal(ann, 7, budget)
+  expect outline(second.rows) == ">>3 >>>4 >>>>5 >>>>>+2"
+  expect second.parent == 2 and not second.is_reached
+
+  third = story.reveal(ann, 7, budget)
+  expect outline(third.rows) == ">>>>>6 >>>>>>7" and third.parent == 5 and third.is_reached
+
+  story.remove(3)
+  expect story.reveal(ann, 7, budget)
+    == Reveal { rows: [], parent: none, used_marker: none, removed: [3], is_reached: true }
+
+  last = story.expand(ann, last_marker(first.rows), budget)
+  expect outline(last.rows) == "8" and last.removed == []
+}
+
+test "going to a comment is refused for the first reason that applies, and costs the reader nothing" {
+  var story = branching_story()
+  first = story.open(ann, smallest)
+  expect outline(first) == "2 1 +8"
+
+  for id in [1, 3] { story.remove(id) }
+  too_small = Budget { rows: 2, branch_rows: 2 }
+  expect story.open_at(ann, 99, too_small) fails :budget_too_small
+  expect story.open_at(ann, 99, smallest) fails :unknown_comment
+  expect story.open_at(ann, 3, smallest) fails :removed_comment
+  expect story.reveal(ann, 1, smallest) fails :removed_comment
+  expect story.reveal(ann, 2, too_small) fails :budget_too_small
+  expect story.reveal(bo, 99, too_small) fails :budget_too_small
+  expect story.reveal(bo, 99, smallest) fails :unknown_comment
+  expect story.reveal(bo, 1, smallest) fails :removed_comment
+  expect story.reveal(bo, 2, smallest) fails :no_view
+
+  second = story.expand(ann, last_marker(first), smallest)
+  expect outline(second.rows) == "10 +6" and second.removed == [1]
+}
+
+test "a reveal with no rows still counts as using the view" {
+  var story = branching_story()
+  anns = last_marker(story.open(ann, smallest))
+  _ = story.open(bo, smallest)
+  revealed = story.reveal(ann, 2, smallest)
+  expect revealed.rows == [] and revealed.is_reached
+
+  story.trim_views(1)
+  expect outline(story.expand(ann, anns, smallest).rows) == "3 >+6 10"
+  expect story.reveal(bo, 2, smallest) fails :no_view
 }

@@ -19,7 +19,7 @@ pub type View {
   // The node that each marker is under. A marker stands for that node's replies that aren't shown,
   // whatever those are by the time it's expanded, so votes can't make it skip or repeat one.
   pub readonly markers: Map<MarkerId, Node>,
-  // The story's next marker id when this view last got a page. Every page uses up at least one, so
+  // The story's next marker id when this view was last used. Every use takes at least one, so
   // this is higher for a view that was used more recently.
   pub readonly last_used: Int,
 }
@@ -140,6 +140,26 @@ pub fn View.new() -> View {
 
 // Uses a marker up, and returns the node that it was under.
 pub fn View.take_marker(edit self, marker: MarkerId) -> Node? { @markers.swap_remove(marker) }
+
+// Uses up the marker that's under `node`, and returns it if there was one.
+pub fn View.take_marker_under(edit self, node: Node) -> MarkerId? {
+  marker = try @markers.filter_map((id, top) => if top == node { some(id) } else { none }).first()
+  _ = @take_marker(marker)
+  marker
+}
+
+// Returns the nearest of `node` and its ancestors that's shown.
+pub fn View.nearest_to(self, tree: Tree, node: Node) -> Node {
+  var at = node
+  while not @shown.has(at) { at = tree.parent(at) }
+  at
+}
+
+// Makes this the most recent view, for a use that sends no page.
+pub fn View.mark_used(edit self, edit next_marker: MarkerId) {
+  @last_used = next_marker
+  next_marker = next_marker.checked_add(1) else out_of_markers()
+}
 
 // Returns the removed comments that the reader still has in full, in the order they were added, and
 // remembers that the reader was told. It looks only at this view's nodes, so removals elsewhere

@@ -49,6 +49,22 @@ type Row struct {
 	Hidden int
 }
 
+// Reveal is what a reader gets for revealing a comment. If their view already had it, just Reached
+// and Removed are set.
+type Reveal struct {
+	// Rows go after all that the reader has under Parent, or at the top level if HasParent is false.
+	Rows      []Row
+	Parent    CommentID
+	HasParent bool
+	// If UsedMarker is true, Marker stood there. It's used up, and the rows replace it.
+	Marker     MarkerID
+	UsedMarker bool
+	// Removed has the view's new removals, as Expand lists them.
+	Removed []CommentID
+	// Reached says whether the view now has the comment. If not, revealing it again goes on from here.
+	Reached bool
+}
+
 func (b Budget) toC() *C.comment_tree_Budget {
 	return &C.comment_tree_Budget{rows: C.int64_t(b.Rows), branch_rows: C.int64_t(b.BranchRows)}
 }
@@ -62,10 +78,24 @@ func copyRows(list *C.comment_tree_RowList) []Row {
 	return rows
 }
 
-func copyRemoved(expansion *C.comment_tree_Expansion) []CommentID {
-	list := &expansion.removed
-	ids := make([]CommentID, list.size)
-	for i, id := range unsafe.Slice(list.data, list.size) {
+func copyReveal(reveal *C.comment_tree_Reveal) Reveal {
+	copied := Reveal{
+		Rows:    copyRows(&reveal.rows),
+		Removed: copyIDs(unsafe.Slice(reveal.removed.data, reveal.removed.size)),
+		Reached: bool(reveal.is_reached),
+	}
+	if reveal.parent.is_some {
+		copied.Parent, copied.HasParent = CommentID(reveal.parent.value), true
+	}
+	if reveal.used_marker.is_some {
+		copied.Marker, copied.UsedMarker = MarkerID(reveal.used_marker.value), true
+	}
+	return copied
+}
+
+func copyIDs(from []C.int64_t) []CommentID {
+	ids := make([]CommentID, len(from))
+	for i, id := range from {
 		ids[i] = CommentID(id)
 	}
 	return ids

@@ -37,6 +37,7 @@ var (
 	ErrUnknownComment   = errors.New("commenttree: the comment hasn't been reported")
 	ErrRemovedComment   = errors.New("commenttree: the comment was removed")
 	ErrStaleMarker      = errors.New("commenttree: the marker was used, or isn't in the reader's view")
+	ErrNoView           = errors.New("commenttree: the reader has no view")
 	ErrBudgetTooSmall   = errors.New("commenttree: a budget needs 3 rows, and 2 for a branch")
 	ErrNegativeCount    = errors.New("commenttree: the count is negative")
 	ErrClosed           = errors.New("commenttree: the story is closed")
@@ -54,6 +55,7 @@ var problems = map[C.comment_tree_Problem]error{
 	C.comment_tree_Problem_budget_too_small:  ErrBudgetTooSmall,
 	C.comment_tree_Problem_negative_count:    ErrNegativeCount,
 	C.comment_tree_Problem_removed_comment:   ErrRemovedComment,
+	C.comment_tree_Problem_no_view:           ErrNoView,
 }
 
 type status = C.comment_tree_TryStatus
@@ -194,7 +196,8 @@ func (s *Story) Expand(reader ReaderID, marker MarkerID, budget Budget) (rows []
 			return ended
 		}
 		expansion := (*C.comment_tree_Expansion)(unsafe.Pointer(&out.anon0))
-		rows, removed = copyRows(&expansion.rows), copyRemoved(expansion)
+		rows = copyRows(&expansion.rows)
+		removed = copyIDs(unsafe.Slice(expansion.removed.data, expansion.removed.size))
 		return C.comment_tree_try_drop_Expansion(&h.heap, expansion)
 	})
 	if err != nil {
@@ -206,6 +209,30 @@ func (s *Story) Expand(reader ReaderID, marker MarkerID, budget Budget) (rows []
 	return rows, removed, nil
 }
 
+// Reveal adds the target to the reader's view, with the ancestors that they lack, or as many of those
+// as fit. It lists removals as Expand does. After ErrNoView, OpenAt gives the reader a view.
+func (s *Story) Reveal(reader ReaderID, target CommentID, budget Budget) (Reveal, error) {
+	var out C.comment_tree_RevealOrProblem
+	var reveal Reveal
+	err := s.call(func(h *C.handle) status {
+		ended := C.comment_tree_try_Story_reveal(
+			&h.heap, &h.story, C.int64_t(reader), C.int64_t(target), budget.toC(), &out)
+		if ended != C.comment_tree_RETURNED || out.kind != C.comment_tree_RevealOrProblem_ok {
+			return ended
+		}
+		returned := (*C.comment_tree_Reveal)(unsafe.Pointer(&out.anon0))
+		reveal = copyReveal(returned)
+		return C.comment_tree_try_drop_Reveal(&h.heap, returned)
+	})
+	if err != nil {
+		return Reveal{}, err
+	}
+	if out.kind != C.comment_tree_RevealOrProblem_ok {
+		return Reveal{}, refusal(unsafe.Pointer(&out.anon0))
+	}
+	return reveal, nil
+}
+
 // Forget drops a reader's view, if they have one. Its markers become stale.
 func (s *Story) Forget(reader ReaderID) error {
 	return s.call(func(h *C.handle) status {
@@ -213,8 +240,8 @@ func (s *Story) Forget(reader ReaderID) error {
 	})
 }
 
-// TrimViews drops all but the keep views that were most recently opened or expanded. Call it now
-// and then, since a view is otherwise kept for as long as the story is.
+// TrimViews drops all but the keep views that were most recently used. Call it now and then,
+// since a view is otherwise kept for as long as the story is.
 func (s *Story) TrimViews(keep int) error {
 	return s.change(func(h *C.handle, out *C.comment_tree_NothingOrProblem) status {
 		return C.comment_tree_try_Story_trim_views(&h.heap, &h.story, C.int64_t(keep), out)

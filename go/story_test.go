@@ -65,12 +65,41 @@ func TestOpeningAtACommentSaysWhetherItWasReached(t *testing.T) {
 	}
 }
 
+func TestARevealSaysWhereItsRowsGo(t *testing.T) {
+	s := newStory(t)
+	check(t, s.Post(0), s.Reply(1, 0), s.Reply(2, 1), s.Reply(3, 2), s.Reply(4, 3))
+	first, err := s.Open(7, Budget{Rows: 3, BranchRows: 2})
+	check(t, err)
+
+	expect := func(target CommentID, want Reveal) {
+		t.Helper()
+		got, err := s.Reveal(7, target, small)
+		check(t, err)
+		if !samePage(got.Rows, want.Rows) || !slices.Equal(got.Removed, want.Removed) ||
+			got.Parent != want.Parent || got.HasParent != want.HasParent ||
+			got.Marker != want.Marker || got.UsedMarker != want.UsedMarker || got.Reached != want.Reached {
+			t.Fatalf("revealed %+v", got)
+		}
+	}
+	trail := []Row{
+		{Kind: Comment, Depth: 1, ID: 1},
+		{Kind: Comment, Depth: 2, ID: 2},
+		{Kind: Marker, Depth: 3, Hidden: 2},
+	}
+	expect(4, Reveal{Rows: trail, Parent: 0, HasParent: true, Marker: first[1].Marker, UsedMarker: true})
+	check(t, s.Post(5), s.Remove(1))
+	expect(5, Reveal{Rows: []Row{{Kind: Comment, ID: 5}}, Removed: []CommentID{1}, Reached: true})
+	check(t, s.Remove(2))
+	expect(5, Reveal{Removed: []CommentID{2}, Reached: true})
+}
+
 func TestRefusalsLeaveTheStoryUsable(t *testing.T) {
 	s := newStory(t)
 	check(t, s.Post(1), s.Post(3), s.Remove(3))
 	_, _, stale := s.Expand(7, 0, small)
 	_, tooSmall := s.Open(7, Budget{})
 	_, _, deadLink := s.OpenAt(7, 3, small)
+	_, neverOpened := s.Reveal(7, 1, small)
 	for i, c := range []struct{ got, want error }{
 		{s.Post(1), ErrDuplicateComment},
 		{s.Reply(2, 9), ErrUnknownParent},
@@ -81,6 +110,7 @@ func TestRefusalsLeaveTheStoryUsable(t *testing.T) {
 		{stale, ErrStaleMarker},
 		{tooSmall, ErrBudgetTooSmall},
 		{deadLink, ErrRemovedComment},
+		{neverOpened, ErrNoView},
 		{s.Reply(2, 1), nil},
 	} {
 		if c.got != c.want {
