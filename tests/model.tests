@@ -18,17 +18,16 @@ pub fn page(
   rows: Int,
   branch_rows: Int,
 ) -> List<Line> {
-  var best_first = behind(comments, earlier, top), chosen = List<Int>()
-  best_first.sort_by(id => (not comments[id].is_pick, -comments[id].score, id))
-
+  best_first = by_rank(comments, behind(comments, earlier, top))
+  var chosen = List<Int>()
   for id in best_first {
     attempt = chosen + path_to(comments, id).filter(step => not (earlier + chosen).has(step))
-    if fits(comments, earlier, attempt, top, rows, branch_rows) { chosen = attempt }
+    if fits(comments, earlier, attempt, top, rows, _ => branch_rows) { chosen = attempt }
   }
 
   if chosen.is_empty() and best_first.first() is some(best) {
     for step in path_to(comments, best).filter(step => not earlier.has(step)) {
-      if not fits(comments, earlier, chosen + [step], top, rows, branch_rows) { break }
+      if not fits(comments, earlier, chosen + [step], top, rows, _ => branch_rows) { break }
       chosen.push(step)
     }
   }
@@ -36,7 +35,35 @@ pub fn page(
   draw(comments, earlier, chosen, top)
 }
 
-// Returns what an expansion lists, for a reader whose screen has the comments in `in_full`.
+// Returns the page that goes to `target`, for a reader who has `earlier` and lacks that comment.
+pub fn page_to(
+  comments: [Comment],
+  earlier: [Int],
+  target: Int,
+  rows: Int,
+  branch_rows: Int,
+) -> List<Line> {
+  top = nearest(comments, earlier, target)
+  trail = path_to(comments, target).filter(step => not earlier.has(step))
+  var chosen = copy trail
+  while draw(comments, earlier, chosen, top).size > rows { _ = chosen.pop() }
+  if chosen != trail { return draw(comments, earlier, chosen, top) }
+
+  trail_rows = 1 + draw(comments, earlier, trail, trail[0]).size
+  raised = Map.of_pairs([(trail[0], branch_rows + trail_rows)])
+  best_first = by_rank(comments, behind(comments, earlier, top))
+  under = best_first.filter(id => path_to(comments, id).has(target))
+  for id in under + best_first.filter(id => not under.has(id)) {
+    attempt = chosen + path_to(comments, id).filter(step => not (earlier + chosen).has(step))
+    if fits(comments, earlier, attempt, top, rows, head => raised.get(head) else branch_rows) {
+      chosen = attempt
+    }
+  }
+
+  draw(comments, earlier, chosen, top)
+}
+
+// Returns the removals to list, for a reader whose screen has the comments in `in_full`.
 pub fn removals(comments: [Comment], in_full: [Int]) -> List<Int> {
   List.filled_by(comments.size, id => id).filter(id => comments[id].is_removed and in_full.has(id))
 }
@@ -47,11 +74,19 @@ pub fn path_to(comments: [Comment], id: Int?) -> List<Int> {
   path_to(comments, comments[last].parent) + [last]
 }
 
+// Returns the nearest of a comment and its ancestors that's shown.
+pub fn nearest(comments: [Comment], shown: [Int], id: Int) -> Int? {
+  path_to(comments, id).filter(step => shown.has(step)).last()
+}
+
+fn by_rank(comments: [Comment], ids: [Int]) -> List<Int> {
+  ids.sorted_by(id => (not comments[id].is_pick, -comments[id].score, id))
+}
+
 // Returns the readable comments that aren't shown, and whose nearest shown ancestor is `top`.
 fn behind(comments: [Comment], shown: [Int], top: Int?) -> List<Int> {
   List.filled_by(comments.size, id => id).filter(id => {
-    nearest = path_to(comments, id).filter(step => shown.has(step)).last()
-    not comments[id].is_removed and not shown.has(id) and nearest == top
+    not comments[id].is_removed and not shown.has(id) and nearest(comments, shown, id) == top
   })
 }
 
@@ -61,11 +96,11 @@ fn fits(
   chosen: [Int],
   top: Int?,
   rows: Int,
-  branch_rows: Int,
+  limit_of: fn(Int) -> Int,
 ) -> Bool {
   branches = chosen.filter(id => comments[id].parent == top)
   draw(comments, earlier, chosen, top).size <= rows
-    and branches.all(id => 1 + draw(comments, earlier, chosen, id).size <= branch_rows)
+    and branches.all(id => 1 + draw(comments, earlier, chosen, id).size <= limit_of(id))
 }
 
 fn draw(comments: [Comment], earlier: [Int], chosen: [Int], top: Int?) -> List<Line> {

@@ -13,10 +13,10 @@ type World {
   comments: List<Comment>,
   // What the story calls each comment. These are in no order, so an id says nothing about age.
   story_ids: List<CommentId>,
-  // A reader's screen is their first page, with each expansion put in place of its marker, and a
+  // A reader's screen is their first page, with each expansion or reveal put in its place, and a
   // placeholder for each comment that one listed as removed. Its rows have the model's ids.
   screens: List<List<Row>>,
-  // The readers who have a view, ending with the one who got a page last.
+  // The readers who have a view, ending with the one who used theirs last.
   recent: List<Int>,
   // Every marker that any reader was ever given.
   issued: Set<MarkerId>,
@@ -99,6 +99,60 @@ fn World.expand(edit self, reader: Int, budget: Budget, edit rng: random.Rng) ->
   true
 }
 
+fn World.open_at(edit self, reader: Int, target: Int, budget: Budget) {
+  opening = @story.open_at(reader, @story_ids[target], budget)
+  rows = @with_model_ids(opening.rows)
+  expect lines_of(rows, 0) == model.page_to(@comments, [], target, budget.rows, budget.branch_rows)
+  expect opening.is_reached == ids_in_full(rows).has(target)
+  @screens[reader] = rows
+  @note_page(reader, rows)
+  @check_screen(reader)
+}
+
+// Puts the rows where the call says that they go, as a browser would.
+fn World.reveal(edit self, reader: Int, target: Int, budget: Budget) {
+  before = @screens[reader]
+  revealed = @story.reveal(reader, @story_ids[target], budget)
+  rows = @with_model_ids(revealed.rows)
+  parent = revealed.parent.map(id => @model_id(id))
+  end = end_of_replies(before, parent)
+  start = end - Int(revealed.used_marker is not none)
+  if ids(before).has(target) {
+    expect rows == [] and parent is none and revealed.used_marker is none
+  } else {
+    expect parent == model.nearest(@comments, ids(before), target)
+    expect (revealed.used_marker is not none) == @has_marker_for(reader, target)
+    expect revealed.used_marker == marker_ids(before[start..end]).first()
+    expect lines_of(before[..start] + rows, start)
+      == model.page_to(@comments, ids(before), target, budget.rows, budget.branch_rows)
+  }
+
+  removed = revealed.removed.map(id => @model_id(id))
+  expect removed == model.removals(@comments, ids_in_full(before))
+
+  @screens[reader] = before[..start] + rows + before[end..]
+  for id in removed { @apply_removal(reader, id) }
+  expect revealed.is_reached == ids_in_full(@screens[reader]).has(target)
+  @note_page(reader, rows)
+  @check_screen(reader)
+}
+
+// Takes the reader to any comment, which may be one that's removed or that they have.
+fn World.follow_link(edit self, reader: Int, budget: Budget, edit rng: random.Rng) {
+  target = rng.below(@comments.size)
+  if @comments[target].is_removed {
+    expect @story.open_at(reader, @story_ids[target], budget) fails :removed_comment
+    expect @story.reveal(reader, @story_ids[target], budget) fails :removed_comment
+  } else if not @recent.has(reader) {
+    expect @story.reveal(reader, @story_ids[target], budget) fails :no_view
+    @open_at(reader, target, budget)
+  } else if rng.below(4) == 0 {
+    @open_at(reader, target, budget)
+  } else {
+    @reveal(reader, target, budget)
+  }
+}
+
 fn World.apply_removal(edit self, reader: Int, id: Int) {
   expect @comments[id].is_removed
   at = @screens[reader].find_where(row => row.content == :comment(id))
@@ -157,8 +211,15 @@ fn World.check_screen(self, reader: Int) {
 // Whether the reader's screen has a marker under the nearest ancestor of `id` that it shows.
 fn World.has_marker_for(self, reader: Int, id: Int) -> Bool {
   screen = @screens[reader]
-  nearest = model.path_to(@comments, id).filter(step => ids(screen).has(step)).last()
+  nearest = model.nearest(@comments, ids(screen), id)
   lines_of(screen, 0).any(line => line.item is :marker(top, _) and top == nearest)
+}
+
+// Returns the readable comments that are on the reader's screen, or behind one of its markers.
+fn World.in_reach(self, reader: Int) -> List<Int> {
+  List.filled_by(@comments.size, id => id).filter(id => {
+    not @comments[id].is_removed and (ids(@screens[reader]).has(id) or @has_marker_for(reader, id))
+  })
 }
 
 fn World.with_model_ids(self, rows: [Row]) -> List<Row> {
@@ -194,6 +255,17 @@ fn marker_ids(rows: [Row]) -> List<MarkerId> {
 // Returns the comment that a row is indented under.
 fn above(rows: [Row], at: Int) -> Int? {
   id_of(try rows[..at].last_where(row => row.depth < rows[at].depth))
+}
+
+// Returns the position just after all that a screen has under a comment, or at the top level.
+fn end_of_replies(screen: [Row], parent: Int?) -> Int {
+  if parent is none { return screen.size }
+
+  at = screen.find_where(row => id_of(row) == parent)
+    else panic("a page goes under a comment that the reader doesn't have")
+  var end = at + 1
+  while end < screen.size and screen[end].depth > screen[at].depth { end += 1 }
+  end
 }
 
 // Returns the rows from `start` on, in the model's terms.
@@ -329,5 +401,55 @@ test "a reader reaches what was there at the start, and what lands behind a mark
     } else if not comment.is_removed {
       expect screen.any(row => row.content == :comment(id))
     }
+  }
+}
+
+test "every page is the model's and nothing leaves a reader's reach, while they follow links" (
+  seed: u32,
+) {
+  set_time_limit(120s)
+  var rng = random.new(seed), world = World.new()
+  for _ in 0..rng.below(70) { world.change_at_random(edit rng) }
+
+  for _ in 0..20 {
+    for _ in 0..=rng.below(3) { world.change_at_random(edit rng) }
+
+    reader = rng.below(world.screens.size)
+    budget = any_budget(edit rng)
+    in_reach = Set.of(world.in_reach(reader))
+    if rng.below(3) > 0 or not world.expand(reader, budget, edit rng) {
+      world.follow_link(reader, budget, edit rng)
+    }
+
+    expect Set.of(world.in_reach(reader)).has_all(in_reach)
+    if rng.below(6) == 0 { world.trim_views(1 + rng.below(2)) }
+    world.send_stale_markers(reader, budget)
+  }
+}
+
+test "each reveal brings a reader closer to a deep comment, while votes and replies arrive" (
+  seed: u32,
+) {
+  set_time_limit(120s)
+  var rng = random.new(seed), world = World.new()
+  world.add(none, edit rng)
+  var target = 0
+  for _ in 0..rng.below(25) {
+    world.change_at_random(edit rng)
+    world.add(target, edit rng)
+    target = world.comments.size - 1
+  }
+
+  trail = model.path_to(world.comments, target)
+  world.open_at(0, target, any_budget(edit rng))
+  var had = 0
+  while not ids_in_full(world.screens[0]).has(target) {
+    has = trail.count(step => ids(world.screens[0]).has(step))
+    expect has > had
+    had = has
+
+    world.vote(rng.below(world.comments.size), edit rng)
+    world.add(rng.below(world.comments.size), edit rng)
+    world.reveal(0, target, any_budget(edit rng))
   }
 }
