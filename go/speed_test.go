@@ -10,6 +10,8 @@ import (
 
 const deepStorySize = 20_000
 
+var shortBranches = Budget{Rows: 100, BranchRows: 2}
+
 // timeToOpen returns the least of a few times, since a busy machine only adds to them.
 func timeToOpen(t *testing.T, s *Story, budget Budget) time.Duration {
 	least := time.Duration(math.MaxInt64)
@@ -134,6 +136,88 @@ func TestManyReadersAndManyRemovalsDoNotSlowEachOther(t *testing.T) {
 	for call, took := range measure(50_000, 20_000, 79_802) {
 		if limit := 10 * quiet[call]; took > limit {
 			t.Errorf("%s took %v, and the limit is %v", call, took, limit)
+		}
+	}
+}
+
+func TestGoingToACommentInAWideStoryIsAboutAsQuickAsOpening(t *testing.T) {
+	const readers = 200
+	s := newStory(t)
+	for id := range CommentID(100_000) {
+		check(t, s.Post(id+1))
+	}
+
+	want := []Row{{Kind: Comment, ID: 99_999}}
+	for id := range CommentID(98) {
+		want = append(want, Row{Kind: Comment, ID: id + 1})
+	}
+	want = append(want, Row{Kind: Marker, Hidden: 99_901})
+
+	limit := 5 * medianTime(t, 1, readers, func(reader int) error {
+		_, err := s.Open(ReaderID(reader), shortBranches)
+		return err
+	})
+	opening := medianTime(t, 1, readers, func(reader int) error {
+		rows, reached, err := s.OpenAt(ReaderID(reader), 99_999, shortBranches)
+		if !samePage(rows, want) || !reached {
+			t.Fatal(rows, reached, err)
+		}
+		return err
+	})
+	revealing := medianTime(t, 1, readers, func(reader int) error {
+		_, err := s.Reveal(ReaderID(reader), 50_000, shortBranches)
+		return err
+	})
+	if max(opening, revealing) > limit {
+		t.Errorf("they took %v and %v, and the limit is %v", opening, revealing, limit)
+	}
+}
+
+func TestTheHundredthRevealReachesTheEndOfALongArgument(t *testing.T) {
+	const last = 10_000
+	s := newStory(t)
+	check(t, s.Post(1))
+	for id := CommentID(2); id <= last; id++ {
+		check(t, s.Reply(id, id-1))
+	}
+
+	var want []Row
+	for depth := range 99 {
+		want = append(want, Row{Kind: Comment, Depth: depth, ID: CommentID(depth + 1)})
+	}
+	want = append(want, Row{Kind: Marker, Depth: 99, Hidden: 9901})
+	if rows, reached, err := s.OpenAt(7, last, shortBranches); !samePage(rows, want) || reached {
+		t.Fatal(rows, reached, err)
+	}
+
+	took := medianTime(t, 1, 100, func(n int) error {
+		reveal, err := s.Reveal(7, last, shortBranches)
+		if reveal.Reached != (n == 100) || reveal.Parent != CommentID(99*n) || len(reveal.Rows) != 100 {
+			t.Fatalf("reveal %d gave %+v and %v", n, reveal, err)
+		}
+		return err
+	})
+	if limit := timeToOpen(t, s, everything); took > limit {
+		t.Errorf("a reveal took %v, and showing the whole story takes %v", took, limit)
+	}
+}
+
+func TestOpeningAtADeepCommentIsAboutAsQuickAsOpeningAShallowStory(t *testing.T) {
+	for seed := range uint64(4) {
+		rng := rand.New(rand.NewPCG(seed, 6))
+		s, _ := build(t, deepStorySize, deepArguments(rng))
+		target := CommentID(deepStorySize/2 + rng.IntN(deepStorySize/2))
+
+		limit := timeLimit(t)
+		rows := 3 + rng.IntN(deepStorySize)
+		for _, budget := range []Budget{everything, {rows, math.MaxInt}, {math.MaxInt, rows}} {
+			took := medianTime(t, 1, 5, func(int) error {
+				_, _, err := s.OpenAt(1, target, budget)
+				return err
+			})
+			if took > limit {
+				t.Errorf("seed %d with %+v took %v, and the limit is %v", seed, budget, took, limit)
+			}
 		}
 	}
 }
