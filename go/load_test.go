@@ -200,6 +200,10 @@ func TestPagesLeaveNoMemoryBehind(t *testing.T) {
 			check(t, err)
 			_, _, err = s.Expand(reader, rows[len(rows)-1].Marker, fullPage)
 			check(t, err)
+			_, _, err = s.OpenAt(-1-reader, CommentID(reader), fullPage)
+			check(t, err)
+			_, err = s.Reveal(reader, CommentID(999-reader), fullPage)
+			check(t, err)
 		}
 		check(t, s.TrimViews(0))
 		return uint64(s.handle.heap.size)
@@ -254,6 +258,12 @@ func BenchmarkStory(b *testing.B) {
 				check(b, err)
 				b.ReportMetric(storyBytes/float64(c.size), "B/comment")
 				b.ReportMetric((float64(s.handle.heap.size)-storyBytes)/float64(views), "B/view")
+			})
+			b.Run("open-at", func(b *testing.B) {
+				for i := 0; b.Loop(); i++ {
+					_, _, err := s.OpenAt(ReaderID(i%10_000), CommentID(rand.IntN(c.size)), fullPage)
+					check(b, err)
+				}
 			})
 			b.Run("vote", func(b *testing.B) {
 				for b.Loop() {

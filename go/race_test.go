@@ -1,6 +1,7 @@
 package commenttree
 
 import (
+	"errors"
 	"math/rand/v2"
 	"slices"
 	"sync"
@@ -164,6 +165,67 @@ func TestManyReadersAreToldOfEachOthersRemovals(t *testing.T) {
 	readers.Wait()
 	if listed.Load() == 0 {
 		t.Error("no reader was told of anything")
+	}
+}
+
+// Each reader has several calls under way at once, so reveals and expansions race for the markers.
+func TestRevealsAndExpansionsAtOnceSendEachCommentOnce(t *testing.T) {
+	const size, readerCount = 1500, 3
+	s, _ := build(t, size, newsroom)
+	var sent [readerCount][size]atomic.Int32
+	var issued, used atomic.Int32
+
+	var callers sync.WaitGroup
+	for reader := range ReaderID(readerCount) {
+		receive := func(rows []Row, err error) {
+			if err != nil {
+				t.Error(err)
+			}
+			for _, row := range rows {
+				if row.Kind == Marker {
+					issued.Add(1)
+				} else {
+					sent[reader][row.ID].Add(1)
+				}
+			}
+		}
+		rows, _, err := s.OpenAt(reader, size-1, shortPage)
+		receive(rows, err)
+
+		visit := func(target CommentID) (done bool) {
+			reveal, err := s.Reveal(reader, target, small)
+			receive(reveal.Rows, errors.Join(err, s.SetScore(target, rand.Int64N(1000))))
+			if reveal.UsedMarker {
+				used.Add(1)
+			}
+			for _, marker := range markersOf(reveal.Rows) {
+				if rows, _, err := s.Expand(reader, marker, small); err != ErrStaleMarker {
+					used.Add(1)
+					receive(rows, err)
+				}
+			}
+			return reveal.Reached || err != nil
+		}
+		for range 3 {
+			callers.Go(func() {
+				for _, target := range rand.Perm(size) {
+					for !visit(CommentID(target)) {
+					}
+				}
+			})
+		}
+	}
+	callers.Wait()
+
+	for reader := range readerCount {
+		for id := range size {
+			if times := sent[reader][id].Load(); times != 1 {
+				t.Errorf("reader %d got comment %d %d times", reader, id, times)
+			}
+		}
+	}
+	if used.Load() != issued.Load() {
+		t.Errorf("%d markers were issued, and %d used", issued.Load(), used.Load())
 	}
 }
 
