@@ -1,5 +1,5 @@
 // Command demo plays the newspaper's server. It keeps the text, reports what happens to the library,
-// and prints what one reader sees as they expand markers while the votes change.
+// and prints what readers see as they expand markers and follow links while the votes change.
 package main
 
 import (
@@ -36,9 +36,14 @@ var comments = []comment{
 	13: {0, 3, "Ivy: CHEAP WATCHES"},
 	14: {0, 1, "Jo: It has no cycle lane."},
 	15: {0, 0, "Kit: Lovely photograph."},
+	16: {10, 0, "Lee: And the night bus from June."},
 }
 
-const reader = 42
+const (
+	reader    = 42
+	friend    = 43
+	lateReply = 16 // This one is posted after the reader has opened the story.
+)
 
 var budget = commenttree.Budget{Rows: 10, BranchRows: 4}
 
@@ -49,7 +54,7 @@ func run(out io.Writer) {
 	must(err)
 	defer story.Close()
 
-	for id := commenttree.CommentID(1); int(id) < len(comments); id++ {
+	for id := commenttree.CommentID(1); id < lateReply; id++ {
 		if parent := comments[id].parent; parent == 0 {
 			must(story.Post(id))
 		} else {
@@ -74,6 +79,14 @@ func run(out io.Writer) {
 	must(story.Remove(15))
 	screen = expand(story, screen, slices.IndexFunc(screen, isMarker))
 	show(out, "Two comments that the reader has are removed. They expand the argument:", screen)
+
+	must(story.Reply(lateReply, comments[lateReply].parent))
+	screen = reveal(story, screen, lateReply)
+	show(out, "Lee answers Flo, behind no marker. The reader follows a notice, which reveals it:", screen)
+
+	linked, reached, err := story.OpenAt(friend, 5, budget)
+	must(err)
+	show(out, fmt.Sprintf("A friend opens the story at Ann's last reply (reached: %t):", reached), linked)
 }
 
 func isMarker(row commenttree.Row) bool { return row.Kind == commenttree.Marker }
@@ -83,12 +96,49 @@ func isMarker(row commenttree.Row) bool { return row.Kind == commenttree.Marker 
 func expand(story *commenttree.Story, screen []commenttree.Row, at int) []commenttree.Row {
 	rows, removed, err := story.Expand(reader, screen[at].Marker, budget)
 	must(err)
+	applyRemovals(screen, removed)
+	return slices.Replace(screen, at, at+1, rows...)
+}
+
+// reveal adds pages to the screen until it has the target.
+func reveal(story *commenttree.Story, screen []commenttree.Row, target commenttree.CommentID) []commenttree.Row {
+	for {
+		page, err := story.Reveal(reader, target, budget)
+		must(err)
+		applyRemovals(screen, page.Removed)
+
+		end := len(screen)
+		if page.HasParent {
+			end = endOfReplies(screen, page.Parent)
+		}
+		screen = slices.Insert(screen, end, page.Rows...)
+		if page.UsedMarker {
+			screen = slices.DeleteFunc(screen, func(row commenttree.Row) bool {
+				return isMarker(row) && row.Marker == page.Marker
+			})
+		}
+		if page.Reached {
+			return screen
+		}
+	}
+}
+
+// endOfReplies returns the position just after all that the screen has under a comment.
+func endOfReplies(screen []commenttree.Row, parent commenttree.CommentID) int {
+	at := slices.IndexFunc(screen, func(row commenttree.Row) bool { return !isMarker(row) && row.ID == parent })
+	end := at + 1
+	for end < len(screen) && screen[end].Depth > screen[at].Depth {
+		end++
+	}
+	return end
+}
+
+func applyRemovals(screen []commenttree.Row, removed []commenttree.CommentID) {
 	for i, row := range screen {
 		if row.Kind == commenttree.Comment && slices.Contains(removed, row.ID) {
 			screen[i].Kind = commenttree.Placeholder
 		}
 	}
-	return slices.Replace(screen, at, at+1, rows...)
 }
 
 func show(out io.Writer, title string, rows []commenttree.Row) {

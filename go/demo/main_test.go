@@ -46,4 +46,33 @@ func Example() {
 	//   Jo: It has no cycle lane.
 	//   Hal: I'll miss the ferry.
 	//   [removed]
+	//
+	// Lee answers Flo, behind no marker. The reader follows a notice, which reveals it:
+	//   [removed]
+	//     Di: I inspected it. Here is what the load tests mean.
+	//       Ed: Thank you, that's clearer than the article.
+	//   Ann: The new bridge is ten years overdue.
+	//     Bo: And twice its budget.
+	//       [removed]
+	//         Bo: Somebody had to.
+	//           Ann: Nobody had to.
+	//             Bo: Did too.
+	//   Flo: Will the number 12 bus use it?
+	//     Gus: From March.
+	//     Lee: And the night bus from June.
+	//   Jo: It has no cycle lane.
+	//   Hal: I'll miss the ferry.
+	//   [removed]
+	//
+	// A friend opens the story at Ann's last reply (reached: true):
+	//   Ann: The new bridge is ten years overdue.
+	//     Bo: And twice its budget.
+	//       [removed]
+	//         Bo: Somebody had to.
+	//           Ann: Nobody had to.
+	//             Bo: Did too.
+	//   [removed]
+	//     Di: I inspected it. Here is what the load tests mean.
+	//       Ed: Thank you, that's clearer than the article.
+	//   [5 more]
 }
