@@ -3,7 +3,10 @@
 
 import sorted
 import ./core/layout { MarkerId, Row, is_outline }
-import ./core/page { Budget, all_under_root, is_in_hidden_reply, toward_after_adding }
+import ./core/page {
+  Budget, goes_toward, hidden_under_nearest, is_behind, is_in_hidden_reply, nearest_shown,
+  toward_after_adding,
+}
 import ./core/ranking { Ranking }
 import ./core/tree { CommentId, Node, Tree, root }
 import ./core/view { View, later_views_are_counted, out_of_markers }
@@ -107,11 +110,12 @@ pub type Story { tree: Tree, ranking: Ranking, views: Map<ReaderId, View>, next_
   }
 
 // Whether `rows` keeps the rules, as a page of the replies to `top` for a reader who had the nodes
-// in `earlier`.
+// in `earlier`, and who may be going to a target.
 spec fn Story.is_good_page(
   self,
   rows: [Row],
   top: Node,
+  target: Node?,
   reader: ReaderId,
   earlier: Set<Node>,
   budget: Budget,
@@ -119,8 +123,10 @@ spec fn Story.is_good_page(
   @views.get(reader) is some(view)
     and view.gained_just(rows, earlier, @tree)
     and is_outline(rows, top, view.markers, @tree)
-    and view.keeps_budget(rows, top, budget, @tree)
-    and view.spends_budget(rows, top, earlier, budget, @tree)
+    and view.keeps_budget(rows, top, target, budget, @tree)
+    and (view.falls_short_of(target)
+      or view.spends_budget(rows, top, target, earlier, budget, @tree))
+    and (if target is some(node) { goes_toward(@tree, view.shown, earlier, top, node, budget) })
     and view.hides_once(@tree)
     // A page makes progress, since it's never just a marker.
     and (rows.is_empty() or rows.any(row => row.content is not :marker(_)))
@@ -136,6 +142,66 @@ spec fn Story.shows_in_full(self, reader: ReaderId, id: CommentId) -> Bool {
 
 spec fn Story.is_removed(self, id: CommentId) -> Bool {
   @tree.find(id) is some(node) and not @tree.readable[node]
+}
+
+// Whether the reader has a new view whose only page is `rows`.
+spec fn Story.starts_view(self, rows: [Row], reader: ReaderId, first_marker: MarkerId) -> Bool {
+  @views.get(reader) is some(view)
+    // Every readable comment is on the page, or behind one of its markers.
+    and (every node: Node {
+      view.was_offered(node, Set.of([root]), first_marker, @tree)
+        == (@tree.readable.get(node) == true)
+    })
+    // The reader has just this page's comments in full, whatever their last view had.
+    and (every id: CommentId {
+      @shows_in_full(reader, id) == rows.any(row => row.content == :comment(id))
+    })
+    // The markers that work are just those on the page.
+    and view.sent_new_markers(rows, first_marker)
+    and every id, _ in view.markers { id >= first_marker }
+}
+
+// Whether the marker `used` is gone, the reader's others are as they were in `before`, and the new
+// ones are just those in `rows`.
+spec fn Story.replaces_marker(
+  self,
+  rows: [Row],
+  used: MarkerId?,
+  reader: ReaderId,
+  before: Story,
+) -> Bool {
+  @views.get(reader) is some(view)
+    and before.views.get(reader) is some(earlier)
+    and view.sent_new_markers(rows, before.next_marker)
+    and every id: MarkerId {
+      if used == id {
+        not view.markers.has(id)
+      } else if id < before.next_marker {
+        view.markers.get(id) == earlier.markers.get(id) and every node: Node {
+          view.hides(id, node, @tree) == earlier.hides(id, node, @tree)
+        }
+      }
+    }
+}
+
+// Whether `removed` is the right list to send with `rows`, to the reader as they were in `before`.
+spec fn Story.lists_removals(
+  self,
+  rows: [Row],
+  removed: [CommentId],
+  reader: ReaderId,
+  before: Story,
+) -> Bool {
+  // The list has just the removed comments that the reader had in full, once each and in order.
+  @tree.has_in_order(removed) and every id: CommentId {
+    removed.has(id) == (before.shows_in_full(reader, id) and @is_removed(id))
+      // What the reader has in full is what they were sent in full, less what they were told of.
+      and @shows_in_full(reader, id)
+        == (rows.any(row => row.content == :comment(id))
+          or (before.shows_in_full(reader, id) and not removed.has(id)))
+      // No removed comment is left in full on their screen.
+      and not (@shows_in_full(reader, id) and @is_removed(id))
+  }
 }
 
 // Whether the comments and every other reader's view are as they were in `before`.
@@ -252,42 +318,18 @@ export fn Story.open(edit self, reader: ReaderId, budget: Budget) -> List<Row> f
   claim terminates
   claim if budget.rows < 3 or budget.branch_rows < 2 { fails :budget_too_small } else { succeeds }
   claim if fails { identical(self, old self) }
-  claim if succeeds { @is_good_page(result, root, reader, Set.of([root]), budget) }
-
-  // Every readable comment is on the page, or behind one of its markers.
   claim if succeeds {
-    every node: Node {
-      @views[reader].was_offered(node, Set.of([root]), old @next_marker, @tree)
-        == (@tree.readable.get(node) == true)
-    }
+    @is_good_page(result, root, none, reader, Set.of([root]), budget)
   }
 
-  // The reader has just this page's comments in full, whatever their last view had.
-  claim if succeeds {
-    every id: CommentId {
-      @shows_in_full(reader, id) == result.any(row => row.content == :comment(id))
-    }
-  }
-
-  // The markers that work are just those on the page.
-  claim if succeeds {
-    @views[reader].sent_new_markers(result, old @next_marker)
-      and every id, _ in @views[reader].markers { id >= old @next_marker }
-  }
-
+  claim if succeeds { @starts_view(result, reader, old @next_marker) }
   claim if succeeds { @is_most_recent(reader) }
   claim @changed_only(reader, old self)
 
   if not budget.is_usable() { fail :budget_too_small }
 
   var view = View.new()
-  prove view.shown.keys() == [root]
-  prove every node: Node {
-    is_in_hidden_reply(@tree, view.shown.keys(), node, root) == (root < node < @tree.parents.size)
-  } by {
-    all_under_root(@tree, node)
-  }
-
+  proof view.new_view_hides_all(@tree)
   rows = view.show_replies(@tree, @ranking, root, none, budget, edit @next_marker)
   proof view.comments_are_readable_gains(rows, Set.of([root]), @tree)
   @views[reader] = view
@@ -297,11 +339,35 @@ export fn Story.open(edit self, reader: ReaderId, budget: Budget) -> List<Row> f
 // Starts a new view as `open` does, with a first page that goes to `target` or as near as fits.
 export fn Story.open_at(edit self, reader: ReaderId, target: CommentId, budget: Budget) -> Opening
     fails Problem {
+  claim never panics except [out_of_markers]
+  claim terminates
+  claim if budget.rows < 3 or budget.branch_rows < 2 {
+    fails :budget_too_small
+  } else if @tree.find(target) is none {
+    fails :unknown_comment
+  } else if @is_removed(target) {
+    fails :removed_comment
+  } else {
+    succeeds
+  }
+
+  claim if fails { identical(self, old self) }
+  claim if succeeds {
+    @is_good_page(result.rows, root, @tree.find(target), reader, Set.of([root]), budget)
+  }
+
+  claim if succeeds { @starts_view(result.rows, reader, old @next_marker) }
+  claim if succeeds { result.is_reached == @shows_in_full(reader, target) }
+  claim if succeeds { @is_most_recent(reader) }
+  claim @changed_only(reader, old self)
+
   if not budget.is_usable() { fail :budget_too_small }
   node = @find_target(target)
 
   var view = View.new()
+  proof view.new_view_hides_all(@tree)
   rows = view.show_replies(@tree, @ranking, root, node, budget, edit @next_marker)
+  proof view.comments_are_readable_gains(rows, Set.of([root]), @tree)
   is_reached = view.shown.has(node)
   @views[reader] = view
   Opening { rows, is_reached }
@@ -325,7 +391,7 @@ export fn Story.expand(edit self, reader: ReaderId, marker: MarkerId, budget: Bu
 
   claim if fails { identical(self, old self) }
   claim if succeeds {
-    @is_good_page(result.rows, before.markers[marker], reader, before.shown, budget)
+    @is_good_page(result.rows, before.markers[marker], none, reader, before.shown, budget)
   }
 
   // The readable comments that are on the page or behind its markers are just those that were
@@ -344,41 +410,11 @@ export fn Story.expand(edit self, reader: ReaderId, marker: MarkerId, budget: Bu
     }
   }
 
-  // The list has just the removed comments that the reader had in full, once each and in order.
   claim if succeeds {
-    @tree.has_in_order(result.removed) and every id: CommentId {
-      result.removed.has(id) == ((old self).shows_in_full(reader, id) and @is_removed(id))
-    }
+    @lists_removals(result.rows, result.removed, reader, old self)
   }
 
-  // What the reader has in full is what they were sent in full, less what they were told of.
-  claim if succeeds {
-    every id: CommentId {
-      @shows_in_full(reader, id)
-        == (result.rows.any(row => row.content == :comment(id))
-          or ((old self).shows_in_full(reader, id) and not result.removed.has(id)))
-    }
-  }
-
-  // No removed comment is left in full on their screen.
-  claim if succeeds {
-    every id: CommentId { not (@shows_in_full(reader, id) and @is_removed(id)) }
-  }
-
-  // This marker is used up, the reader's others stay where they are, and the new ones are just
-  // those on the page.
-  claim if succeeds {
-    @views[reader].sent_new_markers(result.rows, old @next_marker)
-      and not @views[reader].markers.has(marker)
-      and every other: MarkerId {
-        if other != marker and other < old @next_marker {
-          @views[reader].markers.get(other) == before.markers.get(other) and every node: Node {
-            @views[reader].hides(other, node, @tree) == before.hides(other, node, @tree)
-          }
-        }
-      }
-  }
-
+  claim if succeeds { @replaces_marker(result.rows, marker, reader, old self) }
   claim if succeeds { @is_most_recent(reader) }
   claim @changed_only(reader, old self)
 
@@ -396,6 +432,68 @@ export fn Story.expand(edit self, reader: ReaderId, marker: MarkerId, budget: Bu
 // nearest ancestor that they have, and uses up any marker there.
 export fn Story.reveal(edit self, reader: ReaderId, target: CommentId, budget: Budget) -> Reveal
     fails Problem {
+  spec before = (old @views)[reader]
+  spec had_target = (old self).shows_in_full(reader, target)
+  spec nearest = nearest_shown(old @tree, before.shown, (old @tree).find(target) else root)
+
+  claim never panics except [out_of_markers]
+  claim terminates
+  claim if budget.rows < 3 or budget.branch_rows < 2 {
+    fails :budget_too_small
+  } else if @tree.find(target) is none {
+    fails :unknown_comment
+  } else if @is_removed(target) {
+    fails :removed_comment
+  } else if not (old @views).has(reader) {
+    fails :no_view
+  } else {
+    succeeds
+  }
+
+  claim if fails { identical(self, old self) }
+  claim if succeeds { result.is_reached == @shows_in_full(reader, target) }
+  claim if succeeds and had_target {
+    result.rows.is_empty()
+      and result.parent is none
+      and result.used_marker is none
+      and identical(@views[reader].shown, before.shown)
+  }
+
+  // The page goes under the nearest ancestor that the reader has, in place of any marker there.
+  claim if succeeds and not had_target {
+    @is_good_page(result.rows, nearest, @tree.find(target), reader, before.shown, budget)
+      and nearest == (if result.parent is some(id) { @tree.find(id) } else { root })
+      and every id: MarkerId {
+        (result.used_marker == id) == (before.markers.get(id) == nearest)
+      }
+  }
+
+  // The readable comments that are on the page or behind its markers are just those that the reader
+  // lacked there, whether or not a marker stood for them. Its placeholders come from there too.
+  claim if succeeds and not had_target {
+    every node: Node {
+      @views[reader].was_offered(node, before.shown, old @next_marker, @tree)
+        == is_behind(@tree, before.shown.keys(), node, nearest)
+    }
+  }
+
+  claim if succeeds {
+    every node in @views[reader].shown {
+      before.shown.has(node) or is_in_hidden_reply(@tree, before.shown.keys(), node, nearest)
+    }
+  }
+
+  claim if succeeds {
+    @lists_removals(result.rows, result.removed, reader, old self)
+  }
+
+  claim if succeeds {
+    @replaces_marker(result.rows, result.used_marker, reader, old self)
+  }
+
+  claim if succeeds { @is_most_recent(reader) }
+  claim @changed_only(reader, old self)
+
   if not budget.is_usable() { fail :budget_too_small }
   node = @find_target(target)
 
@@ -407,8 +505,10 @@ export fn Story.reveal(edit self, reader: ReaderId, target: CommentId, budget: B
   }
 
   top = view.nearest_to(@tree, node)
+  proof hidden_under_nearest(@tree, view.shown, node, top)
   used_marker = view.take_marker_under(top)
   rows = view.show_replies(@tree, @ranking, top, node, budget, edit @next_marker)
+  proof view.comments_are_readable_gains(rows, before.shown, @tree)
   parent = if top == root { none } else { some(@tree.id(top)) }
   Reveal { rows, parent, used_marker, removed, is_reached: view.shown.has(node) }
 }

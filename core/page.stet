@@ -33,6 +33,8 @@ pub type Page {
   // The nodes that the reader has, from this page and the earlier ones, and the root.
   pub readonly shown: Set<Node>,
   pub readonly shown_earlier: ProofOnly<Set<Node>>,
+  // The last node of the trail that the page began with, if it did.
+  pub readonly trail_end: ProofOnly<Node?>,
   pub readonly rows: Int,
   // The rows that count toward each branch's limit, which are all but those of a trail.
   branch_rows: List<Int>,
@@ -48,7 +50,7 @@ pub spec fn is_connected(parents: [Node], shown: Set<Node>) -> Bool {
 // The reply to `top` that `node` is, or is under. It's none if `node` isn't below `top`.
 pub spec fn reply_toward(parents: [Node], node: Int, top: Int) -> Node? {
   decreases node
-  claim if result is not none { top < node }
+  claim if result is some(reply) { top < node and reply < parents.size }
 
   if not (root < node < parents.size and parents[node] < node) { return none }
   if parents[node] == top { node } else { reply_toward(parents, parents[node], top) }
@@ -112,6 +114,87 @@ pub spec fn rows_in_branch(
   })
 }
 
+// The rows that the trail from `top` down to `node` takes in its branch, with its markers, if
+// `revealed` comments below `node` are out from behind its marker.
+spec fn trail_rows(tree: Tree, top: Node, node: Node, revealed: Int) -> Int {
+  decreases node
+  claim result >= 0
+
+  if not (top < node < tree.parents.size) { return 0 }
+  1
+    + Int(tree.readable_below(node) > revealed)
+    + trail_rows(tree, top, tree.parents[node], tree.readable_within(node))
+}
+
+// The rows that the branch of `head` may have beyond its limit, on a page that goes to `target`.
+pub spec fn extra_rows(tree: Tree, top: Node, target: Node?, head: Node) -> Int {
+  node = target else return 0
+  if reply_toward(tree.parents, node, top) == head { trail_rows(tree, top, node, 0) } else { 0 }
+}
+
+// Whether a page has the rows for the trail from `top` down to `node` and the markers that it
+// needs, for a reader who has the nodes in `earlier`.
+spec fn trail_fits(tree: Tree, earlier: Set<Node>, top: Node, node: Node, budget: Budget) -> Bool {
+  head = reply_toward(tree.parents, node, top) else return false
+  top_has_marker = count_behind(tree, earlier.keys(), top) > tree.readable_within(head)
+  trail_rows(tree, top, node, 0) + Int(top_has_marker) <= budget.rows
+}
+
+// Whether a page of the replies to `top`, which took a reader from `earlier` to `shown`, went as
+// far toward `target` as it could.
+pub spec fn goes_toward(
+  tree: Tree,
+  shown: Set<Node>,
+  earlier: Set<Node>,
+  top: Node,
+  target: Node,
+  budget: Budget,
+) -> Bool {
+  opaque
+
+  // It goes at least one step,
+  reply_toward(tree.parents, target, top) is some(first)
+    and shown.has(first)
+    and not earlier.has(first)
+    // and has each step just if the trail fits that far.
+    and (every step: Node {
+      if is_within(tree.parents, target, step) and not earlier.has(step) {
+        shown.has(step) == trail_fits(tree, earlier, top, step, budget)
+      }
+    })
+    // If it stops short, it has nothing else.
+    and (shown.has(target)
+      or every node in shown { earlier.has(node) or is_within(tree.parents, target, node) })
+}
+
+// Whether nothing has been taken yet, and `target` is a readable comment that belongs on this page.
+pub spec fn Page.can_start_toward(self, tree: Tree, target: Node) -> Bool {
+  @is_sound(tree)
+    and @is_within_budget()
+    and @is_new()
+    and is_behind(tree, @shown.keys(), target, @top)
+}
+
+spec fn Page.is_new(self) -> Bool {
+  @slots.size == 1
+    and @branch_rows == []
+    and @trail_end is none
+    and identical(@shown, @shown_earlier)
+}
+
+// Whether this is a sound page that began as `start` did, and then went toward `target`.
+pub spec fn Page.follows_toward(self, start: Page, tree: Tree, target: Node) -> Bool {
+  @is_sound(tree)
+    and @top == start.top
+    and @budget == start.budget
+    and identical(@shown_earlier, start.shown_earlier)
+    and goes_toward(tree, @shown, @shown_earlier, @top, target, @budget)
+    and (if @shown.has(target) { @trail_end == target })
+    and every head: Node {
+      extra_rows(tree, @top, @trail_end, head) <= extra_rows(tree, @top, target, head)
+    }
+}
+
 // Whether there's a slot at this position, and it has a marker.
 pub spec fn Page.has_marker_at(self, at: Int) -> Bool {
   0 <= at < @slots.size and @slots.value_at(at).hidden > 0
@@ -168,13 +251,14 @@ pub spec fn Page.follows(self, start: Page, tree: Tree) -> Bool {
     and @top == start.top
     and @budget == start.budget
     and identical(@shown_earlier, start.shown_earlier)
+    and @trail_end == start.trail_end
 }
 
 // Starts a page of the replies to `top`, for a reader who already has the nodes in `shown`.
 pub fn Page.new(tree: Tree, take shown: Set<Node>, top: Node, budget: Budget) -> Page {
   proved require is_connected(tree.parents, shown) and shown.has(top)
   claim never panics
-  claim result.is_sound(tree) and result.rows <= 1
+  claim result.is_sound(tree) and result.rows <= 1 and result.is_new()
   claim if budget.is_usable() { result.is_within_budget() }
   claim result.top == top and result.budget == budget and identical(result.shown_earlier, shown)
 
@@ -195,6 +279,7 @@ pub fn Page.new(tree: Tree, take shown: Set<Node>, top: Node, budget: Budget) ->
     top,
     slots,
     shown_earlier: proof_only(shown),
+    trail_end: proof_only(none),
     shown,
     rows: Int(hidden > 0),
     branch_rows: [],
@@ -257,15 +342,54 @@ pub fn Page.offer(edit self, tree: Tree, node: Node) -> Bool {
 // Starts an empty page with the trail, which is `target` and its hidden ancestors, or with as much
 // of that as fits from the top down. Returns whether all of it did.
 pub fn Page.take_trail(edit self, tree: Tree, target: Node) -> Bool {
+  proved require @can_start_toward(tree, target)
+  claim never panics
+  claim @follows_toward(old self, tree, target) and @is_within_budget() and not @is_empty()
+  claim result == @shown.has(target)
+
+  proof tree.is_counted(target, target)
+  proof hidden_under_nearest(tree, @shown, target, @top)
   trail = @hidden_path(tree, target)
-  for step in reverse trail {
-    if @rows + @rows_added_by(tree, step) > @budget.rows { break }
-    @place(tree, step)
+  spec var end = @top
+  spec var refused: Node? = none
+  for left, step in reverse trail {
+    invariant @follows(old self, tree) and @is_just_trail(tree, end)
+    invariant end == (trail.get(left) else @top) and refused is none
+
+    if not @extend_trail(tree, step) {
+      spec refused = step
+      break
+    }
+
+    spec end = step
   }
+
+  proof @trail_goes_toward(tree, target, end, refused)
+  spec before = self
 
   // The trail's branch still has its whole limit to spend.
   @branch_rows = [0]
+  @trail_end = proof_only(some(end))
+  proof @branches_after_trail(before, tree, end)
   @shown.has(target)
+}
+
+// Adds the next step to a page that has only a trail, unless that's too many rows for the page.
+fn Page.extend_trail(edit self, tree: Tree, step: Node) -> Bool {
+  proved require @is_sound(tree) and root < step < tree.parents.size
+  proved require @is_just_trail(tree, tree.parents[step]) and tree.readable_within(step) > 0
+  proved require not @shown_earlier.has(step)
+  claim never panics
+  claim result == trail_fits(tree, @shown_earlier, @top, step, @budget)
+  claim result or tree.parents[step] != @top
+  claim @follows(old self, tree)
+  claim if result { @is_just_trail(tree, step) } else { identical(self, old self) }
+
+  proof within_parent(tree, step)
+  proof behind_after_showing(tree, @shown_earlier.keys(), step, @top)
+  if @rows + @rows_added_by(tree, step) > @budget.rows { return false }
+  @place(tree, step)
+  true
 }
 
 // Returns those of `node` and its ancestors that aren't shown, from the bottom up.

@@ -4,8 +4,8 @@ part proofs/view
 
 import ./layout { MarkerId, Row, is_outline }
 import ./page {
-  Budget, Page, count_behind, hidden_under_nearest, is_behind, is_connected, is_in_hidden_reply,
-  nearest_shown, reply_toward,
+  Budget, Page, all_under_root, count_behind, extra_rows, goes_toward, hidden_under_nearest,
+  is_behind, is_connected, is_in_hidden_reply, nearest_shown, reply_toward,
 }
 import ./ranking { Ranking }
 import ./search
@@ -72,10 +72,19 @@ pub spec fn View.backs_marker(self, row: Row, tree: Tree) -> Bool {
     and marker.hidden > 0
 }
 
-// Whether a page of the replies to `top` keeps to both of a budget's limits.
-pub spec fn View.keeps_budget(self, rows: [Row], top: Node, budget: Budget, tree: Tree) -> Bool {
+// Whether a page of the replies to `top` keeps to both of a budget's limits. Only the branch of a
+// target has any extra rows.
+pub spec fn View.keeps_budget(
+  self,
+  rows: [Row],
+  top: Node,
+  target: Node?,
+  budget: Budget,
+  tree: Tree,
+) -> Bool {
   rows.size <= budget.rows and every head: Node {
-    rows.count(row => row.branch(top, @markers, tree) == head) <= budget.branch_rows
+    rows.count(row => row.branch(top, @markers, tree) == head)
+      <= budget.branch_rows + extra_rows(tree, top, target, head)
   }
 }
 
@@ -85,6 +94,7 @@ pub spec fn View.spends_budget(
   self,
   rows: [Row],
   top: Node,
+  target: Node?,
   earlier: Set<Node>,
   budget: Budget,
   tree: Tree,
@@ -95,9 +105,14 @@ pub spec fn View.spends_budget(
         and (parent == top or (@shown.has(parent) and not earlier.has(parent))) {
       rows.size + 2 > budget.rows
         or (reply_toward(tree.parents, parent, top) is some(head)
-          and rows.count(row => row.branch(top, @markers, tree) == head) + 2 > budget.branch_rows)
+          and rows.count(row => row.branch(top, @markers, tree) == head) + 2
+            > budget.branch_rows + extra_rows(tree, top, target, head))
     }
   }
+}
+
+pub spec fn View.falls_short_of(self, target: Node?) -> Bool {
+  target is some(node) and not @shown.has(node)
 }
 
 // Whether `node` is a readable comment that's behind one of this view's markers.
@@ -143,6 +158,16 @@ pub fn View.take_marker(edit self, marker: MarkerId) -> Node? { @markers.swap_re
 
 // Uses up the marker that's under `node`, and returns it if there was one.
 pub fn View.take_marker_under(edit self, node: Node) -> MarkerId? {
+  claim identical(self, View { ..old self, markers: @markers })
+  claim match result {
+    some(id) => (old @markers).get(id) == node
+    none => every _, top in @markers { top != node }
+  }
+
+  claim every id: MarkerId {
+    @markers.get(id) == if result == id { none } else { (old @markers).get(id) }
+  }
+
   marker = try @markers.filter_map((id, top) => if top == node { some(id) } else { none }).first()
   _ = @take_marker(marker)
   marker
@@ -150,8 +175,18 @@ pub fn View.take_marker_under(edit self, node: Node) -> MarkerId? {
 
 // Returns the nearest of `node` and its ancestors that's shown.
 pub fn View.nearest_to(self, tree: Tree, node: Node) -> Node {
+  proved require is_connected(tree.parents, @shown) and node < tree.parents.size
+  claim never panics
+  claim result == nearest_shown(tree, @shown, node) and @shown.has(result)
+
   var at = node
-  while not @shown.has(at) { at = tree.parent(at) }
+  while not @shown.has(at) {
+    invariant at < tree.parents.size
+    invariant nearest_shown(tree, @shown, at) == nearest_shown(tree, @shown, node)
+
+    at = tree.parent(at)
+  }
+
   at
 }
 
@@ -221,6 +256,7 @@ pub fn View.show_replies(
     and budget.is_usable()
     and ranking.matches(tree)
   proved require @has_markers_below(next_marker) and every _, node in @markers { node != top }
+  proved require if target is some(node) { is_behind(tree, @shown.keys(), node, top) }
   claim @is_sound(tree) and @has_markers_below(next_marker) and next_marker > old next_marker
   claim @sent_new_markers(result, old next_marker) and @last_used == old next_marker
   claim every id: MarkerId {
@@ -229,8 +265,9 @@ pub fn View.show_replies(
 
   claim @gained_just(result, old @shown, tree)
   claim every row in result { row.respects_removals(tree) and @backs_marker(row, tree) }
-  claim @keeps_budget(result, top, budget, tree)
-  claim @spends_budget(result, top, old @shown, budget, tree)
+  claim @keeps_budget(result, top, target, budget, tree)
+  claim @falls_short_of(target) or @spends_budget(result, top, target, old @shown, budget, tree)
+  claim if target is some(node) { goes_toward(tree, @shown, old @shown, top, node, budget) }
   claim result.is_empty() or result.any(row => row.content is not :marker(_))
   claim is_outline(result, top, @markers, tree)
   claim @hides_once(tree)

@@ -45,23 +45,29 @@ spec fn Page.branch_rows_with(self, tree: Tree, node: Int, revealed: Int) -> Int
 // Whether each branch of the tree that's on the page has a number of its own, and an exact count.
 spec fn Page.counts_branches(self, tree: Tree) -> Bool {
   opaque
-  every node, slot in @slots {
-    node == @top
-      or (reply_toward(tree.parents, node, @top) is some(head)
-        and @slots.has(head)
-        and slot.branch < @branch_rows.size
-        and @branch_rows[slot.branch] == rows_in_branch(tree, @slots.entry_list(), @top, head)
-        and every other, other_slot in @slots {
-          other == @top
-            or (other_slot.branch == slot.branch)
-              == (reply_toward(tree.parents, other, @top) == head)
-        })
-  }
+  (if @trail_end is some(end) and reply_toward(tree.parents, end, @top) is some(first) {
+    @slots.has(first)
+  })
+    and every node, slot in @slots {
+      node == @top
+        or (reply_toward(tree.parents, node, @top) is some(head)
+          and @slots.has(head)
+          and slot.branch < @branch_rows.size
+          and @branch_rows[slot.branch] >= 0
+          and @branch_rows[slot.branch] + extra_rows(tree, @top, @trail_end, head)
+            == rows_in_branch(tree, @slots.entry_list(), @top, head)
+          and every other, other_slot in @slots {
+            other == @top
+              or (other_slot.branch == slot.branch)
+                == (reply_toward(tree.parents, other, @top) == head)
+          })
+    }
 }
 
 // Placing a node adds to the rows of its own branch, and of no other.
 proof fn Page.branches_after_placing(self, before: Page, tree: Tree, node: Node) {
   require before.counts_branches(tree) and before.slots.has(@top) and before.top == @top
+  require before.trail_end == @trail_end
   require root < node < tree.parents.size and not before.slots.has(node) and @slots.has(node)
   require before.slots.has(tree.parents[node]) and @slots.has(tree.parents[node])
 
@@ -116,7 +122,8 @@ proof fn Page.branches_after_placing(self, before: Page, tree: Tree, node: Node)
 pub proof fn Page.branches_fit(self, tree: Tree) {
   require @counts_branches(tree) and @is_within_budget() and @budget.is_usable()
   claim every head: Node {
-    rows_in_branch(tree, @slots.entry_list(), @top, head) <= @budget.branch_rows
+    rows_in_branch(tree, @slots.entry_list(), @top, head)
+      <= @budget.branch_rows + extra_rows(tree, @top, @trail_end, head)
   }
 }
 
@@ -368,9 +375,125 @@ pub proof fn Page.two_rows_are_enough(self, tree: Tree) {
         and not @has_room_for(tree, node) {
       @rows + 2 > @budget.rows
         or (reply_toward(tree.parents, parent, @top) is some(head)
-          and rows_in_branch(tree, @slots.entry_list(), @top, head) + 2 > @budget.branch_rows)
+          and rows_in_branch(tree, @slots.entry_list(), @top, head) + 2
+            > @budget.branch_rows + extra_rows(tree, @top, @trail_end, head))
     }
   } by {
     tree.is_counted(node, node)
   }
+}
+
+// Whether the page has the trail down to `end` and nothing else. It's empty if that's its top.
+spec fn Page.is_just_trail(self, tree: Tree, end: Node) -> Bool {
+  slot = @slots.get(end) else return false
+  behind = count_behind(tree, @shown_earlier.keys(), @top)
+  @budget.is_usable()
+    and @rows <= @budget.rows
+    and (every node in @shown {
+      @shown_earlier.has(node) or is_within(tree.parents, end, node)
+    })
+    and if reply_toward(tree.parents, end, @top) is some(head) {
+      slot.hidden == tree.readable_below(end)
+        and slot.branch == 0
+        and @branch_rows.size == 1
+        and @branch_rows[0] == trail_rows(tree, @top, end, 0)
+        and @rows == @branch_rows[0] + Int(behind > tree.readable_within(head))
+    } else {
+      end == @top and slot.hidden == behind and @branch_rows.size == 0 and @rows == Int(behind > 0)
+    }
+}
+
+proof fn ancestor_is_shown(tree: Tree, shown: Set<Node>, node: Node, ancestor: Node) {
+  require is_connected(tree.parents, shown) and is_within(tree.parents, node, ancestor)
+  decreases node
+  claim if shown.has(node) { shown.has(ancestor) }
+
+  if node != ancestor { ancestor_is_shown(tree, shown, tree.parents[node], ancestor) }
+}
+
+// A longer trail is in the same branch, and takes no fewer rows.
+proof fn trail_only_grows(tree: Tree, top: Node, node: Node, ancestor: Node) {
+  require is_within(tree.parents, node, ancestor) and top < ancestor
+  decreases node
+  claim reply_toward(tree.parents, node, top) == reply_toward(tree.parents, ancestor, top)
+  claim trail_rows(tree, top, ancestor, 0) <= trail_rows(tree, top, node, 0)
+
+  if node != ancestor {
+    within_parent(tree, node)
+    trail_only_grows(tree, top, tree.parents[node], ancestor)
+  }
+}
+
+// A trail has every step that fits, if it ends at its target or before a step that doesn't.
+proof fn Page.trail_goes_toward(self, tree: Tree, target: Node, end: Node, refused: Node?) {
+  require is_connected(tree.parents, @shown) and is_connected(tree.parents, @shown_earlier)
+  require @shown_earlier.has(@top) and is_behind(tree, @shown_earlier.keys(), target, @top)
+  require @is_just_trail(tree, end) and @shown.has(end)
+  require end != @top and is_within(tree.parents, target, end)
+  require if refused is some(next) {
+    is_within(tree.parents, target, next)
+      and next != root
+      and tree.parents.get(next) == end
+      and not trail_fits(tree, @shown_earlier, @top, next, @budget)
+  } else {
+    end == target
+  }
+
+  claim goes_toward(tree, @shown, @shown_earlier, @top, target, @budget)
+  claim @shown.has(target) == (end == target)
+  claim every head: Node {
+    extra_rows(tree, @top, end, head) <= extra_rows(tree, @top, target, head)
+  }
+
+  trail_only_grows(tree, @top, target, end)
+  toward_is_below(tree, target, @top)
+  if reply_toward(tree.parents, end, @top) is some(first) {
+    toward_is_within(tree, end, first)
+    ancestor_is_shown(tree, @shown, end, first)
+  }
+
+  prove every node: Node {
+    if is_within(tree.parents, end, node) { is_within(tree.parents, target, node) }
+  } by {
+    tree.is_within_ancestor(target, end, node)
+  }
+
+  prove every step: Node {
+    if is_within(tree.parents, target, step) and not @shown_earlier.has(step) {
+      @shown.has(step) == trail_fits(tree, @shown_earlier, @top, step, @budget)
+    }
+  } by {
+    if step <= @top {
+      tree.ancestors_are_in_line(target, @top, step)
+      ancestor_is_shown(tree, @shown_earlier, @top, step)
+    } else if step <= end {
+      tree.ancestors_are_in_line(target, end, step)
+      ancestor_is_shown(tree, @shown, end, step)
+      trail_only_grows(tree, @top, end, step)
+    } else if refused is some(next) {
+      tree.ancestors_are_in_line(target, max(step, next), min(step, next))
+      trail_only_grows(tree, @top, step, next)
+    }
+  }
+}
+
+// Once a page has the whole trail, it may take more.
+pub proof fn Page.keeps_trail(self, before: Page, start: Page, tree: Tree, target: Node) {
+  require before.follows_toward(start, tree, target) and before.shown.has(target)
+  require @follows(before, tree) and every node in before.shown { @shown.has(node) }
+  claim @follows_toward(start, tree, target)
+
+  prove every step: Node {
+    if is_within(tree.parents, target, step) { before.shown.has(step) }
+  } by {
+    ancestor_is_shown(tree, before.shown, target, step)
+  }
+}
+
+// A trail's rows move from its branch's count to its extra rows.
+proof fn Page.branches_after_trail(self, before: Page, tree: Tree, end: Node) {
+  require before.counts_branches(tree) and before.is_just_trail(tree, end) and end != @top
+  require identical(@slots, before.slots) and @top == before.top
+  require before.trail_end is none and @trail_end == end and @branch_rows == [0]
+  claim @counts_branches(tree)
 }

@@ -1,6 +1,8 @@
 part of search
 
-// Whether `node` is in the subtree of `first`, or of a later sibling that no earlier page had.
+// In this file, `earlier` is what was shown when the search began, so it includes any trail.
+
+// Whether `node` is in the subtree of `first`, or of a later sibling that isn't in `earlier`.
 spec fn leads_to(
   first: Reply,
   node: Node,
@@ -19,9 +21,15 @@ spec fn leads_to(
 }
 
 // Whether `first` is a reply that leads only to nodes that the page doesn't have.
-spec fn is_untried(first: Reply, page: Page, tree: Tree, ranking: Ranking) -> Bool {
+spec fn is_untried(
+  first: Reply,
+  page: Page,
+  earlier: Set<Node>,
+  tree: Tree,
+  ranking: Ranking,
+) -> Bool {
   ranking.has(first) and not page.shown.has(first.node) and every node: Node {
-    if leads_to(first, node, page.shown_earlier, tree, ranking) { not page.shown.has(node) }
+    if leads_to(first, node, earlier, tree, ranking) { not page.shown.has(node) }
   }
 }
 
@@ -62,21 +70,31 @@ spec fn has_one_more(leads: [Lead], before: [Lead], added: Lead) -> Bool {
     }
 }
 
-spec fn are_valid(leads: [Lead], page: Page, tree: Tree, ranking: Ranking) -> Bool {
+spec fn are_valid(leads: [Lead], earlier: Set<Node>, tree: Tree, ranking: Ranking) -> Bool {
   every lead in leads {
     match lead {
       :comment(rank) => tree.readable.get(rank.node) == true and rank == ranking.rank_of(rank.node)
-      :replies(first) => ranking.has(first) and not page.shown_earlier.has(first.node)
+      :replies(first) => ranking.has(first) and not earlier.has(first.node)
     }
   }
 }
 
-// Whether each candidate has a lead, no node has two, and none in an unopened subtree is on the
-// page.
-spec fn lead_to_candidates(leads: [Lead], page: Page, tree: Tree, ranking: Ranking) -> Bool {
+// Whether each candidate that's sought has a lead, no node has two, none that isn't sought has any,
+// and none in an unopened subtree is on the page.
+spec fn lead_to_candidates(
+  leads: [Lead],
+  page: Page,
+  earlier: Set<Node>,
+  parents: [Node],
+  tree: Tree,
+  ranking: Ranking,
+) -> Bool {
   every node: Node {
-    unopened = subtree_leads(leads, node, page.shown_earlier, tree, ranking)
-    Int(is_candidate(page, tree, node)) <= unopened + comment_leads(leads, node) <= 1
+    unopened = subtree_leads(leads, node, earlier, tree, ranking)
+    sought = is_sought(node, earlier, parents, tree)
+    Int(sought and is_candidate(page, tree, node))
+        <= unopened + comment_leads(leads, node)
+        <= Int(sought)
       and (unopened == 0 or not page.shown.has(node))
   }
 }
@@ -89,10 +107,10 @@ spec fn is_split(
   before: [Lead],
   first: Reply,
   page: Page,
+  earlier: Set<Node>,
   tree: Tree,
   ranking: Ranking,
 ) -> Bool {
-  earlier = page.shown_earlier
   (if pending is some(reply) { reply == first or first.node <= reply.parent })
     and subtree_leads(leads, first.node, earlier, tree, ranking)
       == subtree_leads(before, first.node, earlier, tree, ranking)
@@ -112,8 +130,18 @@ proof fn leads_to_itself(first: Reply, earlier: Set<Node>, tree: Tree, ranking: 
 }
 
 // A reply leads to its own subtree, and to all that its next sibling does.
-proof fn split_at_sibling(first: Reply, next: Reply?, page: Page, tree: Tree, ranking: Ranking) {
-  require page.is_sound(tree) and ranking.matches(tree) and is_untried(first, page, tree, ranking)
+proof fn split_at_sibling(
+  first: Reply,
+  next: Reply?,
+  page: Page,
+  earlier: Set<Node>,
+  tree: Tree,
+  ranking: Ranking,
+) {
+  require page.is_sound(tree)
+    and ranking.matches(tree)
+    and is_untried(first, page, earlier, tree, ranking)
+  require every node in earlier { page.shown.has(node) }
   require if next is some(found) {
     ranking.has(found)
       and found.parent == first.parent
@@ -131,23 +159,30 @@ proof fn split_at_sibling(first: Reply, next: Reply?, page: Page, tree: Tree, ra
   }
 
   claim every node: Node {
-    Int(leads_to(first, node, page.shown_earlier, tree, ranking))
+    Int(leads_to(first, node, earlier, tree, ranking))
       == Int(is_within(tree.parents, node, first.node))
-        + Int(next is some(found) and leads_to(found, node, page.shown_earlier, tree, ranking))
+        + Int(next is some(found) and leads_to(found, node, earlier, tree, ranking))
   } by {
     toward_is_below(tree, node, first.parent)
     toward_is_within(tree, node, first.node)
     if reply_toward(tree.parents, node, first.parent) is some(sibling) {
-      prove leads_to(first, sibling, page.shown_earlier, tree, ranking)
-        == leads_to(first, node, page.shown_earlier, tree, ranking)
+      prove leads_to(first, sibling, earlier, tree, ranking)
+        == leads_to(first, node, earlier, tree, ranking)
     }
   }
 }
 
 // The first reply to a hidden node leads to each readable comment below that node, and nowhere
 // else.
-proof fn split_at_reply(first: Reply, page: Page, tree: Tree, ranking: Ranking) {
+proof fn split_at_reply(
+  first: Reply,
+  page: Page,
+  earlier: Set<Node>,
+  tree: Tree,
+  ranking: Ranking,
+) {
   require page.is_sound(tree) and ranking.matches(tree) and not page.shown.has(first.parent)
+  require every node in earlier { page.shown.has(node) }
   require every other: Reply {
     if ranking.has(other)
         and other.parent == first.parent
@@ -159,7 +194,7 @@ proof fn split_at_reply(first: Reply, page: Page, tree: Tree, ranking: Ranking) 
 
   claim every node: Node {
     is_below = node != first.parent and is_within(tree.parents, node, first.parent)
-    if leads_to(first, node, page.shown_earlier, tree, ranking) {
+    if leads_to(first, node, earlier, tree, ranking) {
       is_below
     } else {
       not (is_below and tree.readable.get(node) == true)
@@ -208,10 +243,16 @@ proof fn leads_below(
 }
 
 // A reply only leads to a candidate if its parent has room for another reply.
-proof fn candidates_need_room(first: Reply, page: Page, tree: Tree, ranking: Ranking) {
-  require page.is_sound(tree) and is_untried(first, page, tree, ranking)
+proof fn candidates_need_room(
+  first: Reply,
+  page: Page,
+  earlier: Set<Node>,
+  tree: Tree,
+  ranking: Ranking,
+) {
+  require page.is_sound(tree) and is_untried(first, page, earlier, tree, ranking)
   claim every node: Node {
-    if leads_to(first, node, page.shown_earlier, tree, ranking) and is_candidate(page, tree, node) {
+    if leads_to(first, node, earlier, tree, ranking) and is_candidate(page, tree, node) {
       page.has_room_for(tree, first.parent)
         and (page.room_under(tree, first.parent) > 0 or page.hidden_under(tree, first.parent) == 1)
     }
@@ -219,7 +260,7 @@ proof fn candidates_need_room(first: Reply, page: Page, tree: Tree, ranking: Ran
     toward_is_below(tree, node, first.parent)
     if reply_toward(tree.parents, node, first.parent) is some(sibling) {
       toward_is_within(tree, node, sibling)
-      prove leads_to(first, sibling, page.shown_earlier, tree, ranking)
+      prove leads_to(first, sibling, earlier, tree, ranking)
       page.room_for_ancestor(tree, node, sibling)
       page.room_for_reply(tree, sibling)
     }
@@ -253,13 +294,14 @@ proof fn subtree_needs_room(top: Node, page: Page, tree: Tree) {
   }
 }
 
-// On an empty page, the first hidden reply to the top leads to every candidate.
-proof fn first_leads_to_all(first: Reply?, page: Page, tree: Tree, ranking: Ranking) {
-  require page.is_sound(tree) and ranking.matches(tree) and page.is_empty()
-  require if first is some(found) { found.parent == page.top }
+// When a search begins, a node's first hidden reply leads to each readable comment that's behind
+// its marker, and to nothing that's behind another.
+proof fn first_leads_to_all(first: Reply?, parent: Node, page: Page, tree: Tree, ranking: Ranking) {
+  require page.is_sound(tree) and ranking.matches(tree) and page.shown.has(parent)
+  require if first is some(found) { found.parent == parent }
   require every other: Reply {
     if ranking.has(other)
-        and other.parent == page.top
+        and other.parent == parent
         and other.node != root
         and not page.shown.has(other.node) {
       first is some(found) and found <= other
@@ -267,17 +309,17 @@ proof fn first_leads_to_all(first: Reply?, page: Page, tree: Tree, ranking: Rank
   }
 
   claim every node: Node {
-    if first is some(found) and leads_to(found, node, page.shown_earlier, tree, ranking) {
-      not page.shown.has(node)
+    is_under = not page.shown.has(node) and nearest_shown(tree, page.shown, node) == parent
+    if first is some(found) and leads_to(found, node, page.shown, tree, ranking) {
+      is_under
     } else {
-      not is_candidate(page, tree, node)
+      not (is_under and tree.readable.get(node) == true)
     }
   } by {
     ranking.has_places(tree)
-    prove every other, _ in page.slots { other == page.top }
-    hidden_under_nearest(tree, page.shown, node, page.top)
-    toward_is_below(tree, node, page.top)
-    if reply_toward(tree.parents, node, page.top) is some(sibling)
+    hidden_under_nearest(tree, page.shown, node, parent)
+    toward_is_below(tree, node, parent)
+    if reply_toward(tree.parents, node, parent) is some(sibling)
         and tree.readable.get(node) == true {
       toward_is_within(tree, node, sibling)
       ranking.is_placed_by_best(tree, node, sibling)
@@ -289,30 +331,33 @@ proof fn best_lead_is_best_candidate(
   others: [Lead],
   rank: Rank,
   page: Page,
+  earlier: Set<Node>,
+  parents: [Node],
   tree: Tree,
   ranking: Ranking,
 ) {
-  require ranking.matches(tree) and are_valid(others + [Lead.comment(rank)], page, tree, ranking)
-  require lead_to_candidates(others + [Lead.comment(rank)], page, tree, ranking)
+  require ranking.matches(tree) and are_valid(others + [Lead.comment(rank)], earlier, tree, ranking)
+  require lead_to_candidates(others + [Lead.comment(rank)], page, earlier, parents, tree, ranking)
   require is_minimum(Lead.comment(rank), others, is_better)
   claim every node: Node {
-    if is_candidate(page, tree, node) { rank <= ranking.rank_of(node) }
+    if is_candidate(page, tree, node) and is_sought(node, earlier, parents, tree) {
+      rank <= ranking.rank_of(node)
+    }
   } by {
     // A candidate has a lead of one kind or the other, and neither comes before `rank`.
-    prove if is_candidate(page, tree, node) and node != rank.node {
-      comment_leads(others, node) + subtree_leads(others, node, page.shown_earlier, tree, ranking)
-        > 0
+    prove if is_candidate(page, tree, node)
+        and is_sought(node, earlier, parents, tree)
+        and node != rank.node {
+      comment_leads(others, node) + subtree_leads(others, node, earlier, tree, ranking) > 0
     }
 
     prove if comment_leads(others, node) > 0 { rank <= ranking.rank_of(node) }
     prove every lead in others {
-      if lead is :replies(first) and leads_to(first, node, page.shown_earlier, tree, ranking) {
+      if lead is :replies(first) and leads_to(first, node, earlier, tree, ranking) {
         rank <= ranking.rank_of(node)
       }
     } by {
-      if lead is :replies(first) {
-        leads_to_no_better(first, node, page.shown_earlier, tree, ranking)
-      }
+      if lead is :replies(first) { leads_to_no_better(first, node, earlier, tree, ranking) }
     }
   }
 }
@@ -323,11 +368,12 @@ proof fn leads_after_offering(
   rank: Rank,
   before: Page,
   page: Page,
+  earlier: Set<Node>,
+  parents: [Node],
   tree: Tree,
   ranking: Ranking,
 ) {
-  require lead_to_candidates(others + [Lead.comment(rank)], before, tree, ranking)
-  require identical(page.shown_earlier, before.shown_earlier)
+  require lead_to_candidates(others + [Lead.comment(rank)], before, earlier, parents, tree, ranking)
   require every node in page.shown {
     before.shown.has(node) or is_within(tree.parents, rank.node, node)
   }
@@ -336,9 +382,8 @@ proof fn leads_after_offering(
     if is_candidate(page, tree, node) { node != rank.node and is_candidate(before, tree, node) }
   }
 
-  claim lead_to_candidates(others, page, tree, ranking)
+  claim lead_to_candidates(others, page, earlier, parents, tree, ranking)
 
-  spec earlier = before.shown_earlier
   prove subtree_leads(others, rank.node, earlier, tree, ranking) == 0
   prove every node: Node {
     if is_within(tree.parents, rank.node, node) {
@@ -395,5 +440,47 @@ proof fn fewer_are_unopened(
 
   if end > 0 {
     fewer_are_unopened(leads, before, end - 1, earlier, tree, ranking)
+  }
+}
+
+// A node's hidden ancestors are behind the same marker as it is.
+proof fn ancestors_are_sought(node: Node, earlier: Set<Node>, tree: Tree) {
+  require is_connected(tree.parents, earlier)
+  decreases node
+  claim every above: Node {
+    if is_within(tree.parents, node, above) and not earlier.has(above) {
+      not earlier.has(node)
+        and nearest_shown(tree, earlier, above) == nearest_shown(tree, earlier, node)
+    }
+  }
+
+  if root < node < tree.parents.size { ancestors_are_sought(tree.parents[node], earlier, tree) }
+}
+
+// If a search has left no candidate behind the marker of `target`, then each one is behind another
+// of the markers that the page had before it.
+proof fn candidates_are_elsewhere(page: Page, before: Page, target: Node, tree: Tree) {
+  require page.is_no_roomier_than(before, tree) and page.is_sound(tree) and before.is_sound(tree)
+  require has_tried(page, before.shown, [target], tree)
+  claim every node: Node {
+    if is_candidate(page, tree, node) {
+      nearest = nearest_shown(tree, page.shown, node)
+      nearest != target and before.slots.has(nearest)
+    }
+  } by {
+    nearest_after_showing(tree, page.shown, before.shown, node)
+  }
+}
+
+proof fn nearest_after_showing(tree: Tree, shown: Set<Node>, earlier: Set<Node>, node: Node) {
+  require earlier.has(root) and every other in earlier { shown.has(other) }
+  decreases node
+
+  spec nearest = nearest_shown(tree, shown, node)
+  claim shown.has(nearest)
+    and nearest_shown(tree, earlier, nearest) == nearest_shown(tree, earlier, node)
+
+  if root < node < tree.parents.size {
+    nearest_after_showing(tree, shown, earlier, tree.parents[node])
   }
 }

@@ -97,3 +97,17 @@ pub proof fn Tree.readable_in_a_reply(self, top: Node) {
     }
   }
 }
+
+// Of two ancestors of a node, the later is under the earlier.
+pub proof fn Tree.ancestors_are_in_line(self, node: Node, lower: Node, upper: Node) {
+  require is_within(@parents, node, lower) and is_within(@parents, node, upper) and upper <= lower
+  decreases node
+  claim is_within(@parents, lower, upper)
+
+  if node != lower { @ancestors_are_in_line(@parents[node], lower, upper) }
+}
+
+pub proof fn Tree.is_within_ancestor(self, node: Node, lower: Node, upper: Node) {
+  require is_within(@parents, node, lower) and is_within(@parents, lower, upper)
+  claim is_within(@parents, node, upper)
+}

@@ -15,6 +15,15 @@ proof fn nearest_after_page(page: Page, tree: Tree, node: Node) {
   if node != root { nearest_after_page(page, tree, tree.parents[node]) }
 }
 
+pub proof fn View.new_view_hides_all(self, tree: Tree) {
+  require @shown.keys() == [root]
+  claim every node: Node {
+    is_in_hidden_reply(tree, @shown.keys(), node, root) == (root < node < tree.parents.size)
+  } by {
+    all_under_root(tree, node)
+  }
+}
+
 proof fn View.markers_are_apart(self, tree: Tree) {
   require @is_sound(tree)
   claim @hides_once(tree)
