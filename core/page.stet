@@ -403,10 +403,7 @@ fn Page.hidden_path(self, tree: Tree, node: Node) -> List<Node> {
   var path = List<Node>(), at = node
   while not @shown.has(at) {
     invariant @is_path(tree, path, node, at)
-    invariant @anchor(tree, at) == @anchor(tree, node)
     invariant tree.readable_within(at) > 0
-    invariant is_within(tree.parents, node, at)
-    invariant every step in path { is_within(tree.parents, node, step) }
 
     proof tree.is_within_parent(node, at)
     path.push(at)

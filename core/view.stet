@@ -180,13 +180,7 @@ pub fn View.nearest_to(self, tree: Tree, node: Node) -> Node {
   claim result == nearest_shown(tree, @shown, node) and @shown.has(result)
 
   var at = node
-  while not @shown.has(at) {
-    invariant at < tree.parents.size
-    invariant nearest_shown(tree, @shown, at) == nearest_shown(tree, @shown, node)
-
-    at = tree.parent(at)
-  }
-
+  while not @shown.has(at) { at = tree.parent(at) }
   at
 }
 

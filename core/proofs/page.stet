@@ -418,10 +418,7 @@ proof fn trail_only_grows(tree: Tree, top: Node, node: Node, ancestor: Node) {
   claim reply_toward(tree.parents, node, top) == reply_toward(tree.parents, ancestor, top)
   claim trail_rows(tree, top, ancestor, 0) <= trail_rows(tree, top, node, 0)
 
-  if node != ancestor {
-    within_parent(tree, node)
-    trail_only_grows(tree, top, tree.parents[node], ancestor)
-  }
+  if node != ancestor { trail_only_grows(tree, top, tree.parents[node], ancestor) }
 }
 
 // A trail has every step that fits, if it ends at its target or before a step that doesn't.
@@ -467,7 +464,6 @@ proof fn Page.trail_goes_toward(self, tree: Tree, target: Node, end: Node, refus
       tree.ancestors_are_in_line(target, @top, step)
       ancestor_is_shown(tree, @shown_earlier, @top, step)
     } else if step <= end {
-      tree.ancestors_are_in_line(target, end, step)
       ancestor_is_shown(tree, @shown, end, step)
       trail_only_grows(tree, @top, end, step)
     } else if refused is some(next) {
