@@ -377,7 +377,7 @@ test "each reveal goes further down a long trail, and one that's not needed stil
   expect outline(last.rows) == "8" and last.removed == []
 }
 
-test "going to a comment is refused for the first reason that applies, and costs the reader nothing" {
+test "going to a comment is refused for the first reason that applies, and changes nothing" {
   var story = branching_story()
   first = story.open(ann, smallest)
   expect outline(first) == "2 1 +8"
