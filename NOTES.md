@@ -1,7 +1,9 @@
 # Notes
 
 ## Open questions about the spec
-None.
+A resend is to have the same rows and list as the lost answer. If comments were removed or added in between, that would break rules 2, 4 and 8, so those win, as "Resending" below says.
+1. Should a resent marker have its count as it is now? It does, since rule 4 says "when I got it". One with nothing left behind it is left out, since no marker has ever said 0. If SPEC.md's "when issued" means the first sending, both could stay as they were.
+2. Should a resent list gain the removals since the lost answer? It does, reading rule 8's "by then" as the time of the resend, or its rows could go under a removed comment that's still in full. If "then" is the lost call, they could wait for the next expansion or reveal.
 
 ## Rules that must always hold
 1. I never see a reply without the comments that it answers.
@@ -14,6 +16,8 @@ None.
 8. Once I've applied the list of removals from an expansion or a reveal, no comment that had been removed by then is still in full on my screen.
 9. I'm told of a removal only once in a view, and only for a comment that I was sent in full and that really was removed.
 10. Going to a readable comment puts it on my screen under all its ancestors, at once if its trail fits the page. Otherwise every call brings me at least one comment closer, however the votes move.
+11. Once I've applied a resent answer in place of the lost one, I can go on expanding and revealing without reloading. What it repeats doesn't count as sent or told twice.
+12. A resend takes nothing readable out of my reach, and changes no other reader's view.
 
 ## Other rules
 - "Already shown" is per view. Opening the story again, or opening it at a comment, starts a new one, which may repeat comments and has no removals to tell, and the old view's markers are refused.
@@ -32,3 +36,12 @@ None.
 - A removed comment is refused as a target, even if it has readable replies or the view has it.
 - If so many placeholders lie above every hidden comment that none fits, the page has the placeholders that lead toward the best one, and a marker to go on from.
 - A call that's refused changes nothing. So a refused expansion or reveal lists no removals, and the next one that succeeds has them all.
+
+### Resending
+- A reader's last answer is that of their latest opening, expansion or reveal that succeeded, even one with no rows. It can be resent any number of times, and each counts as using the view.
+- The page isn't chosen again, and never gains a row. Only removals and new comments change it.
+- A comment of the page that's been removed since comes as a placeholder, and isn't listed.
+- A placeholder with nothing readable under it any more is left out, and so is a marker with nothing behind it. From then on, the view is as if that row had never been sent.
+- The other markers keep their ids, and count what's behind them now.
+- The list keeps all that it had, and gains the comments of earlier pages that have been removed since.
+- A target that's been removed since isn't reached.
