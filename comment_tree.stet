@@ -9,7 +9,7 @@ import ./core/page {
 }
 import ./core/ranking { Ranking }
 import ./core/tree { CommentId, Node, Tree, root }
-import ./core/view { View, later_views_are_counted, out_of_markers }
+import ./core/view { Answer, View, later_views_are_counted, out_of_markers }
 
 // The server's own number for a reader, or for a session or a tab. Each has one view of a story.
 pub type ReaderId = Int
@@ -332,6 +332,7 @@ export fn Story.open(edit self, reader: ReaderId, budget: Budget) -> List<Row> f
   proof view.new_view_hides_all(@tree)
   rows = view.show_replies(@tree, @ranking, root, none, budget, edit @next_marker)
   proof view.comments_are_readable_gains(rows, Set.of([root]), @tree)
+  view.keep_answer(Answer { rows, started_view: true })
   @views[reader] = view
   rows
 }
@@ -369,6 +370,7 @@ export fn Story.open_at(edit self, reader: ReaderId, target: CommentId, budget: 
   rows = view.show_replies(@tree, @ranking, root, node, budget, edit @next_marker)
   proof view.comments_are_readable_gains(rows, Set.of([root]), @tree)
   is_reached = view.shown.has(node)
+  view.keep_answer(Answer { rows, is_reached, started_view: true })
   @views[reader] = view
   Opening { rows, is_reached }
 }
@@ -425,6 +427,8 @@ export fn Story.expand(edit self, reader: ReaderId, marker: MarkerId, budget: Bu
   removed = view.take_removals(@tree)
   rows = view.show_replies(@tree, @ranking, top, none, budget, edit @next_marker)
   proof view.comments_are_readable_gains(rows, before.shown, @tree)
+  parent = @tree.id_unless_root(top)
+  view.keep_answer(Answer { rows, parent, used_marker: marker, removed })
   Expansion { rows, removed }
 }
 
@@ -501,6 +505,7 @@ export fn Story.reveal(edit self, reader: ReaderId, target: CommentId, budget: B
   removed = view.take_removals(@tree)
   if view.shown.has(node) {
     view.mark_used(edit @next_marker)
+    view.keep_answer(Answer { removed, is_reached: true })
     return Reveal { rows: [], parent: none, used_marker: none, removed, is_reached: true }
   }
 
@@ -509,14 +514,23 @@ export fn Story.reveal(edit self, reader: ReaderId, target: CommentId, budget: B
   used_marker = view.take_marker_under(top)
   rows = view.show_replies(@tree, @ranking, top, node, budget, edit @next_marker)
   proof view.comments_are_readable_gains(rows, before.shown, @tree)
-  parent = if top == root { none } else { some(@tree.id(top)) }
-  Reveal { rows, parent, used_marker, removed, is_reached: view.shown.has(node) }
+  parent = @tree.id_unless_root(top)
+  is_reached = view.shown.has(node)
+  view.keep_answer(Answer { rows, parent, used_marker, removed, is_reached })
+  Reveal { rows, parent, used_marker, removed, is_reached }
 }
 
 fn Story.find_target(self, target: CommentId) -> Node fails Problem {
   node = @tree.find(target) else fail :unknown_comment
   if not @tree.is_readable(node) { fail :removed_comment }
   node
+}
+
+// Returns the reader's last answer again, for a screen that never got it.
+export fn Story.resend(edit self, reader: ReaderId) -> Answer fails Problem {
+  edit view = @views.get(reader) else fail :no_view
+  view.mark_used(edit @next_marker)
+  view.last_answer
 }
 
 // Drops a reader's view, if they have one. Its markers become stale.

@@ -409,3 +409,93 @@ test "a reveal with no rows still counts as using the view" {
   expect outline(story.expand(ann, anns, smallest).rows) == "3 >+6 10"
   expect story.reveal(bo, 2, smallest) fails :no_view
 }
+
+test "a resend has the same page and markers, however the votes and picks have moved" {
+  var story = branching_story()
+  rows = story.open(ann, smallest)
+  expect outline(rows) == "2 1 +8"
+
+  story.set_score(10, 99)
+  story.set_pick(2, false)
+  for _ in 0..2 {
+    expect story.resend(ann) == Answer { rows, started_view: true }
+  }
+
+  expect outline(story.expand(ann, last_marker(rows), smallest).rows) == "10 3 >+6"
+}
+
+test "a resent expansion has its list and says where it goes, and its used marker stays stale" {
+  var story = branching_story()
+  first = story.open(ann, Budget { rows: 6, branch_rows: 3 })
+  expect outline(first) == "2 1 3 >4 >+5 10"
+
+  story.remove(1)
+  under_3 = marker_at_depth(first, 1)
+  rows = story.expand(ann, under_3, Budget { rows: 4, branch_rows: 3 }).rows
+  expect outline(rows) == ">6 >>9 >>+2 >5"
+  expect story.expand(ann, under_3, smallest) fails :stale_marker
+  expect story.resend(ann) == Answer { rows, parent: 3, used_marker: under_3, removed: [1] }
+  expect story.expand(ann, under_3, smallest) fails :stale_marker
+
+  under_6 = marker_at_depth(rows, 2)
+  third = story.expand(ann, under_6, smallest)
+  expect outline(third.rows) == ">>7 >>8" and third.removed == []
+  expect story.resend(ann) == Answer { rows: third.rows, parent: 6, used_marker: under_6 }
+}
+
+test "a resend says whether the target is reached, even for a reveal with no rows" {
+  var story = branching_story()
+  budget = Budget { rows: 4, branch_rows: 4 }
+  first = story.open_at(ann, 6, budget).rows
+  expect outline(first) == "3 >+6 +3"
+  expect story.resend(ann) == Answer { rows: first, started_view: true }
+
+  rows = story.reveal(ann, 6, budget).rows
+  expect outline(rows) == ">6 >>9 >>+2 >+2"
+  expect story.resend(ann)
+    == Answer { rows, parent: 3, used_marker: marker_at_depth(first, 1), is_reached: true }
+
+  expect story.reveal(ann, 6, budget).rows == []
+  expect story.resend(ann) == Answer { is_reached: true }
+}
+
+test "a refused call doesn't replace the last answer, and a new view does" {
+  var story = branching_story()
+  story.remove(3)
+  rows = story.open_at(ann, 4, Budget { rows: 5, branch_rows: 2 }).rows
+  expect outline(rows) == "(3) >4 >+5 2 +2"
+
+  expect story.open_at(ann, 99, smallest) fails :unknown_comment
+  expect story.reveal(ann, 3, smallest) fails :removed_comment
+  expect story.open(ann, Budget { rows: 2, branch_rows: 2 }) fails :budget_too_small
+  expect story.resend(ann) == Answer { rows, is_reached: true, started_view: true }
+
+  reloaded = story.open(ann, smallest)
+  expect outline(reloaded) == "2 1 +7"
+  expect story.resend(ann) == Answer { rows: reloaded, started_view: true }
+}
+
+test "an expansion with no rows is resent with its marker and its list" {
+  var story = top_level([1, 2, 3, 4])
+  first = story.open(ann, smallest)
+  expect outline(first) == "1 2 +2"
+
+  for id in [1, 3, 4] { story.remove(id) }
+  expect story.expand(ann, last_marker(first), smallest) == Expansion { rows: [], removed: [1] }
+  expect story.resend(ann) == Answer { used_marker: last_marker(first), removed: [1] }
+}
+
+test "a resend needs a view, and counts as using it" {
+  var story = branching_story()
+  _ = story.open(7, smallest)
+  _ = story.open(8, Budget { rows: 6, branch_rows: 3 })
+  expect story.resend(9) fails :no_view
+  expect outline(story.resend(7).rows) == "2 1 +8"
+
+  story.trim_views(1)
+  expect story.resend(8) fails :no_view
+  expect outline(story.resend(7).rows) == "2 1 +8"
+
+  story.forget(7)
+  expect story.resend(7) fails :no_view
+}

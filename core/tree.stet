@@ -66,6 +66,10 @@ pub fn Tree.find(self, id: CommentId) -> Node? { @nodes.get(id) }
 
 pub fn Tree.id(self, node: Node) -> CommentId { @ids[node] }
 
+pub fn Tree.id_unless_root(self, node: Node) -> CommentId? {
+  if node == root { none } else { @ids[node] }
+}
+
 pub fn Tree.parent(self, node: Node) -> Node { @parents[node] }
 
 // The root is at level 0, and the top-level comments are at 1.

@@ -1,6 +1,6 @@
 // What one reader has been shown of a story, and the markers that they can still expand.
 
-part proofs/view
+part answer, proofs/view
 
 import ./layout { MarkerId, Row, is_outline }
 import ./page {
@@ -22,6 +22,7 @@ pub type View {
   // The story's next marker id when this view was last used. Every use takes at least one, so
   // this is higher for a view that was used more recently.
   pub readonly last_used: Int,
+  pub readonly last_answer: Answer,
 }
 
 // Whether every node that's shown has its ancestors shown, and every marker is under a shown node
@@ -150,7 +151,13 @@ pub spec fn View.was_offered(
 }
 
 pub fn View.new() -> View {
-  View { shown: Set.of([root]), placeholders: Set(), markers: Map(), last_used: 0 }
+  View {
+    shown: Set.of([root]),
+    placeholders: Set(),
+    markers: Map(),
+    last_used: 0,
+    last_answer: Answer {},
+  }
 }
 
 // Uses a marker up, and returns the node that it was under.
@@ -184,7 +191,7 @@ pub fn View.nearest_to(self, tree: Tree, node: Node) -> Node {
   at
 }
 
-// Makes this the most recent view, for a use that sends no page.
+// Makes this the most recent view, for a use that sends no new page.
 pub fn View.mark_used(edit self, edit next_marker: MarkerId) {
   @last_used = next_marker
   next_marker = next_marker.checked_add(1) else out_of_markers()
