@@ -530,6 +530,7 @@ fn Story.find_target(self, target: CommentId) -> Node fails Problem {
 export fn Story.resend(edit self, reader: ReaderId) -> Answer fails Problem {
   edit view = @views.get(reader) else fail :no_view
   view.mark_used(edit @next_marker)
+  view.update_answer(@tree)
   view.last_answer
 }
 

@@ -499,3 +499,37 @@ test "a resend needs a view, and counts as using it" {
   story.forget(7)
   expect story.resend(7) fails :no_view
 }
+
+test "a resent marker keeps its id, and counts what's behind it now" {
+  var story = branching_story()
+  budget = Budget { rows: 4, branch_rows: 4 }
+  expect outline(story.open_at(ann, 6, budget).rows) == "3 >+6 +3"
+  lost = story.reveal(ann, 6, budget).rows
+  expect outline(lost) == ">6 >>9 >>+2 >+2"
+
+  story.remove(7)
+  story.add(11, 5)
+  story.add(12, 9)
+  rows = story.resend(ann).rows
+  expect outline(rows) == ">6 >>9 >>+1 >+3"
+  for depth in [1, 2] {
+    expect marker_at_depth(rows, depth) == marker_at_depth(lost, depth)
+  }
+
+  expect outline(story.expand(ann, marker_at_depth(rows, 2), budget).rows) == ">>8"
+  expect outline(story.expand(ann, marker_at_depth(rows, 1), budget).rows) == ">4 >5 >>11"
+}
+
+test "a marker with nothing left behind it isn't resent, and leaves the view" {
+  var story = top_level([1, 2, 3, 4])
+  lost = story.open(ann, smallest)
+  expect outline(lost) == "1 2 +2"
+
+  for id in [3, 4] { story.remove(id) }
+  expect outline(story.resend(ann).rows) == "1 2"
+  expect story.expand(ann, last_marker(lost), smallest) fails :stale_marker
+
+  story.add(5, none)
+  revealed = story.reveal(ann, 5, smallest)
+  expect outline(revealed.rows) == "5" and revealed.used_marker is none
+}

@@ -18,3 +18,44 @@ pub data Answer {
 }
 
 pub fn View.keep_answer(edit self, take answer: Answer) { @last_answer = answer }
+
+// Makes the last answer true of the story as it is now, without choosing its page again. The view
+// changes to match, as if the reader had been sent this one in the first place.
+pub fn View.update_answer(edit self, tree: Tree) {
+  nodes = Set.of(@last_answer.rows.filter_map(row => node_of(row, tree)))
+  counts = @recount_markers(nodes, tree)
+  @last_answer.rows = @last_answer.rows.filter_map(row => updated(row, counts))
+  for marker, hidden in counts {
+    if hidden == 0 { _ = @take_marker(marker) }
+  }
+}
+
+// Counts what's now behind each marker of the last page, which has these nodes.
+fn View.recount_markers(self, nodes: Set<Node>, tree: Tree) -> Map<MarkerId, Int> {
+  on_page = count_hidden_under_each(tree, nodes)
+  var counts = Map<MarkerId, Int>()
+  for row in @last_answer.rows {
+    :marker(marker) = row.content else continue
+    top = @markers[marker.id]
+
+    // Only the outermost marker stands beside comments of earlier pages, and needs the whole view.
+    counts[marker.id] = on_page.get(top) else count_hidden(tree, @shown, top)
+  }
+
+  counts
+}
+
+// Returns none if the row no longer stands for anything readable.
+fn updated(row: Row, counts: Map<MarkerId, Int>) -> Row? {
+  :marker(marker) = row.content else return row
+  hidden = counts[marker.id]
+  if hidden == 0 { return none }
+  Row { ..row, content: :marker(Marker { ..marker, hidden }) }
+}
+
+fn node_of(row: Row, tree: Tree) -> Node? {
+  match row.content {
+    :comment(id) | :placeholder(id) => tree.find(id)
+    :marker(_) => none
+  }
+}

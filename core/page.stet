@@ -254,13 +254,11 @@ pub spec fn Page.follows(self, start: Page, tree: Tree) -> Bool {
     and @trail_end == start.trail_end
 }
 
-// Starts a page of the replies to `top`, for a reader who already has the nodes in `shown`.
-pub fn Page.new(tree: Tree, take shown: Set<Node>, top: Node, budget: Budget) -> Page {
-  proved require is_connected(tree.parents, shown) and shown.has(top)
+// Counts the readable comments that a marker under `top` hides from a reader who has `shown`.
+pub fn count_hidden(tree: Tree, shown: Set<Node>, top: Node) -> Int {
+  proved require top < tree.parents.size and every node in shown { node < tree.parents.size }
   claim never panics
-  claim result.is_sound(tree) and result.rows <= 1 and result.is_new()
-  claim if budget.is_usable() { result.is_within_budget() }
-  claim result.top == top and result.budget == budget and identical(result.shown_earlier, shown)
+  claim result == count_behind(tree, shown.keys(), top)
 
   proof all_behind(tree, [], top)
   var hidden = tree.readable_below(top)
@@ -272,6 +270,29 @@ pub fn Page.new(tree: Tree, take shown: Set<Node>, top: Node, budget: Budget) ->
     if node != root and tree.parent(node) == top { hidden -= tree.readable_within(node) }
   }
 
+  hidden
+}
+
+// Does the same for a marker under each of the nodes in `shown`, all at once.
+pub fn count_hidden_under_each(tree: Tree, shown: Set<Node>) -> Map<Node, Int> {
+  var counts = Map<Node, Int>()
+  for node in shown { counts[node] = tree.readable_below(node) }
+  for node in shown {
+    if edit counts.get(tree.parent(node)) is some(hidden) { hidden -= tree.readable_within(node) }
+  }
+
+  counts
+}
+
+// Starts a page of the replies to `top`, for a reader who already has the nodes in `shown`.
+pub fn Page.new(tree: Tree, take shown: Set<Node>, top: Node, budget: Budget) -> Page {
+  proved require is_connected(tree.parents, shown) and shown.has(top)
+  claim never panics
+  claim result.is_sound(tree) and result.rows <= 1 and result.is_new()
+  claim if budget.is_usable() { result.is_within_budget() }
+  claim result.top == top and result.budget == budget and identical(result.shown_earlier, shown)
+
+  hidden = count_hidden(tree, shown, top)
   var slots = Map<Node, Slot>()
   slots[top] = Slot { hidden, branch: 0 }
   Page {

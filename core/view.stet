@@ -2,10 +2,11 @@
 
 part answer, proofs/view
 
-import ./layout { MarkerId, Row, is_outline }
+import ./layout { Marker, MarkerId, Row, is_outline }
 import ./page {
-  Budget, Page, all_under_root, count_behind, extra_rows, goes_toward, hidden_under_nearest,
-  is_behind, is_connected, is_in_hidden_reply, nearest_shown, reply_toward,
+  Budget, Page, all_under_root, count_behind, count_hidden, count_hidden_under_each, extra_rows,
+  goes_toward, hidden_under_nearest, is_behind, is_connected, is_in_hidden_reply, nearest_shown,
+  reply_toward,
 }
 import ./ranking { Ranking }
 import ./search
