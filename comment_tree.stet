@@ -370,7 +370,7 @@ export fn Story.open_at(edit self, reader: ReaderId, target: CommentId, budget: 
   rows = view.show_replies(@tree, @ranking, root, node, budget, edit @next_marker)
   proof view.comments_are_readable_gains(rows, Set.of([root]), @tree)
   is_reached = view.shown.has(node)
-  view.keep_answer(Answer { rows, is_reached, started_view: true })
+  view.keep_answer(Answer { rows, is_reached, started_view: true }, target: node)
   @views[reader] = view
   Opening { rows, is_reached }
 }
@@ -505,7 +505,7 @@ export fn Story.reveal(edit self, reader: ReaderId, target: CommentId, budget: B
   removed = view.take_removals(@tree)
   if view.shown.has(node) {
     view.mark_used(edit @next_marker)
-    view.keep_answer(Answer { removed, is_reached: true })
+    view.keep_answer(Answer { removed, is_reached: true }, target: node)
     return Reveal { rows: [], parent: none, used_marker: none, removed, is_reached: true }
   }
 
@@ -516,7 +516,7 @@ export fn Story.reveal(edit self, reader: ReaderId, target: CommentId, budget: B
   proof view.comments_are_readable_gains(rows, before.shown, @tree)
   parent = @tree.id_unless_root(top)
   is_reached = view.shown.has(node)
-  view.keep_answer(Answer { rows, parent, used_marker, removed, is_reached })
+  view.keep_answer(Answer { rows, parent, used_marker, removed, is_reached }, target: node)
   Reveal { rows, parent, used_marker, removed, is_reached }
 }
 
@@ -526,7 +526,8 @@ fn Story.find_target(self, target: CommentId) -> Node fails Problem {
   node
 }
 
-// Returns the reader's last answer again, for a screen that never got it.
+// Returns the reader's last answer again, for a screen that never got it. The page isn't chosen
+// again, but a comment that's been removed since isn't sent in full, and markers are counted anew.
 export fn Story.resend(edit self, reader: ReaderId) -> Answer fails Problem {
   edit view = @views.get(reader) else fail :no_view
   view.mark_used(edit @next_marker)

@@ -533,3 +533,54 @@ test "a marker with nothing left behind it isn't resent, and leaves the view" {
   revealed = story.reveal(ann, 5, smallest)
   expect outline(revealed.rows) == "5" and revealed.used_marker is none
 }
+
+test "a comment that's removed after its answer was lost is only resent as a placeholder" {
+  (removals, page) = each(
+    ([3], "2 1 (3) >4 >+5 10"),
+    ([1], "2 3 >4 >+5 10"),
+    ([3, 4], "2 1 (3) >+5 10"),
+    ([3, 5, 6, 7, 8, 9], "2 1 (3) >4 10"),
+    ([3, 4, 5, 6, 7, 8, 9], "2 1 10"),
+    ([1, 2, 3, 4, 5, 6, 7, 8, 9, 10], ""),
+  )
+  var story = branching_story()
+  expect outline(story.open(ann, Budget { rows: 6, branch_rows: 3 })) == "2 1 3 >4 >+5 10"
+
+  loses_resends = each(false, true)
+  for id in removals {
+    story.remove(id)
+    if loses_resends { _ = story.resend(ann) }
+  }
+
+  resent = story.resend(ann)
+  expect outline(resent.rows) == page and resent.removed == []
+
+  // The screen never had them in full, so there's nothing to tell later.
+  story.add(11, none)
+  expect story.reveal(ann, 11, smallest).removed == []
+}
+
+test "a reply to a comment that a resend left out comes under its placeholder" {
+  var story = top_level([1, 2, 3, 4])
+  marker = last_marker(story.open(ann, smallest))
+  story.remove(2)
+  expect outline(story.resend(ann).rows) == "1 +2"
+
+  story.add(5, 2)
+  expect outline(story.resend(ann).rows) == "1 +3"
+  if each(false, true) {
+    expect outline(story.expand(ann, marker, large).rows) == "3 4 (2) >5"
+  } else {
+    expect outline(story.reveal(ann, 5, large).rows) == "(2) >5 3 4"
+  }
+}
+
+test "a target that's removed after its answer was lost isn't reached" {
+  (target, page) = each((6, "3 >(6) >>+3 >+2 +3"), (4, "3 >+5 2 +2"))
+  var story = branching_story()
+  expect story.open_at(ann, target, Budget { rows: 5, branch_rows: 4 }).is_reached
+
+  story.remove(target)
+  resent = story.resend(ann)
+  expect outline(resent.rows) == page and not resent.is_reached
+}

@@ -17,17 +17,24 @@ pub data Answer {
   started_view: Bool = false,
 }
 
-pub fn View.keep_answer(edit self, take answer: Answer) { @last_answer = answer }
+pub fn View.keep_answer(edit self, take answer: Answer, target: Node? = none) {
+  @last_answer = answer
+  @last_target = target
+}
 
 // Makes the last answer true of the story as it is now, without choosing its page again. The view
 // changes to match, as if the reader had been sent this one in the first place.
 pub fn View.update_answer(edit self, tree: Tree) {
   nodes = Set.of(@last_answer.rows.filter_map(row => node_of(row, tree)))
   counts = @recount_markers(nodes, tree)
-  @last_answer.rows = @last_answer.rows.filter_map(row => updated(row, counts))
+  @last_answer.rows = @last_answer.rows.filter_map(row => updated(row, counts, tree))
   for marker, hidden in counts {
     if hidden == 0 { _ = @take_marker(marker) }
   }
+
+  @take_back_removed(nodes, tree)
+  @last_answer.is_reached =
+    @last_target is some(node) and @shown.has(node) and tree.is_readable(node)
 }
 
 // Counts what's now behind each marker of the last page, which has these nodes.
@@ -45,17 +52,38 @@ fn View.recount_markers(self, nodes: Set<Node>, tree: Tree) -> Map<MarkerId, Int
   counts
 }
 
+// Remembers that the reader gets each removed one of `nodes` as a placeholder, or not at all. One
+// that's left out mustn't stay in the view, or a later reply would be revealed without it.
+fn View.take_back_removed(edit self, nodes: Set<Node>, tree: Tree) {
+  for node in nodes {
+    if tree.readable_within(node) == 0 {
+      @shown.swap_remove(node)
+      @placeholders.swap_remove(node)
+    } else if not tree.is_readable(node) {
+      @placeholders.add(node)
+    }
+  }
+}
+
 // Returns none if the row no longer stands for anything readable.
-fn updated(row: Row, counts: Map<MarkerId, Int>) -> Row? {
-  :marker(marker) = row.content else return row
-  hidden = counts[marker.id]
-  if hidden == 0 { return none }
-  Row { ..row, content: :marker(Marker { ..marker, hidden }) }
+fn updated(row: Row, counts: Map<MarkerId, Int>, tree: Tree) -> Row? {
+  match row.content {
+    :comment(id) | :placeholder(id) => {
+      node = tree.node(id)
+      if tree.readable_within(node) == 0 { return none }
+      layout.row_of(tree, node)
+    }
+    :marker(marker) => {
+      hidden = counts[marker.id]
+      if hidden == 0 { return none }
+      Row { ..row, content: :marker(Marker { ..marker, hidden }) }
+    }
+  }
 }
 
 fn node_of(row: Row, tree: Tree) -> Node? {
   match row.content {
-    :comment(id) | :placeholder(id) => tree.find(id)
+    :comment(id) | :placeholder(id) => tree.node(id)
     :marker(_) => none
   }
 }

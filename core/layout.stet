@@ -215,7 +215,7 @@ pub fn rows(page: Page, tree: Tree, first_marker: MarkerId) -> List<Row> {
   numbered.map(((_, row)) => row)
 }
 
-fn row_of(tree: Tree, node: Node) -> Row {
+pub fn row_of(tree: Tree, node: Node) -> Row {
   id = tree.id(node)
   content: Content = if tree.is_readable(node) { :comment(id) } else { :placeholder(id) }
   Row { depth: tree.level(node) - 1, content }

@@ -64,6 +64,8 @@ pub fn Tree.new() -> Tree {
 
 pub fn Tree.find(self, id: CommentId) -> Node? { @nodes.get(id) }
 
+pub fn Tree.node(self, id: CommentId) -> Node { @nodes[id] }
+
 pub fn Tree.id(self, node: Node) -> CommentId { @ids[node] }
 
 pub fn Tree.id_unless_root(self, node: Node) -> CommentId? {

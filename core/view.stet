@@ -24,6 +24,8 @@ pub type View {
   // this is higher for a view that was used more recently.
   pub readonly last_used: Int,
   pub readonly last_answer: Answer,
+  // The comment that the last answer went toward, if any.
+  pub readonly last_target: Node?,
 }
 
 // Whether every node that's shown has its ancestors shown, and every marker is under a shown node
@@ -158,6 +160,7 @@ pub fn View.new() -> View {
     markers: Map(),
     last_used: 0,
     last_answer: Answer {},
+    last_target: none,
   }
 }
 
