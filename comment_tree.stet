@@ -527,7 +527,8 @@ fn Story.find_target(self, target: CommentId) -> Node fails Problem {
 }
 
 // Returns the reader's last answer again, for a screen that never got it. The page isn't chosen
-// again, but a comment that's been removed since isn't sent in full, and markers are counted anew.
+// again, but its markers are counted anew. A comment that's been removed since isn't sent in full,
+// and joins the list if it's on an earlier page.
 export fn Story.resend(edit self, reader: ReaderId) -> Answer fails Problem {
   edit view = @views.get(reader) else fail :no_view
   view.mark_used(edit @next_marker)

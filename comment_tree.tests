@@ -584,3 +584,17 @@ test "a target that's removed after its answer was lost isn't reached" {
   resent = story.resend(ann)
   expect outline(resent.rows) == page and not resent.is_reached
 }
+
+test "a resent list gains what's been removed from earlier pages, in the order of their reports" {
+  var story = branching_story()
+  first = story.open(ann, Budget { rows: 6, branch_rows: 3 })
+  story.remove(4)
+  lost = story.expand(ann, marker_at_depth(first, 1), Budget { rows: 4, branch_rows: 3 })
+  expect outline(lost.rows) == ">6 >>9 >>+2 >5" and lost.removed == [4]
+
+  for id in [10, 6, 3] { story.remove(id) }
+  resent = story.resend(ann)
+  expect outline(resent.rows) == ">(6) >>9 >>+2 >5" and resent.removed == [3, 4, 10]
+  expect story.resend(ann) == resent
+  expect story.expand(ann, marker_at_depth(resent.rows, 2), smallest).removed == []
+}

@@ -33,6 +33,7 @@ pub fn View.update_answer(edit self, tree: Tree) {
   }
 
   @take_back_removed(nodes, tree)
+  @list_new_removals(tree)
   @last_answer.is_reached =
     @last_target is some(node) and @shown.has(node) and tree.is_readable(node)
 }
@@ -63,6 +64,15 @@ fn View.take_back_removed(edit self, nodes: Set<Node>, tree: Tree) {
       @placeholders.add(node)
     }
   }
+}
+
+// Adds to the last answer's list, and keeps what's there, since any resend may be lost too.
+fn View.list_new_removals(edit self, tree: Tree) {
+  removed = @take_removals(tree)
+  if removed.is_empty() { return }
+
+  @last_answer.removed.append(removed)
+  @last_answer.removed.sort_by_int(id => tree.node(id))
 }
 
 // Returns none if the row no longer stands for anything readable.
