@@ -63,6 +63,25 @@ pub fn page_to(
   draw(comments, earlier, chosen, top)
 }
 
+// Returns a line of a lost page as it's resent, or none if it's left out. The reader would have had
+// the comments in `shown`.
+pub fn resent(comments: [Comment], shown: [Int], line: Line) -> Line? {
+  item: Item = match line.item {
+    :comment(id) | :placeholder(id) => {
+      readable = behind(comments, [], none)
+      if not readable.any(other => path_to(comments, other).has(id)) { return none }
+      if comments[id].is_removed { :placeholder(id) } else { :comment(id) }
+    }
+    :marker(top, _) => {
+      hidden = behind(comments, shown, top).size
+      if hidden == 0 { return none }
+      :marker(top, hidden)
+    }
+  }
+
+  Line { ..line, item }
+}
+
 // Returns the removals to list, for a reader whose screen has the comments in `in_full`.
 pub fn removals(comments: [Comment], in_full: [Int]) -> List<Int> {
   List.filled_by(comments.size, id => id).filter(id => comments[id].is_removed and in_full.has(id))

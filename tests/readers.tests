@@ -6,7 +6,11 @@ import /comment_tree { Story }
 import /core/layout { MarkerId, Row }
 import /core/page { Budget }
 import /core/tree { CommentId }
+import /core/view { Answer }
 import ./model { Comment, Line }
+
+// A reader's last answer, in the model's ids, and their screen from just before it.
+type LastCall { answer: Answer = Answer {}, before: List<Row> = [], target: Int? = none }
 
 type World {
   story: Story,
@@ -16,6 +20,7 @@ type World {
   // A reader's screen is their first page, with each expansion or reveal put in its place, and a
   // placeholder for each comment that one listed as removed. Its rows have the model's ids.
   screens: List<List<Row>>,
+  last_calls: List<LastCall>,
   // The readers who have a view, ending with the one who used theirs last.
   recent: List<Int>,
   // Every marker that any reader was ever given.
@@ -28,6 +33,7 @@ fn World.new() -> World {
     comments: [],
     story_ids: [],
     screens: [[], [], []],
+    last_calls: List.filled(3, LastCall {}),
     recent: [],
     issued: Set(),
   }
@@ -73,6 +79,7 @@ fn World.open(edit self, reader: Int, budget: Budget) {
   rows = @with_model_ids(@story.open(reader, budget))
   expected = model.page(@comments, [], none, budget.rows, budget.branch_rows)
   expect lines_of(rows, 0) == expected
+  @last_calls[reader] = LastCall { answer: Answer { rows, started_view: true } }
   @screens[reader] = rows
   @note_page(reader, rows)
   @check_screen(reader)
@@ -92,6 +99,8 @@ fn World.expand(edit self, reader: Int, budget: Budget, edit rng: random.Rng) ->
   removed = expansion.removed.map(id => @model_id(id))
   expect removed == model.removals(@comments, ids_in_full(screen))
 
+  answer = Answer { rows, parent: above(screen, at), used_marker: marker.id, removed }
+  @last_calls[reader] = LastCall { answer, before: screen }
   @screens[reader] = screen[..at] + rows + screen[at + 1..]
   for id in removed { @apply_removal(reader, id) }
   @note_page(reader, rows)
@@ -104,6 +113,7 @@ fn World.open_at(edit self, reader: Int, target: Int, budget: Budget) {
   rows = @with_model_ids(opening.rows)
   expect lines_of(rows, 0) == model.page_to(@comments, [], target, budget.rows, budget.branch_rows)
   expect opening.is_reached == ids_in_full(rows).has(target)
+  @last_calls[reader] = LastCall { answer: Answer { rows, started_view: true }, target }
   @screens[reader] = rows
   @note_page(reader, rows)
   @check_screen(reader)
@@ -130,10 +140,41 @@ fn World.reveal(edit self, reader: Int, target: Int, budget: Budget) {
   removed = revealed.removed.map(id => @model_id(id))
   expect removed == model.removals(@comments, ids_in_full(before))
 
+  answer = Answer { rows, parent, used_marker: revealed.used_marker, removed }
+  @last_calls[reader] = LastCall { answer, before, target }
   @screens[reader] = before[..start] + rows + before[end..]
   for id in removed { @apply_removal(reader, id) }
   expect revealed.is_reached == ids_in_full(@screens[reader]).has(target)
   @note_page(reader, rows)
+  @check_screen(reader)
+}
+
+// Puts the screen back as it was before the last answer, and applies the resent one in its place.
+fn World.resend(edit self, reader: Int) {
+  LastCall { answer: lost, before, target } = @last_calls[reader]
+  resent = @story.resend(reader)
+  expect resent.parent.map(id => @model_id(id)) == lost.parent
+  expect resent.used_marker == lost.used_marker and resent.started_view == lost.started_view
+
+  rows = @with_model_ids(resent.rows)
+  end = end_of_replies(before, lost.parent)
+  start = end - Int(lost.used_marker is not none)
+  var expected = List<Line>(), kept = List<Row>()
+  for at, line in lines_of(before[..start] + lost.rows, start) {
+    expected.push(model.resent(@comments, ids(before + lost.rows), line) else continue)
+    kept.push(lost.rows[at])
+  }
+
+  expect lines_of(before[..start] + rows, start) == expected
+  expect marker_ids(rows) == marker_ids(kept)
+  removed = resent.removed.map(id => @model_id(id))
+  expect removed == model.removals(@comments, ids_in_full(before))
+
+  @last_calls[reader].answer.rows = rows
+  @screens[reader] = before[..start] + rows + before[end..]
+  for id in removed { @apply_removal(reader, id) }
+  expect resent.is_reached == (target is some(id) and ids_in_full(@screens[reader]).has(id))
+  @note_page(reader, [])
   @check_screen(reader)
 }
 
@@ -451,5 +492,39 @@ test "each reveal brings a reader closer to a deep comment, while votes and repl
     world.vote(rng.below(world.comments.size), edit rng)
     world.add(rng.below(world.comments.size), edit rng)
     world.reveal(0, target, any_budget(edit rng))
+  }
+}
+
+test "a reader whose answers go missing loses nothing, while the story changes in between" (
+  seed: u32,
+) {
+  set_time_limit(120s)
+  var rng = random.new(seed), world = World.new()
+  for _ in 0..=rng.below(60) { world.change_at_random(edit rng) }
+
+  for _ in 0..12 {
+    reader = rng.below(world.screens.size)
+    budget = any_budget(edit rng)
+    if rng.below(8) == 0 {
+      world.open(reader, budget)
+    } else if rng.below(3) == 0 or not world.expand(reader, budget, edit rng) {
+      world.follow_link(reader, budget, edit rng)
+    }
+
+    for _ in 0..rng.below(4) {
+      unlucky = rng.choice(world.recent) else break
+      for _ in 0..rng.below(4) { world.change_at_random(edit rng) }
+      for id in ids(world.screens[unlucky]) {
+        if rng.below(12) == 0 { world.remove(id) }
+      }
+
+      in_reach = world.in_reach(unlucky)
+      world.resend(unlucky)
+      expect world.in_reach(unlucky) == in_reach
+    }
+
+    if rng.below(6) == 0 { world.trim_views(1 + rng.below(2)) }
+    if not world.recent.has(reader) { expect world.story.resend(reader) fails :no_view }
+    world.send_stale_markers(reader, budget)
   }
 }
