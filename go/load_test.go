@@ -204,6 +204,8 @@ func TestPagesLeaveNoMemoryBehind(t *testing.T) {
 			check(t, err)
 			_, err = s.Reveal(reader, CommentID(999-reader), fullPage)
 			check(t, err)
+			_, err = s.Resend(reader)
+			check(t, err)
 		}
 		check(t, s.TrimViews(0))
 		return uint64(s.handle.heap.size)
@@ -223,6 +225,9 @@ func TestListsOfRemovalsLeaveNoMemoryBehind(t *testing.T) {
 		for reader, marker := range markers {
 			if _, removed, err := s.Expand(ReaderID(reader), marker, fullPage); len(removed) != 99 {
 				t.Fatal(removed, err)
+			}
+			if answer, err := s.Resend(ReaderID(reader)); len(answer.Removed) != 99 {
+				t.Fatal(answer.Removed, err)
 			}
 		}
 		check(t, s.TrimViews(0))

@@ -65,6 +65,15 @@ type Reveal struct {
 	Reached bool
 }
 
+// Answer is a reader's last opening, expansion or reveal, as it's resent.
+type Answer struct {
+	// Reveal says where the rows go and what to change, whichever call it was. Reached is false if
+	// the call had no target, or that has since been removed.
+	Reveal
+	// StartedView says whether it was an opening, whose rows replace the whole screen.
+	StartedView bool
+}
+
 func (b Budget) toC() *C.comment_tree_Budget {
 	return &C.comment_tree_Budget{rows: C.int64_t(b.Rows), branch_rows: C.int64_t(b.BranchRows)}
 }
@@ -91,6 +100,17 @@ func copyReveal(reveal *C.comment_tree_Reveal) Reveal {
 		copied.Marker, copied.UsedMarker = MarkerID(reveal.used_marker.value), true
 	}
 	return copied
+}
+
+func copyAnswer(answer *C.comment_tree_Answer) Answer {
+	reveal := C.comment_tree_Reveal{
+		rows:        answer.rows,
+		parent:      answer.parent,
+		used_marker: answer.used_marker,
+		removed:     answer.removed,
+		is_reached:  answer.is_reached,
+	}
+	return Answer{Reveal: copyReveal(&reveal), StartedView: bool(answer.started_view)}
 }
 
 func copyIDs(from []C.int64_t) []CommentID {

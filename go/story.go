@@ -233,6 +233,33 @@ func (s *Story) Reveal(reader ReaderID, target CommentID, budget Budget) (Reveal
 	return reveal, nil
 }
 
+// Resend returns the answer of the reader's latest Open, OpenAt, Expand or Reveal that succeeded.
+// Call it only if that never reached the screen, which has to apply this one in its place.
+//
+// The page isn't chosen again, and its markers keep their ids. But they're counted anew, a comment
+// that's been removed since is a placeholder, and a row that no longer stands for anything readable
+// is left out. Removed also gains the comments of earlier pages that have been removed since.
+func (s *Story) Resend(reader ReaderID) (Answer, error) {
+	var out C.comment_tree_AnswerOrProblem
+	var answer Answer
+	err := s.call(func(h *C.handle) status {
+		ended := C.comment_tree_try_Story_resend(&h.heap, &h.story, C.int64_t(reader), &out)
+		if ended != C.comment_tree_RETURNED || out.kind != C.comment_tree_AnswerOrProblem_ok {
+			return ended
+		}
+		returned := (*C.comment_tree_Answer)(unsafe.Pointer(&out.anon0))
+		answer = copyAnswer(returned)
+		return C.comment_tree_try_drop_Answer(&h.heap, returned)
+	})
+	if err != nil {
+		return Answer{}, err
+	}
+	if out.kind != C.comment_tree_AnswerOrProblem_ok {
+		return Answer{}, refusal(unsafe.Pointer(&out.anon0))
+	}
+	return answer, nil
+}
+
 // Forget drops a reader's view, if they have one. Its markers become stale.
 func (s *Story) Forget(reader ReaderID) error {
 	return s.call(func(h *C.handle) status {

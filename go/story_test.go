@@ -3,6 +3,7 @@ package commenttree
 import (
 	"errors"
 	"math"
+	"reflect"
 	"slices"
 	"testing"
 )
@@ -93,6 +94,37 @@ func TestARevealSaysWhereItsRowsGo(t *testing.T) {
 	expect(5, Reveal{Removed: []CommentID{2}, Reached: true})
 }
 
+func TestAResendSaysWhatTheLostAnswerDid(t *testing.T) {
+	s := newStory(t)
+	check(t, s.Post(0), s.Reply(1, 0), s.Reply(2, 1))
+	expect := func(want Answer) {
+		t.Helper()
+		if got, err := s.Resend(7); !reflect.DeepEqual(got, want) {
+			t.Fatalf("resent %+v and %v, want %+v", got, err, want)
+		}
+	}
+
+	first, err := s.Open(7, Budget{Rows: 3, BranchRows: 2})
+	check(t, err)
+	expect(Answer{Reveal: Reveal{Rows: first, Removed: []CommentID{}}, StartedView: true})
+
+	check(t, s.Remove(0))
+	marker := first[1].Marker
+	rows, _, err := s.Expand(7, marker, small)
+	check(t, err)
+	expansion := Reveal{Rows: rows, HasParent: true, Marker: marker, UsedMarker: true, Removed: []CommentID{0}}
+	expect(Answer{Reveal: expansion})
+
+	check(t, s.Remove(1))
+	expansion.Rows[0].Kind = Placeholder
+	expect(Answer{Reveal: expansion})
+
+	check(t, s.Reply(3, 2))
+	reveal, err := s.Reveal(7, 3, small)
+	check(t, err)
+	expect(Answer{Reveal: reveal})
+}
+
 func TestRefusalsLeaveTheStoryUsable(t *testing.T) {
 	s := newStory(t)
 	check(t, s.Post(1), s.Post(3), s.Remove(3))
@@ -100,6 +132,7 @@ func TestRefusalsLeaveTheStoryUsable(t *testing.T) {
 	_, tooSmall := s.Open(7, Budget{})
 	_, _, deadLink := s.OpenAt(7, 3, small)
 	_, neverOpened := s.Reveal(7, 1, small)
+	_, nothingSent := s.Resend(7)
 	for i, c := range []struct{ got, want error }{
 		{s.Post(1), ErrDuplicateComment},
 		{s.Reply(2, 9), ErrUnknownParent},
@@ -111,6 +144,7 @@ func TestRefusalsLeaveTheStoryUsable(t *testing.T) {
 		{tooSmall, ErrBudgetTooSmall},
 		{deadLink, ErrRemovedComment},
 		{neverOpened, ErrNoView},
+		{nothingSent, ErrNoView},
 		{s.Reply(2, 1), nil},
 	} {
 		if c.got != c.want {
