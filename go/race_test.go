@@ -229,6 +229,73 @@ func TestRevealsAndExpansionsAtOnceSendEachCommentOnce(t *testing.T) {
 	}
 }
 
+// Every first answer is lost, and some resends are too. Each reader is also a moderator.
+func TestManyReadersGoOnFromResendsWhileCommentsAreRemoved(t *testing.T) {
+	const size = 3000
+	s, parents := build(t, size, newsroom)
+	var begun, finished [size]atomic.Bool
+
+	var readers sync.WaitGroup
+	for reader := range ReaderID(6) {
+		seen := make([]Kind, size)
+		resend := func(lost []Row, err error) []MarkerID {
+			var answer Answer
+			var due []CommentID
+			for range 1 + rand.IntN(3) {
+				for _, row := range lost {
+					if row.Kind == Comment && rand.IntN(40) == 0 {
+						begun[row.ID].Store(true)
+						err = errors.Join(err, s.Remove(row.ID))
+						finished[row.ID].Store(true)
+					}
+					if row.Kind == Comment && finished[row.ID].Load() {
+						due = append(due, row.ID)
+					}
+				}
+				if err == nil {
+					answer, err = s.Resend(reader)
+				}
+			}
+			if err != nil {
+				t.Error(err)
+			}
+
+			for _, id := range answer.Removed {
+				if seen[id] != Comment || !begun[id].Load() {
+					t.Errorf("reader %d was wrongly told of comment %d", reader, id)
+				}
+				seen[id] = Placeholder
+			}
+			for _, row := range answer.Rows {
+				if row.Kind == Marker {
+					continue
+				}
+				if parent := parents[row.ID]; seen[row.ID] != 0 || parent >= 0 && seen[parent] == 0 {
+					t.Errorf("reader %d got comment %d twice, or before its parent", reader, row.ID)
+				}
+				if row.Kind == Comment && slices.Contains(due, row.ID) {
+					t.Errorf("reader %d was resent removed comment %d", reader, row.ID)
+				}
+				seen[row.ID] = row.Kind
+			}
+			return markersOf(answer.Rows)
+		}
+
+		readers.Go(func() {
+			for markers := resend(s.Open(reader, shortPage)); len(markers) > 0; markers = markers[1:] {
+				lost, _, err := s.Expand(reader, markers[0], shortPage)
+				markers = append(markers, resend(lost, err)...)
+			}
+			for id, kind := range seen {
+				if kind != Comment && !begun[id].Load() {
+					t.Errorf("reader %d never got comment %d", reader, id)
+				}
+			}
+		})
+	}
+	readers.Wait()
+}
+
 func TestTrimmingSparesThoseWhoAreReading(t *testing.T) {
 	const active, idle = 6, 300
 	s, parents := build(t, 500, newsroom)

@@ -221,3 +221,40 @@ func TestOpeningAtADeepCommentIsAboutAsQuickAsOpeningAShallowStory(t *testing.T)
 		}
 	}
 }
+
+func TestResendingIsNoSlowerThanTheCallThatWasLost(t *testing.T) {
+	const readers = 200
+	s, _ := build(t, 100_000, newsroom)
+	var markers [readers]MarkerID
+
+	// The two take turns, so that a busy machine slows them alike.
+	compare := func(name string, call func(reader int) error) {
+		slower := 0
+		for reader := range readers {
+			start := time.Now()
+			check(t, call(reader))
+			lost := time.Now()
+			_, err := s.Resend(ReaderID(reader))
+			check(t, err)
+			if time.Since(lost) > lost.Sub(start) {
+				slower++
+			}
+		}
+		if slower > readers/2 {
+			t.Errorf("resending was slower than %s for %d of %d readers", name, slower, readers)
+		}
+	}
+
+	for _, first := range []Budget{fullPage, {2000, 15}} {
+		compare("opening", func(reader int) error {
+			rows, err := s.Open(ReaderID(reader), first)
+			check(t, err)
+			markers[reader] = rows[len(rows)-1].Marker
+			return nil
+		})
+		compare("expanding", func(reader int) error {
+			_, _, err := s.Expand(ReaderID(reader), markers[reader], fullPage)
+			return err
+		})
+	}
+}
