@@ -87,6 +87,13 @@ func run(out io.Writer) {
 	linked, reached, err := story.OpenAt(friend, 5, budget)
 	must(err)
 	show(out, fmt.Sprintf("A friend opens the story at Ann's last reply (reached: %t):", reached), linked)
+
+	_, _, err = story.Expand(friend, linked[len(linked)-1].Marker, budget) // This never arrives.
+	must(err)
+	must(story.SetScore(12, 900))
+	must(story.Remove(10))
+	linked = resend(story, friend, linked)
+	show(out, "The friend's expansion is lost. Hal is voted up and Flo removed before it's resent:", linked)
 }
 
 func isMarker(row commenttree.Row) bool { return row.Kind == commenttree.Marker }
@@ -105,22 +112,38 @@ func reveal(story *commenttree.Story, screen []commenttree.Row, target commenttr
 	for {
 		page, err := story.Reveal(reader, target, budget)
 		must(err)
-		applyRemovals(screen, page.Removed)
-
-		end := len(screen)
-		if page.HasParent {
-			end = endOfReplies(screen, page.Parent)
-		}
-		screen = slices.Insert(screen, end, page.Rows...)
-		if page.UsedMarker {
-			screen = slices.DeleteFunc(screen, func(row commenttree.Row) bool {
-				return isMarker(row) && row.Marker == page.Marker
-			})
-		}
+		screen = apply(screen, page)
 		if page.Reached {
 			return screen
 		}
 	}
+}
+
+// resend applies a reader's last answer to a screen that never got it.
+func resend(story *commenttree.Story, who commenttree.ReaderID, screen []commenttree.Row) []commenttree.Row {
+	answer, err := story.Resend(who)
+	must(err)
+	if answer.StartedView {
+		return answer.Rows
+	}
+	return apply(screen, answer.Reveal)
+}
+
+// apply puts a page's rows where it says, and applies its list of removals.
+func apply(screen []commenttree.Row, page commenttree.Reveal) []commenttree.Row {
+	applyRemovals(screen, page.Removed)
+
+	end := len(screen)
+	if page.HasParent {
+		end = endOfReplies(screen, page.Parent)
+	}
+	screen = slices.Insert(screen, end, page.Rows...)
+	if page.UsedMarker {
+		screen = slices.DeleteFunc(screen, func(row commenttree.Row) bool {
+			return isMarker(row) && row.Marker == page.Marker
+		})
+	}
+	return screen
 }
 
 // endOfReplies returns the position just after all that the screen has under a comment.

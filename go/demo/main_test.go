@@ -75,4 +75,20 @@ func Example() {
 	//     Di: I inspected it. Here is what the load tests mean.
 	//       Ed: Thank you, that's clearer than the article.
 	//   [5 more]
+	//
+	// The friend's expansion is lost. Hal is voted up and Flo removed before it's resent:
+	//   Ann: The new bridge is ten years overdue.
+	//     Bo: And twice its budget.
+	//       [removed]
+	//         Bo: Somebody had to.
+	//           Ann: Nobody had to.
+	//             Bo: Did too.
+	//   [removed]
+	//     Di: I inspected it. Here is what the load tests mean.
+	//       Ed: Thank you, that's clearer than the article.
+	//   Jo: It has no cycle lane.
+	//   [removed]
+	//     Gus: From March.
+	//     Lee: And the night bus from June.
+	//   Hal: I'll miss the ferry.
 }
