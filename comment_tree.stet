@@ -64,6 +64,8 @@ pub type Story { tree: Tree, ranking: Ranking, views: Map<ReaderId, View>, next_
   claim every _, view in @views { view.is_sound(@tree) }
   // No reader has a placeholder for a comment that's still readable.
   claim every _, view in @views { view.has_true_placeholders(@tree) }
+  // Every reader's last answer can be resent.
+  claim every _, view in @views { view.ends_with_its_answer(@tree) }
   // No marker's number is ever used again, so one that's stale stays stale.
   claim every _, view in @views { view.has_markers_below(@next_marker) }
   claim every method {
@@ -204,6 +206,13 @@ spec fn Story.lists_removals(
   }
 }
 
+// Whether `answer` is the one to resend to the reader, from a call that may have had a target.
+spec fn Story.keeps_answer(self, reader: ReaderId, answer: Answer, target: CommentId?) -> Bool {
+  @views.get(reader) is some(view)
+    and view.last_answer == answer
+    and view.last_target == if target is some(id) { @tree.find(id) } else { none }
+}
+
 // Whether the comments and every other reader's view are as they were in `before`.
 spec fn Story.changed_only(self, reader: ReaderId, before: Story) -> Bool {
   identical(@tree, before.tree) and every other: ReaderId {
@@ -257,6 +266,10 @@ export fn Story.add(edit self, id: CommentId, parent: CommentId?) fails Problem 
 
   node = @tree.add(id, parent_node)
   proof toward_after_adding((old @tree).parents, parent_node)
+  prove every _, view in @views { view.ends_with_its_answer(@tree) } by {
+    view.answer_after_adding(old @tree, @tree)
+  }
+
   @ranking.add(@tree, node)
 }
 
@@ -323,6 +336,10 @@ export fn Story.open(edit self, reader: ReaderId, budget: Budget) -> List<Row> f
   }
 
   claim if succeeds { @starts_view(result, reader, old @next_marker) }
+  claim if succeeds {
+    @keeps_answer(reader, Answer { rows: result, started_view: true }, none)
+  }
+
   claim if succeeds { @is_most_recent(reader) }
   claim @changed_only(reader, old self)
 
@@ -333,6 +350,7 @@ export fn Story.open(edit self, reader: ReaderId, budget: Budget) -> List<Row> f
   rows = view.show_replies(@tree, @ranking, root, none, budget, edit @next_marker)
   proof view.comments_are_readable_gains(rows, Set.of([root]), @tree)
   view.keep_answer(Answer { rows, started_view: true })
+  proof view.page_ends_view(root, Set.of([root]), old @next_marker, @tree)
   @views[reader] = view
   rows
 }
@@ -359,6 +377,14 @@ export fn Story.open_at(edit self, reader: ReaderId, target: CommentId, budget: 
 
   claim if succeeds { @starts_view(result.rows, reader, old @next_marker) }
   claim if succeeds { result.is_reached == @shows_in_full(reader, target) }
+  claim if succeeds {
+    @keeps_answer(
+      reader,
+      Answer { rows: result.rows, is_reached: result.is_reached, started_view: true },
+      target,
+    )
+  }
+
   claim if succeeds { @is_most_recent(reader) }
   claim @changed_only(reader, old self)
 
@@ -371,6 +397,7 @@ export fn Story.open_at(edit self, reader: ReaderId, target: CommentId, budget: 
   proof view.comments_are_readable_gains(rows, Set.of([root]), @tree)
   is_reached = view.shown.has(node)
   view.keep_answer(Answer { rows, is_reached, started_view: true }, target: node)
+  proof view.page_ends_view(root, Set.of([root]), old @next_marker, @tree)
   @views[reader] = view
   Opening { rows, is_reached }
 }
@@ -416,6 +443,13 @@ export fn Story.expand(edit self, reader: ReaderId, marker: MarkerId, budget: Bu
     @lists_removals(result.rows, result.removed, reader, old self)
   }
 
+  claim if succeeds {
+    parent = @views[reader].last_answer.parent
+    answer = Answer { rows: result.rows, parent, used_marker: marker, removed: result.removed }
+    @keeps_answer(reader, answer, none)
+      and before.markers[marker] == (if parent is some(id) { @tree.find(id) } else { root })
+  }
+
   claim if succeeds { @replaces_marker(result.rows, marker, reader, old self) }
   claim if succeeds { @is_most_recent(reader) }
   claim @changed_only(reader, old self)
@@ -429,6 +463,7 @@ export fn Story.expand(edit self, reader: ReaderId, marker: MarkerId, budget: Bu
   proof view.comments_are_readable_gains(rows, before.shown, @tree)
   parent = @tree.id_unless_root(top)
   view.keep_answer(Answer { rows, parent, used_marker: marker, removed })
+  proof view.page_ends_view(top, before.shown, old @next_marker, @tree)
   Expansion { rows, removed }
 }
 
@@ -495,6 +530,18 @@ export fn Story.reveal(edit self, reader: ReaderId, target: CommentId, budget: B
     @replaces_marker(result.rows, result.used_marker, reader, old self)
   }
 
+  claim if succeeds {
+    answer = Answer {
+      rows: result.rows,
+      parent: result.parent,
+      used_marker: result.used_marker,
+      removed: result.removed,
+      is_reached: result.is_reached,
+    }
+
+    @keeps_answer(reader, answer, target)
+  }
+
   claim if succeeds { @is_most_recent(reader) }
   claim @changed_only(reader, old self)
 
@@ -517,6 +564,7 @@ export fn Story.reveal(edit self, reader: ReaderId, target: CommentId, budget: B
   parent = @tree.id_unless_root(top)
   is_reached = view.shown.has(node)
   view.keep_answer(Answer { rows, parent, used_marker, removed, is_reached }, target: node)
+  proof view.page_ends_view(top, before.shown, old @next_marker, @tree)
   Reveal { rows, parent, used_marker, removed, is_reached }
 }
 
@@ -530,6 +578,51 @@ fn Story.find_target(self, target: CommentId) -> Node fails Problem {
 // again, but its markers are counted anew. A comment that's been removed since isn't sent in full,
 // and joins the list if it's on an earlier page.
 export fn Story.resend(edit self, reader: ReaderId) -> Answer fails Problem {
+  spec before = (old @views)[reader]
+  spec lost = before.last_answer
+
+  claim never panics except [out_of_markers]
+  claim terminates
+  claim if (old @views).has(reader) { succeeds } else { fails :no_view }
+  claim if fails { identical(self, old self) }
+  claim if succeeds {
+    result.rows == lost.rows.filter_map(row => before.row_now(row, @tree))
+      and result.parent == lost.parent
+      and result.used_marker == lost.used_marker
+      and result.started_view == lost.started_view
+      and result.is_reached
+        == (before.last_target is some(node) and @views[reader].has_in_full(node))
+  }
+
+  // The list only gains the removals from earlier pages that the reader hasn't been told of.
+  claim if succeeds {
+    @tree.has_in_order(result.removed) and every id: CommentId {
+      result.removed.has(id)
+        == (lost.removed.has(id)
+          or ((old self).shows_in_full(reader, id)
+            and @is_removed(id)
+            and not lost.rows.any(row => row.is_for(id))))
+    }
+  }
+
+  // Whatever has happened since, the reader is left with no removed comment and no wrong count.
+  claim if succeeds {
+    (every row in result.rows {
+      row.respects_removals(@tree) and @views[reader].backs_marker(row, @tree)
+    }) and every id: CommentId { not (@shows_in_full(reader, id) and @is_removed(id)) }
+  }
+
+  // They can go on from this answer, or lose it too.
+  claim if succeeds {
+    @views[reader].lacks_just_dropped_rows(before, @tree)
+      and @views[reader].reaches_the_same(before, @tree)
+      and @views[reader].last_answer == result
+      and @views[reader].last_target == before.last_target
+  }
+
+  claim if succeeds { @is_most_recent(reader) }
+  claim @changed_only(reader, old self)
+
   edit view = @views.get(reader) else fail :no_view
   view.mark_used(edit @next_marker)
   view.update_answer(@tree)

@@ -17,6 +17,64 @@ pub data Answer {
   started_view: Bool = false,
 }
 
+pub spec fn Answer.has_node(self, node: Node, tree: Tree) -> Bool {
+  @rows.any(row => row.node(tree) == node)
+}
+
+pub spec fn Answer.has_marker(self, id: MarkerId) -> Bool { @rows.any(row => row.is_marker(id)) }
+
+// Whether the view has all that its last answer sent, and nothing under those rows but each other.
+pub spec fn View.ends_with_its_answer(self, tree: Tree) -> Bool {
+  opaque
+
+  @has_last_rows(tree) and @has_only_last_rows_below(tree) and @has_last_list(tree)
+}
+
+// What a row that this view was sent would have to say now, or none if it couldn't be sent.
+pub spec fn View.row_now(self, row: Row, tree: Tree) -> Row? {
+  content: Content = match row.content {
+    :comment(id) | :placeholder(id) => {
+      node = try tree.find(id)
+      if tree.readable[node] {
+        :comment(id)
+      } else if count_within(tree.parents, tree.readable, node) > 0 {
+        :placeholder(id)
+      } else {
+        return none
+      }
+    }
+    :marker(marker) => {
+      hidden = count_behind(tree, @shown.keys(), try @markers.get(marker.id))
+      if hidden == 0 { return none }
+      :marker(Marker { id: marker.id, hidden })
+    }
+  }
+
+  Row { depth: row.depth, content }
+}
+
+// Whether this view is `before`, less just the rows that its last answer has lost since.
+pub spec fn View.lacks_just_dropped_rows(self, before: View, tree: Tree) -> Bool {
+  (every node: Node {
+    @shown.has(node)
+      == (@last_answer.has_node(node, tree)
+        or (before.shown.has(node) and not before.last_answer.has_node(node, tree)))
+  })
+    and every id: MarkerId {
+      @markers.has(id)
+        == (@last_answer.has_marker(id)
+          or (before.markers.has(id) and not before.last_answer.has_marker(id)))
+    }
+}
+
+// Whether every readable comment is just where it was in `before`, shown or behind the same marker.
+pub spec fn View.reaches_the_same(self, before: View, tree: Tree) -> Bool {
+  every node: Node {
+    (if tree.readable.get(node) == true { @shown.has(node) == before.shown.has(node) })
+      and every id: MarkerId { @hides(id, node, tree) == before.hides(id, node, tree) }
+  }
+}
+
 pub fn View.keep_answer(edit self, take answer: Answer, target: Node? = none) {
   @last_answer = answer
   @last_target = target
@@ -25,26 +83,93 @@ pub fn View.keep_answer(edit self, take answer: Answer, target: Node? = none) {
 // Makes the last answer true of the story as it is now, without choosing its page again. The view
 // changes to match, as if the reader had been sent this one in the first place.
 pub fn View.update_answer(edit self, tree: Tree) {
-  nodes = Set.of(@last_answer.rows.filter_map(row => node_of(row, tree)))
-  counts = @recount_markers(nodes, tree)
-  @last_answer.rows = @last_answer.rows.filter_map(row => updated(row, counts, tree))
-  for marker, hidden in counts {
-    if hidden == 0 { _ = @take_marker(marker) }
+  spec lost = old @last_answer
+
+  proved require @is_sound(tree) and @has_true_placeholders(tree) and @ends_with_its_answer(tree)
+  claim never panics
+  claim @is_sound(tree) and @has_true_placeholders(tree) and @ends_with_its_answer(tree)
+  claim @last_used == old @last_used and @last_target == old @last_target
+  claim every id, top in @markers { (old @markers).get(id) == top }
+  claim @lacks_just_dropped_rows(old self, tree) and @reaches_the_same(old self, tree)
+  claim every node in @shown { @has_in_full(node) == tree.readable[node] }
+  claim @last_answer.rows == lost.rows.filter_map(row => (old self).row_now(row, tree))
+  claim every row in @last_answer.rows { row.respects_removals(tree) and @backs_marker(row, tree) }
+  claim @last_answer.parent == lost.parent
+    and @last_answer.used_marker == lost.used_marker
+    and @last_answer.started_view == lost.started_view
+  claim @last_answer.is_reached == (@last_target is some(node) and @has_in_full(node))
+  claim tree.has_in_order(@last_answer.removed)
+  claim every id: CommentId {
+    @last_answer.removed.has(id)
+      == (lost.removed.has(id)
+        or (tree.find(id) is some(node)
+          and (old self).has_in_full(node)
+          and not tree.readable[node]
+          and not lost.has_node(node, tree)))
   }
 
-  @take_back_removed(nodes, tree)
+  @update_rows(tree)
+  proof @rows_after_update(old self, tree)
+  proof @view_after_update(old self, tree)
   @list_new_removals(tree)
   @last_answer.is_reached =
     @last_target is some(node) and @shown.has(node) and tree.is_readable(node)
 }
 
+// Updates the last answer's rows, and takes those that are left out from the view too.
+fn View.update_rows(edit self, tree: Tree) {
+  proved require @is_sound(tree) and @has_true_placeholders(tree) and @ends_with_its_answer(tree)
+  claim never panics
+  claim @has_updated_rows(old self, tree)
+
+  nodes = Set.of(@last_answer.rows.filter_map(row => node_of(row, tree)))
+  counts = @recount_markers(nodes, tree)
+  var rows = List<Row>()
+  for at, row in @last_answer.rows {
+    invariant rows == @last_answer.rows[..at].filter_map(done => @row_now(done, tree))
+
+    if @updated(row, counts, tree) is some(kept) { rows.push(kept) }
+  }
+
+  for marker, hidden in counts {
+    invariant identical(self, View { ..old self, markers: @markers })
+    invariant every id: MarkerId {
+      @markers.get(id)
+        == if counts.get(id) == 0 and not _rest.has(id) { none } else { (old @markers).get(id) }
+    }
+
+    if hidden == 0 { _ = @take_marker(marker) }
+  }
+
+  @take_back_removed(nodes, tree)
+  @last_answer.rows = rows
+}
+
 // Counts what's now behind each marker of the last page, which has these nodes.
 fn View.recount_markers(self, nodes: Set<Node>, tree: Tree) -> Map<MarkerId, Int> {
+  proved require @is_sound(tree) and @has_last_rows(tree) and @has_only_last_rows_below(tree)
+  proved require every node: Node { nodes.has(node) == @last_answer.has_node(node, tree) }
+  claim never panics
+  claim @has_counts(result, tree)
+
   on_page = count_hidden_under_each(tree, nodes)
   var counts = Map<MarkerId, Int>()
-  for row in @last_answer.rows {
+  for at, row in @last_answer.rows {
+    invariant every id: MarkerId {
+      counts.has(id) == @last_answer.rows[..at].any(done => done.is_marker(id))
+    }
+
+    invariant every id, hidden in counts {
+      @markers.get(id) is some(node) and hidden == count_behind(tree, @shown.keys(), node)
+    }
+
     :marker(marker) = row.content else continue
     top = @markers[marker.id]
+    prove if nodes.has(top) {
+      count_behind(tree, nodes.keys(), top) == count_behind(tree, @shown.keys(), top)
+    } by {
+      same_behind(tree, nodes, @shown, top)
+    }
 
     // Only the outermost marker stands beside comments of earlier pages, and needs the whole view.
     counts[marker.id] = on_page.get(top) else count_hidden(tree, @shown, top)
@@ -56,6 +181,23 @@ fn View.recount_markers(self, nodes: Set<Node>, tree: Tree) -> Map<MarkerId, Int
 // Remembers that the reader gets each removed one of `nodes` as a placeholder, or not at all. One
 // that's left out mustn't stay in the view, or a later reply would be revealed without it.
 fn View.take_back_removed(edit self, nodes: Set<Node>, tree: Tree) {
+  proved require every node in nodes { node < tree.parents.size }
+  claim never panics
+  claim identical(self, View { ..old self, shown: @shown, placeholders: @placeholders })
+  claim every node: Node {
+    @shown.has(node)
+      == ((old @shown).has(node) and not (nodes.has(node) and tree.readable_within(node) == 0))
+  }
+
+  claim every node: Node {
+    @placeholders.has(node)
+      == if nodes.has(node) and (tree.readable_within(node) == 0 or not tree.readable[node]) {
+        tree.readable_within(node) != 0
+      } else {
+        (old @placeholders).has(node)
+      }
+  }
+
   for node in nodes {
     if tree.readable_within(node) == 0 {
       @shown.swap_remove(node)
@@ -68,6 +210,29 @@ fn View.take_back_removed(edit self, nodes: Set<Node>, tree: Tree) {
 
 // Adds to the last answer's list, and keeps what's there, since any resend may be lost too.
 fn View.list_new_removals(edit self, tree: Tree) {
+  proved require @is_sound(tree) and @has_true_placeholders(tree) and @ends_with_its_answer(tree)
+  proved require every node in @shown {
+    if @last_answer.has_node(node, tree) { @has_in_full(node) == tree.readable[node] }
+  }
+
+  claim never panics
+  claim @has_true_placeholders(tree) and @ends_with_its_answer(tree)
+  claim identical(self, View {
+    ..old self,
+    placeholders: @placeholders,
+    last_answer: Answer { ..old @last_answer, removed: @last_answer.removed },
+  })
+
+  claim every node in @shown { @has_in_full(node) == tree.readable[node] }
+  claim tree.has_in_order(@last_answer.removed)
+  claim every id: CommentId {
+    @last_answer.removed.has(id)
+      == ((old @last_answer).removed.has(id)
+        or (tree.find(id) is some(node)
+          and (old self).has_in_full(node)
+          and not tree.readable[node]))
+  }
+
   removed = @take_removals(tree)
   if removed.is_empty() { return }
 
@@ -76,10 +241,18 @@ fn View.list_new_removals(edit self, tree: Tree) {
 }
 
 // Returns none if the row no longer stands for anything readable.
-fn updated(row: Row, counts: Map<MarkerId, Int>, tree: Tree) -> Row? {
+fn View.updated(self, row: Row, counts: Map<MarkerId, Int>, tree: Tree) -> Row? {
+  proved require @has_last_rows(tree) and @last_answer.rows.has(row) and @has_counts(counts, tree)
+  claim never panics
+  claim result == @row_now(row, tree)
+
   match row.content {
     :comment(id) | :placeholder(id) => {
       node = tree.node(id)
+      prove if tree.readable[node] { tree.readable_within(node) > 0 } by {
+        tree.is_counted(node, node)
+      }
+
       if tree.readable_within(node) == 0 { return none }
       layout.row_of(tree, node)
     }

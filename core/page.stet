@@ -275,9 +275,30 @@ pub fn count_hidden(tree: Tree, shown: Set<Node>, top: Node) -> Int {
 
 // Does the same for a marker under each of the nodes in `shown`, all at once.
 pub fn count_hidden_under_each(tree: Tree, shown: Set<Node>) -> Map<Node, Int> {
+  proved require every node in shown { root < node < tree.parents.size }
+  claim never panics
+  claim every top: Node { result.has(top) == shown.has(top) }
+  claim every top, hidden in result { hidden == count_behind(tree, shown.keys(), top) }
+
   var counts = Map<Node, Int>()
   for node in shown { counts[node] = tree.readable_below(node) }
-  for node in shown {
+  prove every top in shown { count_behind(tree, [], top) == tree.readable_below(top) } by {
+    all_behind(tree, [], top)
+  }
+
+  for at in 0..shown.size {
+    invariant every top: Node { counts.has(top) == shown.has(top) }
+    invariant every top, hidden in counts { hidden == count_behind(tree, shown.keys()[..at], top) }
+
+    node = shown.key_at(at)
+    prove every top in shown {
+      count_behind(tree, shown.keys()[..at + 1], top)
+        == count_behind(tree, shown.keys()[..at], top)
+          - if tree.parent(node) == top { tree.readable_within(node) } else { 0 }
+    } by {
+      behind_after_showing(tree, shown.keys()[..at], node, top)
+    }
+
     if edit counts.get(tree.parent(node)) is some(hidden) { hidden -= tree.readable_within(node) }
   }
 

@@ -1,16 +1,16 @@
 // What one reader has been shown of a story, and the markers that they can still expand.
 
-part answer, proofs/view
+part answer, proofs/answer, proofs/view
 
-import ./layout { Marker, MarkerId, Row, is_outline }
+import ./layout { Content, Marker, MarkerId, Row, is_outline }
 import ./page {
   Budget, Page, all_under_root, count_behind, count_hidden, count_hidden_under_each, extra_rows,
-  goes_toward, hidden_under_nearest, is_behind, is_connected, is_in_hidden_reply, nearest_shown,
-  reply_toward,
+  goes_toward, has_hidden_reply, hidden_under_nearest, is_behind, is_connected, is_in_hidden_reply,
+  nearest_shown, reply_toward, same_behind, within_parent,
 }
 import ./ranking { Ranking }
 import ./search
-import ./tree { CommentId, Node, Tree, root }
+import ./tree { CommentId, Node, Tree, count_within, root }
 
 pub type View {
   // The nodes that were sent as comments or as placeholders, and the root.

@@ -213,8 +213,34 @@ proof fn behind_after_showing(tree: Tree, shown: [Node], reply: Node, top: Int) 
   }
 }
 
+// What's behind a marker depends only on which of the replies there are shown, and only on those
+// with something to read.
+pub proof fn same_behind(tree: Tree, shown: Set<Node>, other: Set<Node>, top: Node) {
+  require every reply in 1..tree.parents.size {
+    if tree.parents[reply] == top and tree.readable_within(reply) > 0 {
+      shown.has(reply) == other.has(reply)
+    }
+  }
+
+  claim every node: Node {
+    is_behind(tree, shown.keys(), node, top) == is_behind(tree, other.keys(), node, top)
+  }
+
+  claim count_behind(tree, shown.keys(), top) == count_behind(tree, other.keys(), top)
+
+  prove every node: Node {
+    is_behind(tree, shown.keys(), node, top) == is_behind(tree, other.keys(), node, top)
+  } by {
+    if tree.readable.get(node) == true and reply_toward(tree.parents, node, top) is some(reply) {
+      toward_is_below(tree, node, top)
+      toward_is_within(tree, node, reply)
+      tree.is_counted(node, reply)
+    }
+  }
+}
+
 // What's readable in a subtree is also readable below its parent.
-proof fn within_parent(tree: Tree, node: Node) {
+pub proof fn within_parent(tree: Tree, node: Node) {
   require root < node < tree.parents.size
   claim 0 <= tree.readable_within(node) <= tree.readable_below(tree.parents[node])
 
