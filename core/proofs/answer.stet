@@ -184,9 +184,4 @@ pub proof fn View.answer_after_adding(self, before: Tree, tree: Tree) {
   }
 
   claim @ends_with_its_answer(tree)
-
-  prove every row in @last_answer.rows { row.node(tree) == row.node(before) }
-  prove every node: Node {
-    @last_answer.has_node(node, tree) == @last_answer.has_node(node, before)
-  }
 }

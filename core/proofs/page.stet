@@ -234,7 +234,6 @@ pub proof fn same_behind(tree: Tree, shown: Set<Node>, other: Set<Node>, top: No
     if tree.readable.get(node) == true and reply_toward(tree.parents, node, top) is some(reply) {
       toward_is_below(tree, node, top)
       toward_is_within(tree, node, reply)
-      tree.is_counted(node, reply)
     }
   }
 }
