@@ -28,36 +28,6 @@ pub type Problem =
   // The reader hasn't opened the story, or their view was dropped.
   | no_view
 
-// What a reader gets for a marker.
-pub data Expansion {
-  // These go in the marker's place.
-  rows: List<Row>,
-  // The comments anywhere in the view that were sent in full and have since been removed, in the
-  // order they were added. Each is listed once, and becomes a placeholder where it stands.
-  removed: List<CommentId>,
-}
-
-// What a reader gets for opening a story at a comment.
-pub data Opening {
-  rows: List<Row>,
-  // Whether the rows have that comment. If they don't, revealing it goes on from them.
-  is_reached: Bool,
-}
-
-// What a reader gets for revealing a comment. If their view already had it, there are no rows, and
-// so no parent or marker.
-pub data Reveal {
-  // These go after all that the reader has under `parent`, or at the top level if that's none.
-  rows: List<Row>,
-  parent: CommentId?,
-  // The marker that stood there, which the rows replace.
-  used_marker: MarkerId?,
-  // The view's new removals, as an expansion lists them.
-  removed: List<CommentId>,
-  // Whether the view now has the comment. If it doesn't, revealing it again goes on from here.
-  is_reached: Bool,
-}
-
 // One story's comments, and its readers' views of them.
 pub type Story { tree: Tree, ranking: Ranking, views: Map<ReaderId, View>, next_marker: MarkerId }
   // No reader has a reply without its ancestors.
@@ -326,18 +296,19 @@ export fn Story.remove(edit self, id: CommentId) fails Problem {
 }
 
 // Returns the story's first page, and starts a new view in place of any that the reader had.
-export fn Story.open(edit self, reader: ReaderId, budget: Budget) -> List<Row> fails Problem {
+export fn Story.open(edit self, reader: ReaderId, budget: Budget) -> Answer fails Problem {
   claim never panics except [out_of_markers]
   claim terminates
   claim if budget.rows < 3 or budget.branch_rows < 2 { fails :budget_too_small } else { succeeds }
   claim if fails { identical(self, old self) }
   claim if succeeds {
-    @is_good_page(result, root, none, reader, Set.of([root]), budget)
+    @is_good_page(result.rows, root, none, reader, Set.of([root]), budget)
   }
 
-  claim if succeeds { @starts_view(result, reader, old @next_marker) }
+  claim if succeeds { @starts_view(result.rows, reader, old @next_marker) }
   claim if succeeds {
-    @keeps_answer(reader, Answer { rows: result, started_view: true }, none)
+    result == Answer { rows: result.rows, started_view: true }
+      and @keeps_answer(reader, result, none)
   }
 
   claim if succeeds { @is_most_recent(reader) }
@@ -349,14 +320,15 @@ export fn Story.open(edit self, reader: ReaderId, budget: Budget) -> List<Row> f
   proof view.new_view_hides_all(@tree)
   rows = view.show_replies(@tree, @ranking, root, none, budget, edit @next_marker)
   proof view.comments_are_readable_gains(rows, Set.of([root]), @tree)
-  view.keep_answer(Answer { rows, started_view: true })
+  answer = Answer { rows, started_view: true }
+  view.keep_answer(answer)
   proof view.page_ends_view(root, Set.of([root]), old @next_marker, @tree)
   @views[reader] = view
-  rows
+  answer
 }
 
 // Starts a new view as `open` does, with a first page that goes to `target` or as near as fits.
-export fn Story.open_at(edit self, reader: ReaderId, target: CommentId, budget: Budget) -> Opening
+export fn Story.open_at(edit self, reader: ReaderId, target: CommentId, budget: Budget) -> Answer
     fails Problem {
   claim never panics except [out_of_markers]
   claim terminates
@@ -378,11 +350,8 @@ export fn Story.open_at(edit self, reader: ReaderId, target: CommentId, budget: 
   claim if succeeds { @starts_view(result.rows, reader, old @next_marker) }
   claim if succeeds { result.is_reached == @shows_in_full(reader, target) }
   claim if succeeds {
-    @keeps_answer(
-      reader,
-      Answer { rows: result.rows, is_reached: result.is_reached, started_view: true },
-      target,
-    )
+    result == Answer { rows: result.rows, is_reached: result.is_reached, started_view: true }
+      and @keeps_answer(reader, result, target)
   }
 
   claim if succeeds { @is_most_recent(reader) }
@@ -395,15 +364,15 @@ export fn Story.open_at(edit self, reader: ReaderId, target: CommentId, budget: 
   proof view.new_view_hides_all(@tree)
   rows = view.show_replies(@tree, @ranking, root, node, budget, edit @next_marker)
   proof view.comments_are_readable_gains(rows, Set.of([root]), @tree)
-  is_reached = view.shown.has(node)
-  view.keep_answer(Answer { rows, is_reached, started_view: true }, target: node)
+  answer = Answer { rows, is_reached: view.shown.has(node), started_view: true }
+  view.keep_answer(answer, target: node)
   proof view.page_ends_view(root, Set.of([root]), old @next_marker, @tree)
   @views[reader] = view
-  Opening { rows, is_reached }
+  answer
 }
 
 // Uses a marker up, and returns its rows and the removals that the reader hasn't been told of.
-export fn Story.expand(edit self, reader: ReaderId, marker: MarkerId, budget: Budget) -> Expansion
+export fn Story.expand(edit self, reader: ReaderId, marker: MarkerId, budget: Budget) -> Answer
     fails Problem {
   spec before = (old @views)[reader]
   spec is_live = (old @views).has(reader) and before.markers.has(marker)
@@ -444,10 +413,11 @@ export fn Story.expand(edit self, reader: ReaderId, marker: MarkerId, budget: Bu
   }
 
   claim if succeeds {
-    parent = @views[reader].last_answer.parent
-    answer = Answer { rows: result.rows, parent, used_marker: marker, removed: result.removed }
-    @keeps_answer(reader, answer, none)
-      and before.markers[marker] == (if parent is some(id) { @tree.find(id) } else { root })
+    before.markers[marker] == (if result.parent is some(id) { @tree.find(id) } else { root })
+      and result.used_marker == marker
+      and not result.is_reached
+      and not result.started_view
+      and @keeps_answer(reader, result, none)
   }
 
   claim if succeeds { @replaces_marker(result.rows, marker, reader, old self) }
@@ -464,12 +434,13 @@ export fn Story.expand(edit self, reader: ReaderId, marker: MarkerId, budget: Bu
   parent = @tree.id_unless_root(top)
   view.keep_answer(Answer { rows, parent, used_marker: marker, removed })
   proof view.page_ends_view(top, before.shown, old @next_marker, @tree)
-  Expansion { rows, removed }
+  view.last_answer
 }
 
 // Adds a page to the reader's view that goes to `target`, or as near as fits. It's under the
-// nearest ancestor that they have, and uses up any marker there.
-export fn Story.reveal(edit self, reader: ReaderId, target: CommentId, budget: Budget) -> Reveal
+// nearest ancestor that they have, and uses up any marker there. If the view already has the
+// target, there are no rows, and so no parent or marker.
+export fn Story.reveal(edit self, reader: ReaderId, target: CommentId, budget: Budget) -> Answer
     fails Problem {
   spec before = (old @views)[reader]
   spec had_target = (old self).shows_in_full(reader, target)
@@ -531,15 +502,7 @@ export fn Story.reveal(edit self, reader: ReaderId, target: CommentId, budget: B
   }
 
   claim if succeeds {
-    answer = Answer {
-      rows: result.rows,
-      parent: result.parent,
-      used_marker: result.used_marker,
-      removed: result.removed,
-      is_reached: result.is_reached,
-    }
-
-    @keeps_answer(reader, answer, target)
+    not result.started_view and @keeps_answer(reader, result, target)
   }
 
   claim if succeeds { @is_most_recent(reader) }
@@ -553,7 +516,7 @@ export fn Story.reveal(edit self, reader: ReaderId, target: CommentId, budget: B
   if view.shown.has(node) {
     view.mark_used(edit @next_marker)
     view.keep_answer(Answer { removed, is_reached: true }, target: node)
-    return Reveal { rows: [], parent: none, used_marker: none, removed, is_reached: true }
+    return view.last_answer
   }
 
   top = view.nearest_to(@tree, node)
@@ -565,7 +528,7 @@ export fn Story.reveal(edit self, reader: ReaderId, target: CommentId, budget: B
   is_reached = view.shown.has(node)
   view.keep_answer(Answer { rows, parent, used_marker, removed, is_reached }, target: node)
   proof view.page_ends_view(top, before.shown, old @next_marker, @tree)
-  Reveal { rows, parent, used_marker, removed, is_reached }
+  view.last_answer
 }
 
 fn Story.find_target(self, target: CommentId) -> Node fails Problem {

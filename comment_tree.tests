@@ -52,27 +52,27 @@ fn marker_at_depth(rows: [Row], depth: Int) -> MarkerId {
 
 test "a story with nothing to read has no rows" {
   var story = story_of([])
-  expect story.open(ann, small) == []
+  expect story.open(ann, small).rows == []
 
   story.add(1, none)
   story.remove(1)
-  expect story.open(ann, small) == []
+  expect story.open(ann, small).rows == []
 }
 
 test "a pick is shown first, under its ancestors" {
   var story = story_of([(1, none, 50), (2, none, 0), (3, 2, -5), (4, 2, 1)])
   story.set_pick(3, true)
-  expect outline(story.open(ann, large)) == "2 >3 >4 1"
+  expect outline(story.open(ann, large).rows) == "2 >3 >4 1"
 }
 
 test "a tie goes to the comment that was reported first, whatever its id" {
   var story = story_of([(5, none, 1), (9, none, 1), (-2, none, 1)])
-  expect outline(story.open(ann, large)) == "5 9 -2"
+  expect outline(story.open(ann, large).rows) == "5 9 -2"
 }
 
 test "votes between pages neither repeat a comment nor skip one" {
   var story = five_comments()
-  first = story.open(ann, small)
+  first = story.open(ann, small).rows
   expect outline(first) == "1 2 +3"
 
   story.set_score(1, 0)
@@ -82,7 +82,7 @@ test "votes between pages neither repeat a comment nor skip one" {
 
 test "an expansion follows the removals and replies since its marker was issued" {
   var story = five_comments()
-  first = story.open(ann, small)
+  first = story.open(ann, small).rows
   story.remove(3)
   story.remove(4)
   story.add(6, 4)
@@ -92,34 +92,34 @@ test "an expansion follows the removals and replies since its marker was issued"
 
 test "a later reply to a shown comment that has no marker waits for the story to be opened again" {
   var story = five_comments()
-  first = story.open(ann, small)
+  first = story.open(ann, small).rows
   expect outline(first) == "1 2 +3"
 
   story.add(6, 1)
   expect outline(story.expand(ann, last_marker(first), large).rows) == "3 4 5"
-  expect outline(story.open(ann, large)) == "1 >6 2 3 4 5"
+  expect outline(story.open(ann, large).rows) == "1 >6 2 3 4 5"
 }
 
 test "a shown comment that's then removed isn't sent again, and its replies can be expanded" {
   var story = story_of([(1, none, 9), (2, 1, 3), (3, 1, 2), (4, 1, 1)])
-  first = story.open(ann, small)
+  first = story.open(ann, small).rows
   expect outline(first) == "1 >2 >+2"
 
   story.remove(1)
   expect outline(story.expand(ann, last_marker(first), small).rows) == ">3 >4"
-  expect outline(story.open(ann, small)) == "(1) >2 >+2"
+  expect outline(story.open(ann, small).rows) == "(1) >2 >+2"
 }
 
 test "a marker whose comments were all removed expands to nothing" {
   var story = five_comments()
-  first = story.open(ann, small)
+  first = story.open(ann, small).rows
   for id in 3..=5 { story.remove(id) }
   expect story.expand(ann, last_marker(first), small).rows == []
 }
 
 test "an expansion lists the removal of the comment that its rows go under" {
   var story = story_of([(1, none, 0), (2, 1, 0), (3, 1, 0)])
-  first = story.open(ann, smallest)
+  first = story.open(ann, smallest).rows
   expect outline(first) == "1 >+2"
 
   story.remove(1)
@@ -129,7 +129,7 @@ test "an expansion lists the removal of the comment that its rows go under" {
 
 test "each removal is listed once, in the order that the comments were reported" {
   var story = top_level([70, 60, 50, 40, 30, 20, 10])
-  first = story.open(ann, smallest)
+  first = story.open(ann, smallest).rows
   expect outline(first) == "70 60 +5"
 
   for id in [60, 70, 60] { story.remove(id) }
@@ -144,7 +144,7 @@ test "each removal is listed once, in the order that the comments were reported"
 test "a comment that was sent as a placeholder, or never sent, isn't listed" {
   var story = story_of([(1, none, 0), (2, 1, 0), (3, none, 0), (4, none, 0)])
   story.remove(1)
-  first = story.open(ann, smallest)
+  first = story.open(ann, smallest).rows
   expect outline(first) == "(1) >2 +2"
 
   for id in [1, 3] { story.remove(id) }
@@ -154,20 +154,20 @@ test "a comment that was sent as a placeholder, or never sent, isn't listed" {
 
 test "a removal outlasts refused expansions, and is listed even with no rows" {
   var story = top_level([1, 2, 3, 4])
-  first = story.open(ann, smallest)
+  first = story.open(ann, smallest).rows
   expect outline(first) == "1 2 +2"
 
   for id in 2..=4 { story.remove(id) }
   marker = last_marker(first)
   expect story.expand(ann, marker, Budget { rows: 2, branch_rows: 2 }) fails :budget_too_small
   expect story.expand(ann, marker + 99, smallest) fails :stale_marker
-  expect story.expand(ann, marker, smallest) == Expansion { rows: [], removed: [2] }
+  expect story.expand(ann, marker, smallest) == Answer { used_marker: marker, removed: [2] }
 }
 
 test "each reader is told separately, and a new view has nothing to tell" {
   var story = top_level([1, 2, 3, 4, 5]), markers = Map<ReaderId, MarkerId>()
   for reader in 7..=9 {
-    first = story.open(reader, smallest)
+    first = story.open(reader, smallest).rows
     expect outline(first) == "1 2 +3"
     markers[reader] = last_marker(first)
   }
@@ -178,7 +178,7 @@ test "each reader is told separately, and a new view has nothing to tell" {
     expect outline(told.rows) == "3 4 5" and told.removed == [1]
   }
 
-  reloaded = story.open(9, smallest)
+  reloaded = story.open(9, smallest).rows
   expect outline(reloaded) == "2 3 +2"
   second = story.expand(9, last_marker(reloaded), smallest)
   expect outline(second.rows) == "4 5" and second.removed == []
@@ -187,7 +187,7 @@ test "each reader is told separately, and a new view has nothing to tell" {
 test "the list of removals uses none of the budget, and isn't cut short" {
   ids = List.filled_by(200, at => at + 1)
   var story = top_level(ids)
-  first = story.open(ann, Budget { rows: 101, branch_rows: 2 })
+  first = story.open(ann, Budget { rows: 101, branch_rows: 2 }).rows
   expect outline(first) == ids[..100].map(id => "{id}").join(" ") + " +100"
 
   for id in reverse ids[..100] { story.remove(id) }
@@ -197,21 +197,21 @@ test "the list of removals uses none of the budget, and isn't cut short" {
 
 test "a marker works once, for its own reader, until they open the story again" {
   var story = five_comments()
-  anns = last_marker(story.open(ann, small))
+  anns = last_marker(story.open(ann, small).rows)
   expect story.expand(bo, anns, small) fails :stale_marker
 
-  bos = last_marker(story.open(bo, small))
+  bos = last_marker(story.open(bo, small).rows)
   expect story.expand(bo, anns, small) fails :stale_marker
   expect outline(story.expand(ann, anns, small).rows) == "3 4 5"
   expect story.expand(ann, anns, small) fails :stale_marker
 
-  expect outline(story.open(bo, small)) == "1 2 +3"
+  expect outline(story.open(bo, small).rows) == "1 2 +3"
   expect story.expand(bo, bos, small) fails :stale_marker
 }
 
 test "a budget that's too small is refused, and costs the reader nothing" {
   var story = five_comments()
-  marker = last_marker(story.open(ann, small))
+  marker = last_marker(story.open(ann, small).rows)
   budget = each(Budget { rows: 2, branch_rows: 9 }, Budget { rows: 9, branch_rows: 1 })
   expect story.open(ann, budget) fails :budget_too_small
   expect story.expand(ann, marker, budget) fails :budget_too_small
@@ -221,7 +221,7 @@ test "a budget that's too small is refused, and costs the reader nothing" {
 test "the largest budget shows everything" {
   var story = five_comments()
   budget = Budget { rows: Int.max_value(), branch_rows: Int.max_value() }
-  expect outline(story.open(ann, budget)) == "1 2 3 4 5"
+  expect outline(story.open(ann, budget).rows) == "1 2 3 4 5"
 }
 
 test "reports that make no sense are refused" {
@@ -231,7 +231,7 @@ test "reports that make no sense are refused" {
   expect story.set_score(2, 1) fails :unknown_comment
   expect story.set_pick(2, true) fails :unknown_comment
   expect story.remove(2) fails :unknown_comment
-  expect outline(story.open(ann, large)) == "1"
+  expect outline(story.open(ann, large).rows) == "1"
 }
 
 test "no later report brings a removed comment back" {
@@ -240,13 +240,13 @@ test "no later report brings a removed comment back" {
   story.set_score(1, 99)
   story.set_pick(1, true)
   expect story.add(1, none) fails :duplicate_comment
-  expect outline(story.open(ann, large)) == "2"
+  expect outline(story.open(ann, large).rows) == "2"
 }
 
 test "a forgotten reader's markers are stale, and the others' still work" {
   var story = five_comments()
-  anns = last_marker(story.open(ann, small))
-  bos = last_marker(story.open(bo, small))
+  anns = last_marker(story.open(ann, small).rows)
+  bos = last_marker(story.open(bo, small).rows)
   story.forget(ann)
   story.forget(ann)
 
@@ -258,7 +258,7 @@ test "a forgotten reader's markers are stale, and the others' still work" {
 test "trimming keeps the views that were used last" {
   var story = story_of(List.filled_by(9, id => (id, none, 0)))
   var markers = List<MarkerId>()
-  for reader in 0..4 { markers.push(last_marker(story.open(reader, small))) }
+  for reader in 0..4 { markers.push(last_marker(story.open(reader, small).rows)) }
   markers[0] = last_marker(story.expand(0, markers[0], small).rows)
 
   keep = each(0..=5)
@@ -307,7 +307,7 @@ test "opening at a comment whose trail doesn't fit gives just its start, and a r
 
 test "opening at a comment replaces the reader's view" {
   var story = branching_story()
-  stale = last_marker(story.open(ann, smallest))
+  stale = last_marker(story.open(ann, smallest).rows)
   story.remove(1)
 
   opening = story.open_at(ann, 10, smallest)
@@ -318,7 +318,7 @@ test "opening at a comment replaces the reader's view" {
 
 test "a reveal uses up the marker where it goes, and leaves the others" {
   var story = branching_story()
-  first = story.open(ann, smallest)
+  first = story.open(ann, smallest).rows
   expect outline(first) == "2 1 +8"
 
   story.remove(1)
@@ -338,7 +338,7 @@ test "a reveal uses up the marker where it goes, and leaves the others" {
 
 test "a reveal needs no marker, and brings the other late replies there into reach" {
   var story = story_of([(1, none, 0), (2, 1, 0)])
-  expect outline(story.open(ann, smallest)) == "1 >2"
+  expect outline(story.open(ann, smallest).rows) == "1 >2"
 
   for id in 3..=6 { story.add(id, 1) }
   story.add(7, none)
@@ -370,8 +370,7 @@ test "each reveal goes further down a long trail, and one that's not needed stil
   expect outline(third.rows) == ">>>>>6 >>>>>>7" and third.parent == 5 and third.is_reached
 
   story.remove(3)
-  expect story.reveal(ann, 7, budget)
-    == Reveal { rows: [], parent: none, used_marker: none, removed: [3], is_reached: true }
+  expect story.reveal(ann, 7, budget) == Answer { removed: [3], is_reached: true }
 
   last = story.expand(ann, last_marker(first.rows), budget)
   expect outline(last.rows) == "8" and last.removed == []
@@ -379,7 +378,7 @@ test "each reveal goes further down a long trail, and one that's not needed stil
 
 test "going to a comment is refused for the first reason that applies, and changes nothing" {
   var story = branching_story()
-  first = story.open(ann, smallest)
+  first = story.open(ann, smallest).rows
   expect outline(first) == "2 1 +8"
 
   for id in [1, 3] { story.remove(id) }
@@ -400,7 +399,7 @@ test "going to a comment is refused for the first reason that applies, and chang
 
 test "a reveal with no rows still counts as using the view" {
   var story = branching_story()
-  anns = last_marker(story.open(ann, smallest))
+  anns = last_marker(story.open(ann, smallest).rows)
   _ = story.open(bo, smallest)
   revealed = story.reveal(ann, 2, smallest)
   expect revealed.rows == [] and revealed.is_reached
@@ -412,7 +411,7 @@ test "a reveal with no rows still counts as using the view" {
 
 test "a resend has the same page and markers, however the votes and picks have moved" {
   var story = branching_story()
-  rows = story.open(ann, smallest)
+  rows = story.open(ann, smallest).rows
   expect outline(rows) == "2 1 +8"
 
   story.set_score(10, 99)
@@ -426,7 +425,7 @@ test "a resend has the same page and markers, however the votes and picks have m
 
 test "a resent expansion has its list and says where it goes, and its used marker stays stale" {
   var story = branching_story()
-  first = story.open(ann, Budget { rows: 6, branch_rows: 3 })
+  first = story.open(ann, Budget { rows: 6, branch_rows: 3 }).rows
   expect outline(first) == "2 1 3 >4 >+5 10"
 
   story.remove(1)
@@ -470,19 +469,20 @@ test "a refused call doesn't replace the last answer, and a new view does" {
   expect story.open(ann, Budget { rows: 2, branch_rows: 2 }) fails :budget_too_small
   expect story.resend(ann) == Answer { rows, is_reached: true, started_view: true }
 
-  reloaded = story.open(ann, smallest)
+  reloaded = story.open(ann, smallest).rows
   expect outline(reloaded) == "2 1 +7"
   expect story.resend(ann) == Answer { rows: reloaded, started_view: true }
 }
 
 test "an expansion with no rows is resent with its marker and its list" {
   var story = top_level([1, 2, 3, 4])
-  first = story.open(ann, smallest)
+  first = story.open(ann, smallest).rows
   expect outline(first) == "1 2 +2"
 
   for id in [1, 3, 4] { story.remove(id) }
-  expect story.expand(ann, last_marker(first), smallest) == Expansion { rows: [], removed: [1] }
-  expect story.resend(ann) == Answer { used_marker: last_marker(first), removed: [1] }
+  lost = story.expand(ann, last_marker(first), smallest)
+  expect lost == Answer { used_marker: last_marker(first), removed: [1] }
+  expect story.resend(ann) == lost
 }
 
 test "a resend needs a view, and counts as using it" {
@@ -522,7 +522,7 @@ test "a resent marker keeps its id, and counts what's behind it now" {
 
 test "a marker with nothing left behind it isn't resent, and leaves the view" {
   var story = top_level([1, 2, 3, 4])
-  lost = story.open(ann, smallest)
+  lost = story.open(ann, smallest).rows
   expect outline(lost) == "1 2 +2"
 
   for id in [3, 4] { story.remove(id) }
@@ -544,7 +544,7 @@ test "a comment that's removed after its answer was lost is only resent as a pla
     ([1, 2, 3, 4, 5, 6, 7, 8, 9, 10], ""),
   )
   var story = branching_story()
-  expect outline(story.open(ann, Budget { rows: 6, branch_rows: 3 })) == "2 1 3 >4 >+5 10"
+  expect outline(story.open(ann, Budget { rows: 6, branch_rows: 3 }).rows) == "2 1 3 >4 >+5 10"
 
   loses_resends = each(false, true)
   for id in removals {
@@ -562,7 +562,7 @@ test "a comment that's removed after its answer was lost is only resent as a pla
 
 test "a reply to a comment that a resend left out comes under its placeholder" {
   var story = top_level([1, 2, 3, 4])
-  marker = last_marker(story.open(ann, smallest))
+  marker = last_marker(story.open(ann, smallest).rows)
   story.remove(2)
   expect outline(story.resend(ann).rows) == "1 +2"
 
@@ -587,7 +587,7 @@ test "a target that's removed after its answer was lost isn't reached" {
 
 test "a resent list gains what's been removed from earlier pages, in the order of their reports" {
   var story = branching_story()
-  first = story.open(ann, Budget { rows: 6, branch_rows: 3 })
+  first = story.open(ann, Budget { rows: 6, branch_rows: 3 }).rows
   story.remove(4)
   lost = story.expand(ann, marker_at_depth(first, 1), Budget { rows: 4, branch_rows: 3 })
   expect outline(lost.rows) == ">6 >>9 >>+2 >5" and lost.removed == [4]

@@ -2,7 +2,7 @@
 
 part of view
 
-// What a reader got for an opening, an expansion or a reveal.
+// What a reader gets for an opening, an expansion or a reveal.
 pub data Answer {
   // These go after all that the reader has under `parent`, or at the top level if that's none.
   rows: List<Row> = [],
@@ -11,7 +11,8 @@ pub data Answer {
   used_marker: MarkerId? = none,
   // The comments of earlier pages that become placeholders, in the order they were added.
   removed: List<CommentId> = [],
-  // Whether the call had a target, and the view has that in full.
+  // Whether the call had a target, and the view has that in full. If it falls short, revealing the
+  // target goes on from here.
   is_reached: Bool = false,
   // Whether it started the view, and so replaces the whole screen.
   started_view: Bool = false,

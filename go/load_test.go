@@ -63,9 +63,9 @@ func build(t testing.TB, size int, next shape) (s *Story, parents []int) {
 // openMany opens a full page for that many readers. It returns the page, and each one's last marker.
 func openMany(t testing.TB, s *Story, readers int) (page []Row, markers []MarkerID) {
 	for reader := range ReaderID(readers) {
-		var err error
-		page, err = s.Open(reader, fullPage)
+		answer, err := s.Open(reader, fullPage)
 		check(t, err)
+		page = answer.Rows
 		markers = append(markers, page[len(page)-1].Marker)
 	}
 	return page, markers
@@ -84,15 +84,14 @@ func readAll(t *testing.T, s *Story, parents []int, reader ReaderID, budget Budg
 	seen := make([]Kind, len(parents))
 
 	// Returns the number of readable comments in the rows and behind their markers.
-	var read func(rows []Row, err error) int
-	read = func(rows []Row, err error) (total int) {
-		if err != nil || len(rows) > budget.Rows {
-			t.Errorf("%d rows, and error %v", len(rows), err)
+	var read func(answer Answer, err error) int
+	read = func(answer Answer, err error) (total int) {
+		if err != nil || len(answer.Rows) > budget.Rows {
+			t.Errorf("%d rows, and error %v", len(answer.Rows), err)
 		}
-		for _, row := range rows {
+		for _, row := range answer.Rows {
 			if row.Kind == Marker {
-				more, _, err := s.Expand(reader, row.Marker, budget)
-				found := read(more, err)
+				found := read(s.Expand(reader, row.Marker, budget))
 				if !allows(row.Hidden, found) {
 					t.Errorf("a marker said %d, and led to %d", row.Hidden, found)
 				}
@@ -172,14 +171,14 @@ func TestManyReadersWhileVotesAndRemovalsArrive(t *testing.T) {
 
 func TestOnlyOneOfManyClicksOnAMarkerExpandsIt(t *testing.T) {
 	s, _ := build(t, 100, flat)
-	rows, err := s.Open(1, small)
+	first, err := s.Open(1, small)
 	check(t, err)
 
 	var clicks sync.WaitGroup
 	var expanded atomic.Int32
 	for range 16 {
 		clicks.Go(func() {
-			if _, _, err := s.Expand(1, rows[2].Marker, small); err == nil {
+			if _, err := s.Expand(1, lastMarker(first), small); err == nil {
 				expanded.Add(1)
 			} else if err != ErrStaleMarker {
 				t.Error(err)
@@ -196,11 +195,11 @@ func TestPagesLeaveNoMemoryBehind(t *testing.T) {
 	s, _ := build(t, 1000, newsroom)
 	visit := func() uint64 {
 		for reader := range ReaderID(200) {
-			rows, err := s.Open(reader, fullPage)
+			first, err := s.Open(reader, fullPage)
 			check(t, err)
-			_, _, err = s.Expand(reader, rows[len(rows)-1].Marker, fullPage)
+			_, err = s.Expand(reader, lastMarker(first), fullPage)
 			check(t, err)
-			_, _, err = s.OpenAt(-1-reader, CommentID(reader), fullPage)
+			_, err = s.OpenAt(-1-reader, CommentID(reader), fullPage)
 			check(t, err)
 			_, err = s.Reveal(reader, CommentID(999-reader), fullPage)
 			check(t, err)
@@ -223,8 +222,8 @@ func TestListsOfRemovalsLeaveNoMemoryBehind(t *testing.T) {
 			check(t, s.Remove(row.ID))
 		}
 		for reader, marker := range markers {
-			if _, removed, err := s.Expand(ReaderID(reader), marker, fullPage); len(removed) != 99 {
-				t.Fatal(removed, err)
+			if answer, err := s.Expand(ReaderID(reader), marker, fullPage); len(answer.Removed) != 99 {
+				t.Fatal(answer.Removed, err)
 			}
 			if answer, err := s.Resend(ReaderID(reader)); len(answer.Removed) != 99 {
 				t.Fatal(answer.Removed, err)
@@ -266,7 +265,7 @@ func BenchmarkStory(b *testing.B) {
 			})
 			b.Run("open-at", func(b *testing.B) {
 				for i := 0; b.Loop(); i++ {
-					_, _, err := s.OpenAt(ReaderID(i%10_000), CommentID(rand.IntN(c.size)), fullPage)
+					_, err := s.OpenAt(ReaderID(i%10_000), CommentID(rand.IntN(c.size)), fullPage)
 					check(b, err)
 				}
 			})

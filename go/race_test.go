@@ -28,27 +28,29 @@ func markersOf(rows []Row) (markers []MarkerID) {
 	return markers
 }
 
+func lastMarker(answer Answer) MarkerID { return answer.Rows[len(answer.Rows)-1].Marker }
+
 func isMissing(kind Kind) bool { return kind != Comment }
 
 // readUntilDropped expands markers in the order they came, until there are none or one is stale.
 // It fails the test if a view is only partly dropped. Any goroutine may call it.
 func readUntilDropped(t *testing.T, s *Story, reader ReaderID) (pages [][]Row, dropped bool) {
 	var markers []MarkerID
-	rows, err := s.Open(reader, shortPage)
+	answer, err := s.Open(reader, shortPage)
 	for err == nil {
-		pages = append(pages, rows)
-		markers = append(markers, markersOf(rows)...)
+		pages = append(pages, answer.Rows)
+		markers = append(markers, markersOf(answer.Rows)...)
 		if len(markers) == 0 {
 			return pages, false
 		}
-		rows, _, err = s.Expand(reader, markers[0], shortPage)
+		answer, err = s.Expand(reader, markers[0], shortPage)
 		markers = markers[1:]
 	}
 	if err != ErrStaleMarker {
 		t.Error(err)
 	}
 	for _, marker := range markers {
-		if _, _, err := s.Expand(reader, marker, shortPage); err != ErrStaleMarker {
+		if _, err := s.Expand(reader, marker, shortPage); err != ErrStaleMarker {
 			t.Errorf("a marker of a dropped view gave %v", err)
 		}
 	}
@@ -119,12 +121,12 @@ func TestManyReadersAreToldOfEachOthersRemovals(t *testing.T) {
 		readers.Go(func() {
 			inFull := map[CommentID]bool{}
 			var markers []MarkerID
-			receive := func(rows []Row, err error) {
+			receive := func(answer Answer, err error) {
 				if err != nil {
 					t.Error(err)
 				}
-				markers = append(markers, markersOf(rows)...)
-				for _, row := range rows {
+				markers = append(markers, markersOf(answer.Rows)...)
+				for _, row := range answer.Rows {
 					if row.Kind == Comment {
 						inFull[row.ID] = true
 					}
@@ -145,8 +147,8 @@ func TestManyReadersAreToldOfEachOthersRemovals(t *testing.T) {
 						due = append(due, id)
 					}
 				}
-				rows, removed, err := s.Expand(reader, markers[0], shortPage)
-				for _, id := range removed {
+				answer, err := s.Expand(reader, markers[0], shortPage)
+				for _, id := range answer.Removed {
 					if !inFull[id] || !begun[id].Load() {
 						t.Errorf("reader %d was wrongly told of comment %d", reader, id)
 					}
@@ -158,7 +160,7 @@ func TestManyReadersAreToldOfEachOthersRemovals(t *testing.T) {
 						t.Errorf("reader %d still has comment %d in full", reader, id)
 					}
 				}
-				receive(rows, err)
+				receive(answer, err)
 			}
 		})
 	}
@@ -177,11 +179,11 @@ func TestRevealsAndExpansionsAtOnceSendEachCommentOnce(t *testing.T) {
 
 	var callers sync.WaitGroup
 	for reader := range ReaderID(readerCount) {
-		receive := func(rows []Row, err error) {
+		receive := func(answer Answer, err error) {
 			if err != nil {
 				t.Error(err)
 			}
-			for _, row := range rows {
+			for _, row := range answer.Rows {
 				if row.Kind == Marker {
 					issued.Add(1)
 				} else {
@@ -189,19 +191,18 @@ func TestRevealsAndExpansionsAtOnceSendEachCommentOnce(t *testing.T) {
 				}
 			}
 		}
-		rows, _, err := s.OpenAt(reader, size-1, shortPage)
-		receive(rows, err)
+		receive(s.OpenAt(reader, size-1, shortPage))
 
 		visit := func(target CommentID) (done bool) {
 			reveal, err := s.Reveal(reader, target, small)
-			receive(reveal.Rows, errors.Join(err, s.SetScore(target, rand.Int64N(1000))))
+			receive(reveal, errors.Join(err, s.SetScore(target, rand.Int64N(1000))))
 			if reveal.UsedMarker {
 				used.Add(1)
 			}
 			for _, marker := range markersOf(reveal.Rows) {
-				if rows, _, err := s.Expand(reader, marker, small); err != ErrStaleMarker {
+				if answer, err := s.Expand(reader, marker, small); err != ErrStaleMarker {
 					used.Add(1)
-					receive(rows, err)
+					receive(answer, err)
 				}
 			}
 			return reveal.Reached || err != nil
@@ -238,11 +239,11 @@ func TestManyReadersGoOnFromResendsWhileCommentsAreRemoved(t *testing.T) {
 	var readers sync.WaitGroup
 	for reader := range ReaderID(6) {
 		seen := make([]Kind, size)
-		resend := func(lost []Row, err error) []MarkerID {
+		resend := func(lost Answer, err error) []MarkerID {
 			var answer Answer
 			var due []CommentID
 			for range 1 + rand.IntN(3) {
-				for _, row := range lost {
+				for _, row := range lost.Rows {
 					if row.Kind == Comment && rand.IntN(40) == 0 {
 						begun[row.ID].Store(true)
 						err = errors.Join(err, s.Remove(row.ID))
@@ -283,8 +284,7 @@ func TestManyReadersGoOnFromResendsWhileCommentsAreRemoved(t *testing.T) {
 
 		readers.Go(func() {
 			for markers := resend(s.Open(reader, shortPage)); len(markers) > 0; markers = markers[1:] {
-				lost, _, err := s.Expand(reader, markers[0], shortPage)
-				markers = append(markers, resend(lost, err)...)
+				markers = append(markers, resend(s.Expand(reader, markers[0], shortPage))...)
 			}
 			for id, kind := range seen {
 				if kind != Comment && !begun[id].Load() {
@@ -401,8 +401,8 @@ func TestClosingWhileOthersCall(t *testing.T) {
 			if err != nil {
 				return err
 			}
-			second, _, err := s.Expand(reader, first[len(first)-1].Marker, shortPage)
-			if !samePage(first, want[0]) || err == nil && !samePage(second, want[1]) {
+			second, err := s.Expand(reader, lastMarker(first), shortPage)
+			if !samePage(first.Rows, want[0]) || err == nil && !samePage(second.Rows, want[1]) {
 				t.Errorf("reader %d got %+v, and then %+v", reader, first, second)
 			}
 			return err

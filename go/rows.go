@@ -49,9 +49,10 @@ type Row struct {
 	Hidden int
 }
 
-// Reveal is what a reader gets for revealing a comment. If their view already had it, just Reached
-// and Removed are set.
-type Reveal struct {
+// Answer is what a reader gets for an opening, an expansion, a reveal or a resend.
+type Answer struct {
+	// StartedView says whether it's an opening, whose rows replace the whole screen.
+	StartedView bool
 	// Rows go after all that the reader has under Parent, or at the top level if HasParent is false.
 	Rows      []Row
 	Parent    CommentID
@@ -59,58 +60,41 @@ type Reveal struct {
 	// If UsedMarker is true, Marker stood there. It's used up, and the rows replace it.
 	Marker     MarkerID
 	UsedMarker bool
-	// Removed has the view's new removals, as Expand lists them.
+	// Removed has the comments of earlier pages that were sent in full and have since been removed,
+	// in the order they were reported. Each is listed only once, so turn it into a placeholder where
+	// it stands, even if there are no rows.
 	Removed []CommentID
-	// Reached says whether the view now has the comment. If not, revealing it again goes on from here.
+	// Reached says whether the call had a target, and the view has that in full. If it falls short,
+	// revealing the target goes on from here.
 	Reached bool
-}
-
-// Answer is a reader's last opening, expansion or reveal, as it's resent.
-type Answer struct {
-	// Reveal says where the rows go and what to change, whichever call it was. Reached is false if
-	// the call had no target, or that has since been removed.
-	Reveal
-	// StartedView says whether it was an opening, whose rows replace the whole screen.
-	StartedView bool
 }
 
 func (b Budget) toC() *C.comment_tree_Budget {
 	return &C.comment_tree_Budget{rows: C.int64_t(b.Rows), branch_rows: C.int64_t(b.BranchRows)}
 }
 
-func copyRows(list *C.comment_tree_RowList) []Row {
-	rows := make([]Row, list.size)
-	from := unsafe.Slice(list.data, list.size)
+func copyRows(from []C.comment_tree_Row) []Row {
+	rows := make([]Row, len(from))
 	for i := range from {
 		rows[i] = copyRow(&from[i])
 	}
 	return rows
 }
 
-func copyReveal(reveal *C.comment_tree_Reveal) Reveal {
-	copied := Reveal{
-		Rows:    copyRows(&reveal.rows),
-		Removed: copyIDs(unsafe.Slice(reveal.removed.data, reveal.removed.size)),
-		Reached: bool(reveal.is_reached),
+func copyAnswer(answer *C.comment_tree_Answer) Answer {
+	copied := Answer{
+		StartedView: bool(answer.started_view),
+		Rows:        copyRows(unsafe.Slice(answer.rows.data, answer.rows.size)),
+		Removed:     copyIDs(unsafe.Slice(answer.removed.data, answer.removed.size)),
+		Reached:     bool(answer.is_reached),
 	}
-	if reveal.parent.is_some {
-		copied.Parent, copied.HasParent = CommentID(reveal.parent.value), true
+	if answer.parent.is_some {
+		copied.Parent, copied.HasParent = CommentID(answer.parent.value), true
 	}
-	if reveal.used_marker.is_some {
-		copied.Marker, copied.UsedMarker = MarkerID(reveal.used_marker.value), true
+	if answer.used_marker.is_some {
+		copied.Marker, copied.UsedMarker = MarkerID(answer.used_marker.value), true
 	}
 	return copied
-}
-
-func copyAnswer(answer *C.comment_tree_Answer) Answer {
-	reveal := C.comment_tree_Reveal{
-		rows:        answer.rows,
-		parent:      answer.parent,
-		used_marker: answer.used_marker,
-		removed:     answer.removed,
-		is_reached:  answer.is_reached,
-	}
-	return Answer{Reveal: copyReveal(&reveal), StartedView: bool(answer.started_view)}
 }
 
 func copyIDs(from []C.int64_t) []CommentID {

@@ -116,9 +116,9 @@ func TestManyReadersAndManyRemovalsDoNotSlowEachOther(t *testing.T) {
 		}
 		want = append(want, Row{Kind: Marker, Hidden: hidden})
 		expand := func(reader int) error {
-			rows, removed, err := s.Expand(ReaderID(reader), markers[reader], fullPage)
-			if !samePage(rows, want) || !slices.Equal(removed, []CommentID{1}) {
-				t.Fatalf("reader %d got %+v, %v and %v", reader, rows, removed, err)
+			answer, err := s.Expand(ReaderID(reader), markers[reader], fullPage)
+			if !samePage(answer.Rows, want) || !slices.Equal(answer.Removed, []CommentID{1}) {
+				t.Fatalf("reader %d got %+v and %v", reader, answer, err)
 			}
 			return err
 		}
@@ -158,9 +158,9 @@ func TestGoingToACommentInAWideStoryIsAboutAsQuickAsOpening(t *testing.T) {
 		return err
 	})
 	opening := medianTime(t, 1, readers, func(reader int) error {
-		rows, reached, err := s.OpenAt(ReaderID(reader), 99_999, shortBranches)
-		if !samePage(rows, want) || !reached {
-			t.Fatal(rows, reached, err)
+		answer, err := s.OpenAt(ReaderID(reader), 99_999, shortBranches)
+		if !samePage(answer.Rows, want) || !answer.Reached {
+			t.Fatal(answer, err)
 		}
 		return err
 	})
@@ -186,8 +186,8 @@ func TestTheHundredthRevealReachesTheEndOfALongArgument(t *testing.T) {
 		want = append(want, Row{Kind: Comment, Depth: depth, ID: CommentID(depth + 1)})
 	}
 	want = append(want, Row{Kind: Marker, Depth: 99, Hidden: 9901})
-	if rows, reached, err := s.OpenAt(7, last, shortBranches); !samePage(rows, want) || reached {
-		t.Fatal(rows, reached, err)
+	if answer, err := s.OpenAt(7, last, shortBranches); !samePage(answer.Rows, want) || answer.Reached {
+		t.Fatal(answer, err)
 	}
 
 	took := medianTime(t, 1, 100, func(n int) error {
@@ -212,7 +212,7 @@ func TestOpeningAtADeepCommentIsAboutAsQuickAsOpeningAShallowStory(t *testing.T)
 		rows := 3 + rng.IntN(deepStorySize)
 		for _, budget := range []Budget{everything, {rows, math.MaxInt}, {math.MaxInt, rows}} {
 			took := medianTime(t, 1, 5, func(int) error {
-				_, _, err := s.OpenAt(1, target, budget)
+				_, err := s.OpenAt(1, target, budget)
 				return err
 			})
 			if took > limit {
@@ -247,13 +247,13 @@ func TestResendingIsNoSlowerThanTheCallThatWasLost(t *testing.T) {
 
 	for _, first := range []Budget{fullPage, {2000, 15}} {
 		compare("opening", func(reader int) error {
-			rows, err := s.Open(ReaderID(reader), first)
+			answer, err := s.Open(ReaderID(reader), first)
 			check(t, err)
-			markers[reader] = rows[len(rows)-1].Marker
+			markers[reader] = lastMarker(answer)
 			return nil
 		})
 		compare("expanding", func(reader int) error {
-			_, _, err := s.Expand(ReaderID(reader), markers[reader], fullPage)
+			_, err := s.Expand(ReaderID(reader), markers[reader], fullPage)
 			return err
 		})
 	}

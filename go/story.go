@@ -136,101 +136,39 @@ func (s *Story) Remove(id CommentID) error {
 }
 
 // Open returns the story's first page, and starts a new view in place of any that the reader had.
-func (s *Story) Open(reader ReaderID, budget Budget) ([]Row, error) {
-	var out C.comment_tree_RowListOrProblem
-	var rows []Row
-	err := s.call(func(h *C.handle) status {
-		ended := C.comment_tree_try_Story_open(&h.heap, &h.story, C.int64_t(reader), budget.toC(), &out)
-		if ended != C.comment_tree_RETURNED || out.kind != C.comment_tree_RowListOrProblem_ok {
-			return ended
-		}
-		list := (*C.comment_tree_RowList)(unsafe.Pointer(&out.anon0))
-		rows = copyRows(list)
-		return C.comment_tree_try_drop_RowList(&h.heap, list)
+func (s *Story) Open(reader ReaderID, budget Budget) (Answer, error) {
+	return s.ask(func(h *C.handle, out *C.comment_tree_AnswerOrProblem) status {
+		return C.comment_tree_try_Story_open(&h.heap, &h.story, C.int64_t(reader), budget.toC(), out)
 	})
-	if err != nil {
-		return nil, err
-	}
-	if out.kind != C.comment_tree_RowListOrProblem_ok {
-		return nil, refusal(unsafe.Pointer(&out.anon0))
-	}
-	return rows, nil
 }
 
 // OpenAt starts a new view as Open does, with a first page that has the target under its ancestors.
 // If those don't all fit, the target isn't reached, and Reveal goes on from the ones that do. After
 // ErrUnknownComment or ErrRemovedComment, the reader still has any view that they had.
-func (s *Story) OpenAt(reader ReaderID, target CommentID, budget Budget) (rows []Row, reached bool, err error) {
-	var out C.comment_tree_OpeningOrProblem
-	err = s.call(func(h *C.handle) status {
-		ended := C.comment_tree_try_Story_open_at(
-			&h.heap, &h.story, C.int64_t(reader), C.int64_t(target), budget.toC(), &out)
-		if ended != C.comment_tree_RETURNED || out.kind != C.comment_tree_OpeningOrProblem_ok {
-			return ended
-		}
-		opening := (*C.comment_tree_Opening)(unsafe.Pointer(&out.anon0))
-		rows, reached = copyRows(&opening.rows), bool(opening.is_reached)
-		return C.comment_tree_try_drop_Opening(&h.heap, opening)
+func (s *Story) OpenAt(reader ReaderID, target CommentID, budget Budget) (Answer, error) {
+	return s.ask(func(h *C.handle, out *C.comment_tree_AnswerOrProblem) status {
+		return C.comment_tree_try_Story_open_at(
+			&h.heap, &h.story, C.int64_t(reader), C.int64_t(target), budget.toC(), out)
 	})
-	if err != nil {
-		return nil, false, err
-	}
-	if out.kind != C.comment_tree_OpeningOrProblem_ok {
-		return nil, false, refusal(unsafe.Pointer(&out.anon0))
-	}
-	return rows, reached, nil
 }
 
-// Expand returns the rows that go in place of a marker, and uses that marker up. After
-// ErrStaleMarker, Open gives the reader a view that works.
-//
-// It also returns the comments anywhere in the view that were sent in full and have since been
-// removed, in the order they were reported. Each is listed only once, so turn it into a placeholder
-// where it stands, even if there are no rows.
-func (s *Story) Expand(reader ReaderID, marker MarkerID, budget Budget) (rows []Row, removed []CommentID, err error) {
-	var out C.comment_tree_ExpansionOrProblem
-	err = s.call(func(h *C.handle) status {
-		ended := C.comment_tree_try_Story_expand(
-			&h.heap, &h.story, C.int64_t(reader), C.int64_t(marker), budget.toC(), &out)
-		if ended != C.comment_tree_RETURNED || out.kind != C.comment_tree_ExpansionOrProblem_ok {
-			return ended
-		}
-		expansion := (*C.comment_tree_Expansion)(unsafe.Pointer(&out.anon0))
-		rows = copyRows(&expansion.rows)
-		removed = copyIDs(unsafe.Slice(expansion.removed.data, expansion.removed.size))
-		return C.comment_tree_try_drop_Expansion(&h.heap, expansion)
+// Expand uses a marker up. It returns the rows that go in its place, and the removals that the reader
+// hasn't been told of. After ErrStaleMarker, Open gives the reader a view that works.
+func (s *Story) Expand(reader ReaderID, marker MarkerID, budget Budget) (Answer, error) {
+	return s.ask(func(h *C.handle, out *C.comment_tree_AnswerOrProblem) status {
+		return C.comment_tree_try_Story_expand(
+			&h.heap, &h.story, C.int64_t(reader), C.int64_t(marker), budget.toC(), out)
 	})
-	if err != nil {
-		return nil, nil, err
-	}
-	if out.kind != C.comment_tree_ExpansionOrProblem_ok {
-		return nil, nil, refusal(unsafe.Pointer(&out.anon0))
-	}
-	return rows, removed, nil
 }
 
 // Reveal adds the target to the reader's view, with the ancestors that they lack, or as many of those
-// as fit. It lists removals as Expand does. After ErrNoView, OpenAt gives the reader a view.
-func (s *Story) Reveal(reader ReaderID, target CommentID, budget Budget) (Reveal, error) {
-	var out C.comment_tree_RevealOrProblem
-	var reveal Reveal
-	err := s.call(func(h *C.handle) status {
-		ended := C.comment_tree_try_Story_reveal(
-			&h.heap, &h.story, C.int64_t(reader), C.int64_t(target), budget.toC(), &out)
-		if ended != C.comment_tree_RETURNED || out.kind != C.comment_tree_RevealOrProblem_ok {
-			return ended
-		}
-		returned := (*C.comment_tree_Reveal)(unsafe.Pointer(&out.anon0))
-		reveal = copyReveal(returned)
-		return C.comment_tree_try_drop_Reveal(&h.heap, returned)
+// as fit. It lists removals as Expand does. If the view already has the target, there are no rows.
+// After ErrNoView, OpenAt gives the reader a view.
+func (s *Story) Reveal(reader ReaderID, target CommentID, budget Budget) (Answer, error) {
+	return s.ask(func(h *C.handle, out *C.comment_tree_AnswerOrProblem) status {
+		return C.comment_tree_try_Story_reveal(
+			&h.heap, &h.story, C.int64_t(reader), C.int64_t(target), budget.toC(), out)
 	})
-	if err != nil {
-		return Reveal{}, err
-	}
-	if out.kind != C.comment_tree_RevealOrProblem_ok {
-		return Reveal{}, refusal(unsafe.Pointer(&out.anon0))
-	}
-	return reveal, nil
 }
 
 // Resend returns the answer of the reader's latest Open, OpenAt, Expand or Reveal that succeeded.
@@ -240,24 +178,9 @@ func (s *Story) Reveal(reader ReaderID, target CommentID, budget Budget) (Reveal
 // that's been removed since is a placeholder, and a row that no longer stands for anything readable
 // is left out. Removed also gains the comments of earlier pages that have been removed since.
 func (s *Story) Resend(reader ReaderID) (Answer, error) {
-	var out C.comment_tree_AnswerOrProblem
-	var answer Answer
-	err := s.call(func(h *C.handle) status {
-		ended := C.comment_tree_try_Story_resend(&h.heap, &h.story, C.int64_t(reader), &out)
-		if ended != C.comment_tree_RETURNED || out.kind != C.comment_tree_AnswerOrProblem_ok {
-			return ended
-		}
-		returned := (*C.comment_tree_Answer)(unsafe.Pointer(&out.anon0))
-		answer = copyAnswer(returned)
-		return C.comment_tree_try_drop_Answer(&h.heap, returned)
+	return s.ask(func(h *C.handle, out *C.comment_tree_AnswerOrProblem) status {
+		return C.comment_tree_try_Story_resend(&h.heap, &h.story, C.int64_t(reader), out)
 	})
-	if err != nil {
-		return Answer{}, err
-	}
-	if out.kind != C.comment_tree_AnswerOrProblem_ok {
-		return Answer{}, refusal(unsafe.Pointer(&out.anon0))
-	}
-	return answer, nil
 }
 
 // Forget drops a reader's view, if they have one. Its markers become stale.
@@ -282,6 +205,28 @@ func (s *Story) ViewCount() (int, error) {
 		return C.comment_tree_try_Story_view_count(&h.heap, &h.story, &count)
 	})
 	return int(count), err
+}
+
+// ask makes a call that returns an answer, unless it's refused.
+func (s *Story) ask(f func(*C.handle, *C.comment_tree_AnswerOrProblem) status) (Answer, error) {
+	var out C.comment_tree_AnswerOrProblem
+	var answer Answer
+	err := s.call(func(h *C.handle) status {
+		ended := f(h, &out)
+		if ended != C.comment_tree_RETURNED || out.kind != C.comment_tree_AnswerOrProblem_ok {
+			return ended
+		}
+		returned := (*C.comment_tree_Answer)(unsafe.Pointer(&out.anon0))
+		answer = copyAnswer(returned)
+		return C.comment_tree_try_drop_Answer(&h.heap, returned)
+	})
+	if err != nil {
+		return Answer{}, err
+	}
+	if out.kind != C.comment_tree_AnswerOrProblem_ok {
+		return Answer{}, refusal(unsafe.Pointer(&out.anon0))
+	}
+	return answer, nil
 }
 
 // change makes a call that returns nothing, but may be refused.

@@ -29,24 +29,24 @@ func TestEachKindOfRow(t *testing.T) {
 	check(t, s.Post(0), s.Reply(math.MinInt64, 0), s.Post(2), s.Post(3), s.Reply(4, 3))
 	check(t, s.Remove(0), s.SetPick(math.MinInt64, true), s.SetScore(3, math.MaxInt64))
 
-	rows, err := s.Open(7, small)
+	first, err := s.Open(7, small)
 	check(t, err)
-	marker := rows[2].Marker
+	marker := first.Rows[2].Marker
 	want := []Row{
 		{Kind: Placeholder, ID: 0},
 		{Kind: Comment, Depth: 1, ID: math.MinInt64},
 		{Kind: Marker, Marker: marker, Hidden: 3},
 	}
-	if !slices.Equal(rows, want) {
-		t.Fatalf("opened %+v", rows)
+	if !slices.Equal(first.Rows, want) {
+		t.Fatalf("opened %+v", first)
 	}
 
 	check(t, s.Remove(math.MinInt64))
-	rows, removed, err := s.Expand(7, marker, Budget{Rows: math.MaxInt, BranchRows: math.MaxInt})
+	second, err := s.Expand(7, marker, Budget{Rows: math.MaxInt, BranchRows: math.MaxInt})
 	check(t, err)
 	want = []Row{{Kind: Comment, ID: 3}, {Kind: Comment, Depth: 1, ID: 4}, {Kind: Comment, ID: 2}}
-	if !slices.Equal(rows, want) || !slices.Equal(removed, []CommentID{math.MinInt64}) {
-		t.Fatalf("expanded %+v, and listed %v", rows, removed)
+	if !slices.Equal(second.Rows, want) || !slices.Equal(second.Removed, []CommentID{math.MinInt64}) {
+		t.Fatalf("expanded %+v", second)
 	}
 }
 
@@ -54,15 +54,15 @@ func TestOpeningAtACommentSaysWhetherItWasReached(t *testing.T) {
 	s := newStory(t)
 	check(t, s.Post(1), s.Post(2), s.Reply(3, 2), s.Reply(4, 3))
 
-	rows, reached, err := s.OpenAt(7, 4, small)
+	answer, err := s.OpenAt(7, 4, small)
 	want := []Row{{Kind: Comment, ID: 2}, {Kind: Marker, Depth: 1, Hidden: 2}, {Kind: Marker, Hidden: 1}}
-	if !samePage(rows, want) || reached {
-		t.Fatal(rows, reached, err)
+	if !samePage(answer.Rows, want) || answer.Reached {
+		t.Fatal(answer, err)
 	}
 
 	want[2] = Row{Kind: Comment, ID: 1}
-	if rows, reached, err = s.OpenAt(7, 2, small); !samePage(rows, want) || !reached {
-		t.Fatal(rows, reached, err)
+	if answer, err = s.OpenAt(7, 2, small); !samePage(answer.Rows, want) || !answer.Reached {
+		t.Fatal(answer, err)
 	}
 }
 
@@ -72,7 +72,7 @@ func TestARevealSaysWhereItsRowsGo(t *testing.T) {
 	first, err := s.Open(7, Budget{Rows: 3, BranchRows: 2})
 	check(t, err)
 
-	expect := func(target CommentID, want Reveal) {
+	expect := func(target CommentID, want Answer) {
 		t.Helper()
 		got, err := s.Reveal(7, target, small)
 		check(t, err)
@@ -87,11 +87,11 @@ func TestARevealSaysWhereItsRowsGo(t *testing.T) {
 		{Kind: Comment, Depth: 2, ID: 2},
 		{Kind: Marker, Depth: 3, Hidden: 2},
 	}
-	expect(4, Reveal{Rows: trail, Parent: 0, HasParent: true, Marker: first[1].Marker, UsedMarker: true})
+	expect(4, Answer{Rows: trail, Parent: 0, HasParent: true, Marker: first.Rows[1].Marker, UsedMarker: true})
 	check(t, s.Post(5), s.Remove(1))
-	expect(5, Reveal{Rows: []Row{{Kind: Comment, ID: 5}}, Removed: []CommentID{1}, Reached: true})
+	expect(5, Answer{Rows: []Row{{Kind: Comment, ID: 5}}, Removed: []CommentID{1}, Reached: true})
 	check(t, s.Remove(2))
-	expect(5, Reveal{Removed: []CommentID{2}, Reached: true})
+	expect(5, Answer{Removed: []CommentID{2}, Reached: true})
 }
 
 func TestAResendSaysWhatTheLostAnswerDid(t *testing.T) {
@@ -106,31 +106,31 @@ func TestAResendSaysWhatTheLostAnswerDid(t *testing.T) {
 
 	first, err := s.Open(7, Budget{Rows: 3, BranchRows: 2})
 	check(t, err)
-	expect(Answer{Reveal: Reveal{Rows: first, Removed: []CommentID{}}, StartedView: true})
+	expect(Answer{Rows: first.Rows, Removed: []CommentID{}, StartedView: true})
 
 	check(t, s.Remove(0))
-	marker := first[1].Marker
-	rows, _, err := s.Expand(7, marker, small)
+	marker := first.Rows[1].Marker
+	lost, err := s.Expand(7, marker, small)
 	check(t, err)
-	expansion := Reveal{Rows: rows, HasParent: true, Marker: marker, UsedMarker: true, Removed: []CommentID{0}}
-	expect(Answer{Reveal: expansion})
+	expansion := Answer{Rows: lost.Rows, HasParent: true, Marker: marker, UsedMarker: true, Removed: []CommentID{0}}
+	expect(expansion)
 
 	check(t, s.Remove(1))
 	expansion.Rows[0].Kind = Placeholder
-	expect(Answer{Reveal: expansion})
+	expect(expansion)
 
 	check(t, s.Reply(3, 2))
 	reveal, err := s.Reveal(7, 3, small)
 	check(t, err)
-	expect(Answer{Reveal: reveal})
+	expect(reveal)
 }
 
 func TestRefusalsLeaveTheStoryUsable(t *testing.T) {
 	s := newStory(t)
 	check(t, s.Post(1), s.Post(3), s.Remove(3))
-	_, _, stale := s.Expand(7, 0, small)
+	_, stale := s.Expand(7, 0, small)
 	_, tooSmall := s.Open(7, Budget{})
-	_, _, deadLink := s.OpenAt(7, 3, small)
+	_, deadLink := s.OpenAt(7, 3, small)
 	_, neverOpened := s.Reveal(7, 1, small)
 	_, nothingSent := s.Resend(7)
 	for i, c := range []struct{ got, want error }{
@@ -156,8 +156,8 @@ func TestRefusalsLeaveTheStoryUsable(t *testing.T) {
 func TestViewsAreForgotten(t *testing.T) {
 	s := newStory(t)
 	for reader := range ReaderID(5) {
-		if rows, err := s.Open(reader, small); err != nil || len(rows) != 0 {
-			t.Fatal(rows, err)
+		if answer, err := s.Open(reader, small); err != nil || len(answer.Rows) != 0 {
+			t.Fatal(answer, err)
 		}
 	}
 	check(t, s.TrimViews(3), s.Forget(4), s.Forget(0))
@@ -170,13 +170,13 @@ func TestAMarkerFromBeforeARestartIsStale(t *testing.T) {
 	start := func() (*Story, MarkerID) {
 		s := newStory(t)
 		check(t, s.Post(1), s.Post(2), s.Post(3), s.Post(4))
-		rows, err := s.Open(7, small)
+		first, err := s.Open(7, small)
 		check(t, err)
-		return s, rows[2].Marker
+		return s, first.Rows[2].Marker
 	}
 	_, marker := start()
 	restarted, _ := start()
-	if _, _, err := restarted.Expand(7, marker, small); err != ErrStaleMarker {
+	if _, err := restarted.Expand(7, marker, small); err != ErrStaleMarker {
 		t.Fatal(err)
 	}
 }
@@ -198,12 +198,12 @@ func TestRunningOutOfMemoryInAPageGivesNoRows(t *testing.T) {
 	s, _ := build(t, 20_000, flat)
 	first, err := s.Open(7, small)
 	check(t, err)
-	check(t, s.Remove(first[0].ID))
+	check(t, s.Remove(first.Rows[0].ID))
 
 	s.handle.heap.limit = s.handle.heap.size
-	rows, removed, err := s.Expand(7, first[2].Marker, everything)
-	if later := s.Post(-1); rows != nil || removed != nil || !errors.Is(err, ErrLost) || later != err {
-		t.Fatal(len(rows), removed, err, later)
+	answer, err := s.Expand(7, first.Rows[2].Marker, everything)
+	if later := s.Post(-1); answer.Rows != nil || answer.Removed != nil || !errors.Is(err, ErrLost) || later != err {
+		t.Fatal(len(answer.Rows), answer.Removed, err, later)
 	}
 }
 

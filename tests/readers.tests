@@ -76,7 +76,7 @@ fn World.change_at_random(edit self, edit rng: random.Rng) {
 }
 
 fn World.open(edit self, reader: Int, budget: Budget) {
-  rows = @with_model_ids(@story.open(reader, budget))
+  rows = @with_model_ids(@story.open(reader, budget).rows)
   expected = model.page(@comments, [], none, budget.rows, budget.branch_rows)
   expect lines_of(rows, 0) == expected
   @last_calls[reader] = LastCall { answer: Answer { rows, started_view: true } }

@@ -65,8 +65,9 @@ func run(out io.Writer) {
 	must(story.Remove(7))
 	must(story.SetPick(8, true))
 
-	screen, err := story.Open(reader, budget)
+	first, err := story.Open(reader, budget)
 	must(err)
+	screen := first.Rows
 	show(out, "The first page, with an editors' pick and one long argument:", screen)
 
 	must(story.SetScore(14, 500))
@@ -84,11 +85,12 @@ func run(out io.Writer) {
 	screen = reveal(story, screen, lateReply)
 	show(out, "Lee answers Flo, behind no marker. The reader follows a notice, which reveals it:", screen)
 
-	linked, reached, err := story.OpenAt(friend, 5, budget)
+	opening, err := story.OpenAt(friend, 5, budget)
 	must(err)
-	show(out, fmt.Sprintf("A friend opens the story at Ann's last reply (reached: %t):", reached), linked)
+	linked := opening.Rows
+	show(out, fmt.Sprintf("A friend opens the story at Ann's last reply (reached: %t):", opening.Reached), linked)
 
-	_, _, err = story.Expand(friend, linked[len(linked)-1].Marker, budget) // This never arrives.
+	_, err = story.Expand(friend, linked[len(linked)-1].Marker, budget) // This never arrives.
 	must(err)
 	must(story.SetScore(12, 900))
 	must(story.Remove(10))
@@ -101,10 +103,9 @@ func isMarker(row commenttree.Row) bool { return row.Kind == commenttree.Marker 
 // expand puts the rows that are behind a marker in its place, and turns the comments that were
 // removed into placeholders, as a browser would.
 func expand(story *commenttree.Story, screen []commenttree.Row, at int) []commenttree.Row {
-	rows, removed, err := story.Expand(reader, screen[at].Marker, budget)
+	answer, err := story.Expand(reader, screen[at].Marker, budget)
 	must(err)
-	applyRemovals(screen, removed)
-	return slices.Replace(screen, at, at+1, rows...)
+	return apply(screen, answer)
 }
 
 // reveal adds pages to the screen until it has the target.
@@ -123,14 +124,14 @@ func reveal(story *commenttree.Story, screen []commenttree.Row, target commenttr
 func resend(story *commenttree.Story, who commenttree.ReaderID, screen []commenttree.Row) []commenttree.Row {
 	answer, err := story.Resend(who)
 	must(err)
-	if answer.StartedView {
-		return answer.Rows
-	}
-	return apply(screen, answer.Reveal)
+	return apply(screen, answer)
 }
 
 // apply puts a page's rows where it says, and applies its list of removals.
-func apply(screen []commenttree.Row, page commenttree.Reveal) []commenttree.Row {
+func apply(screen []commenttree.Row, page commenttree.Answer) []commenttree.Row {
+	if page.StartedView {
+		return page.Rows
+	}
 	applyRemovals(screen, page.Removed)
 
 	end := len(screen)
