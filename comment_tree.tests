@@ -598,3 +598,14 @@ test "a resent list gains what's been removed from earlier pages, in the order o
   expect story.resend(ann) == resent
   expect story.expand(ann, marker_at_depth(resent.rows, 2), smallest).removed == []
 }
+
+test "a tab can't reveal in a view that another tab has replaced" {
+  var story = top_level([1, 2, 3, 4])
+  story.add(5, 4)
+  expect outline(story.open(ann, smallest).rows) == "1 2 +3"
+  expect outline(story.open_at(ann, 5, smallest).rows) == "4 >5 +3"
+
+  story.add(6, 5)
+  story.remove(1)
+  expect story.reveal(ann, 6, smallest) fails _  // This is the first tab, which lacks 5.
+}
