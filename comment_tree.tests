@@ -609,3 +609,24 @@ test "a tab can't reveal in a view that another tab has replaced" {
   story.remove(1)
   expect story.reveal(ann, 6, smallest) fails _  // This is the first tab, which lacks 5.
 }
+
+test "a screen that lost an answer can't reveal until that's been resent" {
+  var story = top_level([1, 2, 3, 4])
+  first = story.open(ann, smallest)
+  expect outline(first.rows) == "1 2 +2"
+
+  story.remove(1)
+  lost = story.expand(ann, last_marker(first.rows), smallest)
+  expect outline(lost.rows) == "3 4" and lost.removed == [1]
+  expect story.reveal(ann, 3, smallest) fails _
+}
+
+test "a screen that applied a late answer, and not the resent one, can't go on from it" {
+  var story = top_level([1, 2, 3, 4])
+  late = story.open(ann, smallest)
+  expect outline(late.rows) == "1 2 +2"
+
+  story.remove(1)
+  expect outline(story.resend(ann).rows) == "2 +2"
+  expect story.expand(ann, last_marker(late.rows), smallest) fails _
+}
