@@ -37,6 +37,9 @@ A resend is to have the same rows and list as the lost answer. If comments were 
 - If so many placeholders lie above every hidden comment that none fits, the page has the placeholders that lead toward the best one, and a marker to go on from.
 - A call that's refused changes nothing. So a refused expansion or reveal lists no removals, and the next one that succeeds has them all.
 
+### Receipts
+- Every answer has a *receipt*. Each opening, expansion and reveal gives one that the story has never given before. A resend keeps that of the answer that it repeats, unless a row has changed by more than its count, a row is left out or the list has grown. Then it gets a new one, which later resends keep in the same way.
+
 ### Resending
 - A reader's last answer is that of their latest opening, expansion or reveal that succeeded, even one with no rows. It can be resent any number of times, and each counts as using the view.
 - The page isn't chosen again, and never gains a row. Only removals and new comments change it.

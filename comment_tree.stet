@@ -196,8 +196,8 @@ spec fn Story.is_most_recent(self, reader: ReaderId) -> Bool {
     and every other, view in @views { other == reader or view.last_used < latest.last_used }
 }
 
-// Markers are numbered upward from `first_marker`. If that's random, a marker that a browser kept
-// from before a restart won't be taken for a new one.
+// Markers and receipts are numbered upward from `first_marker`. If that's random, one that a
+// browser kept from before a restart won't be taken for a new one.
 export fn Story.new(first_marker: Size) -> Story {
   claim result.views.is_empty() and result.next_marker == first_marker
   claim every id: CommentId { result.tree.find(id) is none }
@@ -307,7 +307,7 @@ export fn Story.open(edit self, reader: ReaderId, budget: Budget) -> Answer fail
 
   claim if succeeds { @starts_view(result.rows, reader, old @next_marker) }
   claim if succeeds {
-    result == Answer { rows: result.rows, started_view: true }
+    result == Answer { receipt: result.receipt, rows: result.rows, started_view: true }
       and @keeps_answer(reader, result, none)
   }
 
@@ -320,7 +320,7 @@ export fn Story.open(edit self, reader: ReaderId, budget: Budget) -> Answer fail
   proof view.new_view_hides_all(@tree)
   rows = view.show_replies(@tree, @ranking, root, none, budget, edit @next_marker)
   proof view.comments_are_readable_gains(rows, Set.of([root]), @tree)
-  answer = Answer { rows, started_view: true }
+  answer = Answer { receipt: view.last_used, rows, started_view: true }
   view.keep_answer(answer)
   proof view.page_ends_view(root, Set.of([root]), old @next_marker, @tree)
   @views[reader] = view
@@ -350,8 +350,12 @@ export fn Story.open_at(edit self, reader: ReaderId, target: CommentId, budget: 
   claim if succeeds { @starts_view(result.rows, reader, old @next_marker) }
   claim if succeeds { result.is_reached == @shows_in_full(reader, target) }
   claim if succeeds {
-    result == Answer { rows: result.rows, is_reached: result.is_reached, started_view: true }
-      and @keeps_answer(reader, result, target)
+    result == Answer {
+      receipt: result.receipt,
+      rows: result.rows,
+      is_reached: result.is_reached,
+      started_view: true,
+    } and @keeps_answer(reader, result, target)
   }
 
   claim if succeeds { @is_most_recent(reader) }
@@ -364,7 +368,13 @@ export fn Story.open_at(edit self, reader: ReaderId, target: CommentId, budget: 
   proof view.new_view_hides_all(@tree)
   rows = view.show_replies(@tree, @ranking, root, node, budget, edit @next_marker)
   proof view.comments_are_readable_gains(rows, Set.of([root]), @tree)
-  answer = Answer { rows, is_reached: view.shown.has(node), started_view: true }
+  answer = Answer {
+    receipt: view.last_used,
+    rows,
+    is_reached: view.shown.has(node),
+    started_view: true,
+  }
+
   view.keep_answer(answer, target: node)
   proof view.page_ends_view(root, Set.of([root]), old @next_marker, @tree)
   @views[reader] = view
@@ -432,7 +442,7 @@ export fn Story.expand(edit self, reader: ReaderId, marker: MarkerId, budget: Bu
   rows = view.show_replies(@tree, @ranking, top, none, budget, edit @next_marker)
   proof view.comments_are_readable_gains(rows, before.shown, @tree)
   parent = @tree.id_unless_root(top)
-  view.keep_answer(Answer { rows, parent, used_marker: marker, removed })
+  view.keep_answer(Answer { receipt: view.last_used, rows, parent, used_marker: marker, removed })
   proof view.page_ends_view(top, before.shown, old @next_marker, @tree)
   view.last_answer
 }
@@ -515,7 +525,7 @@ export fn Story.reveal(edit self, reader: ReaderId, target: CommentId, budget: B
   removed = view.take_removals(@tree)
   if view.shown.has(node) {
     view.mark_used(edit @next_marker)
-    view.keep_answer(Answer { removed, is_reached: true }, target: node)
+    view.keep_answer(Answer { receipt: view.last_used, removed, is_reached: true }, target: node)
     return view.last_answer
   }
 
@@ -526,7 +536,8 @@ export fn Story.reveal(edit self, reader: ReaderId, target: CommentId, budget: B
   proof view.comments_are_readable_gains(rows, before.shown, @tree)
   parent = @tree.id_unless_root(top)
   is_reached = view.shown.has(node)
-  view.keep_answer(Answer { rows, parent, used_marker, removed, is_reached }, target: node)
+  answer = Answer { receipt: view.last_used, rows, parent, used_marker, removed, is_reached }
+  view.keep_answer(answer, target: node)
   proof view.page_ends_view(top, before.shown, old @next_marker, @tree)
   view.last_answer
 }
@@ -588,7 +599,7 @@ export fn Story.resend(edit self, reader: ReaderId) -> Answer fails Problem {
 
   edit view = @views.get(reader) else fail :no_view
   view.mark_used(edit @next_marker)
-  view.update_answer(@tree)
+  view.update_answer(@tree, new_receipt: view.last_used)
   view.last_answer
 }
 

@@ -161,7 +161,8 @@ test "a removal outlasts refused expansions, and is listed even with no rows" {
   marker = last_marker(first)
   expect story.expand(ann, marker, Budget { rows: 2, branch_rows: 2 }) fails :budget_too_small
   expect story.expand(ann, marker + 99, smallest) fails :stale_marker
-  expect story.expand(ann, marker, smallest) == Answer { used_marker: marker, removed: [2] }
+  second = story.expand(ann, marker, smallest)
+  expect second == Answer { receipt: second.receipt, used_marker: marker, removed: [2] }
 }
 
 test "each reader is told separately, and a new view has nothing to tell" {
@@ -370,7 +371,8 @@ test "each reveal goes further down a long trail, and one that's not needed stil
   expect outline(third.rows) == ">>>>>6 >>>>>>7" and third.parent == 5 and third.is_reached
 
   story.remove(3)
-  expect story.reveal(ann, 7, budget) == Answer { removed: [3], is_reached: true }
+  fourth = story.reveal(ann, 7, budget)
+  expect fourth == Answer { receipt: fourth.receipt, removed: [3], is_reached: true }
 
   last = story.expand(ann, last_marker(first.rows), budget)
   expect outline(last.rows) == "8" and last.removed == []
@@ -411,13 +413,13 @@ test "a reveal with no rows still counts as using the view" {
 
 test "a resend has the same page and markers, however the votes and picks have moved" {
   var story = branching_story()
-  rows = story.open(ann, smallest).rows
+  Answer { receipt, rows, .. } = story.open(ann, smallest)
   expect outline(rows) == "2 1 +8"
 
   story.set_score(10, 99)
   story.set_pick(2, false)
   for _ in 0..2 {
-    expect story.resend(ann) == Answer { rows, started_view: true }
+    expect story.resend(ann) == Answer { receipt, rows, started_view: true }
   }
 
   expect outline(story.expand(ann, last_marker(rows), smallest).rows) == "10 3 >+6"
@@ -430,48 +432,58 @@ test "a resent expansion has its list and says where it goes, and its used marke
 
   story.remove(1)
   under_3 = marker_at_depth(first, 1)
-  rows = story.expand(ann, under_3, Budget { rows: 4, branch_rows: 3 }).rows
+  Answer { receipt, rows, .. } = story.expand(ann, under_3, Budget { rows: 4, branch_rows: 3 })
   expect outline(rows) == ">6 >>9 >>+2 >5"
   expect story.expand(ann, under_3, smallest) fails :stale_marker
-  expect story.resend(ann) == Answer { rows, parent: 3, used_marker: under_3, removed: [1] }
+  expect story.resend(ann)
+    == Answer { receipt, rows, parent: 3, used_marker: under_3, removed: [1] }
   expect story.expand(ann, under_3, smallest) fails :stale_marker
 
   under_6 = marker_at_depth(rows, 2)
   third = story.expand(ann, under_6, smallest)
   expect outline(third.rows) == ">>7 >>8" and third.removed == []
-  expect story.resend(ann) == Answer { rows: third.rows, parent: 6, used_marker: under_6 }
+  expect story.resend(ann)
+    == Answer { receipt: third.receipt, rows: third.rows, parent: 6, used_marker: under_6 }
 }
 
 test "a resend says whether the target is reached, even for a reveal with no rows" {
   var story = branching_story()
   budget = Budget { rows: 4, branch_rows: 4 }
-  first = story.open_at(ann, 6, budget).rows
-  expect outline(first) == "3 >+6 +3"
-  expect story.resend(ann) == Answer { rows: first, started_view: true }
-
-  rows = story.reveal(ann, 6, budget).rows
-  expect outline(rows) == ">6 >>9 >>+2 >+2"
+  first = story.open_at(ann, 6, budget)
+  expect outline(first.rows) == "3 >+6 +3"
   expect story.resend(ann)
-    == Answer { rows, parent: 3, used_marker: marker_at_depth(first, 1), is_reached: true }
+    == Answer { receipt: first.receipt, rows: first.rows, started_view: true }
 
-  expect story.reveal(ann, 6, budget).rows == []
-  expect story.resend(ann) == Answer { is_reached: true }
+  Answer { receipt, rows, .. } = story.reveal(ann, 6, budget)
+  expect outline(rows) == ">6 >>9 >>+2 >+2"
+  expect story.resend(ann) == Answer {
+    receipt,
+    rows,
+    parent: 3,
+    used_marker: marker_at_depth(first.rows, 1),
+    is_reached: true,
+  }
+
+  third = story.reveal(ann, 6, budget)
+  expect third.rows == []
+  expect story.resend(ann) == Answer { receipt: third.receipt, is_reached: true }
 }
 
 test "a refused call doesn't replace the last answer, and a new view does" {
   var story = branching_story()
   story.remove(3)
-  rows = story.open_at(ann, 4, Budget { rows: 5, branch_rows: 2 }).rows
+  Answer { receipt, rows, .. } = story.open_at(ann, 4, Budget { rows: 5, branch_rows: 2 })
   expect outline(rows) == "(3) >4 >+5 2 +2"
 
   expect story.open_at(ann, 99, smallest) fails :unknown_comment
   expect story.reveal(ann, 3, smallest) fails :removed_comment
   expect story.open(ann, Budget { rows: 2, branch_rows: 2 }) fails :budget_too_small
-  expect story.resend(ann) == Answer { rows, is_reached: true, started_view: true }
+  expect story.resend(ann) == Answer { receipt, rows, is_reached: true, started_view: true }
 
-  reloaded = story.open(ann, smallest).rows
-  expect outline(reloaded) == "2 1 +7"
-  expect story.resend(ann) == Answer { rows: reloaded, started_view: true }
+  reloaded = story.open(ann, smallest)
+  expect outline(reloaded.rows) == "2 1 +7"
+  expect story.resend(ann)
+    == Answer { receipt: reloaded.receipt, rows: reloaded.rows, started_view: true }
 }
 
 test "an expansion with no rows is resent with its marker and its list" {
@@ -481,7 +493,7 @@ test "an expansion with no rows is resent with its marker and its list" {
 
   for id in [1, 3, 4] { story.remove(id) }
   lost = story.expand(ann, last_marker(first), smallest)
-  expect lost == Answer { used_marker: last_marker(first), removed: [1] }
+  expect lost == Answer { receipt: lost.receipt, used_marker: last_marker(first), removed: [1] }
   expect story.resend(ann) == lost
 }
 
@@ -629,4 +641,19 @@ test "a screen that applied a late answer, and not the resent one, can't go on f
   story.remove(1)
   expect outline(story.resend(ann).rows) == "2 +2"
   expect story.expand(ann, last_marker(late.rows), smallest) fails _
+}
+
+test "a resend keeps its receipt if just its counts have changed" {
+  var story = top_level([1, 2, 3, 4])
+  lost = story.open(ann, smallest)
+  expect outline(lost.rows) == "1 2 +2"
+
+  story.add(5, none)
+  story.set_score(4, 9)
+  resent = story.resend(ann)
+  expect outline(resent.rows) == "1 2 +3" and resent.receipt == lost.receipt
+
+  bos = story.open(bo, smallest)
+  expect outline(bos.rows) == "4 1 +3" and bos.receipt != lost.receipt
+  expect outline(story.expand(ann, last_marker(lost.rows), smallest).rows) == "4 3 5"
 }

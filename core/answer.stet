@@ -2,8 +2,12 @@
 
 part of view
 
+// Names an answer, and so all that's on a screen that has applied it.
+pub type Receipt = Int
+
 // What a reader gets for an opening, an expansion or a reveal.
 pub data Answer {
+  receipt: Receipt,
   // These go after all that the reader has under `parent`, or at the top level if that's none.
   rows: List<Row> = [],
   parent: CommentId? = none,
@@ -16,6 +20,22 @@ pub data Answer {
   is_reached: Bool = false,
   // Whether it started the view, and so replaces the whole screen.
   started_view: Bool = false,
+}
+
+// Whether this has the rows and the list of `other`, apart from its markers' counts.
+pub fn Answer.repeats(self, other: Answer) -> Bool {
+  claim never panics
+  claim result
+    == (@removed == other.removed
+      and @rows.size == other.rows.size
+      and every at, row in @rows { row.uncounted() == other.rows[at].uncounted() })
+
+  if @removed != other.removed or @rows.size != other.rows.size { return false }
+  for at, row in @rows {
+    if row.uncounted() != other.rows[at].uncounted() { return false }
+  }
+
+  true
 }
 
 pub spec fn Answer.has_node(self, node: Node, tree: Tree) -> Bool {
@@ -82,8 +102,9 @@ pub fn View.keep_answer(edit self, take answer: Answer, target: Node? = none) {
 }
 
 // Makes the last answer true of the story as it is now, without choosing its page again. The view
-// changes to match, as if the reader had been sent this one in the first place.
-pub fn View.update_answer(edit self, tree: Tree) {
+// changes to match, as if the reader had been sent this one in the first place. If more than
+// counts has changed, it gets `new_receipt`, since a screen with the earlier one no longer matches.
+pub fn View.update_answer(edit self, tree: Tree, new_receipt: Receipt) {
   spec lost = old @last_answer
 
   proved require @is_sound(tree) and @has_true_placeholders(tree) and @ends_with_its_answer(tree)
@@ -99,6 +120,7 @@ pub fn View.update_answer(edit self, tree: Tree) {
     and @last_answer.used_marker == lost.used_marker
     and @last_answer.started_view == lost.started_view
   claim @last_answer.is_reached == (@last_target is some(node) and @has_in_full(node))
+  claim @last_answer.receipt == if @last_answer.repeats(lost) { lost.receipt } else { new_receipt }
   claim tree.has_in_order(@last_answer.removed)
   claim every id: CommentId {
     @last_answer.removed.has(id)
@@ -109,12 +131,14 @@ pub fn View.update_answer(edit self, tree: Tree) {
           and not lost.has_node(node, tree)))
   }
 
+  earlier = @last_answer
   @update_rows(tree)
   proof @rows_after_update(old self, tree)
   proof @view_after_update(old self, tree)
   @list_new_removals(tree)
   @last_answer.is_reached =
     @last_target is some(node) and @shown.has(node) and tree.is_readable(node)
+  if not @last_answer.repeats(earlier) { @last_answer.receipt = new_receipt }
 }
 
 // Updates the last answer's rows, and takes those that are left out from the view too.

@@ -23,6 +23,12 @@ pub data Row {
   content: Content,
 }
 
+// Returns the same row, with a count of 0 if it's a marker.
+pub fn Row.uncounted(self) -> Row {
+  :marker(marker) = @content else return self
+  Row { ..self, content: :marker(Marker { ..marker, hidden: 0 }) }
+}
+
 // Whether this is the row of comment `id`, or its placeholder.
 pub spec fn Row.is_for(self, id: CommentId) -> Bool {
   @content == :comment(id) or @content == :placeholder(id)

@@ -21,7 +21,7 @@ pub type View {
   // whatever those are by the time it's expanded, so votes can't make it skip or repeat one.
   pub readonly markers: Map<MarkerId, Node>,
   // The story's next marker id when this view was last used. Every use takes at least one, so
-  // this is higher for a view that was used more recently.
+  // this is higher for a view that was used more recently, and can be the receipt for that use.
   pub readonly last_used: Int,
   pub readonly last_answer: Answer,
   // The comment that the last answer went toward, if any.
@@ -159,7 +159,7 @@ pub fn View.new() -> View {
     placeholders: Set(),
     markers: Map(),
     last_used: 0,
-    last_answer: Answer {},
+    last_answer: Answer { receipt: 0 },
     last_target: none,
   }
 }

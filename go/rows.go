@@ -14,6 +14,9 @@ type ReaderID int64
 // MarkerID names a marker, which its reader can expand once.
 type MarkerID int64
 
+// Receipt names an answer. Like a MarkerID, it's small enough for JavaScript.
+type Receipt int64
+
 // Budget says how many rows a page may have. Comments, placeholders and markers take one each.
 type Budget struct {
 	// Rows is the most for the whole page. It has to be at least 3.
@@ -51,6 +54,8 @@ type Row struct {
 
 // Answer is what a reader gets for an opening, an expansion, a reveal or a resend.
 type Answer struct {
+	// Receipt is new for each answer. A resend keeps it, unless more than markers' counts has changed.
+	Receipt Receipt
 	// StartedView says whether it's an opening, whose rows replace the whole screen.
 	StartedView bool
 	// Rows go after all that the reader has under Parent, or at the top level if HasParent is false.
@@ -83,6 +88,7 @@ func copyRows(from []C.comment_tree_Row) []Row {
 
 func copyAnswer(answer *C.comment_tree_Answer) Answer {
 	copied := Answer{
+		Receipt:     Receipt(answer.receipt),
 		StartedView: bool(answer.started_view),
 		Rows:        copyRows(unsafe.Slice(answer.rows.data, answer.rows.size)),
 		Removed:     copyIDs(unsafe.Slice(answer.removed.data, answer.removed.size)),

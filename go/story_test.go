@@ -106,16 +106,22 @@ func TestAResendSaysWhatTheLostAnswerDid(t *testing.T) {
 
 	first, err := s.Open(7, Budget{Rows: 3, BranchRows: 2})
 	check(t, err)
-	expect(Answer{Rows: first.Rows, Removed: []CommentID{}, StartedView: true})
+	expect(Answer{Receipt: first.Receipt, Rows: first.Rows, Removed: []CommentID{}, StartedView: true})
 
 	check(t, s.Remove(0))
 	marker := first.Rows[1].Marker
 	lost, err := s.Expand(7, marker, small)
 	check(t, err)
 	expansion := Answer{Rows: lost.Rows, HasParent: true, Marker: marker, UsedMarker: true, Removed: []CommentID{0}}
+	expansion.Receipt = lost.Receipt
 	expect(expansion)
 
 	check(t, s.Remove(1))
+	changed, err := s.Resend(7)
+	if err != nil || changed.Receipt == lost.Receipt {
+		t.Fatal(changed, err)
+	}
+	expansion.Receipt = changed.Receipt
 	expansion.Rows[0].Kind = Placeholder
 	expect(expansion)
 

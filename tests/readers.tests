@@ -6,11 +6,11 @@ import /comment_tree { Story }
 import /core/layout { MarkerId, Row }
 import /core/page { Budget }
 import /core/tree { CommentId }
-import /core/view { Answer }
+import /core/view { Answer, Receipt }
 import ./model { Comment, Line }
 
 // A reader's last answer, in the model's ids, and their screen from just before it.
-type LastCall { answer: Answer = Answer {}, before: List<Row> = [], target: Int? = none }
+type LastCall { answer: Answer, before: List<Row> = [], target: Int? = none }
 
 type World {
   story: Story,
@@ -23,8 +23,9 @@ type World {
   last_calls: List<LastCall>,
   // The readers who have a view, ending with the one who used theirs last.
   recent: List<Int>,
-  // Every marker that any reader was ever given.
+  // Every marker and receipt that any reader was ever given.
   issued: Set<MarkerId>,
+  receipts: Set<Receipt>,
 }
 
 fn World.new() -> World {
@@ -33,9 +34,10 @@ fn World.new() -> World {
     comments: [],
     story_ids: [],
     screens: [[], [], []],
-    last_calls: List.filled(3, LastCall {}),
+    last_calls: List.filled(3, LastCall { answer: Answer { receipt: -1 } }),
     recent: [],
     issued: Set(),
+    receipts: Set(),
   }
 }
 
@@ -76,10 +78,12 @@ fn World.change_at_random(edit self, edit rng: random.Rng) {
 }
 
 fn World.open(edit self, reader: Int, budget: Budget) {
-  rows = @with_model_ids(@story.open(reader, budget).rows)
+  opening = @story.open(reader, budget)
+  rows = @with_model_ids(opening.rows)
   expected = model.page(@comments, [], none, budget.rows, budget.branch_rows)
   expect lines_of(rows, 0) == expected
-  @last_calls[reader] = LastCall { answer: Answer { rows, started_view: true } }
+  answer = Answer { receipt: @new_receipt(opening), rows, started_view: true }
+  @last_calls[reader] = LastCall { answer }
   @screens[reader] = rows
   @note_page(reader, rows)
   @check_screen(reader)
@@ -99,7 +103,8 @@ fn World.expand(edit self, reader: Int, budget: Budget, edit rng: random.Rng) ->
   removed = expansion.removed.map(id => @model_id(id))
   expect removed == model.removals(@comments, ids_in_full(screen))
 
-  answer = Answer { rows, parent: above(screen, at), used_marker: marker.id, removed }
+  receipt = @new_receipt(expansion)
+  answer = Answer { receipt, rows, parent: above(screen, at), used_marker: marker.id, removed }
   @last_calls[reader] = LastCall { answer, before: screen }
   @screens[reader] = screen[..at] + rows + screen[at + 1..]
   for id in removed { @apply_removal(reader, id) }
@@ -113,7 +118,8 @@ fn World.open_at(edit self, reader: Int, target: Int, budget: Budget) {
   rows = @with_model_ids(opening.rows)
   expect lines_of(rows, 0) == model.page_to(@comments, [], target, budget.rows, budget.branch_rows)
   expect opening.is_reached == ids_in_full(rows).has(target)
-  @last_calls[reader] = LastCall { answer: Answer { rows, started_view: true }, target }
+  answer = Answer { receipt: @new_receipt(opening), rows, started_view: true }
+  @last_calls[reader] = LastCall { answer, target }
   @screens[reader] = rows
   @note_page(reader, rows)
   @check_screen(reader)
@@ -140,7 +146,8 @@ fn World.reveal(edit self, reader: Int, target: Int, budget: Budget) {
   removed = revealed.removed.map(id => @model_id(id))
   expect removed == model.removals(@comments, ids_in_full(before))
 
-  answer = Answer { rows, parent, used_marker: revealed.used_marker, removed }
+  receipt = @new_receipt(revealed)
+  answer = Answer { receipt, rows, parent, used_marker: revealed.used_marker, removed }
   @last_calls[reader] = LastCall { answer, before, target }
   @screens[reader] = before[..start] + rows + before[end..]
   for id in removed { @apply_removal(reader, id) }
@@ -151,7 +158,7 @@ fn World.reveal(edit self, reader: Int, target: Int, budget: Budget) {
 
 // Puts the screen back as it was before the last answer, and applies the resent one in its place.
 fn World.resend(edit self, reader: Int) {
-  LastCall { answer: lost, before, target } = @last_calls[reader]
+  LastCall { answer: lost, before, target } = copy @last_calls[reader]
   resent = @story.resend(reader)
   expect resent.parent.map(id => @model_id(id)) == lost.parent
   expect resent.used_marker == lost.used_marker and resent.started_view == lost.started_view
@@ -170,7 +177,14 @@ fn World.resend(edit self, reader: Int) {
   removed = resent.removed.map(id => @model_id(id))
   expect removed == model.removals(@comments, ids_in_full(before))
 
-  @last_calls[reader].answer.rows = rows
+  is_same = removed == lost.removed
+    and ids(rows) == ids(lost.rows)
+    and ids_in_full(rows) == ids_in_full(lost.rows)
+    and marker_ids(rows) == marker_ids(lost.rows)
+  receipt = if is_same { lost.receipt } else { @new_receipt(resent) }
+  expect resent.receipt == receipt
+
+  @last_calls[reader].answer = Answer { ..lost, receipt, rows, removed }
   @screens[reader] = before[..start] + rows + before[end..]
   for id in removed { @apply_removal(reader, id) }
   expect resent.is_reached == (target is some(id) and ids_in_full(@screens[reader]).has(id))
@@ -207,6 +221,12 @@ fn World.note_page(edit self, reader: Int, rows: [Row]) {
     expect not @issued.has(marker)
     @issued.add(marker)
   }
+}
+
+fn World.new_receipt(edit self, answer: Answer) -> Receipt {
+  expect not @receipts.has(answer.receipt)
+  @receipts.add(answer.receipt)
+  answer.receipt
 }
 
 fn World.forget(edit self, reader: Int) {
