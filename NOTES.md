@@ -1,9 +1,7 @@
 # Notes
 
 ## Open questions about the spec
-A resend is to have the same rows and list as the lost answer. If comments were removed or added in between, that would break rules 2, 4 and 8, so those win, as "Resending" below says.
-1. Should a resent marker have its count as it is now? It does, since rule 4 says "when I got it". One with nothing left behind it is left out, since no marker has ever said 0. If SPEC.md's "when issued" means the first sending, both could stay as they were.
-2. Should a resent list gain the removals since the lost answer? It does, reading rule 8's "by then" as the time of the resend, or its rows could go under a removed comment that's still in full. If "then" is the lost call, they could wait for the next expansion or reveal.
+There are none.
 
 ## Rules that must always hold
 1. I never see a reply without the comments that it answers.
@@ -16,8 +14,9 @@ A resend is to have the same rows and list as the lost answer. If comments were 
 8. Once I've applied the list of removals from an expansion or a reveal, no comment that had been removed by then is still in full on my screen.
 9. I'm told of a removal only once in a view, and only for a comment that I was sent in full and that really was removed.
 10. Going to a readable comment puts it on my screen under all its ancestors, at once if its trail fits the page. Otherwise every call brings me at least one comment closer, however the votes move.
-11. Once I've applied a resent answer in place of the lost one, I can go on expanding and revealing without reloading. What it repeats doesn't count as sent or told twice.
+11. If just my last answer was lost, I can go on from its latest resend without reloading. What it repeats doesn't count as sent or told twice.
 12. A resend takes nothing readable out of my reach, and changes no other reader's view.
+13. However answers are lost or delayed, and however many tabs share my id, no answer that I apply gives me a reply without its parent, repeats a comment, or leaves one in full that was removed before it.
 
 ## Other rules
 - "Already shown" is per view. Opening the story again, or opening it at a comment, starts a new one, which may repeat comments and has no removals to tell, and the old view's markers are refused.
@@ -32,13 +31,17 @@ A resend is to have the same rows and list as the lost answer. If comments were 
 - A removal doesn't get slower because many readers have the comment, and nor does an expansion because of removals outside its view.
 - A new reply that lands behind no marker waits until the story is opened again, or a reveal puts rows under the nearest ancestor of it that the view has.
 - A marker works once, even if its response was lost. A reveal uses up the one that stands where its rows go.
-- A view has a comment once it's sent, even if that response was lost. Revealing it then gives no rows, but still counts as using the view.
+- A view has a comment once it's sent, even if that response was lost. Revealing it in step gives no rows, but still counts as using the view.
 - A removed comment is refused as a target, even if it has readable replies or the view has it.
 - If so many placeholders lie above every hidden comment that none fits, the page has the placeholders that lead toward the best one, and a marker to go on from.
 - A call that's refused changes nothing. So a refused expansion or reveal lists no removals, and the next one that succeeds has them all.
 
 ### Receipts
 - Every answer has a *receipt*. Each opening, expansion and reveal gives one that the story has never given before. A resend keeps that of the answer that it repeats, unless a row has changed by more than its count, a row is left out or the list has grown. Then it gets a new one, which later resends keep in the same way.
+- An expansion, reveal or resend takes the receipt of the last answer that the screen applied. A blank screen's resend has none.
+- An expansion or reveal is refused as *out of step* unless that's the reader's latest receipt, which one from before a restart never is.
+- A resend is refused as out of step unless the last answer started the view, or the receipt is the one that was passed to that answer's call.
+- This refusal comes after all the others. Like them, it doesn't count as using the view.
 
 ### Resending
 - A reader's last answer is that of their latest opening, expansion or reveal that succeeded, even one with no rows. It can be resent any number of times, and each counts as using the view.

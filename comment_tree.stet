@@ -9,7 +9,7 @@ import ./core/page {
 }
 import ./core/ranking { Ranking }
 import ./core/tree { CommentId, Node, Tree, root }
-import ./core/view { Answer, View, later_views_are_counted, out_of_markers }
+import ./core/view { Answer, Receipt, View, later_views_are_counted, out_of_markers }
 
 // The server's own number for a reader, or for a session or a tab. Each has one view of a story.
 pub type ReaderId = Int
@@ -27,6 +27,8 @@ pub type Problem =
   | removed_comment
   // The reader hasn't opened the story, or their view was dropped.
   | no_view
+  // The screen that holds this receipt may not have what the answer would build on.
+  | out_of_step
 
 // One story's comments, and its readers' views of them.
 pub type Story { tree: Tree, ranking: Ranking, views: Map<ReaderId, View>, next_marker: MarkerId }
@@ -176,10 +178,18 @@ spec fn Story.lists_removals(
   }
 }
 
-// Whether `answer` is the one to resend to the reader, from a call that may have had a target.
-spec fn Story.keeps_answer(self, reader: ReaderId, answer: Answer, target: CommentId?) -> Bool {
+// Whether `answer` is the one to resend to the reader, from a call that may have had a target and
+// a receipt.
+spec fn Story.keeps_answer(
+  self,
+  reader: ReaderId,
+  answer: Answer,
+  target: CommentId?,
+  receipt: Receipt?,
+) -> Bool {
   @views.get(reader) is some(view)
     and view.last_answer == answer
+    and view.receipt_passed == receipt
     and view.last_target == if target is some(id) { @tree.find(id) } else { none }
 }
 
@@ -308,7 +318,7 @@ export fn Story.open(edit self, reader: ReaderId, budget: Budget) -> Answer fail
   claim if succeeds { @starts_view(result.rows, reader, old @next_marker) }
   claim if succeeds {
     result == Answer { receipt: result.receipt, rows: result.rows, started_view: true }
-      and @keeps_answer(reader, result, none)
+      and @keeps_answer(reader, result, none, none)
   }
 
   claim if succeeds { @is_most_recent(reader) }
@@ -355,7 +365,7 @@ export fn Story.open_at(edit self, reader: ReaderId, target: CommentId, budget: 
       rows: result.rows,
       is_reached: result.is_reached,
       started_view: true,
-    } and @keeps_answer(reader, result, target)
+    } and @keeps_answer(reader, result, target, none)
   }
 
   claim if succeeds { @is_most_recent(reader) }
@@ -382,8 +392,14 @@ export fn Story.open_at(edit self, reader: ReaderId, target: CommentId, budget: 
 }
 
 // Uses a marker up, and returns its rows and the removals that the reader hasn't been told of.
-export fn Story.expand(edit self, reader: ReaderId, marker: MarkerId, budget: Budget) -> Answer
-    fails Problem {
+// `receipt` is that of the last answer that their screen applied, as it is in a reveal or a resend.
+export fn Story.expand(
+  edit self,
+  reader: ReaderId,
+  receipt: Receipt,
+  marker: MarkerId,
+  budget: Budget,
+) -> Answer fails Problem {
   spec before = (old @views)[reader]
   spec is_live = (old @views).has(reader) and before.markers.has(marker)
 
@@ -393,6 +409,8 @@ export fn Story.expand(edit self, reader: ReaderId, marker: MarkerId, budget: Bu
     fails :budget_too_small
   } else if not is_live {
     fails :stale_marker
+  } else if receipt != before.last_answer.receipt {
+    fails :out_of_step
   } else {
     succeeds
   }
@@ -427,7 +445,7 @@ export fn Story.expand(edit self, reader: ReaderId, marker: MarkerId, budget: Bu
       and result.used_marker == marker
       and not result.is_reached
       and not result.started_view
-      and @keeps_answer(reader, result, none)
+      and @keeps_answer(reader, result, none, receipt)
   }
 
   claim if succeeds { @replaces_marker(result.rows, marker, reader, old self) }
@@ -437,12 +455,16 @@ export fn Story.expand(edit self, reader: ReaderId, marker: MarkerId, budget: Bu
   if not budget.is_usable() { fail :budget_too_small }
 
   edit view = @views.get(reader) else fail :stale_marker
-  top = view.take_marker(marker) else fail :stale_marker
+  top = view.markers.get(marker) else fail :stale_marker
+  if not view.is_in_step(receipt) { fail :out_of_step }
+
+  view.drop_marker(marker)
   removed = view.take_removals(@tree)
   rows = view.show_replies(@tree, @ranking, top, none, budget, edit @next_marker)
   proof view.comments_are_readable_gains(rows, before.shown, @tree)
   parent = @tree.id_unless_root(top)
-  view.keep_answer(Answer { receipt: view.last_used, rows, parent, used_marker: marker, removed })
+  answer = Answer { receipt: view.last_used, rows, parent, used_marker: marker, removed }
+  view.keep_answer(answer, receipt_passed: receipt)
   proof view.page_ends_view(top, before.shown, old @next_marker, @tree)
   view.last_answer
 }
@@ -450,8 +472,13 @@ export fn Story.expand(edit self, reader: ReaderId, marker: MarkerId, budget: Bu
 // Adds a page to the reader's view that goes to `target`, or as near as fits. It's under the
 // nearest ancestor that they have, and uses up any marker there. If the view already has the
 // target, there are no rows, and so no parent or marker.
-export fn Story.reveal(edit self, reader: ReaderId, target: CommentId, budget: Budget) -> Answer
-    fails Problem {
+export fn Story.reveal(
+  edit self,
+  reader: ReaderId,
+  receipt: Receipt,
+  target: CommentId,
+  budget: Budget,
+) -> Answer fails Problem {
   spec before = (old @views)[reader]
   spec had_target = (old self).shows_in_full(reader, target)
   spec nearest = nearest_shown(old @tree, before.shown, (old @tree).find(target) else root)
@@ -466,6 +493,8 @@ export fn Story.reveal(edit self, reader: ReaderId, target: CommentId, budget: B
     fails :removed_comment
   } else if not (old @views).has(reader) {
     fails :no_view
+  } else if receipt != before.last_answer.receipt {
+    fails :out_of_step
   } else {
     succeeds
   }
@@ -512,7 +541,7 @@ export fn Story.reveal(edit self, reader: ReaderId, target: CommentId, budget: B
   }
 
   claim if succeeds {
-    not result.started_view and @keeps_answer(reader, result, target)
+    not result.started_view and @keeps_answer(reader, result, target, receipt)
   }
 
   claim if succeeds { @is_most_recent(reader) }
@@ -522,10 +551,13 @@ export fn Story.reveal(edit self, reader: ReaderId, target: CommentId, budget: B
   node = @find_target(target)
 
   edit view = @views.get(reader) else fail :no_view
+  if not view.is_in_step(receipt) { fail :out_of_step }
+
   removed = view.take_removals(@tree)
   if view.shown.has(node) {
     view.mark_used(edit @next_marker)
-    view.keep_answer(Answer { receipt: view.last_used, removed, is_reached: true }, target: node)
+    answer = Answer { receipt: view.last_used, removed, is_reached: true }
+    view.keep_answer(answer, target: node, receipt_passed: receipt)
     return view.last_answer
   }
 
@@ -537,7 +569,7 @@ export fn Story.reveal(edit self, reader: ReaderId, target: CommentId, budget: B
   parent = @tree.id_unless_root(top)
   is_reached = view.shown.has(node)
   answer = Answer { receipt: view.last_used, rows, parent, used_marker, removed, is_reached }
-  view.keep_answer(answer, target: node)
+  view.keep_answer(answer, target: node, receipt_passed: receipt)
   proof view.page_ends_view(top, before.shown, old @next_marker, @tree)
   view.last_answer
 }
@@ -550,14 +582,21 @@ fn Story.find_target(self, target: CommentId) -> Node fails Problem {
 
 // Returns the reader's last answer again, for a screen that never got it. The page isn't chosen
 // again, but its markers are counted anew. A comment that's been removed since isn't sent in full,
-// and joins the list if it's on an earlier page.
-export fn Story.resend(edit self, reader: ReaderId) -> Answer fails Problem {
+// and joins the list if it's on an earlier page. A blank screen has no receipt.
+export fn Story.resend(edit self, reader: ReaderId, receipt: Receipt?) -> Answer fails Problem {
   spec before = (old @views)[reader]
   spec lost = before.last_answer
 
   claim never panics except [out_of_markers]
   claim terminates
-  claim if (old @views).has(reader) { succeeds } else { fails :no_view }
+  claim if not (old @views).has(reader) {
+    fails :no_view
+  } else if lost.started_view or (receipt is not none and receipt == before.receipt_passed) {
+    succeeds
+  } else {
+    fails :out_of_step
+  }
+
   claim if fails { identical(self, old self) }
   claim if succeeds {
     result.rows == lost.rows.filter_map(row => before.row_now(row, @tree))
@@ -592,12 +631,15 @@ export fn Story.resend(edit self, reader: ReaderId) -> Answer fails Problem {
       and @views[reader].reaches_the_same(before, @tree)
       and @views[reader].last_answer == result
       and @views[reader].last_target == before.last_target
+      and @views[reader].receipt_passed == before.receipt_passed
   }
 
   claim if succeeds { @is_most_recent(reader) }
   claim @changed_only(reader, old self)
 
   edit view = @views.get(reader) else fail :no_view
+  if not view.can_resend_to(receipt) { fail :out_of_step }
+
   view.mark_used(edit @next_marker)
   view.update_answer(@tree, new_receipt: view.last_used)
   view.last_answer

@@ -41,6 +41,19 @@ fn branching_story() -> Story {
   story
 }
 
+// These three make a call with the receipt that it needs, if the reader has a view.
+fn Story.expand_in_step(edit self, reader: ReaderId, marker: MarkerId, budget: Budget) -> Answer {
+  @expand(reader, @views.get(reader)?.last_answer.receipt else -1, marker, budget)
+}
+
+fn Story.reveal_in_step(edit self, reader: ReaderId, target: CommentId, budget: Budget) -> Answer {
+  @reveal(reader, @views.get(reader)?.last_answer.receipt else -1, target, budget)
+}
+
+fn Story.resend_in_step(edit self, reader: ReaderId) -> Answer {
+  @resend(reader, @views.get(reader)?.receipt_passed)
+}
+
 fn last_marker(rows: [Row]) -> MarkerId {
   :marker(marker) = rows[rows.size - 1].content else panic("the page doesn't end with a marker")
   marker.id
@@ -77,7 +90,7 @@ test "votes between pages neither repeat a comment nor skip one" {
 
   story.set_score(1, 0)
   story.set_score(5, 99)
-  expect outline(story.expand(ann, last_marker(first), small).rows) == "5 3 4"
+  expect outline(story.expand_in_step(ann, last_marker(first), small).rows) == "5 3 4"
 }
 
 test "an expansion follows the removals and replies since its marker was issued" {
@@ -87,7 +100,7 @@ test "an expansion follows the removals and replies since its marker was issued"
   story.remove(4)
   story.add(6, 4)
   story.add(7, 1)
-  expect outline(story.expand(ann, last_marker(first), large).rows) == "5 (4) >6"
+  expect outline(story.expand_in_step(ann, last_marker(first), large).rows) == "5 (4) >6"
 }
 
 test "a later reply to a shown comment that has no marker waits for the story to be opened again" {
@@ -96,7 +109,7 @@ test "a later reply to a shown comment that has no marker waits for the story to
   expect outline(first) == "1 2 +3"
 
   story.add(6, 1)
-  expect outline(story.expand(ann, last_marker(first), large).rows) == "3 4 5"
+  expect outline(story.expand_in_step(ann, last_marker(first), large).rows) == "3 4 5"
   expect outline(story.open(ann, large).rows) == "1 >6 2 3 4 5"
 }
 
@@ -106,7 +119,7 @@ test "a shown comment that's then removed isn't sent again, and its replies can 
   expect outline(first) == "1 >2 >+2"
 
   story.remove(1)
-  expect outline(story.expand(ann, last_marker(first), small).rows) == ">3 >4"
+  expect outline(story.expand_in_step(ann, last_marker(first), small).rows) == ">3 >4"
   expect outline(story.open(ann, small).rows) == "(1) >2 >+2"
 }
 
@@ -114,7 +127,7 @@ test "a marker whose comments were all removed expands to nothing" {
   var story = five_comments()
   first = story.open(ann, small).rows
   for id in 3..=5 { story.remove(id) }
-  expect story.expand(ann, last_marker(first), small).rows == []
+  expect story.expand_in_step(ann, last_marker(first), small).rows == []
 }
 
 test "an expansion lists the removal of the comment that its rows go under" {
@@ -123,7 +136,7 @@ test "an expansion lists the removal of the comment that its rows go under" {
   expect outline(first) == "1 >+2"
 
   story.remove(1)
-  second = story.expand(ann, last_marker(first), smallest)
+  second = story.expand_in_step(ann, last_marker(first), smallest)
   expect outline(second.rows) == ">2 >3" and second.removed == [1]
 }
 
@@ -133,11 +146,11 @@ test "each removal is listed once, in the order that the comments were reported"
   expect outline(first) == "70 60 +5"
 
   for id in [60, 70, 60] { story.remove(id) }
-  second = story.expand(ann, last_marker(first), smallest)
+  second = story.expand_in_step(ann, last_marker(first), smallest)
   expect outline(second.rows) == "50 40 +3" and second.removed == [70, 60]
 
   for id in [70, 40] { story.remove(id) }
-  third = story.expand(ann, last_marker(second.rows), smallest)
+  third = story.expand_in_step(ann, last_marker(second.rows), smallest)
   expect outline(third.rows) == "30 20 10" and third.removed == [40]
 }
 
@@ -148,7 +161,7 @@ test "a comment that was sent as a placeholder, or never sent, isn't listed" {
   expect outline(first) == "(1) >2 +2"
 
   for id in [1, 3] { story.remove(id) }
-  second = story.expand(ann, last_marker(first), smallest)
+  second = story.expand_in_step(ann, last_marker(first), smallest)
   expect outline(second.rows) == "4" and second.removed == []
 }
 
@@ -159,9 +172,13 @@ test "a removal outlasts refused expansions, and is listed even with no rows" {
 
   for id in 2..=4 { story.remove(id) }
   marker = last_marker(first)
-  expect story.expand(ann, marker, Budget { rows: 2, branch_rows: 2 }) fails :budget_too_small
-  expect story.expand(ann, marker + 99, smallest) fails :stale_marker
-  second = story.expand(ann, marker, smallest)
+  expect story.expand_in_step(ann, marker, Budget {
+    rows: 2,
+    branch_rows: 2,
+  }) fails :budget_too_small
+
+  expect story.expand_in_step(ann, marker + 99, smallest) fails :stale_marker
+  second = story.expand_in_step(ann, marker, smallest)
   expect second == Answer { receipt: second.receipt, used_marker: marker, removed: [2] }
 }
 
@@ -175,13 +192,13 @@ test "each reader is told separately, and a new view has nothing to tell" {
 
   story.remove(1)
   for reader in [7, 8] {
-    told = story.expand(reader, markers[reader], smallest)
+    told = story.expand_in_step(reader, markers[reader], smallest)
     expect outline(told.rows) == "3 4 5" and told.removed == [1]
   }
 
   reloaded = story.open(9, smallest).rows
   expect outline(reloaded) == "2 3 +2"
-  second = story.expand(9, last_marker(reloaded), smallest)
+  second = story.expand_in_step(9, last_marker(reloaded), smallest)
   expect outline(second.rows) == "4 5" and second.removed == []
 }
 
@@ -192,22 +209,22 @@ test "the list of removals uses none of the budget, and isn't cut short" {
   expect outline(first) == ids[..100].map(id => "{id}").join(" ") + " +100"
 
   for id in reverse ids[..100] { story.remove(id) }
-  second = story.expand(ann, last_marker(first), smallest)
+  second = story.expand_in_step(ann, last_marker(first), smallest)
   expect outline(second.rows) == "101 102 +98" and second.removed == ids[..100]
 }
 
 test "a marker works once, for its own reader, until they open the story again" {
   var story = five_comments()
   anns = last_marker(story.open(ann, small).rows)
-  expect story.expand(bo, anns, small) fails :stale_marker
+  expect story.expand_in_step(bo, anns, small) fails :stale_marker
 
   bos = last_marker(story.open(bo, small).rows)
-  expect story.expand(bo, anns, small) fails :stale_marker
-  expect outline(story.expand(ann, anns, small).rows) == "3 4 5"
-  expect story.expand(ann, anns, small) fails :stale_marker
+  expect story.expand_in_step(bo, anns, small) fails :stale_marker
+  expect outline(story.expand_in_step(ann, anns, small).rows) == "3 4 5"
+  expect story.expand_in_step(ann, anns, small) fails :stale_marker
 
   expect outline(story.open(bo, small).rows) == "1 2 +3"
-  expect story.expand(bo, bos, small) fails :stale_marker
+  expect story.expand_in_step(bo, bos, small) fails :stale_marker
 }
 
 test "a budget that's too small is refused, and costs the reader nothing" {
@@ -215,8 +232,8 @@ test "a budget that's too small is refused, and costs the reader nothing" {
   marker = last_marker(story.open(ann, small).rows)
   budget = each(Budget { rows: 2, branch_rows: 9 }, Budget { rows: 9, branch_rows: 1 })
   expect story.open(ann, budget) fails :budget_too_small
-  expect story.expand(ann, marker, budget) fails :budget_too_small
-  expect outline(story.expand(ann, marker, small).rows) == "3 4 5"
+  expect story.expand_in_step(ann, marker, budget) fails :budget_too_small
+  expect outline(story.expand_in_step(ann, marker, small).rows) == "3 4 5"
 }
 
 test "the largest budget shows everything" {
@@ -252,24 +269,24 @@ test "a forgotten reader's markers are stale, and the others' still work" {
   story.forget(ann)
 
   expect story.view_count() == 1
-  expect story.expand(ann, anns, small) fails :stale_marker
-  expect outline(story.expand(bo, bos, small).rows) == "3 4 5"
+  expect story.expand_in_step(ann, anns, small) fails :stale_marker
+  expect outline(story.expand_in_step(bo, bos, small).rows) == "3 4 5"
 }
 
 test "trimming keeps the views that were used last" {
   var story = story_of(List.filled_by(9, id => (id, none, 0)))
   var markers = List<MarkerId>()
   for reader in 0..4 { markers.push(last_marker(story.open(reader, small).rows)) }
-  markers[0] = last_marker(story.expand(0, markers[0], small).rows)
+  markers[0] = last_marker(story.expand_in_step(0, markers[0], small).rows)
 
   keep = each(0..=5)
   story.trim_views(keep)
   expect story.view_count() == min(keep, 4)
   for place, reader in [0, 3, 2, 1] {
     if place < keep {
-      expect story.expand(reader, markers[reader], small).rows.size == 3
+      expect story.expand_in_step(reader, markers[reader], small).rows.size == 3
     } else {
-      expect story.expand(reader, markers[reader], small) fails :stale_marker
+      expect story.expand_in_step(reader, markers[reader], small) fails :stale_marker
     }
   }
 }
@@ -301,7 +318,7 @@ test "opening at a comment whose trail doesn't fit gives just its start, and a r
   opening = story.open_at(ann, 6, budget)
   expect outline(opening.rows) == "3 >+6 +3" and not opening.is_reached
 
-  rest = story.reveal(ann, 6, budget)
+  rest = story.reveal_in_step(ann, 6, budget)
   expect outline(rest.rows) == ">6 >>9 >>+2 >+2" and rest.is_reached
   expect rest.parent == 3 and rest.used_marker == marker_at_depth(opening.rows, 1)
 }
@@ -313,8 +330,8 @@ test "opening at a comment replaces the reader's view" {
 
   opening = story.open_at(ann, 10, smallest)
   expect outline(opening.rows) == "10 2 +7"
-  expect story.expand(ann, stale, smallest) fails :stale_marker
-  expect story.expand(ann, last_marker(opening.rows), smallest).removed == []
+  expect story.expand_in_step(ann, stale, smallest) fails :stale_marker
+  expect story.expand_in_step(ann, last_marker(opening.rows), smallest).removed == []
 }
 
 test "a reveal uses up the marker where it goes, and leaves the others" {
@@ -323,17 +340,17 @@ test "a reveal uses up the marker where it goes, and leaves the others" {
   expect outline(first) == "2 1 +8"
 
   story.remove(1)
-  second = story.reveal(ann, 8, Budget { rows: 6, branch_rows: 2 })
+  second = story.reveal_in_step(ann, 8, Budget { rows: 6, branch_rows: 2 })
   expect outline(second.rows) == "3 >6 >>8 >>+2 >+2 10" and second.is_reached
   expect second.parent is none and second.used_marker == last_marker(first)
   expect second.removed == [1]
-  expect story.expand(ann, last_marker(first), smallest) fails :stale_marker
+  expect story.expand_in_step(ann, last_marker(first), smallest) fails :stale_marker
 
-  third = story.reveal(ann, 5, smallest)
+  third = story.reveal_in_step(ann, 5, smallest)
   expect outline(third.rows) == ">5 >4" and third.is_reached and third.removed == []
   expect third.parent == 3 and third.used_marker == marker_at_depth(second.rows, 1)
 
-  fourth = story.expand(ann, marker_at_depth(second.rows, 2), smallest)
+  fourth = story.expand_in_step(ann, marker_at_depth(second.rows, 2), smallest)
   expect outline(fourth.rows) == ">>9 >>7" and fourth.removed == []
 }
 
@@ -343,12 +360,12 @@ test "a reveal needs no marker, and brings the other late replies there into rea
 
   for id in 3..=6 { story.add(id, 1) }
   story.add(7, none)
-  reply = story.reveal(ann, 6, smallest)
+  reply = story.reveal_in_step(ann, 6, smallest)
   expect outline(reply.rows) == ">6 >3 >+2" and reply.is_reached
   expect reply.parent == 1 and reply.used_marker is none
-  expect outline(story.expand(ann, last_marker(reply.rows), smallest).rows) == ">4 >5"
+  expect outline(story.expand_in_step(ann, last_marker(reply.rows), smallest).rows) == ">4 >5"
 
-  post = story.reveal(ann, 7, smallest)
+  post = story.reveal_in_step(ann, 7, smallest)
   expect outline(post.rows) == "7" and post.is_reached
   expect post.parent is none and post.used_marker is none
 }
@@ -363,18 +380,18 @@ test "each reveal goes further down a long trail, and one that's not needed stil
   first = story.open_at(ann, 7, budget)
   expect outline(first.rows) == "1 >(2) >>+5 +1" and not first.is_reached
 
-  second = story.reveal(ann, 7, budget)
+  second = story.reveal_in_step(ann, 7, budget)
   expect outline(second.rows) == ">>3 >>>4 >>>>5 >>>>>+2"
   expect second.parent == 2 and not second.is_reached
 
-  third = story.reveal(ann, 7, budget)
+  third = story.reveal_in_step(ann, 7, budget)
   expect outline(third.rows) == ">>>>>6 >>>>>>7" and third.parent == 5 and third.is_reached
 
   story.remove(3)
-  fourth = story.reveal(ann, 7, budget)
+  fourth = story.reveal_in_step(ann, 7, budget)
   expect fourth == Answer { receipt: fourth.receipt, removed: [3], is_reached: true }
 
-  last = story.expand(ann, last_marker(first.rows), budget)
+  last = story.expand_in_step(ann, last_marker(first.rows), budget)
   expect outline(last.rows) == "8" and last.removed == []
 }
 
@@ -388,14 +405,14 @@ test "going to a comment is refused for the first reason that applies, and chang
   expect story.open_at(ann, 99, too_small) fails :budget_too_small
   expect story.open_at(ann, 99, smallest) fails :unknown_comment
   expect story.open_at(ann, 3, smallest) fails :removed_comment
-  expect story.reveal(ann, 1, smallest) fails :removed_comment
-  expect story.reveal(ann, 2, too_small) fails :budget_too_small
-  expect story.reveal(bo, 99, too_small) fails :budget_too_small
-  expect story.reveal(bo, 99, smallest) fails :unknown_comment
-  expect story.reveal(bo, 1, smallest) fails :removed_comment
-  expect story.reveal(bo, 2, smallest) fails :no_view
+  expect story.reveal_in_step(ann, 1, smallest) fails :removed_comment
+  expect story.reveal_in_step(ann, 2, too_small) fails :budget_too_small
+  expect story.reveal_in_step(bo, 99, too_small) fails :budget_too_small
+  expect story.reveal_in_step(bo, 99, smallest) fails :unknown_comment
+  expect story.reveal_in_step(bo, 1, smallest) fails :removed_comment
+  expect story.reveal_in_step(bo, 2, smallest) fails :no_view
 
-  second = story.expand(ann, last_marker(first), smallest)
+  second = story.expand_in_step(ann, last_marker(first), smallest)
   expect outline(second.rows) == "10 +6" and second.removed == [1]
 }
 
@@ -403,12 +420,12 @@ test "a reveal with no rows still counts as using the view" {
   var story = branching_story()
   anns = last_marker(story.open(ann, smallest).rows)
   _ = story.open(bo, smallest)
-  revealed = story.reveal(ann, 2, smallest)
+  revealed = story.reveal_in_step(ann, 2, smallest)
   expect revealed.rows == [] and revealed.is_reached
 
   story.trim_views(1)
-  expect outline(story.expand(ann, anns, smallest).rows) == "3 >+6 10"
-  expect story.reveal(bo, 2, smallest) fails :no_view
+  expect outline(story.expand_in_step(ann, anns, smallest).rows) == "3 >+6 10"
+  expect story.reveal_in_step(bo, 2, smallest) fails :no_view
 }
 
 test "a resend has the same page and markers, however the votes and picks have moved" {
@@ -419,10 +436,10 @@ test "a resend has the same page and markers, however the votes and picks have m
   story.set_score(10, 99)
   story.set_pick(2, false)
   for _ in 0..2 {
-    expect story.resend(ann) == Answer { receipt, rows, started_view: true }
+    expect story.resend_in_step(ann) == Answer { receipt, rows, started_view: true }
   }
 
-  expect outline(story.expand(ann, last_marker(rows), smallest).rows) == "10 3 >+6"
+  expect outline(story.expand_in_step(ann, last_marker(rows), smallest).rows) == "10 3 >+6"
 }
 
 test "a resent expansion has its list and says where it goes, and its used marker stays stale" {
@@ -432,17 +449,18 @@ test "a resent expansion has its list and says where it goes, and its used marke
 
   story.remove(1)
   under_3 = marker_at_depth(first, 1)
-  Answer { receipt, rows, .. } = story.expand(ann, under_3, Budget { rows: 4, branch_rows: 3 })
+  Answer { receipt, rows, .. } =
+    story.expand_in_step(ann, under_3, Budget { rows: 4, branch_rows: 3 })
   expect outline(rows) == ">6 >>9 >>+2 >5"
-  expect story.expand(ann, under_3, smallest) fails :stale_marker
-  expect story.resend(ann)
+  expect story.expand_in_step(ann, under_3, smallest) fails :stale_marker
+  expect story.resend_in_step(ann)
     == Answer { receipt, rows, parent: 3, used_marker: under_3, removed: [1] }
-  expect story.expand(ann, under_3, smallest) fails :stale_marker
+  expect story.expand_in_step(ann, under_3, smallest) fails :stale_marker
 
   under_6 = marker_at_depth(rows, 2)
-  third = story.expand(ann, under_6, smallest)
+  third = story.expand_in_step(ann, under_6, smallest)
   expect outline(third.rows) == ">>7 >>8" and third.removed == []
-  expect story.resend(ann)
+  expect story.resend_in_step(ann)
     == Answer { receipt: third.receipt, rows: third.rows, parent: 6, used_marker: under_6 }
 }
 
@@ -451,12 +469,12 @@ test "a resend says whether the target is reached, even for a reveal with no row
   budget = Budget { rows: 4, branch_rows: 4 }
   first = story.open_at(ann, 6, budget)
   expect outline(first.rows) == "3 >+6 +3"
-  expect story.resend(ann)
+  expect story.resend_in_step(ann)
     == Answer { receipt: first.receipt, rows: first.rows, started_view: true }
 
-  Answer { receipt, rows, .. } = story.reveal(ann, 6, budget)
+  Answer { receipt, rows, .. } = story.reveal_in_step(ann, 6, budget)
   expect outline(rows) == ">6 >>9 >>+2 >+2"
-  expect story.resend(ann) == Answer {
+  expect story.resend_in_step(ann) == Answer {
     receipt,
     rows,
     parent: 3,
@@ -464,9 +482,9 @@ test "a resend says whether the target is reached, even for a reveal with no row
     is_reached: true,
   }
 
-  third = story.reveal(ann, 6, budget)
+  third = story.reveal_in_step(ann, 6, budget)
   expect third.rows == []
-  expect story.resend(ann) == Answer { receipt: third.receipt, is_reached: true }
+  expect story.resend_in_step(ann) == Answer { receipt: third.receipt, is_reached: true }
 }
 
 test "a refused call doesn't replace the last answer, and a new view does" {
@@ -476,13 +494,13 @@ test "a refused call doesn't replace the last answer, and a new view does" {
   expect outline(rows) == "(3) >4 >+5 2 +2"
 
   expect story.open_at(ann, 99, smallest) fails :unknown_comment
-  expect story.reveal(ann, 3, smallest) fails :removed_comment
+  expect story.reveal_in_step(ann, 3, smallest) fails :removed_comment
   expect story.open(ann, Budget { rows: 2, branch_rows: 2 }) fails :budget_too_small
-  expect story.resend(ann) == Answer { receipt, rows, is_reached: true, started_view: true }
+  expect story.resend_in_step(ann) == Answer { receipt, rows, is_reached: true, started_view: true }
 
   reloaded = story.open(ann, smallest)
   expect outline(reloaded.rows) == "2 1 +7"
-  expect story.resend(ann)
+  expect story.resend_in_step(ann)
     == Answer { receipt: reloaded.receipt, rows: reloaded.rows, started_view: true }
 }
 
@@ -492,44 +510,44 @@ test "an expansion with no rows is resent with its marker and its list" {
   expect outline(first) == "1 2 +2"
 
   for id in [1, 3, 4] { story.remove(id) }
-  lost = story.expand(ann, last_marker(first), smallest)
+  lost = story.expand_in_step(ann, last_marker(first), smallest)
   expect lost == Answer { receipt: lost.receipt, used_marker: last_marker(first), removed: [1] }
-  expect story.resend(ann) == lost
+  expect story.resend_in_step(ann) == lost
 }
 
 test "a resend needs a view, and counts as using it" {
   var story = branching_story()
   _ = story.open(7, smallest)
   _ = story.open(8, Budget { rows: 6, branch_rows: 3 })
-  expect story.resend(9) fails :no_view
-  expect outline(story.resend(7).rows) == "2 1 +8"
+  expect story.resend_in_step(9) fails :no_view
+  expect outline(story.resend_in_step(7).rows) == "2 1 +8"
 
   story.trim_views(1)
-  expect story.resend(8) fails :no_view
-  expect outline(story.resend(7).rows) == "2 1 +8"
+  expect story.resend_in_step(8) fails :no_view
+  expect outline(story.resend_in_step(7).rows) == "2 1 +8"
 
   story.forget(7)
-  expect story.resend(7) fails :no_view
+  expect story.resend_in_step(7) fails :no_view
 }
 
 test "a resent marker keeps its id, and counts what's behind it now" {
   var story = branching_story()
   budget = Budget { rows: 4, branch_rows: 4 }
   expect outline(story.open_at(ann, 6, budget).rows) == "3 >+6 +3"
-  lost = story.reveal(ann, 6, budget).rows
+  lost = story.reveal_in_step(ann, 6, budget).rows
   expect outline(lost) == ">6 >>9 >>+2 >+2"
 
   story.remove(7)
   story.add(11, 5)
   story.add(12, 9)
-  rows = story.resend(ann).rows
+  rows = story.resend_in_step(ann).rows
   expect outline(rows) == ">6 >>9 >>+1 >+3"
   for depth in [1, 2] {
     expect marker_at_depth(rows, depth) == marker_at_depth(lost, depth)
   }
 
-  expect outline(story.expand(ann, marker_at_depth(rows, 2), budget).rows) == ">>8"
-  expect outline(story.expand(ann, marker_at_depth(rows, 1), budget).rows) == ">4 >5 >>11"
+  expect outline(story.expand_in_step(ann, marker_at_depth(rows, 2), budget).rows) == ">>8"
+  expect outline(story.expand_in_step(ann, marker_at_depth(rows, 1), budget).rows) == ">4 >5 >>11"
 }
 
 test "a marker with nothing left behind it isn't resent, and leaves the view" {
@@ -538,11 +556,11 @@ test "a marker with nothing left behind it isn't resent, and leaves the view" {
   expect outline(lost) == "1 2 +2"
 
   for id in [3, 4] { story.remove(id) }
-  expect outline(story.resend(ann).rows) == "1 2"
-  expect story.expand(ann, last_marker(lost), smallest) fails :stale_marker
+  expect outline(story.resend_in_step(ann).rows) == "1 2"
+  expect story.expand_in_step(ann, last_marker(lost), smallest) fails :stale_marker
 
   story.add(5, none)
-  revealed = story.reveal(ann, 5, smallest)
+  revealed = story.reveal_in_step(ann, 5, smallest)
   expect outline(revealed.rows) == "5" and revealed.used_marker is none
 }
 
@@ -561,29 +579,29 @@ test "a comment that's removed after its answer was lost is only resent as a pla
   loses_resends = each(false, true)
   for id in removals {
     story.remove(id)
-    if loses_resends { _ = story.resend(ann) }
+    if loses_resends { _ = story.resend_in_step(ann) }
   }
 
-  resent = story.resend(ann)
+  resent = story.resend_in_step(ann)
   expect outline(resent.rows) == page and resent.removed == []
 
   // The screen never had them in full, so there's nothing to tell later.
   story.add(11, none)
-  expect story.reveal(ann, 11, smallest).removed == []
+  expect story.reveal_in_step(ann, 11, smallest).removed == []
 }
 
 test "a reply to a comment that a resend left out comes under its placeholder" {
   var story = top_level([1, 2, 3, 4])
   marker = last_marker(story.open(ann, smallest).rows)
   story.remove(2)
-  expect outline(story.resend(ann).rows) == "1 +2"
+  expect outline(story.resend_in_step(ann).rows) == "1 +2"
 
   story.add(5, 2)
-  expect outline(story.resend(ann).rows) == "1 +3"
+  expect outline(story.resend_in_step(ann).rows) == "1 +3"
   if each(false, true) {
-    expect outline(story.expand(ann, marker, large).rows) == "3 4 (2) >5"
+    expect outline(story.expand_in_step(ann, marker, large).rows) == "3 4 (2) >5"
   } else {
-    expect outline(story.reveal(ann, 5, large).rows) == "(2) >5 3 4"
+    expect outline(story.reveal_in_step(ann, 5, large).rows) == "(2) >5 3 4"
   }
 }
 
@@ -593,7 +611,7 @@ test "a target that's removed after its answer was lost isn't reached" {
   expect story.open_at(ann, target, Budget { rows: 5, branch_rows: 4 }).is_reached
 
   story.remove(target)
-  resent = story.resend(ann)
+  resent = story.resend_in_step(ann)
   expect outline(resent.rows) == page and not resent.is_reached
 }
 
@@ -601,25 +619,31 @@ test "a resent list gains what's been removed from earlier pages, in the order o
   var story = branching_story()
   first = story.open(ann, Budget { rows: 6, branch_rows: 3 }).rows
   story.remove(4)
-  lost = story.expand(ann, marker_at_depth(first, 1), Budget { rows: 4, branch_rows: 3 })
+  lost = story.expand_in_step(ann, marker_at_depth(first, 1), Budget { rows: 4, branch_rows: 3 })
   expect outline(lost.rows) == ">6 >>9 >>+2 >5" and lost.removed == [4]
 
   for id in [10, 6, 3] { story.remove(id) }
-  resent = story.resend(ann)
+  resent = story.resend_in_step(ann)
   expect outline(resent.rows) == ">(6) >>9 >>+2 >5" and resent.removed == [3, 4, 10]
-  expect story.resend(ann) == resent
-  expect story.expand(ann, marker_at_depth(resent.rows, 2), smallest).removed == []
+  expect story.resend_in_step(ann) == resent
+  expect story.expand_in_step(ann, marker_at_depth(resent.rows, 2), smallest).removed == []
 }
 
 test "a tab can't reveal in a view that another tab has replaced" {
   var story = top_level([1, 2, 3, 4])
   story.add(5, 4)
-  expect outline(story.open(ann, smallest).rows) == "1 2 +3"
-  expect outline(story.open_at(ann, 5, smallest).rows) == "4 >5 +3"
+  one = story.open(ann, smallest)
+  other = story.open_at(ann, 5, smallest)
+  expect outline(one.rows) == "1 2 +3" and outline(other.rows) == "4 >5 +3"
 
   story.add(6, 5)
   story.remove(1)
-  expect story.reveal(ann, 6, smallest) fails _  // This is the first tab, which lacks 5.
+  expect story.reveal(ann, one.receipt, 6, smallest) fails :out_of_step
+
+  reply = story.reveal(ann, other.receipt, 6, smallest)
+  expect outline(reply.rows) == ">>6" and reply.parent == 5 and reply.removed == []
+  expect Set.of([one.receipt, other.receipt, reply.receipt]).size == 3
+  expect story.resend(ann, one.receipt) fails :out_of_step
 }
 
 test "a screen that lost an answer can't reveal until that's been resent" {
@@ -628,9 +652,19 @@ test "a screen that lost an answer can't reveal until that's been resent" {
   expect outline(first.rows) == "1 2 +2"
 
   story.remove(1)
-  lost = story.expand(ann, last_marker(first.rows), smallest)
+  lost = story.expand(ann, first.receipt, last_marker(first.rows), smallest)
   expect outline(lost.rows) == "3 4" and lost.removed == [1]
-  expect story.reveal(ann, 3, smallest) fails _
+  expect story.reveal(ann, first.receipt, 3, smallest) fails :out_of_step
+  expect story.expand(ann, first.receipt, last_marker(first.rows), smallest) fails :stale_marker
+  expect story.reveal(ann, first.receipt, 1, smallest) fails :removed_comment
+
+  for _ in 0..2 { expect story.resend(ann, first.receipt) == lost }
+  expect story.resend(ann, lost.receipt) fails :out_of_step
+  expect story.resend(ann, none) fails :out_of_step
+
+  third = story.reveal(ann, lost.receipt, 3, smallest)
+  expect third == Answer { receipt: third.receipt, is_reached: true }
+  expect Set.of([first.receipt, lost.receipt, third.receipt]).size == 3
 }
 
 test "a screen that applied a late answer, and not the resent one, can't go on from it" {
@@ -639,8 +673,13 @@ test "a screen that applied a late answer, and not the resent one, can't go on f
   expect outline(late.rows) == "1 2 +2"
 
   story.remove(1)
-  expect outline(story.resend(ann).rows) == "2 +2"
-  expect story.expand(ann, last_marker(late.rows), smallest) fails _
+  resent = story.resend(ann, none)
+  expect outline(resent.rows) == "2 +2" and resent.receipt != late.receipt
+  expect story.expand(ann, late.receipt, last_marker(late.rows), smallest) fails :out_of_step
+  expect story.resend(ann, late.receipt) == resent and resent.started_view
+
+  second = story.expand(ann, resent.receipt, last_marker(resent.rows), smallest)
+  expect outline(second.rows) == "3 4" and second.removed == []
 }
 
 test "a resend keeps its receipt if just its counts have changed" {
@@ -650,10 +689,12 @@ test "a resend keeps its receipt if just its counts have changed" {
 
   story.add(5, none)
   story.set_score(4, 9)
-  resent = story.resend(ann)
+  resent = story.resend(ann, none)
   expect outline(resent.rows) == "1 2 +3" and resent.receipt == lost.receipt
 
   bos = story.open(bo, smallest)
   expect outline(bos.rows) == "4 1 +3" and bos.receipt != lost.receipt
-  expect outline(story.expand(ann, last_marker(lost.rows), smallest).rows) == "4 3 5"
+  marker = last_marker(lost.rows)
+  expect story.expand(ann, bos.receipt, marker, smallest) fails :out_of_step
+  expect outline(story.expand(ann, lost.receipt, marker, smallest).rows) == "4 3 5"
 }

@@ -96,9 +96,23 @@ pub spec fn View.reaches_the_same(self, before: View, tree: Tree) -> Bool {
   }
 }
 
-pub fn View.keep_answer(edit self, take answer: Answer, target: Node? = none) {
+pub fn View.keep_answer(
+  edit self,
+  take answer: Answer,
+  target: Node? = none,
+  receipt_passed: Receipt? = none,
+) {
   @last_answer = answer
   @last_target = target
+  @receipt_passed = receipt_passed
+}
+
+// Whether a screen that holds `receipt` has just what this view has.
+pub fn View.is_in_step(self, receipt: Receipt) -> Bool { receipt == @last_answer.receipt }
+
+// Whether the last answer would bring a screen that holds `receipt` into step.
+pub fn View.can_resend_to(self, receipt: Receipt?) -> Bool {
+  @last_answer.started_view or (receipt is some(held) and @receipt_passed == held)
 }
 
 // Makes the last answer true of the story as it is now, without choosing its page again. The view
@@ -111,6 +125,7 @@ pub fn View.update_answer(edit self, tree: Tree, new_receipt: Receipt) {
   claim never panics
   claim @is_sound(tree) and @has_true_placeholders(tree) and @ends_with_its_answer(tree)
   claim @last_used == old @last_used and @last_target == old @last_target
+  claim @receipt_passed == old @receipt_passed
   claim every id, top in @markers { (old @markers).get(id) == top }
   claim @lacks_just_dropped_rows(old self, tree) and @reaches_the_same(old self, tree)
   claim every node in @shown { @has_in_full(node) == tree.readable[node] }
@@ -163,7 +178,7 @@ fn View.update_rows(edit self, tree: Tree) {
         == if counts.get(id) == 0 and not _rest.has(id) { none } else { (old @markers).get(id) }
     }
 
-    if hidden == 0 { _ = @take_marker(marker) }
+    if hidden == 0 { @drop_marker(marker) }
   }
 
   @take_back_removed(nodes, tree)

@@ -26,6 +26,8 @@ pub type View {
   pub readonly last_answer: Answer,
   // The comment that the last answer went toward, if any.
   pub readonly last_target: Node?,
+  // The receipt that was passed to the last answer's call. An opening has none.
+  pub readonly receipt_passed: Receipt?,
 }
 
 // Whether every node that's shown has its ancestors shown, and every marker is under a shown node
@@ -161,11 +163,11 @@ pub fn View.new() -> View {
     last_used: 0,
     last_answer: Answer { receipt: 0 },
     last_target: none,
+    receipt_passed: none,
   }
 }
 
-// Uses a marker up, and returns the node that it was under.
-pub fn View.take_marker(edit self, marker: MarkerId) -> Node? { @markers.swap_remove(marker) }
+pub fn View.drop_marker(edit self, marker: MarkerId) { @markers.swap_remove(marker) }
 
 // Uses up the marker that's under `node`, and returns it if there was one.
 pub fn View.take_marker_under(edit self, node: Node) -> MarkerId? {
@@ -180,7 +182,7 @@ pub fn View.take_marker_under(edit self, node: Node) -> MarkerId? {
   }
 
   marker = try @markers.filter_map((id, top) => if top == node { some(id) } else { none }).first()
-  _ = @take_marker(marker)
+  @drop_marker(marker)
   marker
 }
 

@@ -60,15 +60,17 @@ func build(t testing.TB, size int, next shape) (s *Story, parents []int) {
 	return s, parents
 }
 
-// openMany opens a full page for that many readers. It returns the page, and each one's last marker.
-func openMany(t testing.TB, s *Story, readers int) (page []Row, markers []MarkerID) {
-	for reader := range ReaderID(readers) {
-		answer, err := s.Open(reader, fullPage)
+// openMany opens a full page for that many readers. It returns the page, and each one's tab and last
+// marker.
+func openMany(t testing.TB, s *Story, readers int) (page []Row, tabs []tab, markers []MarkerID) {
+	tabs = newTabs(s, readers)
+	for reader := range tabs {
+		answer, err := tabs[reader].open(fullPage)
 		check(t, err)
 		page = answer.Rows
-		markers = append(markers, page[len(page)-1].Marker)
+		markers = append(markers, lastMarker(answer))
 	}
-	return page, markers
+	return page, tabs, markers
 }
 
 // A countRule says whether a marker may lead to that many comments, given what it said.
@@ -82,6 +84,7 @@ func noFewer(said, found int) bool { return found >= said } // while comments ar
 // test if a page is too long, or a comment comes twice or before its parent. Any goroutine may call it.
 func readAll(t *testing.T, s *Story, parents []int, reader ReaderID, budget Budget, allows countRule) []Kind {
 	seen := make([]Kind, len(parents))
+	b := tab{story: s, reader: reader}
 
 	// Returns the number of readable comments in the rows and behind their markers.
 	var read func(answer Answer, err error) int
@@ -91,7 +94,7 @@ func readAll(t *testing.T, s *Story, parents []int, reader ReaderID, budget Budg
 		}
 		for _, row := range answer.Rows {
 			if row.Kind == Marker {
-				found := read(s.Expand(reader, row.Marker, budget))
+				found := read(b.expand(row.Marker, budget))
 				if !allows(row.Hidden, found) {
 					t.Errorf("a marker said %d, and led to %d", row.Hidden, found)
 				}
@@ -108,7 +111,7 @@ func readAll(t *testing.T, s *Story, parents []int, reader ReaderID, budget Budg
 		}
 		return total
 	}
-	read(s.Open(reader, budget))
+	read(b.open(budget))
 	return seen
 }
 
@@ -178,7 +181,7 @@ func TestOnlyOneOfManyClicksOnAMarkerExpandsIt(t *testing.T) {
 	var expanded atomic.Int32
 	for range 16 {
 		clicks.Go(func() {
-			if _, err := s.Expand(1, lastMarker(first), small); err == nil {
+			if _, err := s.Expand(1, first.Receipt, lastMarker(first), small); err == nil {
 				expanded.Add(1)
 			} else if err != ErrStaleMarker {
 				t.Error(err)
@@ -195,15 +198,16 @@ func TestPagesLeaveNoMemoryBehind(t *testing.T) {
 	s, _ := build(t, 1000, newsroom)
 	visit := func() uint64 {
 		for reader := range ReaderID(200) {
-			first, err := s.Open(reader, fullPage)
+			b := tab{story: s, reader: reader}
+			first, err := b.open(fullPage)
 			check(t, err)
-			_, err = s.Expand(reader, lastMarker(first), fullPage)
+			_, err = b.expand(lastMarker(first), fullPage)
 			check(t, err)
 			_, err = s.OpenAt(-1-reader, CommentID(reader), fullPage)
 			check(t, err)
-			_, err = s.Reveal(reader, CommentID(999-reader), fullPage)
+			_, err = b.reveal(CommentID(999-reader), fullPage)
 			check(t, err)
-			_, err = s.Resend(reader)
+			_, err = b.resend()
 			check(t, err)
 		}
 		check(t, s.TrimViews(0))
@@ -217,15 +221,15 @@ func TestPagesLeaveNoMemoryBehind(t *testing.T) {
 func TestListsOfRemovalsLeaveNoMemoryBehind(t *testing.T) {
 	s, _ := build(t, 1000, flat)
 	visit := func() uint64 {
-		first, markers := openMany(t, s, 2000)
+		first, tabs, markers := openMany(t, s, 2000)
 		for _, row := range first[:len(first)-1] {
 			check(t, s.Remove(row.ID))
 		}
 		for reader, marker := range markers {
-			if answer, err := s.Expand(ReaderID(reader), marker, fullPage); len(answer.Removed) != 99 {
+			if answer, err := tabs[reader].expand(marker, fullPage); len(answer.Removed) != 99 {
 				t.Fatal(answer.Removed, err)
 			}
-			if answer, err := s.Resend(ReaderID(reader)); len(answer.Removed) != 99 {
+			if answer, err := tabs[reader].resend(); len(answer.Removed) != 99 {
 				t.Fatal(answer.Removed, err)
 			}
 		}

@@ -36,21 +36,22 @@ func isMissing(kind Kind) bool { return kind != Comment }
 // It fails the test if a view is only partly dropped. Any goroutine may call it.
 func readUntilDropped(t *testing.T, s *Story, reader ReaderID) (pages [][]Row, dropped bool) {
 	var markers []MarkerID
-	answer, err := s.Open(reader, shortPage)
+	b := tab{story: s, reader: reader}
+	answer, err := b.open(shortPage)
 	for err == nil {
 		pages = append(pages, answer.Rows)
 		markers = append(markers, markersOf(answer.Rows)...)
 		if len(markers) == 0 {
 			return pages, false
 		}
-		answer, err = s.Expand(reader, markers[0], shortPage)
+		answer, err = b.expand(markers[0], shortPage)
 		markers = markers[1:]
 	}
 	if err != ErrStaleMarker {
 		t.Error(err)
 	}
 	for _, marker := range markers {
-		if _, err := s.Expand(reader, marker, shortPage); err != ErrStaleMarker {
+		if _, err := b.expand(marker, shortPage); err != ErrStaleMarker {
 			t.Errorf("a marker of a dropped view gave %v", err)
 		}
 	}
@@ -119,6 +120,7 @@ func TestManyReadersAreToldOfEachOthersRemovals(t *testing.T) {
 	var listed atomic.Int32
 	for reader := range ReaderID(6) {
 		readers.Go(func() {
+			b := tab{story: s, reader: reader}
 			inFull := map[CommentID]bool{}
 			var markers []MarkerID
 			receive := func(answer Answer, err error) {
@@ -133,7 +135,7 @@ func TestManyReadersAreToldOfEachOthersRemovals(t *testing.T) {
 				}
 			}
 
-			for receive(s.Open(reader, shortPage)); len(markers) > 0; markers = markers[1:] {
+			for receive(b.open(shortPage)); len(markers) > 0; markers = markers[1:] {
 				target := rand.N(CommentID(size))
 				begun[target].Store(true)
 				if err := s.Remove(target); err != nil {
@@ -147,7 +149,7 @@ func TestManyReadersAreToldOfEachOthersRemovals(t *testing.T) {
 						due = append(due, id)
 					}
 				}
-				answer, err := s.Expand(reader, markers[0], shortPage)
+				answer, err := b.expand(markers[0], shortPage)
 				for _, id := range answer.Removed {
 					if !inFull[id] || !begun[id].Load() {
 						t.Errorf("reader %d was wrongly told of comment %d", reader, id)
@@ -170,7 +172,8 @@ func TestManyReadersAreToldOfEachOthersRemovals(t *testing.T) {
 	}
 }
 
-// Each reader has several calls under way at once, so reveals and expansions race for the markers.
+// Each reader has several calls under way at once, so reveals and expansions race for the markers
+// and for each receipt. A call that loses the race for a receipt is tried again.
 func TestRevealsAndExpansionsAtOnceSendEachCommentOnce(t *testing.T) {
 	const size, readerCount = 1500, 3
 	s, _ := build(t, size, newsroom)
@@ -179,6 +182,19 @@ func TestRevealsAndExpansionsAtOnceSendEachCommentOnce(t *testing.T) {
 
 	var callers sync.WaitGroup
 	for reader := range ReaderID(readerCount) {
+		var latest atomic.Int64
+		inStep := func(call func(Receipt) (Answer, error)) (Answer, error) {
+			for {
+				receipt := latest.Load()
+				answer, err := call(Receipt(receipt))
+				if err == nil && !latest.CompareAndSwap(receipt, int64(answer.Receipt)) {
+					t.Errorf("two calls of reader %d went on from one receipt", reader)
+				}
+				if err != ErrOutOfStep {
+					return answer, err
+				}
+			}
+		}
 		receive := func(answer Answer, err error) {
 			if err != nil {
 				t.Error(err)
@@ -191,16 +207,17 @@ func TestRevealsAndExpansionsAtOnceSendEachCommentOnce(t *testing.T) {
 				}
 			}
 		}
-		receive(s.OpenAt(reader, size-1, shortPage))
+		receive(inStep(func(Receipt) (Answer, error) { return s.OpenAt(reader, size-1, shortPage) }))
 
 		visit := func(target CommentID) (done bool) {
-			reveal, err := s.Reveal(reader, target, small)
+			reveal, err := inStep(func(held Receipt) (Answer, error) { return s.Reveal(reader, held, target, small) })
 			receive(reveal, errors.Join(err, s.SetScore(target, rand.Int64N(1000))))
 			if reveal.UsedMarker {
 				used.Add(1)
 			}
 			for _, marker := range markersOf(reveal.Rows) {
-				if answer, err := s.Expand(reader, marker, small); err != ErrStaleMarker {
+				expand := func(held Receipt) (Answer, error) { return s.Expand(reader, held, marker, small) }
+				if answer, err := inStep(expand); err != ErrStaleMarker {
 					used.Add(1)
 					receive(answer, err)
 				}
@@ -238,6 +255,7 @@ func TestManyReadersGoOnFromResendsWhileCommentsAreRemoved(t *testing.T) {
 
 	var readers sync.WaitGroup
 	for reader := range ReaderID(6) {
+		b := tab{story: s, reader: reader}
 		seen := make([]Kind, size)
 		resend := func(lost Answer, err error) []MarkerID {
 			var answer Answer
@@ -254,7 +272,7 @@ func TestManyReadersGoOnFromResendsWhileCommentsAreRemoved(t *testing.T) {
 					}
 				}
 				if err == nil {
-					answer, err = s.Resend(reader)
+					answer, err = b.resend()
 				}
 			}
 			if err != nil {
@@ -283,8 +301,8 @@ func TestManyReadersGoOnFromResendsWhileCommentsAreRemoved(t *testing.T) {
 		}
 
 		readers.Go(func() {
-			for markers := resend(s.Open(reader, shortPage)); len(markers) > 0; markers = markers[1:] {
-				markers = append(markers, resend(s.Expand(reader, markers[0], shortPage))...)
+			for markers := resend(b.open(shortPage)); len(markers) > 0; markers = markers[1:] {
+				markers = append(markers, resend(b.expand(markers[0], shortPage))...)
 			}
 			for id, kind := range seen {
 				if kind != Comment && !begun[id].Load() {
@@ -401,7 +419,7 @@ func TestClosingWhileOthersCall(t *testing.T) {
 			if err != nil {
 				return err
 			}
-			second, err := s.Expand(reader, lastMarker(first), shortPage)
+			second, err := s.Expand(reader, first.Receipt, lastMarker(first), shortPage)
 			if !samePage(first.Rows, want[0]) || err == nil && !samePage(second.Rows, want[1]) {
 				t.Errorf("reader %d got %+v, and then %+v", reader, first, second)
 			}

@@ -14,8 +14,12 @@ type ReaderID int64
 // MarkerID names a marker, which its reader can expand once.
 type MarkerID int64
 
-// Receipt names an answer. Like a MarkerID, it's small enough for JavaScript.
+// Receipt names an answer. A screen keeps that of the last one that it applied, and sends it with its
+// next call. Like a MarkerID, it's small enough for JavaScript.
 type Receipt int64
+
+// NoReceipt is what a blank screen has. No answer comes with it.
+const NoReceipt Receipt = 0
 
 // Budget says how many rows a page may have. Comments, placeholders and markers take one each.
 type Budget struct {

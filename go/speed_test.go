@@ -108,7 +108,7 @@ func TestManyReadersAndManyRemovalsDoNotSlowEachOther(t *testing.T) {
 		for id := range CommentID(size) {
 			check(t, s.Post(id+1))
 		}
-		_, markers := openMany(t, s, readers)
+		_, tabs, markers := openMany(t, s, readers)
 
 		var want []Row
 		for id := CommentID(100); id <= 198; id++ {
@@ -116,7 +116,7 @@ func TestManyReadersAndManyRemovalsDoNotSlowEachOther(t *testing.T) {
 		}
 		want = append(want, Row{Kind: Marker, Hidden: hidden})
 		expand := func(reader int) error {
-			answer, err := s.Expand(ReaderID(reader), markers[reader], fullPage)
+			answer, err := tabs[reader].expand(markers[reader], fullPage)
 			if !samePage(answer.Rows, want) || !slices.Equal(answer.Removed, []CommentID{1}) {
 				t.Fatalf("reader %d got %+v and %v", reader, answer, err)
 			}
@@ -157,15 +157,16 @@ func TestGoingToACommentInAWideStoryIsAboutAsQuickAsOpening(t *testing.T) {
 		_, err := s.Open(ReaderID(reader), shortBranches)
 		return err
 	})
+	tabs := newTabs(s, readers+1)
 	opening := medianTime(t, 1, readers, func(reader int) error {
-		answer, err := s.OpenAt(ReaderID(reader), 99_999, shortBranches)
+		answer, err := tabs[reader].openAt(99_999, shortBranches)
 		if !samePage(answer.Rows, want) || !answer.Reached {
 			t.Fatal(answer, err)
 		}
 		return err
 	})
 	revealing := medianTime(t, 1, readers, func(reader int) error {
-		_, err := s.Reveal(ReaderID(reader), 50_000, shortBranches)
+		_, err := tabs[reader].reveal(50_000, shortBranches)
 		return err
 	})
 	if max(opening, revealing) > limit {
@@ -186,12 +187,13 @@ func TestTheHundredthRevealReachesTheEndOfALongArgument(t *testing.T) {
 		want = append(want, Row{Kind: Comment, Depth: depth, ID: CommentID(depth + 1)})
 	}
 	want = append(want, Row{Kind: Marker, Depth: 99, Hidden: 9901})
-	if answer, err := s.OpenAt(7, last, shortBranches); !samePage(answer.Rows, want) || answer.Reached {
+	b := tab{story: s}
+	if answer, err := b.openAt(last, shortBranches); !samePage(answer.Rows, want) || answer.Reached {
 		t.Fatal(answer, err)
 	}
 
 	took := medianTime(t, 1, 100, func(n int) error {
-		reveal, err := s.Reveal(7, last, shortBranches)
+		reveal, err := b.reveal(last, shortBranches)
 		if reveal.Reached != (n == 100) || reveal.Parent != CommentID(99*n) || len(reveal.Rows) != 100 {
 			t.Fatalf("reveal %d gave %+v and %v", n, reveal, err)
 		}
@@ -225,6 +227,7 @@ func TestOpeningAtADeepCommentIsAboutAsQuickAsOpeningAShallowStory(t *testing.T)
 func TestResendingIsNoSlowerThanTheCallThatWasLost(t *testing.T) {
 	const readers = 200
 	s, _ := build(t, 100_000, newsroom)
+	tabs := newTabs(s, readers)
 	var markers [readers]MarkerID
 
 	// The two take turns, so that a busy machine slows them alike.
@@ -234,7 +237,7 @@ func TestResendingIsNoSlowerThanTheCallThatWasLost(t *testing.T) {
 			start := time.Now()
 			check(t, call(reader))
 			lost := time.Now()
-			_, err := s.Resend(ReaderID(reader))
+			_, err := tabs[reader].resend()
 			check(t, err)
 			if time.Since(lost) > lost.Sub(start) {
 				slower++
@@ -247,13 +250,13 @@ func TestResendingIsNoSlowerThanTheCallThatWasLost(t *testing.T) {
 
 	for _, first := range []Budget{fullPage, {2000, 15}} {
 		compare("opening", func(reader int) error {
-			answer, err := s.Open(ReaderID(reader), first)
+			answer, err := tabs[reader].open(first)
 			check(t, err)
 			markers[reader] = lastMarker(answer)
 			return nil
 		})
 		compare("expanding", func(reader int) error {
-			_, err := s.Expand(ReaderID(reader), markers[reader], fullPage)
+			_, err := tabs[reader].expand(markers[reader], fullPage)
 			return err
 		})
 	}

@@ -38,6 +38,7 @@ var (
 	ErrRemovedComment   = errors.New("commenttree: the comment was removed")
 	ErrStaleMarker      = errors.New("commenttree: the marker was used, or isn't in the reader's view")
 	ErrNoView           = errors.New("commenttree: the reader has no view")
+	ErrOutOfStep        = errors.New("commenttree: the screen is out of step with the reader's view")
 	ErrBudgetTooSmall   = errors.New("commenttree: a budget needs 3 rows, and 2 for a branch")
 	ErrNegativeCount    = errors.New("commenttree: the count is negative")
 	ErrClosed           = errors.New("commenttree: the story is closed")
@@ -56,6 +57,7 @@ var problems = map[C.comment_tree_Problem]error{
 	C.comment_tree_Problem_negative_count:    ErrNegativeCount,
 	C.comment_tree_Problem_removed_comment:   ErrRemovedComment,
 	C.comment_tree_Problem_no_view:           ErrNoView,
+	C.comment_tree_Problem_out_of_step:       ErrOutOfStep,
 }
 
 type status = C.comment_tree_TryStatus
@@ -75,8 +77,9 @@ func New() (*Story, error) {
 		return nil, fmt.Errorf("%w: out of memory", ErrLost)
 	}
 
-	// A marker from before a restart then won't match a new one, and JavaScript can hold the ids.
-	firstMarker := C.int64_t(rand.Int64N(1 << 52))
+	// A marker or a receipt from before a restart then won't match a new one, JavaScript can hold
+	// them, and none is NoReceipt.
+	firstMarker := C.int64_t(1 + rand.Int64N(1<<52))
 	err := s.call(func(h *C.handle) status {
 		return C.comment_tree_try_Story_new(&h.heap, firstMarker, &h.story)
 	})
@@ -153,33 +156,36 @@ func (s *Story) OpenAt(reader ReaderID, target CommentID, budget Budget) (Answer
 }
 
 // Expand uses a marker up. It returns the rows that go in its place, and the removals that the reader
-// hasn't been told of. After ErrStaleMarker, Open gives the reader a view that works.
-func (s *Story) Expand(reader ReaderID, marker MarkerID, budget Budget) (Answer, error) {
+// hasn't been told of. The receipt is that of the last answer that the screen applied, and has to be
+// the reader's latest. After ErrStaleMarker or ErrOutOfStep, try Resend.
+func (s *Story) Expand(reader ReaderID, receipt Receipt, marker MarkerID, budget Budget) (Answer, error) {
 	return s.ask(func(h *C.handle, out *C.comment_tree_AnswerOrProblem) status {
 		return C.comment_tree_try_Story_expand(
-			&h.heap, &h.story, C.int64_t(reader), C.int64_t(marker), budget.toC(), out)
+			&h.heap, &h.story, C.int64_t(reader), C.int64_t(receipt), C.int64_t(marker), budget.toC(), out)
 	})
 }
 
 // Reveal adds the target to the reader's view, with the ancestors that they lack, or as many of those
-// as fit. It lists removals as Expand does. If the view already has the target, there are no rows.
-// After ErrNoView, OpenAt gives the reader a view.
-func (s *Story) Reveal(reader ReaderID, target CommentID, budget Budget) (Answer, error) {
+// as fit. It takes a receipt and lists removals as Expand does. If the view already has the target,
+// there are no rows. After ErrNoView, OpenAt gives the reader a view.
+func (s *Story) Reveal(reader ReaderID, receipt Receipt, target CommentID, budget Budget) (Answer, error) {
 	return s.ask(func(h *C.handle, out *C.comment_tree_AnswerOrProblem) status {
 		return C.comment_tree_try_Story_reveal(
-			&h.heap, &h.story, C.int64_t(reader), C.int64_t(target), budget.toC(), out)
+			&h.heap, &h.story, C.int64_t(reader), C.int64_t(receipt), C.int64_t(target), budget.toC(), out)
 	})
 }
 
 // Resend returns the answer of the reader's latest Open, OpenAt, Expand or Reveal that succeeded.
-// Call it only if that never reached the screen, which has to apply this one in its place.
+// Unless that started the view, the receipt has to be the one that was passed to its call. After
+// ErrOutOfStep or ErrNoView, Open gives the reader a view that works.
 //
 // The page isn't chosen again, and its markers keep their ids. But they're counted anew, a comment
 // that's been removed since is a placeholder, and a row that no longer stands for anything readable
 // is left out. Removed also gains the comments of earlier pages that have been removed since.
-func (s *Story) Resend(reader ReaderID) (Answer, error) {
+func (s *Story) Resend(reader ReaderID, receipt Receipt) (Answer, error) {
+	held := C.comment_tree_IntOrNone{is_some: receipt != NoReceipt, value: C.int64_t(receipt)}
 	return s.ask(func(h *C.handle, out *C.comment_tree_AnswerOrProblem) status {
-		return C.comment_tree_try_Story_resend(&h.heap, &h.story, C.int64_t(reader), out)
+		return C.comment_tree_try_Story_resend(&h.heap, &h.story, C.int64_t(reader), held, out)
 	})
 }
 

@@ -24,6 +24,48 @@ func newStory(t testing.TB) *Story {
 	return s
 }
 
+// A tab makes each call with the receipt that it needs.
+type tab struct {
+	story           *Story
+	reader          ReaderID
+	receipt, passed Receipt
+}
+
+func (b *tab) open(budget Budget) (Answer, error) { return b.apply(b.story.Open(b.reader, budget)) }
+
+func (b *tab) openAt(target CommentID, budget Budget) (Answer, error) {
+	return b.apply(b.story.OpenAt(b.reader, target, budget))
+}
+
+func (b *tab) expand(marker MarkerID, budget Budget) (Answer, error) {
+	return b.apply(b.story.Expand(b.reader, b.receipt, marker, budget))
+}
+
+func (b *tab) reveal(target CommentID, budget Budget) (Answer, error) {
+	return b.apply(b.story.Reveal(b.reader, b.receipt, target, budget))
+}
+
+// resend acts as if the last answer had been lost.
+func (b *tab) resend() (Answer, error) {
+	b.receipt = b.passed
+	return b.apply(b.story.Resend(b.reader, b.receipt))
+}
+
+func (b *tab) apply(answer Answer, err error) (Answer, error) {
+	if err == nil {
+		b.receipt, b.passed = answer.Receipt, b.receipt
+	}
+	return answer, err
+}
+
+func newTabs(s *Story, count int) []tab {
+	tabs := make([]tab, count)
+	for reader := range tabs {
+		tabs[reader] = tab{story: s, reader: ReaderID(reader)}
+	}
+	return tabs
+}
+
 func TestEachKindOfRow(t *testing.T) {
 	s := newStory(t)
 	check(t, s.Post(0), s.Reply(math.MinInt64, 0), s.Post(2), s.Post(3), s.Reply(4, 3))
@@ -42,7 +84,7 @@ func TestEachKindOfRow(t *testing.T) {
 	}
 
 	check(t, s.Remove(math.MinInt64))
-	second, err := s.Expand(7, marker, Budget{Rows: math.MaxInt, BranchRows: math.MaxInt})
+	second, err := s.Expand(7, first.Receipt, marker, Budget{Rows: math.MaxInt, BranchRows: math.MaxInt})
 	check(t, err)
 	want = []Row{{Kind: Comment, ID: 3}, {Kind: Comment, Depth: 1, ID: 4}, {Kind: Comment, ID: 2}}
 	if !slices.Equal(second.Rows, want) || !slices.Equal(second.Removed, []CommentID{math.MinInt64}) {
@@ -69,12 +111,13 @@ func TestOpeningAtACommentSaysWhetherItWasReached(t *testing.T) {
 func TestARevealSaysWhereItsRowsGo(t *testing.T) {
 	s := newStory(t)
 	check(t, s.Post(0), s.Reply(1, 0), s.Reply(2, 1), s.Reply(3, 2), s.Reply(4, 3))
-	first, err := s.Open(7, Budget{Rows: 3, BranchRows: 2})
+	b := tab{story: s}
+	first, err := b.open(Budget{Rows: 3, BranchRows: 2})
 	check(t, err)
 
 	expect := func(target CommentID, want Answer) {
 		t.Helper()
-		got, err := s.Reveal(7, target, small)
+		got, err := b.reveal(target, small)
 		check(t, err)
 		if !samePage(got.Rows, want.Rows) || !slices.Equal(got.Removed, want.Removed) ||
 			got.Parent != want.Parent || got.HasParent != want.HasParent ||
@@ -97,27 +140,28 @@ func TestARevealSaysWhereItsRowsGo(t *testing.T) {
 func TestAResendSaysWhatTheLostAnswerDid(t *testing.T) {
 	s := newStory(t)
 	check(t, s.Post(0), s.Reply(1, 0), s.Reply(2, 1))
+	b := tab{story: s}
 	expect := func(want Answer) {
 		t.Helper()
-		if got, err := s.Resend(7); !reflect.DeepEqual(got, want) {
+		if got, err := b.resend(); !reflect.DeepEqual(got, want) {
 			t.Fatalf("resent %+v and %v, want %+v", got, err, want)
 		}
 	}
 
-	first, err := s.Open(7, Budget{Rows: 3, BranchRows: 2})
+	first, err := b.open(Budget{Rows: 3, BranchRows: 2})
 	check(t, err)
 	expect(Answer{Receipt: first.Receipt, Rows: first.Rows, Removed: []CommentID{}, StartedView: true})
 
 	check(t, s.Remove(0))
 	marker := first.Rows[1].Marker
-	lost, err := s.Expand(7, marker, small)
+	lost, err := b.expand(marker, small)
 	check(t, err)
 	expansion := Answer{Rows: lost.Rows, HasParent: true, Marker: marker, UsedMarker: true, Removed: []CommentID{0}}
 	expansion.Receipt = lost.Receipt
 	expect(expansion)
 
 	check(t, s.Remove(1))
-	changed, err := s.Resend(7)
+	changed, err := b.resend()
 	if err != nil || changed.Receipt == lost.Receipt {
 		t.Fatal(changed, err)
 	}
@@ -126,7 +170,7 @@ func TestAResendSaysWhatTheLostAnswerDid(t *testing.T) {
 	expect(expansion)
 
 	check(t, s.Reply(3, 2))
-	reveal, err := s.Reveal(7, 3, small)
+	reveal, err := b.reveal(3, small)
 	check(t, err)
 	expect(reveal)
 }
@@ -134,11 +178,13 @@ func TestAResendSaysWhatTheLostAnswerDid(t *testing.T) {
 func TestRefusalsLeaveTheStoryUsable(t *testing.T) {
 	s := newStory(t)
 	check(t, s.Post(1), s.Post(3), s.Remove(3))
-	_, stale := s.Expand(7, 0, small)
+	_, stale := s.Expand(7, NoReceipt, 0, small)
 	_, tooSmall := s.Open(7, Budget{})
 	_, deadLink := s.OpenAt(7, 3, small)
-	_, neverOpened := s.Reveal(7, 1, small)
-	_, nothingSent := s.Resend(7)
+	_, neverOpened := s.Reveal(7, NoReceipt, 1, small)
+	_, nothingSent := s.Resend(7, NoReceipt)
+	_, opened := s.Open(8, small)
+	_, blank := s.Reveal(8, NoReceipt, 1, small)
 	for i, c := range []struct{ got, want error }{
 		{s.Post(1), ErrDuplicateComment},
 		{s.Reply(2, 9), ErrUnknownParent},
@@ -151,6 +197,8 @@ func TestRefusalsLeaveTheStoryUsable(t *testing.T) {
 		{deadLink, ErrRemovedComment},
 		{neverOpened, ErrNoView},
 		{nothingSent, ErrNoView},
+		{opened, nil},
+		{blank, ErrOutOfStep},
 		{s.Reply(2, 1), nil},
 	} {
 		if c.got != c.want {
@@ -172,18 +220,24 @@ func TestViewsAreForgotten(t *testing.T) {
 	}
 }
 
-func TestAMarkerFromBeforeARestartIsStale(t *testing.T) {
-	start := func() (*Story, MarkerID) {
+func TestAMarkerOrAReceiptFromBeforeARestartIsRefused(t *testing.T) {
+	start := func() (*Story, Answer) {
 		s := newStory(t)
 		check(t, s.Post(1), s.Post(2), s.Post(3), s.Post(4))
 		first, err := s.Open(7, small)
 		check(t, err)
-		return s, first.Rows[2].Marker
+		return s, first
 	}
-	_, marker := start()
-	restarted, _ := start()
-	if _, err := restarted.Expand(7, marker, small); err != ErrStaleMarker {
-		t.Fatal(err)
+	_, before := start()
+	restarted, after := start()
+	if _, err := restarted.Expand(7, after.Receipt, lastMarker(before), small); err != ErrStaleMarker {
+		t.Error(err)
+	}
+	if _, err := restarted.Expand(7, before.Receipt, lastMarker(after), small); err != ErrOutOfStep {
+		t.Error(err)
+	}
+	if _, err := restarted.Reveal(7, before.Receipt, 4, small); err != ErrOutOfStep {
+		t.Error(err)
 	}
 }
 
@@ -207,7 +261,7 @@ func TestRunningOutOfMemoryInAPageGivesNoRows(t *testing.T) {
 	check(t, s.Remove(first.Rows[0].ID))
 
 	s.handle.heap.limit = s.handle.heap.size
-	answer, err := s.Expand(7, first.Rows[2].Marker, everything)
+	answer, err := s.Expand(7, first.Receipt, first.Rows[2].Marker, everything)
 	if later := s.Post(-1); answer.Rows != nil || answer.Removed != nil || !errors.Is(err, ErrLost) || later != err {
 		t.Fatal(len(answer.Rows), answer.Removed, err, later)
 	}

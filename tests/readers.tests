@@ -9,8 +9,8 @@ import /core/tree { CommentId }
 import /core/view { Answer, Receipt }
 import ./model { Comment, Line }
 
-// A reader's last answer, in the model's ids, and their screen from just before it.
-type LastCall { answer: Answer, before: List<Row> = [], target: Int? = none }
+// A reader's last answer, in the model's ids, and their screen and its receipt from just before it.
+type LastCall { answer: Answer, before: List<Row> = [], held: Receipt? = none, target: Int? = none }
 
 type World {
   story: Story,
@@ -96,7 +96,8 @@ fn World.expand(edit self, reader: Int, budget: Budget, edit rng: random.Rng) ->
   at = rng.choice(places) else return false
   :marker(marker) = screen[at].content else panic("it was chosen as a marker")
 
-  expansion = @story.expand(reader, marker.id, budget)
+  held = @receipt(reader)
+  expansion = @story.expand(reader, held, marker.id, budget)
   rows = @with_model_ids(expansion.rows)
   expected = model.page(@comments, ids(screen), above(screen, at), budget.rows, budget.branch_rows)
   expect lines_of(screen[..at] + rows, at) == expected
@@ -105,7 +106,7 @@ fn World.expand(edit self, reader: Int, budget: Budget, edit rng: random.Rng) ->
 
   receipt = @new_receipt(expansion)
   answer = Answer { receipt, rows, parent: above(screen, at), used_marker: marker.id, removed }
-  @last_calls[reader] = LastCall { answer, before: screen }
+  @last_calls[reader] = LastCall { answer, before: screen, held }
   @screens[reader] = screen[..at] + rows + screen[at + 1..]
   for id in removed { @apply_removal(reader, id) }
   @note_page(reader, rows)
@@ -128,7 +129,8 @@ fn World.open_at(edit self, reader: Int, target: Int, budget: Budget) {
 // Puts the rows where the call says that they go, as a browser would.
 fn World.reveal(edit self, reader: Int, target: Int, budget: Budget) {
   before = @screens[reader]
-  revealed = @story.reveal(reader, @story_ids[target], budget)
+  held = @receipt(reader)
+  revealed = @story.reveal(reader, held, @story_ids[target], budget)
   rows = @with_model_ids(revealed.rows)
   parent = revealed.parent.map(id => @model_id(id))
   end = end_of_replies(before, parent)
@@ -148,7 +150,7 @@ fn World.reveal(edit self, reader: Int, target: Int, budget: Budget) {
 
   receipt = @new_receipt(revealed)
   answer = Answer { receipt, rows, parent, used_marker: revealed.used_marker, removed }
-  @last_calls[reader] = LastCall { answer, before, target }
+  @last_calls[reader] = LastCall { answer, before, held, target }
   @screens[reader] = before[..start] + rows + before[end..]
   for id in removed { @apply_removal(reader, id) }
   expect revealed.is_reached == ids_in_full(@screens[reader]).has(target)
@@ -158,8 +160,8 @@ fn World.reveal(edit self, reader: Int, target: Int, budget: Budget) {
 
 // Puts the screen back as it was before the last answer, and applies the resent one in its place.
 fn World.resend(edit self, reader: Int) {
-  LastCall { answer: lost, before, target } = copy @last_calls[reader]
-  resent = @story.resend(reader)
+  LastCall { answer: lost, before, held, target } = copy @last_calls[reader]
+  resent = @story.resend(reader, held)
   expect resent.parent.map(id => @model_id(id)) == lost.parent
   expect resent.used_marker == lost.used_marker and resent.started_view == lost.started_view
 
@@ -197,9 +199,14 @@ fn World.follow_link(edit self, reader: Int, budget: Budget, edit rng: random.Rn
   target = rng.below(@comments.size)
   if @comments[target].is_removed {
     expect @story.open_at(reader, @story_ids[target], budget) fails :removed_comment
-    expect @story.reveal(reader, @story_ids[target], budget) fails :removed_comment
+    expect @story.reveal(
+      reader,
+      @receipt(reader),
+      @story_ids[target],
+      budget,
+    ) fails :removed_comment
   } else if not @recent.has(reader) {
-    expect @story.reveal(reader, @story_ids[target], budget) fails :no_view
+    expect @story.reveal(reader, @receipt(reader), @story_ids[target], budget) fails :no_view
     @open_at(reader, target, budget)
   } else if rng.below(4) == 0 {
     @open_at(reader, target, budget)
@@ -222,6 +229,8 @@ fn World.note_page(edit self, reader: Int, rows: [Row]) {
     @issued.add(marker)
   }
 }
+
+fn World.receipt(self, reader: Int) -> Receipt { @last_calls[reader].answer.receipt }
 
 fn World.new_receipt(edit self, answer: Answer) -> Receipt {
   expect not @receipts.has(answer.receipt)
@@ -253,9 +262,33 @@ fn World.send_stale_markers(edit self, reader: Int, budget: Budget) {
   live = marker_ids(@screens[reader])
   for marker in -1..(@issued.keys().max() else 0) + 20 {
     if not live.has(marker) {
-      expect @story.expand(reader, marker, budget) fails :stale_marker
+      expect @story.expand(reader, @receipt(reader), marker, budget) fails :stale_marker
     }
   }
+}
+
+// Makes each call with every receipt that it mustn't take, which anyone may have been given.
+fn World.send_wrong_receipts(edit self, reader: Int, budget: Budget, edit rng: random.Rng) {
+  last = copy @last_calls[reader]
+  marker = rng.choice(marker_ids(@screens[reader]))
+  target = rng.below(@comments.size)
+  for receipt in @receipts.keys() + [-1] {
+    if receipt != last.answer.receipt {
+      if marker is some(id) {
+        expect @story.expand(reader, receipt, id, budget) fails :out_of_step
+      }
+
+      if not @comments[target].is_removed {
+        expect @story.reveal(reader, receipt, @story_ids[target], budget) fails :out_of_step
+      }
+    }
+
+    if not last.answer.started_view and last.held != receipt {
+      expect @story.resend(reader, receipt) fails :out_of_step
+    }
+  }
+
+  if not last.answer.started_view { expect @story.resend(reader, none) fails :out_of_step }
 }
 
 // Nothing is there twice, nothing that was removed is there in full, and everything is indented
@@ -539,12 +572,13 @@ test "a reader whose answers go missing loses nothing, while the story changes i
       }
 
       in_reach = world.in_reach(unlucky)
+      world.send_wrong_receipts(unlucky, budget, edit rng)
       world.resend(unlucky)
       expect world.in_reach(unlucky) == in_reach
     }
 
     if rng.below(6) == 0 { world.trim_views(1 + rng.below(2)) }
-    if not world.recent.has(reader) { expect world.story.resend(reader) fails :no_view }
+    if not world.recent.has(reader) { expect world.story.resend(reader, none) fails :no_view }
     world.send_stale_markers(reader, budget)
   }
 }

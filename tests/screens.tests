@@ -6,19 +6,19 @@ import /comment_tree { ReaderId, Story }
 import /core/layout { MarkerId }
 import /core/page { Budget }
 import /core/tree { CommentId }
-import /core/view { Answer }
+import /core/view { Answer, Receipt }
 
 type Call = open | open_at(CommentId) | expand(MarkerId) | reveal(CommentId) | resend
 
-// `held` is how many answers the tab had applied when it asked.
-type Request { tab: Int, held: Int, call: Call }
+// `held` is the receipt that the tab had when it asked.
+type Request { tab: Int, held: Receipt?, call: Call }
 
 // `removed` has all that had been removed when the answer was made.
 type Response { request: Request, answer: Answer, removed: Set<CommentId> }
 
 type Tab {
   reader: ReaderId,
-  held: Int = 0,
+  held: Receipt? = none,
   // Its comments and placeholders, and whether each is in full.
   comments: Map<CommentId, Bool> = Map(),
   markers: List<MarkerId> = [],
@@ -55,11 +55,11 @@ fn Site.restart(edit self, first_marker: Size) {
 
 fn Site.ask(edit self, tab: Int, edit rng: random.Rng) {
   target = rng.below(@parents.size)
-  call: Call = match rng.below(12) {
+  call: Call = match rng.below(if @tabs[tab].held is none { 4 } else { 12 }) {
     0 => :open
     1 => :open_at(target)
-    2..=4 => :reveal(target)
-    5..=7 => :resend
+    2..=4 => :resend
+    5..=7 => :reveal(target)
     else => if rng.choice(@tabs[tab].markers) is some(marker) { :expand(marker) } else { :open }
   }
 
@@ -71,9 +71,9 @@ fn Site.call(edit self, request: Request, budget: Budget) -> Answer {
   match request.call {
     :open => @story.open(reader, budget)
     :open_at(target) => @story.open_at(reader, target, budget)
-    :expand(marker) => @story.expand(reader, marker, budget)
-    :reveal(target) => @story.reveal(reader, target, budget)
-    :resend => @story.resend(reader)
+    :expand(marker) => @story.expand(reader, request.held else panic("a blank tab"), marker, budget)
+    :reveal(target) => @story.reveal(reader, request.held else panic("a blank tab"), target, budget)
+    :resend => @story.resend(reader, request.held)
   }
 }
 
@@ -89,8 +89,8 @@ fn Site.deliver(edit self, response: Response) {
   if tab.held != response.request.held { return }
 
   answer = response.answer
-  if answer.started_view { tab = Tab { reader: tab.reader, held: tab.held } }
-  tab.held += 1
+  if answer.started_view { tab = Tab { reader: tab.reader } }
+  tab.held = answer.receipt
   if answer.used_marker is some(used) {
     expect tab.markers.has(used)
     tab.markers.retain(marker => marker != used)

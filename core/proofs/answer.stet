@@ -37,6 +37,7 @@ spec fn View.has_updated_rows(self, before: View, tree: Tree) -> Bool {
   lost = before.last_answer
   @last_used == before.last_used
     and @last_target == before.last_target
+    and @receipt_passed == before.receipt_passed
     and @last_answer == Answer { ..lost, rows: @last_answer.rows }
     and @last_answer.rows == lost.rows.filter_map(row => before.row_now(row, tree))
     and (every node: Node {

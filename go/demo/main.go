@@ -47,6 +47,12 @@ const (
 
 var budget = commenttree.Budget{Rows: 10, BranchRows: 4}
 
+// A screen is what a browser keeps: its rows, and the receipt of the last answer that it applied.
+type screen struct {
+	receipt commenttree.Receipt
+	rows    []commenttree.Row
+}
+
 func main() { run(os.Stdout) }
 
 func run(out io.Writer) {
@@ -65,102 +71,86 @@ func run(out io.Writer) {
 	must(story.Remove(7))
 	must(story.SetPick(8, true))
 
-	first, err := story.Open(reader, budget)
-	must(err)
-	screen := first.Rows
-	show(out, "The first page, with an editors' pick and one long argument:", screen)
+	var mine screen
+	mine.apply(story.Open(reader, budget))
+	show(out, "The first page, with an editors' pick and one long argument:", mine.rows)
 
 	must(story.SetScore(14, 500))
 	must(story.SetScore(1, -20))
 	must(story.Remove(13))
-	screen = expand(story, screen, len(screen)-1)
-	show(out, "Jo is voted up, Ann down and spam removed. The reader expands the last marker:", screen)
+	mine.apply(story.Expand(reader, mine.receipt, mine.lastMarker(), budget))
+	show(out, "Jo is voted up, Ann down and spam removed. The reader expands the last marker:", mine.rows)
 
 	must(story.Remove(3))
 	must(story.Remove(15))
-	screen = expand(story, screen, slices.IndexFunc(screen, isMarker))
-	show(out, "Two comments that the reader has are removed. They expand the argument:", screen)
+	mine.apply(story.Expand(reader, mine.receipt, mine.lastMarker(), budget))
+	show(out, "Two comments that the reader has are removed. They expand the argument:", mine.rows)
 
 	must(story.Reply(lateReply, comments[lateReply].parent))
-	screen = reveal(story, screen, lateReply)
-	show(out, "Lee answers Flo, behind no marker. The reader follows a notice, which reveals it:", screen)
+	for reached := false; !reached; {
+		reached = mine.apply(story.Reveal(reader, mine.receipt, lateReply, budget)).Reached
+	}
+	show(out, "Lee answers Flo, behind no marker. The reader follows a notice, which reveals it:", mine.rows)
 
-	opening, err := story.OpenAt(friend, 5, budget)
-	must(err)
-	linked := opening.Rows
-	show(out, fmt.Sprintf("A friend opens the story at Ann's last reply (reached: %t):", opening.Reached), linked)
+	var theirs screen
+	reached := theirs.apply(story.OpenAt(friend, 5, budget)).Reached
+	show(out, fmt.Sprintf("A friend opens the story at Ann's last reply (reached: %t):", reached), theirs.rows)
 
-	_, err = story.Expand(friend, linked[len(linked)-1].Marker, budget) // This never arrives.
+	_, err = story.Expand(friend, theirs.receipt, theirs.lastMarker(), budget) // This never arrives.
 	must(err)
 	must(story.SetScore(12, 900))
 	must(story.Remove(10))
-	linked = resend(story, friend, linked)
-	show(out, "The friend's expansion is lost. Hal is voted up and Flo removed before it's resent:", linked)
+	theirs.apply(story.Resend(friend, theirs.receipt))
+	show(out, "The friend's expansion is lost. Hal is voted up and Flo removed before it's resent:", theirs.rows)
 }
 
 func isMarker(row commenttree.Row) bool { return row.Kind == commenttree.Marker }
 
-// expand puts the rows that are behind a marker in its place, and turns the comments that were
-// removed into placeholders, as a browser would.
-func expand(story *commenttree.Story, screen []commenttree.Row, at int) []commenttree.Row {
-	answer, err := story.Expand(reader, screen[at].Marker, budget)
-	must(err)
-	return apply(screen, answer)
-}
-
-// reveal adds pages to the screen until it has the target.
-func reveal(story *commenttree.Story, screen []commenttree.Row, target commenttree.CommentID) []commenttree.Row {
-	for {
-		page, err := story.Reveal(reader, target, budget)
-		must(err)
-		screen = apply(screen, page)
-		if page.Reached {
-			return screen
+func (s *screen) lastMarker() (marker commenttree.MarkerID) {
+	for _, row := range s.rows {
+		if isMarker(row) {
+			marker = row.Marker
 		}
 	}
+	return marker
 }
 
-// resend applies a reader's last answer to a screen that never got it.
-func resend(story *commenttree.Story, who commenttree.ReaderID, screen []commenttree.Row) []commenttree.Row {
-	answer, err := story.Resend(who)
+// apply puts an answer's rows where it says, and applies its list of removals. It returns the answer.
+func (s *screen) apply(answer commenttree.Answer, err error) commenttree.Answer {
 	must(err)
-	return apply(screen, answer)
-}
-
-// apply puts a page's rows where it says, and applies its list of removals.
-func apply(screen []commenttree.Row, page commenttree.Answer) []commenttree.Row {
-	if page.StartedView {
-		return page.Rows
+	s.receipt = answer.Receipt
+	if answer.StartedView {
+		s.rows = nil
 	}
-	applyRemovals(screen, page.Removed)
+	applyRemovals(s.rows, answer.Removed)
 
-	end := len(screen)
-	if page.HasParent {
-		end = endOfReplies(screen, page.Parent)
+	end := len(s.rows)
+	if answer.HasParent {
+		end = endOfReplies(s.rows, answer.Parent)
 	}
-	screen = slices.Insert(screen, end, page.Rows...)
-	if page.UsedMarker {
-		screen = slices.DeleteFunc(screen, func(row commenttree.Row) bool {
-			return isMarker(row) && row.Marker == page.Marker
+	s.rows = slices.Insert(s.rows, end, answer.Rows...)
+	if answer.UsedMarker {
+		s.rows = slices.DeleteFunc(s.rows, func(row commenttree.Row) bool {
+			return isMarker(row) && row.Marker == answer.Marker
 		})
 	}
-	return screen
+	return answer
 }
 
 // endOfReplies returns the position just after all that the screen has under a comment.
-func endOfReplies(screen []commenttree.Row, parent commenttree.CommentID) int {
-	at := slices.IndexFunc(screen, func(row commenttree.Row) bool { return !isMarker(row) && row.ID == parent })
+func endOfReplies(rows []commenttree.Row, parent commenttree.CommentID) int {
+	at := slices.IndexFunc(rows, func(row commenttree.Row) bool { return !isMarker(row) && row.ID == parent })
 	end := at + 1
-	for end < len(screen) && screen[end].Depth > screen[at].Depth {
+	for end < len(rows) && rows[end].Depth > rows[at].Depth {
 		end++
 	}
 	return end
 }
 
-func applyRemovals(screen []commenttree.Row, removed []commenttree.CommentID) {
-	for i, row := range screen {
+func applyRemovals(rows []commenttree.Row, removed []commenttree.CommentID) {
+	for i, row := range rows {
 		if row.Kind == commenttree.Comment && slices.Contains(removed, row.ID) {
-			screen[i].Kind = commenttree.Placeholder
+			rows[i].Kind = commenttree.Placeholder
 		}
 	}
 }
