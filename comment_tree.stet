@@ -48,6 +48,16 @@ pub type Story { tree: Tree, ranking: Ranking, views: Map<ReaderId, View>, next_
       }
     }
   }
+  // A receipt stands for just one screen: a view that changes gets one that's never been given.
+  claim every _, view in @views { view.last_answer.receipt < @next_marker }
+  claim every method {
+    every reader, view in @views {
+      @is_new_receipt(view.last_answer.receipt, old self)
+        or ((old @views).get(reader) is some(before)
+          and view.last_answer.receipt == before.last_answer.receipt
+          and view.has_same_screen(before))
+    }
+  }
   // No two views were used at the same time, so there's no tie for `trim_views` to break.
   claim every reader, view in @views {
     view.last_used < @next_marker
@@ -193,6 +203,11 @@ spec fn Story.keeps_answer(
     and view.last_target == if target is some(id) { @tree.find(id) } else { none }
 }
 
+// Whether `receipt` is higher than any that `before` had given, and lower than any that's to come.
+spec fn Story.is_new_receipt(self, receipt: Receipt, before: Story) -> Bool {
+  before.next_marker <= receipt < @next_marker
+}
+
 // Whether the comments and every other reader's view are as they were in `before`.
 spec fn Story.changed_only(self, reader: ReaderId, before: Story) -> Bool {
   identical(@tree, before.tree) and every other: ReaderId {
@@ -321,6 +336,7 @@ export fn Story.open(edit self, reader: ReaderId, budget: Budget) -> Answer fail
       and @keeps_answer(reader, result, none, none)
   }
 
+  claim if succeeds { @is_new_receipt(result.receipt, old self) }
   claim if succeeds { @is_most_recent(reader) }
   claim @changed_only(reader, old self)
 
@@ -368,6 +384,7 @@ export fn Story.open_at(edit self, reader: ReaderId, target: CommentId, budget: 
     } and @keeps_answer(reader, result, target, none)
   }
 
+  claim if succeeds { @is_new_receipt(result.receipt, old self) }
   claim if succeeds { @is_most_recent(reader) }
   claim @changed_only(reader, old self)
 
@@ -449,6 +466,7 @@ export fn Story.expand(
   }
 
   claim if succeeds { @replaces_marker(result.rows, marker, reader, old self) }
+  claim if succeeds { @is_new_receipt(result.receipt, old self) }
   claim if succeeds { @is_most_recent(reader) }
   claim @changed_only(reader, old self)
 
@@ -544,6 +562,7 @@ export fn Story.reveal(
     not result.started_view and @keeps_answer(reader, result, target, receipt)
   }
 
+  claim if succeeds { @is_new_receipt(result.receipt, old self) }
   claim if succeeds { @is_most_recent(reader) }
   claim @changed_only(reader, old self)
 
@@ -632,6 +651,14 @@ export fn Story.resend(edit self, reader: ReaderId, receipt: Receipt?) -> Answer
       and @views[reader].last_answer == result
       and @views[reader].last_target == before.last_target
       and @views[reader].receipt_passed == before.receipt_passed
+  }
+
+  claim if succeeds {
+    if result.repeats(lost) {
+      result.receipt == lost.receipt
+    } else {
+      @is_new_receipt(result.receipt, old self)
+    }
   }
 
   claim if succeeds { @is_most_recent(reader) }

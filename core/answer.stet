@@ -136,6 +136,7 @@ pub fn View.update_answer(edit self, tree: Tree, new_receipt: Receipt) {
     and @last_answer.started_view == lost.started_view
   claim @last_answer.is_reached == (@last_target is some(node) and @has_in_full(node))
   claim @last_answer.receipt == if @last_answer.repeats(lost) { lost.receipt } else { new_receipt }
+  claim if @last_answer.repeats(lost) { @has_same_screen(old self) }
   claim tree.has_in_order(@last_answer.removed)
   claim every id: CommentId {
     @last_answer.removed.has(id)

@@ -52,6 +52,13 @@ pub spec fn View.has_true_placeholders(self, tree: Tree) -> Bool {
   every node in @placeholders { @shown.has(node) and tree.readable.get(node) == false }
 }
 
+// Whether both views have the same comments, placeholders and markers.
+pub spec fn View.has_same_screen(self, other: View) -> Bool {
+  (every node: Node {
+    @shown.has(node) == other.shown.has(node) and @has_in_full(node) == other.has_in_full(node)
+  }) and every id: MarkerId { @markers.get(id) == other.markers.get(id) }
+}
+
 // Whether this view has all of `earlier`, and `rows` has one row for each comment that it has
 // gained since, and no row for any other.
 pub spec fn View.gained_just(self, rows: [Row], earlier: Set<Node>, tree: Tree) -> Bool {

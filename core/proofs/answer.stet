@@ -3,8 +3,10 @@ part of view
 spec fn View.has_last_rows(self, tree: Tree) -> Bool {
   every row in @last_answer.rows {
     match row.content {
-      :comment(id) | :placeholder(id) =>
-        tree.find(id) is some(node) and @shown.has(node) and row.depth == tree.levels[node] - 1
+      :comment(id) | :placeholder(id) => tree.find(id) is some(node)
+        and @shown.has(node)
+        and row.depth == tree.levels[node] - 1
+        and (row.content is :comment(_) or @placeholders.has(node))
       :marker(marker) => @markers.has(marker.id)
     }
   }
@@ -157,6 +159,11 @@ pub proof fn View.page_ends_view(
   require is_connected(tree.parents, earlier) and @is_sound(tree)
   require @gained_just(rows, earlier, tree) and @sent_new_markers(rows, first_marker)
   require is_outline(rows, top, @markers, tree)
+  require every row in rows { row.respects_removals(tree) }
+  require every node in @shown {
+    earlier.has(node) or tree.readable[node] or @placeholders.has(node)
+  }
+
   require every id, node in @markers { id >= first_marker or earlier.has(node) }
   require tree.has_in_order(@last_answer.removed) and every id in @last_answer.removed {
     tree.find(id) is some(node) and earlier.has(node) and @placeholders.has(node)
