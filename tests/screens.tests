@@ -115,6 +115,18 @@ fn Site.deliver(edit self, response: Response) {
   for id, is_in_full in tab.comments { expect not (is_in_full and response.removed.has(id)) }
 }
 
+// Brings a tab into step as README.md says to, and has it expand every marker with nothing lost.
+fn Site.recover(edit self, tab: Int, budget: Budget) {
+  @call_at_once(tab, :resend, budget) catch _ { @call_at_once(tab, :open, budget) }
+  while @tabs[tab].markers.last() is some(marker) { @call_at_once(tab, :expand(marker), budget) }
+}
+
+fn Site.call_at_once(edit self, tab: Int, call: Call, budget: Budget) {
+  request = Request { tab, held: @tabs[tab].held, call }
+  answer = @call(request, budget)
+  @deliver(Response { request, answer, removed: @removed })
+}
+
 // Takes a message off the network, which is usually the newest. It may be lost, or stay there to
 // arrive again.
 fn receive<T: Copy>(edit messages: List<T>, edit rng: random.Rng) -> T? {
@@ -152,4 +164,6 @@ test "no answer gives a screen an orphan or a repeat, or leaves a removed commen
       site.deliver(response)
     }
   }
+
+  for tab in 0..site.tabs.size { site.recover(tab, Budget { rows: 5, branch_rows: 3 }) }
 }

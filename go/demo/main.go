@@ -78,17 +78,17 @@ func run(out io.Writer) {
 	must(story.SetScore(14, 500))
 	must(story.SetScore(1, -20))
 	must(story.Remove(13))
-	mine.apply(story.Expand(reader, mine.receipt, mine.lastMarker(), budget))
+	mine.apply(expand(story, reader, mine.receipt, mine.lastMarker()))
 	show(out, "Jo is voted up, Ann down and spam removed. The reader expands the last marker:", mine.rows)
 
 	must(story.Remove(3))
 	must(story.Remove(15))
-	mine.apply(story.Expand(reader, mine.receipt, mine.lastMarker(), budget))
+	mine.apply(expand(story, reader, mine.receipt, mine.lastMarker()))
 	show(out, "Two comments that the reader has are removed. They expand the argument:", mine.rows)
 
 	must(story.Reply(lateReply, comments[lateReply].parent))
 	for reached := false; !reached; {
-		reached = mine.apply(story.Reveal(reader, mine.receipt, lateReply, budget)).Reached
+		reached = mine.apply(reveal(story, reader, mine.receipt, lateReply)).Reached
 	}
 	show(out, "Lee answers Flo, behind no marker. The reader follows a notice, which reveals it:", mine.rows)
 
@@ -96,12 +96,47 @@ func run(out io.Writer) {
 	reached := theirs.apply(story.OpenAt(friend, 5, budget)).Reached
 	show(out, fmt.Sprintf("A friend opens the story at Ann's last reply (reached: %t):", reached), theirs.rows)
 
-	_, err = story.Expand(friend, theirs.receipt, theirs.lastMarker(), budget) // This never arrives.
+	_, err = expand(story, friend, theirs.receipt, theirs.lastMarker()) // This never arrives.
 	must(err)
 	must(story.SetScore(12, 900))
 	must(story.Remove(10))
-	theirs.apply(story.Resend(friend, theirs.receipt))
+	theirs.apply(expand(story, friend, theirs.receipt, theirs.lastMarker())) // So they ask again.
 	show(out, "The friend's expansion is lost. Hal is voted up and Flo removed before it's resent:", theirs.rows)
+
+	var otherTab screen
+	otherTab.apply(story.Open(friend, budget))
+	otherTab.apply(expand(story, friend, otherTab.receipt, otherTab.lastMarker()))
+	theirs.apply(reveal(story, friend, theirs.receipt, 14))
+	show(out, "The friend reads on in a second tab. The first is out of step, and starts afresh:", theirs.rows)
+}
+
+// expand and reveal are the server's handlers. They keep nothing from one call to the next.
+func expand(story *commenttree.Story, who commenttree.ReaderID, receipt commenttree.Receipt,
+	marker commenttree.MarkerID) (commenttree.Answer, error) {
+	answer, err := story.Expand(who, receipt, marker, budget)
+	if err == commenttree.ErrStaleMarker || err == commenttree.ErrOutOfStep {
+		return catchUp(story, who, receipt)
+	}
+	return answer, err
+}
+
+func reveal(story *commenttree.Story, who commenttree.ReaderID, receipt commenttree.Receipt,
+	target commenttree.CommentID) (commenttree.Answer, error) {
+	answer, err := story.Reveal(who, receipt, target, budget)
+	if err == commenttree.ErrNoView || err == commenttree.ErrOutOfStep {
+		return catchUp(story, who, receipt)
+	}
+	return answer, err
+}
+
+// catchUp returns the answer that a screen has missed, or a new view if one answer isn't enough.
+func catchUp(story *commenttree.Story, who commenttree.ReaderID,
+	receipt commenttree.Receipt) (commenttree.Answer, error) {
+	answer, err := story.Resend(who, receipt)
+	if err == commenttree.ErrNoView || err == commenttree.ErrOutOfStep {
+		return story.Open(who, budget)
+	}
+	return answer, err
 }
 
 func isMarker(row commenttree.Row) bool { return row.Kind == commenttree.Marker }
@@ -116,6 +151,7 @@ func (s *screen) lastMarker() (marker commenttree.MarkerID) {
 }
 
 // apply puts an answer's rows where it says, and applies its list of removals. It returns the answer.
+// A browser would first drop the answer if it no longer held the receipt that it had sent for it.
 func (s *screen) apply(answer commenttree.Answer, err error) commenttree.Answer {
 	must(err)
 	s.receipt = answer.Receipt

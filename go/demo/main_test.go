@@ -91,4 +91,15 @@ func Example() {
 	//     Gus: From March.
 	//     Lee: And the night bus from June.
 	//   Hal: I'll miss the ferry.
+	//
+	// The friend reads on in a second tab. The first is out of step, and starts afresh:
+	//   [removed]
+	//     Di: I inspected it. Here is what the load tests mean.
+	//       Ed: Thank you, that's clearer than the article.
+	//   Hal: I'll miss the ferry.
+	//   Jo: It has no cycle lane.
+	//   Ann: The new bridge is ten years overdue.
+	//     Bo: And twice its budget.
+	//       [3 more]
+	//   [2 more]
 }
