@@ -81,3 +81,57 @@ func TestTrimmingASmallStoryGivesItsMemoryBackAndKeepsTheLastViews(t *testing.T)
 		}
 	}
 }
+
+// readALittle draws a reader's calls from their id, so they get the same view of any copy of a story.
+func readALittle(t *testing.T, s *Story, size int, reader ReaderID, mostRows int) {
+	rng := rand.New(rand.NewPCG(uint64(reader), 7))
+	budget := Budget{Rows: 3 + rng.IntN(mostRows), BranchRows: 2 + rng.IntN(10)}
+	b := tab{story: s, reader: reader}
+	first, err := b.open(budget)
+	check(t, err)
+	switch markers := markersOf(first.Rows); {
+	case rng.IntN(4) == 0 && len(markers) > 0:
+		_, err = b.expand(markers[rng.IntN(len(markers))], budget)
+	case rng.IntN(4) == 0:
+		_, err = b.reveal(CommentID(rng.IntN(size)), budget)
+	}
+	check(t, err)
+}
+
+// What a story needs is what a copy of it holds that never had any other readers.
+func TestATrimmedStoryHoldsAtMostTwiceWhatItNeeds(t *testing.T) {
+	for seed := range uint64(12) {
+		rng := rand.New(rand.NewPCG(seed, 8))
+		size, next := 1+rng.IntN(2000), []shape{bigStory, newsroom, flat, pairs}[rng.IntN(4)]
+		readers, mostRows := 8000+rng.IntN(8000), 1<<rng.IntN(8)
+		keep := rng.IntN(1 << rng.IntN(12))
+		s, _ := build(t, size, next)
+		fresh, _ := build(t, size, next)
+		for reader := range ReaderID(readers) {
+			readALittle(t, s, size, reader, mostRows)
+		}
+
+		// The others go all at once, a few at a time, or before a trim that has nothing to drop.
+		order := rng.Perm(readers)
+		for _, reader := range order[:keep] {
+			readALittle(t, s, size, ReaderID(reader), mostRows)
+			readALittle(t, fresh, size, ReaderID(reader), mostRows)
+		}
+		switch seed % 3 {
+		case 1:
+			for left := readers; left > keep; left -= 1 + left/10 {
+				check(t, s.TrimViews(left))
+			}
+		case 2:
+			for _, reader := range order[keep:] {
+				check(t, s.Forget(ReaderID(reader)))
+			}
+		}
+		check(t, s.TrimViews(keep))
+
+		if held(s) > 2*held(fresh)+mb {
+			t.Errorf("seed %d: it holds %d bytes, and needs %d", seed, held(s), held(fresh))
+		}
+		s.Close()
+	}
+}
