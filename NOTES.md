@@ -17,6 +17,7 @@ There are none.
 11. If just my last answer was lost, I can go on from its latest resend without reloading. What it repeats doesn't count as sent or told twice.
 12. A resend takes nothing readable out of my reach, and changes no other reader's view.
 13. However answers are lost or delayed, and however many tabs share my id, no answer that I apply gives me a reply without its parent, repeats a comment, or leaves one in full that was removed before it.
+14. Giving memory back changes no view that's kept.
 
 ## Other rules
 - "Already shown" is per view. Opening the story again, or opening it at a comment, starts a new one, which may repeat comments and has no removals to tell, and the old view's markers are refused.
@@ -51,3 +52,7 @@ There are none.
 - The other markers keep their ids, and count what's behind them now.
 - The list keeps all that it had, and gains the comments of earlier pages that have been removed since.
 - A target that's been removed since isn't reached.
+
+### Memory
+- Once a trim leaves few views or none, a story holds at most twice what its comments and those views need, plus 1 MB. That's so even if the trim had nothing to drop. The rest is free for other stories.
+- Running out of memory loses only that story.

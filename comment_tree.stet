@@ -31,7 +31,15 @@ pub type Problem =
   | out_of_step
 
 // One story's comments, and its readers' views of them.
-pub type Story { tree: Tree, ranking: Ranking, views: Map<ReaderId, View>, next_marker: MarkerId }
+pub type Story {
+  tree: Tree,
+  ranking: Ranking,
+  views: Map<ReaderId, View>,
+  // The most that `views` had before dropping any, since it was last shrunk. It keeps room for
+  // them.
+  most_views: Int = 0,
+  next_marker: MarkerId,
+}
   // No reader has a reply without its ancestors.
   claim every _, view in @views { view.is_sound(@tree) }
   // No reader has a placeholder for a comment that's still readable.
@@ -678,6 +686,7 @@ export fn Story.forget(edit self, reader: ReaderId) {
   claim terminates
   claim not @views.has(reader) and @changed_only(reader, old self)
 
+  @most_views = max(@most_views, @views.size)
   _ = @views.swap_remove(reader)
 }
 
@@ -687,7 +696,11 @@ export fn Story.trim_views(edit self, keep: Int) fails Problem {
   claim never panics
   claim terminates
   claim if keep < 0 { fails :negative_count } else { succeeds }
-  claim if fails or old @views.size <= keep { identical(self, old self) }
+  claim if fails { identical(self, old self) }
+  claim if old @views.size <= keep {
+    identical(self, Story { ..old self, views: @views, most_views: @most_views })
+      and identical(@views.entry_list(), (old @views).entry_list())
+  }
 
   // A view is dropped whole, or kept as it was.
   claim every reader, view in @views { identical((old @views).get(reader), some(view)) }
@@ -701,15 +714,23 @@ export fn Story.trim_views(edit self, keep: Int) fails Problem {
 
   // A ranged type would stop the call instead, and the host would lose the story.
   if keep < 0 { fail :negative_count }
-  if @views.size <= keep { return }
 
-  times = @views.map((_, view) => view.last_used).sorted()
-  latest_dropped = times[times.size - keep - 1]
-  proof later_views_are_counted(@views, times, keep)
-  spec kept = @views.entry_list().filter(entry => entry.value.last_used > latest_dropped)
-  prove kept.size == keep
-  @views.retain((_, view) => view.last_used > latest_dropped)
-  prove identical(@views.entry_list(), kept)
+  @most_views = max(@most_views, @views.size)
+  if @views.size > keep {
+    times = @views.map((_, view) => view.last_used).sorted()
+    latest_dropped = times[times.size - keep - 1]
+    proof later_views_are_counted(@views, times, keep)
+    spec kept = @views.entry_list().filter(entry => entry.value.last_used > latest_dropped)
+    prove kept.size == keep
+    @views.retain((_, view) => view.last_used > latest_dropped)
+    prove identical(@views.entry_list(), kept)
+  }
+
+  // A busy story would soon need the room again, so that's only freed once half of it is empty.
+  if @views.size < @most_views / 2 {
+    @views.shrink_to_fit()
+    @most_views = @views.size
+  }
 }
 
 export fn Story.view_count(self) -> Int { @views.size }
