@@ -166,6 +166,7 @@ fn View.update_rows(edit self, tree: Tree) {
   nodes = Set.of(@last_answer.rows.filter_map(row => node_of(row, tree)))
   counts = @recount_markers(nodes, tree)
   var rows = List<Row>()
+  rows.reserve(@last_answer.rows.size)
   for at, row in @last_answer.rows {
     invariant rows == @last_answer.rows[..at].filter_map(done => @row_now(done, tree))
 

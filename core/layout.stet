@@ -150,6 +150,7 @@ pub fn rows(page: Page, tree: Tree, first_marker: MarkerId) -> List<Row> {
 
   lines = assign_lines(page, tree)
   var numbered = List<(Int, Row)>()
+  numbered.reserve(page.rows)
   for at in 0..page.slots.size {
     invariant numbered.size
       == at
@@ -238,6 +239,7 @@ fn assign_lines(page: Page, tree: Tree) -> List<Lines> {
 
   // Each reply takes the line that its parent's marker had, and pushes that marker down.
   var lines: List<Lines> = [Lines { own: 0, marker: 1 }]
+  lines.reserve(heights.size - 1)
   for at in 1..heights.size {
     invariant lines.size == at and lines[0].own == 0
     invariant every slot in at..heights.size {

@@ -18,6 +18,9 @@ pub data Budget {
 // another for its siblings.
 pub fn Budget.is_usable(self) -> Bool { @rows >= 3 and @branch_rows >= 2 }
 
+// A new page makes room for up to this many rows. It may use few of a larger budget's.
+const usual_rows = 127
+
 pub data Slot {
   hidden: Int,   // The readable comments behind this node's marker. At 0 it has no marker.
   branch: Size,  // Which of the page's branches it's in. This means nothing for the top.
@@ -281,6 +284,7 @@ pub fn count_hidden_under_each(tree: Tree, shown: Set<Node>) -> Map<Node, Int> {
   claim every top, hidden in result { hidden == count_behind(tree, shown.keys(), top) }
 
   var counts = Map<Node, Int>()
+  counts.reserve(shown.size)
   for node in shown { counts[node] = tree.readable_below(node) }
   prove every top in shown { count_behind(tree, [], top) == tree.readable_below(top) } by {
     all_behind(tree, [], top)
@@ -315,6 +319,7 @@ pub fn Page.new(tree: Tree, take shown: Set<Node>, top: Node, budget: Budget) ->
 
   hidden = count_hidden(tree, shown, top)
   var slots = Map<Node, Slot>()
+  slots.reserve(min(min(budget.rows, hidden), usual_rows) + 1)
   slots[top] = Slot { hidden, branch: 0 }
   Page {
     budget,

@@ -315,6 +315,7 @@ pub fn View.show_replies(
   proof page.two_rows_are_enough(tree)
   unused_marker = next_marker.checked_add(page.slots.size) else out_of_markers()
   rows = layout.rows(page, tree, next_marker)
+  @markers.reserve(rows.size + 1 - page.slots.size)
 
   for at in 0..page.slots.size {
     invariant every id: MarkerId {
