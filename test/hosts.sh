@@ -6,3 +6,6 @@ stet build comment_tree.stet --lib c -o go/lib
 cd go
 go vet ./...
 go test -count=1 -race ./...
+for name in $(go test -tags process -list TestProcess . | grep ^Test); do
+  go test -count=1 -tags process -short -run "^$name\$" .
+done
