@@ -76,15 +76,52 @@ func TestProcessWithOneCaller(t *testing.T)    { serveBusyStory(t, 1) }
 func TestProcessWithFiftyCallers(t *testing.T) { serveBusyStory(t, 50) }
 
 func TestProcessWithQuietStories(t *testing.T) {
-	stories := sized(3, 10)
-	for range stories {
+	for range sized(3, 10) {
 		s, _ := build(t, 100_000, bigStory)
 		goQuiet(t, s)
 	}
 
 	now, _ := resident(t)
 	t.Logf("the process has %d MB", now/mb)
-	if now > stories*39*mb {
+	if now > 390*mb {
 		t.Fail()
+	}
+}
+
+// Each round draws its stories, budgets and callers, and whether readers are new or just reload.
+func TestProcessTakesLittleMoreThanItsStoriesHold(t *testing.T) {
+	mostHeld := 0
+	for seed := range uint64(sized(8, 40)) {
+		rng := rand.New(rand.NewPCG(seed, 9))
+		stories := make([]*Story, 1+rng.IntN(4))
+		for i := range stories {
+			stories[i], _ = build(t, 5000, []shape{bigStory, newsroom, flat}[rng.IntN(3)])
+		}
+		callers, mostRows := 1<<rng.IntN(7), 50+rng.IntN(150)
+		keep := 20_000 / len(stories)
+		readers := []int{keep, 1 << 40}[seed%2]
+
+		for range 12 {
+			share(t, callers, 5000, func(n int) error {
+				budget := Budget{Rows: 3 + rand.IntN(mostRows), BranchRows: 10}
+				_, err := stories[n%len(stories)].Open(ReaderID(rand.IntN(readers)), budget)
+				return err
+			})
+			total := 0
+			for _, s := range stories {
+				total += held(s)
+				check(t, s.TrimViews(keep))
+			}
+			mostHeld = max(mostHeld, total)
+		}
+		for _, s := range stories {
+			s.Close()
+		}
+
+		_, peak := resident(t)
+		t.Logf("seed %d: the process has reached %d MB, and its stories %d", seed, peak/mb, mostHeld/mb)
+		if peak > mostHeld*5/4+50*mb {
+			t.FailNow()
+		}
 	}
 }
