@@ -91,14 +91,19 @@ func New() (*Story, error) {
 }
 
 // Close frees the story. Closing it again does nothing.
-func (s *Story) Close() {
+func (s *Story) Close() { releaseMemory(s.free()) }
+
+// free returns how many bytes it freed.
+func (s *Story) free() (freed int) {
 	s.mutex.Lock()
 	defer s.mutex.Unlock()
 	if s.handle != nil {
+		freed = int(s.handle.heap.size)
 		C.comment_tree_free_heap(&s.handle.heap) // The heap holds all that the story owns.
 		C.free(unsafe.Pointer(s.handle))
 		s.handle = nil
 	}
+	return freed
 }
 
 // Post adds a top-level comment, with a score of 0.
@@ -196,12 +201,18 @@ func (s *Story) Forget(reader ReaderID) error {
 	})
 }
 
-// TrimViews drops all but the keep views that were most recently used. Call it now and then,
-// since a view is otherwise kept for as long as the story is.
+// TrimViews drops all but the keep views that were most recently used, and gives their memory back.
+// Call it now and then, since a view is otherwise kept for as long as the story is.
 func (s *Story) TrimViews(keep int) error {
-	return s.change(func(h *C.handle, out *C.comment_tree_NothingOrProblem) status {
-		return C.comment_tree_try_Story_trim_views(&h.heap, &h.story, C.int64_t(keep), out)
+	freed := 0
+	err := s.change(func(h *C.handle, out *C.comment_tree_NothingOrProblem) status {
+		before := int(h.heap.size)
+		ended := C.comment_tree_try_Story_trim_views(&h.heap, &h.story, C.int64_t(keep), out)
+		freed = before - int(h.heap.size)
+		return ended
 	})
+	releaseMemory(freed) // The story's other calls needn't wait for this.
+	return err
 }
 
 // ViewCount returns how many readers have a view.
