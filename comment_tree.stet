@@ -353,6 +353,7 @@ export fn Story.open(edit self, reader: ReaderId, budget: Budget) -> Answer fail
   var view = View.new()
   proof view.new_view_hides_all(@tree)
   rows = view.show_replies(@tree, @ranking, root, none, budget, edit @next_marker)
+  view.shrink_to_fit()
   proof view.comments_are_readable_gains(rows, Set.of([root]), @tree)
   answer = Answer { receipt: view.last_used, rows, started_view: true }
   view.keep_answer(answer)
@@ -402,6 +403,7 @@ export fn Story.open_at(edit self, reader: ReaderId, target: CommentId, budget: 
   var view = View.new()
   proof view.new_view_hides_all(@tree)
   rows = view.show_replies(@tree, @ranking, root, node, budget, edit @next_marker)
+  view.shrink_to_fit()
   proof view.comments_are_readable_gains(rows, Set.of([root]), @tree)
   answer = Answer {
     receipt: view.last_used,

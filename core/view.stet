@@ -204,6 +204,15 @@ pub fn View.nearest_to(self, tree: Tree, node: Node) -> Node {
   at
 }
 
+// Most views never get a second page, so they needn't keep room for one.
+pub fn View.shrink_to_fit(edit self) {
+  claim identical(self, View { ..old self, shown: @shown })
+  claim @shown.keys() == (old @shown).keys()
+  claim every node: Node { @shown.has(node) == (old @shown).has(node) }
+
+  @shown.shrink_to_fit()
+}
+
 // Makes this the most recent view, for a use that sends no new page.
 pub fn View.mark_used(edit self, edit next_marker: MarkerId) {
   @last_used = next_marker
