@@ -16,7 +16,7 @@ typedef struct {
 import "C"
 
 import (
-	_ "embed"
+	"embed"
 	"errors"
 	"fmt"
 	"math/rand/v2"
@@ -25,10 +25,11 @@ import (
 	"unsafe"
 )
 
-// Go's cache doesn't look at an archive in LDFLAGS, so this makes it notice a new build.
+// Go only knows of the files in lib because they're embedded. That makes go mod vendor copy them, and
+// Go's cache notice a new build. The linker leaves this unused copy out.
 //
-//go:embed lib/libcomment_tree.a
-var _ string
+//go:embed lib
+var _ embed.FS
 
 // A call that's refused with one of these has changed nothing.
 var (
