@@ -12,7 +12,7 @@ static void release_free_pages(void) {}
 import "C"
 
 import (
-	"sync/atomic"
+	"sync"
 	"time"
 )
 
@@ -20,8 +20,8 @@ import (
 const largeRelease = 16 << 20
 
 var (
-	started     = time.Now()
-	nextRelease atomic.Int64 // the time since started
+	releasing   sync.Mutex
+	nextRelease time.Time
 )
 
 // releaseMemory gives malloc's free pages back to the system, after a call that freed that many bytes.
@@ -32,11 +32,16 @@ var (
 // It takes time in proportion to all of the process's free blocks. A server may trim thousands of
 // stories in a row, so releases that follow small trims get at most a twentieth of the time.
 func releaseMemory(freed int) {
-	start := time.Since(started)
-	if freed < largeRelease && start < time.Duration(nextRelease.Load()) {
+	isLarge := freed >= largeRelease
+	if isLarge {
+		releasing.Lock()
+	} else if !releasing.TryLock() {
 		return
 	}
-	C.release_free_pages()
-	took := time.Since(started) - start
-	nextRelease.Store(int64(start + 20*took))
+	defer releasing.Unlock()
+
+	if start := time.Now(); isLarge || start.After(nextRelease) {
+		C.release_free_pages()
+		nextRelease = start.Add(20 * time.Since(start))
+	}
 }

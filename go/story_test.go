@@ -267,6 +267,20 @@ func TestRunningOutOfMemoryInAPageGivesNoRows(t *testing.T) {
 	}
 }
 
+func TestRunningOutOfMemoryInATrimFreesJustThatStory(t *testing.T) {
+	s, _ := build(t, 200, flat)
+	other, _ := build(t, 200, flat)
+	openMany(t, s, 1000)
+	_, tabs, markers := openMany(t, other, 1)
+
+	s.handle.heap.limit = s.handle.heap.size
+	if err := s.TrimViews(10); !errors.Is(err, ErrLost) || held(s) != 0 {
+		t.Fatal(err, held(s))
+	}
+	_, err := tabs[0].expand(markers[0], small)
+	check(t, err)
+}
+
 func TestAClosedStoryRefusesCalls(t *testing.T) {
 	s := newStory(t)
 	s.Close()
