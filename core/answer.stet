@@ -26,9 +26,12 @@ pub data Answer {
 pub fn Answer.repeats(self, other: Answer) -> Bool {
   claim never panics
   claim result
-    == (@removed == other.removed
-      and @rows.size == other.rows.size
-      and every at, row in @rows { row.uncounted() == other.rows[at].uncounted() })
+    == (@removed == other.removed and @rows.size == other.rows.size and every at, row in @rows {
+      row.depth == other.rows[at].depth and match row.content {
+        :marker(marker) => other.rows[at].is_marker(marker.id)
+        else => row.content == other.rows[at].content
+      }
+    })
 
   if @removed != other.removed or @rows.size != other.rows.size { return false }
   for at, row in @rows {
