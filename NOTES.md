@@ -29,7 +29,7 @@ There are none.
 - An expansion uses the scores, removals and replies as they are now, so it can hold more or fewer comments than its marker said, or none.
 - With its rows, an expansion or a reveal lists each comment anywhere in the view that was sent in full, has since been removed, and hasn't been listed yet. They're in the order in which the comments were first reported. Each becomes a placeholder where it stands, even if nothing readable is under it.
 - That list uses none of the budget, is never cut short, and comes even if there are no rows. Each reader is told separately.
-- A removal doesn't get slower because many readers have the comment, and nor does an expansion because of removals outside its view.
+- A removal doesn't get slower because many readers have the comment, and nor does finding a view's removals because of those outside it.
 - A new reply that lands behind no marker waits until the story is opened again, or a reveal puts rows under the nearest ancestor of it that the view has.
 - A marker works once, even if its response was lost. A reveal uses up the one that stands where its rows go.
 - A view has a comment once it's sent, even if that response was lost. Revealing it in step gives no rows, but still counts as using the view.
@@ -56,3 +56,4 @@ There are none.
 ### Memory
 - Once a trim leaves few views or none, a story holds at most twice what its comments and those views need, plus 1 MB. That's so even if the trim had nothing to drop. The rest is free for other stories.
 - Running out of memory loses only that story.
+- A busy process stays within what README.md says to plan for, with no setting of the allocator's.

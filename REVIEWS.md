@@ -1,4 +1,5 @@
 # Reviews
+The owner has since decided every gap below. The first review's gap 1 is mended, and so are the second's 1, 2, 3 and 6. The others need no change in behavior.
 
 ## 2027-01-08, at 2d18d93
 **No bug was found.** Everything was tried through Go on a release build, from a separate module set up as README.md says.
