@@ -1,3 +1,6 @@
+// Examples of the library's calls, by subject. Each subject starts at a line with `----`. Pages are
+// written as `outline` in core/samples.tests says.
+
 import ./core/samples { outline }
 
 const ann = 1
@@ -63,6 +66,29 @@ fn marker_at_depth(rows: [Row], depth: Int) -> MarkerId {
   last_marker(rows.filter(row => row.depth == depth))
 }
 
+// ---- Reports ----
+
+test "reports that make no sense are refused" {
+  var story = story_of([(1, none, 0)])
+  expect story.add(1, none) fails :duplicate_comment
+  expect story.add(2, 2) fails :unknown_parent
+  expect story.set_score(2, 1) fails :unknown_comment
+  expect story.set_pick(2, true) fails :unknown_comment
+  expect story.remove(2) fails :unknown_comment
+  expect outline(story.open(ann, large).rows) == "1"
+}
+
+test "no later report brings a removed comment back" {
+  var story = story_of([(1, none, 0), (2, none, 0)])
+  story.remove(1)
+  story.set_score(1, 99)
+  story.set_pick(1, true)
+  expect story.add(1, none) fails :duplicate_comment
+  expect outline(story.open(ann, large).rows) == "2"
+}
+
+// ---- Opening a story ----
+
 test "a story with nothing to read has no rows" {
   var story = story_of([])
   expect story.open(ann, small).rows == []
@@ -82,6 +108,23 @@ test "a tie goes to the comment that was reported first, whatever its id" {
   var story = story_of([(5, none, 1), (9, none, 1), (-2, none, 1)])
   expect outline(story.open(ann, large).rows) == "5 9 -2"
 }
+
+test "the largest budget shows everything" {
+  var story = five_comments()
+  budget = Budget { rows: Int.max_value(), branch_rows: Int.max_value() }
+  expect outline(story.open(ann, budget).rows) == "1 2 3 4 5"
+}
+
+test "a budget that's too small is refused, and costs the reader nothing" {
+  var story = five_comments()
+  marker = last_marker(story.open(ann, small).rows)
+  budget = each(Budget { rows: 2, branch_rows: 9 }, Budget { rows: 9, branch_rows: 1 })
+  expect story.open(ann, budget) fails :budget_too_small
+  expect story.expand_in_step(ann, marker, budget) fails :budget_too_small
+  expect outline(story.expand_in_step(ann, marker, small).rows) == "3 4 5"
+}
+
+// ---- Expanding a marker ----
 
 test "votes between pages neither repeat a comment nor skip one" {
   var story = five_comments()
@@ -129,6 +172,22 @@ test "a marker whose comments were all removed expands to nothing" {
   for id in 3..=5 { story.remove(id) }
   expect story.expand_in_step(ann, last_marker(first), small).rows == []
 }
+
+test "a marker works once, for its own reader, until they open the story again" {
+  var story = five_comments()
+  anns = last_marker(story.open(ann, small).rows)
+  expect story.expand_in_step(bo, anns, small) fails :stale_marker
+
+  bos = last_marker(story.open(bo, small).rows)
+  expect story.expand_in_step(bo, anns, small) fails :stale_marker
+  expect outline(story.expand_in_step(ann, anns, small).rows) == "3 4 5"
+  expect story.expand_in_step(ann, anns, small) fails :stale_marker
+
+  expect outline(story.open(bo, small).rows) == "1 2 +3"
+  expect story.expand_in_step(bo, bos, small) fails :stale_marker
+}
+
+// ---- Lists of removals ----
 
 test "an expansion lists the removal of the comment that its rows go under" {
   var story = story_of([(1, none, 0), (2, 1, 0), (3, 1, 0)])
@@ -213,91 +272,7 @@ test "the list of removals uses none of the budget, and isn't cut short" {
   expect outline(second.rows) == "101 102 +98" and second.removed == ids[..100]
 }
 
-test "a marker works once, for its own reader, until they open the story again" {
-  var story = five_comments()
-  anns = last_marker(story.open(ann, small).rows)
-  expect story.expand_in_step(bo, anns, small) fails :stale_marker
-
-  bos = last_marker(story.open(bo, small).rows)
-  expect story.expand_in_step(bo, anns, small) fails :stale_marker
-  expect outline(story.expand_in_step(ann, anns, small).rows) == "3 4 5"
-  expect story.expand_in_step(ann, anns, small) fails :stale_marker
-
-  expect outline(story.open(bo, small).rows) == "1 2 +3"
-  expect story.expand_in_step(bo, bos, small) fails :stale_marker
-}
-
-test "a budget that's too small is refused, and costs the reader nothing" {
-  var story = five_comments()
-  marker = last_marker(story.open(ann, small).rows)
-  budget = each(Budget { rows: 2, branch_rows: 9 }, Budget { rows: 9, branch_rows: 1 })
-  expect story.open(ann, budget) fails :budget_too_small
-  expect story.expand_in_step(ann, marker, budget) fails :budget_too_small
-  expect outline(story.expand_in_step(ann, marker, small).rows) == "3 4 5"
-}
-
-test "the largest budget shows everything" {
-  var story = five_comments()
-  budget = Budget { rows: Int.max_value(), branch_rows: Int.max_value() }
-  expect outline(story.open(ann, budget).rows) == "1 2 3 4 5"
-}
-
-test "reports that make no sense are refused" {
-  var story = story_of([(1, none, 0)])
-  expect story.add(1, none) fails :duplicate_comment
-  expect story.add(2, 2) fails :unknown_parent
-  expect story.set_score(2, 1) fails :unknown_comment
-  expect story.set_pick(2, true) fails :unknown_comment
-  expect story.remove(2) fails :unknown_comment
-  expect outline(story.open(ann, large).rows) == "1"
-}
-
-test "no later report brings a removed comment back" {
-  var story = story_of([(1, none, 0), (2, none, 0)])
-  story.remove(1)
-  story.set_score(1, 99)
-  story.set_pick(1, true)
-  expect story.add(1, none) fails :duplicate_comment
-  expect outline(story.open(ann, large).rows) == "2"
-}
-
-test "a forgotten reader's markers are stale, and the others' still work" {
-  var story = five_comments()
-  anns = last_marker(story.open(ann, small).rows)
-  bos = last_marker(story.open(bo, small).rows)
-  story.forget(ann)
-  story.forget(ann)
-
-  expect story.view_count() == 1
-  expect story.expand_in_step(ann, anns, small) fails :stale_marker
-  expect outline(story.expand_in_step(bo, bos, small).rows) == "3 4 5"
-}
-
-test "trimming keeps the views that were used last" {
-  var story = story_of(List.filled_by(9, id => (id, none, 0)))
-  var markers = List<MarkerId>()
-  for reader in 0..4 { markers.push(last_marker(story.open(reader, small).rows)) }
-  markers[0] = last_marker(story.expand_in_step(0, markers[0], small).rows)
-
-  keep = each(0..=5)
-  story.trim_views(keep)
-  expect story.view_count() == min(keep, 4)
-  for place, reader in [0, 3, 2, 1] {
-    if place < keep {
-      expect story.expand_in_step(reader, markers[reader], small).rows.size == 3
-    } else {
-      expect story.expand_in_step(reader, markers[reader], small) fails :stale_marker
-    }
-  }
-}
-
-test "trimming takes any count but a negative one" {
-  var story = five_comments()
-  _ = story.open(ann, small)
-  expect story.trim_views(-1) fails :negative_count
-  story.trim_views(Int.max_value())
-  expect story.view_count() == 1
-}
+// ---- Going to a comment ----
 
 test "opening at a comment takes its trail, then its replies, and then the best of the rest" {
   (rows, branch_rows, page) = each(
@@ -416,17 +391,7 @@ test "going to a comment is refused for the first reason that applies, and chang
   expect outline(second.rows) == "10 +6" and second.removed == [1]
 }
 
-test "a reveal with no rows still counts as using the view" {
-  var story = branching_story()
-  anns = last_marker(story.open(ann, smallest).rows)
-  _ = story.open(bo, smallest)
-  revealed = story.reveal_in_step(ann, 2, smallest)
-  expect revealed.rows == [] and revealed.is_reached
-
-  story.trim_views(1)
-  expect outline(story.expand_in_step(ann, anns, smallest).rows) == "3 >+6 10"
-  expect story.reveal_in_step(bo, 2, smallest) fails :no_view
-}
+// ---- Resending an answer as it was ----
 
 test "a resend has the same page and markers, however the votes and picks have moved" {
   var story = branching_story()
@@ -515,20 +480,7 @@ test "an expansion with no rows is resent with its marker and its list" {
   expect story.resend_in_step(ann) == lost
 }
 
-test "a resend needs a view, and counts as using it" {
-  var story = branching_story()
-  _ = story.open(7, smallest)
-  _ = story.open(8, Budget { rows: 6, branch_rows: 3 })
-  expect story.resend_in_step(9) fails :no_view
-  expect outline(story.resend_in_step(7).rows) == "2 1 +8"
-
-  story.trim_views(1)
-  expect story.resend_in_step(8) fails :no_view
-  expect outline(story.resend_in_step(7).rows) == "2 1 +8"
-
-  story.forget(7)
-  expect story.resend_in_step(7) fails :no_view
-}
+// ---- Resending after the story has changed ----
 
 test "a resent marker keeps its id, and counts what's behind it now" {
   var story = branching_story()
@@ -629,6 +581,8 @@ test "a resent list gains what's been removed from earlier pages, in the order o
   expect story.expand_in_step(ann, marker_at_depth(resent.rows, 2), smallest).removed == []
 }
 
+// ---- Receipts ----
+
 test "a tab can't reveal in a view that another tab has replaced" {
   var story = top_level([1, 2, 3, 4])
   story.add(5, 4)
@@ -697,4 +651,71 @@ test "a resend keeps its receipt if just its counts have changed" {
   marker = last_marker(lost.rows)
   expect story.expand(ann, bos.receipt, marker, smallest) fails :out_of_step
   expect outline(story.expand(ann, lost.receipt, marker, smallest).rows) == "4 3 5"
+}
+
+// ---- Dropping views ----
+
+test "a forgotten reader's markers are stale, and the others' still work" {
+  var story = five_comments()
+  anns = last_marker(story.open(ann, small).rows)
+  bos = last_marker(story.open(bo, small).rows)
+  story.forget(ann)
+  story.forget(ann)
+
+  expect story.view_count() == 1
+  expect story.expand_in_step(ann, anns, small) fails :stale_marker
+  expect outline(story.expand_in_step(bo, bos, small).rows) == "3 4 5"
+}
+
+test "trimming keeps the views that were used last" {
+  var story = story_of(List.filled_by(9, id => (id, none, 0)))
+  var markers = List<MarkerId>()
+  for reader in 0..4 { markers.push(last_marker(story.open(reader, small).rows)) }
+  markers[0] = last_marker(story.expand_in_step(0, markers[0], small).rows)
+
+  keep = each(0..=5)
+  story.trim_views(keep)
+  expect story.view_count() == min(keep, 4)
+  for place, reader in [0, 3, 2, 1] {
+    if place < keep {
+      expect story.expand_in_step(reader, markers[reader], small).rows.size == 3
+    } else {
+      expect story.expand_in_step(reader, markers[reader], small) fails :stale_marker
+    }
+  }
+}
+
+test "trimming takes any count but a negative one" {
+  var story = five_comments()
+  _ = story.open(ann, small)
+  expect story.trim_views(-1) fails :negative_count
+  story.trim_views(Int.max_value())
+  expect story.view_count() == 1
+}
+
+test "a reveal with no rows still counts as using the view" {
+  var story = branching_story()
+  anns = last_marker(story.open(ann, smallest).rows)
+  _ = story.open(bo, smallest)
+  revealed = story.reveal_in_step(ann, 2, smallest)
+  expect revealed.rows == [] and revealed.is_reached
+
+  story.trim_views(1)
+  expect outline(story.expand_in_step(ann, anns, smallest).rows) == "3 >+6 10"
+  expect story.reveal_in_step(bo, 2, smallest) fails :no_view
+}
+
+test "a resend needs a view, and counts as using it" {
+  var story = branching_story()
+  _ = story.open(7, smallest)
+  _ = story.open(8, Budget { rows: 6, branch_rows: 3 })
+  expect story.resend_in_step(9) fails :no_view
+  expect outline(story.resend_in_step(7).rows) == "2 1 +8"
+
+  story.trim_views(1)
+  expect story.resend_in_step(8) fails :no_view
+  expect outline(story.resend_in_step(7).rows) == "2 1 +8"
+
+  story.forget(7)
+  expect story.resend_in_step(7) fails :no_view
 }
