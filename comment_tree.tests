@@ -3,8 +3,8 @@
 
 import ./core/samples { outline }
 
-const ann = 1
-const bo = 2
+const ann = 7
+const bo = 8
 const small = Budget { rows: 3, branch_rows: 3 }
 const smallest = Budget { rows: 3, branch_rows: 2 }
 const large = Budget { rows: 100, branch_rows: 100 }
@@ -124,6 +124,18 @@ test "a budget that's too small is refused, and costs the reader nothing" {
   expect outline(story.expand_in_step(ann, marker, small).rows) == "3 4 5"
 }
 
+test "a pick that's too deep for its branch stays behind a marker, and doesn't move the branch up" {
+  var story = story_of([(1, none, 0), (2, 1, 0), (3, 2, 0), (4, none, 1)])
+  story.set_pick(3, true)
+  budget = Budget { rows: 100, branch_rows: 2 }
+  first = story.open(ann, budget).rows
+  expect outline(first) == "4 1 >+2"
+
+  second = story.expand_in_step(ann, last_marker(first), budget)
+  expect outline(second.rows) == ">2 >>3" and second.parent == 1 and second.removed == []
+  expect outline(story.open(ann, Budget { rows: 100, branch_rows: 3 }).rows) == "1 >2 >>3 4"
+}
+
 // ---- Expanding a marker ----
 
 test "votes between pages neither repeat a comment nor skip one" {
@@ -185,6 +197,19 @@ test "a marker works once, for its own reader, until they open the story again" 
 
   expect outline(story.open(bo, small).rows) == "1 2 +3"
   expect story.expand_in_step(bo, bos, small) fails :stale_marker
+}
+
+test "each expansion goes further down a run of placeholders that doesn't fit a page" {
+  var story = top_level([1])
+  for id in 2..=5 { story.add(id, id - 1) }
+  for id in 1..=4 { story.remove(id) }
+  var answer = story.open(ann, smallest)
+  expect outline(answer.rows) == "(1) >+1" and answer.removed == []
+
+  for (parent, page) in [(1, ">(2) >>+1"), (2, ">>(3) >>>+1"), (3, ">>>(4) >>>>5")] {
+    answer = story.expand(ann, answer.receipt, last_marker(answer.rows), smallest)
+    expect outline(answer.rows) == page and answer.parent == parent and answer.removed == []
+  }
 }
 
 // ---- Lists of removals ----
@@ -581,6 +606,35 @@ test "a resent list gains what's been removed from earlier pages, in the order o
   expect story.expand_in_step(ann, marker_at_depth(resent.rows, 2), smallest).removed == []
 }
 
+test "a resend may have just a placeholder, whose late reply can be revealed" {
+  var story = top_level([1])
+  lost = story.open(ann, smallest)
+  expect outline(lost.rows) == "1"
+
+  story.add(2, 1)
+  story.remove(1)
+  resent = story.resend(ann, none)
+  expect outline(resent.rows) == "(1)" and resent.removed == [] and resent.receipt != lost.receipt
+
+  reply = story.reveal(ann, resent.receipt, 2, smallest)
+  expect outline(reply.rows) == ">2" and reply.parent == 1 and reply.is_reached
+  expect reply.used_marker is none and reply.removed == []
+}
+
+test "an empty first page is resent empty, and a later comment can be revealed on it" {
+  var story = story_of([])
+  expect story.remove(1) fails :unknown_comment
+  lost = story.open(ann, smallest)
+  expect lost == Answer { receipt: lost.receipt, started_view: true }
+
+  story.add(1, none)
+  expect story.resend(ann, none) == lost
+
+  post = story.reveal(ann, lost.receipt, 1, smallest)
+  expect outline(post.rows) == "1" and post.is_reached and post.removed == []
+  expect post.receipt != lost.receipt
+}
+
 // ---- Receipts ----
 
 test "a tab can't reveal in a view that another tab has replaced" {
@@ -651,6 +705,68 @@ test "a resend keeps its receipt if just its counts have changed" {
   marker = last_marker(lost.rows)
   expect story.expand(ann, bos.receipt, marker, smallest) fails :out_of_step
   expect outline(story.expand(ann, lost.receipt, marker, smallest).rows) == "4 3 5"
+}
+
+test "a resend whose list has grown gets a new receipt, which later resends keep" {
+  var story = top_level([1, 2, 3, 4, 5, 6, 7])
+  first = story.open(ann, smallest)
+  lost = story.expand(ann, first.receipt, last_marker(first.rows), smallest)
+  expect outline(first.rows) == "1 2 +5" and outline(lost.rows) == "3 4 +3" and lost.removed == []
+
+  story.remove(1)
+  resent = story.resend(ann, first.receipt)
+  expect resent == Answer { ..lost, receipt: resent.receipt, removed: [1] }
+  expect Set.of([first.receipt, lost.receipt, resent.receipt]).size == 3
+  marker = last_marker(lost.rows)
+  expect story.expand(ann, lost.receipt, marker, smallest) fails :out_of_step
+  expect story.resend(ann, lost.receipt) fails :out_of_step
+
+  story.add(8, none)
+  again = story.resend(ann, first.receipt)
+  expect outline(again.rows) == "3 4 +4" and again == Answer { ..resent, rows: again.rows }
+
+  third = story.expand(ann, resent.receipt, marker, smallest)
+  expect outline(third.rows) == "5 6 +2" and third.removed == []
+}
+
+test "a resend that leaves out a marker gets a new receipt, which a reveal there needs" {
+  var story = top_level([1, 2, 3, 4])
+  late = story.open(ann, smallest)
+  expect outline(late.rows) == "1 2 +2"
+
+  for id in [3, 4] { story.remove(id) }
+  resent = story.resend(ann, none)
+  expect outline(resent.rows) == "1 2" and resent.removed == []
+
+  story.add(5, none)
+  expect story.expand(ann, late.receipt, last_marker(late.rows), smallest) fails :stale_marker
+  expect story.reveal(ann, late.receipt, 5, smallest) fails :out_of_step
+  expect story.resend(ann, late.receipt) == resent
+
+  post = story.reveal(ann, resent.receipt, 5, smallest)
+  expect outline(post.rows) == "5"
+  expect post == Answer { receipt: post.receipt, rows: post.rows, is_reached: true }
+  expect Set.of([late.receipt, resent.receipt, post.receipt]).size == 3
+}
+
+test "another reader's receipt, or that of a trimmed view, is good only for resending an opening" {
+  var story = top_level([1, 2, 3, 4])
+  anns = story.open(ann, smallest)
+  bos = story.open(bo, smallest)
+  expect outline(anns.rows) == "1 2 +2" and outline(bos.rows) == "1 2 +2"
+  expect story.expand(ann, bos.receipt, last_marker(anns.rows), smallest) fails :out_of_step
+  expect story.reveal(ann, bos.receipt, 3, smallest) fails :out_of_step
+
+  story.trim_views(1)
+  expect story.resend(ann, anns.receipt) fails :no_view
+  more = story.expand(bo, bos.receipt, last_marker(bos.rows), smallest)
+  expect outline(more.rows) == "3 4" and more.removed == []
+
+  reloaded = story.open(ann, smallest)
+  expect outline(reloaded.rows) == "1 2 +2" and reloaded.removed == []
+  expect story.reveal(ann, anns.receipt, 3, smallest) fails :out_of_step
+  expect story.resend(ann, more.receipt) == reloaded
+  expect Set.of([anns.receipt, bos.receipt, more.receipt, reloaded.receipt]).size == 4
 }
 
 // ---- Dropping views ----
