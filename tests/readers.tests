@@ -9,8 +9,21 @@ import /core/tree { CommentId }
 import /core/view { Answer, Receipt }
 import ./model { Comment, Line }
 
-// A reader's last answer, in the model's ids, and their screen and its receipt from just before it.
-type LastCall { answer: Answer, before: List<Row> = [], held: Receipt? = none, target: Int? = none }
+// A call that succeeded, in the model's ids. `before` and `held` are the reader's screen and its
+// receipt from just before it, and an opening has neither.
+type Call { answer: Answer, before: List<Row> = [], held: Receipt? = none, target: Int? = none }
+
+// Returns the range of the screen that the rows replace, which is the used marker or nothing.
+fn Call.place(self) -> (Int, Int) {
+  end = end_of_replies(@before, @answer.parent)
+  (end - Int(@answer.used_marker is not none), end)
+}
+
+// Returns the page as it reads in that place, in the model's terms.
+fn Call.lines(self) -> List<Line> {
+  (start, _) = @place()
+  lines_of(@before[..start] + @answer.rows, start)
+}
 
 type World {
   story: Story,
@@ -20,7 +33,7 @@ type World {
   // A reader's screen is their first page, with each expansion or reveal put in its place, and a
   // placeholder for each comment that one listed as removed. Its rows have the model's ids.
   screens: List<List<Row>>,
-  last_calls: List<LastCall>,
+  last_calls: List<Call>,
   // The readers who have a view, ending with the one who used theirs last.
   recent: List<Int>,
   // Every marker and receipt that any reader was ever given.
@@ -34,7 +47,7 @@ fn World.new() -> World {
     comments: [],
     story_ids: [],
     screens: [[], [], []],
-    last_calls: List.filled(3, LastCall { answer: Answer { receipt: -1 } }),
+    last_calls: List.filled(3, Call { answer: Answer { receipt: -1 } }),
     recent: [],
     issued: Set(),
     receipts: Set(),
@@ -78,120 +91,102 @@ fn World.change_at_random(edit self, edit rng: random.Rng) {
 }
 
 fn World.open(edit self, reader: Int, budget: Budget) {
-  opening = @story.open(reader, budget)
-  rows = @with_model_ids(opening.rows)
-  expected = model.page(@comments, [], none, budget.rows, budget.branch_rows)
-  expect lines_of(rows, 0) == expected
-  answer = Answer { receipt: @new_receipt(opening), rows, started_view: true }
-  @last_calls[reader] = LastCall { answer }
-  @screens[reader] = rows
-  @note_page(reader, rows)
-  @check_screen(reader)
+  call = Call { answer: @with_model_ids(@story.open(reader, budget)) }
+  expect call.lines() == model.page(@comments, [], none, budget.rows, budget.branch_rows)
+  @receive_new(reader, call)
+}
+
+fn World.open_at(edit self, reader: Int, target: Int, budget: Budget) {
+  answer = @with_model_ids(@story.open_at(reader, @story_ids[target], budget))
+  call = Call { answer, target }
+  expect call.lines() == model.page_to(@comments, [], target, budget.rows, budget.branch_rows)
+  @receive_new(reader, call)
 }
 
 // Expands one of the reader's markers, and returns false if they have none.
 fn World.expand(edit self, reader: Int, budget: Budget, edit rng: random.Rng) -> Bool {
-  screen = @screens[reader]
-  places = List.filled_by(screen.size, at => at).filter(at => screen[at].content is :marker(_))
-  at = rng.choice(places) else return false
-  :marker(marker) = screen[at].content else panic("it was chosen as a marker")
-
+  before = @screens[reader]
   held = @receipt(reader)
-  expansion = @story.expand(reader, held, marker.id, budget)
-  rows = @with_model_ids(expansion.rows)
-  expected = model.page(@comments, ids(screen), above(screen, at), budget.rows, budget.branch_rows)
-  expect lines_of(screen[..at] + rows, at) == expected
-  removed = expansion.removed.map(id => @model_id(id))
-  expect removed == model.removals(@comments, ids_in_full(screen))
+  marker = rng.choice(marker_ids(before)) else return false
+  answer = @with_model_ids(@story.expand(reader, held, marker, budget))
+  call = Call { answer, before, held }
 
-  receipt = @new_receipt(expansion)
-  answer = Answer { receipt, rows, parent: above(screen, at), used_marker: marker.id, removed }
-  @last_calls[reader] = LastCall { answer, before: screen, held }
-  @screens[reader] = screen[..at] + rows + screen[at + 1..]
-  for id in removed { @apply_removal(reader, id) }
-  @note_page(reader, rows)
-  @check_screen(reader)
+  (at, _) = call.place()
+  top = above(before, at)
+  expect answer.used_marker == marker and answer.parent == top
+  expect call.lines() == model.page(@comments, ids(before), top, budget.rows, budget.branch_rows)
+  @receive_new(reader, call)
   true
 }
 
-fn World.open_at(edit self, reader: Int, target: Int, budget: Budget) {
-  opening = @story.open_at(reader, @story_ids[target], budget)
-  rows = @with_model_ids(opening.rows)
-  expect lines_of(rows, 0) == model.page_to(@comments, [], target, budget.rows, budget.branch_rows)
-  expect opening.is_reached == ids_in_full(rows).has(target)
-  answer = Answer { receipt: @new_receipt(opening), rows, started_view: true }
-  @last_calls[reader] = LastCall { answer, target }
-  @screens[reader] = rows
-  @note_page(reader, rows)
-  @check_screen(reader)
-}
-
-// Puts the rows where the call says that they go, as a browser would.
 fn World.reveal(edit self, reader: Int, target: Int, budget: Budget) {
   before = @screens[reader]
   held = @receipt(reader)
-  revealed = @story.reveal(reader, held, @story_ids[target], budget)
-  rows = @with_model_ids(revealed.rows)
-  parent = revealed.parent.map(id => @model_id(id))
-  end = end_of_replies(before, parent)
-  start = end - Int(revealed.used_marker is not none)
+  answer = @with_model_ids(@story.reveal(reader, held, @story_ids[target], budget))
+  call = Call { answer, before, held, target }
+
   if ids(before).has(target) {
-    expect rows == [] and parent is none and revealed.used_marker is none
+    expect answer.rows == [] and answer.parent is none and answer.used_marker is none
   } else {
-    expect parent == model.nearest(@comments, ids(before), target)
-    expect (revealed.used_marker is not none) == @has_marker_for(reader, target)
-    expect revealed.used_marker == marker_ids(before[start..end]).first()
-    expect lines_of(before[..start] + rows, start)
+    expect answer.parent == model.nearest(@comments, ids(before), target)
+    expect (answer.used_marker is not none) == @has_marker_for(reader, target)
+    expect call.lines()
       == model.page_to(@comments, ids(before), target, budget.rows, budget.branch_rows)
   }
 
-  removed = revealed.removed.map(id => @model_id(id))
-  expect removed == model.removals(@comments, ids_in_full(before))
-
-  receipt = @new_receipt(revealed)
-  answer = Answer { receipt, rows, parent, used_marker: revealed.used_marker, removed }
-  @last_calls[reader] = LastCall { answer, before, held, target }
-  @screens[reader] = before[..start] + rows + before[end..]
-  for id in removed { @apply_removal(reader, id) }
-  expect revealed.is_reached == ids_in_full(@screens[reader]).has(target)
-  @note_page(reader, rows)
-  @check_screen(reader)
+  @receive_new(reader, call)
 }
 
-// Puts the screen back as it was before the last answer, and applies the resent one in its place.
+// Acts as if the last answer had been lost, so the resent one goes on the screen from before it.
 fn World.resend(edit self, reader: Int) {
-  LastCall { answer: lost, before, held, target } = copy @last_calls[reader]
-  resent = @story.resend(reader, held)
-  expect resent.parent.map(id => @model_id(id)) == lost.parent
-  expect resent.used_marker == lost.used_marker and resent.started_view == lost.started_view
+  last = @last_calls[reader]
+  lost = last.answer
+  answer = @with_model_ids(@story.resend(reader, last.held))
+  call = Call { ..last, answer }
+  expect answer.parent == lost.parent and answer.used_marker == lost.used_marker
 
-  rows = @with_model_ids(resent.rows)
-  end = end_of_replies(before, lost.parent)
-  start = end - Int(lost.used_marker is not none)
   var expected = List<Line>(), kept = List<Row>()
-  for at, line in lines_of(before[..start] + lost.rows, start) {
-    expected.push(model.resent(@comments, ids(before + lost.rows), line) else continue)
+  for at, line in last.lines() {
+    expected.push(model.resent(@comments, ids(last.before + lost.rows), line) else continue)
     kept.push(lost.rows[at])
   }
 
-  expect lines_of(before[..start] + rows, start) == expected
-  expect marker_ids(rows) == marker_ids(kept)
-  removed = resent.removed.map(id => @model_id(id))
-  expect removed == model.removals(@comments, ids_in_full(before))
+  expect call.lines() == expected and marker_ids(answer.rows) == marker_ids(kept)
 
-  is_same = removed == lost.removed
-    and ids(rows) == ids(lost.rows)
-    and ids_in_full(rows) == ids_in_full(lost.rows)
-    and marker_ids(rows) == marker_ids(lost.rows)
-  receipt = if is_same { lost.receipt } else { @new_receipt(resent) }
-  expect resent.receipt == receipt
+  is_same = answer.removed == lost.removed
+    and ids(answer.rows) == ids(lost.rows)
+    and ids_in_full(answer.rows) == ids_in_full(lost.rows)
+    and marker_ids(answer.rows) == marker_ids(lost.rows)
+  if is_same { expect answer.receipt == lost.receipt } else { @note_new_receipt(answer.receipt) }
+  @receive(reader, call)
+}
 
-  @last_calls[reader].answer = Answer { ..lost, receipt, rows, removed }
-  @screens[reader] = before[..start] + rows + before[end..]
-  for id in removed { @apply_removal(reader, id) }
-  expect resent.is_reached == (target is some(id) and ids_in_full(@screens[reader]).has(id))
-  @note_page(reader, [])
+// Receives an answer that isn't resent, and so has a receipt and markers that nobody has had.
+fn World.receive_new(edit self, reader: Int, call: Call) {
+  @note_new_receipt(call.answer.receipt)
+  for marker in marker_ids(call.answer.rows) {
+    expect not @issued.has(marker)
+    @issued.add(marker)
+  }
+
+  @receive(reader, call)
+}
+
+// Applies an answer where it says, as a browser would, and checks what holds of every answer.
+fn World.receive(edit self, reader: Int, call: Call) {
+  Call { answer, before, held, target } = call
+  (start, end) = call.place()
+  expect answer.started_view == (held is none)
+  expect answer.used_marker == marker_ids(before[start..end]).first()
+  expect answer.removed == model.removals(@comments, ids_in_full(before))
+
+  @screens[reader] = before[..start] + answer.rows + before[end..]
+  for id in answer.removed { @apply_removal(reader, id) }
+  expect answer.is_reached == (target is some(id) and ids_in_full(@screens[reader]).has(id))
   @check_screen(reader)
+
+  @last_calls[reader] = call
+  @recent = @recent.filter(other => other != reader) + [reader]
 }
 
 // Takes the reader to any comment, which may be one that's removed or that they have.
@@ -222,20 +217,11 @@ fn World.apply_removal(edit self, reader: Int, id: Int) {
   @screens[reader][at].content = :placeholder(id)
 }
 
-fn World.note_page(edit self, reader: Int, rows: [Row]) {
-  @recent = @recent.filter(other => other != reader) + [reader]
-  for marker in marker_ids(rows) {
-    expect not @issued.has(marker)
-    @issued.add(marker)
-  }
-}
-
 fn World.receipt(self, reader: Int) -> Receipt { @last_calls[reader].answer.receipt }
 
-fn World.new_receipt(edit self, answer: Answer) -> Receipt {
-  expect not @receipts.has(answer.receipt)
-  @receipts.add(answer.receipt)
-  answer.receipt
+fn World.note_new_receipt(edit self, receipt: Receipt) {
+  expect not @receipts.has(receipt)
+  @receipts.add(receipt)
 }
 
 fn World.forget(edit self, reader: Int) {
@@ -316,8 +302,8 @@ fn World.in_reach(self, reader: Int) -> List<Int> {
   })
 }
 
-fn World.with_model_ids(self, rows: [Row]) -> List<Row> {
-  rows.map(row => Row {
+fn World.with_model_ids(self, answer: Answer) -> Answer {
+  rows = answer.rows.map(row => Row {
     depth: row.depth,
     content: match row.content {
       :comment(id) => :comment(@model_id(id))
@@ -325,6 +311,9 @@ fn World.with_model_ids(self, rows: [Row]) -> List<Row> {
       :marker(marker) => :marker(marker)
     },
   })
+
+  parent = answer.parent.map(id => @model_id(id))
+  Answer { ..answer, rows, parent, removed: answer.removed.map(id => @model_id(id)) }
 }
 
 fn World.model_id(self, story_id: CommentId) -> Int {
