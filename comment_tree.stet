@@ -2,11 +2,11 @@
 // and asks for pages of them to show to its readers.
 
 import sorted
-import ./core/layout { MarkerId, Row, is_outline }
-import ./core/page {
-  Budget, goes_toward, hidden_under_nearest, is_behind, is_in_hidden_reply, nearest_shown,
-  toward_after_adding,
+import ./core/behind {
+  hidden_under_nearest, is_behind, is_in_hidden_reply, nearest_shown, toward_after_adding,
 }
+import ./core/layout { MarkerId, Row, is_outline }
+import ./core/page { Budget, goes_toward }
 import ./core/ranking { Ranking }
 import ./core/tree { CommentId, Node, Tree, root }
 import ./core/view { Answer, Receipt, View, later_views_are_counted, out_of_markers }

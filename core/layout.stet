@@ -2,7 +2,8 @@
 
 part proofs/layout
 
-import ./page { Page, reply_toward, rows_in_branch }
+import ./behind { reply_toward }
+import ./page { Page, rows_in_branch }
 import ./tree { CommentId, Node, Tree, count_within }
 
 // Names one marker, which the reader can expand once.

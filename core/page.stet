@@ -3,7 +3,12 @@
 
 part proofs/page
 
-import ./tree { Node, Tree, count_within, is_within, root }
+import ./behind {
+  all_behind, ancestor_is_shown, behind_after_showing, count_behind, count_hidden,
+  counts_below_parent, hidden_under_nearest, is_behind, is_connected, nearest_shown, reply_toward,
+  toward_is_below, toward_is_within,
+}
+import ./tree { Node, Tree, is_within, root }
 
 // How many rows a page may have. Comments, placeholders and markers take one each.
 pub data Budget {
@@ -41,36 +46,6 @@ pub type Page {
   pub readonly rows: Int,
   // The rows that count toward each branch's limit, which are all but those of a trail.
   branch_rows: List<Int>,
-}
-
-// Whether everything that's shown has its ancestors shown too.
-pub spec fn is_connected(parents: [Node], shown: Set<Node>) -> Bool {
-  shown.has(root) and every node in shown {
-    node < parents.size and (node == root or shown.has(parents[node]))
-  }
-}
-
-// The reply to `top` that `node` is, or is under. It's none if `node` isn't below `top`.
-pub spec fn reply_toward(parents: [Node], node: Int, top: Int) -> Node? {
-  decreases node
-  claim if result is some(reply) { top < node and reply < parents.size }
-
-  if not (root < node < parents.size and parents[node] < node) { return none }
-  if parents[node] == top { node } else { reply_toward(parents, parents[node], top) }
-}
-
-// What a marker under `top` stands for: the replies to `top` that aren't shown, and all below them.
-// This counts the readable ones, one by one.
-pub spec fn count_behind(tree: Tree, shown: [Node], top: Int) -> Int {
-  range_list(0, tree.readable.size).count(node => is_behind(tree, shown, node, top))
-}
-
-pub spec fn is_behind(tree: Tree, shown: [Node], node: Int, top: Int) -> Bool {
-  tree.readable.get(node) == true and is_in_hidden_reply(tree, shown, node, top)
-}
-
-pub spec fn is_in_hidden_reply(tree: Tree, shown: [Node], node: Int, top: Int) -> Bool {
-  reply_toward(tree.parents, node, top) is some(reply) and not shown.has(reply)
 }
 
 // What holds of a page whichever nodes it's offered, and in any order.
@@ -257,58 +232,6 @@ pub spec fn Page.follows(self, start: Page, tree: Tree) -> Bool {
     and @trail_end == start.trail_end
 }
 
-// Counts the readable comments that a marker under `top` hides from a reader who has `shown`.
-pub fn count_hidden(tree: Tree, shown: Set<Node>, top: Node) -> Int {
-  proved require top < tree.parents.size and every node in shown { node < tree.parents.size }
-  claim never panics
-  claim result == count_behind(tree, shown.keys(), top)
-
-  proof all_behind(tree, [], top)
-  var hidden = tree.readable_below(top)
-  for at in 0..shown.size {
-    invariant hidden == count_behind(tree, shown.keys()[..at], top)
-
-    node = shown.key_at(at)
-    proof behind_after_showing(tree, shown.keys()[..at], node, top)
-    if node != root and tree.parent(node) == top { hidden -= tree.readable_within(node) }
-  }
-
-  hidden
-}
-
-// Does the same for a marker under each of the nodes in `shown`, all at once.
-pub fn count_hidden_under_each(tree: Tree, shown: Set<Node>) -> Map<Node, Int> {
-  proved require every node in shown { root < node < tree.parents.size }
-  claim never panics
-  claim every top: Node { result.has(top) == shown.has(top) }
-  claim every top, hidden in result { hidden == count_behind(tree, shown.keys(), top) }
-
-  var counts = Map<Node, Int>()
-  counts.reserve(shown.size)
-  for node in shown { counts[node] = tree.readable_below(node) }
-  prove every top in shown { count_behind(tree, [], top) == tree.readable_below(top) } by {
-    all_behind(tree, [], top)
-  }
-
-  for at in 0..shown.size {
-    invariant every top: Node { counts.has(top) == shown.has(top) }
-    invariant every top, hidden in counts { hidden == count_behind(tree, shown.keys()[..at], top) }
-
-    node = shown.key_at(at)
-    prove every top in shown {
-      count_behind(tree, shown.keys()[..at + 1], top)
-        == count_behind(tree, shown.keys()[..at], top)
-          - if tree.parent(node) == top { tree.readable_within(node) } else { 0 }
-    } by {
-      behind_after_showing(tree, shown.keys()[..at], node, top)
-    }
-
-    if edit counts.get(tree.parent(node)) is some(hidden) { hidden -= tree.readable_within(node) }
-  }
-
-  counts
-}
-
 // Starts a page of the replies to `top`, for a reader who already has the nodes in `shown`.
 pub fn Page.new(tree: Tree, take shown: Set<Node>, top: Node, budget: Budget) -> Page {
   proved require is_connected(tree.parents, shown) and shown.has(top)
@@ -379,7 +302,7 @@ pub fn Page.offer(edit self, tree: Tree, node: Node) -> Bool {
         }
     }
 
-    proof within_parent(tree, step)
+    proof counts_below_parent(tree, step)
     @place(tree, step)
   }
 
@@ -432,7 +355,7 @@ fn Page.extend_trail(edit self, tree: Tree, step: Node) -> Bool {
   claim @follows(old self, tree)
   claim if result { @is_just_trail(tree, step) } else { identical(self, old self) }
 
-  proof within_parent(tree, step)
+  proof counts_below_parent(tree, step)
   proof behind_after_showing(tree, @shown_earlier.keys(), step, @top)
   if @rows + @rows_added_by(tree, step) > @budget.rows { return false }
   @place(tree, step)
@@ -503,7 +426,7 @@ pub fn Page.spare_rows(self, tree: Tree, node: Node) -> Int? {
     // However long the path is, there's no need to count past the end of the page.
     if added > @budget.rows - @rows { return none }
 
-    proof within_parent(tree, at)
+    proof counts_below_parent(tree, at)
     added += 1 + Int(tree.readable_below(at) > revealed)
     revealed = tree.readable_within(at)
     at = tree.parent(at)

@@ -4,10 +4,11 @@
 
 part proofs/search
 
-import ./page {
-  Page, has_hidden_reply, hidden_under_nearest, is_connected, nearest_shown, reply_toward,
+import ./behind {
+  has_hidden_reply, hidden_under_nearest, is_connected, nearest_shown, reply_toward,
   toward_is_below, toward_is_within,
 }
+import ./page { Page }
 import ./ranking { Rank, Ranking, Reply }
 import ./tree { Node, Tree, is_within, root }
 

@@ -2,12 +2,13 @@
 
 part answer, proofs/answer, proofs/view
 
-import ./layout { Content, Marker, MarkerId, Row, is_outline }
-import ./page {
-  Budget, Page, all_under_root, count_behind, count_hidden, count_hidden_under_each, extra_rows,
-  goes_toward, has_hidden_reply, hidden_under_nearest, is_behind, is_connected, is_in_hidden_reply,
-  nearest_shown, reply_toward, same_behind, within_parent,
+import ./behind {
+  all_under_root, count_behind, count_hidden, count_hidden_under_each, counts_below_parent,
+  has_hidden_reply, hidden_under_nearest, is_behind, is_connected, is_in_hidden_reply,
+  nearest_shown, reply_toward, same_behind,
 }
+import ./layout { Content, Marker, MarkerId, Row, is_outline }
+import ./page { Budget, Page, extra_rows, goes_toward }
 import ./ranking { Ranking }
 import ./search
 import ./tree { CommentId, Node, Tree, count_within, root }

@@ -112,7 +112,7 @@ proof fn View.view_after_update(self, before: View, tree: Tree) {
 
   @rows_after_update(before, tree)
   prove every node in @shown { node == root or @shown.has(tree.parents[node]) } by {
-    if node != root { within_parent(tree, node) }
+    if node != root { counts_below_parent(tree, node) }
   }
 
   prove every _, top in @markers { @shown.has(top) } by {

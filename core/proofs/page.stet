@@ -1,13 +1,5 @@
 part of page
 
-// The nearest of `node` and its ancestors that's shown.
-pub spec fn nearest_shown(tree: Tree, shown: Set<Node>, node: Int) -> Node {
-  decreases node
-
-  if not (root < node < tree.parents.size) { return root }
-  if shown.has(node) { node } else { nearest_shown(tree, shown, tree.parents[node]) }
-}
-
 spec fn Page.anchor(self, tree: Tree, node: Int) -> Node { nearest_shown(tree, @shown, node) }
 
 // The rows that `node` and its ancestors would add, if `revealed` comments below it were out from
@@ -140,147 +132,6 @@ spec fn Page.is_path(self, tree: Tree, path: [Node], start: Node, end: Node) -> 
   }
 }
 
-// A node is below `top` just when some reply leads toward it.
-pub proof fn toward_is_below(tree: Tree, node: Int, top: Int) {
-  decreases node
-  claim (reply_toward(tree.parents, node, top) is not none)
-    == (node != top and is_within(tree.parents, node, top))
-  claim if reply_toward(tree.parents, node, top) is some(reply) {
-    root < reply < tree.parents.size and tree.parents[reply] == top
-  }
-
-  if root < node < tree.parents.size { toward_is_below(tree, tree.parents[node], top) }
-}
-
-// A reply leads toward the nodes in its subtree, and no others.
-pub proof fn toward_is_within(tree: Tree, node: Int, reply: Node) {
-  require root < reply < tree.parents.size
-  decreases node
-  claim (reply_toward(tree.parents, node, tree.parents[reply]) == reply)
-    == is_within(tree.parents, node, reply)
-
-  if root < node < tree.parents.size { toward_is_within(tree, tree.parents[node], reply) }
-}
-
-proof fn count_of_parts(
-  nodes: [Int],
-  whole: fn(Int) -> Bool,
-  one: fn(Int) -> Bool,
-  other: fn(Int) -> Bool,
-) {
-  require every node in nodes { Int(whole(node)) == Int(one(node)) + Int(other(node)) }
-  claim nodes.count(whole) == nodes.count(one) + nodes.count(other)
-}
-
-// While none of a node's replies is shown, its marker stands for all that's below it.
-proof fn all_behind(tree: Tree, shown: [Node], top: Node) {
-  require top < tree.parents.size
-  require every node in shown { node == root or tree.parents.get(node) != top }
-  claim count_behind(tree, shown, top) == tree.readable_below(top)
-
-  prove every node in 0..tree.parents.size {
-    is_behind(tree, shown, node, top)
-      == (tree.readable[node] and node != top and is_within(tree.parents, node, top))
-  } by {
-    toward_is_below(tree, node, top)
-  }
-}
-
-// Showing a node takes its subtree from behind its parent's marker, and changes no other.
-proof fn behind_after_showing(tree: Tree, shown: [Node], reply: Node, top: Int) {
-  require reply < tree.parents.size and not shown.has(reply)
-  claim count_behind(tree, shown + [reply], top)
-    == count_behind(tree, shown, top)
-      - if reply != root and tree.parents[reply] == top { tree.readable_within(reply) } else { 0 }
-
-  if reply != root and tree.parents[reply] == top {
-    prove every node in 0..tree.parents.size {
-      (reply_toward(tree.parents, node, top) == reply) == is_within(tree.parents, node, reply)
-    } by {
-      toward_is_within(tree, node, reply)
-    }
-
-    count_of_parts(
-      range_list(0, tree.readable.size),
-      node => is_behind(tree, shown, node, top),
-      node => is_behind(tree, shown + [reply], node, top),
-      node => tree.readable.get(node) == true and is_within(tree.parents, node, reply),
-    )
-  } else {
-    prove every node in 0..tree.parents.size { reply_toward(tree.parents, node, top) != reply } by {
-      toward_is_below(tree, node, top)
-    }
-  }
-}
-
-// What's behind a marker depends only on which of the replies there are shown, and only on those
-// with something to read.
-pub proof fn same_behind(tree: Tree, shown: Set<Node>, other: Set<Node>, top: Node) {
-  require every reply in 1..tree.parents.size {
-    if tree.parents[reply] == top and tree.readable_within(reply) > 0 {
-      shown.has(reply) == other.has(reply)
-    }
-  }
-
-  claim every node: Node {
-    is_behind(tree, shown.keys(), node, top) == is_behind(tree, other.keys(), node, top)
-  }
-
-  claim count_behind(tree, shown.keys(), top) == count_behind(tree, other.keys(), top)
-
-  prove every node: Node {
-    is_behind(tree, shown.keys(), node, top) == is_behind(tree, other.keys(), node, top)
-  } by {
-    if tree.readable.get(node) == true and reply_toward(tree.parents, node, top) is some(reply) {
-      toward_is_below(tree, node, top)
-      toward_is_within(tree, node, reply)
-    }
-  }
-}
-
-// What's readable in a subtree is also readable below its parent.
-pub proof fn within_parent(tree: Tree, node: Node) {
-  require root < node < tree.parents.size
-  claim 0 <= tree.readable_within(node) <= tree.readable_below(tree.parents[node])
-
-  all_behind(tree, [], tree.parents[node])
-  behind_after_showing(tree, [], node, tree.parents[node])
-}
-
-// Until a reader has something, every comment is in a hidden reply to the root.
-pub proof fn all_under_root(tree: Tree, node: Node) {
-  decreases node
-  claim is_in_hidden_reply(tree, [root], node, root) == (root < node < tree.parents.size)
-
-  if root < node < tree.parents.size { all_under_root(tree, tree.parents[node]) }
-}
-
-// A marker that counts something has a hidden reply with something to read.
-pub proof fn has_hidden_reply(tree: Tree, shown: Set<Node>, top: Node) {
-  claim if count_behind(tree, shown.keys(), top) > 0 {
-    any reply in 1..tree.parents.size {
-      tree.parents[reply] == top and not shown.has(reply) and tree.readable_within(reply) > 0
-    }
-  }
-
-  if range_list(0, tree.readable.size).first_where(node => is_behind(tree, shown.keys(), node, top))
-        is some(node)
-      and reply_toward(tree.parents, node, top) is some(reply) {
-    toward_is_below(tree, node, top)
-    toward_is_within(tree, node, reply)
-  }
-}
-
-// A new comment doesn't move any other.
-pub proof fn toward_after_adding(parents: [Node], parent: Node) {
-  require parents.size < Size.max_items()
-  claim every top: Node {
-    every node in 0..parents.size {
-      reply_toward(parents + [parent], node, top) == reply_toward(parents, node, top)
-    }
-  }
-}
-
 // Whether this is `before` with `node` out from behind its parent's marker.
 spec fn Page.has_placed(self, before: Page, tree: Tree, node: Node) -> Bool {
   parent = tree.parents.get(node) else return false
@@ -348,7 +199,7 @@ proof fn Page.path_after_placing(
   claim @slots.has(@anchor(tree, other)) == before.slots.has(before.anchor(tree, other))
 
   if root < other < tree.parents.size {
-    within_parent(tree, other)
+    counts_below_parent(tree, other)
     @path_after_placing(before, tree, node, tree.parents[other], tree.readable_within(other))
   }
 }
@@ -362,7 +213,7 @@ pub proof fn Page.room_for_reply(self, tree: Tree, node: Node) {
   claim @room_under(tree, node) <= @room_under(tree, parent) - @rows_added_by(tree, node)
   claim @rows_added_by(tree, node) > 0 or @hidden_under(tree, parent) == 1
 
-  within_parent(tree, node)
+  counts_below_parent(tree, node)
 }
 
 // If there's room for a node, there's room for each of its hidden ancestors.
@@ -376,18 +227,6 @@ pub proof fn Page.room_for_ancestor(self, tree: Tree, node: Node, ancestor: Node
     @room_for_ancestor(tree, tree.parents[node], ancestor)
     if @has_room_for(tree, node) { @room_for_reply(tree, node) }
   }
-}
-
-// A hidden node belongs to the marker of its nearest shown ancestor.
-pub proof fn hidden_under_nearest(tree: Tree, shown: Set<Node>, node: Node, top: Node) {
-  require is_connected(tree.parents, shown) and shown.has(top)
-  decreases node
-  claim is_in_hidden_reply(tree, shown.keys(), node, top)
-    == (node < tree.parents.size
-      and not shown.has(node)
-      and nearest_shown(tree, shown, node) == top)
-
-  if root < node < tree.parents.size { hidden_under_nearest(tree, shown, tree.parents[node], top) }
 }
 
 // A reply to a node on the page takes a row for itself, and at most one for a marker.
@@ -426,14 +265,6 @@ spec fn Page.is_just_trail(self, tree: Tree, end: Node) -> Bool {
     } else {
       end == @top and slot.hidden == behind and @branch_rows.size == 0 and @rows == Int(behind > 0)
     }
-}
-
-proof fn ancestor_is_shown(tree: Tree, shown: Set<Node>, node: Node, ancestor: Node) {
-  require is_connected(tree.parents, shown) and is_within(tree.parents, node, ancestor)
-  decreases node
-  claim if shown.has(node) { shown.has(ancestor) }
-
-  if node != ancestor { ancestor_is_shown(tree, shown, tree.parents[node], ancestor) }
 }
 
 // A longer trail is in the same branch, and takes no fewer rows.
