@@ -8,8 +8,9 @@ import ./core/behind {
 import ./core/layout { MarkerId, Row, is_outline }
 import ./core/page { Budget, goes_toward }
 import ./core/ranking { Ranking }
+import ./core/serial { Serial, out_of_serials }
 import ./core/tree { CommentId, Node, Tree, root }
-import ./core/view { Answer, Receipt, View, later_views_are_counted, out_of_markers }
+import ./core/view { Answer, Receipt, View, later_views_are_counted }
 
 // The server's own number for a reader, or for a session or a tab. Each has one view of a story.
 pub type ReaderId = Int
@@ -19,7 +20,8 @@ pub type Problem =
   | duplicate_comment
   | unknown_parent
   | unknown_comment
-  // The marker was already expanded, or isn't from this reader's current view.
+  // An expansion or a reveal has used the marker up, a resend has left it out, or it isn't from
+  // this reader's current view.
   | stale_marker
   | budget_too_small
   | negative_count
@@ -38,7 +40,8 @@ pub type Story {
   // The most that `views` had before dropping any, since it was last shrunk. It keeps room for
   // them.
   most_views: Int = 0,
-  next_marker: MarkerId,
+  // The next number for a marker, a receipt or a use of a view.
+  next_serial: Serial,
 }
   // No reader has a reply without its ancestors.
   claim every _, view in @views { view.is_sound(@tree) }
@@ -47,17 +50,17 @@ pub type Story {
   // Every reader's last answer can be resent.
   claim every _, view in @views { view.ends_with_its_answer(@tree) }
   // No marker's number is ever used again, so one that's stale stays stale.
-  claim every _, view in @views { view.has_markers_below(@next_marker) }
+  claim every _, view in @views { view.has_markers_below(@next_serial) }
   claim every method {
-    @next_marker >= old @next_marker and every reader, view in @views {
+    @next_serial >= old @next_serial and every reader, view in @views {
       every id, node in view.markers {
-        id >= old @next_marker
+        id >= old @next_serial
           or ((old @views).get(reader) is some(before) and before.markers.get(id) == node)
       }
     }
   }
   // A receipt stands for just one screen: a view that changes gets one that's never been given.
-  claim every _, view in @views { view.last_answer.receipt < @next_marker }
+  claim every _, view in @views { view.last_answer.receipt < @next_serial }
   claim every method {
     every reader, view in @views {
       @is_new_receipt(view.last_answer.receipt, old self)
@@ -68,7 +71,7 @@ pub type Story {
   }
   // No two views were used at the same time, so there's no tie for `trim_views` to break.
   claim every reader, view in @views {
-    view.last_used < @next_marker
+    view.last_used < @next_serial
       and every other, theirs in @views { other == reader or theirs.last_used != view.last_used }
   }
   // A comment that a reader has, or has behind a marker, stays in their reach until it's removed or
@@ -164,11 +167,11 @@ spec fn Story.replaces_marker(
 ) -> Bool {
   @views.get(reader) is some(view)
     and before.views.get(reader) is some(earlier)
-    and view.sent_new_markers(rows, before.next_marker)
+    and view.sent_new_markers(rows, before.next_serial)
     and every id: MarkerId {
       if used == id {
         not view.markers.has(id)
-      } else if id < before.next_marker {
+      } else if id < before.next_serial {
         view.markers.get(id) == earlier.markers.get(id) and every node: Node {
           view.hides(id, node, @tree) == earlier.hides(id, node, @tree)
         }
@@ -213,7 +216,7 @@ spec fn Story.keeps_answer(
 
 // Whether `receipt` is higher than any that `before` had given, and lower than any that's to come.
 spec fn Story.is_new_receipt(self, receipt: Receipt, before: Story) -> Bool {
-  before.next_marker <= receipt < @next_marker
+  before.next_serial <= receipt < @next_serial
 }
 
 // Whether the comments and every other reader's view are as they were in `before`.
@@ -229,13 +232,13 @@ spec fn Story.is_most_recent(self, reader: ReaderId) -> Bool {
     and every other, view in @views { other == reader or view.last_used < latest.last_used }
 }
 
-// Markers and receipts are numbered upward from `first_marker`. If that's random, one that a
+// Markers and receipts are numbered upward from `first_serial`. If that's random, one that a
 // browser kept from before a restart won't be taken for a new one.
-export fn Story.new(first_marker: Size) -> Story {
-  claim result.views.is_empty() and result.next_marker == first_marker
+export fn Story.new(first_serial: Size) -> Story {
+  claim result.views.is_empty() and result.next_serial == first_serial
   claim every id: CommentId { result.tree.find(id) is none }
 
-  Story { tree: Tree.new(), ranking: Ranking.new(), views: Map(), next_marker: first_marker }
+  Story { tree: Tree.new(), ranking: Ranking.new(), views: Map(), next_serial: first_serial }
 }
 
 // Adds a comment with a score of 0. A top-level comment has no parent.
@@ -330,7 +333,7 @@ export fn Story.remove(edit self, id: CommentId) fails Problem {
 
 // Returns the story's first page, and starts a new view in place of any that the reader had.
 export fn Story.open(edit self, reader: ReaderId, budget: Budget) -> Answer fails Problem {
-  claim never panics except [out_of_markers]
+  claim never panics except [out_of_serials]
   claim terminates
   claim if budget.rows < 3 or budget.branch_rows < 2 { fails :budget_too_small } else { succeeds }
   claim if fails { identical(self, old self) }
@@ -338,7 +341,7 @@ export fn Story.open(edit self, reader: ReaderId, budget: Budget) -> Answer fail
     @is_good_page(result.rows, root, none, reader, Set.of([root]), budget)
   }
 
-  claim if succeeds { @starts_view(result.rows, reader, old @next_marker) }
+  claim if succeeds { @starts_view(result.rows, reader, old @next_serial) }
   claim if succeeds {
     result == Answer { receipt: result.receipt, rows: result.rows, started_view: true }
       and @keeps_answer(reader, result, none, none)
@@ -352,12 +355,12 @@ export fn Story.open(edit self, reader: ReaderId, budget: Budget) -> Answer fail
 
   var view = View.new()
   proof view.new_view_hides_all(@tree)
-  rows = view.show_replies(@tree, @ranking, root, none, budget, edit @next_marker)
+  rows = view.show_replies(@tree, @ranking, root, none, budget, edit @next_serial)
   view.shrink_to_fit()
   proof view.comments_are_readable_gains(rows, Set.of([root]), @tree)
   answer = Answer { receipt: view.last_used, rows, started_view: true }
   view.keep_answer(answer)
-  proof view.page_ends_view(root, Set.of([root]), old @next_marker, @tree)
+  proof view.page_ends_view(root, Set.of([root]), old @next_serial, @tree)
   @views[reader] = view
   answer
 }
@@ -365,7 +368,7 @@ export fn Story.open(edit self, reader: ReaderId, budget: Budget) -> Answer fail
 // Starts a new view as `open` does, with a first page that goes to `target` or as near as fits.
 export fn Story.open_at(edit self, reader: ReaderId, target: CommentId, budget: Budget) -> Answer
     fails Problem {
-  claim never panics except [out_of_markers]
+  claim never panics except [out_of_serials]
   claim terminates
   claim if budget.rows < 3 or budget.branch_rows < 2 {
     fails :budget_too_small
@@ -382,7 +385,7 @@ export fn Story.open_at(edit self, reader: ReaderId, target: CommentId, budget: 
     @is_good_page(result.rows, root, @tree.find(target), reader, Set.of([root]), budget)
   }
 
-  claim if succeeds { @starts_view(result.rows, reader, old @next_marker) }
+  claim if succeeds { @starts_view(result.rows, reader, old @next_serial) }
   claim if succeeds { result.is_reached == @shows_in_full(reader, target) }
   claim if succeeds {
     result == Answer {
@@ -402,7 +405,7 @@ export fn Story.open_at(edit self, reader: ReaderId, target: CommentId, budget: 
 
   var view = View.new()
   proof view.new_view_hides_all(@tree)
-  rows = view.show_replies(@tree, @ranking, root, node, budget, edit @next_marker)
+  rows = view.show_replies(@tree, @ranking, root, node, budget, edit @next_serial)
   view.shrink_to_fit()
   proof view.comments_are_readable_gains(rows, Set.of([root]), @tree)
   answer = Answer {
@@ -413,7 +416,7 @@ export fn Story.open_at(edit self, reader: ReaderId, target: CommentId, budget: 
   }
 
   view.keep_answer(answer, target: node)
-  proof view.page_ends_view(root, Set.of([root]), old @next_marker, @tree)
+  proof view.page_ends_view(root, Set.of([root]), old @next_serial, @tree)
   @views[reader] = view
   answer
 }
@@ -430,7 +433,7 @@ export fn Story.expand(
   spec before = (old @views)[reader]
   spec is_live = (old @views).has(reader) and before.markers.has(marker)
 
-  claim never panics except [out_of_markers]
+  claim never panics except [out_of_serials]
   claim terminates
   claim if budget.rows < 3 or budget.branch_rows < 2 {
     fails :budget_too_small
@@ -451,7 +454,7 @@ export fn Story.expand(
   // behind this marker. Its placeholders come from there too.
   claim if succeeds {
     every node: Node {
-      @views[reader].was_offered(node, before.shown, old @next_marker, @tree)
+      @views[reader].was_offered(node, before.shown, old @next_serial, @tree)
         == before.hides(marker, node, @tree)
     }
   }
@@ -488,12 +491,12 @@ export fn Story.expand(
 
   view.drop_marker(marker)
   removed = view.take_removals(@tree)
-  rows = view.show_replies(@tree, @ranking, top, none, budget, edit @next_marker)
+  rows = view.show_replies(@tree, @ranking, top, none, budget, edit @next_serial)
   proof view.comments_are_readable_gains(rows, before.shown, @tree)
   parent = @tree.id_unless_root(top)
   answer = Answer { receipt: view.last_used, rows, parent, used_marker: marker, removed }
   view.keep_answer(answer, receipt_passed: receipt)
-  proof view.page_ends_view(top, before.shown, old @next_marker, @tree)
+  proof view.page_ends_view(top, before.shown, old @next_serial, @tree)
   view.last_answer
 }
 
@@ -511,7 +514,7 @@ export fn Story.reveal(
   spec had_target = (old self).shows_in_full(reader, target)
   spec nearest = nearest_shown(old @tree, before.shown, (old @tree).find(target) else root)
 
-  claim never panics except [out_of_markers]
+  claim never panics except [out_of_serials]
   claim terminates
   claim if budget.rows < 3 or budget.branch_rows < 2 {
     fails :budget_too_small
@@ -549,7 +552,7 @@ export fn Story.reveal(
   // lacked there, whether or not a marker stood for them. Its placeholders come from there too.
   claim if succeeds and not had_target {
     every node: Node {
-      @views[reader].was_offered(node, before.shown, old @next_marker, @tree)
+      @views[reader].was_offered(node, before.shown, old @next_serial, @tree)
         == is_behind(@tree, before.shown.keys(), node, nearest)
     }
   }
@@ -584,7 +587,7 @@ export fn Story.reveal(
 
   removed = view.take_removals(@tree)
   if view.shown.has(node) {
-    view.mark_used(edit @next_marker)
+    view.mark_used(edit @next_serial)
     answer = Answer { receipt: view.last_used, removed, is_reached: true }
     view.keep_answer(answer, target: node, receipt_passed: receipt)
     return view.last_answer
@@ -593,13 +596,13 @@ export fn Story.reveal(
   top = view.nearest_to(@tree, node)
   proof hidden_under_nearest(@tree, view.shown, node, top)
   used_marker = view.take_marker_under(top)
-  rows = view.show_replies(@tree, @ranking, top, node, budget, edit @next_marker)
+  rows = view.show_replies(@tree, @ranking, top, node, budget, edit @next_serial)
   proof view.comments_are_readable_gains(rows, before.shown, @tree)
   parent = @tree.id_unless_root(top)
   is_reached = view.shown.has(node)
   answer = Answer { receipt: view.last_used, rows, parent, used_marker, removed, is_reached }
   view.keep_answer(answer, target: node, receipt_passed: receipt)
-  proof view.page_ends_view(top, before.shown, old @next_marker, @tree)
+  proof view.page_ends_view(top, before.shown, old @next_serial, @tree)
   view.last_answer
 }
 
@@ -616,7 +619,7 @@ export fn Story.resend(edit self, reader: ReaderId, receipt: Receipt?) -> Answer
   spec before = (old @views)[reader]
   spec lost = before.last_answer
 
-  claim never panics except [out_of_markers]
+  claim never panics except [out_of_serials]
   claim terminates
   claim if not (old @views).has(reader) {
     fails :no_view
@@ -677,7 +680,7 @@ export fn Story.resend(edit self, reader: ReaderId, receipt: Receipt?) -> Answer
   edit view = @views.get(reader) else fail :no_view
   if not view.can_resend_to(receipt) { fail :out_of_step }
 
-  view.mark_used(edit @next_marker)
+  view.mark_used(edit @next_serial)
   view.update_answer(@tree, new_receipt: view.last_used)
   view.last_answer
 }

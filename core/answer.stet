@@ -3,9 +3,9 @@
 part of view
 
 // Names an answer, and so all that's on a screen that has applied it.
-pub type Receipt = Int
+pub type Receipt = Serial
 
-// What a reader gets for an opening, an expansion or a reveal.
+// What a reader gets for an opening, an expansion, a reveal or a resend.
 pub data Answer {
   receipt: Receipt,
   // These go after all that the reader has under `parent`, or at the top level if that's none.

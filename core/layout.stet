@@ -4,10 +4,11 @@ part proofs/layout
 
 import ./behind { reply_toward }
 import ./page { Page, rows_in_branch }
+import ./serial { Serial }
 import ./tree { CommentId, Node, Tree, count_within }
 
-// Names one marker, which the reader can expand once.
-pub type MarkerId = Int
+// Names one marker, which the reader can use once, by an expansion or a reveal.
+pub type MarkerId = Serial
 
 pub data Marker {
   id: MarkerId,

@@ -11,19 +11,19 @@ import ./layout { Content, Marker, MarkerId, Row, is_outline }
 import ./page { Budget, Page, extra_rows, goes_toward }
 import ./ranking { Ranking }
 import ./search
+import ./serial { Serial, take_serials }
 import ./tree { CommentId, Node, Tree, count_within, root }
 
 pub type View {
   // The nodes that were sent as comments or as placeholders, and the root.
   pub readonly shown: Set<Node>,
-  // The nodes that the reader knows were removed, from a placeholder's row or an expansion's list.
+  // The nodes that the reader knows were removed, from a placeholder's row or any answer's list.
   pub readonly placeholders: Set<Node>,
   // The node that each marker is under. A marker stands for that node's replies that aren't shown,
   // whatever those are by the time it's expanded, so votes can't make it skip or repeat one.
   pub readonly markers: Map<MarkerId, Node>,
-  // The story's next marker id when this view was last used. Every use takes at least one, so
-  // this is higher for a view that was used more recently, and can be the receipt for that use.
-  pub readonly last_used: Int,
+  // The first serial that its latest use took, so it's higher for a view that was used later.
+  pub readonly last_used: Serial,
   pub readonly last_answer: Answer,
   // The comment that the last answer went toward, if any.
   pub readonly last_target: Node?,
@@ -215,9 +215,8 @@ pub fn View.shrink_to_fit(edit self) {
 }
 
 // Makes this the most recent view, for a use that sends no new page.
-pub fn View.mark_used(edit self, edit next_marker: MarkerId) {
-  @last_used = next_marker
-  next_marker = next_marker.checked_add(1) else out_of_markers()
+pub fn View.mark_used(edit self, edit next_serial: Serial) {
+  @last_used = take_serials(edit next_serial, 1)
 }
 
 // Returns the removed comments that the reader still has in full, in the order they were added, and
@@ -273,18 +272,18 @@ pub fn View.show_replies(
   top: Node,
   target: Node?,
   budget: Budget,
-  edit next_marker: MarkerId,
+  edit next_serial: Serial,
 ) -> List<Row> {
   proved require @is_sound(tree)
     and @shown.has(top)
     and budget.is_usable()
     and ranking.matches(tree)
-  proved require @has_markers_below(next_marker) and every _, node in @markers { node != top }
+  proved require @has_markers_below(next_serial) and every _, node in @markers { node != top }
   proved require if target is some(node) { is_behind(tree, @shown.keys(), node, top) }
-  claim @is_sound(tree) and @has_markers_below(next_marker) and next_marker > old next_marker
-  claim @sent_new_markers(result, old next_marker) and @last_used == old next_marker
+  claim @is_sound(tree) and @has_markers_below(next_serial) and next_serial > old next_serial
+  claim @sent_new_markers(result, old next_serial) and @last_used == old next_serial
   claim every id: MarkerId {
-    id >= old next_marker or @markers.get(id) == (old @markers).get(id)
+    id >= old next_serial or @markers.get(id) == (old @markers).get(id)
   }
 
   claim @gained_just(result, old @shown, tree)
@@ -300,7 +299,7 @@ pub fn View.show_replies(
   }
 
   claim every node: Node {
-    @was_offered(node, old @shown, old next_marker, tree)
+    @was_offered(node, old @shown, old next_serial, tree)
       == is_behind(tree, (old @shown).keys(), node, top)
   }
 
@@ -323,15 +322,15 @@ pub fn View.show_replies(
 
   proof page.branches_fit(tree)
   proof page.two_rows_are_enough(tree)
-  unused_marker = next_marker.checked_add(page.slots.size) else out_of_markers()
-  rows = layout.rows(page, tree, next_marker)
+  first_marker = take_serials(edit next_serial, page.slots.size)
+  rows = layout.rows(page, tree, first_marker)
   @markers.reserve(rows.size + 1 - page.slots.size)
 
   for at in 0..page.slots.size {
     invariant every id: MarkerId {
       @markers.get(id)
-        == if page.has_marker_at(id - next_marker) and id - next_marker < at {
-          some(page.slots.key_at(id - next_marker))
+        == if page.has_marker_at(id - first_marker) and id - first_marker < at {
+          some(page.slots.key_at(id - first_marker))
         } else {
           (old @markers).get(id)
         }
@@ -346,20 +345,16 @@ pub fn View.show_replies(
     }
 
     node = page.slots.key_at(at)
-    if page.slots.value_at(at).hidden > 0 { @markers[next_marker + at] = node }
+    if page.slots.value_at(at).hidden > 0 { @markers[first_marker + at] = node }
     if node != top and not tree.is_readable(node) { @placeholders.add(node) }
   }
 
-  @last_used = next_marker
-  next_marker = unused_marker
+  @last_used = first_marker
   spec filled = page
   @shown = page.into_shown()
   proof @markers_are_apart(tree)
   proof page_is_from_its_top(filled, tree)
-  proof @page_is_offered(filled, old next_marker, tree)
+  proof @page_is_offered(filled, first_marker, tree)
   proof other_markers_are_kept(filled, tree)
   rows
 }
-
-// At a million pages a second, this is thousands of years away.
-pub fn out_of_markers() -> never { panic("the story has used every marker id") }

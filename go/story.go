@@ -80,9 +80,9 @@ func New() (*Story, error) {
 
 	// A marker or a receipt from before a restart then won't match a new one, JavaScript can hold
 	// them, and none is NoReceipt.
-	firstMarker := C.int64_t(1 + rand.Int64N(1<<52))
+	firstSerial := C.int64_t(1 + rand.Int64N(1<<52))
 	err := s.call(func(h *C.handle) status {
-		return C.comment_tree_try_Story_new(&h.heap, firstMarker, &h.story)
+		return C.comment_tree_try_Story_new(&h.heap, firstSerial, &h.story)
 	})
 	if err != nil {
 		s.Close()

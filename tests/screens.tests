@@ -47,8 +47,8 @@ fn Site.remove(edit self, id: CommentId) {
 }
 
 // The views are lost, but the screens and the network carry on.
-fn Site.restart(edit self, first_marker: Size) {
-  @story = Story.new(first_marker)
+fn Site.restart(edit self, first_serial: Size) {
+  @story = Story.new(first_serial)
   for id, parent in @parents { @story.add(id, parent) }
   for id in @removed { @story.remove(id) }
 }
