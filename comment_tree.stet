@@ -44,18 +44,18 @@ pub type Story {
   next_serial: Serial,
 }
   // No reader has a reply without its ancestors.
-  claim every _, view in @views { view.is_sound(@tree) }
+  claim every _, view in @views { view.screen.is_sound(@tree) }
   // No reader has a placeholder for a comment that's still readable.
-  claim every _, view in @views { view.has_true_placeholders(@tree) }
+  claim every _, view in @views { view.screen.has_true_placeholders(@tree) }
   // Every reader's last answer can be resent.
   claim every _, view in @views { view.ends_with_its_answer(@tree) }
   // No marker's number is ever used again, so one that's stale stays stale.
-  claim every _, view in @views { view.has_markers_below(@next_serial) }
+  claim every _, view in @views { view.screen.has_markers_below(@next_serial) }
   claim every method {
     @next_serial >= old @next_serial and every reader, view in @views {
-      every id, node in view.markers {
+      every id, node in view.screen.markers {
         id >= old @next_serial
-          or ((old @views).get(reader) is some(before) and before.markers.get(id) == node)
+          or ((old @views).get(reader) is some(before) and before.screen.markers.get(id) == node)
       }
     }
   }
@@ -66,7 +66,7 @@ pub type Story {
       @is_new_receipt(view.last_answer.receipt, old self)
         or ((old @views).get(reader) is some(before)
           and view.last_answer.receipt == before.last_answer.receipt
-          and view.has_same_screen(before))
+          and view.screen.is_same_as(before.screen))
     }
   }
   // No two views were used at the same time, so there's no tie for `trim_views` to break.
@@ -80,9 +80,9 @@ pub type Story {
     every reader, view in @views {
       every node: Node {
         if (old @views).get(reader) is some(before)
-            and before.has_in_reach(node, old @tree)
+            and before.screen.has_in_reach(node, old @tree)
             and @tree.readable.get(node) == true {
-          view.has_in_reach(node, @tree)
+          view.screen.has_in_reach(node, @tree)
         }
       }
     }
@@ -116,23 +116,27 @@ spec fn Story.is_good_page(
   budget: Budget,
 ) -> Bool {
   @views.get(reader) is some(view)
-    and view.gained_just(rows, earlier, @tree)
-    and is_outline(rows, top, view.markers, @tree)
-    and view.keeps_budget(rows, top, target, budget, @tree)
-    and (view.falls_short_of(target)
-      or view.spends_budget(rows, top, target, earlier, budget, @tree))
-    and (if target is some(node) { goes_toward(@tree, view.shown, earlier, top, node, budget) })
-    and view.hides_once(@tree)
+    and view.screen.gained_just(rows, earlier, @tree)
+    and is_outline(rows, top, view.screen.markers, @tree)
+    and view.screen.keeps_budget(rows, top, target, budget, @tree)
+    and (view.screen.falls_short_of(target)
+      or view.screen.spends_budget(rows, top, target, earlier, budget, @tree))
+    and (if target is some(node) {
+      goes_toward(@tree, view.screen.shown, earlier, top, node, budget)
+    })
+    and view.screen.hides_once(@tree)
     // A page makes progress, since it's never just a marker.
     and (rows.is_empty() or rows.any(row => row.content is not :marker(_)))
     and every row in rows {
-      row.respects_removals(@tree) and view.backs_marker(row, @tree)
+      row.respects_removals(@tree) and view.screen.backs_marker(row, @tree)
     }
 }
 
 // Whether comment `id` is in full on the screen of a reader who has applied every list of removals.
 spec fn Story.shows_in_full(self, reader: ReaderId, id: CommentId) -> Bool {
-  @views.get(reader) is some(view) and @tree.find(id) is some(node) and view.has_in_full(node)
+  @views.get(reader) is some(view)
+    and @tree.find(id) is some(node)
+    and view.screen.has_in_full(node)
 }
 
 spec fn Story.is_removed(self, id: CommentId) -> Bool {
@@ -144,7 +148,7 @@ spec fn Story.starts_view(self, rows: [Row], reader: ReaderId, first_marker: Mar
   @views.get(reader) is some(view)
     // Every readable comment is on the page, or behind one of its markers.
     and (every node: Node {
-      view.was_offered(node, Set.of([root]), first_marker, @tree)
+      view.screen.was_offered(node, Set.of([root]), first_marker, @tree)
         == (@tree.readable.get(node) == true)
     })
     // The reader has just this page's comments in full, whatever their last view had.
@@ -152,8 +156,8 @@ spec fn Story.starts_view(self, rows: [Row], reader: ReaderId, first_marker: Mar
       @shows_in_full(reader, id) == rows.any(row => row.content == :comment(id))
     })
     // The markers that work are just those on the page.
-    and view.sent_new_markers(rows, first_marker)
-    and every id, _ in view.markers { id >= first_marker }
+    and view.screen.sent_new_markers(rows, first_marker)
+    and every id, _ in view.screen.markers { id >= first_marker }
 }
 
 // Whether the marker `used` is gone, the reader's others are as they were in `before`, and the new
@@ -167,13 +171,13 @@ spec fn Story.replaces_marker(
 ) -> Bool {
   @views.get(reader) is some(view)
     and before.views.get(reader) is some(earlier)
-    and view.sent_new_markers(rows, before.next_serial)
+    and view.screen.sent_new_markers(rows, before.next_serial)
     and every id: MarkerId {
       if used == id {
-        not view.markers.has(id)
+        not view.screen.markers.has(id)
       } else if id < before.next_serial {
-        view.markers.get(id) == earlier.markers.get(id) and every node: Node {
-          view.hides(id, node, @tree) == earlier.hides(id, node, @tree)
+        view.screen.markers.get(id) == earlier.screen.markers.get(id) and every node: Node {
+          view.screen.hides(id, node, @tree) == earlier.screen.hides(id, node, @tree)
         }
       }
     }
@@ -354,10 +358,11 @@ export fn Story.open(edit self, reader: ReaderId, budget: Budget) -> Answer fail
   if not budget.is_usable() { fail :budget_too_small }
 
   var view = View.new()
-  proof view.new_view_hides_all(@tree)
-  rows = view.show_replies(@tree, @ranking, root, none, budget, edit @next_serial)
-  view.shrink_to_fit()
-  proof view.comments_are_readable_gains(rows, Set.of([root]), @tree)
+  proof view.screen.blank_hides_all(@tree)
+  view.mark_used_at(@next_serial)
+  rows = view.screen.show_replies(@tree, @ranking, root, none, budget, edit @next_serial)
+  view.screen.shrink_to_fit()
+  proof view.screen.comments_are_readable_gains(rows, Set.of([root]), @tree)
   answer = Answer { receipt: view.last_used, rows, started_view: true }
   view.keep_answer(answer)
   proof view.page_ends_view(root, Set.of([root]), old @next_serial, @tree)
@@ -404,14 +409,15 @@ export fn Story.open_at(edit self, reader: ReaderId, target: CommentId, budget: 
   node = @find_target(target)
 
   var view = View.new()
-  proof view.new_view_hides_all(@tree)
-  rows = view.show_replies(@tree, @ranking, root, node, budget, edit @next_serial)
-  view.shrink_to_fit()
-  proof view.comments_are_readable_gains(rows, Set.of([root]), @tree)
+  proof view.screen.blank_hides_all(@tree)
+  view.mark_used_at(@next_serial)
+  rows = view.screen.show_replies(@tree, @ranking, root, node, budget, edit @next_serial)
+  view.screen.shrink_to_fit()
+  proof view.screen.comments_are_readable_gains(rows, Set.of([root]), @tree)
   answer = Answer {
     receipt: view.last_used,
     rows,
-    is_reached: view.shown.has(node),
+    is_reached: view.screen.shown.has(node),
     started_view: true,
   }
 
@@ -431,7 +437,7 @@ export fn Story.expand(
   budget: Budget,
 ) -> Answer fails Problem {
   spec before = (old @views)[reader]
-  spec is_live = (old @views).has(reader) and before.markers.has(marker)
+  spec is_live = (old @views).has(reader) and before.screen.markers.has(marker)
 
   claim never panics except [out_of_serials]
   claim terminates
@@ -447,22 +453,34 @@ export fn Story.expand(
 
   claim if fails { identical(self, old self) }
   claim if succeeds {
-    @is_good_page(result.rows, before.markers[marker], none, reader, before.shown, budget)
+    @is_good_page(
+      result.rows,
+      before.screen.markers[marker],
+      none,
+      reader,
+      before.screen.shown,
+      budget,
+    )
   }
 
   // The readable comments that are on the page or behind its markers are just those that were
   // behind this marker. Its placeholders come from there too.
   claim if succeeds {
     every node: Node {
-      @views[reader].was_offered(node, before.shown, old @next_serial, @tree)
-        == before.hides(marker, node, @tree)
+      @views[reader].screen.was_offered(node, before.screen.shown, old @next_serial, @tree)
+        == before.screen.hides(marker, node, @tree)
     }
   }
 
   claim if succeeds {
-    every node in @views[reader].shown {
-      before.shown.has(node)
-        or is_in_hidden_reply(@tree, before.shown.keys(), node, before.markers[marker])
+    every node in @views[reader].screen.shown {
+      before.screen.shown.has(node)
+        or is_in_hidden_reply(
+          @tree,
+          before.screen.shown.keys(),
+          node,
+          before.screen.markers[marker],
+        )
     }
   }
 
@@ -471,7 +489,7 @@ export fn Story.expand(
   }
 
   claim if succeeds {
-    before.markers[marker] == (if result.parent is some(id) { @tree.find(id) } else { root })
+    before.screen.markers[marker] == (if result.parent is some(id) { @tree.find(id) } else { root })
       and result.used_marker == marker
       and not result.is_reached
       and not result.started_view
@@ -486,17 +504,18 @@ export fn Story.expand(
   if not budget.is_usable() { fail :budget_too_small }
 
   edit view = @views.get(reader) else fail :stale_marker
-  top = view.markers.get(marker) else fail :stale_marker
+  top = view.screen.markers.get(marker) else fail :stale_marker
   if not view.is_in_step(receipt) { fail :out_of_step }
 
-  view.drop_marker(marker)
-  removed = view.take_removals(@tree)
-  rows = view.show_replies(@tree, @ranking, top, none, budget, edit @next_serial)
-  proof view.comments_are_readable_gains(rows, before.shown, @tree)
+  view.screen.drop_marker(marker)
+  removed = view.screen.take_removals(@tree)
+  view.mark_used_at(@next_serial)
+  rows = view.screen.show_replies(@tree, @ranking, top, none, budget, edit @next_serial)
+  proof view.screen.comments_are_readable_gains(rows, before.screen.shown, @tree)
   parent = @tree.id_unless_root(top)
   answer = Answer { receipt: view.last_used, rows, parent, used_marker: marker, removed }
   view.keep_answer(answer, receipt_passed: receipt)
-  proof view.page_ends_view(top, before.shown, old @next_serial, @tree)
+  proof view.page_ends_view(top, before.screen.shown, old @next_serial, @tree)
   view.last_answer
 }
 
@@ -512,7 +531,7 @@ export fn Story.reveal(
 ) -> Answer fails Problem {
   spec before = (old @views)[reader]
   spec had_target = (old self).shows_in_full(reader, target)
-  spec nearest = nearest_shown(old @tree, before.shown, (old @tree).find(target) else root)
+  spec nearest = nearest_shown(old @tree, before.screen.shown, (old @tree).find(target) else root)
 
   claim never panics except [out_of_serials]
   claim terminates
@@ -536,15 +555,15 @@ export fn Story.reveal(
     result.rows.is_empty()
       and result.parent is none
       and result.used_marker is none
-      and identical(@views[reader].shown, before.shown)
+      and identical(@views[reader].screen.shown, before.screen.shown)
   }
 
   // The page goes under the nearest ancestor that the reader has, in place of any marker there.
   claim if succeeds and not had_target {
-    @is_good_page(result.rows, nearest, @tree.find(target), reader, before.shown, budget)
+    @is_good_page(result.rows, nearest, @tree.find(target), reader, before.screen.shown, budget)
       and nearest == (if result.parent is some(id) { @tree.find(id) } else { root })
       and every id: MarkerId {
-        (result.used_marker == id) == (before.markers.get(id) == nearest)
+        (result.used_marker == id) == (before.screen.markers.get(id) == nearest)
       }
   }
 
@@ -552,14 +571,15 @@ export fn Story.reveal(
   // lacked there, whether or not a marker stood for them. Its placeholders come from there too.
   claim if succeeds and not had_target {
     every node: Node {
-      @views[reader].was_offered(node, before.shown, old @next_serial, @tree)
-        == is_behind(@tree, before.shown.keys(), node, nearest)
+      @views[reader].screen.was_offered(node, before.screen.shown, old @next_serial, @tree)
+        == is_behind(@tree, before.screen.shown.keys(), node, nearest)
     }
   }
 
   claim if succeeds {
-    every node in @views[reader].shown {
-      before.shown.has(node) or is_in_hidden_reply(@tree, before.shown.keys(), node, nearest)
+    every node in @views[reader].screen.shown {
+      before.screen.shown.has(node)
+        or is_in_hidden_reply(@tree, before.screen.shown.keys(), node, nearest)
     }
   }
 
@@ -585,24 +605,25 @@ export fn Story.reveal(
   edit view = @views.get(reader) else fail :no_view
   if not view.is_in_step(receipt) { fail :out_of_step }
 
-  removed = view.take_removals(@tree)
-  if view.shown.has(node) {
+  removed = view.screen.take_removals(@tree)
+  if view.screen.shown.has(node) {
     view.mark_used(edit @next_serial)
     answer = Answer { receipt: view.last_used, removed, is_reached: true }
     view.keep_answer(answer, target: node, receipt_passed: receipt)
     return view.last_answer
   }
 
-  top = view.nearest_to(@tree, node)
-  proof hidden_under_nearest(@tree, view.shown, node, top)
-  used_marker = view.take_marker_under(top)
-  rows = view.show_replies(@tree, @ranking, top, node, budget, edit @next_serial)
-  proof view.comments_are_readable_gains(rows, before.shown, @tree)
+  top = view.screen.nearest_to(@tree, node)
+  proof hidden_under_nearest(@tree, view.screen.shown, node, top)
+  used_marker = view.screen.take_marker_under(top)
+  view.mark_used_at(@next_serial)
+  rows = view.screen.show_replies(@tree, @ranking, top, node, budget, edit @next_serial)
+  proof view.screen.comments_are_readable_gains(rows, before.screen.shown, @tree)
   parent = @tree.id_unless_root(top)
-  is_reached = view.shown.has(node)
+  is_reached = view.screen.shown.has(node)
   answer = Answer { receipt: view.last_used, rows, parent, used_marker, removed, is_reached }
   view.keep_answer(answer, target: node, receipt_passed: receipt)
-  proof view.page_ends_view(top, before.shown, old @next_serial, @tree)
+  proof view.page_ends_view(top, before.screen.shown, old @next_serial, @tree)
   view.last_answer
 }
 
@@ -636,7 +657,7 @@ export fn Story.resend(edit self, reader: ReaderId, receipt: Receipt?) -> Answer
       and result.used_marker == lost.used_marker
       and result.started_view == lost.started_view
       and result.is_reached
-        == (before.last_target is some(node) and @views[reader].has_in_full(node))
+        == (before.last_target is some(node) and @views[reader].screen.has_in_full(node))
   }
 
   // The list only gains the removals from earlier pages that the reader hasn't been told of.
@@ -653,7 +674,7 @@ export fn Story.resend(edit self, reader: ReaderId, receipt: Receipt?) -> Answer
   // Whatever has happened since, the reader is left with no removed comment and no wrong count.
   claim if succeeds {
     (every row in result.rows {
-      row.respects_removals(@tree) and @views[reader].backs_marker(row, @tree)
+      row.respects_removals(@tree) and @views[reader].screen.backs_marker(row, @tree)
     }) and every id: CommentId { not (@shows_in_full(reader, id) and @is_removed(id)) }
   }
 

@@ -68,7 +68,7 @@ pub spec fn View.row_now(self, row: Row, tree: Tree) -> Row? {
       }
     }
     :marker(marker) => {
-      hidden = count_behind(tree, @shown.keys(), try @markers.get(marker.id))
+      hidden = count_behind(tree, @screen.shown.keys(), try @screen.markers.get(marker.id))
       if hidden == 0 { return none }
       :marker(Marker { id: marker.id, hidden })
     }
@@ -80,22 +80,26 @@ pub spec fn View.row_now(self, row: Row, tree: Tree) -> Row? {
 // Whether this view is `before`, less just the rows that its last answer has lost since.
 pub spec fn View.lacks_just_dropped_rows(self, before: View, tree: Tree) -> Bool {
   (every node: Node {
-    @shown.has(node)
+    @screen.shown.has(node)
       == (@last_answer.has_node(node, tree)
-        or (before.shown.has(node) and not before.last_answer.has_node(node, tree)))
+        or (before.screen.shown.has(node) and not before.last_answer.has_node(node, tree)))
   })
     and every id: MarkerId {
-      @markers.has(id)
+      @screen.markers.has(id)
         == (@last_answer.has_marker(id)
-          or (before.markers.has(id) and not before.last_answer.has_marker(id)))
+          or (before.screen.markers.has(id) and not before.last_answer.has_marker(id)))
     }
 }
 
 // Whether every readable comment is just where it was in `before`, shown or behind the same marker.
 pub spec fn View.reaches_the_same(self, before: View, tree: Tree) -> Bool {
   every node: Node {
-    (if tree.readable.get(node) == true { @shown.has(node) == before.shown.has(node) })
-      and every id: MarkerId { @hides(id, node, tree) == before.hides(id, node, tree) }
+    (if tree.readable.get(node) == true {
+      @screen.shown.has(node) == before.screen.shown.has(node)
+    })
+      and every id: MarkerId {
+        @screen.hides(id, node, tree) == before.screen.hides(id, node, tree)
+      }
   }
 }
 
@@ -124,28 +128,35 @@ pub fn View.can_resend_to(self, receipt: Receipt?) -> Bool {
 pub fn View.update_answer(edit self, tree: Tree, new_receipt: Receipt) {
   spec lost = old @last_answer
 
-  proved require @is_sound(tree) and @has_true_placeholders(tree) and @ends_with_its_answer(tree)
+  proved require @screen.is_sound(tree)
+    and @screen.has_true_placeholders(tree)
+    and @ends_with_its_answer(tree)
   claim never panics
-  claim @is_sound(tree) and @has_true_placeholders(tree) and @ends_with_its_answer(tree)
+  claim @screen.is_sound(tree)
+    and @screen.has_true_placeholders(tree)
+    and @ends_with_its_answer(tree)
   claim @last_used == old @last_used and @last_target == old @last_target
   claim @receipt_passed == old @receipt_passed
-  claim every id, top in @markers { (old @markers).get(id) == top }
+  claim every id, top in @screen.markers { (old @screen.markers).get(id) == top }
   claim @lacks_just_dropped_rows(old self, tree) and @reaches_the_same(old self, tree)
-  claim every node in @shown { @has_in_full(node) == tree.readable[node] }
+  claim every node in @screen.shown { @screen.has_in_full(node) == tree.readable[node] }
   claim @last_answer.rows == lost.rows.filter_map(row => (old self).row_now(row, tree))
-  claim every row in @last_answer.rows { row.respects_removals(tree) and @backs_marker(row, tree) }
+  claim every row in @last_answer.rows {
+    row.respects_removals(tree) and @screen.backs_marker(row, tree)
+  }
+
   claim @last_answer.parent == lost.parent
     and @last_answer.used_marker == lost.used_marker
     and @last_answer.started_view == lost.started_view
-  claim @last_answer.is_reached == (@last_target is some(node) and @has_in_full(node))
+  claim @last_answer.is_reached == (@last_target is some(node) and @screen.has_in_full(node))
   claim @last_answer.receipt == if @last_answer.repeats(lost) { lost.receipt } else { new_receipt }
-  claim if @last_answer.repeats(lost) { @has_same_screen(old self) }
+  claim if @last_answer.repeats(lost) { @screen.is_same_as(old @screen) }
   claim tree.has_in_order(@last_answer.removed)
   claim every id: CommentId {
     @last_answer.removed.has(id)
       == (lost.removed.has(id)
         or (tree.find(id) is some(node)
-          and (old self).has_in_full(node)
+          and (old @screen).has_in_full(node)
           and not tree.readable[node]
           and not lost.has_node(node, tree)))
   }
@@ -156,13 +167,15 @@ pub fn View.update_answer(edit self, tree: Tree, new_receipt: Receipt) {
   proof @view_after_update(old self, tree)
   @list_new_removals(tree)
   @last_answer.is_reached =
-    @last_target is some(node) and @shown.has(node) and tree.is_readable(node)
+    @last_target is some(node) and @screen.shown.has(node) and tree.is_readable(node)
   if not @last_answer.repeats(earlier) { @last_answer.receipt = new_receipt }
 }
 
 // Updates the last answer's rows, and takes those that are left out from the view too.
 fn View.update_rows(edit self, tree: Tree) {
-  proved require @is_sound(tree) and @has_true_placeholders(tree) and @ends_with_its_answer(tree)
+  proved require @screen.is_sound(tree)
+    and @screen.has_true_placeholders(tree)
+    and @ends_with_its_answer(tree)
   claim never panics
   claim @has_updated_rows(old self, tree)
 
@@ -176,23 +189,14 @@ fn View.update_rows(edit self, tree: Tree) {
     if @updated(row, counts, tree) is some(kept) { rows.push(kept) }
   }
 
-  for marker, hidden in counts {
-    invariant identical(self, View { ..old self, markers: @markers })
-    invariant every id: MarkerId {
-      @markers.get(id)
-        == if counts.get(id) == 0 and not _rest.has(id) { none } else { (old @markers).get(id) }
-    }
-
-    if hidden == 0 { @drop_marker(marker) }
-  }
-
-  @take_back_removed(nodes, tree)
+  @screen.drop_empty_markers(counts)
+  @screen.take_back_removed(nodes, tree)
   @last_answer.rows = rows
 }
 
 // Counts what's now behind each marker of the last page, which has these nodes.
 fn View.recount_markers(self, nodes: Set<Node>, tree: Tree) -> Map<MarkerId, Int> {
-  proved require @is_sound(tree) and @has_last_rows(tree) and @has_only_last_rows_below(tree)
+  proved require @screen.is_sound(tree) and @has_last_rows(tree) and @has_only_last_rows_below(tree)
   proved require every node: Node { nodes.has(node) == @last_answer.has_node(node, tree) }
   claim never panics
   claim @has_counts(result, tree)
@@ -205,80 +209,55 @@ fn View.recount_markers(self, nodes: Set<Node>, tree: Tree) -> Map<MarkerId, Int
     }
 
     invariant every id, hidden in counts {
-      @markers.get(id) is some(node) and hidden == count_behind(tree, @shown.keys(), node)
+      @screen.markers.get(id) is some(node)
+        and hidden == count_behind(tree, @screen.shown.keys(), node)
     }
 
     :marker(marker) = row.content else continue
-    top = @markers[marker.id]
+    top = @screen.markers[marker.id]
     prove if nodes.has(top) {
-      count_behind(tree, nodes.keys(), top) == count_behind(tree, @shown.keys(), top)
+      count_behind(tree, nodes.keys(), top) == count_behind(tree, @screen.shown.keys(), top)
     } by {
-      same_behind(tree, nodes, @shown, top)
+      same_behind(tree, nodes, @screen.shown, top)
     }
 
     // Only the outermost marker stands beside comments of earlier pages, and needs the whole view.
-    counts[marker.id] = on_page.get(top) else count_hidden(tree, @shown, top)
+    counts[marker.id] = on_page.get(top) else count_hidden(tree, @screen.shown, top)
   }
 
   counts
 }
 
-// Remembers that the reader gets each removed one of `nodes` as a placeholder, or not at all. One
-// that's left out mustn't stay in the view, or a later reply would be revealed without it.
-fn View.take_back_removed(edit self, nodes: Set<Node>, tree: Tree) {
-  proved require every node in nodes { node < tree.parents.size }
-  claim never panics
-  claim identical(self, View { ..old self, shown: @shown, placeholders: @placeholders })
-  claim every node: Node {
-    @shown.has(node)
-      == ((old @shown).has(node) and not (nodes.has(node) and tree.readable_within(node) == 0))
-  }
-
-  claim every node: Node {
-    @placeholders.has(node)
-      == if nodes.has(node) and (tree.readable_within(node) == 0 or not tree.readable[node]) {
-        tree.readable_within(node) != 0
-      } else {
-        (old @placeholders).has(node)
-      }
-  }
-
-  for node in nodes {
-    if tree.readable_within(node) == 0 {
-      @shown.swap_remove(node)
-      @placeholders.swap_remove(node)
-    } else if not tree.is_readable(node) {
-      @placeholders.add(node)
-    }
-  }
-}
-
 // Adds to the last answer's list, and keeps what's there, since any resend may be lost too.
 fn View.list_new_removals(edit self, tree: Tree) {
-  proved require @is_sound(tree) and @has_true_placeholders(tree) and @ends_with_its_answer(tree)
-  proved require every node in @shown {
-    if @last_answer.has_node(node, tree) { @has_in_full(node) == tree.readable[node] }
+  proved require @screen.is_sound(tree)
+    and @screen.has_true_placeholders(tree)
+    and @ends_with_its_answer(tree)
+  proved require every node in @screen.shown {
+    if @last_answer.has_node(node, tree) { @screen.has_in_full(node) == tree.readable[node] }
   }
 
   claim never panics
-  claim @has_true_placeholders(tree) and @ends_with_its_answer(tree)
+  claim @screen.has_true_placeholders(tree) and @ends_with_its_answer(tree)
+  claim identical(@screen.shown, old @screen.shown)
+    and identical(@screen.markers, old @screen.markers)
   claim identical(self, View {
     ..old self,
-    placeholders: @placeholders,
+    screen: @screen,
     last_answer: Answer { ..old @last_answer, removed: @last_answer.removed },
   })
 
-  claim every node in @shown { @has_in_full(node) == tree.readable[node] }
+  claim every node in @screen.shown { @screen.has_in_full(node) == tree.readable[node] }
   claim tree.has_in_order(@last_answer.removed)
   claim every id: CommentId {
     @last_answer.removed.has(id)
       == ((old @last_answer).removed.has(id)
         or (tree.find(id) is some(node)
-          and (old self).has_in_full(node)
+          and (old @screen).has_in_full(node)
           and not tree.readable[node]))
   }
 
-  removed = @take_removals(tree)
+  removed = @screen.take_removals(tree)
   if removed.is_empty() { return }
 
   @last_answer.removed.append(removed)

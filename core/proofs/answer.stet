@@ -4,23 +4,23 @@ spec fn View.has_last_rows(self, tree: Tree) -> Bool {
   every row in @last_answer.rows {
     match row.content {
       :comment(id) | :placeholder(id) => tree.find(id) is some(node)
-        and @shown.has(node)
+        and @screen.shown.has(node)
         and row.depth == tree.levels[node] - 1
-        and (row.content is :comment(_) or @placeholders.has(node))
-      :marker(marker) => @markers.has(marker.id)
+        and (row.content is :comment(_) or @screen.placeholders.has(node))
+      :marker(marker) => @screen.markers.has(marker.id)
     }
   }
 }
 
 spec fn View.has_only_last_rows_below(self, tree: Tree) -> Bool {
-  (every node in @shown {
+  (every node in @screen.shown {
     if node != root
         and tree.parents.get(node) is some(parent)
         and @last_answer.has_node(parent, tree) {
       @last_answer.has_node(node, tree)
     }
   })
-    and every id, top in @markers {
+    and every id, top in @screen.markers {
       if @last_answer.has_node(top, tree) { @last_answer.has_marker(id) }
     }
 }
@@ -28,7 +28,7 @@ spec fn View.has_only_last_rows_below(self, tree: Tree) -> Bool {
 spec fn View.has_last_list(self, tree: Tree) -> Bool {
   tree.has_in_order(@last_answer.removed) and every id in @last_answer.removed {
     tree.find(id) is some(node)
-      and @placeholders.has(node)
+      and @screen.placeholders.has(node)
       and not @last_answer.has_node(node, tree)
   }
 }
@@ -43,23 +43,26 @@ spec fn View.has_updated_rows(self, before: View, tree: Tree) -> Bool {
     and @last_answer == Answer { ..lost, rows: @last_answer.rows }
     and @last_answer.rows == lost.rows.filter_map(row => before.row_now(row, tree))
     and (every node: Node {
-      @shown.has(node) == (before.shown.has(node) and not before.drops_node(node, tree))
+      @screen.shown.has(node)
+        == (before.screen.shown.has(node) and not before.drops_node(node, tree))
     })
     and (every node: Node {
-      @placeholders.has(node)
+      @screen.placeholders.has(node)
         == (not before.drops_node(node, tree)
-          and (before.placeholders.has(node)
+          and (before.screen.placeholders.has(node)
             or (lost.has_node(node, tree) and tree.readable.get(node) == false)))
     })
     and every id: MarkerId {
-      @markers.get(id) == if before.drops_marker(id, tree) { none } else { before.markers.get(id) }
+      @screen.markers.get(id)
+        == if before.drops_marker(id, tree) { none } else { before.screen.markers.get(id) }
     }
 }
 
 spec fn View.has_counts(self, counts: Map<MarkerId, Int>, tree: Tree) -> Bool {
   (every id: MarkerId { counts.has(id) == @last_answer.has_marker(id) })
     and every id, hidden in counts {
-      @markers.get(id) is some(top) and hidden == count_behind(tree, @shown.keys(), top)
+      @screen.markers.get(id) is some(top)
+        and hidden == count_behind(tree, @screen.shown.keys(), top)
     }
 }
 
@@ -69,8 +72,8 @@ spec fn View.drops_node(self, node: Node, tree: Tree) -> Bool {
 
 spec fn View.drops_marker(self, id: MarkerId, tree: Tree) -> Bool {
   @last_answer.has_marker(id)
-    and @markers.get(id) is some(top)
-    and count_behind(tree, @shown.keys(), top) == 0
+    and @screen.markers.get(id) is some(top)
+    and count_behind(tree, @screen.shown.keys(), top) == 0
 }
 
 // The rows lose just the nodes and the markers that the view does.
@@ -91,7 +94,7 @@ proof fn View.rows_after_update(self, before: View, tree: Tree) {
 
   claim every row in @last_answer.rows {
     row.respects_removals(tree)
-      and before.backs_marker(row, tree)
+      and before.screen.backs_marker(row, tree)
       and if row.node(tree) is some(node) { row.depth == tree.levels[node] - 1 }
   }
 
@@ -104,19 +107,21 @@ proof fn View.rows_after_update(self, before: View, tree: Tree) {
 
 // What's dropped has nothing readable in it, so nothing that's kept is under it or counted it.
 proof fn View.view_after_update(self, before: View, tree: Tree) {
-  require before.is_sound(tree) and before.has_true_placeholders(tree)
+  require before.screen.is_sound(tree) and before.screen.has_true_placeholders(tree)
   require before.ends_with_its_answer(tree) and @has_updated_rows(before, tree)
-  claim @is_sound(tree) and @has_true_placeholders(tree) and @ends_with_its_answer(tree)
+  claim @screen.is_sound(tree)
+    and @screen.has_true_placeholders(tree)
+    and @ends_with_its_answer(tree)
   claim @lacks_just_dropped_rows(before, tree) and @reaches_the_same(before, tree)
-  claim every row in @last_answer.rows { @backs_marker(row, tree) }
+  claim every row in @last_answer.rows { @screen.backs_marker(row, tree) }
 
   @rows_after_update(before, tree)
-  prove every node in @shown { node == root or @shown.has(tree.parents[node]) } by {
+  prove every node in @screen.shown { node == root or @screen.shown.has(tree.parents[node]) } by {
     if node != root { counts_below_parent(tree, node) }
   }
 
-  prove every _, top in @markers { @shown.has(top) } by {
-    has_hidden_reply(tree, before.shown, top)
+  prove every _, top in @screen.markers { @screen.shown.has(top) } by {
+    has_hidden_reply(tree, before.screen.shown, top)
     tree.readable_in_a_reply(top)
   }
 
@@ -127,18 +132,20 @@ proof fn View.view_after_update(self, before: View, tree: Tree) {
   }
 
   prove every top: Node {
-    count_behind(tree, @shown.keys(), top) == count_behind(tree, before.shown.keys(), top)
+    count_behind(tree, @screen.shown.keys(), top)
+        == count_behind(tree, before.screen.shown.keys(), top)
       and every node: Node {
-        is_behind(tree, @shown.keys(), node, top) == is_behind(tree, before.shown.keys(), node, top)
+        is_behind(tree, @screen.shown.keys(), node, top)
+          == is_behind(tree, before.screen.shown.keys(), node, top)
       }
   } by {
-    same_behind(tree, @shown, before.shown, top)
+    same_behind(tree, @screen.shown, before.screen.shown, top)
   }
 
   prove every top: Node {
     every node: Node {
-      if is_behind(tree, before.shown.keys(), node, top) {
-        count_behind(tree, before.shown.keys(), top) > 0
+      if is_behind(tree, before.screen.shown.keys(), node, top) {
+        count_behind(tree, before.screen.shown.keys(), top) > 0
       }
     }
   } by {
@@ -156,17 +163,17 @@ pub proof fn View.page_ends_view(
 ) {
   spec rows = @last_answer.rows
 
-  require is_connected(tree.parents, earlier) and @is_sound(tree)
-  require @gained_just(rows, earlier, tree) and @sent_new_markers(rows, first_marker)
-  require is_outline(rows, top, @markers, tree)
+  require is_connected(tree.parents, earlier) and @screen.is_sound(tree)
+  require @screen.gained_just(rows, earlier, tree) and @screen.sent_new_markers(rows, first_marker)
+  require is_outline(rows, top, @screen.markers, tree)
   require every row in rows { row.respects_removals(tree) }
-  require every node in @shown {
-    earlier.has(node) or tree.readable[node] or @placeholders.has(node)
+  require every node in @screen.shown {
+    earlier.has(node) or tree.readable[node] or @screen.placeholders.has(node)
   }
 
-  require every id, node in @markers { id >= first_marker or earlier.has(node) }
+  require every id, node in @screen.markers { id >= first_marker or earlier.has(node) }
   require tree.has_in_order(@last_answer.removed) and every id in @last_answer.removed {
-    tree.find(id) is some(node) and earlier.has(node) and @placeholders.has(node)
+    tree.find(id) is some(node) and earlier.has(node) and @screen.placeholders.has(node)
   }
 
   claim @ends_with_its_answer(tree)
@@ -176,7 +183,7 @@ pub proof fn View.page_ends_view(
   }
 
   prove every node: Node {
-    @last_answer.has_node(node, tree) == (@shown.has(node) and not earlier.has(node))
+    @last_answer.has_node(node, tree) == (@screen.shown.has(node) and not earlier.has(node))
   }
 
   prove @has_last_rows(tree)
@@ -185,7 +192,7 @@ pub proof fn View.page_ends_view(
 
 // A new comment is in no view, and doesn't move any other.
 pub proof fn View.answer_after_adding(self, before: Tree, tree: Tree) {
-  require @is_sound(before) and @ends_with_its_answer(before)
+  require @screen.is_sound(before) and @ends_with_its_answer(before)
   require before.parents.is_prefix_of(tree.parents) and before.levels.is_prefix_of(tree.levels)
   require every id: CommentId {
     if before.find(id) is some(node) { tree.find(id) == node }
