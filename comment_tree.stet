@@ -2,15 +2,13 @@
 // and asks for pages of them to show to its readers.
 
 import sorted
-import ./core/behind {
-  hidden_under_nearest, is_behind, is_in_hidden_reply, nearest_shown, toward_after_adding,
-}
-import ./core/layout { MarkerId, Row, is_outline }
-import ./core/page { Budget, goes_toward }
+import ./core/behind { hidden_under_nearest, nearest_shown, toward_after_adding }
+import ./core/layout { MarkerId, Row }
+import ./core/page { Budget }
 import ./core/ranking { Ranking }
 import ./core/serial { Serial, out_of_serials }
 import ./core/tree { CommentId, Node, Tree, root }
-import ./core/view { Answer, Receipt, View, later_views_are_counted }
+import ./core/view { Answer, Call, Receipt, Request, View, later_views_are_counted }
 
 // The server's own number for a reader, or for a session or a tab. Each has one view of a story.
 pub type ReaderId = Int
@@ -60,12 +58,12 @@ pub type Story {
     }
   }
   // A receipt stands for just one screen: a view that changes gets one that's never been given.
-  claim every _, view in @views { view.last_answer.receipt < @next_serial }
+  claim every _, view in @views { view.last_call.answer.receipt < @next_serial }
   claim every method {
     every reader, view in @views {
-      @is_new_receipt(view.last_answer.receipt, old self)
+      @is_new_receipt(view.last_call.answer.receipt, old self)
         or ((old @views).get(reader) is some(before)
-          and view.last_answer.receipt == before.last_answer.receipt
+          and view.last_call.answer.receipt == before.last_call.answer.receipt
           and view.screen.is_same_as(before.screen))
     }
   }
@@ -104,43 +102,9 @@ pub type Story {
     }
   }
 
-// Whether `rows` keeps the rules, as a page of the replies to `top` for a reader who had the nodes
-// in `earlier`, and who may be going to a target.
-spec fn Story.is_good_page(
-  self,
-  rows: [Row],
-  top: Node,
-  target: Node?,
-  reader: ReaderId,
-  earlier: Set<Node>,
-  budget: Budget,
-) -> Bool {
-  @views.get(reader) is some(view)
-    and view.screen.gained_just(rows, earlier, @tree)
-    and is_outline(rows, top, view.screen.markers, @tree)
-    and view.screen.keeps_budget(rows, top, target, budget, @tree)
-    and (view.screen.falls_short_of(target)
-      or view.screen.spends_budget(rows, top, target, earlier, budget, @tree))
-    and (if target is some(node) {
-      goes_toward(@tree, view.screen.shown, earlier, top, node, budget)
-    })
-    and view.screen.hides_once(@tree)
-    // A page makes progress, since it's never just a marker.
-    and (rows.is_empty() or rows.any(row => row.content is not :marker(_)))
-    and every row in rows {
-      row.respects_removals(@tree) and view.screen.backs_marker(row, @tree)
-    }
-}
-
 // Whether comment `id` is in full on the screen of a reader who has applied every list of removals.
 spec fn Story.shows_in_full(self, reader: ReaderId, id: CommentId) -> Bool {
-  @views.get(reader) is some(view)
-    and @tree.find(id) is some(node)
-    and view.screen.has_in_full(node)
-}
-
-spec fn Story.is_removed(self, id: CommentId) -> Bool {
-  @tree.find(id) is some(node) and not @tree.readable[node]
+  @views.get(reader) is some(view) and view.screen.shows_in_full(id, @tree)
 }
 
 // Whether the reader has a new view whose only page is `rows`.
@@ -160,47 +124,23 @@ spec fn Story.starts_view(self, rows: [Row], reader: ReaderId, first_marker: Mar
     and every id, _ in view.screen.markers { id >= first_marker }
 }
 
-// Whether the marker `used` is gone, the reader's others are as they were in `before`, and the new
-// ones are just those in `rows`.
-spec fn Story.replaces_marker(
+// Whether `answer` is a right one to open the story with, as it was in `before`.
+spec fn Story.is_opening(
   self,
-  rows: [Row],
-  used: MarkerId?,
+  answer: Answer,
   reader: ReaderId,
+  target: Node?,
+  budget: Budget,
   before: Story,
 ) -> Bool {
-  @views.get(reader) is some(view)
-    and before.views.get(reader) is some(earlier)
-    and view.screen.sent_new_markers(rows, before.next_serial)
-    and every id: MarkerId {
-      if used == id {
-        not view.screen.markers.has(id)
-      } else if id < before.next_serial {
-        view.screen.markers.get(id) == earlier.screen.markers.get(id) and every node: Node {
-          view.screen.hides(id, node, @tree) == earlier.screen.hides(id, node, @tree)
-        }
-      }
-    }
-}
-
-// Whether `removed` is the right list to send with `rows`, to the reader as they were in `before`.
-spec fn Story.lists_removals(
-  self,
-  rows: [Row],
-  removed: [CommentId],
-  reader: ReaderId,
-  before: Story,
-) -> Bool {
-  // The list has just the removed comments that the reader had in full, once each and in order.
-  @tree.has_in_order(removed) and every id: CommentId {
-    removed.has(id) == (before.shows_in_full(reader, id) and @is_removed(id))
-      // What the reader has in full is what they were sent in full, less what they were told of.
-      and @shows_in_full(reader, id)
-        == (rows.any(row => row.content == :comment(id))
-          or (before.shows_in_full(reader, id) and not removed.has(id)))
-      // No removed comment is left in full on their screen.
-      and not (@shows_in_full(reader, id) and @is_removed(id))
-  }
+  view = @views.get(reader) else return false
+  is_reached = target is some(node) and view.screen.has_in_full(node)
+  answer == Answer { receipt: answer.receipt, rows: answer.rows, is_reached, started_view: true }
+    and view.screen.is_good_page(answer.rows, root, target, Set.of([root]), budget, @tree)
+    and @starts_view(answer.rows, reader, before.next_serial)
+    and @keeps_answer(reader, answer, target, none)
+    and @is_new_receipt(answer.receipt, before)
+    and @is_most_recent(reader)
 }
 
 // Whether `answer` is the one to resend to the reader, from a call that may have had a target and
@@ -209,13 +149,10 @@ spec fn Story.keeps_answer(
   self,
   reader: ReaderId,
   answer: Answer,
-  target: CommentId?,
-  receipt: Receipt?,
+  target: Node?,
+  receipt_passed: Receipt?,
 ) -> Bool {
-  @views.get(reader) is some(view)
-    and view.last_answer == answer
-    and view.receipt_passed == receipt
-    and view.last_target == if target is some(id) { @tree.find(id) } else { none }
+  @views.get(reader) is some(view) and view.last_call == Call { answer, target, receipt_passed }
 }
 
 // Whether `receipt` is higher than any that `before` had given, and lower than any that's to come.
@@ -341,33 +278,11 @@ export fn Story.open(edit self, reader: ReaderId, budget: Budget) -> Answer fail
   claim terminates
   claim if budget.rows < 3 or budget.branch_rows < 2 { fails :budget_too_small } else { succeeds }
   claim if fails { identical(self, old self) }
-  claim if succeeds {
-    @is_good_page(result.rows, root, none, reader, Set.of([root]), budget)
-  }
-
-  claim if succeeds { @starts_view(result.rows, reader, old @next_serial) }
-  claim if succeeds {
-    result == Answer { receipt: result.receipt, rows: result.rows, started_view: true }
-      and @keeps_answer(reader, result, none, none)
-  }
-
-  claim if succeeds { @is_new_receipt(result.receipt, old self) }
-  claim if succeeds { @is_most_recent(reader) }
+  claim if succeeds { @is_opening(result, reader, none, budget, old self) }
   claim @changed_only(reader, old self)
 
   if not budget.is_usable() { fail :budget_too_small }
-
-  var view = View.new()
-  proof view.screen.blank_hides_all(@tree)
-  view.mark_used_at(@next_serial)
-  rows = view.screen.show_replies(@tree, @ranking, root, none, budget, edit @next_serial)
-  view.screen.shrink_to_fit()
-  proof view.screen.comments_are_readable_gains(rows, Set.of([root]), @tree)
-  answer = Answer { receipt: view.last_used, rows, started_view: true }
-  view.keep_answer(answer)
-  proof view.page_ends_view(root, Set.of([root]), old @next_serial, @tree)
-  @views[reader] = view
-  answer
+  @start_view(reader, none, budget)
 }
 
 // Starts a new view as `open` does, with a first page that goes to `target` or as near as fits.
@@ -379,7 +294,7 @@ export fn Story.open_at(edit self, reader: ReaderId, target: CommentId, budget: 
     fails :budget_too_small
   } else if @tree.find(target) is none {
     fails :unknown_comment
-  } else if @is_removed(target) {
+  } else if @tree.is_removed(target) {
     fails :removed_comment
   } else {
     succeeds
@@ -387,42 +302,21 @@ export fn Story.open_at(edit self, reader: ReaderId, target: CommentId, budget: 
 
   claim if fails { identical(self, old self) }
   claim if succeeds {
-    @is_good_page(result.rows, root, @tree.find(target), reader, Set.of([root]), budget)
+    @is_opening(result, reader, @tree.find(target), budget, old self)
   }
 
-  claim if succeeds { @starts_view(result.rows, reader, old @next_serial) }
-  claim if succeeds { result.is_reached == @shows_in_full(reader, target) }
-  claim if succeeds {
-    result == Answer {
-      receipt: result.receipt,
-      rows: result.rows,
-      is_reached: result.is_reached,
-      started_view: true,
-    } and @keeps_answer(reader, result, target, none)
-  }
-
-  claim if succeeds { @is_new_receipt(result.receipt, old self) }
-  claim if succeeds { @is_most_recent(reader) }
   claim @changed_only(reader, old self)
 
   if not budget.is_usable() { fail :budget_too_small }
-  node = @find_target(target)
+  @start_view(reader, @find_target(target), budget)
+}
 
-  var view = View.new()
-  proof view.screen.blank_hides_all(@tree)
-  view.mark_used_at(@next_serial)
-  rows = view.screen.show_replies(@tree, @ranking, root, node, budget, edit @next_serial)
-  view.screen.shrink_to_fit()
-  proof view.screen.comments_are_readable_gains(rows, Set.of([root]), @tree)
-  answer = Answer {
-    receipt: view.last_used,
-    rows,
-    is_reached: view.screen.shown.has(node),
-    started_view: true,
-  }
+fn Story.start_view(edit self, reader: ReaderId, target: Node?, budget: Budget) -> Answer {
+  proved require budget.is_usable() and if target is some(node) { @tree.readable.get(node) == true }
+  claim @is_opening(result, reader, target, budget, old self) and @changed_only(reader, old self)
 
-  view.keep_answer(answer, target: node)
-  proof view.page_ends_view(root, Set.of([root]), old @next_serial, @tree)
+  view = View.open(@tree, @ranking, target, budget, edit @next_serial)
+  answer = copy view.last_call.answer
   @views[reader] = view
   answer
 }
@@ -445,58 +339,32 @@ export fn Story.expand(
     fails :budget_too_small
   } else if not is_live {
     fails :stale_marker
-  } else if receipt != before.last_answer.receipt {
+  } else if receipt != before.last_call.answer.receipt {
     fails :out_of_step
   } else {
     succeeds
   }
 
   claim if fails { identical(self, old self) }
-  claim if succeeds {
-    @is_good_page(
-      result.rows,
-      before.screen.markers[marker],
-      none,
-      reader,
-      before.screen.shown,
-      budget,
-    )
-  }
 
-  // The readable comments that are on the page or behind its markers are just those that were
-  // behind this marker. Its placeholders come from there too.
+  // The page is made of just what was behind this marker, and goes in its place.
   claim if succeeds {
-    every node: Node {
-      @views[reader].screen.was_offered(node, before.screen.shown, old @next_serial, @tree)
-        == before.screen.hides(marker, node, @tree)
-    }
+    screen = @views[reader].screen
+    under = before.screen.markers[marker]
+    screen.is_good_page(result.rows, under, none, before.screen.shown, budget, @tree)
+      and screen.drew_on(under, before.screen.shown, old @next_serial, @tree)
+      and under == (if result.parent is some(id) { @tree.find(id) } else { root })
+      and screen.replaces_marker(result.rows, marker, before.screen, old @next_serial, @tree)
+      and screen.lists_removals(result.rows, result.removed, before.screen, @tree)
   }
 
   claim if succeeds {
-    every node in @views[reader].screen.shown {
-      before.screen.shown.has(node)
-        or is_in_hidden_reply(
-          @tree,
-          before.screen.shown.keys(),
-          node,
-          before.screen.markers[marker],
-        )
-    }
-  }
-
-  claim if succeeds {
-    @lists_removals(result.rows, result.removed, reader, old self)
-  }
-
-  claim if succeeds {
-    before.screen.markers[marker] == (if result.parent is some(id) { @tree.find(id) } else { root })
-      and result.used_marker == marker
+    result.used_marker == marker
       and not result.is_reached
       and not result.started_view
       and @keeps_answer(reader, result, none, receipt)
   }
 
-  claim if succeeds { @replaces_marker(result.rows, marker, reader, old self) }
   claim if succeeds { @is_new_receipt(result.receipt, old self) }
   claim if succeeds { @is_most_recent(reader) }
   claim @changed_only(reader, old self)
@@ -507,16 +375,9 @@ export fn Story.expand(
   top = view.screen.markers.get(marker) else fail :stale_marker
   if not view.is_in_step(receipt) { fail :out_of_step }
 
-  view.screen.drop_marker(marker)
-  removed = view.screen.take_removals(@tree)
-  view.mark_used_at(@next_serial)
-  rows = view.screen.show_replies(@tree, @ranking, top, none, budget, edit @next_serial)
-  proof view.screen.comments_are_readable_gains(rows, before.screen.shown, @tree)
-  parent = @tree.id_unless_root(top)
-  answer = Answer { receipt: view.last_used, rows, parent, used_marker: marker, removed }
-  view.keep_answer(answer, receipt_passed: receipt)
-  proof view.page_ends_view(top, before.screen.shown, old @next_serial, @tree)
-  view.last_answer
+  request = Request { budget, top, used_marker: marker, receipt_passed: receipt }
+  view.add_page(@tree, @ranking, request, edit @next_serial)
+  view.last_call.answer
 }
 
 // Adds a page to the reader's view that goes to `target`, or as near as fits. It's under the
@@ -539,11 +400,11 @@ export fn Story.reveal(
     fails :budget_too_small
   } else if @tree.find(target) is none {
     fails :unknown_comment
-  } else if @is_removed(target) {
+  } else if @tree.is_removed(target) {
     fails :removed_comment
   } else if not (old @views).has(reader) {
     fails :no_view
-  } else if receipt != before.last_answer.receipt {
+  } else if receipt != before.last_call.answer.receipt {
     fails :out_of_step
   } else {
     succeeds
@@ -559,40 +420,26 @@ export fn Story.reveal(
   }
 
   // The page goes under the nearest ancestor that the reader has, in place of any marker there.
+  // It's made of just what they lacked there, whether or not a marker stood for that.
   claim if succeeds and not had_target {
-    @is_good_page(result.rows, nearest, @tree.find(target), reader, before.screen.shown, budget)
+    screen = @views[reader].screen
+    earlier = before.screen.shown
+    screen.is_good_page(result.rows, nearest, @tree.find(target), earlier, budget, @tree)
+      and screen.drew_on(nearest, earlier, old @next_serial, @tree)
       and nearest == (if result.parent is some(id) { @tree.find(id) } else { root })
       and every id: MarkerId {
         (result.used_marker == id) == (before.screen.markers.get(id) == nearest)
       }
   }
 
-  // The readable comments that are on the page or behind its markers are just those that the reader
-  // lacked there, whether or not a marker stood for them. Its placeholders come from there too.
-  claim if succeeds and not had_target {
-    every node: Node {
-      @views[reader].screen.was_offered(node, before.screen.shown, old @next_serial, @tree)
-        == is_behind(@tree, before.screen.shown.keys(), node, nearest)
-    }
+  claim if succeeds {
+    screen = @views[reader].screen
+    screen.replaces_marker(result.rows, result.used_marker, before.screen, old @next_serial, @tree)
+      and screen.lists_removals(result.rows, result.removed, before.screen, @tree)
   }
 
   claim if succeeds {
-    every node in @views[reader].screen.shown {
-      before.screen.shown.has(node)
-        or is_in_hidden_reply(@tree, before.screen.shown.keys(), node, nearest)
-    }
-  }
-
-  claim if succeeds {
-    @lists_removals(result.rows, result.removed, reader, old self)
-  }
-
-  claim if succeeds {
-    @replaces_marker(result.rows, result.used_marker, reader, old self)
-  }
-
-  claim if succeeds {
-    not result.started_view and @keeps_answer(reader, result, target, receipt)
+    not result.started_view and @keeps_answer(reader, result, @tree.find(target), receipt)
   }
 
   claim if succeeds { @is_new_receipt(result.receipt, old self) }
@@ -605,26 +452,17 @@ export fn Story.reveal(
   edit view = @views.get(reader) else fail :no_view
   if not view.is_in_step(receipt) { fail :out_of_step }
 
-  removed = view.screen.take_removals(@tree)
   if view.screen.shown.has(node) {
-    view.mark_used(edit @next_serial)
-    answer = Answer { receipt: view.last_used, removed, is_reached: true }
-    view.keep_answer(answer, target: node, receipt_passed: receipt)
-    return view.last_answer
+    view.confirm(@tree, receipt, node, edit @next_serial)
+    return view.last_call.answer
   }
 
   top = view.screen.nearest_to(@tree, node)
   proof hidden_under_nearest(@tree, view.screen.shown, node, top)
-  used_marker = view.screen.take_marker_under(top)
-  view.mark_used_at(@next_serial)
-  rows = view.screen.show_replies(@tree, @ranking, top, node, budget, edit @next_serial)
-  proof view.screen.comments_are_readable_gains(rows, before.screen.shown, @tree)
-  parent = @tree.id_unless_root(top)
-  is_reached = view.screen.shown.has(node)
-  answer = Answer { receipt: view.last_used, rows, parent, used_marker, removed, is_reached }
-  view.keep_answer(answer, target: node, receipt_passed: receipt)
-  proof view.page_ends_view(top, before.screen.shown, old @next_serial, @tree)
-  view.last_answer
+  used_marker = view.screen.marker_under(top)
+  request = Request { budget, top, used_marker, target: node, receipt_passed: receipt }
+  view.add_page(@tree, @ranking, request, edit @next_serial)
+  view.last_call.answer
 }
 
 fn Story.find_target(self, target: CommentId) -> Node fails Problem {
@@ -638,13 +476,14 @@ fn Story.find_target(self, target: CommentId) -> Node fails Problem {
 // and joins the list if it's on an earlier page. A blank screen has no receipt.
 export fn Story.resend(edit self, reader: ReaderId, receipt: Receipt?) -> Answer fails Problem {
   spec before = (old @views)[reader]
-  spec lost = before.last_answer
+  spec lost = before.last_call.answer
 
   claim never panics except [out_of_serials]
   claim terminates
   claim if not (old @views).has(reader) {
     fails :no_view
-  } else if lost.started_view or (receipt is not none and receipt == before.receipt_passed) {
+  } else if lost.started_view
+      or (receipt is not none and receipt == before.last_call.receipt_passed) {
     succeeds
   } else {
     fails :out_of_step
@@ -657,7 +496,7 @@ export fn Story.resend(edit self, reader: ReaderId, receipt: Receipt?) -> Answer
       and result.used_marker == lost.used_marker
       and result.started_view == lost.started_view
       and result.is_reached
-        == (before.last_target is some(node) and @views[reader].screen.has_in_full(node))
+        == (before.last_call.target is some(node) and @views[reader].screen.has_in_full(node))
   }
 
   // The list only gains the removals from earlier pages that the reader hasn't been told of.
@@ -666,7 +505,7 @@ export fn Story.resend(edit self, reader: ReaderId, receipt: Receipt?) -> Answer
       result.removed.has(id)
         == (lost.removed.has(id)
           or ((old self).shows_in_full(reader, id)
-            and @is_removed(id)
+            and @tree.is_removed(id)
             and not lost.rows.any(row => row.is_for(id))))
     }
   }
@@ -675,16 +514,14 @@ export fn Story.resend(edit self, reader: ReaderId, receipt: Receipt?) -> Answer
   claim if succeeds {
     (every row in result.rows {
       row.respects_removals(@tree) and @views[reader].screen.backs_marker(row, @tree)
-    }) and every id: CommentId { not (@shows_in_full(reader, id) and @is_removed(id)) }
+    }) and every id: CommentId { not (@shows_in_full(reader, id) and @tree.is_removed(id)) }
   }
 
   // They can go on from this answer, or lose it too.
   claim if succeeds {
     @views[reader].lacks_just_dropped_rows(before, @tree)
       and @views[reader].reaches_the_same(before, @tree)
-      and @views[reader].last_answer == result
-      and @views[reader].last_target == before.last_target
-      and @views[reader].receipt_passed == before.receipt_passed
+      and @views[reader].last_call == Call { ..before.last_call, answer: result }
   }
 
   claim if succeeds {
@@ -701,9 +538,9 @@ export fn Story.resend(edit self, reader: ReaderId, receipt: Receipt?) -> Answer
   edit view = @views.get(reader) else fail :no_view
   if not view.can_resend_to(receipt) { fail :out_of_step }
 
-  view.mark_used(edit @next_serial)
-  view.update_answer(@tree, new_receipt: view.last_used)
-  view.last_answer
+  new_receipt = view.mark_used(edit @next_serial)
+  view.update_answer(@tree, new_receipt)
+  view.last_call.answer
 }
 
 // Drops a reader's view, if they have one. Its markers become stale.

@@ -46,15 +46,15 @@ fn branching_story() -> Story {
 
 // These three make a call with the receipt that it needs, if the reader has a view.
 fn Story.expand_in_step(edit self, reader: ReaderId, marker: MarkerId, budget: Budget) -> Answer {
-  @expand(reader, @views.get(reader)?.last_answer.receipt else -1, marker, budget)
+  @expand(reader, @views.get(reader)?.last_call.answer.receipt else -1, marker, budget)
 }
 
 fn Story.reveal_in_step(edit self, reader: ReaderId, target: CommentId, budget: Budget) -> Answer {
-  @reveal(reader, @views.get(reader)?.last_answer.receipt else -1, target, budget)
+  @reveal(reader, @views.get(reader)?.last_call.answer.receipt else -1, target, budget)
 }
 
 fn Story.resend_in_step(edit self, reader: ReaderId) -> Answer {
-  @resend(reader, @views.get(reader)?.receipt_passed)
+  @resend(reader, @views.get(reader)?.last_call.receipt_passed)
 }
 
 fn last_marker(rows: [Row]) -> MarkerId {

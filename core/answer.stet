@@ -22,6 +22,15 @@ pub data Answer {
   started_view: Bool = false,
 }
 
+// An opening, an expansion or a reveal that succeeded, with all that it takes to resend its answer.
+pub data Call {
+  answer: Answer,
+  // The comment that it went toward, if any.
+  target: Node?,
+  // An opening has none.
+  receipt_passed: Receipt?,
+}
+
 // Whether this has the rows and the list of `other`, apart from its markers' counts.
 pub fn Answer.repeats(self, other: Answer) -> Bool {
   claim never panics
@@ -47,11 +56,15 @@ pub spec fn Answer.has_node(self, node: Node, tree: Tree) -> Bool {
 
 pub spec fn Answer.has_marker(self, id: MarkerId) -> Bool { @rows.any(row => row.is_marker(id)) }
 
-// Whether the view has all that its last answer sent, and nothing under those rows but each other.
 pub spec fn View.ends_with_its_answer(self, tree: Tree) -> Bool {
+  @last_call.answer.ends(@screen, tree)
+}
+
+// Whether `screen` has all that this answer sent, and nothing under those rows but each other.
+spec fn Answer.ends(self, screen: Screen, tree: Tree) -> Bool {
   opaque
 
-  @has_last_rows(tree) and @has_only_last_rows_below(tree) and @has_last_list(tree)
+  @has_rows_on(screen, tree) and @has_no_others_below(screen, tree) and @has_list_on(screen, tree)
 }
 
 // What a row that this view was sent would have to say now, or none if it couldn't be sent.
@@ -81,13 +94,13 @@ pub spec fn View.row_now(self, row: Row, tree: Tree) -> Row? {
 pub spec fn View.lacks_just_dropped_rows(self, before: View, tree: Tree) -> Bool {
   (every node: Node {
     @screen.shown.has(node)
-      == (@last_answer.has_node(node, tree)
-        or (before.screen.shown.has(node) and not before.last_answer.has_node(node, tree)))
+      == (@last_call.answer.has_node(node, tree)
+        or (before.screen.shown.has(node) and not before.last_call.answer.has_node(node, tree)))
   })
     and every id: MarkerId {
       @screen.markers.has(id)
-        == (@last_answer.has_marker(id)
-          or (before.screen.markers.has(id) and not before.last_answer.has_marker(id)))
+        == (@last_call.answer.has_marker(id)
+          or (before.screen.markers.has(id) and not before.last_call.answer.has_marker(id)))
     }
 }
 
@@ -103,30 +116,19 @@ pub spec fn View.reaches_the_same(self, before: View, tree: Tree) -> Bool {
   }
 }
 
-pub fn View.keep_answer(
-  edit self,
-  take answer: Answer,
-  target: Node? = none,
-  receipt_passed: Receipt? = none,
-) {
-  @last_answer = answer
-  @last_target = target
-  @receipt_passed = receipt_passed
-}
-
 // Whether a screen that holds `receipt` has just what this view has.
-pub fn View.is_in_step(self, receipt: Receipt) -> Bool { receipt == @last_answer.receipt }
+pub fn View.is_in_step(self, receipt: Receipt) -> Bool { receipt == @last_call.answer.receipt }
 
 // Whether the last answer would bring a screen that holds `receipt` into step.
 pub fn View.can_resend_to(self, receipt: Receipt?) -> Bool {
-  @last_answer.started_view or (receipt is some(held) and @receipt_passed == held)
+  @last_call.answer.started_view or (receipt is some(held) and @last_call.receipt_passed == held)
 }
 
 // Makes the last answer true of the story as it is now, without choosing its page again. The view
 // changes to match, as if the reader had been sent this one in the first place. If more than
 // counts has changed, it gets `new_receipt`, since a screen with the earlier one no longer matches.
 pub fn View.update_answer(edit self, tree: Tree, new_receipt: Receipt) {
-  spec lost = old @last_answer
+  spec lost = old @last_call.answer
 
   proved require @screen.is_sound(tree)
     and @screen.has_true_placeholders(tree)
@@ -135,25 +137,27 @@ pub fn View.update_answer(edit self, tree: Tree, new_receipt: Receipt) {
   claim @screen.is_sound(tree)
     and @screen.has_true_placeholders(tree)
     and @ends_with_its_answer(tree)
-  claim @last_used == old @last_used and @last_target == old @last_target
-  claim @receipt_passed == old @receipt_passed
+  claim @last_used == old @last_used
+    and @last_call == Call { ..old @last_call, answer: @last_call.answer }
   claim every id, top in @screen.markers { (old @screen.markers).get(id) == top }
   claim @lacks_just_dropped_rows(old self, tree) and @reaches_the_same(old self, tree)
   claim every node in @screen.shown { @screen.has_in_full(node) == tree.readable[node] }
-  claim @last_answer.rows == lost.rows.filter_map(row => (old self).row_now(row, tree))
-  claim every row in @last_answer.rows {
+  claim @last_call.answer.rows == lost.rows.filter_map(row => (old self).row_now(row, tree))
+  claim every row in @last_call.answer.rows {
     row.respects_removals(tree) and @screen.backs_marker(row, tree)
   }
 
-  claim @last_answer.parent == lost.parent
-    and @last_answer.used_marker == lost.used_marker
-    and @last_answer.started_view == lost.started_view
-  claim @last_answer.is_reached == (@last_target is some(node) and @screen.has_in_full(node))
-  claim @last_answer.receipt == if @last_answer.repeats(lost) { lost.receipt } else { new_receipt }
-  claim if @last_answer.repeats(lost) { @screen.is_same_as(old @screen) }
-  claim tree.has_in_order(@last_answer.removed)
+  claim @last_call.answer.parent == lost.parent
+    and @last_call.answer.used_marker == lost.used_marker
+    and @last_call.answer.started_view == lost.started_view
+  claim @last_call.answer.is_reached
+    == (@last_call.target is some(node) and @screen.has_in_full(node))
+  claim @last_call.answer.receipt
+    == if @last_call.answer.repeats(lost) { lost.receipt } else { new_receipt }
+  claim if @last_call.answer.repeats(lost) { @screen.is_same_as(old @screen) }
+  claim tree.has_in_order(@last_call.answer.removed)
   claim every id: CommentId {
-    @last_answer.removed.has(id)
+    @last_call.answer.removed.has(id)
       == (lost.removed.has(id)
         or (tree.find(id) is some(node)
           and (old @screen).has_in_full(node)
@@ -161,14 +165,14 @@ pub fn View.update_answer(edit self, tree: Tree, new_receipt: Receipt) {
           and not lost.has_node(node, tree)))
   }
 
-  earlier = @last_answer
+  earlier = @last_call.answer
   @update_rows(tree)
   proof @rows_after_update(old self, tree)
   proof @view_after_update(old self, tree)
   @list_new_removals(tree)
-  @last_answer.is_reached =
-    @last_target is some(node) and @screen.shown.has(node) and tree.is_readable(node)
-  if not @last_answer.repeats(earlier) { @last_answer.receipt = new_receipt }
+  @last_call.answer.is_reached =
+    @last_call.target is some(node) and @screen.shown.has(node) and tree.is_readable(node)
+  if not @last_call.answer.repeats(earlier) { @last_call.answer.receipt = new_receipt }
 }
 
 // Updates the last answer's rows, and takes those that are left out from the view too.
@@ -179,33 +183,35 @@ fn View.update_rows(edit self, tree: Tree) {
   claim never panics
   claim @has_updated_rows(old self, tree)
 
-  nodes = Set.of(@last_answer.rows.filter_map(row => node_of(row, tree)))
+  nodes = Set.of(@last_call.answer.rows.filter_map(row => node_of(row, tree)))
   counts = @recount_markers(nodes, tree)
   var rows = List<Row>()
-  rows.reserve(@last_answer.rows.size)
-  for at, row in @last_answer.rows {
-    invariant rows == @last_answer.rows[..at].filter_map(done => @row_now(done, tree))
+  rows.reserve(@last_call.answer.rows.size)
+  for at, row in @last_call.answer.rows {
+    invariant rows == @last_call.answer.rows[..at].filter_map(done => @row_now(done, tree))
 
     if @updated(row, counts, tree) is some(kept) { rows.push(kept) }
   }
 
   @screen.drop_empty_markers(counts)
   @screen.take_back_removed(nodes, tree)
-  @last_answer.rows = rows
+  @last_call.answer.rows = rows
 }
 
 // Counts what's now behind each marker of the last page, which has these nodes.
 fn View.recount_markers(self, nodes: Set<Node>, tree: Tree) -> Map<MarkerId, Int> {
-  proved require @screen.is_sound(tree) and @has_last_rows(tree) and @has_only_last_rows_below(tree)
-  proved require every node: Node { nodes.has(node) == @last_answer.has_node(node, tree) }
+  proved require @screen.is_sound(tree)
+    and @last_call.answer.has_rows_on(@screen, tree)
+    and @last_call.answer.has_no_others_below(@screen, tree)
+  proved require every node: Node { nodes.has(node) == @last_call.answer.has_node(node, tree) }
   claim never panics
   claim @has_counts(result, tree)
 
   on_page = count_hidden_under_each(tree, nodes)
   var counts = Map<MarkerId, Int>()
-  for at, row in @last_answer.rows {
+  for at, row in @last_call.answer.rows {
     invariant every id: MarkerId {
-      counts.has(id) == @last_answer.rows[..at].any(done => done.is_marker(id))
+      counts.has(id) == @last_call.answer.rows[..at].any(done => done.is_marker(id))
     }
 
     invariant every id, hidden in counts {
@@ -234,7 +240,7 @@ fn View.list_new_removals(edit self, tree: Tree) {
     and @screen.has_true_placeholders(tree)
     and @ends_with_its_answer(tree)
   proved require every node in @screen.shown {
-    if @last_answer.has_node(node, tree) { @screen.has_in_full(node) == tree.readable[node] }
+    if @last_call.answer.has_node(node, tree) { @screen.has_in_full(node) == tree.readable[node] }
   }
 
   claim never panics
@@ -244,14 +250,17 @@ fn View.list_new_removals(edit self, tree: Tree) {
   claim identical(self, View {
     ..old self,
     screen: @screen,
-    last_answer: Answer { ..old @last_answer, removed: @last_answer.removed },
+    last_call: Call {
+      ..old @last_call,
+      answer: Answer { ..old @last_call.answer, removed: @last_call.answer.removed },
+    },
   })
 
   claim every node in @screen.shown { @screen.has_in_full(node) == tree.readable[node] }
-  claim tree.has_in_order(@last_answer.removed)
+  claim tree.has_in_order(@last_call.answer.removed)
   claim every id: CommentId {
-    @last_answer.removed.has(id)
-      == ((old @last_answer).removed.has(id)
+    @last_call.answer.removed.has(id)
+      == ((old @last_call.answer).removed.has(id)
         or (tree.find(id) is some(node)
           and (old @screen).has_in_full(node)
           and not tree.readable[node]))
@@ -260,13 +269,15 @@ fn View.list_new_removals(edit self, tree: Tree) {
   removed = @screen.take_removals(tree)
   if removed.is_empty() { return }
 
-  @last_answer.removed.append(removed)
-  @last_answer.removed.sort_by_int(id => tree.node(id))
+  @last_call.answer.removed.append(removed)
+  @last_call.answer.removed.sort_by_int(id => tree.node(id))
 }
 
 // Returns none if the row no longer stands for anything readable.
 fn View.updated(self, row: Row, counts: Map<MarkerId, Int>, tree: Tree) -> Row? {
-  proved require @has_last_rows(tree) and @last_answer.rows.has(row) and @has_counts(counts, tree)
+  proved require @last_call.answer.has_rows_on(@screen, tree)
+    and @last_call.answer.rows.has(row)
+    and @has_counts(counts, tree)
   claim never panics
   claim result == @row_now(row, tree)
 

@@ -53,6 +53,28 @@ pub spec fn Screen.is_same_as(self, other: Screen) -> Bool {
   }) and every id: MarkerId { @markers.get(id) == other.markers.get(id) }
 }
 
+// Whether `rows` keeps the rules, as a page of the replies to `top` for a reader who had the nodes
+// in `earlier`, and who may be going to a target.
+pub spec fn Screen.is_good_page(
+  self,
+  rows: [Row],
+  top: Node,
+  target: Node?,
+  earlier: Set<Node>,
+  budget: Budget,
+  tree: Tree,
+) -> Bool {
+  @gained_just(rows, earlier, tree)
+    and is_outline(rows, top, @markers, tree)
+    and @keeps_budget(rows, top, target, budget, tree)
+    and (@falls_short_of(target) or @spends_budget(rows, top, target, earlier, budget, tree))
+    and (if target is some(node) { goes_toward(tree, @shown, earlier, top, node, budget) })
+    and @hides_once(tree)
+    // A page makes progress, since it's never just a marker.
+    and (rows.is_empty() or rows.any(row => row.content is not :marker(_)))
+    and every row in rows { row.respects_removals(tree) and @backs_marker(row, tree) }
+}
+
 // Whether this screen has all of `earlier`, and `rows` has one row for each comment that it has
 // gained since, and no row for any other.
 pub spec fn Screen.gained_just(self, rows: [Row], earlier: Set<Node>, tree: Tree) -> Bool {
@@ -156,6 +178,67 @@ pub spec fn Screen.was_offered(
     or any id, _ in @markers { id >= first_new and @hides(id, node, tree) }
 }
 
+// Whether the readable comments that are new on this screen or behind its new markers are just
+// those that were hidden under `top`. Its new placeholders come from there too.
+pub spec fn Screen.drew_on(
+  self,
+  top: Node,
+  earlier: Set<Node>,
+  first_new: MarkerId,
+  tree: Tree,
+) -> Bool {
+  (every node: Node {
+    @was_offered(node, earlier, first_new, tree) == is_behind(tree, earlier.keys(), node, top)
+  })
+    and every node in @shown {
+      earlier.has(node) or is_in_hidden_reply(tree, earlier.keys(), node, top)
+    }
+}
+
+// Whether the marker `used` is gone, the others are as they were in `before`, and the new ones are
+// just those in `rows`.
+pub spec fn Screen.replaces_marker(
+  self,
+  rows: [Row],
+  used: MarkerId?,
+  before: Screen,
+  first_new: MarkerId,
+  tree: Tree,
+) -> Bool {
+  @sent_new_markers(rows, first_new) and every id: MarkerId {
+    if used == id {
+      not @markers.has(id)
+    } else if id < first_new {
+      @markers.get(id) == before.markers.get(id)
+        and every node: Node { @hides(id, node, tree) == before.hides(id, node, tree) }
+    }
+  }
+}
+
+pub spec fn Screen.shows_in_full(self, id: CommentId, tree: Tree) -> Bool {
+  tree.find(id) is some(node) and @has_in_full(node)
+}
+
+// Whether `removed` is the right list to send with `rows`, to a reader who had `before`.
+pub spec fn Screen.lists_removals(
+  self,
+  rows: [Row],
+  removed: [CommentId],
+  before: Screen,
+  tree: Tree,
+) -> Bool {
+  // The list has just the removed comments that the reader had in full, once each and in order.
+  tree.has_in_order(removed) and every id: CommentId {
+    removed.has(id) == (before.shows_in_full(id, tree) and tree.is_removed(id))
+      // What the reader has in full is what they were sent in full, less what they were told of.
+      and @shows_in_full(id, tree)
+        == (rows.any(row => row.content == :comment(id))
+          or (before.shows_in_full(id, tree) and not removed.has(id)))
+      // No removed comment is left in full on their screen.
+      and not (@shows_in_full(id, tree) and tree.is_removed(id))
+  }
+}
+
 pub fn Screen.new() -> Screen {
   Screen { shown: Set.of([root]), placeholders: Set(), markers: Map() }
 }
@@ -180,21 +263,16 @@ pub fn Screen.drop_empty_markers(edit self, counts: Map<MarkerId, Int>) {
   }
 }
 
-// Uses up the marker that's under `node`, and returns it if there was one.
-pub fn Screen.take_marker_under(edit self, node: Node) -> MarkerId? {
-  claim identical(self, Screen { ..old self, markers: @markers })
-  claim match result {
-    some(id) => (old @markers).get(id) == node
-    none => every _, top in @markers { top != node }
-  }
-
+pub fn Screen.marker_under(self, node: Node) -> MarkerId? {
   claim every id: MarkerId {
-    @markers.get(id) == if result == id { none } else { (old @markers).get(id) }
+    if result == id { @markers.get(id) == node }
   }
 
-  marker = try @markers.filter_map((id, top) => if top == node { some(id) } else { none }).first()
-  @drop_marker(marker)
-  marker
+  claim if result is none {
+    every _, top in @markers { top != node }
+  }
+
+  @markers.filter_map((id, top) => if top == node { some(id) } else { none }).first()
 }
 
 // Returns the nearest of `node` and its ancestors that's shown.
@@ -284,23 +362,8 @@ pub fn Screen.show_replies(
     id >= old next_serial or @markers.get(id) == (old @markers).get(id)
   }
 
-  claim @gained_just(result, old @shown, tree)
-  claim every row in result { row.respects_removals(tree) and @backs_marker(row, tree) }
-  claim @keeps_budget(result, top, target, budget, tree)
-  claim @falls_short_of(target) or @spends_budget(result, top, target, old @shown, budget, tree)
-  claim if target is some(node) { goes_toward(tree, @shown, old @shown, top, node, budget) }
-  claim result.is_empty() or result.any(row => row.content is not :marker(_))
-  claim is_outline(result, top, @markers, tree)
-  claim @hides_once(tree)
-  claim every node in @shown {
-    (old @shown).has(node) or is_in_hidden_reply(tree, (old @shown).keys(), node, top)
-  }
-
-  claim every node: Node {
-    @was_offered(node, old @shown, old next_serial, tree)
-      == is_behind(tree, (old @shown).keys(), node, top)
-  }
-
+  claim @is_good_page(result, top, target, old @shown, budget, tree)
+  claim @drew_on(top, old @shown, old next_serial, tree)
   claim every id, _ in old @markers {
     every node: Node { @hides(id, node, tree) == (old self).hides(id, node, tree) }
   }
@@ -353,6 +416,10 @@ pub fn Screen.show_replies(
   proof page_is_from_its_top(filled, tree)
   proof @page_is_offered(filled, first_marker, tree)
   proof other_markers_are_kept(filled, tree)
+  prove @gained_just(rows, old @shown, tree)
+  prove is_outline(rows, top, @markers, tree)
+  prove @keeps_budget(rows, top, target, budget, tree)
+  prove @falls_short_of(target) or @spends_budget(rows, top, target, old @shown, budget, tree)
   rows
 }
 

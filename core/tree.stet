@@ -58,6 +58,10 @@ pub spec fn Tree.has_in_order(self, ids: [CommentId]) -> Bool {
   }
 }
 
+pub spec fn Tree.is_removed(self, id: CommentId) -> Bool {
+  @find(id) is some(node) and not @readable[node]
+}
+
 pub fn Tree.new() -> Tree {
   Tree { nodes: Map(), ids: [0], parents: [root], levels: [0], readable: [false], counts: [0] }
 }

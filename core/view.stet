@@ -7,35 +7,113 @@ import ./behind {
   is_behind, is_connected, same_behind,
 }
 import ./layout { Content, Marker, MarkerId, Row, is_outline }
+import ./page { Budget }
+import ./ranking { Ranking }
 import ./screen { Screen }
 import ./serial { Serial, take_serials }
 import ./tree { CommentId, Node, Tree, count_within, root }
 
 pub type View {
-  pub screen: Screen,
+  pub readonly screen: Screen,
   // The first serial that its latest use took, so it's higher for a view that was used later.
   pub readonly last_used: Serial,
-  pub readonly last_answer: Answer,
-  // The comment that the last answer went toward, if any.
-  pub readonly last_target: Node?,
-  // The receipt that was passed to the last answer's call. An opening has none.
-  pub readonly receipt_passed: Receipt?,
+  pub readonly last_call: Call,
 }
 
-pub fn View.new() -> View {
-  View {
-    screen: Screen.new(),
-    last_used: 0,
-    last_answer: Answer { receipt: 0 },
-    last_target: none,
-    receipt_passed: none,
+// What a call asks of its page. The defaults are those of an opening.
+pub data Request {
+  budget: Budget,
+  // The node whose hidden replies the page is for, and the marker that's under it, if any.
+  top: Node = root,
+  used_marker: MarkerId? = none,
+  // A readable comment that's in one of those replies.
+  target: Node? = none,
+  receipt_passed: Receipt? = none,
+}
+
+// Starts a view with its first page.
+pub fn View.open(
+  tree: Tree,
+  ranking: Ranking,
+  target: Node?,
+  budget: Budget,
+  edit next_serial: Serial,
+) -> View {
+  proved require budget.is_usable() and ranking.matches(tree)
+  proved require if target is some(node) { tree.readable.get(node) == true }
+
+  last_used = next_serial
+  var screen = Screen.new()
+  proof screen.blank_hides_all(tree)
+  last_call = Request { budget, target }.serve(edit screen, tree, ranking, edit next_serial)
+  screen.shrink_to_fit()
+  View { screen, last_used, last_call }
+}
+
+// Gives the view another page, for an expansion or a reveal.
+pub fn View.add_page(
+  edit self,
+  tree: Tree,
+  ranking: Ranking,
+  request: Request,
+  edit next_serial: Serial,
+) {
+  proved require request.suits(@screen, tree, next_serial) and ranking.matches(tree)
+  claim request.was_served(@last_call, @screen, old @screen, old next_serial, next_serial, tree)
+  claim @last_used == old next_serial
+
+  @last_used = next_serial
+  @last_call = request.serve(edit @screen, tree, ranking, edit next_serial)
+}
+
+// Answers a reveal of a comment that the view already has. That needs no page, but lists removals.
+pub fn View.confirm(
+  edit self,
+  tree: Tree,
+  receipt_passed: Receipt,
+  target: Node,
+  edit next_serial: Serial,
+) {
+  proved require @screen.is_sound(tree)
+
+  receipt = @mark_used(edit next_serial)
+  answer = Answer { receipt, removed: @screen.take_removals(tree), is_reached: true }
+  @last_call = Call { answer, target, receipt_passed }
+}
+
+// Puts the page on `screen`, and returns its answer in the form that a view keeps.
+fn Request.serve(
+  self,
+  edit screen: Screen,
+  tree: Tree,
+  ranking: Ranking,
+  edit next_serial: Serial,
+) -> Call {
+  proved require @suits(screen, tree, next_serial) and ranking.matches(tree)
+  claim @was_served(result, screen, old screen, old next_serial, next_serial, tree)
+
+  // The page takes its serials from here up, so no other answer can have this one.
+  receipt = next_serial
+  if @used_marker is some(marker) { screen.drop_marker(marker) }
+  removed = screen.take_removals(tree)
+  rows = screen.show_replies(tree, ranking, @top, @target, @budget, edit next_serial)
+  proof screen.comments_are_readable_gains(rows, (old screen).shown, tree)
+  answer = Answer {
+    receipt,
+    rows,
+    parent: tree.id_unless_root(@top),
+    used_marker: @used_marker,
+    removed,
+    is_reached: @target is some(node) and screen.shown.has(node),
+    started_view: @receipt_passed is none,
   }
+
+  proof answer.page_ends_screen(screen, @top, (old screen).shown, receipt, tree)
+  Call { answer, target: @target, receipt_passed: @receipt_passed }
 }
 
-// Makes this the most recent view, for a use that's about to take serials from `first` up.
-pub fn View.mark_used_at(edit self, first: Serial) { @last_used = first }
-
-// Makes this the most recent view, for a use that sends no new page.
-pub fn View.mark_used(edit self, edit next_serial: Serial) {
+// Makes this the most recent view, for a use that sends no new page, and returns its serial.
+pub fn View.mark_used(edit self, edit next_serial: Serial) -> Serial {
   @last_used = take_serials(edit next_serial, 1)
+  @last_used
 }
