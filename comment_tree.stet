@@ -8,7 +8,7 @@ import ./core/page { Budget }
 import ./core/ranking { Ranking }
 import ./core/serial { Serial, out_of_serials }
 import ./core/tree { CommentId, Node, Tree, root }
-import ./core/view { Answer, Call, Receipt, Request, View, later_views_are_counted }
+import ./core/view { Answer, Call, Receipt, Request, View, keep_latest }
 
 // The server's own number for a reader, or for a session or a tab. Each has one view of a story.
 pub type ReaderId = Int
@@ -35,12 +35,13 @@ pub type Story {
   tree: Tree,
   ranking: Ranking,
   views: Map<ReaderId, View>,
-  // The most that `views` had before dropping any, since it was last shrunk. It keeps room for
-  // them.
+  // The most that `views` has had since it was last shrunk. A Map keeps room for that many, and
+  // doesn't say how much room it has.
   most_views: Int = 0,
   // The next number for a marker, a receipt or a use of a view.
   next_serial: Serial,
 }
+  claim @views.size <= @most_views
   // No reader has a reply without its ancestors.
   claim every _, view in @views { view.screen.is_sound(@tree) }
   // No reader has a placeholder for a comment that's still readable.
@@ -318,6 +319,7 @@ fn Story.start_view(edit self, reader: ReaderId, target: Node?, budget: Budget) 
   view = View.open(@tree, @ranking, target, budget, edit @next_serial)
   answer = copy view.last_call.answer
   @views[reader] = view
+  @most_views = max(@most_views, @views.size)
   answer
 }
 
@@ -549,7 +551,6 @@ export fn Story.forget(edit self, reader: ReaderId) {
   claim terminates
   claim not @views.has(reader) and @changed_only(reader, old self)
 
-  @most_views = max(@most_views, @views.size)
   _ = @views.swap_remove(reader)
 }
 
@@ -578,22 +579,17 @@ export fn Story.trim_views(edit self, keep: Int) fails Problem {
   // A ranged type would stop the call instead, and the host would lose the story.
   if keep < 0 { fail :negative_count }
 
-  @most_views = max(@most_views, @views.size)
-  if @views.size > keep {
-    times = @views.map((_, view) => view.last_used).sorted()
-    latest_dropped = times[times.size - keep - 1]
-    proof later_views_are_counted(@views, times, keep)
-    spec kept = @views.entry_list().filter(entry => entry.value.last_used > latest_dropped)
-    prove kept.size == keep
-    @views.retain((_, view) => view.last_used > latest_dropped)
-    prove identical(@views.entry_list(), kept)
-  }
+  keep_latest(edit @views, keep)
+  @free_spare_room()
+}
 
-  // A busy story would soon need the room again, so that's only freed once half of it is empty.
-  if @views.size < @most_views / 2 {
-    @views.shrink_to_fit()
-    @most_views = @views.size
-  }
+// Shrinks the table of views once half of it is empty. A busy story would soon need the room again
+// if that were done at every trim.
+fn Story.free_spare_room(edit self) {
+  if @views.size >= @most_views / 2 { return }
+
+  @views.shrink_to_fit()
+  @most_views = @views.size
 }
 
 export fn Story.view_count(self) -> Int { @views.size }

@@ -117,3 +117,29 @@ pub fn View.mark_used(edit self, edit next_serial: Serial) -> Serial {
   @last_used = take_serials(edit next_serial, 1)
   @last_used
 }
+
+// Drops all but the `keep` views that were used last.
+pub fn keep_latest(edit views: Map<Int, View>, keep: Int) {
+  proved require keep >= 0
+  proved require every reader, view in views {
+    every other, theirs in views { other == reader or theirs.last_used != view.last_used }
+  }
+
+  claim never panics
+  claim views.size == min(keep, (old views).size)
+  claim if (old views).size <= keep { identical(views, old views) }
+  claim every reader, view in views { identical((old views).get(reader), some(view)) }
+  claim every reader, view in old views {
+    views.has(reader) or every _, other in views { view.last_used < other.last_used }
+  }
+
+  if views.size <= keep { return }
+
+  times = views.map((_, view) => view.last_used).sorted()
+  latest_dropped = times[times.size - keep - 1]
+  proof later_views_are_counted(views, times, keep)
+  spec kept = views.entry_list().filter(entry => entry.value.last_used > latest_dropped)
+  prove kept.size == keep
+  views.retain((_, view) => view.last_used > latest_dropped)
+  prove identical(views.entry_list(), kept)
+}

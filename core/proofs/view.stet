@@ -42,7 +42,7 @@ pub spec fn Request.was_served(
 }
 
 // With no ties, a time's place in order says how many views were used after it.
-pub proof fn later_views_are_counted(views: Map<Int, View>, times: [Int], later: Int) {
+proof fn later_views_are_counted(views: Map<Int, View>, times: [Int], later: Int) {
   spec unsorted = views.map((_, view) => view.last_used)
 
   require is_permutation(times, unsorted) and times.is_sorted() and 0 <= later < times.size
