@@ -23,7 +23,9 @@ pub data Budget {
 // another for its siblings.
 pub fn Budget.is_usable(self) -> Bool { @rows >= 3 and @branch_rows >= 2 }
 
-// A new page makes room for up to this many rows. It may use few of a larger budget's.
+// A new page makes room for up to this many rows, so that the usual page of 100 never has to grow
+// its table. A larger budget may go mostly unused. With the top's slot this makes 128, and one more
+// would double the table's index.
 const usual_rows = 127
 
 pub data Slot {
@@ -257,6 +259,9 @@ pub fn Page.new(tree: Tree, take shown: Set<Node>, top: Node, budget: Budget) ->
 }
 
 pub fn Page.is_empty(self) -> Bool { @slots.size == 1 }
+
+// Every slot but the top's has a row of its own, and the other rows are markers.
+pub fn Page.marker_count(self) -> Int { @rows - (@slots.size - 1) }
 
 pub fn Page.into_shown(take self) -> Set<Node> { @shown }
 

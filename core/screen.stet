@@ -385,7 +385,7 @@ pub fn Screen.show_replies(
   proof page.two_rows_are_enough(tree)
   first_marker = take_serials(edit next_serial, page.slots.size)
   rows = layout.rows(page, tree, first_marker)
-  @markers.reserve(rows.size + 1 - page.slots.size)
+  @markers.reserve(page.marker_count())
 
   for at in 0..page.slots.size {
     invariant every id: MarkerId {
