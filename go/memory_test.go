@@ -6,34 +6,55 @@ import (
 	"testing"
 )
 
-const mb = 1_000_000
-
-var frontPage = Budget{Rows: 100, BranchRows: 10}
-
-// A quarter are top-level, and the rest answer any earlier comment.
-func bigStory(id int, rng *rand.Rand) (int, int64) {
-	if id == 0 || rng.IntN(4) == 0 {
-		return -1, rng.Int64N(1000)
+func TestPagesLeaveNoMemoryBehind(t *testing.T) {
+	s, _ := build(t, 1000, newsroom)
+	visit := func() int {
+		for reader := range ReaderID(200) {
+			b := tab{story: s, reader: reader}
+			first, err := b.open(rows100Branch15)
+			check(t, err)
+			_, err = b.expand(lastMarker(first), rows100Branch15)
+			check(t, err)
+			_, err = s.OpenAt(-1-reader, CommentID(reader), rows100Branch15)
+			check(t, err)
+			_, err = b.reveal(CommentID(999-reader), rows100Branch15)
+			check(t, err)
+			_, err = b.resend()
+			check(t, err)
+		}
+		check(t, s.TrimViews(0))
+		return held(s)
 	}
-	return rng.IntN(id), rng.Int64N(1000)
+	if first, second := visit(), visit(); second > first {
+		t.Fatalf("the heap grew from %d to %d bytes", first, second)
+	}
 }
 
-func held(s *Story) int { return int(s.handle.heap.size) }
-
-// goQuiet has 100,000 readers come and go, and leaves the story with no views.
-func goQuiet(t *testing.T, s *Story) {
-	for reader := ReaderID(1); reader <= 100_000; reader++ {
-		_, err := s.Open(reader, frontPage)
-		check(t, err)
-		if reader%10_000 == 0 {
-			check(t, s.TrimViews(50_000))
+func TestListsOfRemovalsLeaveNoMemoryBehind(t *testing.T) {
+	s, _ := build(t, 1000, flat)
+	visit := func() int {
+		first, tabs, markers := openMany(t, s, 2000)
+		for _, row := range first[:len(first)-1] {
+			check(t, s.Remove(row.ID))
 		}
+		for reader, marker := range markers {
+			if answer, err := tabs[reader].expand(marker, rows100Branch15); len(answer.Removed) != 99 {
+				t.Fatal(answer.Removed, err)
+			}
+			if answer, err := tabs[reader].resend(); len(answer.Removed) != 99 {
+				t.Fatal(answer.Removed, err)
+			}
+		}
+		check(t, s.TrimViews(0))
+		return held(s)
 	}
-	check(t, s.TrimViews(0))
+	if first, second := visit(), visit(); second > first {
+		t.Fatalf("the heap grew from %d to %d bytes", first, second)
+	}
 }
 
 func TestAStoryThatGoesQuietGivesItsMemoryBack(t *testing.T) {
-	s, _ := build(t, 100_000, bigStory)
+	s, _ := build(t, 100_000, branching)
 	goQuiet(t, s)
 	if held(s) > 39*mb {
 		t.Errorf("it holds %d bytes", held(s))
@@ -56,7 +77,7 @@ func TestTrimmingASmallStoryGivesItsMemoryBackAndKeepsTheLastViews(t *testing.T)
 		}
 		var kept []Answer
 		for reader := range readers {
-			first, err := s.Open(ReaderID(readers-1-reader), frontPage)
+			first, err := s.Open(ReaderID(readers-1-reader), rows100Branch10)
 			check(t, err)
 			if reader >= readers-keep {
 				kept = slices.Insert(kept, 0, first)
@@ -74,7 +95,7 @@ func TestTrimmingASmallStoryGivesItsMemoryBackAndKeepsTheLastViews(t *testing.T)
 				resent.Receipt != first.Receipt {
 				t.Fatalf("reader %d was resent %+v", reader, resent)
 			}
-			more, err := s.Expand(ReaderID(reader), first.Receipt, lastMarker(first), frontPage)
+			more, err := s.Expand(ReaderID(reader), first.Receipt, lastMarker(first), rows100Branch10)
 			if !samePage(more.Rows, page(100, 802)) {
 				t.Fatalf("reader %d got %+v and %v", reader, more, err)
 			}
@@ -102,7 +123,7 @@ func readALittle(t *testing.T, s *Story, size int, reader ReaderID, mostRows int
 func TestATrimmedStoryHoldsAtMostTwiceWhatItNeeds(t *testing.T) {
 	for seed := range uint64(12) {
 		rng := rand.New(rand.NewPCG(seed, 8))
-		size, next := 1+rng.IntN(2000), []shape{bigStory, newsroom, flat, pairs}[rng.IntN(4)]
+		size, next := 1+rng.IntN(2000), []shape{branching, newsroom, flat, pairs}[rng.IntN(4)]
 		readers, mostRows := 8000+rng.IntN(8000), 1<<rng.IntN(8)
 		keep := rng.IntN(1 << rng.IntN(12))
 		s, _ := build(t, size, next)

@@ -54,12 +54,12 @@ func share(t *testing.T, callers, last int, call func(n int) error) {
 
 func serveBusyStory(t *testing.T, callers int) {
 	const size, planned = 100_000, 750 * mb // README.md gives the second.
-	s, _ := build(t, size, bigStory)
+	s, _ := build(t, size, branching)
 	share(t, callers, sized(300_000, 3_000_000), func(n int) error {
 		if err := s.SetScore(rand.N(CommentID(size)), rand.Int64N(1000)); err != nil {
 			return err
 		}
-		if _, err := s.Open(ReaderID(n), frontPage); err != nil || n%10_000 != 0 {
+		if _, err := s.Open(ReaderID(n), rows100Branch10); err != nil || n%10_000 != 0 {
 			return err
 		}
 		return s.TrimViews(50_000)
@@ -77,7 +77,7 @@ func TestProcessWithFiftyCallers(t *testing.T) { serveBusyStory(t, 50) }
 
 func TestProcessWithQuietStories(t *testing.T) {
 	for range sized(3, 10) {
-		s, _ := build(t, 100_000, bigStory)
+		s, _ := build(t, 100_000, branching)
 		goQuiet(t, s)
 	}
 
@@ -95,7 +95,7 @@ func TestProcessTakesLittleMoreThanItsStoriesHold(t *testing.T) {
 		rng := rand.New(rand.NewPCG(seed, 9))
 		stories := make([]*Story, 1+rng.IntN(4))
 		for i := range stories {
-			stories[i], _ = build(t, 5000, []shape{bigStory, newsroom, flat}[rng.IntN(3)])
+			stories[i], _ = build(t, 5000, []shape{branching, newsroom, flat}[rng.IntN(3)])
 		}
 		callers, mostRows := 1<<rng.IntN(7), 50+rng.IntN(150)
 		keep := 20_000 / len(stories)

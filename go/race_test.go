@@ -9,27 +9,6 @@ import (
 	"testing"
 )
 
-var shortPage = Budget{Rows: 12, BranchRows: 4}
-
-// samePage ignores the markers' ids, which differ from one view to the next.
-func samePage(a, b []Row) bool {
-	return slices.EqualFunc(a, b, func(x, y Row) bool {
-		x.Marker = y.Marker
-		return x == y
-	})
-}
-
-func markersOf(rows []Row) (markers []MarkerID) {
-	for _, row := range rows {
-		if row.Kind == Marker {
-			markers = append(markers, row.Marker)
-		}
-	}
-	return markers
-}
-
-func lastMarker(answer Answer) MarkerID { return answer.Rows[len(answer.Rows)-1].Marker }
-
 func isMissing(kind Kind) bool { return kind != Comment }
 
 // readUntilDropped expands markers in the order they came, until there are none or one is stale.
@@ -37,25 +16,81 @@ func isMissing(kind Kind) bool { return kind != Comment }
 func readUntilDropped(t *testing.T, s *Story, reader ReaderID) (pages [][]Row, dropped bool) {
 	var markers []MarkerID
 	b := tab{story: s, reader: reader}
-	answer, err := b.open(shortPage)
+	answer, err := b.open(rows12Branch4)
 	for err == nil {
 		pages = append(pages, answer.Rows)
 		markers = append(markers, markersOf(answer.Rows)...)
 		if len(markers) == 0 {
 			return pages, false
 		}
-		answer, err = b.expand(markers[0], shortPage)
+		answer, err = b.expand(markers[0], rows12Branch4)
 		markers = markers[1:]
 	}
 	if err != ErrStaleMarker {
 		t.Error(err)
 	}
 	for _, marker := range markers {
-		if _, err := b.expand(marker, shortPage); err != ErrStaleMarker {
+		if _, err := b.expand(marker, rows12Branch4); err != ErrStaleMarker {
 			t.Errorf("a marker of a dropped view gave %v", err)
 		}
 	}
 	return pages, true
+}
+
+func TestManyReadersWhileVotesAndRemovalsArrive(t *testing.T) {
+	s, parents := build(t, 3000, newsroom)
+	mayBeRemoved := func(id int) bool { return id%5 == 0 }
+	var readers, voters sync.WaitGroup
+	var done atomic.Bool
+
+	for range 3 {
+		voters.Go(func() {
+			for !done.Load() {
+				id := rand.IntN(len(parents))
+				err := s.SetScore(CommentID(id), rand.Int64N(1000))
+				if err == nil && mayBeRemoved(id) {
+					err = s.Remove(CommentID(id))
+				}
+				if err != nil {
+					t.Error(err)
+				}
+			}
+		})
+	}
+	for reader := range ReaderID(8) {
+		readers.Go(func() {
+			for id, kind := range readAll(t, s, parents, reader, Budget{12, 4}, noMore) {
+				if kind != Comment && !mayBeRemoved(id) {
+					t.Errorf("reader %d never got comment %d", reader, id)
+				}
+			}
+		})
+	}
+	readers.Wait()
+	done.Store(true)
+	voters.Wait()
+}
+
+func TestOnlyOneOfManyClicksOnAMarkerExpandsIt(t *testing.T) {
+	s, _ := build(t, 100, flat)
+	first, err := s.Open(1, rows3Branch3)
+	check(t, err)
+
+	var clicks sync.WaitGroup
+	var expanded atomic.Int32
+	for range 16 {
+		clicks.Go(func() {
+			if _, err := s.Expand(1, first.Receipt, lastMarker(first), rows3Branch3); err == nil {
+				expanded.Add(1)
+			} else if err != ErrStaleMarker {
+				t.Error(err)
+			}
+		})
+	}
+	clicks.Wait()
+	if expanded.Load() != 1 {
+		t.Fatalf("expanded %d times", expanded.Load())
+	}
 }
 
 func TestManyReadersWhileCommentsArrive(t *testing.T) {
@@ -74,7 +109,7 @@ func TestManyReadersWhileCommentsArrive(t *testing.T) {
 		readers.Go(func() {
 			reading.Done()
 			for !done.Load() {
-				seen := readAll(t, s, parents, reader, shortPage, noFewer)
+				seen := readAll(t, s, parents, reader, rows12Branch4, noFewer)
 				if id := slices.IndexFunc(seen[:early], isMissing); id >= 0 {
 					t.Errorf("reader %d never got comment %d", reader, id)
 				}
@@ -105,7 +140,7 @@ func TestManyReadersWhileCommentsArrive(t *testing.T) {
 			t.Errorf("comment %d was accepted %d times", id, times)
 		}
 	}
-	if id := slices.IndexFunc(readAll(t, s, parents, 0, fullPage, exactly), isMissing); id >= 0 {
+	if id := slices.IndexFunc(readAll(t, s, parents, 0, rows100Branch15, exactly), isMissing); id >= 0 {
 		t.Errorf("comment %d was lost", id)
 	}
 }
@@ -135,7 +170,7 @@ func TestManyReadersAreToldOfEachOthersRemovals(t *testing.T) {
 				}
 			}
 
-			for receive(b.open(shortPage)); len(markers) > 0; markers = markers[1:] {
+			for receive(b.open(rows12Branch4)); len(markers) > 0; markers = markers[1:] {
 				target := rand.N(CommentID(size))
 				begun[target].Store(true)
 				if err := s.Remove(target); err != nil {
@@ -149,7 +184,7 @@ func TestManyReadersAreToldOfEachOthersRemovals(t *testing.T) {
 						due = append(due, id)
 					}
 				}
-				answer, err := b.expand(markers[0], shortPage)
+				answer, err := b.expand(markers[0], rows12Branch4)
 				for _, id := range answer.Removed {
 					if !inFull[id] || !begun[id].Load() {
 						t.Errorf("reader %d was wrongly told of comment %d", reader, id)
@@ -207,16 +242,18 @@ func TestRevealsAndExpansionsAtOnceSendEachCommentOnce(t *testing.T) {
 				}
 			}
 		}
-		receive(inStep(func(Receipt) (Answer, error) { return s.OpenAt(reader, size-1, shortPage) }))
+		receive(inStep(func(Receipt) (Answer, error) { return s.OpenAt(reader, size-1, rows12Branch4) }))
 
 		visit := func(target CommentID) (done bool) {
-			reveal, err := inStep(func(held Receipt) (Answer, error) { return s.Reveal(reader, held, target, small) })
+			reveal, err := inStep(func(held Receipt) (Answer, error) {
+				return s.Reveal(reader, held, target, rows3Branch3)
+			})
 			receive(reveal, errors.Join(err, s.SetScore(target, rand.Int64N(1000))))
 			if reveal.UsedMarker {
 				used.Add(1)
 			}
 			for _, marker := range markersOf(reveal.Rows) {
-				expand := func(held Receipt) (Answer, error) { return s.Expand(reader, held, marker, small) }
+				expand := func(held Receipt) (Answer, error) { return s.Expand(reader, held, marker, rows3Branch3) }
 				if answer, err := inStep(expand); err != ErrStaleMarker {
 					used.Add(1)
 					receive(answer, err)
@@ -301,8 +338,8 @@ func TestManyReadersGoOnFromResendsWhileCommentsAreRemoved(t *testing.T) {
 		}
 
 		readers.Go(func() {
-			for markers := resend(b.open(shortPage)); len(markers) > 0; markers = markers[1:] {
-				markers = append(markers, resend(b.expand(markers[0], shortPage))...)
+			for markers := resend(b.open(rows12Branch4)); len(markers) > 0; markers = markers[1:] {
+				markers = append(markers, resend(b.expand(markers[0], rows12Branch4))...)
 			}
 			for id, kind := range seen {
 				if kind != Comment && !begun[id].Load() {
@@ -318,14 +355,14 @@ func TestTrimmingSparesThoseWhoAreReading(t *testing.T) {
 	const active, idle = 6, 300
 	s, parents := build(t, 500, newsroom)
 	for reader := range ReaderID(idle) {
-		_, err := s.Open(active+reader, shortPage)
+		_, err := s.Open(active+reader, rows12Branch4)
 		check(t, err)
 	}
 
 	var callers sync.WaitGroup
 	for reader := range ReaderID(active) {
 		callers.Go(func() {
-			if slices.ContainsFunc(readAll(t, s, parents, reader, shortPage, exactly), isMissing) {
+			if slices.ContainsFunc(readAll(t, s, parents, reader, rows12Branch4, exactly), isMissing) {
 				t.Errorf("reader %d missed a comment", reader)
 			}
 		})
@@ -399,7 +436,7 @@ func TestSeveralStoriesAtOnce(t *testing.T) {
 		readers.Go(func() {
 			defer s.Close()
 			for range 5 {
-				if slices.ContainsFunc(readAll(t, s, parents, 1, shortPage, exactly), isMissing) {
+				if slices.ContainsFunc(readAll(t, s, parents, 1, rows12Branch4, exactly), isMissing) {
 					t.Errorf("story %d lost a comment", story)
 				}
 			}
@@ -415,11 +452,11 @@ func TestClosingWhileOthersCall(t *testing.T) {
 		last := want[len(want)-1][0].ID // Reports about this one don't change the first two pages.
 
 		visit := func(reader ReaderID) error {
-			first, err := s.Open(reader, shortPage)
+			first, err := s.Open(reader, rows12Branch4)
 			if err != nil {
 				return err
 			}
-			second, err := s.Expand(reader, first.Receipt, lastMarker(first), shortPage)
+			second, err := s.Expand(reader, first.Receipt, lastMarker(first), rows12Branch4)
 			if !samePage(first.Rows, want[0]) || err == nil && !samePage(second.Rows, want[1]) {
 				t.Errorf("reader %d got %+v, and then %+v", reader, first, second)
 			}

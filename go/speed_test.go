@@ -10,8 +10,6 @@ import (
 
 const deepStorySize = 20_000
 
-var shortBranches = Budget{Rows: 100, BranchRows: 2}
-
 // timeToOpen returns the least of a few times, since a busy machine only adds to them.
 func timeToOpen(t *testing.T, s *Story, budget Budget) time.Duration {
 	least := time.Duration(math.MaxInt64)
@@ -116,7 +114,7 @@ func TestManyReadersAndManyRemovalsDoNotSlowEachOther(t *testing.T) {
 		}
 		want = append(want, Row{Kind: Marker, Hidden: hidden})
 		expand := func(reader int) error {
-			answer, err := tabs[reader].expand(markers[reader], fullPage)
+			answer, err := tabs[reader].expand(markers[reader], rows100Branch15)
 			if !samePage(answer.Rows, want) || !slices.Equal(answer.Removed, []CommentID{1}) {
 				t.Fatalf("reader %d got %+v and %v", reader, answer, err)
 			}
@@ -154,19 +152,19 @@ func TestGoingToACommentInAWideStoryIsAboutAsQuickAsOpening(t *testing.T) {
 	want = append(want, Row{Kind: Marker, Hidden: 99_901})
 
 	limit := 5 * medianTime(t, 1, readers, func(reader int) error {
-		_, err := s.Open(ReaderID(reader), shortBranches)
+		_, err := s.Open(ReaderID(reader), rows100Branch2)
 		return err
 	})
 	tabs := newTabs(s, readers+1)
 	opening := medianTime(t, 1, readers, func(reader int) error {
-		answer, err := tabs[reader].openAt(99_999, shortBranches)
+		answer, err := tabs[reader].openAt(99_999, rows100Branch2)
 		if !samePage(answer.Rows, want) || !answer.Reached {
 			t.Fatal(answer, err)
 		}
 		return err
 	})
 	revealing := medianTime(t, 1, readers, func(reader int) error {
-		_, err := tabs[reader].reveal(50_000, shortBranches)
+		_, err := tabs[reader].reveal(50_000, rows100Branch2)
 		return err
 	})
 	if max(opening, revealing) > limit {
@@ -188,12 +186,12 @@ func TestTheHundredthRevealReachesTheEndOfALongArgument(t *testing.T) {
 	}
 	want = append(want, Row{Kind: Marker, Depth: 99, Hidden: 9901})
 	b := tab{story: s}
-	if answer, err := b.openAt(last, shortBranches); !samePage(answer.Rows, want) || answer.Reached {
+	if answer, err := b.openAt(last, rows100Branch2); !samePage(answer.Rows, want) || answer.Reached {
 		t.Fatal(answer, err)
 	}
 
 	took := medianTime(t, 1, 100, func(n int) error {
-		reveal, err := b.reveal(last, shortBranches)
+		reveal, err := b.reveal(last, rows100Branch2)
 		if reveal.Reached != (n == 100) || reveal.Parent != CommentID(99*n) || len(reveal.Rows) != 100 {
 			t.Fatalf("reveal %d gave %+v and %v", n, reveal, err)
 		}
@@ -248,7 +246,7 @@ func TestResendingIsNoSlowerThanTheCallThatWasLost(t *testing.T) {
 		}
 	}
 
-	for _, first := range []Budget{fullPage, {2000, 15}} {
+	for _, first := range []Budget{rows100Branch15, {2000, 15}} {
 		compare("opening", func(reader int) error {
 			answer, err := tabs[reader].open(first)
 			check(t, err)
@@ -256,7 +254,7 @@ func TestResendingIsNoSlowerThanTheCallThatWasLost(t *testing.T) {
 			return nil
 		})
 		compare("expanding", func(reader int) error {
-			_, err := tabs[reader].expand(markers[reader], fullPage)
+			_, err := tabs[reader].expand(markers[reader], rows100Branch15)
 			return err
 		})
 	}

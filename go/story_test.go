@@ -8,70 +8,12 @@ import (
 	"testing"
 )
 
-var small = Budget{Rows: 3, BranchRows: 3}
-
-func check(t testing.TB, errs ...error) {
-	t.Helper()
-	if err := errors.Join(errs...); err != nil {
-		t.Fatal(err)
-	}
-}
-
-func newStory(t testing.TB) *Story {
-	s, err := New()
-	check(t, err)
-	t.Cleanup(s.Close)
-	return s
-}
-
-// A tab makes each call with the receipt that it needs.
-type tab struct {
-	story           *Story
-	reader          ReaderID
-	receipt, passed Receipt
-}
-
-func (b *tab) open(budget Budget) (Answer, error) { return b.apply(b.story.Open(b.reader, budget)) }
-
-func (b *tab) openAt(target CommentID, budget Budget) (Answer, error) {
-	return b.apply(b.story.OpenAt(b.reader, target, budget))
-}
-
-func (b *tab) expand(marker MarkerID, budget Budget) (Answer, error) {
-	return b.apply(b.story.Expand(b.reader, b.receipt, marker, budget))
-}
-
-func (b *tab) reveal(target CommentID, budget Budget) (Answer, error) {
-	return b.apply(b.story.Reveal(b.reader, b.receipt, target, budget))
-}
-
-// resend acts as if the last answer had been lost.
-func (b *tab) resend() (Answer, error) {
-	b.receipt = b.passed
-	return b.apply(b.story.Resend(b.reader, b.receipt))
-}
-
-func (b *tab) apply(answer Answer, err error) (Answer, error) {
-	if err == nil {
-		b.receipt, b.passed = answer.Receipt, b.receipt
-	}
-	return answer, err
-}
-
-func newTabs(s *Story, count int) []tab {
-	tabs := make([]tab, count)
-	for reader := range tabs {
-		tabs[reader] = tab{story: s, reader: ReaderID(reader)}
-	}
-	return tabs
-}
-
 func TestEachKindOfRow(t *testing.T) {
 	s := newStory(t)
 	check(t, s.Post(0), s.Reply(math.MinInt64, 0), s.Post(2), s.Post(3), s.Reply(4, 3))
 	check(t, s.Remove(0), s.SetPick(math.MinInt64, true), s.SetScore(3, math.MaxInt64))
 
-	first, err := s.Open(7, small)
+	first, err := s.Open(7, rows3Branch3)
 	check(t, err)
 	marker := first.Rows[2].Marker
 	want := []Row{
@@ -96,14 +38,14 @@ func TestOpeningAtACommentSaysWhetherItWasReached(t *testing.T) {
 	s := newStory(t)
 	check(t, s.Post(1), s.Post(2), s.Reply(3, 2), s.Reply(4, 3))
 
-	answer, err := s.OpenAt(7, 4, small)
+	answer, err := s.OpenAt(7, 4, rows3Branch3)
 	want := []Row{{Kind: Comment, ID: 2}, {Kind: Marker, Depth: 1, Hidden: 2}, {Kind: Marker, Hidden: 1}}
 	if !samePage(answer.Rows, want) || answer.Reached {
 		t.Fatal(answer, err)
 	}
 
 	want[2] = Row{Kind: Comment, ID: 1}
-	if answer, err = s.OpenAt(7, 2, small); !samePage(answer.Rows, want) || !answer.Reached {
+	if answer, err = s.OpenAt(7, 2, rows3Branch3); !samePage(answer.Rows, want) || !answer.Reached {
 		t.Fatal(answer, err)
 	}
 }
@@ -117,7 +59,7 @@ func TestARevealSaysWhereItsRowsGo(t *testing.T) {
 
 	expect := func(target CommentID, want Answer) {
 		t.Helper()
-		got, err := b.reveal(target, small)
+		got, err := b.reveal(target, rows3Branch3)
 		check(t, err)
 		if !samePage(got.Rows, want.Rows) || !slices.Equal(got.Removed, want.Removed) ||
 			got.Parent != want.Parent || got.HasParent != want.HasParent ||
@@ -154,7 +96,7 @@ func TestAResendSaysWhatTheLostAnswerDid(t *testing.T) {
 
 	check(t, s.Remove(0))
 	marker := first.Rows[1].Marker
-	lost, err := b.expand(marker, small)
+	lost, err := b.expand(marker, rows3Branch3)
 	check(t, err)
 	expansion := Answer{Rows: lost.Rows, HasParent: true, Marker: marker, UsedMarker: true, Removed: []CommentID{0}}
 	expansion.Receipt = lost.Receipt
@@ -170,7 +112,7 @@ func TestAResendSaysWhatTheLostAnswerDid(t *testing.T) {
 	expect(expansion)
 
 	check(t, s.Reply(3, 2))
-	reveal, err := b.reveal(3, small)
+	reveal, err := b.reveal(3, rows3Branch3)
 	check(t, err)
 	expect(reveal)
 }
@@ -178,13 +120,13 @@ func TestAResendSaysWhatTheLostAnswerDid(t *testing.T) {
 func TestRefusalsLeaveTheStoryUsable(t *testing.T) {
 	s := newStory(t)
 	check(t, s.Post(1), s.Post(3), s.Remove(3))
-	_, stale := s.Expand(7, NoReceipt, 0, small)
+	_, stale := s.Expand(7, NoReceipt, 0, rows3Branch3)
 	_, tooSmall := s.Open(7, Budget{})
-	_, deadLink := s.OpenAt(7, 3, small)
-	_, neverOpened := s.Reveal(7, NoReceipt, 1, small)
+	_, deadLink := s.OpenAt(7, 3, rows3Branch3)
+	_, neverOpened := s.Reveal(7, NoReceipt, 1, rows3Branch3)
 	_, nothingSent := s.Resend(7, NoReceipt)
-	_, opened := s.Open(8, small)
-	_, blank := s.Reveal(8, NoReceipt, 1, small)
+	_, opened := s.Open(8, rows3Branch3)
+	_, blank := s.Reveal(8, NoReceipt, 1, rows3Branch3)
 	for i, c := range []struct{ got, want error }{
 		{s.Post(1), ErrDuplicateComment},
 		{s.Reply(2, 9), ErrUnknownParent},
@@ -210,7 +152,7 @@ func TestRefusalsLeaveTheStoryUsable(t *testing.T) {
 func TestViewsAreForgotten(t *testing.T) {
 	s := newStory(t)
 	for reader := range ReaderID(5) {
-		if answer, err := s.Open(reader, small); err != nil || len(answer.Rows) != 0 {
+		if answer, err := s.Open(reader, rows3Branch3); err != nil || len(answer.Rows) != 0 {
 			t.Fatal(answer, err)
 		}
 	}
@@ -224,19 +166,19 @@ func TestAMarkerOrAReceiptFromBeforeARestartIsRefused(t *testing.T) {
 	start := func() (*Story, Answer) {
 		s := newStory(t)
 		check(t, s.Post(1), s.Post(2), s.Post(3), s.Post(4))
-		first, err := s.Open(7, small)
+		first, err := s.Open(7, rows3Branch3)
 		check(t, err)
 		return s, first
 	}
 	_, before := start()
 	restarted, after := start()
-	if _, err := restarted.Expand(7, after.Receipt, lastMarker(before), small); err != ErrStaleMarker {
+	if _, err := restarted.Expand(7, after.Receipt, lastMarker(before), rows3Branch3); err != ErrStaleMarker {
 		t.Error(err)
 	}
-	if _, err := restarted.Expand(7, before.Receipt, lastMarker(after), small); err != ErrOutOfStep {
+	if _, err := restarted.Expand(7, before.Receipt, lastMarker(after), rows3Branch3); err != ErrOutOfStep {
 		t.Error(err)
 	}
-	if _, err := restarted.Reveal(7, before.Receipt, 4, small); err != ErrOutOfStep {
+	if _, err := restarted.Reveal(7, before.Receipt, 4, rows3Branch3); err != ErrOutOfStep {
 		t.Error(err)
 	}
 }
@@ -248,7 +190,7 @@ func TestRunningOutOfMemoryLosesOnlyThatStory(t *testing.T) {
 	for id := CommentID(0); err == nil && id < 1<<20; id++ {
 		err = s.Post(id)
 	}
-	if _, later := s.Open(7, small); !errors.Is(err, ErrLost) || later != err {
+	if _, later := s.Open(7, rows3Branch3); !errors.Is(err, ErrLost) || later != err {
 		t.Fatal(err, later)
 	}
 	check(t, other.Post(1))
@@ -256,7 +198,7 @@ func TestRunningOutOfMemoryLosesOnlyThatStory(t *testing.T) {
 
 func TestRunningOutOfMemoryInAPageGivesNoRows(t *testing.T) {
 	s, _ := build(t, 20_000, flat)
-	first, err := s.Open(7, small)
+	first, err := s.Open(7, rows3Branch3)
 	check(t, err)
 	check(t, s.Remove(first.Rows[0].ID))
 
@@ -277,7 +219,7 @@ func TestRunningOutOfMemoryInATrimFreesJustThatStory(t *testing.T) {
 	if err := s.TrimViews(10); !errors.Is(err, ErrLost) || held(s) != 0 {
 		t.Fatal(err, held(s))
 	}
-	_, err := tabs[0].expand(markers[0], small)
+	_, err := tabs[0].expand(markers[0], rows3Branch3)
 	check(t, err)
 }
 
