@@ -63,18 +63,8 @@ func TestAStoryThatGoesQuietGivesItsMemoryBack(t *testing.T) {
 
 func TestTrimmingASmallStoryGivesItsMemoryBackAndKeepsTheLastViews(t *testing.T) {
 	const readers = 50_000
-	page := func(first CommentID, hidden int) (rows []Row) {
-		for id := first; id < first+99; id++ {
-			rows = append(rows, Row{Kind: Comment, ID: id})
-		}
-		return append(rows, Row{Kind: Marker, Hidden: hidden})
-	}
-
 	for keep, limit := range map[int]int{0: 1.4 * mb, 100: 3 * mb} {
-		s := newStory(t)
-		for id := range CommentID(1000) {
-			check(t, s.Post(id+1))
-		}
+		s := topLevelStory(t, 1000)
 		var kept []Answer
 		for reader := range readers {
 			first, err := s.Open(ReaderID(readers-1-reader), rows100Branch10)
@@ -91,12 +81,12 @@ func TestTrimmingASmallStoryGivesItsMemoryBackAndKeepsTheLastViews(t *testing.T)
 		for reader, first := range kept {
 			resent, err := s.Resend(ReaderID(reader), NoReceipt)
 			check(t, err)
-			if !samePage(resent.Rows, page(1, 901)) || !slices.Equal(resent.Rows, first.Rows) ||
+			if !samePage(resent.Rows, topLevelRows(1, 99, 901)) || !slices.Equal(resent.Rows, first.Rows) ||
 				resent.Receipt != first.Receipt {
 				t.Fatalf("reader %d was resent %+v", reader, resent)
 			}
 			more, err := s.Expand(ReaderID(reader), first.Receipt, lastMarker(first), rows100Branch10)
-			if !samePage(more.Rows, page(100, 802)) {
+			if !samePage(more.Rows, topLevelRows(100, 198, 802)) {
 				t.Fatalf("reader %d got %+v and %v", reader, more, err)
 			}
 		}

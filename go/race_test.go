@@ -11,6 +11,26 @@ import (
 
 func isMissing(kind Kind) bool { return kind != Comment }
 
+// A removalLog removes comments, and says what other goroutines can know of that. A removal takes
+// effect somewhere between the start of its call and the end.
+type removalLog struct {
+	story           *Story
+	begun, finished []atomic.Bool
+}
+
+func newRemovalLog(s *Story, size int) removalLog {
+	return removalLog{s, make([]atomic.Bool, size), make([]atomic.Bool, size)}
+}
+
+func (l removalLog) remove(id CommentID) error {
+	l.begun[id].Store(true)
+	defer l.finished[id].Store(true)
+	return l.story.Remove(id)
+}
+
+func (l removalLog) mayBeRemoved(id CommentID) bool    { return l.begun[id].Load() }
+func (l removalLog) isSurelyRemoved(id CommentID) bool { return l.finished[id].Load() }
+
 // readUntilDropped expands markers in the order they came, until there are none or one is stale.
 // It fails the test if a view is only partly dropped. Any goroutine may call it.
 func readUntilDropped(t *testing.T, s *Story, reader ReaderID) (pages [][]Row, dropped bool) {
@@ -149,7 +169,7 @@ func TestManyReadersWhileCommentsArrive(t *testing.T) {
 func TestManyReadersAreToldOfEachOthersRemovals(t *testing.T) {
 	const size = 3000
 	s, _ := build(t, size, newsroom)
-	var begun, finished [size]atomic.Bool // A removal takes effect somewhere between the two.
+	removals := newRemovalLog(s, size)
 
 	var readers sync.WaitGroup
 	var listed atomic.Int32
@@ -171,22 +191,19 @@ func TestManyReadersAreToldOfEachOthersRemovals(t *testing.T) {
 			}
 
 			for receive(b.open(rows12Branch4)); len(markers) > 0; markers = markers[1:] {
-				target := rand.N(CommentID(size))
-				begun[target].Store(true)
-				if err := s.Remove(target); err != nil {
+				if err := removals.remove(rand.N(CommentID(size))); err != nil {
 					t.Error(err)
 				}
-				finished[target].Store(true)
 
 				var due []CommentID
 				for id := range inFull {
-					if finished[id].Load() {
+					if removals.isSurelyRemoved(id) {
 						due = append(due, id)
 					}
 				}
 				answer, err := b.expand(markers[0], rows12Branch4)
 				for _, id := range answer.Removed {
-					if !inFull[id] || !begun[id].Load() {
+					if !inFull[id] || !removals.mayBeRemoved(id) {
 						t.Errorf("reader %d was wrongly told of comment %d", reader, id)
 					}
 					delete(inFull, id)
@@ -288,7 +305,7 @@ func TestRevealsAndExpansionsAtOnceSendEachCommentOnce(t *testing.T) {
 func TestManyReadersGoOnFromResendsWhileCommentsAreRemoved(t *testing.T) {
 	const size = 3000
 	s, parents := build(t, size, newsroom)
-	var begun, finished [size]atomic.Bool
+	removals := newRemovalLog(s, size)
 
 	var readers sync.WaitGroup
 	for reader := range ReaderID(6) {
@@ -300,11 +317,9 @@ func TestManyReadersGoOnFromResendsWhileCommentsAreRemoved(t *testing.T) {
 			for range 1 + rand.IntN(3) {
 				for _, row := range lost.Rows {
 					if row.Kind == Comment && rand.IntN(40) == 0 {
-						begun[row.ID].Store(true)
-						err = errors.Join(err, s.Remove(row.ID))
-						finished[row.ID].Store(true)
+						err = errors.Join(err, removals.remove(row.ID))
 					}
-					if row.Kind == Comment && finished[row.ID].Load() {
+					if row.Kind == Comment && removals.isSurelyRemoved(row.ID) {
 						due = append(due, row.ID)
 					}
 				}
@@ -317,7 +332,7 @@ func TestManyReadersGoOnFromResendsWhileCommentsAreRemoved(t *testing.T) {
 			}
 
 			for _, id := range answer.Removed {
-				if seen[id] != Comment || !begun[id].Load() {
+				if seen[id] != Comment || !removals.mayBeRemoved(id) {
 					t.Errorf("reader %d was wrongly told of comment %d", reader, id)
 				}
 				seen[id] = Placeholder
@@ -342,7 +357,7 @@ func TestManyReadersGoOnFromResendsWhileCommentsAreRemoved(t *testing.T) {
 				markers = append(markers, resend(b.expand(markers[0], rows12Branch4))...)
 			}
 			for id, kind := range seen {
-				if kind != Comment && !begun[id].Load() {
+				if kind != Comment && !removals.mayBeRemoved(CommentID(id)) {
 					t.Errorf("reader %d never got comment %d", reader, id)
 				}
 			}

@@ -69,3 +69,20 @@ func build(t testing.TB, size int, next shape) (s *Story, parents []int) {
 	}
 	return s, parents
 }
+
+// topLevelStory returns a story whose comments are 1 to last, all top-level and with no votes.
+func topLevelStory(t testing.TB, last CommentID) *Story {
+	s := newStory(t)
+	for id := CommentID(1); id <= last; id++ {
+		check(t, s.Post(id))
+	}
+	return s
+}
+
+// topLevelRows returns the rows of such a story's comments from first to last, and then a marker.
+func topLevelRows(first, last CommentID, hidden int) (rows []Row) {
+	for id := first; id <= last; id++ {
+		rows = append(rows, Row{Kind: Comment, ID: id})
+	}
+	return append(rows, Row{Kind: Marker, Hidden: hidden})
+}

@@ -102,17 +102,10 @@ func TestManyReadersAndManyRemovalsDoNotSlowEachOther(t *testing.T) {
 
 	// Removes comment 1, which every reader has, and that many from the end, which none has.
 	measure := func(readers, elsewhere, hidden int) map[string]time.Duration {
-		s := newStory(t)
-		for id := range CommentID(size) {
-			check(t, s.Post(id+1))
-		}
+		s := topLevelStory(t, size)
 		_, tabs, markers := openMany(t, s, readers)
 
-		var want []Row
-		for id := CommentID(100); id <= 198; id++ {
-			want = append(want, Row{Kind: Comment, ID: id})
-		}
-		want = append(want, Row{Kind: Marker, Hidden: hidden})
+		want := topLevelRows(100, 198, hidden)
 		expand := func(reader int) error {
 			answer, err := tabs[reader].expand(markers[reader], rows100Branch15)
 			if !samePage(answer.Rows, want) || !slices.Equal(answer.Removed, []CommentID{1}) {
@@ -140,16 +133,8 @@ func TestManyReadersAndManyRemovalsDoNotSlowEachOther(t *testing.T) {
 
 func TestGoingToACommentInAWideStoryIsAboutAsQuickAsOpening(t *testing.T) {
 	const readers = 200
-	s := newStory(t)
-	for id := range CommentID(100_000) {
-		check(t, s.Post(id+1))
-	}
-
-	want := []Row{{Kind: Comment, ID: 99_999}}
-	for id := range CommentID(98) {
-		want = append(want, Row{Kind: Comment, ID: id + 1})
-	}
-	want = append(want, Row{Kind: Marker, Hidden: 99_901})
+	s := topLevelStory(t, 100_000)
+	want := append([]Row{{Kind: Comment, ID: 99_999}}, topLevelRows(1, 98, 99_901)...)
 
 	limit := 5 * medianTime(t, 1, readers, func(reader int) error {
 		_, err := s.Open(ReaderID(reader), rows100Branch2)
