@@ -26,9 +26,16 @@ These are the rules that must always hold, and the others that neither SPEC.md n
 - A removed comment is refused as a target, even if it has readable replies or the view has it.
 - The list of removals uses none of the budget, and is never cut short. Each reader is told separately.
 
-### Views
+### Views and refusals
 - A new view may repeat the old one's comments, and has no removals to tell.
 - A view has a comment once it's sent, and a marker is used up once it's expanded, even if that response was lost.
-- A call that succeeds with no rows still counts as using the view, and its answer is the one to resend.
-- Once a resend leaves a row out, the view is as if that row had never been sent. Its memory needn't shrink.
-- A comment of the lost page that's been removed since isn't added to a resend's list, since the screen never had it in full.
+- Every opening, expansion, reveal or resend that succeeds counts as using the view, even one with no rows.
+- A call with several faults is refused for the first of these: too small a budget, an unknown comment, a removed comment, a stale marker or no view, and being out of step. So a repeated expansion is refused as stale.
+
+### Resending
+- The last answer can be resent any number of times, even if it had no rows. A resend is refused as out of step unless that answer started the view, or the receipt is the one that was passed to its call.
+- The page never gains a row, and its markers keep their ids. Votes and picks change nothing.
+- A comment of the page that's been removed since comes as a placeholder, and isn't listed. If it was the target, it isn't reached.
+- A placeholder with nothing readable under it is left out, and so is a marker with nothing behind it. The view is then as if that row had never been sent, though its memory needn't shrink.
+- A placeholder that's kept may be over just a new reply that's behind no marker. So a resend can leave a reader with nothing there to read or expand.
+- Each opening, expansion and reveal gives a receipt that the story has never given before. A resend keeps its answer's if nothing but markers' counts has changed. Otherwise it gets a new one, which later resends keep in the same way.
