@@ -41,6 +41,7 @@ pub fn View.open(
 ) -> View {
   proved require budget.is_usable() and ranking.matches(tree)
   proved require if target is some(node) { tree.readable.get(node) == true }
+  claim result.screen.is_sound(tree) and result.ends_with_its_answer(tree)
 
   last_used = next_serial
   var screen = Screen.new()
@@ -75,6 +76,7 @@ pub fn View.confirm(
   edit next_serial: Serial,
 ) {
   proved require @screen.is_sound(tree)
+  claim @screen.is_sound(tree) and @ends_with_its_answer(tree)
 
   receipt = @mark_used(edit next_serial)
   answer = Answer { receipt, removed: @screen.take_removals(tree), is_reached: true }

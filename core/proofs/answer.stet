@@ -148,6 +148,9 @@ proof fn View.view_after_update(self, before: View, tree: Tree) {
   } by {
     prove range_list(0, tree.readable.size)[node] == node
   }
+
+  prove @last_call.answer.has_rows_on(@screen, tree)
+  prove @last_call.answer.has_no_others_below(@screen, tree)
 }
 
 // A page's nodes and markers are the newest on its screen, so no others can be under them.
