@@ -171,11 +171,6 @@ pub fn View.update_answer(edit self, tree: Tree, new_receipt: Receipt) {
   proof @view_after_update(old self, tree)
   @list_new_removals(tree)
   prove if @last_call.answer.repeats(lost) { @screen.is_same_as(old @screen) } by {
-    prove every node: Node {
-      @last_call.answer.has_node(node, tree) == lost.has_node(node, tree)
-    }
-
-    prove every id: MarkerId { @last_call.answer.has_marker(id) == lost.has_marker(id) }
     prove every node: Node { @screen.shown.has(node) == (old @screen).shown.has(node) }
     prove every node in @screen.shown {
       if lost.has_node(node, tree) { @screen.has_in_full(node) == (old @screen).has_in_full(node) }

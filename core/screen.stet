@@ -253,12 +253,6 @@ pub fn Screen.drop_empty_markers(edit self, counts: Map<MarkerId, Int>) {
   }
 
   for marker, hidden in counts {
-    invariant identical(self, Screen { ..old self, markers: @markers })
-    invariant every id: MarkerId {
-      @markers.get(id)
-        == if counts.get(id) == 0 and not _rest.has(id) { none } else { (old @markers).get(id) }
-    }
-
     if hidden == 0 { @drop_marker(marker) }
   }
 }
