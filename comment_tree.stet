@@ -316,8 +316,7 @@ fn Story.start_view(edit self, reader: ReaderId, target: Node?, budget: Budget) 
   proved require budget.is_usable() and if target is some(node) { @tree.readable.get(node) == true }
   claim @is_opening(result, reader, target, budget, old self) and @changed_only(reader, old self)
 
-  view = View.open(@tree, @ranking, target, budget, edit @next_serial)
-  answer = copy view.last_call.answer
+  (view, answer) = View.open(@tree, @ranking, target, budget, edit @next_serial)
   @views[reader] = view
   @most_views = max(@most_views, @views.size)
   answer

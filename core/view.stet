@@ -31,24 +31,27 @@ pub data Request {
   receipt_passed: Receipt? = none,
 }
 
-// Starts a view with its first page.
+// Starts a view with its first page, and returns it with the answer to send.
 pub fn View.open(
   tree: Tree,
   ranking: Ranking,
   target: Node?,
   budget: Budget,
   edit next_serial: Serial,
-) -> View {
+) -> (View, Answer) {
   proved require budget.is_usable() and ranking.matches(tree)
   proved require if target is some(node) { tree.readable.get(node) == true }
-  claim result.screen.is_sound(tree) and result.ends_with_its_answer(tree)
+  claim result.0.screen.is_sound(tree) and result.0.ends_with_its_answer(tree)
 
   last_used = next_serial
   var screen = Screen.new()
   proof screen.blank_hides_all(tree)
-  last_call = Request { budget, target }.serve(edit screen, tree, ranking, edit next_serial)
+  call = Request { budget, target }.serve(edit screen, tree, ranking, edit next_serial)
   screen.shrink_to_fit()
-  View { screen, last_used, last_call }
+
+  // The view keeps the copy, which is made once the page's working lists have been freed. Keeping
+  // the original, which lay among those, added about 35 MB to a busy process's peak.
+  (View { screen, last_used, last_call: copy call }, call.answer)
 }
 
 // Gives the view another page, for an expansion or a reveal.
